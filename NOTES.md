@@ -1,0 +1,49 @@
+# Notes
+
+## Open questions
+The brief is silent on these. Each has the answer that the app gives today.
+
+- **May a point of order interrupt another point, or a vote?** Yes. It goes on top of the pile, and is settled first.
+- **How long may a ruling be appealed?** For the debate's time limit, which its chair chooses when opening it. Business resumes as soon as the chair rules, and an appeal suspends it again.
+- **Does an appeal need a quorum?** No. Once its time is up, the votes that were cast decide it, even if there's just one.
+- **Who may read a debate?** Anyone who makes an account, as at an open meeting.
+- **Is there a vote on the motion itself?** No. A debate ends when its chair adjourns it.
+
+## Rules that must always hold
+
+### Who may see and do what
+- **A visitor** who hasn't signed in sees no debate.
+- **An observer** reads the debates and their minutes, and takes no part. Everyone who joins starts as one. An observer sees that a speech was struck, and why, but not its words.
+- **A senator** also joins speaking lists, speaks, raises points of order, appeals and votes, and can still read a struck speech.
+- **A chair** opens debates. In one that they preside over, they rule, pass over a speaker and adjourn. A chair doesn't speak or vote.
+- **An admin** can do what a chair can. Only an admin gives out roles, invites or disables people, and sees email addresses.
+
+### The floor
+1. Only the senator at the head of the speaking list can speak.
+2. Nobody speaks twice in a debate, or is on its speaking list twice.
+3. Nobody jumps the queue, and nobody else can take a senator off it before their time is up.
+
+### Interruptions
+4. Only the topmost pending matter can be acted on. What's under it stays just as it was.
+5. While anything is pending, no speech is accepted and the speaking list doesn't change. So the floor returns to the same speaker, with the list in its former order.
+6. Only the debate's chair rules on a point of order, and never on their own speech or their own point.
+7. No matter is dropped. A point leaves the pile only with a ruling, and an appeal only with a result.
+8. A ruling is appealed at most once.
+9. Each senator has one vote on an appeal. Nobody else can cast it, and it can't be changed.
+10. A vote ends before its time is up only if the missing votes couldn't change the result.
+11. A ruling is overturned only if more vote to overturn it than to uphold it. A tie upholds it.
+12. A speech is struck just when a point against it was sustained and not overturned, or was overruled and then overturned.
+
+### The record
+13. No speech, ruling, result or line of the minutes is ever edited or removed.
+14. A debate isn't adjourned while anything is pending or a ruling can still be appealed. Once adjourned, it never changes.
+
+## Other rules that a user would notice
+- A senator who leaves the speaking list, or is passed over, may join it again at its end.
+- A speech can't be challenged while it's struck, or while a point or an appeal about it is pending. Each senator may challenge it once.
+- A ruling stays in force while it's under appeal.
+- The voters on an appeal are those who were senators when it was made, apart from any who were disabled or hadn't accepted their invitation. They have to be senators still when they vote, and may abstain.
+- A time limit is the least that people get. A late speech or vote counts until the chair passes over the speaker, or the chair or a senator closes the vote.
+- A speaker or a vote that was interrupted gets the whole time limit again.
+- Any chair may take over a debate, so that an absent one can't hold it up. The minutes record that.
+- The chair may adjourn with senators still on the speaking list, and is warned first.
