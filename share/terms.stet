@@ -1,0 +1,15 @@
+// The chamber's vocabulary, which the server and the page share. A form shows the message that
+// follows each `where`.
+
+pub type Motion = Text
+  where not it.is_blank() and it.char_count() <= 200, "State the motion in up to 200 characters."
+
+pub type Background = Text
+  where it.char_count() <= 2_000, "Keep the background to 2,000 characters."
+
+// A debate's time limit is how long a senator gets to speak, to appeal a ruling or to vote.
+pub table Pace | limit: Duration | label: Str   | suits: Str {
+  meeting      | 3m              | "3 minutes"  | "a live meeting"
+  evening      | 30m             | "30 minutes" | "an evening"
+  week         | 24h             | "24 hours"   | "a week between meetings"
+}

@@ -1,0 +1,48 @@
+import test_tabs { css, open_tab }
+import server/scenarios { anonymous }
+import ./account { join_by_form }
+import ./main { play }
+import ./people { invited }
+
+test "a chair opens debates, which are listed newest first" with scenarios, test_tabs {
+  play(() => {
+    tab = invited("Cleo", :chair).0.open_tab("/")
+    for motion in ["Fund the night bus", "Keep the library open"] {
+      tab.click("Open a debate")
+      tab.type("Motion", motion)
+      tab.click("Open the floor")
+      tab.visit("/")
+    }
+
+    expect tab.texts(css(".debate-card h2")) == ["Keep the library open", "Fund the night bus"]
+  })
+}
+
+test "a debate needs a motion" with scenarios, test_tabs {
+  play(() => {
+    tab = invited("Cleo", :chair).0.open_tab("/")
+    tab.click("Open a debate")
+    tab.type("Motion", " ")
+    tab.click("Open the floor")
+    expect tab.is_visible("State the motion in up to 200 characters.")
+  })
+}
+
+test "a newcomer sees the empty agenda until they sign out" with scenarios, test_tabs {
+  play(() => {
+    tab = open_tab("/")
+    join_by_form(tab, "ann")
+    expect tab.is_visible("No debate is open") and not tab.is_visible("Open a debate")
+    open_tab("/").click("Sign out")
+    expect tab.is_visible("Sign in") and not tab.is_visible("No debate is open")
+    expect anonymous().send(Server.agenda.current()) fails e and e.kind is :signed_out
+  })
+}
+
+test "only a chair can open a debate" with scenarios {
+  play(() => {
+    (caller, _) = invited("Ann", each(:observer, :senator))
+    expect caller.send(Server.agenda.open("Abolish the chair", "", :meeting)) fails e
+      and e.message == "Only a chair can open a debate."
+  })
+}
