@@ -13,3 +13,9 @@ pub table Pace | limit: Duration | label: Str   | suits: Str {
   evening      | 30m             | "30 minutes" | "an evening"
   week         | 24h             | "24 hours"   | "a week between meetings"
 }
+
+pub const longest_speech = 4_000
+
+pub type SpeechText = Text
+  where not it.is_blank() and it.char_count() <= longest_speech,
+    "Write a speech of up to 4,000 characters."

@@ -31,6 +31,6 @@ export mutation open(
 ) -> Text {
   access.check_may_open_debates(user)
   id = tx.new_id()
-  db.debates.insert(id, Debate { motion, background, pace, chair: tx.user_id, opened_at: tx.now })
+  db.debates.insert(id, Debate(motion, background, pace, tx.user_id, tx.now))
   id
 }

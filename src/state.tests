@@ -17,14 +17,7 @@ test "only an admin can set someone else's name" {
 }
 
 test "only a chair opens a debate" {
-  debate = Debate {
-    motion: "Tea",
-    background: "",
-    pace: :meeting,
-    chair: "cleo",
-    opened_at: Moment.epoch(),
-  }
-
+  debate = Debate("Tea", "", :meeting, "cleo", Moment.epoch())
   expect is_allowed("cleo", Role.chair.rank(), current => current.debates.put("1", debate))
   expect not is_allowed("cleo", Role.senator.rank(), current => current.debates.put("1", debate))
 }
