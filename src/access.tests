@@ -1,9 +1,11 @@
 import server/access_test { Customer }
-import server/scenarios { anonymous }
+import server/scenarios { TestClient, anonymous, wait }
 import server/two_worlds
 import ./account { joined, signed_in }
 import ./main { play }
 import ./people { invited }
+import ./agenda
+import ./floor
 
 // This fails if a user can see or change what's another's, or use what's only for admins. It finds
 // each export by itself. What the app is meant to share is listed here.
@@ -13,6 +15,8 @@ test "each route keeps users apart" with scenarios {
     :shared("/_calls/account/join"),
     :shared("/_calls/reset/*"),
     :shared("/_calls/agenda/current"),
+    :shared("/_calls/record/speeches"),
+    :shared_input("/_calls/floor/*", "id"),
   ])
 }
 
@@ -37,11 +41,25 @@ fn set_up_users(name: Str) -> Customer {
   (signed_out, admin) = (joined("old-{name}"), signed_in("admin"))
   expect signed_out.post("/_calls/sign_out", "").status() == 204
   ((chair, _), (leaver, leaver_id)) = (invited(name, :chair), invited("left-{name}", :admin))
+  (senator, senator_id) = invited("senator-{name}", :senator)
+  hold_debate(chair, senator, senator_id)
   Customer {
-    people: [chair],
+    people: [chair, senator],
     staff: [copy admin],  // They may see every user's data.
     staff_only: ["/_calls/people/*"],
     refused: [(signed_out, "/_calls/account/me")],
     leavers: [(leaver, admin.new_call(Server.people.set_disabled(leaver_id, true)))],
   }
+}
+
+// Most acts work only at the right moment, which the access test can't find by itself.
+fn hold_debate(chair: TestClient, senator: TestClient, senator_id: Str) {
+  id = chair.send(Server.agenda.open("Fund the night bus", "", :meeting))
+  senator.send(Server.floor.join_list(id))
+  senator.send(Server.floor.leave_list(id))
+  senator.send(Server.floor.join_list(id))
+  wait(3m)
+  chair.send(Server.floor.pass_over(id, senator_id))
+  senator.send(Server.floor.join_list(id))
+  senator.send(Server.floor.speak(id, "Only a fool would walk."))
 }

@@ -61,6 +61,7 @@ pub fn actor_named(id: Str) -> Actor {
     role: match id {
       "chair" | "deputy" => :chair
       "observer" => :observer
+      "admin" => :admin
       else => :senator
     },
   }

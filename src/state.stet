@@ -1,10 +1,14 @@
 // What the server saves, and the rules that it follows. Rows are held in memory, and each change is
 // synced to a log on disk before the reply is sent.
 import server/members
+import server/private_rows { Private }
 import server/saved_state
 import server/store
+import ../share/terms { SpeechText }
+import ./acts { Actor }
 import ./debate { Debate }
 import ./roles { Role }
+import ./safeguards { Change }
 
 // A form shows the message that follows each `where`.
 pub type UserName = Text
@@ -14,6 +18,8 @@ pub type State {
   // By user id. Show these to others, and not email addresses.
   pub names: store.Table<Text, UserName> = store.Table(),
   pub debates: store.Table<Text, Debate> = store.Table(),  // by id
+  // What was said, by debate and speaker. Only access.stet can look inside these.
+  pub words: store.Table<(Text, Text), Private<SpeechText>> = store.Table(),
 }
 
 pub State is store.Tables
@@ -39,19 +45,46 @@ pub State is saved_state.Stored {
   // This runs after every change, whichever mutation, job or sign-up made it. If a rule is broken,
   // nothing is saved. state.tests breaks each one on purpose.
   fn rules(before: State, after: State, edit tx: saved_state.Tx) {
-    // A new table won't compile until it's listed here. Give it a rule, or write `name: _`.
-    State { names, debates } = after
+    State { names, debates, words } = after  // A new table won't compile until it's listed here.
+    actor = Actor(tx.user_id, tx.role)
 
-    only_own_name = names.all_changes(before.names, (member_id, _, _) => member_id == tx.user_id)
+    only_own_name = names.all_changes(before.names, (member_id, _, _) => member_id == actor.id)
     tx.guard_rule(
       "only an admin can set someone else's name",
-      only_own_name or tx.role >= Role.admin.rank(),
+      only_own_name or actor.role is :admin,
     )
 
-    opened_by_chair = debates.all_changes(before.debates, (_, was, _) => {
-      was is not none or roles.with_rank(tx.role).may_preside()
+    opened_by_chair = debates.all_changes(before.debates, (_, was, next) => {
+      next is not none and (was is not none or actor.role is :chair | :admin)
     })
 
-    tx.guard_rule("only a chair opens a debate", opened_by_chair)
+    kept_debates =
+      tx.keeps_rule("only a chair opens a debate, and none is removed", opened_by_chair)
+    proved require kept_debates
+
+    kept_words =
+      tx.keeps_rule("a speech's words never change", words.all_old_rows(before.words, _ => false))
+    proved require kept_words
+
+    kept_turns = tx.keeps_rule(
+      "a senator speaks once, in their turn",
+      all_edits(before, after, tx, safeguards.is_spoken_in_turn),
+    )
+    proved require kept_turns
+
+    kept_list = tx.keeps_rule(
+      "the speaking list is fair",
+      all_edits(before, after, tx, safeguards.keeps_list_fair),
+    )
+    proved require kept_list
   }
+}
+
+// Whether `rule` accepts each debate that the change has edited.
+fn all_edits(before: State, after: State, tx: saved_state.Tx, rule: fn(Change) -> Bool) -> Bool {
+  after.debates.all_changes(before.debates, (_, old_row, new_row) => {
+    was = old_row else return true
+    next = new_row else return true
+    rule(Change { was, next, actor: Actor(tx.user_id, tx.role), now: tx.now })
+  })
 }

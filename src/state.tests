@@ -1,23 +1,71 @@
 // These tests break each rule in `State.rules` on purpose. The mutations never do, so nothing else
-// would notice if a rule were weakened or removed. The same works for a rule that you add.
-
-// Returns whether the rules let `user_id` make this edit.
-fn is_allowed(user_id: Str, role: Int = 0, make_edit: fn(edit State)) -> Bool {
-  before = State {}
-  var after = copy before, tx = saved_state.fake_tx(user_id, Moment.epoch(), role)
-  make_edit(edit after)
-  saved_state.run_rules(before, after, edit tx)
-  tx.broken_rule is none  // It's an Error, whose text() is the rule's message, or else its name.
-}
+// would notice if a rule were weakened or removed.
+import ./debate { Speech }
+import ./procedure { actor_named, Sitting }
 
 test "only an admin can set someone else's name" {
-  expect is_allowed("ann", current => current.names.put("ann", "Ann"))
-  expect not is_allowed("bo", current => current.names.put("ann", "Ann"))
-  expect is_allowed("bo", Role.admin.rank(), current => current.names.put("ann", "Ann"))
+  var after = State {}
+  after.names.put("ann", "Ann")
+  expect broken_rule(State {}, after, each("ann", "admin")) is none
+  expect broken_rule(State {}, after, each("bo", "chair"))
+    == "only an admin can set someone else's name"
 }
 
-test "only a chair opens a debate" {
-  debate = Debate("Tea", "", :meeting, "cleo", Moment.epoch())
-  expect is_allowed("cleo", Role.chair.rank(), current => current.debates.put("1", debate))
-  expect not is_allowed("cleo", Role.senator.rank(), current => current.debates.put("1", debate))
+test "only a chair opens a debate, and none is removed" {
+  rule = "only a chair opens a debate, and none is removed"
+  opened = state_with(Debate("Tea", "", :meeting, "chair", Moment.epoch()))
+  expect broken_rule(State {}, opened, "chair") is none
+  expect broken_rule(State {}, opened, "ann") == rule
+  expect broken_rule(opened, State {}, "chair") == rule
+}
+
+test "a speech's words never change" {
+  var before = State {}, after = State {}
+  before.words.put(("1", "ann"), Private("ann", "Yes."))
+  after.words.put(("1", "ann"), Private("ann", "No."))
+  expect broken_rule(before, after, "ann") == "a speech's words never change"
+}
+
+test "a senator speaks once, in their turn" {
+  rule = "a senator speaks once, in their turn"
+  var sitting = Sitting()
+  expect broken_by(sitting, "bo", debate => add_speech(edit debate, "bo")) is none
+  expect broken_by(sitting, "cy", debate => add_speech(edit debate, each("bo", "cy"))) == rule
+  expect broken_by(sitting, "ann", debate => debate.speeches.clear()) == rule
+  sitting.debate.speaking_list = ["ann"]
+  expect broken_by(sitting, "ann", debate => add_speech(edit debate, "ann")) == rule
+}
+
+test "the speaking list is fair" {
+  rule = "the speaking list is fair"
+  expect broken_by(Sitting(), "ed", debate => debate.speaking_list.push("ed")) is none
+  expect broken_by(Sitting(), "ed", debate => debate.speaking_list.insert(1, "ed")) == rule
+  expect broken_by(Sitting(), "cy", debate => debate.speaking_list.push("cy")) == rule
+  expect broken_by(Sitting(), each("cy", "chair"), debate => debate.speaking_list = ["cy", "di"])
+    == rule
+}
+
+// ## Helpers
+
+fn add_speech(edit debate: Debate, speaker: Str) {
+  debate.speeches.push(Speech { speaker, at: Moment.epoch() })
+}
+
+fn state_with(debate: Debate) -> State {
+  var state = State {}
+  state.debates.put("1", debate)
+  state
+}
+
+// Returns the rule that stops this person from making the edit, if any does.
+fn broken_by(sitting: Sitting, user_id: Str, make_edit: fn(edit Debate)) -> Text? {
+  var next = copy sitting.debate
+  make_edit(edit next)
+  broken_rule(state_with(sitting.debate), state_with(next), user_id, now: sitting.now)
+}
+
+fn broken_rule(before: State, after: State, user_id: Str, now: Moment = Moment.epoch()) -> Text? {
+  var tx = saved_state.fake_tx(user_id, now, actor_named(user_id).role.rank())
+  saved_state.run_rules(before, after, edit tx)
+  tx.broken_rule.map(rule => "{rule.text()}")
 }

@@ -1,0 +1,38 @@
+// What people do in a debate. Each mutation is one act, and procedure.stet decides what comes of
+// it.
+import calls
+import server/backend { Tx }
+import server/private_rows { Private }
+import ../share/terms { SpeechText }
+import ./access
+import ./acts { Act, Actor }
+import ./procedure
+import ./roles
+import ./state { State }
+
+export mutation join_list(edit db: State, edit tx: Tx, id: Text) {
+  perform(edit db, tx, id, :join_list)
+}
+
+export mutation leave_list(edit db: State, edit tx: Tx, id: Text) {
+  perform(edit db, tx, id, :leave_list)
+}
+
+export mutation speak(edit db: State, edit tx: Tx, id: Text, words: SpeechText) {
+  perform(edit db, tx, id, :speak)
+  db.words.insert((id, tx.user_id), Private(tx.user_id, words))
+}
+
+export mutation pass_over(edit db: State, edit tx: Tx, id: Text, speaker: Text) {
+  perform(edit db, tx, id, :pass_over(speaker))
+}
+
+fn perform(edit db: State, tx: Tx, id: Str, act: Act) {
+  actor = Actor(tx.user_id, tx.role)
+  debate = access.debate(db, id)
+  next = procedure.apply(debate, actor, act, tx.now) catch refusal {
+    fail calls.forbidden(refusal.message)
+  }
+
+  db.debates.put(id, next)
+}

@@ -1,0 +1,34 @@
+// The senate that the scenes share.
+import calls { ExportCall }
+import server/scenarios { TestClient }
+import ./agenda
+import ./floor
+import ./people { invited }
+import ./roles
+
+pub data Seat { client: TestClient, id: Text }
+pub data Senate { debate: Text, chair: Seat, ann: Seat, bo: Seat, cy: Seat, di: Seat }
+
+pub fn seat(name: Str, role: roles.Role) -> Seat {
+  (client, id) = invited(name, role)
+  Seat { client, id }
+}
+
+// Cleo is in the chair, and the time limit is three minutes. Ann has spoken, Bo has the floor, and
+// Di and then Cy are waiting.
+pub fn in_session() -> Senate {
+  chair = seat("Cleo", :chair)
+  [ann, bo, cy, di] = ["Ann", "Bo", "Cy", "Di"].map(name => seat(name, :senator)) else never
+  debate = chair.send(Server.agenda.open("Fund the night bus", "", :meeting))
+  for senator in [ann, bo, di, cy] { senator.send(Server.floor.join_list(debate)) }
+  ann.send(Server.floor.speak(debate, "Only a fool would walk."))
+  Senate { debate, chair, ann, bo, cy, di }
+}
+
+pub fn Seat.send<T: Owned>(self, call: ExportCall<T>) -> T { @client.send(call) }
+
+// Returns the words with which the server refuses the call.
+pub fn Seat.refusal(self, call: ExportCall<()>) -> Text {
+  @send(call) catch error { return error.message }
+  "It wasn't refused."
+}
