@@ -16,6 +16,22 @@ h1 { font-size: clamp(1.6rem, 4vw, 2.2rem); line-height: 1.15 }
 .me small { display: block; color: var(--muted-foreground); text-transform: capitalize }
 .short-form { max-width: 28rem }
 
+/* A link to part of a screen has to clear the bar and the banner. */
+main [id] { scroll-margin-top: 10rem }
+
+.eyebrow {
+  color: var(--muted-foreground);
+  font: 600 .75rem var(--font-sans);
+  letter-spacing: .08em;
+  text-transform: uppercase;
+}
+
+.words { font: 1.1rem/1.55 var(--font-heading); white-space: pre-wrap }
+textarea.words { min-height: 8rem }
+
+/* Each kind of business has one color, wherever it's shown. */
+.awaiting-speakers, .awaiting-speech { --ink: var(--primary-text); --tint: var(--selected) }
+
 .sign-in { width: 100%; max-width: 24rem; margin-inline: auto }
 .signed-out { visibility: hidden }
 .sign-in-again { width: 26rem; border: 0; background: none; box-shadow: none }

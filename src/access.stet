@@ -2,7 +2,9 @@
 import calls
 import server/backend { User }
 import server/private_rows
+import ./acts { Act, Actor }
 import ./debate { Debate }
+import ./in_order
 import ./roles
 import ./state { State }
 
@@ -24,4 +26,14 @@ pub fn debate(db: State, id: Str) -> Debate {
 pub fn words(db: State, _user: User, id: Str, speaker: Str) -> Text? {
   stored = try db.words.get((id, speaker))
   try stored.read(private_rows.read_as(stored.owner))
+}
+
+// The page offers just the acts that this allows, which are those that the server would accept.
+pub fn may(user: User, debate: Debate, act: Act, now: Moment) -> Bool {
+  in_order.refusal(debate, Actor(user.id, user.role), act, now) is none
+}
+
+// A senator can prepare their speech while they wait.
+pub fn may_draft(user: User, debate: Debate) -> Bool {
+  roles.with_rank(user.role) is :senator and not debate.has_spoken(user.id)
 }

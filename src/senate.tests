@@ -1,6 +1,7 @@
 // The senate that the scenes share.
 import calls { ExportCall }
-import server/scenarios { TestClient }
+import test_tabs { BrowserTab, css }
+import server/scenarios { TestClient, wait }
 import ./agenda
 import ./floor
 import ./people { invited }
@@ -32,3 +33,13 @@ pub fn Seat.refusal(self, call: ExportCall<()>) -> Text {
   @send(call) catch error { return error.message }
   "It wasn't refused."
 }
+
+// ## Reading the debate's screen
+
+pub fn Seat.watch(self, debate: Str) -> BrowserTab { @client.open_tab("/debates/{debate}") }
+
+// Waits for other people's changes to reach every tab.
+pub fn catch_up() { wait(3s) }
+
+pub fn headline(tab: BrowserTab) -> Text { tab.texts(css(".turn h2")).join("") }
+pub fn speaking_list(tab: BrowserTab) -> List<Text> { tab.texts(css(".speaking-list b")) }

@@ -1,0 +1,39 @@
+// The floor of one debate.
+import locale
+import ../../src/overview { Overview }
+import ../../src/record
+import ./layout { Shell }
+import ./speaking_list { SpeakingList }
+import ./speech_form { SpeechForm }
+import ./speeches { Speeches }
+import ./turn_banner { TurnBanner }
+
+view DebateScreen(id: Text) at "/debates/{id}" in Shell {
+  live debate = await Server.overview.of_debate(id)
+  live delivered = await Server.record.speeches(id)
+
+  <title>"{if @debate.turn.is_yours { "Your turn · " } else { "" }}{@debate.motion}"</title>
+  <Heading debate={@debate}/>
+  <TurnBanner turn={@debate.turn}/>
+  <div class="chamber">
+    <aside aria-label="Order of business">
+      <SpeakingList debate={@debate}/>
+    </aside>
+    <div class="record">
+      <Speeches speeches={@delivered}/>
+      if @debate.may_draft { <SpeechForm debate={@debate}/> }
+    </div>
+  </div>
+}
+
+view Heading(debate: Overview) {
+  <header>
+    <hgroup>
+      <h1>{debate.motion}</h1>
+      <p class="particulars">
+        "{debate.chair} presiding · Opened {locale.moment_date(debate.opened_at)} · Time limit of {debate.pace.label}"
+      </p>
+      if not debate.background.is_blank() { <p class="background">{debate.background}</p> }
+    </hgroup>
+  </header>
+}

@@ -1,0 +1,42 @@
+// Says who must act now.
+import icons { Icon }
+import locale
+import widgets/relative_time { RelativeTime }
+import ../../src/turn { Turn }
+
+pub view TurnBanner(turn: Turn) {
+  <div class="turn awaiting-{turn.awaiting.name}" class.yours={turn.is_yours}>
+    <TurnIcon turn={turn}/>
+    <div>
+      <h2 role="status">{headline(turn)}</h2>
+      <p><Detail turn={turn}/></p>
+    </div>
+    if turn.is_yours and turn.awaiting is :speech {
+      <a class="button" href="#your-speech">"Write your speech"</a>
+    }
+  </div>
+}
+
+pub view TurnIcon(turn: Turn) {
+  match turn.awaiting {
+    :speakers => <Icon name={icons.list_plus}/>
+    :speech => <Icon name={icons.mic}/>
+  }
+}
+
+pub fn headline(turn: Turn) -> Text {
+  names = locale.list(turn.names)
+  match turn.awaiting {
+    :speakers => "The floor is open"
+    :speech if turn.is_yours => "You have the floor"
+    :speech => "{names} has the floor"
+  }
+}
+
+view Detail(turn: Turn) {
+  match turn.awaiting {
+    :speakers => "The first senator to join the speaking list speaks next."
+    :speech if turn.is_time_up => "Time is up, so the chair may move on to the next speaker."
+    :speech => { "Time is up " <RelativeTime at={turn.deadline}/> "." }
+  }
+}

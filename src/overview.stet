@@ -1,0 +1,47 @@
+// Where a debate stands now, and what the user can do about it.
+import server/backend { Now, User }
+import ../share/terms { Pace }
+import ./access
+import ./account { name_of }
+import ./state { State }
+import ./turn { Turn }
+
+pub data Listed { key id: Text, name: Text, is_you: Bool, may_pass_over: Bool }
+
+pub data Overview {
+  id: Text,
+  motion: Text,
+  background: Text,
+  pace: Pace,
+  chair: Text,
+  opened_at: Moment,
+  turn: Turn,
+  speaking_list: List<Listed>,
+  may_join: Bool,
+  may_leave: Bool,
+  may_draft: Bool,
+  may_speak: Bool,
+}
+
+export query of_debate(user: User, db: State, now: Now, id: Text) -> Overview {
+  debate = access.debate(db, id)
+  Overview {
+    id,
+    motion: debate.motion,
+    background: debate.background,
+    pace: debate.pace,
+    chair: name_of(db, debate.chair),
+    opened_at: debate.opened_at,
+    turn: turn.current(db, user, debate, now),
+    speaking_list: debate.speaking_list.map(senator => Listed {
+      id: senator,
+      name: name_of(db, senator),
+      is_you: senator == user.id,
+      may_pass_over: access.may(user, debate, :pass_over(senator), now),
+    }),
+    may_join: access.may(user, debate, :join_list, now),
+    may_leave: access.may(user, debate, :leave_list, now),
+    may_draft: access.may_draft(user, debate),
+    may_speak: access.may(user, debate, :speak, now),
+  }
+}

@@ -1,0 +1,87 @@
+// The debate's screen, as each kind of person uses it.
+import test_tabs { css }
+import server/scenarios { wait }
+import ./main { play }
+import ./senate { catch_up, headline, in_session, seat, Senate, speaking_list }
+import ./agenda
+
+with scenarios, test_tabs
+
+test "a speech is shown to everyone, and the floor passes to the next senator" {
+  play(() => {
+    Senate { debate, bo, di, .. } = in_session()
+    (speaker, next) = (bo.watch(debate), di.watch(debate))
+    expect headline(speaker) == "You have the floor" and headline(next) == "Bo has the floor"
+    expect speaking_list(next) == ["Bo", "Di (you)", "Cy"]
+    expect next.texts(css(".speaking-list small")) == ["Has the floor", "Next", "2 ahead"]
+    expect next.is_disabled("Deliver speech")
+
+    speaker.type("Your speech", "I walk.")
+    speaker.click("Deliver speech")
+    catch_up()
+    expect next.texts(css(".speech h3")) == ["Ann", "Bo"]
+    expect next.texts(css(".speech .words")) == ["Only a fool would walk.", "I walk."]
+    expect next.texts(css(".speech-count")) == ["2 speeches"]
+    expect headline(next) == "You have the floor" and next.is_enabled("Deliver speech")
+    expect not speaker.is_visible("Deliver speech")
+      and not speaker.is_visible("Join the speaking list")
+  })
+}
+
+test "a new debate's floor goes to the first senator who asks" {
+  play(() => {
+    debate = seat("Cleo", :chair).send(Server.agenda.open("Tea", "It's cold.", :week))
+    tab = seat("Ann", :senator).watch(debate)
+    expect tab.is_visible("Cleo presiding · Opened Mar 1, 2027 · Time limit of 24 hours")
+    expect tab.is_visible("It's cold.") and tab.is_visible("Nobody has spoken.")
+    expect headline(tab) == "The floor is open"
+    tab.click("Join the speaking list")
+    expect headline(tab) == "You have the floor"
+  })
+}
+
+test "a senator gives up their place, and joins again at the end" {
+  play(() => {
+    Senate { debate, di, .. } = in_session()
+    tab = di.watch(debate)
+    tab.click("Leave the list")
+    tab.click("Give it up")
+    tab.click("Join the speaking list")
+    expect speaking_list(tab) == ["Bo", "Cy", "Di (you)"]
+  })
+}
+
+test "a draft lasts through a reload, and one that's too long is explained" {
+  play(() => {
+    Senate { debate, bo, .. } = in_session()
+    (tab, too_long) = (bo.watch(debate), "a".repeat(4_001))
+    tab.type("Your speech", too_long)
+    wait(2s)
+    tab.reload()
+    tab.click("Deliver speech")
+    expect tab.is_visible("Write a speech of up to 4,000 characters.")
+    expect tab.value("Your speech") == too_long
+  })
+}
+
+test "the chair is offered to pass over a speaker once their time is up" {
+  play(() => {
+    Senate { debate, chair, cy, .. } = in_session()
+    tab = chair.watch(debate)
+    wait(30s)  // Two and a half minutes are left, which is shown rounded down.
+    expect tab.texts(css(".turn p")) == ["Time is up in 2 minutes."]
+    expect not tab.is_visible("Pass over Bo")
+    wait(3m + 5s)
+    expect tab.is_visible("Time is up, so the chair may move on to the next speaker.")
+    expect not cy.watch(debate).is_visible("Pass over Bo")
+    tab.click("Pass over Bo")
+    expect speaking_list(tab) == ["Di", "Cy"]
+  })
+}
+
+test "an observer reads the debate, and is offered nothing to do" {
+  play(() => {
+    tab = seat("Olga", :observer).watch(in_session().debate)
+    expect tab.is_visible("Only a fool would walk.") and tab.count(css("main button")) == 0
+  })
+}
