@@ -19,3 +19,19 @@ pub const longest_speech = 4_000
 pub type SpeechText = Text
   where not it.is_blank() and it.char_count() <= longest_speech,
     "Write a speech of up to 4,000 characters."
+
+// The rules of debate, one of which a point of order says that a speech broke.
+pub table Ground | title: Str            | wording: Str {
+  relevance      | "Relevance"           | "Keep to the motion."
+  personalities  | "No personal attacks" | "Answer the argument, and leave people's character and motives alone."
+  decorum        | "Decorum"             | "Use language that's fit for the chamber."
+  accuracy       | "Fair quotation"      | "Don't misstate what someone has said."
+  confidence     | "Confidentiality"     | "Don't reveal private or closed-session matters."
+  bylaws         | "The bylaws"          | "Follow the senate's other rules. Say which one."
+}
+
+pub type Reason = Text
+  where not it.is_blank() and it.char_count() <= 600, "Give a reason of up to 600 characters."
+
+// What becomes of a point of order. If it's sustained, the speech is struck.
+pub type Verdict = sustained | overruled

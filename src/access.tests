@@ -63,4 +63,6 @@ fn hold_debate(chair: TestClient, senator: TestClient, senator_id: Str) {
   chair.send(Server.floor.pass_over(id, senator_id))
   senator.send(Server.floor.join_list(id))
   senator.send(Server.floor.speak(id, "Only a fool would walk."))
+  senator.send(Server.floor.raise_point(id, senator_id, :decorum, "That was rude."))
+  chair.send(Server.floor.rule(id, 1, :sustained, "It was."))
 }

@@ -1,4 +1,6 @@
 // Everything that someone can do in a debate.
+import ../share/terms { Reason, Verdict }
+import ./matters { Complaint }
 import ./roles { Role }
 
 pub data Actor { id: Text, role: Role }
@@ -6,4 +8,13 @@ pub data Actor { id: Text, role: Role }
 pub fn Actor.new(id: Str, rank: Int) -> Actor { Actor { id, role: roles.with_rank(rank) } }
 
 // An act names what it's about, so that one from an old screen can't land on something else.
-pub type Act = join_list | leave_list | speak | pass_over(speaker: Text)
+pub type Act =
+  | join_list
+  | leave_list
+  | speak
+  | pass_over(speaker: Text)
+  | raise_point(Complaint)
+  | rule(point: Int, verdict: Verdict, reason: Reason)
+
+// Whether the act is part of the debate itself, which lies under the whole pile.
+pub fn Act.is_on_floor(self) -> Bool { self is :join_list | :leave_list | :speak | :pass_over(_) }

@@ -1,5 +1,6 @@
 // A debate as it's saved, and what can be read from one. People appear in it by their account ids.
 import ../share/terms { Background, Motion, Pace }
+import ./matters { Matter, Point, Ruling }
 
 // A senator speaks only once, so a speech is known by its speaker. Its words are saved apart.
 pub data Speech { speaker: Text, at: Moment }
@@ -15,6 +16,10 @@ pub data Debate {
   // The senator at its head has the floor.
   speaking_list: List<Text> = [],
   speeches: List<Speech> = [],
+  // The matters that are pending, with the topmost last. While it has any, the debate is suspended.
+  pile: List<Matter> = [],
+  points_raised: Int = 0,
+  rulings: List<Ruling> = [],
 }
 
 pub fn Debate.new(
@@ -35,3 +40,22 @@ pub fn Debate.has_spoken(self, senator: Str) -> Bool {
 
 // When the time is up for whoever has to act now.
 pub fn Debate.deadline(self) -> Moment { @waiting_since + @pace.limit }
+
+pub fn Debate.is_suspended(self) -> Bool { not @pile.is_empty() }
+
+// The point that's on top of the pile, if it has this number.
+pub fn Debate.top_point(self, number: Int) -> Point? {
+  if @pile.last() is some(:point(point)) and point.number == number { point } else { none }
+}
+
+pub fn Debate.is_challenged(self, speaker: Str) -> Bool {
+  @pile.any(matter => matter.origin().complaint.speaker == speaker)
+}
+
+pub fn Debate.rulings_on(self, speaker: Str) -> List<Ruling> {
+  @rulings.filter(ruling => ruling.point.complaint.speaker == speaker)
+}
+
+pub fn Debate.is_struck(self, speaker: Str) -> Bool {
+  @rulings.any(ruling => ruling.point.complaint.speaker == speaker and ruling.verdict is :sustained)
+}

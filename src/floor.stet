@@ -3,9 +3,10 @@
 import calls
 import server/backend { Tx }
 import server/private_rows { Private }
-import ../share/terms { SpeechText }
+import ../share/terms { Ground, Reason, SpeechText, Verdict }
 import ./access
 import ./acts { Act, Actor }
+import ./matters { Complaint }
 import ./procedure
 import ./roles
 import ./state { State }
@@ -25,6 +26,28 @@ export mutation speak(edit db: State, edit tx: Tx, id: Text, words: SpeechText) 
 
 export mutation pass_over(edit db: State, edit tx: Tx, id: Text, speaker: Text) {
   perform(edit db, tx, id, :pass_over(speaker))
+}
+
+export mutation raise_point(
+  edit db: State,
+  edit tx: Tx,
+  id: Text,
+  speaker: Text,
+  ground: Ground,
+  reason: Reason,
+) {
+  perform(edit db, tx, id, :raise_point(Complaint { speaker, ground, reason }))
+}
+
+export mutation rule(
+  edit db: State,
+  edit tx: Tx,
+  id: Text,
+  point: Int,
+  verdict: Verdict,
+  reason: Reason,
+) {
+  perform(edit db, tx, id, :rule(point, verdict, reason))
 }
 
 fn perform(edit db: State, tx: Tx, id: Str, act: Act) {

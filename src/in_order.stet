@@ -3,33 +3,44 @@
 import ./acts { Act, Actor }
 import ./debate { Debate }
 
-pub table Refusal | message: Str {
-  not_a_senator   | "Only a senator can do that."
-  not_the_chair   | "Only this debate's chair can do that."
-  already_listed  | "You're already on the speaking list."
-  already_spoke   | "You've already made your speech in this debate."
-  not_listed      | "You aren't on the speaking list."
-  not_your_turn   | "You don't have the floor, so your speech wasn't delivered."
-  floor_has_moved | "That senator no longer has the floor."
-  time_is_not_up  | "The time isn't up yet."
+pub table Refusal    | message: Str {
+  not_a_senator      | "Only a senator can do that."
+  not_the_chair      | "Only this debate's chair can do that."
+  already_listed     | "You're already on the speaking list."
+  already_spoke      | "You've already made your speech in this debate."
+  not_listed         | "You aren't on the speaking list."
+  not_your_turn      | "You don't have the floor, so your speech wasn't delivered."
+  floor_has_moved    | "That senator no longer has the floor."
+  time_is_not_up     | "The time isn't up yet."
+  suspended          | "The debate is suspended. Try again once the pending business is settled."
+  no_such_speech     | "There's no such speech in this debate."
+  already_struck     | "That speech has already been struck."
+  under_challenge    | "A challenge to that speech is already pending."
+  already_challenged | "You've already raised a point of order about that speech."
+  not_on_top         | "That matter is no longer on top of the pile. It has been settled or interrupted."
+  own_case           | "You can't rule on your own speech or point. Another chair has to take over."
 }
 
 // Returns why the act is out of order, or none if it's in order.
 pub fn refusal(debate: Debate, actor: Actor, act: Act, now: Moment) -> Refusal? {
   if role_refusal(debate, actor, act) is some(reason) { return reason }
+  if act.is_on_floor() and debate.is_suspended() { return :suspended }
 
   match act {
     :join_list => joining_refusal(debate, actor.id)
     :leave_list => unless(debate.speaking_list.has(actor.id), :not_listed)
     :speak => speaking_refusal(debate, actor.id)
     :pass_over(speaker) => passing_refusal(debate, speaker, now)
+    :raise_point(complaint) => challenge_refusal(debate, actor.id, complaint.speaker)
+    :rule(number, _, _) => ruling_refusal(debate, actor.id, number)
   }
 }
 
 fn role_refusal(debate: Debate, actor: Actor, act: Act) -> Refusal? {
   match act {
-    :join_list | :speak => unless(actor.role is :senator, :not_a_senator)
-    :pass_over(_) => unless(actor.role.may_preside() and actor.id == debate.chair, :not_the_chair)
+    :join_list | :speak | :raise_point(_) => unless(actor.role is :senator, :not_a_senator)
+    :pass_over(_) | :rule(_, _, _) =>
+      unless(actor.role.may_preside() and actor.id == debate.chair, :not_the_chair)
     :leave_list => none  // Someone who has lost their seat can still make way.
   }
 }
@@ -47,6 +58,23 @@ fn speaking_refusal(debate: Debate, senator: Str) -> Refusal? {
 fn passing_refusal(debate: Debate, speaker: Str, now: Moment) -> Refusal? {
   if not debate.has_floor(speaker) { return :floor_has_moved }
   unless(now >= debate.deadline(), :time_is_not_up)
+}
+
+fn challenge_refusal(debate: Debate, senator: Str, speaker: Str) -> Refusal? {
+  if not debate.has_spoken(speaker) { return :no_such_speech }
+  if debate.is_challenged(speaker) { return :under_challenge }
+  if debate.is_struck(speaker) { return :already_struck }
+  unless(
+    debate.rulings_on(speaker).all(ruling => ruling.point.raiser != senator),
+    :already_challenged,
+  )
+}
+
+fn ruling_refusal(debate: Debate, chair: Str, number: Int) -> Refusal? {
+  point = debate.top_point(number) else return :not_on_top
+
+  // A senator can be made a chair partway through a debate.
+  unless(chair != point.raiser and chair != point.complaint.speaker, :own_case)
 }
 
 fn unless(is_allowed: Bool, reason: Refusal) -> Refusal? {

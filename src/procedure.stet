@@ -2,29 +2,46 @@
 import ./acts { Act, Actor }
 import ./debate { Debate, Speech }
 import ./in_order
+import ./matters { Point, Ruling }
 
 // Returns the debate as it is after the act, or fails with the reason that it's out of order.
 pub fn apply(debate: Debate, actor: Actor, act: Act, now: Moment) -> Debate {
   if in_order.refusal(debate, actor, act, now) is some(refusal) { fail refusal }
 
   var next = copy debate
-  match act {
-    :join_list => next.speaking_list.push(actor.id)
-    :leave_list => take_off_list(edit next, actor.id)
-    :speak => {
-      next.speeches.push(Speech { speaker: actor.id, at: now })
-      take_off_list(edit next, actor.id)
-    }
-    :pass_over(speaker) => take_off_list(edit next, speaker)
-  }
-
+  carry_out(edit next, actor.id, act, now)
   if has_moved_on(debate, next) { next.waiting_since = now }
   next
 }
 
+fn carry_out(edit debate: Debate, actor: Str, act: Act, now: Moment) {
+  match act {
+    :join_list => debate.speaking_list.push(actor)
+    :leave_list => take_off_list(edit debate, actor)
+    :speak => {
+      debate.speeches.push(Speech { speaker: actor, at: now })
+      take_off_list(edit debate, actor)
+    }
+    :pass_over(speaker) => take_off_list(edit debate, speaker)
+    :raise_point(complaint) => {
+      debate.points_raised += 1
+      debate.pile.push(:point(Point {
+        number: debate.points_raised,
+        complaint,
+        raiser: actor,
+        at: now,
+      }))
+    }
+    :rule(_, verdict, reason) => {
+      some(:point(point)) = debate.pile.pop() else panic("only the top point can be ruled on")
+      debate.rulings.push(Ruling { point, verdict, reason, chair: actor, at: now })
+    }
+  }
+}
+
 // Whether the chamber is now waiting for something else, which gets the whole time limit.
 fn has_moved_on(was: Debate, next: Debate) -> Bool {
-  was.speaking_list.first() != next.speaking_list.first()
+  was.pile.size != next.pile.size or was.speaking_list.first() != next.speaking_list.first()
 }
 
 fn take_off_list(edit debate: Debate, senator: Str) {

@@ -1,4 +1,6 @@
+import ../share/terms { Verdict }
 import ./in_order { Refusal }
+import ./matters { Complaint }
 
 // ## The floor
 
@@ -38,6 +40,50 @@ test "the chair can pass over a speaker only once their own time is up" {
   expect sitting.debate.speaking_list == ["cy", "di", "ed"]
 }
 
+// ## Points of order
+
+test "nothing happens on the floor while a point is pending" {
+  var sitting = two_points()
+  sitting.now += 1h
+  expect sitting.act("cy", each(Act.speak, Act.leave_list)) fails Refusal.suspended
+  expect sitting.act("ed", :join_list) fails Refusal.suspended
+  expect sitting.act("chair", :pass_over("cy")) fails Refusal.suspended
+}
+
+test "points are settled in reverse order, and the speaker then gets their whole time again" {
+  var sitting = two_points()
+  sitting.now += 1h
+  expect sitting.rule(1, :sustained) fails Refusal.not_on_top
+  sitting.rule(2, :overruled)
+  expect sitting.rule(2, :sustained) fails Refusal.not_on_top
+  expect sitting.act("cy", :speak) fails Refusal.suspended
+  sitting.rule(1, :sustained)
+  expect sitting.debate.speaking_list == ["cy", "di"]
+  expect sitting.debate.is_struck("ann") and not sitting.debate.is_struck("bo")
+  expect sitting.act("chair", :pass_over("cy")) fails Refusal.time_is_not_up
+  sitting.act("cy", :speak)
+}
+
+test "a point has to be about a speech that stands, and each senator gets one for each speech" {
+  var sitting = Sitting()
+  expect sitting.challenge("cy", "bo") fails Refusal.no_such_speech
+  expect sitting.challenge(each("chair", "observer"), "ann") fails Refusal.not_a_senator
+  sitting.challenge("cy", "ann")
+  expect sitting.challenge("di", "ann") fails Refusal.under_challenge
+  sitting.rule(1, :overruled)
+  expect sitting.challenge("cy", "ann") fails Refusal.already_challenged
+  sitting.challenge("di", "ann")
+  sitting.rule(2, :sustained)
+  expect sitting.challenge("ed", "ann") fails Refusal.already_struck
+  expect sitting.act("ann", :join_list) fails Refusal.already_spoke
+}
+
+test "only the debate's chair rules, and only while they're still a chair" {
+  (sitting, ruling) = (two_points(), Act.rule(2, :sustained, "Yes."))
+  actor = each(actor_named("ed"), actor_named("deputy"), Actor { id: "chair", role: :senator })
+  expect apply(sitting.debate, actor, ruling, sitting.now) fails Refusal.not_the_chair
+}
+
 // ## Helpers
 
 pub data Sitting { debate: Debate, now: Moment }
@@ -53,6 +99,23 @@ pub fn Sitting.new() -> Sitting {
 
 pub fn Sitting.act(edit self, id: Str, act: Act) {
   @debate = apply(@debate, actor_named(id), act, @now)
+}
+
+pub fn Sitting.challenge(edit self, raiser: Str, speaker: Str) {
+  @act(raiser, :raise_point(Complaint { speaker, ground: :decorum, reason: "That was rude." }))
+}
+
+pub fn Sitting.rule(edit self, point: Int, verdict: Verdict) {
+  @act("chair", :rule(point, verdict, "So ruled."))
+}
+
+// Point 1 is against Ann's speech, and point 2 against Bo's. Cy was about to speak.
+pub fn two_points() -> Sitting {
+  var sitting = Sitting()
+  sitting.act("bo", :speak)
+  sitting.challenge("cy", "ann")
+  sitting.challenge("di", "bo")
+  sitting
 }
 
 pub fn actor_named(id: Str) -> Actor {

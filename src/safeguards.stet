@@ -32,6 +32,41 @@ pub fn keeps_list_fair(change: Change) -> Bool {
   joins or leaves or passes_over
 }
 
+// ## Interruptions
+
+// This covers the change that suspends a debate, the one that resumes it, and all between.
+pub fn freezes_floor(change: Change) -> Bool {
+  Change { was, next, .. } = change
+  if was.pile.is_empty() and next.pile.is_empty() { return true }
+  next.speaking_list == was.speaking_list and next.speeches == was.speeches
+}
+
+pub fn touches_only_top(change: Change) -> Bool {
+  (pile, next_pile) = (change.was.pile, change.next.pile)
+  if next_pile.size > pile.size { return at_most_adds(pile, next_pile, _ => true) }
+  below_top = max(0, pile.size - 1)
+  next_pile.size >= below_top and next_pile[..below_top] == pile[..below_top]
+}
+
+pub fn is_ruled_by_chair(change: Change) -> Bool {
+  at_most_adds(change.was.rulings, change.next.rulings, ruling => {
+    change.is_by_chair()
+      and change.was.pile.last() == some(:point(ruling.point))
+      and change.actor.id != ruling.point.raiser
+      and change.actor.id != ruling.point.complaint.speaker
+  })
+}
+
+// The top matter either stays where it is, or goes on the record.
+pub fn drops_no_matter(change: Change) -> Bool {
+  Change { was, next, .. } = change
+  top = was.pile.last() else return true
+  in_its_place = next.pile.get(was.pile.size - 1)
+  match top {
+    :point(point) => in_its_place == some(top) or next.rulings.get(was.rulings.size)?.point == point
+  }
+}
+
 // ## Helpers
 
 fn Change.is_by_chair(self) -> Bool { @actor.id == @was.chair and @actor.role is :chair | :admin }

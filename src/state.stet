@@ -77,6 +77,30 @@ pub State is saved_state.Stored {
       all_edits(before, after, tx, safeguards.keeps_list_fair),
     )
     proved require kept_list
+
+    kept_floor = tx.keeps_rule(
+      "an interruption freezes the floor",
+      all_edits(before, after, tx, safeguards.freezes_floor),
+    )
+    proved require kept_floor
+
+    kept_pile = tx.keeps_rule(
+      "only the top of the pile changes",
+      all_edits(before, after, tx, safeguards.touches_only_top),
+    )
+    proved require kept_pile
+
+    kept_rulings = tx.keeps_rule(
+      "only the chair rules, and only on the top point",
+      all_edits(before, after, tx, safeguards.is_ruled_by_chair),
+    )
+    proved require kept_rulings
+
+    kept_matters = tx.keeps_rule(
+      "no matter is dropped",
+      all_edits(before, after, tx, safeguards.drops_no_matter),
+    )
+    proved require kept_matters
   }
 }
 

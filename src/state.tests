@@ -1,7 +1,8 @@
 // These tests break each rule in `State.rules` on purpose. The mutations never do, so nothing else
 // would notice if a rule were weakened or removed.
 import ./debate { Speech }
-import ./procedure { actor_named, Sitting }
+import ./matters { Ruling }
+import ./procedure { actor_named, Sitting, two_points }
 
 test "only an admin can set someone else's name" {
   var after = State {}
@@ -45,7 +46,42 @@ test "the speaking list is fair" {
     == rule
 }
 
+test "an interruption freezes the floor" {
+  rule = "an interruption freezes the floor"
+  expect broken_by(two_points(), "cy", debate => add_speech(edit debate, "cy")) == rule
+  expect broken_by(two_points(), "ed", debate => debate.speaking_list.push("ed")) == rule
+}
+
+test "only the top of the pile changes" {
+  rule = "only the top of the pile changes"
+  expect broken_by(two_points(), "chair", debate => debate.pile.reverse()) == rule
+  expect broken_by(two_points(), "chair", debate => debate.pile.clear()) == rule
+  expect broken_by(two_points(), "chair", debate => rule_on(edit debate, 0)) == rule
+}
+
+test "only the chair rules, and only on the top point" {
+  expect broken_by(two_points(), "chair", debate => rule_on(edit debate, 1)) is none
+  expect broken_by(two_points(), each("ed", "deputy"), debate => rule_on(edit debate, 1))
+    == "only the chair rules, and only on the top point"
+}
+
+test "no matter is dropped" {
+  rule = "no matter is dropped"
+  expect broken_by(two_points(), "chair", debate => debate.pile.truncate(1)) == rule
+}
+
 // ## Helpers
+
+fn rule_on(edit debate: Debate, position: Int) {
+  point = copy debate.pile.remove(position).origin()
+  debate.rulings.push(Ruling {
+    point,
+    verdict: :sustained,
+    reason: "Yes.",
+    chair: "chair",
+    at: point.at,
+  })
+}
 
 fn add_speech(edit debate: Debate, speaker: Str) {
   debate.speeches.push(Speech { speaker, at: Moment.epoch() })
