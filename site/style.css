@@ -9,6 +9,7 @@
 }
 
 main, dialog { overflow-wrap: anywhere }
+main :is(p, h2, h4), .statement p { margin-block: 0 }
 h1 { font-size: clamp(1.6rem, 4vw, 2.2rem); line-height: 1.15 }
 
 .brand { font-family: var(--font-heading); font-size: 1.25rem }
@@ -29,8 +30,13 @@ main [id] { scroll-margin-top: 10rem }
 .words { font: 1.1rem/1.55 var(--font-heading); white-space: pre-wrap }
 textarea.words { min-height: 8rem }
 
+.statement q { display: block; color: var(--muted-foreground); font: italic 1.05rem/1.4 var(--font-heading); white-space: pre-line }
+.choices { display: flex; flex-wrap: wrap; gap: .5rem }
+.choices > * { flex: 1 1 auto }
+
 /* Each kind of business has one color, wherever it's shown. */
 .awaiting-speakers, .awaiting-speech { --ink: var(--primary-text); --tint: var(--selected) }
+.awaiting-ruling { --ink: var(--warning); --tint: var(--warning-soft) }
 
 .sign-in { width: 100%; max-width: 24rem; margin-inline: auto }
 .signed-out { visibility: hidden }

@@ -5,7 +5,7 @@ import server/private_rows
 import ./acts { Act, Actor }
 import ./debate { Debate }
 import ./in_order
-import ./roles
+import ./roles { Role }
 import ./state { State }
 
 pub fn may_open_debates(user: User) -> Bool { roles.with_rank(user.role).may_preside() }
@@ -23,7 +23,18 @@ pub fn debate(db: State, id: Str) -> Debate {
   db.debates.get(id) else fail calls.not_found("There's no such debate.")
 }
 
-pub fn words(db: State, _user: User, id: Str, speaker: Str) -> Text? {
+// A struck speech is kept from observers. Senators can still read it, so as to judge an appeal.
+pub fn words(db: State, user: User, id: Str, speaker: Str) -> Text? {
+  claim if user.role == Role.observer.rank()
+      and db.debates.row(id) is some(saved)
+      and saved.is_struck(speaker) {
+    result is none
+  }
+
+  if roles.with_rank(user.role) is :observer and (try db.debates.get(id)).is_struck(speaker) {
+    return none
+  }
+
   stored = try db.words.get((id, speaker))
   try stored.read(private_rows.read_as(stored.owner))
 }

@@ -4,6 +4,7 @@ import server/two_worlds
 import ./account { joined, signed_in }
 import ./main { play }
 import ./people { invited }
+import ./senate { in_session, seat, Senate }
 import ./agenda
 import ./floor
 
@@ -33,6 +34,21 @@ test "only an admin can tell what a member's email address is" with scenarios {
       () => admin.post_call(Server.people.invite("Ann", "ann@example.com", :senator)),
       () => admin.post_call(Server.people.invite("Ann", "amy@example.com", :senator)),
     )
+  })
+}
+
+test "an observer can't tell what a struck speech said" with scenarios {
+  set_time_limit(5m)
+  two_worlds.run(play, worlds => {
+    Senate { debate, chair, ann, bo, .. } = in_session()
+    _ = worlds.secretly_either(
+      owner: bo.client,
+      outsiders: [seat("Olga", :observer).client, anonymous()],
+      () => bo.client.post_call(Server.floor.speak(debate, "Ann failed chemistry.")),
+      () => bo.client.post_call(Server.floor.speak(debate, "Ann owes the bar money.")),
+    )
+    ann.send(Server.floor.raise_point(debate, bo.id, :confidence, "That's private."))
+    chair.send(Server.floor.rule(debate, 1, :sustained, "It is."))
   })
 }
 

@@ -3,6 +3,7 @@ import server/backend { Now, User }
 import ../share/terms { Pace }
 import ./access
 import ./account { name_of }
+import ./pending { Pending }
 import ./state { State }
 import ./turn { Turn }
 
@@ -14,8 +15,11 @@ pub data Overview {
   background: Text,
   pace: Pace,
   chair: Text,
+  is_presiding: Bool,
   opened_at: Moment,
   turn: Turn,
+  pile: List<Pending>,
+  open_to_challenge: List<Text>,
   speaking_list: List<Listed>,
   may_join: Bool,
   may_leave: Bool,
@@ -31,8 +35,11 @@ export query of_debate(user: User, db: State, now: Now, id: Text) -> Overview {
     background: debate.background,
     pace: debate.pace,
     chair: name_of(db, debate.chair),
+    is_presiding: debate.chair == user.id,
     opened_at: debate.opened_at,
     turn: turn.current(db, user, debate, now),
+    pile: pending.pile(db, user, debate, now),
+    open_to_challenge: pending.open_to_challenge(user, debate, now),
     speaking_list: debate.speaking_list.map(senator => Listed {
       id: senator,
       name: name_of(db, senator),

@@ -1,10 +1,19 @@
-// The speeches that have been made in a debate.
+// The speeches that have been made in a debate, and what has been decided about each.
 import server/backend { User }
 import ./access
 import ./account { name_of }
+import ./shown { ShownRuling }
 import ./state { State }
 
-pub data ShownSpeech { key speaker_id: Text, speaker: Text, at: Moment, words: Text? }
+pub data ShownSpeech {
+  key speaker_id: Text,
+  speaker: Text,
+  at: Moment,
+  words: Text?,  // This is none if the user may not read them.
+  is_struck: Bool,
+  is_challenged: Bool,
+  rulings: List<ShownRuling>,
+}
 
 export query speeches(user: User, db: State, id: Text) -> List<ShownSpeech> {
   debate = access.debate(db, id)
@@ -13,5 +22,8 @@ export query speeches(user: User, db: State, id: Text) -> List<ShownSpeech> {
     speaker: name_of(db, speech.speaker),
     at: speech.at,
     words: access.words(db, user, id, speech.speaker),
+    is_struck: debate.is_struck(speech.speaker),
+    is_challenged: debate.is_challenged(speech.speaker),
+    rulings: debate.rulings_on(speech.speaker).map(ruling => ShownRuling(db, ruling)),
   })
 }

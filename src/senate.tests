@@ -43,3 +43,9 @@ pub fn catch_up() { wait(3s) }
 
 pub fn headline(tab: BrowserTab) -> Text { tab.texts(css(".turn h2")).join("") }
 pub fn speaking_list(tab: BrowserTab) -> List<Text> { tab.texts(css(".speaking-list b")) }
+
+// Each matter's heading and status, from the top down.
+pub fn pile_shown(tab: BrowserTab) -> List<Text> {
+  parts = tab.texts(css(".pile header > *"))
+  List.filled_by(parts.size / 2, i => "{parts[2 * i]}: {parts[2 * i + 1]}")
+}

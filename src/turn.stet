@@ -4,7 +4,7 @@ import ./account { name_of }
 import ./debate { Debate }
 import ./state { State }
 
-pub type Awaiting = speakers | speech
+pub type Awaiting = speakers | speech | ruling
 
 pub data Turn {
   awaiting: Awaiting,
@@ -27,5 +27,12 @@ pub fn current(db: State, user: User, debate: Debate, now: Moment) -> Turn {
 
 // What the chamber is waiting for, and the ids of those who owe it.
 pub fn awaited(debate: Debate) -> (Awaiting, List<Text>) {
-  if debate.speaking_list.first() is some(speaker) { (:speech, [speaker]) } else { (:speakers, []) }
+  match debate.pile.last() {
+    some(:point(_)) => (:ruling, [debate.chair])
+    none => if debate.speaking_list.first() is some(speaker) {
+      (:speech, [speaker])
+    } else {
+      (:speakers, [])
+    }
+  }
 }

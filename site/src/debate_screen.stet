@@ -3,6 +3,7 @@ import locale
 import ../../src/overview { Overview }
 import ../../src/record
 import ./layout { Shell }
+import ./pile { Pile }
 import ./speaking_list { SpeakingList }
 import ./speech_form { SpeechForm }
 import ./speeches { Speeches }
@@ -17,10 +18,11 @@ view DebateScreen(id: Text) at "/debates/{id}" in Shell {
   <TurnBanner turn={@debate.turn}/>
   <div class="chamber">
     <aside aria-label="Order of business">
+      <Pile debate={@debate}/>
       <SpeakingList debate={@debate}/>
     </aside>
     <div class="record">
-      <Speeches speeches={@delivered}/>
+      <Speeches debate={@debate} speeches={@delivered}/>
       if @debate.may_draft { <SpeechForm debate={@debate}/> }
     </div>
   </div>

@@ -6,8 +6,12 @@ import ../../src/floor
 import ../../src/overview { Listed, Overview }
 
 pub view SpeakingList(debate: Overview) {
+  live is_frozen = not debate.pile.is_empty()
+
   <section class="stack">
-    <h2 class="eyebrow">"Speaking list"</h2>
+    <h2 class="eyebrow">
+      "Speaking list" if @is_frozen { ", frozen" }
+    </h2>
     if debate.speaking_list.is_empty() {
       <p class="muted">"Nobody is waiting to speak."</p>
     } else {
@@ -19,7 +23,7 @@ pub view SpeakingList(debate: Overview) {
               <b>
                 {senator.name} if senator.is_you { " (you)" }
               </b>
-              <small>{place(position)}</small>
+              <small>{place(position, @is_frozen)}</small>
             </div>
             if senator.may_pass_over { <PassOverButton id={debate.id} senator={senator}/> }
           </li>
@@ -35,8 +39,9 @@ pub view SpeakingList(debate: Overview) {
   </section>
 }
 
-fn place(position: Int) -> Text {
+fn place(position: Int, is_frozen: Bool) -> Text {
   match position {
+    0 if is_frozen => "Gets the floor back"
     0 => "Has the floor"
     1 => "Next"
     else => "{position} ahead"

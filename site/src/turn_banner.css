@@ -13,7 +13,7 @@
 .turn.yours { background: var(--ink); color: var(--background) }
 .turn > div { flex: 1 1 12rem }
 .turn > :global(svg) { width: 1.6rem; height: 1.6rem }
-.turn h2 { color: inherit; font-size: 1.3rem }
+.turn h2 { color: inherit; font: 700 1.4rem/1.25 var(--font-heading) }
 
 /* It stays in view while someone reads a long debate. */
 @media screen and (min-width: 56rem) {

@@ -13,6 +13,8 @@ pub view TurnBanner(turn: Turn) {
     </div>
     if turn.is_yours and turn.awaiting is :speech {
       <a class="button" href="#your-speech">"Write your speech"</a>
+    } else if turn.is_yours {
+      <a class="button wide-only" href="#pending">"Go to the pile"</a>
     }
   </div>
 }
@@ -21,6 +23,7 @@ pub view TurnIcon(turn: Turn) {
   match turn.awaiting {
     :speakers => <Icon name={icons.list_plus}/>
     :speech => <Icon name={icons.mic}/>
+    :ruling => <Icon name={icons.gavel}/>
   }
 }
 
@@ -30,12 +33,15 @@ pub fn headline(turn: Turn) -> Text {
     :speakers => "The floor is open"
     :speech if turn.is_yours => "You have the floor"
     :speech => "{names} has the floor"
+    :ruling if turn.is_yours => "You must rule on a point of order"
+    :ruling => "{names} must rule on a point of order"
   }
 }
 
 view Detail(turn: Turn) {
   match turn.awaiting {
     :speakers => "The first senator to join the speaking list speaks next."
+    :ruling => "The debate is suspended until the chair rules."
     :speech if turn.is_time_up => "Time is up, so the chair may move on to the next speaker."
     :speech => { "Time is up " <RelativeTime at={turn.deadline}/> "." }
   }

@@ -1,0 +1,77 @@
+// Raising a point of order, and ruling on one.
+import widgets/dialog { Dialog }
+import ../../share/terms { Ground }
+import ../../src/floor
+import ../../src/overview { Overview }
+import ../../src/record { ShownSpeech }
+import ../../src/shown { ShownPoint, ShownRuling }
+import ./layout { LongField }
+
+pub view PointDialog(id: Text, speech: ShownSpeech, on.close) {
+  <Dialog aria-label="Raise a point of order" on.close={on.close()}>
+    <form
+      on.submit={
+        await Server.floor.raise_point(id, speech.speaker_id, form)
+        on.close()
+      }
+    >
+      <hgroup>
+        <h2>"Raise a point of order"</h2>
+        <p>"This suspends all other business until the chair rules."</p>
+      </hgroup>
+      <fieldset name="ground">
+        <legend>"Which rule did {speech.speaker}'s speech break?"</legend>
+        for ground in Ground.all {
+          <label>
+            <input
+              type="radio"
+              name="ground"
+              value={ground.name}
+              aria-label={ground.title}
+              required
+            />
+            <span><b>"{ground.title}. "</b>{ground.wording}</span>
+          </label>
+        }
+      </fieldset>
+      <LongField label="How did it break that rule?" name="reason" required/>
+      <footer>
+        <button type="button" on.click={on.close()}>"Cancel"</button>
+        <button class="primary">"Raise the point"</button>
+      </footer>
+    </form>
+  </Dialog>
+}
+
+pub view PendingPoint(debate: Overview, point: ShownPoint, may_rule: Bool) {
+  <PointText point={point}/>
+
+  // The form is only hidden while the point is interrupted, so that it keeps what was typed.
+  if debate.is_presiding {
+    <form hidden={not may_rule} on.submit={await Server.floor.rule(debate.id, point.number, form)}>
+      <LongField label="Reason for your ruling" name="reason" required/>
+      <div class="choices">
+        <button class="danger" name="verdict" value="sustained">"Sustain and strike"</button>
+        <button name="verdict" value="overruled">"Overrule"</button>
+      </div>
+    </form>
+  }
+}
+
+pub view PointText(point: ShownPoint) {
+  <div class="statement">
+    <p>
+      "{point.raiser} says that "
+      <a href="#speech-{point.speaker_id}">"{point.speaker}'s speech"</a>
+      " broke a rule: " <b title={point.ground.wording}>{point.ground.title}</b>
+    </p>
+    <q>{point.reason}</q>
+  </div>
+}
+
+pub view RulingText(ruling: ShownRuling) {
+  <div class="statement">
+    <p>"{ruling.chair} " <b>{ruling.verdict.name}</b> " the point"</p>
+    <q>{ruling.reason}</q>
+  </div>
+}
