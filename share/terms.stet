@@ -35,3 +35,10 @@ pub type Reason = Text
 
 // What becomes of a point of order. If it's sustained, the speech is struck.
 pub type Verdict = sustained | overruled
+
+// A senator's vote on an appeal, which says what should become of the ruling.
+pub table Ballot | label: Str {
+  uphold         | "Uphold"
+  overturn       | "Overturn"
+  abstain        | "Abstain"
+}

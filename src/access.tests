@@ -59,6 +59,7 @@ fn set_up_users(name: Str) -> Customer {
   expect signed_out.post("/_calls/sign_out", "").status() == 204
   ((chair, _), (leaver, leaver_id)) = (invited(name, :chair), invited("left-{name}", :admin))
   (senator, senator_id) = invited("senator-{name}", :senator)
+  _ = invited("absent-{name}", :senator)  // so that a vote stays open
   hold_debate(chair, senator, senator_id)
   Customer {
     people: [chair, senator],
@@ -81,4 +82,8 @@ fn hold_debate(chair: TestClient, senator: TestClient, senator_id: Str) {
   senator.send(Server.floor.speak(id, "Only a fool would walk."))
   senator.send(Server.floor.raise_point(id, senator_id, :decorum, "That was rude."))
   chair.send(Server.floor.rule(id, 1, :sustained, "It was."))
+  senator.send(Server.floor.appeal(id, 1, "It wasn't."))
+  senator.send(Server.floor.vote(id, 1, :abstain))
+  wait(3m)
+  chair.send(Server.floor.close_vote(id, 1))
 }

@@ -1,5 +1,5 @@
 // Everything that someone can do in a debate.
-import ../share/terms { Reason, Verdict }
+import ../share/terms { Ballot, Reason, Verdict }
 import ./matters { Complaint }
 import ./roles { Role }
 
@@ -15,6 +15,9 @@ pub type Act =
   | pass_over(speaker: Text)
   | raise_point(Complaint)
   | rule(point: Int, verdict: Verdict, reason: Reason)
+  | appeal(point: Int, reason: Reason, voters: List<Text>)
+  | vote(point: Int, ballot: Ballot)
+  | close_vote(point: Int)
 
 // Whether the act is part of the debate itself, which lies under the whole pile.
 pub fn Act.is_on_floor(self) -> Bool { self is :join_list | :leave_list | :speak | :pass_over(_) }

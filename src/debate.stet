@@ -1,6 +1,6 @@
 // A debate as it's saved, and what can be read from one. People appear in it by their account ids.
 import ../share/terms { Background, Motion, Pace }
-import ./matters { Matter, Point, Ruling }
+import ./matters { Appeal, Matter, Point, Ruling }
 
 // A senator speaks only once, so a speech is known by its speaker. Its words are saved apart.
 pub data Speech { speaker: Text, at: Moment }
@@ -20,6 +20,7 @@ pub data Debate {
   pile: List<Matter> = [],
   points_raised: Int = 0,
   rulings: List<Ruling> = [],
+  decided_appeals: List<Appeal> = [],
 }
 
 pub fn Debate.new(
@@ -48,6 +49,30 @@ pub fn Debate.top_point(self, number: Int) -> Point? {
   if @pile.last() is some(:point(point)) and point.number == number { point } else { none }
 }
 
+// The appeal that's on top of the pile, if it arose from the point with this number.
+pub fn Debate.top_appeal(self, number: Int) -> Appeal? {
+  if @pile.last() is some(:appeal(appeal)) and appeal.ruling.point.number == number {
+    appeal
+  } else {
+    none
+  }
+}
+
+pub fn Debate.ruling(self, number: Int) -> Ruling? {
+  @rulings.first_where(ruling => ruling.point.number == number)
+}
+
+pub fn Debate.decided_appeal(self, number: Int) -> Appeal? {
+  @decided_appeals.first_where(appeal => appeal.ruling.point.number == number)
+}
+
+pub fn Debate.was_appealed(self, number: Int) -> Bool {
+  @decided_appeal(number) is not none
+    or @pile.any(matter => matter is :appeal(appeal) and appeal.ruling.point.number == number)
+}
+
+pub fn Debate.appeal_deadline(self, ruling: Ruling) -> Moment { ruling.at + @pace.limit }
+
 pub fn Debate.is_challenged(self, speaker: Str) -> Bool {
   @pile.any(matter => matter.origin().complaint.speaker == speaker)
 }
@@ -56,6 +81,14 @@ pub fn Debate.rulings_on(self, speaker: Str) -> List<Ruling> {
   @rulings.filter(ruling => ruling.point.complaint.speaker == speaker)
 }
 
+// Overturning a ruling reverses it, whichever way it went. Until then it's in force.
 pub fn Debate.is_struck(self, speaker: Str) -> Bool {
-  @rulings.any(ruling => ruling.point.complaint.speaker == speaker and ruling.verdict is :sustained)
+  @rulings.any(ruling => {
+    ruling.point.complaint.speaker == speaker
+      and (ruling.verdict is :sustained) != @is_overturned(ruling)
+  })
+}
+
+fn Debate.is_overturned(self, ruling: Ruling) -> Bool {
+  @decided_appeal(ruling.point.number) is some(appeal) and appeal.overturns()
 }

@@ -3,7 +3,7 @@
 import calls
 import server/backend { Tx }
 import server/private_rows { Private }
-import ../share/terms { Ground, Reason, SpeechText, Verdict }
+import ../share/terms { Ballot, Ground, Reason, SpeechText, Verdict }
 import ./access
 import ./acts { Act, Actor }
 import ./matters { Complaint }
@@ -48,6 +48,29 @@ export mutation rule(
   reason: Reason,
 ) {
   perform(edit db, tx, id, :rule(point, verdict, reason))
+}
+
+export mutation appeal(edit db: State, edit tx: Tx, id: Text, point: Int, reason: Reason) {
+  perform(edit db, tx, id, :appeal(point, reason, sitting_senators(tx)))
+}
+
+export mutation vote(edit db: State, edit tx: Tx, id: Text, point: Int, ballot: Ballot) {
+  perform(edit db, tx, id, :vote(point, ballot))
+}
+
+export mutation close_vote(edit db: State, edit tx: Tx, id: Text, point: Int) {
+  perform(edit db, tx, id, :close_vote(point))
+}
+
+// Someone who can't sign in isn't counted, or every vote would wait for them.
+fn sitting_senators(tx: Tx) -> List<Text> {
+  tx.members.list().items
+    .filter(
+      member => roles.with_rank(member.role) is :senator
+        and not member.disabled
+        and not member.invited
+    )
+    .map(member => member.id)
 }
 
 fn perform(edit db: State, tx: Tx, id: Str, act: Act) {

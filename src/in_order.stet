@@ -19,6 +19,11 @@ pub table Refusal    | message: Str {
   already_challenged | "You've already raised a point of order about that speech."
   not_on_top         | "That matter is no longer on top of the pile. It has been settled or interrupted."
   own_case           | "You can't rule on your own speech or point. Another chair has to take over."
+  no_such_ruling     | "The chair hasn't ruled on that point."
+  already_appealed   | "That ruling has already been appealed."
+  too_late_to_appeal | "The time to appeal that ruling has passed."
+  not_on_roll        | "Only those who were senators when the appeal was made can vote on it."
+  already_voted      | "You've already voted on this appeal."
 }
 
 // Returns why the act is out of order, or none if it's in order.
@@ -33,14 +38,21 @@ pub fn refusal(debate: Debate, actor: Actor, act: Act, now: Moment) -> Refusal? 
     :pass_over(speaker) => passing_refusal(debate, speaker, now)
     :raise_point(complaint) => challenge_refusal(debate, actor.id, complaint.speaker)
     :rule(number, _, _) => ruling_refusal(debate, actor.id, number)
+    :appeal(number, _, _) => appeal_refusal(debate, number, now)
+    :vote(number, _) => voting_refusal(debate, actor.id, number)
+    :close_vote(number) => closing_refusal(debate, number, now)
   }
 }
 
 fn role_refusal(debate: Debate, actor: Actor, act: Act) -> Refusal? {
+  is_senator = actor.role is :senator
+  is_chair = actor.role.may_preside() and actor.id == debate.chair
   match act {
-    :join_list | :speak | :raise_point(_) => unless(actor.role is :senator, :not_a_senator)
-    :pass_over(_) | :rule(_, _, _) =>
-      unless(actor.role.may_preside() and actor.id == debate.chair, :not_the_chair)
+    :join_list | :speak | :raise_point(_) | :appeal(_, _, _) | :vote(_, _) =>
+      unless(is_senator, :not_a_senator)
+    :pass_over(_) | :rule(_, _, _) => unless(is_chair, :not_the_chair)
+    // If only the chair could close a vote, they could sit on one that they were losing.
+    :close_vote(_) => unless(is_senator or is_chair, :not_a_senator)
     :leave_list => none  // Someone who has lost their seat can still make way.
   }
 }
@@ -75,6 +87,23 @@ fn ruling_refusal(debate: Debate, chair: Str, number: Int) -> Refusal? {
 
   // A senator can be made a chair partway through a debate.
   unless(chair != point.raiser and chair != point.complaint.speaker, :own_case)
+}
+
+fn appeal_refusal(debate: Debate, number: Int, now: Moment) -> Refusal? {
+  ruling = debate.ruling(number) else return :no_such_ruling
+  if debate.was_appealed(number) { return :already_appealed }
+  unless(now < debate.appeal_deadline(ruling), :too_late_to_appeal)
+}
+
+fn voting_refusal(debate: Debate, senator: Str, number: Int) -> Refusal? {
+  appeal = debate.top_appeal(number) else return :not_on_top
+  ballot = appeal.roll.get(senator) else return :not_on_roll
+  unless(ballot is none, :already_voted)
+}
+
+fn closing_refusal(debate: Debate, number: Int, now: Moment) -> Refusal? {
+  if debate.top_appeal(number) is none { return :not_on_top }
+  unless(now >= debate.deadline(), :time_is_not_up)
 }
 
 fn unless(is_allowed: Bool, reason: Refusal) -> Refusal? {

@@ -1,5 +1,5 @@
 // The matters that interrupt a debate, as they're saved.
-import ../share/terms { Ground, Reason, Verdict }
+import ../share/terms { Ballot, Ground, Reason, Verdict }
 
 // What a senator says is wrong with a speech.
 pub data Complaint { speaker: Text, ground: Ground, reason: Reason }
@@ -9,11 +9,35 @@ pub data Point { number: Int, complaint: Complaint, raiser: Text, at: Moment }
 
 pub data Ruling { point: Point, verdict: Verdict, reason: Reason, chair: Text, at: Moment }
 
-pub type Matter = | point(Point)
+pub data Appeal {
+  ruling: Ruling,
+  appellant: Text,
+  reason: Reason,
+  at: Moment,
+  // Each senator who may vote, with their ballot once they have.
+  roll: Map<Text, Ballot?>,
+}
+
+pub type Matter = point(Point) | appeal(Appeal)
 
 // The point of order that the matter arose from.
 pub fn Matter.origin(self) -> read Point {
   match self {
     :point(point) => point
+    :appeal(appeal) => appeal.ruling.point
   }
+}
+
+// ## Counting an appeal
+
+pub fn Appeal.votes(self, ballot: Ballot) -> Int { @roll.values().count(cast => cast == ballot) }
+pub fn Appeal.missing_votes(self) -> Int { @roll.values().count(cast => cast is none) }
+
+// It takes a majority of those who took a side, so a tie upholds the ruling.
+pub fn Appeal.overturns(self) -> Bool { @votes(:overturn) > @votes(:uphold) }
+
+// Whether the result would be the same however the missing votes were cast.
+pub fn Appeal.is_certain(self) -> Bool {
+  lead = @votes(:overturn) - @votes(:uphold)
+  lead > @missing_votes() or lead + @missing_votes() <= 0
 }

@@ -19,6 +19,7 @@ pub fn pile(db: State, user: User, debate: Debate, now: Moment) -> List<Pending>
       number,
       matter: match matter {
         :point(point) => :point(ShownPoint(db, point))
+        :appeal(appeal) => :point(ShownPoint(db, appeal.ruling.point))
       },
       may_rule: access.may(user, debate, :rule(number, :sustained, any_reason), now),
     }

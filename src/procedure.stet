@@ -1,8 +1,9 @@
 // What each act does to a debate.
+import ../share/terms { Ballot }
 import ./acts { Act, Actor }
 import ./debate { Debate, Speech }
 import ./in_order
-import ./matters { Point, Ruling }
+import ./matters { Appeal, Point, Ruling }
 
 // Returns the debate as it is after the act, or fails with the reason that it's out of order.
 pub fn apply(debate: Debate, actor: Actor, act: Act, now: Moment) -> Debate {
@@ -36,6 +37,16 @@ fn carry_out(edit debate: Debate, actor: Str, act: Act, now: Moment) {
       some(:point(point)) = debate.pile.pop() else panic("only the top point can be ruled on")
       debate.rulings.push(Ruling { point, verdict, reason, chair: actor, at: now })
     }
+    :appeal(number, reason, voters) => {
+      ruling = debate.ruling(number) else panic("only a ruling can be appealed")
+      roll: Map<Text, Ballot?> = Map.of(voters, voter => (voter, none))
+      debate.pile.push(:appeal(Appeal { ruling, appellant: actor, reason, at: now, roll }))
+    }
+    :vote(_, ballot) => cast_vote(edit debate, actor, ballot)
+    :close_vote(_) => {
+      appeal = lift_appeal(edit debate)
+      debate.decided_appeals.push(appeal)
+    }
   }
 }
 
@@ -46,4 +57,19 @@ fn has_moved_on(was: Debate, next: Debate) -> Bool {
 
 fn take_off_list(edit debate: Debate, senator: Str) {
   debate.speaking_list.retain(listed => listed != senator)
+}
+
+fn cast_vote(edit debate: Debate, senator: Str, ballot: Ballot) {
+  var appeal = lift_appeal(edit debate)
+  appeal.roll[senator] = ballot
+  if appeal.is_certain() {
+    debate.decided_appeals.push(appeal)
+  } else {
+    debate.pile.push(:appeal(appeal))
+  }
+}
+
+fn lift_appeal(edit debate: Debate) -> Appeal {
+  some(:appeal(appeal)) = debate.pile.pop() else panic("only the top appeal can be acted on")
+  appeal
 }

@@ -84,6 +84,74 @@ test "only the debate's chair rules, and only while they're still a chair" {
   expect apply(sitting.debate, actor, ruling, sitting.now) fails Refusal.not_the_chair
 }
 
+// ## Appeals
+
+test "a majority overturns a ruling, whichever way it went" {
+  verdict = each(Verdict.sustained, Verdict.overruled)
+  var sitting = under_appeal(verdict)
+  for senator in ["ann", "bo"] { sitting.act(senator, :vote(1, :overturn)) }
+  expect sitting.debate.is_struck("ann") == (verdict is :sustained)
+  expect sitting.act("bo", :speak) fails Refusal.suspended
+  sitting.act("cy", :vote(1, :overturn))
+  expect sitting.debate.is_struck("ann") == (verdict is :overruled)
+  expect sitting.debate.speaking_list == ["bo", "cy", "di"] and not sitting.debate.is_suspended()
+  expect sitting.act("di", :vote(1, :uphold)) fails Refusal.not_on_top
+}
+
+test "half of the chamber is enough to uphold a ruling, which is then final" {
+  var sitting = under_appeal()
+  expect sitting.appeal("bo", 1) fails Refusal.already_appealed
+  for senator in ["cy", "di"] { sitting.act(senator, :vote(1, :uphold)) }
+  expect sitting.debate.is_struck("ann") and not sitting.debate.is_suspended()
+  expect sitting.appeal("bo", 1) fails Refusal.already_appealed
+}
+
+test "only senators on the roll vote, once each" {
+  var sitting = under_appeal()
+  sitting.act("ann", :vote(1, :abstain))
+  expect sitting.act("ann", :vote(1, :overturn)) fails Refusal.already_voted
+  expect sitting.act("ed", :vote(1, :overturn)) fails Refusal.not_on_roll
+  expect sitting.act(each("chair", "observer"), :vote(1, :uphold)) fails Refusal.not_a_senator
+}
+
+test "once its time is up, a vote can be closed on the ballots that were cast" {
+  var sitting = under_appeal()
+  sitting.now += 179s
+  sitting.act("ann", :vote(1, :overturn))
+  expect sitting.act("chair", :close_vote(1)) fails Refusal.time_is_not_up
+  sitting.now += 1s
+  expect sitting.act("observer", :close_vote(1)) fails Refusal.not_a_senator
+  sitting.act(each("chair", "ann"), :close_vote(1))
+  expect not sitting.debate.is_struck("ann") and not sitting.debate.is_suspended()
+}
+
+test "a ruling can be appealed until its time has passed, even if the debate has moved on" {
+  var sitting = Sitting()
+  sitting.challenge("cy", "ann")
+  expect sitting.appeal("ann", 1) fails Refusal.no_such_ruling
+  sitting.rule(1, :sustained)
+  sitting.now += 179s
+  sitting.act("bo", :speak)
+  var late = Sitting { ..sitting, now: sitting.now + 1s }
+  expect late.appeal("ann", 1) fails Refusal.too_late_to_appeal
+  sitting.appeal("ann", 1)
+}
+
+test "a vote can be interrupted, and goes on from where it was" {
+  var sitting = two_points()
+  sitting.rule(2, :sustained)
+  sitting.rule(1, :sustained)
+  sitting.appeal("ann", 1)
+  sitting.act("cy", :vote(1, :uphold))
+  sitting.appeal("bo", 2)
+  sitting.now += 1h
+  expect sitting.act("di", each(Act.vote(1, :uphold), Act.close_vote(1))) fails Refusal.not_on_top
+  sitting.act("chair", :close_vote(2))
+  expect sitting.act("chair", :close_vote(1)) fails Refusal.time_is_not_up
+  sitting.act("di", :vote(1, :uphold))
+  expect not sitting.debate.is_suspended()
+}
+
 // ## Helpers
 
 pub data Sitting { debate: Debate, now: Moment }
@@ -107,6 +175,19 @@ pub fn Sitting.challenge(edit self, raiser: Str, speaker: Str) {
 
 pub fn Sitting.rule(edit self, point: Int, verdict: Verdict) {
   @act("chair", :rule(point, verdict, "So ruled."))
+}
+
+pub fn Sitting.appeal(edit self, appellant: Str, point: Int) {
+  @act(appellant, :appeal(point, "That's too harsh.", ["ann", "bo", "cy", "di"]))
+}
+
+// Ann has appealed the ruling on her speech, and none of the four senators has voted.
+pub fn under_appeal(verdict: Verdict = :sustained) -> Sitting {
+  var sitting = Sitting()
+  sitting.challenge("cy", "ann")
+  sitting.rule(1, verdict)
+  sitting.appeal("ann", 1)
+  sitting
 }
 
 // Point 1 is against Ann's speech, and point 2 against Bo's. Cy was about to speak.

@@ -2,6 +2,7 @@
 // don't use procedure.stet or in_order.stet, so that a mistake there isn't repeated here.
 import ./acts { Actor }
 import ./debate { Debate }
+import ./matters { Appeal }
 
 pub data Change { was: Debate, next: Debate, actor: Actor, now: Moment }
 
@@ -64,10 +65,46 @@ pub fn drops_no_matter(change: Change) -> Bool {
   in_its_place = next.pile.get(was.pile.size - 1)
   match top {
     :point(point) => in_its_place == some(top) or next.rulings.get(was.rulings.size)?.point == point
+    :appeal(appeal) => change.top_appeal_afterward()?.ruling == appeal.ruling
   }
 }
 
+// ## Appeals
+
+pub fn is_appealed_once(change: Change) -> Bool {
+  was = change.was
+  some(:appeal(appeal)) = change.next.pile.get(was.pile.size) else return true
+  number = appeal.ruling.point.number
+  was.rulings.has(appeal.ruling)
+    and appeal.roll.all((_, ballot) => ballot is none)
+    and was.decided_appeals.all(earlier => earlier.ruling.point.number != number)
+    and not was.pile.any(matter => matter is :appeal(other) and other.ruling.point.number == number)
+}
+
+pub fn casts_only_own_vote(change: Change) -> Bool {
+  some(:appeal(appeal)) = change.was.pile.last() else return true
+  later = change.top_appeal_afterward() else return false
+  later.roll.size == appeal.roll.size and appeal.roll.all((voter, ballot) => {
+    is_theirs_to_cast = voter == change.actor.id and ballot is none
+    later.roll.get(voter) is some(cast) and (cast == ballot or is_theirs_to_cast)
+  })
+}
+
+pub fn closes_vote_fairly(change: Change) -> Bool {
+  at_most_adds(change.was.decided_appeals, change.next.decided_appeals, appeal => {
+    change.was.pile.last() is some(:appeal(_))
+      and change.next.pile.size < change.was.pile.size
+      and (appeal.is_certain() or change.is_after_deadline())
+  })
+}
+
 // ## Helpers
+
+// What has become of the appeal that was on top, whether it's still there or has been decided.
+fn Change.top_appeal_afterward(self) -> Appeal? {
+  if @next.pile.get(@was.pile.size - 1) is some(:appeal(appeal)) { return appeal }
+  @next.decided_appeals.get(@was.decided_appeals.size)
+}
 
 fn Change.is_by_chair(self) -> Bool { @actor.id == @was.chair and @actor.role is :chair | :admin }
 

@@ -101,6 +101,24 @@ pub State is saved_state.Stored {
       all_edits(before, after, tx, safeguards.drops_no_matter),
     )
     proved require kept_matters
+
+    kept_appeals = tx.keeps_rule(
+      "a ruling is appealed once",
+      all_edits(before, after, tx, safeguards.is_appealed_once),
+    )
+    proved require kept_appeals
+
+    kept_ballots = tx.keeps_rule(
+      "a senator casts only their own vote, once",
+      all_edits(before, after, tx, safeguards.casts_only_own_vote),
+    )
+    proved require kept_ballots
+
+    kept_results = tx.keeps_rule(
+      "a vote in doubt stays open",
+      all_edits(before, after, tx, safeguards.closes_vote_fairly),
+    )
+    proved require kept_results
   }
 }
 

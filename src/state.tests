@@ -1,8 +1,9 @@
 // These tests break each rule in `State.rules` on purpose. The mutations never do, so nothing else
 // would notice if a rule were weakened or removed.
+import ../share/terms { Ballot }
 import ./debate { Speech }
 import ./matters { Ruling }
-import ./procedure { actor_named, Sitting, two_points }
+import ./procedure { actor_named, Sitting, two_points, under_appeal }
 
 test "only an admin can set someone else's name" {
   var after = State {}
@@ -68,9 +69,39 @@ test "only the chair rules, and only on the top point" {
 test "no matter is dropped" {
   rule = "no matter is dropped"
   expect broken_by(two_points(), "chair", debate => debate.pile.truncate(1)) == rule
+  expect broken_by(under_appeal(), "chair", debate => debate.pile.clear()) == rule
+}
+
+test "a ruling is appealed once" {
+  expect broken_by(under_appeal(), "bo", debate => debate.pile.push(copy debate.pile[0]))
+    == "a ruling is appealed once"
+}
+
+test "a senator casts only their own vote, once" {
+  rule = "a senator casts only their own vote, once"
+  var sitting = under_appeal()
+  sitting.act("ann", :vote(1, :overturn))
+  expect broken_by(sitting, "bo", debate => set_ballot(edit debate, "bo", :uphold)) is none
+  expect broken_by(
+    sitting,
+    "ann",
+    debate => set_ballot(edit debate, each("ann", "bo", "ed"), :uphold),
+  ) == rule
+}
+
+test "a vote in doubt stays open" {
+  closed_early = broken_by(under_appeal(), "chair", debate => {
+    if debate.pile.pop() is some(:appeal(appeal)) { debate.decided_appeals.push(appeal) }
+  })
+
+  expect closed_early == "a vote in doubt stays open"
 }
 
 // ## Helpers
+
+fn set_ballot(edit debate: Debate, voter: Str, ballot: Ballot) {
+  if edit debate.pile[0] is :appeal(appeal) { appeal.roll[voter] = ballot }
+}
 
 fn rule_on(edit debate: Debate, position: Int) {
   point = copy debate.pile.remove(position).origin()

@@ -4,7 +4,7 @@ import ./account { name_of }
 import ./debate { Debate }
 import ./state { State }
 
-pub type Awaiting = speakers | speech | ruling
+pub type Awaiting = speakers | speech | ruling | votes
 
 pub data Turn {
   awaiting: Awaiting,
@@ -29,6 +29,7 @@ pub fn current(db: State, user: User, debate: Debate, now: Moment) -> Turn {
 pub fn awaited(debate: Debate) -> (Awaiting, List<Text>) {
   match debate.pile.last() {
     some(:point(_)) => (:ruling, [debate.chair])
+    some(:appeal(appeal)) => (:votes, appeal.roll.filter((_, ballot) => ballot is none).keys())
     none => if debate.speaking_list.first() is some(speaker) {
       (:speech, [speaker])
     } else {

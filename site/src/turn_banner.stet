@@ -24,6 +24,7 @@ pub view TurnIcon(turn: Turn) {
     :speakers => <Icon name={icons.list_plus}/>
     :speech => <Icon name={icons.mic}/>
     :ruling => <Icon name={icons.gavel}/>
+    :votes => <Icon name={icons.vote}/>
   }
 }
 
@@ -35,6 +36,9 @@ pub fn headline(turn: Turn) -> Text {
     :speech => "{names} has the floor"
     :ruling if turn.is_yours => "You must rule on a point of order"
     :ruling => "{names} must rule on a point of order"
+    :votes if turn.is_yours => "You must vote on an appeal"
+    :votes if turn.names.size > 3 => "{turn.names.size} senators must vote on an appeal"
+    :votes => "{names} must vote on an appeal"
   }
 }
 
@@ -42,7 +46,8 @@ view Detail(turn: Turn) {
   match turn.awaiting {
     :speakers => "The first senator to join the speaking list speaks next."
     :ruling => "The debate is suspended until the chair rules."
+    :votes if turn.is_time_up => "Time is up, so the chair or any senator may close the vote."
     :speech if turn.is_time_up => "Time is up, so the chair may move on to the next speaker."
-    :speech => { "Time is up " <RelativeTime at={turn.deadline}/> "." }
+    :speech | :votes => { "Time is up " <RelativeTime at={turn.deadline}/> "." }
   }
 }
