@@ -6,6 +6,7 @@
 :root {
   --font-heading: "Iowan Old Style", Charter, Georgia, "Liberation Serif", serif;
   --font-size: 15px;
+  --appeal: light-dark(#63409c, #c3a9f0);
 }
 
 main, dialog { overflow-wrap: anywhere }
@@ -37,6 +38,7 @@ textarea.words { min-height: 8rem }
 /* Each kind of business has one color, wherever it's shown. */
 .awaiting-speakers, .awaiting-speech { --ink: var(--primary-text); --tint: var(--selected) }
 .awaiting-ruling { --ink: var(--warning); --tint: var(--warning-soft) }
+.awaiting-votes { --ink: var(--appeal); --tint: color-mix(in srgb, var(--appeal) 12%, var(--card)) }
 
 .sign-in { width: 100%; max-width: 24rem; margin-inline: auto }
 .signed-out { visibility: hidden }

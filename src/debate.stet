@@ -73,6 +73,10 @@ pub fn Debate.was_appealed(self, number: Int) -> Bool {
 
 pub fn Debate.appeal_deadline(self, ruling: Ruling) -> Moment { ruling.at + @pace.limit }
 
+pub fn Debate.is_open_to_appeal(self, ruling: Ruling, now: Moment) -> Bool {
+  now < @appeal_deadline(ruling) and not @was_appealed(ruling.point.number)
+}
+
 pub fn Debate.is_challenged(self, speaker: Str) -> Bool {
   @pile.any(matter => matter.origin().complaint.speaker == speaker)
 }

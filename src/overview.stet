@@ -3,7 +3,7 @@ import server/backend { Now, User }
 import ../share/terms { Pace }
 import ./access
 import ./account { name_of }
-import ./pending { Pending }
+import ./pending { Appealable, Pending }
 import ./state { State }
 import ./turn { Turn }
 
@@ -20,6 +20,7 @@ pub data Overview {
   turn: Turn,
   pile: List<Pending>,
   open_to_challenge: List<Text>,
+  open_to_appeal: List<Appealable>,
   speaking_list: List<Listed>,
   may_join: Bool,
   may_leave: Bool,
@@ -40,6 +41,7 @@ export query of_debate(user: User, db: State, now: Now, id: Text) -> Overview {
     turn: turn.current(db, user, debate, now),
     pile: pending.pile(db, user, debate, now),
     open_to_challenge: pending.open_to_challenge(user, debate, now),
+    open_to_appeal: pending.open_to_appeal(db, user, debate, now),
     speaking_list: debate.speaking_list.map(senator => Listed {
       id: senator,
       name: name_of(db, senator),

@@ -3,13 +3,19 @@ import server/backend { User }
 import ./access
 import ./debate { Debate }
 import ./matters { Complaint }
-import ./shown { ShownPoint }
+import ./shown { ShownAppeal, ShownPoint, ShownRuling }
 import ./state { State }
 
-pub type ShownMatter = | point(ShownPoint)
+pub type ShownMatter = point(ShownPoint) | appeal(ShownAppeal)
 
 // `number` is that of the point which the matter arose from.
-pub data Pending { key number: Int, matter: ShownMatter, may_rule: Bool }
+pub data Pending {
+  key number: Int,
+  matter: ShownMatter,
+  may_rule: Bool,
+  may_vote: Bool,
+  may_close: Bool,
+}
 
 // The topmost matter is first.
 pub fn pile(db: State, user: User, debate: Debate, now: Moment) -> List<Pending> {
@@ -19,9 +25,11 @@ pub fn pile(db: State, user: User, debate: Debate, now: Moment) -> List<Pending>
       number,
       matter: match matter {
         :point(point) => :point(ShownPoint(db, point))
-        :appeal(appeal) => :point(ShownPoint(db, appeal.ruling.point))
+        :appeal(appeal) => :appeal(ShownAppeal(db, appeal))
       },
       may_rule: access.may(user, debate, :rule(number, :sustained, any_reason), now),
+      may_vote: access.may(user, debate, :vote(number, :abstain), now),
+      may_close: access.may(user, debate, :close_vote(number), now),
     }
   })
 }
@@ -31,6 +39,16 @@ pub fn open_to_challenge(user: User, debate: Debate, now: Moment) -> List<Text> 
   debate.speeches.map(speech => speech.speaker).filter(speaker => {
     complaint = Complaint { speaker, ground: :relevance, reason: any_reason }
     access.may(user, debate, :raise_point(complaint), now)
+  })
+}
+
+pub data Appealable { ruling: ShownRuling, deadline: Moment, may_appeal: Bool }
+
+pub fn open_to_appeal(db: State, user: User, debate: Debate, now: Moment) -> List<Appealable> {
+  debate.rulings.filter(ruling => debate.is_open_to_appeal(ruling, now)).map(ruling => Appealable {
+    ruling: ShownRuling(db, ruling),
+    deadline: debate.appeal_deadline(ruling),
+    may_appeal: access.may(user, debate, :appeal(ruling.point.number, any_reason, []), now),
   })
 }
 

@@ -1,9 +1,11 @@
 // Interruptions, through the page.
 import test_tabs { BrowserTab, css }
-import server/scenarios
+import server/scenarios { wait }
 import ./floor
 import ./main { play }
-import ./senate { catch_up, headline, in_session, pile_shown, seat, Senate, speaking_list }
+import ./senate {
+  after_ruling, catch_up, headline, in_session, pile_shown, seat, Senate, speaking_list,
+}
 
 with scenarios, test_tabs
 
@@ -84,6 +86,73 @@ test "a speech from an old screen is refused, and can be sent again once the flo
     expect tab.texts(css(".speech .words")) == ["Only a fool would walk.", "I walk."]
   })
 }
+
+test "an appeal goes on top of its point, and overturning the ruling restores the speech" {
+  play(() => {
+    Senate { debate, ann, bo, cy, di, .. } = after_ruling(:sustained)
+    tab = ann.watch(debate)
+    expect tab.texts(css(".appealable p")) == ["Point 1, on Ann's speech, was sustained"]
+    tab.click("Appeal the ruling on point 1")
+    tab.type("Why is the ruling wrong?", "I named nobody.")
+    tab.click("Put it to a vote")
+    expect pile_shown(tab) == [
+      "Appeal on point 1: Now",
+      "Point of order 1: Suspended",
+      "Debate on the motion: Suspended",
+    ]
+    expect headline(tab) == "You must vote on an appeal" and not tab.is_visible("Open to appeal")
+    expect tab.texts(css(".choices small")) == ["Strike speech", "Dismiss point", "Take no side"]
+
+    tab.click("Vote to overturn")
+    bo.send(Server.floor.vote(debate, 1, :overturn))
+    cy.send(Server.floor.vote(debate, 1, :uphold))
+    catch_up()
+    expect roll_call(tab) == ["Uphold 1", "Cy", "Overturn 2", "Ann, Bo", "Yet to vote 1", "Di"]
+    expect tab.count(css(".seat")) == 4 and tab.count(css(".seat.side-overturn")) == 2
+    expect headline(tab) == "Di must vote on an appeal" and not tab.is_visible("Vote to uphold")
+
+    di.send(Server.floor.vote(debate, 1, :abstain))
+    catch_up()
+    expect tab.is_visible("The chamber overturned the ruling") and tab.count(css(".struck")) == 0
+    expect roll_call(tab) == ["Uphold 1", "Cy", "Overturn 2", "Ann, Bo", "Abstain 1", "Di"]
+    expect headline(tab) == "Bo has the floor" and speaking_list(tab) == ["Bo", "Di", "Cy"]
+    expect seat("Olga", :observer).watch(debate).is_visible("Only a fool would walk.")
+  })
+}
+
+test "a tied vote is closed once its time is up, and upholds the ruling" {
+  play(() => {
+    Senate { debate, chair, ann, bo, cy, .. } = after_ruling(:overruled)
+    cy.send(Server.floor.appeal(debate, 1, "It was rude."))
+    (tab, bench) = (bo.watch(debate), chair.watch(debate))
+    expect tab.texts(css(".choices small")) == ["Dismiss point", "Strike speech", "Take no side"]
+    expect headline(bench) == "4 senators must vote on an appeal"
+    expect bench.count(css(".pile button")) == 0
+
+    cy.send(Server.floor.vote(debate, 1, :overturn))
+    ann.send(Server.floor.vote(debate, 1, :uphold))
+    wait(3m + 5s)
+    bench.click("Close the vote")
+    expect bench.is_visible("The chamber upheld the ruling") and bench.count(css(".struck")) == 0
+    expect roll_call(bench) == ["Uphold 1", "Ann", "Overturn 1", "Cy", "Didn't vote 2", "Bo, Di"]
+  })
+}
+
+test "a senator who takes too long over an appeal is told so" {
+  play(() => {
+    Senate { debate, chair, ann, .. } = after_ruling(:sustained)
+    expect not chair.watch(debate).is_visible("Appeal the ruling on point 1")
+    tab = ann.watch(debate)
+    tab.click("Appeal the ruling on point 1")
+    tab.type("Why is the ruling wrong?", "I named nobody.")
+    wait(3m + 5s)
+    tab.click("Put it to a vote")
+    expect tab.is_visible("The time to appeal that ruling has passed.")
+    expect tab.count(css(".appealable")) == 0
+  })
+}
+
+fn roll_call(tab: BrowserTab) -> List<Text> { tab.texts(css(".roll-call > *")) }
 
 fn raise_point(tab: BrowserTab, speaker: Str) {
   tab.click("Point of order on {speaker}'s speech")

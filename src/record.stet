@@ -2,8 +2,11 @@
 import server/backend { User }
 import ./access
 import ./account { name_of }
-import ./shown { ShownRuling }
+import ./shown { ShownAppeal, ShownRuling }
 import ./state { State }
+
+// A ruling, with its appeal once that has been decided.
+pub data Decision { ruling: ShownRuling, appeal: ShownAppeal? }
 
 pub data ShownSpeech {
   key speaker_id: Text,
@@ -12,7 +15,7 @@ pub data ShownSpeech {
   words: Text?,  // This is none if the user may not read them.
   is_struck: Bool,
   is_challenged: Bool,
-  rulings: List<ShownRuling>,
+  decisions: List<Decision>,
 }
 
 export query speeches(user: User, db: State, id: Text) -> List<ShownSpeech> {
@@ -24,6 +27,9 @@ export query speeches(user: User, db: State, id: Text) -> List<ShownSpeech> {
     words: access.words(db, user, id, speech.speaker),
     is_struck: debate.is_struck(speech.speaker),
     is_challenged: debate.is_challenged(speech.speaker),
-    rulings: debate.rulings_on(speech.speaker).map(ruling => ShownRuling(db, ruling)),
+    decisions: debate.rulings_on(speech.speaker).map(ruling => Decision {
+      ruling: ShownRuling(db, ruling),
+      appeal: debate.decided_appeal(ruling.point.number).map(appeal => ShownAppeal(db, appeal)),
+    }),
   })
 }

@@ -2,6 +2,7 @@
 import calls { ExportCall }
 import test_tabs { BrowserTab, css }
 import server/scenarios { TestClient, wait }
+import ../share/terms { Verdict }
 import ./agenda
 import ./floor
 import ./people { invited }
@@ -24,6 +25,14 @@ pub fn in_session() -> Senate {
   for senator in [ann, bo, di, cy] { senator.send(Server.floor.join_list(debate)) }
   ann.send(Server.floor.speak(debate, "Only a fool would walk."))
   Senate { debate, chair, ann, bo, cy, di }
+}
+
+// Cy has raised a point of order about Ann's speech, and Cleo has just ruled on it.
+pub fn after_ruling(verdict: Verdict) -> Senate {
+  senate = in_session()
+  senate.cy.send(Server.floor.raise_point(senate.debate, senate.ann.id, :decorum, "Rude."))
+  senate.chair.send(Server.floor.rule(senate.debate, 1, verdict, "So ruled."))
+  senate
 }
 
 pub fn Seat.send<T: Owned>(self, call: ExportCall<T>) -> T { @client.send(call) }

@@ -1,7 +1,7 @@
 // The matters in matters.stet as the page gets them, with people's names filled in.
-import ../share/terms { Ground, Verdict }
+import ../share/terms { Ballot, Ground, Verdict }
 import ./account { name_of }
-import ./matters { Point, Ruling }
+import ./matters { Appeal, Point, Ruling }
 import ./state { State }
 
 pub data ShownPoint {
@@ -32,5 +32,25 @@ pub fn ShownRuling.new(db: State, ruling: Ruling) -> ShownRuling {
     verdict: ruling.verdict,
     reason: ruling.reason,
     chair: name_of(db, ruling.chair),
+  }
+}
+
+pub data Voter { name: Text, ballot: Ballot? }
+
+pub data ShownAppeal {
+  ruling: ShownRuling,
+  appellant: Text,
+  reason: Text,
+  roll: List<Voter>,
+  overturns: Bool,
+}
+
+pub fn ShownAppeal.new(db: State, appeal: Appeal) -> ShownAppeal {
+  ShownAppeal {
+    ruling: ShownRuling(db, appeal.ruling),
+    appellant: name_of(db, appeal.appellant),
+    reason: appeal.reason,
+    roll: appeal.roll.map((senator, ballot) => Voter { name: name_of(db, senator), ballot }),
+    overturns: appeal.overturns(),
   }
 }

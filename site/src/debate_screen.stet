@@ -2,6 +2,7 @@
 import locale
 import ../../src/overview { Overview }
 import ../../src/record
+import ./appeals { OpenToAppeal }
 import ./layout { Shell }
 import ./pile { Pile }
 import ./speaking_list { SpeakingList }
@@ -19,6 +20,7 @@ view DebateScreen(id: Text) at "/debates/{id}" in Shell {
   <div class="chamber">
     <aside aria-label="Order of business">
       <Pile debate={@debate}/>
+      <OpenToAppeal debate={@debate}/>
       <SpeakingList debate={@debate}/>
     </aside>
     <div class="record">

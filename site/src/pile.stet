@@ -1,41 +1,46 @@
 // The pile of pending business. The debate is at the bottom, and each interruption lies on what it
 // suspended.
 import ../../src/overview { Overview }
-import ./points { PendingPoint }
+import ../../src/pending { Pending }
+import ./points { PendingPoint, PointText, RulingText }
+import ./votes { PendingAppeal }
 
 pub view Pile(debate: Overview) {
   <section id="pending" class="stack">
     <h2 class="eyebrow">"Pending business"</h2>
     <ol class="pile">
-      for position, pending in debate.pile {
-        status = if position == 0 { "Now" } else { "Suspended" }
-        match pending.matter {
-          :point(point) => {
-            <Sheet
-              class="awaiting-ruling"
-              heading="Point of order {point.number}"
-              status={status}
-              is_top={position == 0}
-            >
-              <PendingPoint debate={debate} point={point} may_rule={pending.may_rule}/>
-            </Sheet>
-          }
-        }
+      for position, entry in debate.pile {
+        <MatterSheets debate={debate} entry={entry} is_top={position == 0}/>
       }
       <DebateSheet debate={debate}/>
     </ol>
   </section>
 }
 
+// An appeal brings its point back into the pile, and lies on top of it.
+view MatterSheets(debate: Overview, entry: Pending, is_top: Bool) {
+  match entry.matter {
+    :point(point) => {
+      <Sheet class="awaiting-ruling" heading="Point of order {entry.number}" is_top={is_top}>
+        <PendingPoint debate={debate} point={point} may_rule={entry.may_rule}/>
+      </Sheet>
+    }
+    :appeal(appeal) => {
+      <Sheet class="awaiting-votes" heading="Appeal on point {entry.number}" is_top={is_top}>
+        <PendingAppeal id={debate.id} appeal={appeal} offers={entry}/>
+      </Sheet>
+      <Sheet class="awaiting-ruling" heading="Point of order {entry.number}" is_top={false}>
+        <PointText point={appeal.ruling.point}/>
+        <RulingText ruling={appeal.ruling}/>
+      </Sheet>
+    }
+  }
+}
+
 view DebateSheet(debate: Overview) {
   live is_top = debate.pile.is_empty()
 
-  <Sheet
-    class="awaiting-speech"
-    heading="Debate on the motion"
-    status={if @is_top { "Now" } else { "Suspended" }}
-    is_top={@is_top}
-  >
+  <Sheet class="awaiting-speech" heading="Debate on the motion" is_top={@is_top}>
     <p>
       if @is_top {
         "Nothing is interrupting it."
@@ -48,9 +53,14 @@ view DebateSheet(debate: Overview) {
   </Sheet>
 }
 
-view Sheet(heading: Str, status: Str, is_top: Bool, children: view(), ...li) {
+view Sheet(heading: Str, is_top: Bool, children: view(), ...li) {
   <li aria-current={if is_top { "step" }} ...>
-    <header><h3>{heading}</h3><span class="sheet-status">{status}</span></header>
+    <header>
+      <h3>{heading}</h3>
+      <span class="sheet-status">
+        if is_top { "Now" } else { "Suspended" }
+      </span>
+    </header>
     <div class="stack">children()</div>
   </li>
 }

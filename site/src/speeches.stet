@@ -3,8 +3,9 @@ import avatar { Avatar }
 import icons { Icon }
 import widgets/relative_time { RelativeTime }
 import ../../src/overview { Overview }
-import ../../src/record { ShownSpeech }
+import ../../src/record { Decision, ShownSpeech }
 import ./points { PointDialog, PointText, RulingText }
+import ./votes { DecidedAppeal }
 
 pub view Speeches(debate: Overview, speeches: List<ShownSpeech>) {
   live struck = speeches.count(speech => speech.is_struck)
@@ -50,12 +51,8 @@ view SpeechCard(id: Text, speech: ShownSpeech, may_challenge: Bool) {
       }
     </div>
     <Words speech={speech}/>
-    for ruling in speech.rulings key ruling.point.number {
-      <div class="settled">
-        <h4 class="eyebrow">"Point of order {ruling.point.number}"</h4>
-        <PointText point={ruling.point}/>
-        <RulingText ruling={ruling}/>
-      </div>
+    for decision in speech.decisions key decision.ruling.point.number {
+      <Settled decision={decision}/>
     }
   </article>
   if @is_challenging {
@@ -69,4 +66,13 @@ view Words(speech: ShownSpeech) {
     some(words) => <p class="words">{words}</p>
     none => <p class="muted">"This speech was struck from the record."</p>
   }
+}
+
+view Settled(decision: Decision) {
+  <div class="settled">
+    <h4 class="eyebrow">"Point of order {decision.ruling.point.number}"</h4>
+    <PointText point={decision.ruling.point}/>
+    <RulingText ruling={decision.ruling}/>
+    if decision.appeal is some(appeal) { <DecidedAppeal appeal={appeal}/> }
+  </div>
 }

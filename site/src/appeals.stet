@@ -1,0 +1,67 @@
+// Appealing a ruling.
+import icons { Icon }
+import widgets/dialog { Dialog }
+import widgets/relative_time { RelativeTime }
+import ../../src/floor
+import ../../src/overview { Overview }
+import ../../src/shown { ShownRuling }
+import ./layout { LongField }
+import ./points { PointText, RulingText }
+
+pub view OpenToAppeal(debate: Overview) {
+  // The dialog outlasts its row, so that someone who is too late is told why.
+  var chosen: ShownRuling? = none
+
+  if not debate.open_to_appeal.is_empty() {
+    <section class="stack">
+      <h2 class="eyebrow">"Open to appeal"</h2>
+      <ul class="list appealable">
+        for entry in debate.open_to_appeal key entry.ruling.point.number {
+          point = entry.ruling.point
+          <li>
+            <div>
+              <p>
+                "Point {point.number}, on {point.speaker}'s speech, was {entry.ruling.verdict.name}"
+              </p>
+              <small>"Final " <RelativeTime at={entry.deadline}/></small>
+            </div>
+            if entry.may_appeal {
+              <button
+                aria-label="Appeal the ruling on point {point.number}"
+                on.click={@chosen = entry.ruling}
+              >
+                <Icon name={icons.scale}/>"Appeal"
+              </button>
+            }
+          </li>
+        }
+      </ul>
+    </section>
+  }
+  if @chosen is some(ruling) {
+    <AppealDialog id={debate.id} ruling={ruling} on.close={@chosen = none}/>
+  }
+}
+
+view AppealDialog(id: Text, ruling: ShownRuling, on.close) {
+  <Dialog aria-label="Appeal the ruling" on.close={on.close()}>
+    <form
+      on.submit={
+        await Server.floor.appeal(id, ruling.point.number, form)
+        on.close()
+      }
+    >
+      <hgroup>
+        <h2>"Appeal the ruling"</h2>
+        <p>"This suspends all other business until the chamber has voted."</p>
+      </hgroup>
+      <PointText point={ruling.point}/>
+      <RulingText ruling={ruling}/>
+      <LongField label="Why is the ruling wrong?" name="reason" required autofocus/>
+      <footer>
+        <button type="button" on.click={on.close()}>"Cancel"</button>
+        <button class="primary">"Put it to a vote"</button>
+      </footer>
+    </form>
+  </Dialog>
+}
