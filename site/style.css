@@ -37,6 +37,7 @@ textarea.words { min-height: 8rem }
 
 /* Each kind of business has one color, wherever it's shown. */
 .awaiting-speakers, .awaiting-speech { --ink: var(--primary-text); --tint: var(--selected) }
+.awaiting-nobody { --ink: var(--muted-foreground); --tint: var(--secondary) }
 .awaiting-ruling { --ink: var(--warning); --tint: var(--warning-soft) }
 .awaiting-votes { --ink: var(--appeal); --tint: color-mix(in srgb, var(--appeal) 12%, var(--card)) }
 

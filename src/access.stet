@@ -46,5 +46,11 @@ pub fn may(user: User, debate: Debate, act: Act, now: Moment) -> Bool {
 
 // A senator can prepare their speech while they wait.
 pub fn may_draft(user: User, debate: Debate) -> Bool {
-  roles.with_rank(user.role) is :senator and not debate.has_spoken(user.id)
+  roles.with_rank(user.role) is :senator
+    and not debate.has_spoken(user.id)
+    and not debate.is_adjourned
+}
+
+pub fn is_presiding(user: User, debate: Debate) -> Bool {
+  roles.with_rank(user.role).may_preside() and debate.chair == user.id and not debate.is_adjourned
 }

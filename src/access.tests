@@ -86,4 +86,7 @@ fn hold_debate(chair: TestClient, senator: TestClient, senator_id: Str) {
   senator.send(Server.floor.vote(id, 1, :abstain))
   wait(3m)
   chair.send(Server.floor.close_vote(id, 1))
+  signed_in("admin").send(Server.floor.take_chair(id))
+  chair.send(Server.floor.take_chair(id))
+  chair.send(Server.floor.adjourn(id, []))
 }

@@ -18,6 +18,10 @@ pub type Act =
   | appeal(point: Int, reason: Reason, voters: List<Text>)
   | vote(point: Int, ballot: Ballot)
   | close_vote(point: Int)
+  | take_chair
+  | adjourn(unheard: List<Text>)
 
 // Whether the act is part of the debate itself, which lies under the whole pile.
-pub fn Act.is_on_floor(self) -> Bool { self is :join_list | :leave_list | :speak | :pass_over(_) }
+pub fn Act.is_on_floor(self) -> Bool {
+  self is :join_list | :leave_list | :speak | :pass_over(_) | :adjourn(_)
+}

@@ -21,6 +21,7 @@ pub data Debate {
   points_raised: Int = 0,
   rulings: List<Ruling> = [],
   decided_appeals: List<Appeal> = [],
+  is_adjourned: Bool = false,
 }
 
 pub fn Debate.new(

@@ -62,6 +62,15 @@ export mutation close_vote(edit db: State, edit tx: Tx, id: Text, point: Int) {
   perform(edit db, tx, id, :close_vote(point))
 }
 
+export mutation take_chair(edit db: State, edit tx: Tx, id: Text) {
+  perform(edit db, tx, id, :take_chair)
+}
+
+// `unheard` is the speaking list as the chair saw it.
+export mutation adjourn(edit db: State, edit tx: Tx, id: Text, unheard: List<Text>) {
+  perform(edit db, tx, id, :adjourn(unheard))
+}
+
 // Someone who can't sign in isn't counted, or every vote would wait for them.
 fn sitting_senators(tx: Tx) -> List<Text> {
   tx.members.list().items

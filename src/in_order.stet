@@ -24,10 +24,16 @@ pub table Refusal    | message: Str {
   too_late_to_appeal | "The time to appeal that ruling has passed."
   not_on_roll        | "Only those who were senators when the appeal was made can vote on it."
   already_voted      | "You've already voted on this appeal."
+  not_a_chair        | "Only someone with the role of chair can preside."
+  already_presiding  | "You're already in the chair."
+  open_to_appeal     | "The debate can't be adjourned while a ruling may still be appealed."
+  list_has_changed   | "The speaking list has just changed. Look at it before you adjourn."
+  adjourned          | "This debate has been adjourned."
 }
 
 // Returns why the act is out of order, or none if it's in order.
 pub fn refusal(debate: Debate, actor: Actor, act: Act, now: Moment) -> Refusal? {
+  if debate.is_adjourned { return :adjourned }
   if role_refusal(debate, actor, act) is some(reason) { return reason }
   if act.is_on_floor() and debate.is_suspended() { return :suspended }
 
@@ -41,6 +47,8 @@ pub fn refusal(debate: Debate, actor: Actor, act: Act, now: Moment) -> Refusal? 
     :appeal(number, _, _) => appeal_refusal(debate, number, now)
     :vote(number, _) => voting_refusal(debate, actor.id, number)
     :close_vote(number) => closing_refusal(debate, number, now)
+    :take_chair => unless(actor.id != debate.chair, :already_presiding)
+    :adjourn(unheard) => adjournment_refusal(debate, unheard, now)
   }
 }
 
@@ -50,7 +58,8 @@ fn role_refusal(debate: Debate, actor: Actor, act: Act) -> Refusal? {
   match act {
     :join_list | :speak | :raise_point(_) | :appeal(_, _, _) | :vote(_, _) =>
       unless(is_senator, :not_a_senator)
-    :pass_over(_) | :rule(_, _, _) => unless(is_chair, :not_the_chair)
+    :pass_over(_) | :rule(_, _, _) | :adjourn(_) => unless(is_chair, :not_the_chair)
+    :take_chair => unless(actor.role.may_preside(), :not_a_chair)
     // If only the chair could close a vote, they could sit on one that they were losing.
     :close_vote(_) => unless(is_senator or is_chair, :not_a_senator)
     :leave_list => none  // Someone who has lost their seat can still make way.
@@ -104,6 +113,11 @@ fn voting_refusal(debate: Debate, senator: Str, number: Int) -> Refusal? {
 fn closing_refusal(debate: Debate, number: Int, now: Moment) -> Refusal? {
   if debate.top_appeal(number) is none { return :not_on_top }
   unless(now >= debate.deadline(), :time_is_not_up)
+}
+
+fn adjournment_refusal(debate: Debate, unheard: [Text], now: Moment) -> Refusal? {
+  if debate.rulings.any(ruling => debate.is_open_to_appeal(ruling, now)) { return :open_to_appeal }
+  unless(unheard == debate.speaking_list, :list_has_changed)
 }
 
 fn unless(is_allowed: Bool, reason: Refusal) -> Refusal? {

@@ -26,6 +26,8 @@ pub data Overview {
   may_leave: Bool,
   may_draft: Bool,
   may_speak: Bool,
+  may_take_chair: Bool,
+  may_adjourn: Bool,
 }
 
 export query of_debate(user: User, db: State, now: Now, id: Text) -> Overview {
@@ -36,7 +38,7 @@ export query of_debate(user: User, db: State, now: Now, id: Text) -> Overview {
     background: debate.background,
     pace: debate.pace,
     chair: name_of(db, debate.chair),
-    is_presiding: debate.chair == user.id,
+    is_presiding: access.is_presiding(user, debate),
     opened_at: debate.opened_at,
     turn: turn.current(db, user, debate, now),
     pile: pending.pile(db, user, debate, now),
@@ -52,5 +54,7 @@ export query of_debate(user: User, db: State, now: Now, id: Text) -> Overview {
     may_leave: access.may(user, debate, :leave_list, now),
     may_draft: access.may_draft(user, debate),
     may_speak: access.may(user, debate, :speak, now),
+    may_take_chair: access.may(user, debate, :take_chair, now),
+    may_adjourn: access.may(user, debate, :adjourn(debate.speaking_list), now),
   }
 }

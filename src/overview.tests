@@ -2,8 +2,9 @@
 import test_tabs { css }
 import server/scenarios { wait }
 import ./main { play }
-import ./senate { catch_up, headline, in_session, seat, Senate, speaking_list }
+import ./senate { after_ruling, catch_up, headline, in_session, seat, Senate, speaking_list }
 import ./agenda
+import ./floor
 
 with scenarios, test_tabs
 
@@ -83,5 +84,40 @@ test "an observer reads the debate, and is offered nothing to do" {
   play(() => {
     tab = seat("Olga", :observer).watch(in_session().debate)
     expect tab.is_visible("Only a fool would walk.") and tab.count(css("main button")) == 0
+  })
+}
+
+test "the chair is warned of who won't be heard, and stopped if that has just changed" {
+  play(() => {
+    Senate { debate, chair, bo, cy, .. } = in_session()
+    bench = chair.watch(debate)
+    bench.click("Adjourn")
+    expect bench.is_visible("3 senators on the list won't be heard, and it can't be reopened.")
+    bo.send(Server.floor.speak(debate, "I walk."))
+    catch_up()
+    bench.click("End the debate")
+    expect bench.is_visible("The speaking list has just changed. Look at it before you adjourn.")
+
+    bench.click("Adjourn")
+    bench.click("End the debate")
+    for tab in [bench, cy.watch(debate)] {
+      expect headline(tab) == "This debate is adjourned" and tab.is_visible("Di, Cy")
+      expect tab.count(css("main button")) == 0
+    }
+  })
+}
+
+test "a second chair takes over, but can't adjourn while a ruling may be appealed" {
+  play(() => {
+    Senate { debate, chair, .. } = after_ruling(:sustained)
+    tab = seat("Dev", :chair).watch(debate)
+    expect not tab.is_visible("Adjourn")
+    tab.click("Take the chair")
+    tab.click("Take it")
+    expect tab.has_text(css(".particulars"), "Dev presiding") and tab.is_disabled("Adjourn")
+    wait(3m + 5s)
+    expect tab.is_enabled("Adjourn")
+    expect chair.refusal(Server.floor.adjourn(debate, []))
+      == "Only this debate's chair can do that."
   })
 }

@@ -47,6 +47,8 @@ fn carry_out(edit debate: Debate, actor: Str, act: Act, now: Moment) {
       appeal = lift_appeal(edit debate)
       debate.decided_appeals.push(appeal)
     }
+    :take_chair => debate.chair = actor
+    :adjourn(_) => debate.is_adjourned = true
   }
 }
 

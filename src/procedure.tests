@@ -152,6 +152,36 @@ test "a vote can be interrupted, and goes on from where it was" {
   expect not sitting.debate.is_suspended()
 }
 
+// ## The chair
+
+test "the chair can't escape a challenge by adjourning" {
+  var sitting = two_points()
+  adjourn = Act.adjourn(["cy", "di"])
+  expect sitting.act("chair", adjourn) fails Refusal.suspended
+  for point in [2, 1] { sitting.rule(point, :sustained) }
+  sitting.now += 179s
+  expect sitting.act("chair", adjourn) fails Refusal.open_to_appeal
+  sitting.now += 1s
+  expect sitting.act(each("ann", "deputy"), adjourn) fails Refusal.not_the_chair
+  sitting.act("chair", adjourn)
+  expect sitting.act("cy", :speak) fails Refusal.adjourned
+}
+
+test "another chair can take over, even during an interruption" {
+  var sitting = two_points()
+  expect sitting.act(each("ann", "observer"), :take_chair) fails Refusal.not_a_chair
+  sitting.act("deputy", :take_chair)
+  expect sitting.rule(2, :sustained) fails Refusal.not_the_chair
+  sitting.act("deputy", :rule(2, :sustained, "Yes."))
+}
+
+test "a senator who is made chair can't rule on their own speech or point" {
+  sitting = two_points()
+  promoted = Actor { id: each("bo", "di"), role: :chair }
+  debate = apply(sitting.debate, promoted, :take_chair, sitting.now)
+  expect apply(debate, promoted, :rule(2, :overruled, "No."), sitting.now) fails Refusal.own_case
+}
+
 // ## Helpers
 
 pub data Sitting { debate: Debate, now: Moment }

@@ -98,6 +98,18 @@ pub fn closes_vote_fairly(change: Change) -> Bool {
   })
 }
 
+// ## Adjourning
+
+pub fn adjourns_cleanly(change: Change) -> Bool {
+  Change { was, next, now, .. } = change
+  if was.is_adjourned { return next == was }
+  if not next.is_adjourned { return true }
+  change.is_by_chair() and next.pile.is_empty() and next.rulings.all(ruling => {
+    now >= ruling.at + was.pace.limit
+      or next.decided_appeals.any(appeal => appeal.ruling.point.number == ruling.point.number)
+  })
+}
+
 // ## Helpers
 
 // What has become of the appeal that was on top, whether it's still there or has been decided.

@@ -119,6 +119,12 @@ pub State is saved_state.Stored {
       all_edits(before, after, tx, safeguards.closes_vote_fairly),
     )
     proved require kept_results
+
+    kept_ending = tx.keeps_rule(
+      "adjourning cuts off no challenge, and is final",
+      all_edits(before, after, tx, safeguards.adjourns_cleanly),
+    )
+    proved require kept_ending
   }
 }
 

@@ -97,6 +97,19 @@ test "a vote in doubt stays open" {
   expect closed_early == "a vote in doubt stays open"
 }
 
+test "adjourning cuts off no challenge, and is final" {
+  rule = "adjourning cuts off no challenge, and is final"
+  var sitting = two_points()
+  expect broken_by(sitting, "chair", debate => debate.is_adjourned = true) == rule
+  for point in [2, 1] { sitting.rule(point, :sustained) }
+  expect broken_by(sitting, "chair", debate => debate.is_adjourned = true) == rule
+  sitting.now += 3m
+  expect broken_by(sitting, "ann", debate => debate.is_adjourned = true) == rule
+  expect broken_by(sitting, "chair", debate => debate.is_adjourned = true) is none
+  sitting.debate.is_adjourned = true
+  expect broken_by(sitting, "chair", debate => debate.is_adjourned = false) == rule
+}
+
 // ## Helpers
 
 fn set_ballot(edit debate: Debate, voter: Str, ballot: Ballot) {

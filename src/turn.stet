@@ -4,7 +4,7 @@ import ./account { name_of }
 import ./debate { Debate }
 import ./state { State }
 
-pub type Awaiting = speakers | speech | ruling | votes
+pub type Awaiting = speakers | speech | ruling | votes | nobody
 
 pub data Turn {
   awaiting: Awaiting,
@@ -27,6 +27,7 @@ pub fn current(db: State, user: User, debate: Debate, now: Moment) -> Turn {
 
 // What the chamber is waiting for, and the ids of those who owe it.
 pub fn awaited(debate: Debate) -> (Awaiting, List<Text>) {
+  if debate.is_adjourned { return (:nobody, []) }
   match debate.pile.last() {
     some(:point(_)) => (:ruling, [debate.chair])
     some(:appeal(appeal)) => (:votes, appeal.roll.filter((_, ballot) => ballot is none).keys())

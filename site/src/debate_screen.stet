@@ -3,9 +3,10 @@ import locale
 import ../../src/overview { Overview }
 import ../../src/record
 import ./appeals { OpenToAppeal }
+import ./chair_buttons { ChairButtons }
 import ./layout { Shell }
 import ./pile { Pile }
-import ./speaking_list { SpeakingList }
+import ./speaking_list { SpeakingList, Unheard }
 import ./speech_form { SpeechForm }
 import ./speeches { Speeches }
 import ./turn_banner { TurnBanner }
@@ -19,9 +20,13 @@ view DebateScreen(id: Text) at "/debates/{id}" in Shell {
   <TurnBanner turn={@debate.turn}/>
   <div class="chamber">
     <aside aria-label="Order of business">
-      <Pile debate={@debate}/>
-      <OpenToAppeal debate={@debate}/>
-      <SpeakingList debate={@debate}/>
+      if @debate.turn.awaiting is :nobody {
+        <Unheard debate={@debate}/>
+      } else {
+        <Pile debate={@debate}/>
+        <OpenToAppeal debate={@debate}/>
+        <SpeakingList debate={@debate}/>
+      }
     </aside>
     <div class="record">
       <Speeches debate={@debate} speeches={@delivered}/>
@@ -39,5 +44,6 @@ view Heading(debate: Overview) {
       </p>
       if not debate.background.is_blank() { <p class="background">{debate.background}</p> }
     </hgroup>
+    <div class="row"><ChairButtons debate={debate}/></div>
   </header>
 }

@@ -39,6 +39,16 @@ pub view SpeakingList(debate: Overview) {
   </section>
 }
 
+// Those who were still on the list when the debate was adjourned.
+pub view Unheard(debate: Overview) {
+  if not debate.speaking_list.is_empty() {
+    <section class="stack">
+      <h2 class="eyebrow">"Not heard"</h2>
+      <p>{debate.speaking_list.map(senator => senator.name).join(", ")}</p>
+    </section>
+  }
+}
+
 fn place(position: Int, is_frozen: Bool) -> Text {
   match position {
     0 if is_frozen => "Gets the floor back"

@@ -25,6 +25,7 @@ pub view TurnIcon(turn: Turn) {
     :speech => <Icon name={icons.mic}/>
     :ruling => <Icon name={icons.gavel}/>
     :votes => <Icon name={icons.vote}/>
+    :nobody => <Icon name={icons.archive}/>
   }
 }
 
@@ -39,12 +40,14 @@ pub fn headline(turn: Turn) -> Text {
     :votes if turn.is_yours => "You must vote on an appeal"
     :votes if turn.names.size > 3 => "{turn.names.size} senators must vote on an appeal"
     :votes => "{names} must vote on an appeal"
+    :nobody => "This debate is adjourned"
   }
 }
 
 view Detail(turn: Turn) {
   match turn.awaiting {
     :speakers => "The first senator to join the speaking list speaks next."
+    :nobody => "Its record is final."
     :ruling => "The debate is suspended until the chair rules."
     :votes if turn.is_time_up => "Time is up, so the chair or any senator may close the vote."
     :speech if turn.is_time_up => "Time is up, so the chair may move on to the next speaker."

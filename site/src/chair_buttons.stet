@@ -1,0 +1,44 @@
+// What a chair can do to a debate as a whole.
+import icons { Icon }
+import widgets/dialog
+import ../../src/floor
+import ../../src/overview { Overview }
+
+pub view ChairButtons(debate: Overview) {
+  fn take_chair() {
+    detail = "You'll preside in place of {debate.chair}."
+    if await dialog.confirm("Take the chair?", detail: detail, accept: "Take it") {
+      await Server.floor.take_chair(debate.id)
+    }
+  }
+
+  fn adjourn() {
+    unheard = debate.speaking_list.map(senator => senator.id)
+    if await dialog.confirm(
+      "Adjourn this debate?",
+      detail: warning(unheard.size),
+      accept: "End the debate",
+      is_destructive: true,
+    ) {
+      await Server.floor.adjourn(debate.id, unheard)
+    }
+  }
+
+  if debate.may_take_chair {
+    <button on.click={await take_chair()}><Icon name={icons.armchair}/>"Take the chair"</button>
+  }
+  if debate.is_presiding {
+    <button
+      disabled={not debate.may_adjourn}
+      title={if not debate.may_adjourn { "Wait until nothing is pending or open to appeal." }}
+      on.click={await adjourn()}
+    >
+      <Icon name={icons.gavel}/>"Adjourn"
+    </button>
+  }
+}
+
+fn warning(unheard: Int) -> Text {
+  if unheard == 0 { return "It can't be reopened." }
+  "{unheard.with_noun("senator", "senators")} on the list won't be heard, and it can't be reopened."
+}
