@@ -15,8 +15,8 @@ pub fn check_may_open_debates(user: User) {
 }
 
 // The senate meets in the open, so everyone who is signed in may read these. The newest is first.
-pub fn open_debates(db: State, _user: User) -> List<(Text, Debate)> {
-  db.debates.all().reversed().to_list()
+pub fn debates(db: State, _user: User, is_open: Bool) -> List<(Text, Debate)> {
+  db.debates.all_with_key(it => it.is_open, is_open).reversed().to_list()
 }
 
 pub fn debate(db: State, id: Str) -> Debate {

@@ -1,8 +1,10 @@
 import test_tabs { css, open_tab }
-import server/scenarios { anonymous }
+import server/scenarios { anonymous, wait }
 import ./account { join_by_form }
 import ./main { play }
 import ./people { invited }
+import ./senate { after_ruling, Senate }
+import ./floor
 
 test "a chair opens debates, which are listed newest first" with scenarios, test_tabs {
   play(() => {
@@ -44,5 +46,23 @@ test "only a chair can open a debate" with scenarios {
     (caller, _) = invited("Ann", each(:observer, :senator))
     expect caller.send(Server.agenda.open("Abolish the chair", "", :meeting)) fails e
       and e.message == "Only a chair can open a debate."
+  })
+}
+
+test "the agenda says who must act, and keeps adjourned debates apart" with scenarios, test_tabs {
+  play(() => {
+    Senate { debate, chair, bo, cy, di, .. } = after_ruling(:sustained)
+    for senator in [bo, di] { senator.send(Server.floor.speak(debate, "I agree.")) }
+    _ = chair.send(Server.agenda.open("Tea", "", :week))
+    tab = cy.client.open_tab("/")
+    expect tab.texts(css(".now")) == ["The floor is open", "You have the floor"]
+    expect tab.texts(css(".debate-card small"))[1]
+      == "Cleo presiding · 3 speeches · 1 waiting to speak"
+
+    wait(3m)
+    chair.send(Server.floor.adjourn(debate, [cy.id]))
+    tab.reload()
+    expect tab.texts(css(".debate-card h2")) == ["Tea"]
+    expect tab.texts(css("tbody tr > *")) == ["Fund the night bus", "Mar 1, 2027", "Cleo", "3", "1"]
   })
 }

@@ -14,10 +14,16 @@ import ./safeguards { Change }
 pub type UserName = Text
   where not it.is_blank() and it.char_count() <= 100, "Enter a name of up to 100 characters."
 
+pub data DebateIndexes { is_open: store.Index<Bool> }
+
+pub DebateIndexes is store.Indexes<Text, Debate> {
+  fn add_keys(edit self, _id: Text, debate: Debate) { @is_open.add(not debate.is_adjourned) }
+}
+
 pub type State {
   // By user id. Show these to others, and not email addresses.
   pub names: store.Table<Text, UserName> = store.Table(),
-  pub debates: store.Table<Text, Debate> = store.Table(),  // by id
+  pub debates: store.Table<Text, Debate, store.InMemory, DebateIndexes> = store.Table(),  // by id
   // What was said, by debate and speaker. Only access.stet can look inside these.
   pub words: store.Table<(Text, Text), Private<SpeechText>> = store.Table(),
 }

@@ -1,12 +1,17 @@
 // The first screen, which lists the senate's debates.
 import icons { Icon }
 import locale
-import ../../src/agenda { OpenDebate }
+import extra/data_table { DataTable }
+import ../../src/account
+import ../../src/agenda { OpenDebate, Summary }
 import ./layout { Shell }
 import ./open_dialog { OpenDialog }
+import ./turn_banner { headline, TurnIcon }
 
 view AgendaScreen() at "/" in Shell {
   live current = await Server.agenda.current()
+  live adjourned = await Server.agenda.adjourned()
+  live me = await Server.account.me()
   var is_opening = false
 
   <title>"Debates · Point of Order"</title>
@@ -18,6 +23,11 @@ view AgendaScreen() at "/" in Shell {
       </button>
     }
   </header>
+  if @me.role is :observer {
+    <p class="alert">
+      "You're watching from the gallery. If you're a senator, ask an admin to give you your seat."
+    </p>
+  }
   if @is_opening { <OpenDialog on.close={@is_opening = false}/> }
 
   if @current.debates.is_empty() {
@@ -28,16 +38,46 @@ view AgendaScreen() at "/" in Shell {
     </div>
   } else {
     <ul class="debate-cards">
-      for debate in @current.debates { <DebateCard debate={debate}/> }
+      for debate in @current.debates key debate.summary.id { <DebateCard debate={debate}/> }
     </ul>
   }
+  if not @adjourned.is_empty() { <Archive debates={@adjourned}/> }
 }
 
 view DebateCard(debate: OpenDebate) {
+  summary = debate.summary
+
   <li class="card debate-card">
-    <h2><a href="/debates/{debate.id}">{debate.motion}</a></h2>
+    <h2><a href="/debates/{summary.id}">{summary.motion}</a></h2>
     <small class="muted">
-      "Opened {locale.moment_date(debate.opened_at)} · {debate.chair} presiding"
+      "{summary.chair} presiding · {summary.speeches.with_noun("speech", "speeches")} · {debate.waiting} waiting to speak"
     </small>
+    <p class="now awaiting-{debate.turn.awaiting.name}" class.yours={debate.turn.is_yours}>
+      <TurnIcon turn={debate.turn}/>{headline(debate.turn)}
+    </p>
   </li>
+}
+
+view Archive(debates: List<Summary>) {
+  live columns = [
+    data_table.column("motion", "Motion"),
+    data_table.column("opened_at", "Opened"),
+    data_table.column("chair", "Chair"),
+    data_table.column("speeches", "Speeches", numeric: true),
+    data_table.column("struck", "Struck", numeric: true),
+  ]
+  live table = data_table.table(debates, debate => debate.id, @columns)
+
+  <section>
+    <h2>"Adjourned"</h2>
+    <DataTable table={@table} label="Adjourned debates">
+      view cell(debate, field) {
+        match field {
+          "motion" => <a class="row-link" href="/debates/{debate.id}">{debate.motion}</a>
+          "opened_at" => "{locale.moment_date(debate.opened_at)}"
+          else => "{@table.cell_text(debate, field)}"
+        }
+      }
+    </DataTable>
+  </section>
 }
