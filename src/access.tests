@@ -17,6 +17,7 @@ test "each route keeps users apart" with scenarios {
     :shared("/_calls/reset/*"),
     :shared("/_calls/agenda/current"),
     :shared("/_calls/agenda/adjourned"),
+    :shared("/_calls/minutes/of_debate"),
     :shared("/_calls/overview/of_debate"),
     :shared("/_calls/record/speeches"),
     :shared_input("/_calls/floor/*", "id"),

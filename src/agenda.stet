@@ -5,6 +5,7 @@ import ../share/terms { Background, Motion, Pace }
 import ./access
 import ./account { name_of }
 import ./debate { Debate }
+import ./minutes
 import ./state { State }
 import ./turn { Turn }
 
@@ -58,6 +59,8 @@ export mutation open(
 ) -> Text {
   access.check_may_open_debates(user)
   id = tx.new_id()
-  db.debates.insert(id, Debate(motion, background, pace, tx.user_id, tx.now))
+  debate = Debate(motion, background, pace, tx.user_id, tx.now)
+  db.debates.insert(id, debate)
+  minutes.note_opening(edit db, id, debate)
   id
 }

@@ -45,6 +45,9 @@ pub fn Debate.deadline(self) -> Moment { @waiting_since + @pace.limit }
 
 pub fn Debate.is_suspended(self) -> Bool { not @pile.is_empty() }
 
+// How many levels down the debate is. An appeal is one level above the point that it arose from.
+pub fn Debate.depth(self) -> Int { @pile.size + @pile.count(matter => matter is :appeal(_)) }
+
 // The point that's on top of the pile, if it has this number.
 pub fn Debate.top_point(self, number: Int) -> Point? {
   if @pile.last() is some(:point(point)) and point.number == number { point } else { none }

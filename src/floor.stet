@@ -7,8 +7,10 @@ import ../share/terms { Ballot, Ground, Reason, SpeechText, Verdict }
 import ./access
 import ./acts { Act, Actor }
 import ./matters { Complaint }
+import ./minutes
 import ./procedure
 import ./roles
+import ./safeguards { Change }
 import ./state { State }
 
 export mutation join_list(edit db: State, edit tx: Tx, id: Text) {
@@ -90,4 +92,5 @@ fn perform(edit db: State, tx: Tx, id: Str, act: Act) {
   }
 
   db.debates.put(id, next)
+  minutes.note_act(edit db, id, act, Change { was: debate, next, actor, now: tx.now })
 }

@@ -5,6 +5,7 @@ import ./account
 import ./account_mail
 import ./agenda
 import ./floor
+import ./minutes
 import ./overview
 import ./people
 import ./record
@@ -23,6 +24,7 @@ pub fn add(edit router: backend.Router) {
   account.add_routes(edit router)
   agenda.add_routes(edit router)
   floor.add_routes(edit router)
+  minutes.add_routes(edit router)
   overview.add_routes(edit router)
   people.add_routes(edit router)
   record.add_routes(edit router)

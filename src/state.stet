@@ -20,12 +20,16 @@ pub DebateIndexes is store.Indexes<Text, Debate> {
   fn add_keys(edit self, _id: Text, debate: Debate) { @is_open.add(not debate.is_adjourned) }
 }
 
+// A line of a debate's minutes. `depth` is how many interruptions deep the chamber was.
+pub data Minute { at: Moment, depth: Int, text: Text }
+
 pub type State {
   // By user id. Show these to others, and not email addresses.
   pub names: store.Table<Text, UserName> = store.Table(),
   pub debates: store.Table<Text, Debate, store.InMemory, DebateIndexes> = store.Table(),  // by id
   // What was said, by debate and speaker. Only access.stet can look inside these.
   pub words: store.Table<(Text, Text), Private<SpeechText>> = store.Table(),
+  pub minutes: store.Table<(Text, Int), Minute> = store.Table(),  // by debate and line
 }
 
 pub State is store.Tables
@@ -51,7 +55,8 @@ pub State is saved_state.Stored {
   // This runs after every change, whichever mutation, job or sign-up made it. If a rule is broken,
   // nothing is saved. state.tests breaks each one on purpose.
   fn rules(before: State, after: State, edit tx: saved_state.Tx) {
-    State { names, debates, words } = after  // A new table won't compile until it's listed here.
+    // A new table won't compile until it's listed here.
+    State { names, debates, words, minutes } = after
     actor = Actor(tx.user_id, tx.role)
 
     only_own_name = names.all_changes(before.names, (member_id, _, _) => member_id == actor.id)
@@ -71,6 +76,14 @@ pub State is saved_state.Stored {
     kept_words =
       tx.keeps_rule("a speech's words never change", words.all_old_rows(before.words, _ => false))
     proved require kept_words
+
+    is_minuted = minutes.all_old_rows(before.minutes, _ => false)
+      and debates.all_changes(before.debates, (id, _, _) => {
+        minutes.count_under(id) > before.minutes.count_under(id)
+      })
+
+    kept_minutes = tx.keeps_rule("every act goes in the minutes, and stays there", is_minuted)
+    proved require kept_minutes
 
     kept_turns = tx.keeps_rule(
       "a senator speaks once, in their turn",

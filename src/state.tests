@@ -28,6 +28,15 @@ test "a speech's words never change" {
   expect broken_rule(before, after, "ann") == "a speech's words never change"
 }
 
+test "every act goes in the minutes, and stays there" {
+  rule = "every act goes in the minutes, and stays there"
+  var unminuted = State {}, overwritten = State {}
+  unminuted.debates.put("2", Sitting().debate)
+  expect broken_rule(State {}, unminuted, "chair") == rule
+  overwritten.minutes.put(("1", 0), Minute { at: Moment.epoch(), depth: 0, text: "Ann spoke." })
+  expect broken_rule(overwritten, overwritten, "chair") == rule
+}
+
 test "a senator speaks once, in their turn" {
   rule = "a senator speaks once, in their turn"
   var sitting = Sitting()
@@ -144,8 +153,11 @@ fn broken_by(sitting: Sitting, user_id: Str, make_edit: fn(edit Debate)) -> Text
   broken_rule(state_with(sitting.debate), state_with(next), user_id, now: sitting.now)
 }
 
+// The change also writes the first line of debate 1's minutes.
 fn broken_rule(before: State, after: State, user_id: Str, now: Moment = Moment.epoch()) -> Text? {
   var tx = saved_state.fake_tx(user_id, now, actor_named(user_id).role.rank())
-  saved_state.run_rules(before, after, edit tx)
+  var minuted = copy after
+  minuted.minutes.put(("1", 0), Minute { at: now, depth: 0, text: "Something happened." })
+  saved_state.run_rules(before, minuted, edit tx)
   tx.broken_rule.map(rule => "{rule.text()}")
 }

@@ -6,6 +6,7 @@ import ./layout { Lobby }
 import ./account_screen
 import ./agenda_screen
 import ./debate_screen
+import ./minutes_screen
 import ./people_screen
 import ./reset_screens
 import ./sign_in { SignInForm }

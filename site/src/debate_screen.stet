@@ -1,4 +1,5 @@
 // The floor of one debate.
+import icons { Icon }
 import locale
 import ../../src/overview { Overview }
 import ../../src/record
@@ -44,6 +45,11 @@ view Heading(debate: Overview) {
       </p>
       if not debate.background.is_blank() { <p class="background">{debate.background}</p> }
     </hgroup>
-    <div class="row"><ChairButtons debate={debate}/></div>
+    <div class="row">
+      <a class="button" href="/debates/{debate.id}/minutes">
+        <Icon name={icons.scroll_text}/>"Minutes"
+      </a>
+      <ChairButtons debate={debate}/>
+    </div>
   </header>
 }

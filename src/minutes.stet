@@ -1,0 +1,110 @@
+// A debate's minutes, which are written as each act happens. They never quote a speech, since it
+// may be struck later.
+import server/backend { User }
+import ./access
+import ./account { name_of }
+import ./acts { Act }
+import ./debate { Debate }
+import ./matters { Appeal }
+import ./safeguards { Change }
+import ./state { Minute, State }
+
+// ## Writing
+
+pub fn note_opening(edit db: State, id: Str, debate: Debate) {
+  text: Text = "{name_of(db, debate.chair)} opened the debate."
+  append(edit db, id, Minute { at: debate.opened_at, depth: 0, text })
+}
+
+pub fn note_act(edit db: State, id: Str, act: Act, change: Change) {
+  (at, depth) = (change.now, max(change.was.depth(), change.next.depth()))
+  text: Text = "{name_of(db, change.actor.id)} {deed(db, act, change.next)}."
+  append(edit db, id, Minute { at, depth, text })
+  for outcome in outcomes(db, change) { append(edit db, id, Minute { at, depth, text: outcome }) }
+  if change.next.pile.size < change.was.pile.size {
+    append(edit db, id, Minute {
+      at,
+      depth: change.next.depth(),
+      text: resumption(db, change.next),
+    })
+  }
+}
+
+fn append(edit db: State, id: Str, minute: Minute) {
+  db.minutes.insert((id, db.minutes.count_under(id)), minute)
+}
+
+fn deed(db: State, act: Act, debate: Debate) -> Text {
+  match act {
+    :join_list => "joined the speaking list"
+    :leave_list => "left the speaking list"
+    :speak => "spoke"
+    :pass_over(speaker) => "passed over {name_of(db, speaker)}, whose time was up"
+    :raise_point(complaint) => {
+      speaker = name_of(db, complaint.speaker)
+      "raised point of order {debate.points_raised} on {speaker}'s speech ({complaint.ground.title})"
+    }
+    :rule(point, verdict, _) => "{verdict.name} point {point}"
+    :appeal(point, _, _) => "appealed the ruling on point {point}"
+    :vote(_, :abstain) => "abstained"
+    :vote(_, ballot) => "voted to {ballot.name}"
+    :close_vote(_) => "closed the vote, as its time was up"
+    :take_chair => "took the chair"
+    :adjourn(_) => "adjourned the debate"
+  }
+}
+
+fn outcomes(db: State, change: Change) -> List<Text> {
+  Change { was, next, .. } = change
+  if next.pile.size >= was.pile.size { return [] }
+
+  var lines = next.decided_appeals[was.decided_appeals.size..].map(result_of)
+  speaker = was.pile[next.pile.size].origin().complaint.speaker
+  fate: Str = match (was.is_struck(speaker), next.is_struck(speaker)) {
+    (false, true) => "was struck"
+    (true, false) => "was restored"
+    (true, true) => "remained struck"
+    (false, false) => "stood"
+  }
+
+  lines.push("{name_of(db, speaker)}'s speech {fate}.")
+  lines
+}
+
+fn result_of(appeal: Appeal) -> Text {
+  (uphold, overturn) = (appeal.votes(:uphold), appeal.votes(:overturn))
+  if appeal.overturns() {
+    return "The chamber overturned the ruling, {overturn} to {uphold}."
+  }
+
+  "The chamber upheld the ruling, {uphold} to {overturn}."
+}
+
+fn resumption(db: State, debate: Debate) -> Text {
+  match (debate.pile.last(), debate.speaking_list.first()) {
+    (some(:point(point)), _) => "Business returned to point {point.number}."
+    (some(:appeal(appeal)), _) => "The vote on point {appeal.ruling.point.number} resumed."
+    (none, some(speaker)) => "The floor returned to {name_of(db, speaker)}."
+    (none, none) => "The debate resumed."
+  }
+}
+
+// ## Reading
+
+const page_size = 500
+
+pub data Line { at: Moment, depth: Int, text: Text }
+
+// `next` is what to pass as `after` for the following page, if there is one.
+pub data MinutesPage { motion: Text, lines: List<Line>, next: Text? }
+
+export query of_debate(_user: User, db: State, id: Text, after: Text?) -> MinutesPage {
+  debate = access.debate(db, id)
+  page = db.minutes.all().under(id).page(after else "", page_size, (_, minute) => Line {
+    at: minute.at,
+    depth: minute.depth,
+    text: minute.text,
+  })
+
+  MinutesPage { motion: debate.motion, lines: page.items, next: page.next }
+}
