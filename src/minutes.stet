@@ -81,11 +81,13 @@ fn result_of(appeal: Appeal) -> Text {
 }
 
 fn resumption(db: State, debate: Debate) -> Text {
-  match (debate.pile.last(), debate.speaking_list.first()) {
-    (some(:point(point)), _) => "Business returned to point {point.number}."
-    (some(:appeal(appeal)), _) => "The vote on point {appeal.ruling.point.number} resumed."
-    (none, some(speaker)) => "The floor returned to {name_of(db, speaker)}."
-    (none, none) => "The debate resumed."
+  match debate.pile.last() {
+    some(:point(point)) => "Business returned to point {point.number}."
+    some(:appeal(appeal)) => "The vote on point {appeal.ruling.point.number} resumed."
+    none => {
+      speaker = debate.speaking_list.first() else return "The debate resumed."
+      "The floor returned to {name_of(db, speaker)}."
+    }
   }
 }
 
