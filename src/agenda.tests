@@ -30,11 +30,14 @@ test "a debate needs a motion" with scenarios, test_tabs {
   })
 }
 
-test "a newcomer sees the empty agenda until they sign out" with scenarios, test_tabs {
+test "a newcomer sees the agenda and the rules until they sign out" with scenarios, test_tabs {
   play(() => {
     tab = open_tab("/")
     join_by_form(tab, "ann")
     expect tab.is_visible("No debate is open") and not tab.is_visible("Open a debate")
+    tab.click("Rules")
+    expect tab.is_visible("Keep to the motion.")
+    tab.click("Debates")
     open_tab("/").click("Sign out")
     expect tab.is_visible("Sign in") and not tab.is_visible("No debate is open")
     expect anonymous().send(Server.agenda.current()) fails e and e.kind is :signed_out

@@ -1,7 +1,11 @@
 // Each account has one role, which is saved as its rank (`user.role`). An export that takes `Staff`
 // in place of `User` is only for admins, so a chair can't choose who votes on their rulings.
 
+import fields
+
 pub type Role = observer | senator | chair | admin
+
+pub Role is fields.Fields
 
 // A saved rank can't change its meaning, so the gaps leave room for later roles.
 pub table Role.rank(self) -> Int {
