@@ -41,7 +41,6 @@ textarea.words { min-height: 8rem }
 .awaiting-ruling { --ink: var(--warning); --tint: var(--warning-soft) }
 .awaiting-votes { --ink: var(--appeal); --tint: color-mix(in srgb, var(--appeal) 12%, var(--card)) }
 
-main:has(.welcome) { max-width: 66rem }
 .sign-in { width: 100%; max-width: 24rem; margin-inline: auto }
 .signed-out { visibility: hidden }
 .sign-in-again { width: 26rem; border: 0; background: none; box-shadow: none }

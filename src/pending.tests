@@ -1,11 +1,13 @@
 // Interruptions, through the page.
 import test_tabs { BrowserTab, css }
 import server/scenarios { wait }
+import ./account { signed_in }
 import ./floor
 import ./main { play }
 import ./senate {
   after_ruling, catch_up, headline, in_session, pile_shown, seat, Senate, speaking_list,
 }
+import ./people
 
 with scenarios, test_tabs
 
@@ -149,6 +151,18 @@ test "a senator who takes too long over an appeal is told so" {
     tab.click("Put it to a vote")
     expect tab.is_visible("The time to appeal that ruling has passed.")
     expect tab.count(css(".appealable")) == 0
+  })
+}
+
+test "a chair who is a party to the point is told why they can't rule" {
+  play(() => {
+    Senate { debate, ann, cy, .. } = in_session()
+    cy.send(Server.floor.raise_point(debate, ann.id, :decorum, "Rude."))
+    signed_in("admin").send(Server.people.set_role(ann.id, :chair))
+    ann.send(Server.floor.take_chair(debate))
+    tab = ann.watch(debate)
+    expect tab.is_visible("This is your own speech or point, so another chair has to take over.")
+    expect not tab.is_visible("Overrule")
   })
 }
 

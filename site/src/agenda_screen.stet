@@ -68,7 +68,7 @@ view Archive(debates: List<Summary>) {
   ]
   live table = data_table.table(debates, debate => debate.id, @columns)
 
-  <section>
+  <section class="stack">
     <h2>"Adjourned"</h2>
     <DataTable table={@table} label="Adjourned debates">
       view cell(debate, field) {

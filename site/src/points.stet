@@ -46,6 +46,12 @@ pub view PointDialog(id: Text, speech: ShownSpeech, on.close) {
 pub view PendingPoint(debate: Overview, point: ShownPoint, may_rule: Bool) {
   <PointText point={point}/>
 
+  if debate.is_presiding and debate.pile.first()?.number == point.number and not may_rule {
+    <p class="alert warning">
+      "This is your own speech or point, so another chair has to take over."
+    </p>
+  }
+
   // The form is only hidden while the point is interrupted, so that it keeps what was typed.
   if debate.is_presiding {
     <form hidden={not may_rule} on.submit={await Server.floor.rule(debate.id, point.number, form)}>

@@ -41,5 +41,6 @@ pub view SpeechForm(debate: Overview) {
 fn hint(debate: Overview) -> Text {
   if debate.may_speak { return "You get one speech, and can't edit it afterward." }
   if not debate.pile.is_empty() { return "The debate is suspended, but you can keep drafting." }
+  if debate.may_join { return "Join the speaking list to get a turn." }
   "Draft it now, and deliver it when you have the floor."
 }

@@ -1,4 +1,5 @@
 .speech { display: grid; gap: .9rem }
+.speech > * { margin-block: 0 }
 .speech h3 { margin: 0; font-size: 1rem; line-height: 1.2 }
 .struck { border-style: dashed; background: none; box-shadow: none }
 

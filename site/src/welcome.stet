@@ -3,7 +3,7 @@ import ./rules_screen { Levels }
 import ./sign_in { SignInForm }
 
 pub view Welcome() {
-  <div class="welcome">
+  <main class="welcome">
     <hgroup>
       <h1>"Point of Order"</h1>
       <p>
@@ -12,5 +12,5 @@ pub view Welcome() {
     </hgroup>
     <div class="entrance"><SignInForm/></div>
     <Levels/>
-  </div>
+  </main>
 }
