@@ -91,6 +91,16 @@ pub fn Debate.rulings_on(self, speaker: Str) -> List<Ruling> {
 
 // Overturning a ruling reverses it, whichever way it went. Until then it's in force.
 pub fn Debate.is_struck(self, speaker: Str) -> Bool {
+  // Nobody is silenced unless the chair or the chamber has found against their own speech.
+  claim if result {
+    any ruling in @rulings {
+      ruling.point.complaint.speaker == speaker
+        and (ruling.verdict is :sustained or any appeal in @decided_appeals {
+          appeal.ruling.point.number == ruling.point.number and appeal.overturns()
+        })
+    }
+  }
+
   @rulings.any(ruling => {
     ruling.point.complaint.speaker == speaker
       and (ruling.verdict is :sustained) != @is_overturned(ruling)

@@ -34,10 +34,27 @@ pub fn Appeal.votes(self, ballot: Ballot) -> Int { @roll.values().count(cast => 
 pub fn Appeal.missing_votes(self) -> Int { @roll.values().count(cast => cast is none) }
 
 // It takes a majority of those who took a side, so a tie upholds the ruling.
-pub fn Appeal.overturns(self) -> Bool { @votes(:overturn) > @votes(:uphold) }
+pub fn Appeal.overturns(self) -> Bool {
+  spec ballots = @roll.values()
+  claim result
+    == (ballots.count(cast => cast is some(:overturn))
+      > ballots.count(cast => cast is some(:uphold)))
+
+  @votes(:overturn) > @votes(:uphold)
+}
 
 // Whether the result would be the same however the missing votes were cast.
 pub fn Appeal.is_certain(self) -> Bool {
   lead = @votes(:overturn) - @votes(:uphold)
   lead > @missing_votes() or lead + @missing_votes() <= 0
+}
+
+pub fn Appeal.cast(edit self, voter: Str, ballot: Ballot) {
+  // Ending a vote early robs nobody. One more ballot would leave the result the same, and still
+  // certain, so any number of them would too.
+  claim if old @is_certain() and (old @roll).get(voter) is some(none) {
+    @overturns() == old @overturns() and @is_certain()
+  }
+
+  @roll[voter] = ballot
 }

@@ -7,6 +7,11 @@ import ./matters { Appeal, Point, Ruling }
 
 // Returns the debate as it is after the act, or fails with the reason that it's out of order.
 pub fn apply(debate: Debate, actor: Actor, act: Act, now: Moment) -> Debate {
+  // An interruption never eats into the time of a speaker or a vote.
+  claim if succeeds and result.pile.size != debate.pile.size {
+    result.deadline() == now + debate.pace.limit
+  }
+
   if in_order.refusal(debate, actor, act, now) is some(refusal) { fail refusal }
 
   var next = copy debate
@@ -63,7 +68,7 @@ fn take_off_list(edit debate: Debate, senator: Str) {
 
 fn cast_vote(edit debate: Debate, senator: Str, ballot: Ballot) {
   var appeal = lift_appeal(edit debate)
-  appeal.roll[senator] = ballot
+  appeal.cast(senator, ballot)
   if appeal.is_certain() {
     debate.decided_appeals.push(appeal)
   } else {
