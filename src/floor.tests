@@ -1,8 +1,14 @@
-// These scenes call the server directly, as anyone could.
-import server/scenarios { anonymous, wait }
+// What happens between people. Most of these scenes call the server directly, as anyone could.
+import calls { ExportCall }
+import tasks
+import test_tabs
+import server/scenarios { anonymous, kill, start, wait }
+import ./account { signed_in }
 import ./main { play }
+import ./overview
+import ./people
 import ./record
-import ./senate { in_session, seat, Senate }
+import ./senate { after_ruling, in_session, pile_shown, Seat, seat, Senate }
 
 with scenarios
 
@@ -40,5 +46,106 @@ test "an observer can't take part, and a visitor can't even read" {
     expect observer.refusal(Server.floor.join_list(debate)) == "Only a senator can do that."
     expect observer.refusal(Server.floor.join_list("made-up")) == "There's no such debate."
     expect anonymous().send(Server.record.speeches(debate)) fails e and e.kind is :signed_out
+  })
+}
+
+test "an appeal's voters are the senators who could sign in when it was made" {
+  play(() => {
+    Senate { debate, ann, bo, di, .. } = after_ruling(:sustained)
+    admin = signed_in("admin")
+    admin.send(Server.people.invite("Ed", "ed@example.com", :senator))
+    admin.send(Server.people.set_disabled(di.id, true))
+    ann.send(Server.floor.appeal(debate, 1, "I named nobody."))
+    expect ann.send(Server.overview.of_debate(debate)).turn.names == ["Ann", "Bo", "Cy"]
+
+    voting = Server.floor.vote(debate, 1, :uphold)
+    expect seat("Flo", :senator).refusal(voting).starts_with("Only those who were senators")
+    admin.send(Server.people.set_role(bo.id, :observer))
+    expect bo.refusal(voting) == "Only a senator can do that."
+  })
+}
+
+// ## At the same moment
+
+test "a speech that races a point of order is either before it or refused" {
+  play(() => {
+    Senate { debate, ann, bo, cy, .. } = in_session()
+    replies = simulate(only: [], () => tasks.map_index(2, i => match i {
+      0 => bo.client.post_call(Server.floor.speak(debate, "I walk."))
+      else => cy.client.post_call(Server.floor.raise_point(debate, ann.id, :decorum, "Rude."))
+    }))
+
+    lines = ann.send(Server.minutes.of_debate(debate, none)).lines
+    expect lines.last()?.text == "Cy raised point of order 1 on Ann's speech (Decorum)."
+    was_refused = replies[0].contains("The debate is suspended.")
+    expect ann.send(Server.record.speeches(debate)).size == if was_refused { 1 } else { 2 }
+    list = ann.send(Server.overview.of_debate(debate)).speaking_list
+    expect list[0].name == if was_refused { "Bo" } else { "Di" }
+  })
+}
+
+test "when four senators appeal and vote at once, there's one appeal, and it ends at three votes" {
+  play(() => {
+    Senate { debate, ann, bo, cy, di, .. } = after_ruling(:sustained)
+    senators = [ann, bo, cy, di]
+    simulate(only: [], () => {
+      expect accepted_at_once(senators, Server.floor.appeal(debate, 1, "Unfair.")) == 1
+      expect accepted_at_once(senators, Server.floor.vote(debate, 1, :overturn)) == 3
+    })
+
+    expect not ann.send(Server.record.speeches(debate))[0].is_struck
+  })
+}
+
+fn accepted_at_once(senators: [Seat], call: ExportCall<()>) -> Int {
+  replies = tasks.map_index(senators.size, i => senators[i].client.post_call(call))
+  expect replies.all(reply => reply.status() is 200 | 403)
+  replies.count(reply => reply.status() == 200)
+}
+
+// ## When things break
+
+test "the pile, its votes and the speaking list survive a restart" {
+  play(() => {
+    Senate { debate, ann, bo, cy, .. } = after_ruling(:sustained)
+    ann.send(Server.floor.appeal(debate, 1, "I named nobody."))
+    cy.send(Server.floor.vote(debate, 1, :uphold))
+    before = bo.send(Server.overview.of_debate(debate))
+    kill()
+    start([])
+    expect bo.send(Server.overview.of_debate(debate)) == before
+    bo.send(Server.floor.vote(debate, 1, :uphold))
+    bo.send(Server.floor.speak(debate, "I walk."))
+  })
+}
+
+test "a speech is saved whole and once, even if the server crashes or its disk fails" {
+  play(() => {
+    Senate { debate, bo, .. } = in_session()
+    (retrying, speech) =
+      (bo.client.with_header("idempotency-key", "speech"), Server.floor.speak(debate, "I walk."))
+    _ = simulate(() => retrying.post_call(speech))
+    retrying.send(speech)
+    expect bo.send(Server.record.speeches(debate))[1..].map(it => it.words) == [some("I walk.")]
+    expect bo.send(Server.overview.of_debate(debate)).turn.names == ["Di"]
+  })
+}
+
+test "a ruling whose reply is lost doesn't also settle the point under it" with test_tabs {
+  play(() => {
+    Senate { debate, chair, ann, bo, cy, .. } = in_session()
+    bo.send(Server.floor.speak(debate, "I walk."))
+    for speaker in [ann.id, bo.id] {
+      cy.send(Server.floor.raise_point(debate, speaker, :decorum, "Rude."))
+    }
+
+    tab = chair.watch(debate)
+    tab.type("Reason for your ruling", "It wasn't.")
+    tab.set_network(each(:lost_request(1), :lost_reply(1), :repeat(5s)))
+    tab.click("Overrule")
+    wait(45s)
+    expect pile_shown(tab) == ["Point of order 1: Now", "Debate on the motion: Suspended"]
+    expect tab.value("Reason for your ruling") == ""
+      and not tab.screen().contains("no longer on top")
   })
 }
