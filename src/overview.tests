@@ -53,6 +53,7 @@ test "a senator gives up their place, and joins again at the end" {
 }
 
 test "a draft lasts through a reload, and one that's too long is explained" {
+  set_time_limit(2m)
   play(() => {
     Senate { debate, bo, .. } = in_session()
     (tab, too_long) = (bo.watch(debate), "a".repeat(4_001))

@@ -1,0 +1,94 @@
+#!/usr/bin/env python3
+"""Runs a large sitting on the built server. Sixty senators make the longest speech that's allowed,
+every speech is challenged at once, and every ruling is appealed to a vote."""
+import http.client
+import json
+import os
+import re
+import subprocess
+import time
+from concurrent.futures import ThreadPoolExecutor
+from pathlib import Path
+
+SPEAKERS = 60
+PASSWORD = "a-long-password"
+SPEECH, REASON = "🚌" * 4_000, "🚌" * 600
+LOG = Path("server.log")
+
+
+class Client:
+    cookie = ""
+
+    def call(self, export, **arguments):
+        connection = http.client.HTTPConnection("127.0.0.1", int(os.environ["PORT"]), timeout=60)
+        headers = {"content-type": "application/json", "origin": os.environ["URL"], "cookie": self.cookie}
+        connection.request("POST", f"/_calls/{export}", json.dumps(arguments), headers)
+        reply = connection.getresponse()
+        body = reply.read()
+        connection.close()
+        assert reply.status == 200, (export, reply.status, body)
+        self.cookie = reply.getheader("set-cookie", self.cookie).split(";")[0]
+        return json.loads(body)
+
+
+def wait_for_log(pattern, count=1):
+    for _ in range(3_000):
+        found = re.findall(pattern, LOG.read_text())
+        if len(found) >= count:
+            return found[count - 1]
+        time.sleep(0.01)
+    raise TimeoutError(f"the server never logged {pattern}")
+
+
+def signed_in(email):
+    client = Client()
+    client.call("account/sign_in", email=email, password=PASSWORD)
+    return client
+
+
+def seat(admin, number, role):
+    email = f"person{number}@example.com"
+    admin.call("people/invite", name=f"Person {number}", email=email, role=role)
+    Client().call("reset/set_password", code=wait_for_log(r"/reset#([\w-]+)", number), password=PASSWORD)
+    return signed_in(email)
+
+
+def hold_sitting():
+    chair = signed_in("admin@example.com")
+    senators = [seat(chair, number, "senator") for number in range(1, SPEAKERS + 3)]
+    observer = seat(chair, len(senators) + 1, "observer")
+    debate = chair.call("agenda/open", motion="Fund the night bus", background="", pace="week")
+    for senator in senators:
+        senator.call("floor/join_list", id=debate)
+    for senator in senators[:SPEAKERS]:
+        senator.call("floor/speak", id=debate, words=SPEECH)
+    for speech in observer.call("record/speeches", id=debate):
+        assert speech["words"] == SPEECH
+        senators[0].call("floor/raise_point", id=debate, speaker=speech["speaker_id"], ground="decorum", reason=REASON)
+    assert len(chair.call("overview/of_debate", id=debate)["pile"]) == SPEAKERS
+
+    half = senators[: len(senators) // 2]
+    with ThreadPoolExecutor(8) as pool:
+        for point in range(SPEAKERS, 0, -1):
+            chair.call("floor/rule", id=debate, point=point, verdict="sustained", reason=REASON)
+            senators[1].call("floor/appeal", id=debate, point=point, reason=REASON)
+            list(pool.map(lambda voter: voter.call("floor/vote", id=debate, point=point, ballot="uphold"), half))
+
+    started = time.monotonic()
+    overview = observer.call("overview/of_debate", id=debate)
+    speeches = observer.call("record/speeches", id=debate)
+    print(f"Reading the whole debate took {time.monotonic() - started:.3f} s.")
+    assert overview["pile"] == []
+    assert [senator["name"] for senator in overview["speaking_list"]] == ["Person 61", "Person 62"]
+    assert [(speech["is_struck"], speech.get("words")) for speech in speeches] == [(True, None)] * SPEAKERS
+
+
+settings = {"ADMIN_EMAIL": "admin@example.com", "ADMIN_PASSWORD": PASSWORD, "SMTP": "log"}
+with LOG.open("w") as log:
+    server = subprocess.Popen([os.environ["PROGRAM"]], env=os.environ | settings, stdout=log, stderr=log)
+    try:
+        wait_for_log("listening")
+        hold_sitting()
+    finally:
+        server.terminate()
+        server.wait()
