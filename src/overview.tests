@@ -122,3 +122,15 @@ test "a second chair takes over, but can't adjourn while a ruling may be appeale
       == "Only this debate's chair can do that."
   })
 }
+
+test "a tab in the background says when it's their turn" {
+  play(() => {
+    Senate { debate, bo, di, .. } = in_session()
+    tab = di.watch(debate)
+    expect tab.title() == "Fund the night bus"
+    tab.hide()
+    bo.send(Server.floor.speak(debate, "I walk."))
+    wait(25s)
+    expect tab.title() == "Your turn · Fund the night bus"
+  })
+}

@@ -1,6 +1,7 @@
 // The floor of one debate.
 import icons { Icon }
 import locale
+import tab
 import ../../src/overview { Overview }
 import ../../src/record
 import ./appeals { OpenToAppeal }
@@ -15,6 +16,16 @@ import ./turn_banner { TurnBanner }
 view DebateScreen(id: Text) at "/debates/{id}" in Shell {
   live debate = await Server.overview.of_debate(id)
   live delivered = await Server.record.speeches(id)
+
+  // A hidden tab doesn't follow changes, but its title should still say when it's their turn.
+  task refresh_while_hidden {
+    run while not tab.visible
+
+    loop {
+      await sleep(20s)
+      Server.refresh()
+    }
+  }
 
   <title>"{if @debate.turn.is_yours { "Your turn · " } else { "" }}{@debate.motion}"</title>
   <Heading debate={@debate}/>
