@@ -4,7 +4,7 @@ import server/two_worlds
 import ./account { joined, signed_in }
 import ./main { play }
 import ./people { invited }
-import ./senate { in_session, seat, Senate }
+import ./senate { in_session, Seat, seat, Senate }
 import ./agenda
 import ./floor
 
@@ -60,11 +60,10 @@ fn set_up_users(name: Str) -> Customer {
   (signed_out, admin) = (joined("old-{name}"), signed_in("admin"))
   expect signed_out.post("/_calls/sign_out", "").status() == 204
   ((chair, _), (leaver, leaver_id)) = (invited(name, :chair), invited("left-{name}", :admin))
-  (senator, senator_id) = invited("senator-{name}", :senator)
-  _ = invited("absent-{name}", :senator)  // so that a vote stays open
-  hold_debate(chair, senator, senator_id)
+  senator = seat("senator-{name}", :senator)
+  hold_debate(chair, leaver, senator, ["a", "b"].map(it => seat("{it}-{name}", :senator)))
   Customer {
-    people: [chair, senator],
+    people: [chair, senator.client],
     staff: [copy admin],  // They may see every user's data.
     staff_only: ["/_calls/people/*"],
     refused: [(signed_out, "/_calls/account/me")],
@@ -73,22 +72,23 @@ fn set_up_users(name: Str) -> Customer {
 }
 
 // Most acts work only at the right moment, which the access test can't find by itself.
-fn hold_debate(chair: TestClient, senator: TestClient, senator_id: Str) {
+fn hold_debate(chair: TestClient, deputy: TestClient, senator: Seat, unheard: [Seat]) {
   id = chair.send(Server.agenda.open("Fund the night bus", "", :meeting))
   senator.send(Server.floor.join_list(id))
   senator.send(Server.floor.leave_list(id))
   senator.send(Server.floor.join_list(id))
   wait(3m)
-  chair.send(Server.floor.pass_over(id, senator_id))
+  chair.send(Server.floor.pass_over(id, senator.id))
   senator.send(Server.floor.join_list(id))
   senator.send(Server.floor.speak(id, "Only a fool would walk."))
-  senator.send(Server.floor.raise_point(id, senator_id, :decorum, "That was rude."))
+  senator.send(Server.floor.raise_point(id, senator.id, :decorum, "That was rude."))
   chair.send(Server.floor.rule(id, 1, :sustained, "It was."))
   senator.send(Server.floor.appeal(id, 1, "It wasn't."))
   senator.send(Server.floor.vote(id, 1, :abstain))
   wait(3m)
   chair.send(Server.floor.close_vote(id, 1))
-  signed_in("admin").send(Server.floor.take_chair(id))
+  deputy.send(Server.floor.take_chair(id))
   chair.send(Server.floor.take_chair(id))
-  chair.send(Server.floor.adjourn(id, []))
+  for other in unheard { other.send(Server.floor.join_list(id)) }
+  chair.send(Server.floor.adjourn(id, unheard.map(other => other.id)))
 }

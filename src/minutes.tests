@@ -55,6 +55,30 @@ test "the minutes follow the business up the pile and back down" {
   })
 }
 
+test "an appeal that's upheld above another point is recorded against its own speech" {
+  play(() => {
+    Senate { debate, chair, ann, bo, cy, .. } = in_session()
+    bo.send(Server.floor.speak(debate, "I walk."))
+    for speaker in [ann.id, bo.id] {
+      cy.send(Server.floor.raise_point(debate, speaker, :decorum, "Rude."))
+    }
+
+    chair.send(Server.floor.rule(debate, 2, :sustained, "It was."))
+    bo.send(Server.floor.appeal(debate, 2, "It wasn't."))
+    for voter in [ann, cy] { voter.send(Server.floor.vote(debate, 2, :uphold)) }
+
+    tab = bo.watch(debate)
+    expect tab.has_text(css(".struck"), "The chamber upheld the ruling")
+    tab.click("Minutes")
+    lines = tab.texts(css(".minutes p"))
+    expect lines[lines.size - 3..] == [
+      "The chamber upheld the ruling, 2 to 0.",
+      "Bo's speech remained struck.",
+      "Business returned to point 1.",
+    ]
+  })
+}
+
 test "long minutes go on to a second page" {
   set_time_limit(2m)
   play(() => {

@@ -21,6 +21,7 @@ test "a point suspends the debate, and sustaining it strikes the speech" {
     expect senator.texts(css(".pile p"))
       == ["Cy says that Ann's speech broke a rule: Decorum", "The floor will return to Bo."]
     expect senator.texts(css(".speech .badge")) == ["Under challenge"]
+    expect senator.is_visible("Speaking list, frozen") and senator.is_visible("Gets the floor back")
     expect not senator.is_visible("Overrule") and not senator.is_visible("Leave the list")
 
     catch_up()
@@ -32,6 +33,7 @@ test "a point suspends the debate, and sustaining it strikes the speech" {
     expect headline(senator) == "Bo has the floor"
     expect speaking_list(senator) == ["Bo", "Di", "Cy (you)"]
     expect senator.texts(css(".speech-count")) == ["1 speech, 1 struck"]
+    expect not senator.is_visible("Point of order on Ann's speech")
     expect senator.texts(css("del")) == ["Only a fool would walk."]
     expect senator.texts(css(".settled q")) == ["That was rude.", "Nobody here is a fool."]
 
@@ -92,7 +94,9 @@ test "a speech from an old screen is refused, and can be sent again once the flo
 test "an appeal goes on top of its point, and overturning the ruling restores the speech" {
   play(() => {
     Senate { debate, ann, bo, cy, di, .. } = after_ruling(:sustained)
+    wait(30s)
     tab = ann.watch(debate)
+    expect tab.texts(css(".appealable small")) == ["Final in 2 minutes"]
     expect tab.texts(css(".appealable p")) == ["Point 1, on Ann's speech, was sustained"]
     tab.click("Appeal the ruling on point 1")
     tab.type("Why is the ruling wrong?", "I named nobody.")
