@@ -7,10 +7,14 @@ import ./matters { Appeal, Point, Ruling }
 
 // Returns the debate as it is after the act, or fails with the reason that it's out of order.
 pub fn apply(debate: Debate, actor: Actor, act: Act, now: Moment) -> Debate {
-  // An interruption never eats into the time of a speaker or a vote.
-  claim if succeeds and result.pile.size != debate.pile.size {
+  // Neither an interruption nor the previous speaker eats into anyone's time.
+  claim if succeeds
+      and (result.pile.size != debate.pile.size
+        or result.speaking_list.first() != debate.speaking_list.first()) {
     result.deadline() == now + debate.pace.limit
   }
+
+  claim if succeeds and now >= debate.waiting_since { result.deadline() >= debate.deadline() }
 
   if in_order.refusal(debate, actor, act, now) is some(refusal) { fail refusal }
 
