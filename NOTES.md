@@ -7,6 +7,7 @@ The brief is silent on these. Each has the answer that the app gives today.
 - **How long may a ruling be appealed?** For the debate's time limit, which its chair chooses when opening it. Business resumes as soon as the chair rules, and an appeal suspends it again.
 - **Does an appeal need a quorum?** No. Once its time is up, the votes that were cast decide it, even if there's just one.
 - **Who may read a debate?** Anyone who makes an account, as at an open meeting.
+- **Which rules can a speech break?** Six fixed ones, which the Rules screen lists. The last covers the senate's own bylaws.
 - **Is there a vote on the motion itself?** No. A debate ends when its chair adjourns it.
 
 ## Rules that must always hold
@@ -41,9 +42,12 @@ The brief is silent on these. Each has the answer that the app gives today.
 ## Other rules that a user would notice
 - A senator who leaves the speaking list, or is passed over, may join it again at its end.
 - A speech can't be challenged while it's struck, or while a point or an appeal about it is pending. Each senator may challenge it once.
+- A speech may be challenged at any time until the debate is adjourned. Striking it doesn't give its speaker another turn.
+- Votes are public, by name, as they're cast. So are the reasons for points, rulings and appeals, even if they quote a struck speech.
 - A ruling stays in force while it's under appeal.
 - The voters on an appeal are those who were senators when it was made, apart from any who were disabled or hadn't accepted their invitation. They have to be senators still when they vote, and may abstain.
 - A time limit is the least that people get. A late speech or vote counts until the chair passes over the speaker, or the chair or a senator closes the vote.
 - A speaker or a vote that was interrupted gets the whole time limit again.
 - Any chair may take over a debate, so that an absent one can't hold it up. The minutes record that.
+- A speech has up to 4,000 characters. A point, a ruling and an appeal each need a reason, of up to 600.
 - The chair may adjourn with senators still on the speaking list, and is warned first.

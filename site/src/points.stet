@@ -35,6 +35,7 @@ pub view PointDialog(id: Text, speech: ShownSpeech, on.close) {
         }
       </fieldset>
       <LongField label="How did it break that rule?" name="reason" required/>
+      <small class="muted">"Observers can read this, even if the speech is struck."</small>
       <footer>
         <button type="button" on.click={on.close()}>"Cancel"</button>
         <button class="primary">"Raise the point"</button>
