@@ -3,7 +3,7 @@ import ../share/terms { Ballot }
 import ./acts { Act, Actor }
 import ./debate { Debate, Speech }
 import ./in_order
-import ./matters { Appeal, Point, Ruling }
+import ./matters { Appeal, Complaint, Point, Ruling }
 
 // Returns the debate as it is after the act, or fails with the reason that it's out of order.
 pub fn apply(debate: Debate, actor: Actor, act: Act, now: Moment) -> Debate {
@@ -33,15 +33,7 @@ fn carry_out(edit debate: Debate, actor: Str, act: Act, now: Moment) {
       take_off_list(edit debate, actor)
     }
     :pass_over(speaker) => take_off_list(edit debate, speaker)
-    :raise_point(complaint) => {
-      debate.points_raised += 1
-      debate.pile.push(:point(Point {
-        number: debate.points_raised,
-        complaint,
-        raiser: actor,
-        at: now,
-      }))
-    }
+    :raise_point(complaint) => raise_point(edit debate, actor, complaint, now)
     :rule(_, verdict, reason) => {
       some(:point(point)) = debate.pile.pop() else panic("only the top point can be ruled on")
       debate.rulings.push(Ruling { point, verdict, reason, chair: actor, at: now })
@@ -68,6 +60,11 @@ fn has_moved_on(was: Debate, next: Debate) -> Bool {
 
 fn take_off_list(edit debate: Debate, senator: Str) {
   debate.speaking_list.retain(listed => listed != senator)
+}
+
+fn raise_point(edit debate: Debate, raiser: Str, complaint: Complaint, now: Moment) {
+  debate.points_raised += 1
+  debate.pile.push(:point(Point { number: debate.points_raised, complaint, raiser, at: now }))
 }
 
 fn cast_vote(edit debate: Debate, senator: Str, ballot: Ballot) {

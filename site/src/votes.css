@@ -1,7 +1,7 @@
 .side-uphold { --side: var(--success-mark) }
 .side-overturn { --side: var(--appeal) }
 .side-abstain { --side: var(--input) }
-.side-missing { --side: var(--accent) }
+.side-missing { --side: color-mix(in srgb, var(--foreground) 14%, transparent) }
 
 .benches { display: flex; gap: 2px; overflow: hidden; border-radius: .3rem }
 .seat { flex: 1; height: .8rem; background: var(--side) }
