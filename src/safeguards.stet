@@ -6,6 +6,48 @@ import ./matters { Appeal }
 
 pub data Change { was: Debate, next: Debate, actor: Actor, now: Moment }
 
+// ## The debate's terms
+
+// Every field is named, so a new one won't compile until it's been thought about here.
+pub fn is_blank_slate(debate: Debate, opener: Actor, now: Moment) -> Bool {
+  Debate {
+    motion: _, background: _, pace: _, chair, opened_at, waiting_since, speaking_list, speeches,
+    pile, points_raised, rulings, decided_appeals, is_adjourned,
+  } = debate
+
+  chair == opener.id
+    and opened_at == now
+    and waiting_since == now
+    and speaking_list.is_empty()
+    and speeches.is_empty()
+    and pile.is_empty()
+    and points_raised == 0
+    and rulings.is_empty()
+    and decided_appeals.is_empty()
+    and not is_adjourned
+}
+
+pub fn keeps_terms(change: Change) -> Bool {
+  Change { was, next, .. } = change
+  next.motion == was.motion
+    and next.background == was.background
+    and next.pace == was.pace
+    and next.opened_at == was.opened_at
+}
+
+pub fn passes_chair_fairly(change: Change) -> Bool {
+  Change { was, next, actor, .. } = change
+  next.chair == was.chair or (next.chair == actor.id and actor.role is :chair | :admin)
+}
+
+// Nobody can cut a wait short by backdating it, or drag one out by starting it again.
+pub fn keeps_clock_honest(change: Change) -> Bool {
+  Change { was, next, now, .. } = change
+  is_same_wait =
+    next.pile.size == was.pile.size and next.speaking_list.first() == was.speaking_list.first()
+  next.waiting_since == if is_same_wait { was.waiting_since } else { now }
+}
+
 // ## The floor
 
 pub fn is_spoken_in_turn(change: Change) -> Bool {

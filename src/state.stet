@@ -73,6 +73,13 @@ pub State is saved_state.Stored {
       tx.keeps_rule("only a chair opens a debate, and none is removed", opened_by_chair)
     proved require kept_debates
 
+    opened_blank = debates.all_changes(before.debates, (_, was, next) => {
+      was is not none or (next is some(debate) and safeguards.is_blank_slate(debate, actor, tx.now))
+    })
+
+    kept_openings = tx.keeps_rule("a debate opens empty, with its opener presiding", opened_blank)
+    proved require kept_openings
+
     kept_words =
       tx.keeps_rule("a speech's words never change", words.all_old_rows(before.words, _ => false))
     proved require kept_words
@@ -144,6 +151,24 @@ pub State is saved_state.Stored {
       all_edits(before, after, tx, safeguards.adjourns_cleanly),
     )
     proved require kept_ending
+
+    kept_terms = tx.keeps_rule(
+      "the motion and the time limit never change",
+      all_edits(before, after, tx, safeguards.keeps_terms),
+    )
+    proved require kept_terms
+
+    kept_chair = tx.keeps_rule(
+      "only a chair takes the chair, and only for themselves",
+      all_edits(before, after, tx, safeguards.passes_chair_fairly),
+    )
+    proved require kept_chair
+
+    kept_clock = tx.keeps_rule(
+      "the clock restarts just when the chamber waits for something new",
+      all_edits(before, after, tx, safeguards.keeps_clock_honest),
+    )
+    proved require kept_clock
   }
 }
 

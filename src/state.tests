@@ -1,6 +1,7 @@
 // These tests break each rule in `State.rules` on purpose. The mutations never do, so nothing else
 // would notice if a rule were weakened or removed.
 import ../share/terms { Ballot }
+import ./acts { Act }
 import ./debate { Speech }
 import ./matters { Ruling }
 import ./procedure { actor_named, Sitting, two_points, under_appeal }
@@ -21,6 +22,26 @@ test "only a chair opens a debate, and none is removed" {
   expect broken_rule(opened, State {}, "chair") == rule
 }
 
+test "a debate opens empty, with its opener presiding" {
+  blank = Debate("Tea", "", :meeting, "chair", Moment.epoch())
+  used = after_appeal().debate
+  forged = each(
+    Debate { ..blank, chair: "deputy" },
+    Debate { ..blank, opened_at: blank.opened_at + 1s },
+    Debate { ..blank, waiting_since: blank.opened_at + 1s },
+    Debate { ..blank, speaking_list: ["ann"] },
+    Debate { ..blank, speeches: used.speeches },
+    Debate { ..blank, pile: two_points().debate.pile },
+    Debate { ..blank, points_raised: 1 },
+    Debate { ..blank, rulings: used.rulings },
+    Debate { ..blank, decided_appeals: used.decided_appeals },
+    Debate { ..blank, is_adjourned: true },
+  )
+
+  expect broken_rule(State {}, state_with(forged), "chair")
+    == "a debate opens empty, with its opener presiding"
+}
+
 test "a speech's words never change" {
   var before = State {}, after = State {}
   before.words.put(("1", "ann"), Private("ann", "Yes."))
@@ -31,7 +52,7 @@ test "a speech's words never change" {
 test "every act goes in the minutes, and stays there" {
   rule = "every act goes in the minutes, and stays there"
   var unminuted = State {}, overwritten = State {}
-  unminuted.debates.put("2", Sitting().debate)
+  unminuted.debates.put("2", Debate("Tea", "", :meeting, "chair", Moment.epoch()))
   expect broken_rule(State {}, unminuted, "chair") == rule
   overwritten.minutes.put(("1", 0), Minute { at: Moment.epoch(), depth: 0, text: "Ann spoke." })
   expect broken_rule(overwritten, overwritten, "chair") == rule
@@ -40,7 +61,7 @@ test "every act goes in the minutes, and stays there" {
 test "a senator speaks once, in their turn" {
   rule = "a senator speaks once, in their turn"
   var sitting = Sitting()
-  expect broken_by(sitting, "bo", debate => add_speech(edit debate, "bo")) is none
+  expect broken_after(sitting, "bo", :speak, _ => {}) is none
   expect broken_by(sitting, "cy", debate => add_speech(edit debate, each("bo", "cy"))) == rule
   expect broken_by(sitting, "ann", debate => debate.speeches.clear()) == rule
   sitting.debate.speaking_list = ["ann"]
@@ -119,7 +140,43 @@ test "adjourning cuts off no challenge, and is final" {
   expect broken_by(sitting, "chair", debate => debate.is_adjourned = false) == rule
 }
 
+test "the motion and the time limit never change" {
+  rule = "the motion and the time limit never change"
+  expect broken_by(Sitting(), "chair", debate => debate.motion = "Scrap the night bus") == rule
+  expect broken_by(Sitting(), "chair", debate => debate.background = "It's free.") == rule
+  expect broken_by(Sitting(), "chair", debate => debate.pace = :week) == rule
+  expect broken_by(Sitting(), "chair", debate => debate.opened_at += 1s) == rule
+}
+
+test "only a chair takes the chair, and only for themselves" {
+  rule = "only a chair takes the chair, and only for themselves"
+  taker = each("deputy", "admin")
+  expect broken_by(Sitting(), taker, debate => debate.chair = taker) is none
+  usurper = each("ann", "observer")
+  expect broken_by(Sitting(), usurper, debate => debate.chair = usurper) == rule
+  expect broken_by(Sitting(), "chair", debate => debate.chair = "deputy") == rule
+}
+
+test "the clock restarts just when the chamber waits for something new" {
+  rule = "the clock restarts just when the chamber waits for something new"
+  var (floor, point) = (Sitting(), two_points())
+  (earlier, ruling) = (floor.now, Act.rule(2, :sustained, "Yes."))
+  floor.now += 1m
+  point.now += 1m
+  expect broken_by(floor, "chair", debate => debate.waiting_since += each(-1s, 1m)) == rule
+  expect broken_after(floor, "bo", :speak, debate => debate.waiting_since = earlier) == rule
+  expect broken_after(point, "chair", ruling, _ => {}) is none
+  expect broken_after(point, "chair", ruling, debate => debate.waiting_since = earlier) == rule
+}
+
 // ## Helpers
+
+// The chamber has upheld the ruling that struck Ann's speech.
+fn after_appeal() -> Sitting {
+  var sitting = under_appeal()
+  for senator in ["cy", "di"] { sitting.act(senator, :vote(1, :uphold)) }
+  sitting
+}
 
 fn set_ballot(edit debate: Debate, voter: Str, ballot: Ballot) {
   if edit debate.pile[0] is :appeal(appeal) { appeal.roll[voter] = ballot }
@@ -151,6 +208,16 @@ fn broken_by(sitting: Sitting, user_id: Str, make_edit: fn(edit Debate)) -> Text
   var next = copy sitting.debate
   make_edit(edit next)
   broken_rule(state_with(sitting.debate), state_with(next), user_id, now: sitting.now)
+}
+
+// The same for an act that's in order, with `tamper` slipped into the same change.
+fn broken_after(sitting: Sitting, user_id: Str, act: Act, tamper: fn(edit Debate)) -> Text? {
+  var acted = copy sitting
+  acted.act(user_id, act)
+  broken_by(sitting, user_id, debate => {
+    debate = copy acted.debate
+    tamper(edit debate)
+  })
 }
 
 // The change also writes the first line of debate 1's minutes.
