@@ -2,7 +2,7 @@
 // don't use procedure.stet or in_order.stet, so that a mistake there isn't repeated here.
 import ./acts { Actor }
 import ./debate { Debate }
-import ./matters { Appeal }
+import ./matters { Appeal, Matter }
 
 pub data Change { was: Debate, next: Debate, actor: Actor, now: Moment }
 
@@ -54,6 +54,7 @@ pub fn is_spoken_in_turn(change: Change) -> Bool {
   Change { was, next, actor, .. } = change
   at_most_adds(was.speeches, next.speeches, speech => {
     speech.speaker == actor.id
+      and speech.at == change.now
       and actor.role is :senator
       and was.speaking_list.first() == actor.id
       and was.speeches.all(earlier => earlier.speaker != actor.id)
@@ -75,6 +76,14 @@ pub fn keeps_list_fair(change: Change) -> Bool {
   joins or leaves or passes_over
 }
 
+pub fn keeps_speakers_off_list(change: Change) -> Bool {
+  Change { was, next, actor, .. } = change
+  has_just_spoken = next.speeches.size > was.speeches.size
+  has_just_joined = next.speaking_list.size > was.speaking_list.size
+  if has_just_spoken { return not next.speaking_list.has(actor.id) }
+  not has_just_joined or was.speeches.all(speech => speech.speaker != actor.id)
+}
+
 // ## Interruptions
 
 // This covers the change that suspends a debate, the one that resumes it, and all between.
@@ -91,10 +100,34 @@ pub fn touches_only_top(change: Change) -> Bool {
   next_pile.size >= below_top and next_pile[..below_top] == pile[..below_top]
 }
 
+pub fn is_raised_by_senator(change: Change) -> Bool {
+  Change { was, next, actor, now } = change
+  some(:point(point)) = change.new_matter() else return next.points_raised == was.points_raised
+  point.raiser == actor.id
+    and actor.role is :senator
+    and point.at == now
+    and point.number == next.points_raised
+    and next.points_raised - 1 == was.points_raised
+}
+
+pub fn challenges_standing_speech(change: Change) -> Bool {
+  some(:point(point)) = change.new_matter() else return true
+  (was, speaker) = (change.was, point.complaint.speaker)
+  was.speeches.any(speech => speech.speaker == speaker)
+    and not was.is_struck(speaker)
+    and was.pile.all(matter => matter.origin().complaint.speaker != speaker)
+    and was.rulings.all(ruling => {
+      ruling.point.complaint.speaker != speaker or ruling.point.raiser != point.raiser
+    })
+}
+
 pub fn is_ruled_by_chair(change: Change) -> Bool {
   at_most_adds(change.was.rulings, change.next.rulings, ruling => {
     change.is_by_chair()
+      and ruling.chair == change.actor.id
+      and ruling.at == change.now
       and change.was.pile.last() == some(:point(ruling.point))
+      and change.next.pile.size < change.was.pile.size
       and change.actor.id != ruling.point.raiser
       and change.actor.id != ruling.point.complaint.speaker
   })
@@ -107,15 +140,28 @@ pub fn drops_no_matter(change: Change) -> Bool {
   in_its_place = next.pile.get(was.pile.size - 1)
   match top {
     :point(point) => in_its_place == some(top) or next.rulings.get(was.rulings.size)?.point == point
-    :appeal(appeal) => change.top_appeal_afterward()?.ruling == appeal.ruling
+    // Only its roll may differ.
+    :appeal(appeal) => change.top_appeal_afterward() is some(later)
+      and later.ruling == appeal.ruling
+      and later.appellant == appeal.appellant
+      and later.reason == appeal.reason
+      and later.at == appeal.at
   }
 }
 
 // ## Appeals
 
+pub fn is_appealed_in_time(change: Change) -> Bool {
+  some(:appeal(appeal)) = change.new_matter() else return true
+  appeal.appellant == change.actor.id
+    and change.actor.role is :senator
+    and appeal.at == change.now
+    and change.now < appeal.ruling.at + change.was.pace.limit
+}
+
 pub fn is_appealed_once(change: Change) -> Bool {
   was = change.was
-  some(:appeal(appeal)) = change.next.pile.get(was.pile.size) else return true
+  some(:appeal(appeal)) = change.new_matter() else return true
   number = appeal.ruling.point.number
   was.rulings.has(appeal.ruling)
     and appeal.roll.all((_, ballot) => ballot is none)
@@ -127,7 +173,7 @@ pub fn casts_only_own_vote(change: Change) -> Bool {
   some(:appeal(appeal)) = change.was.pile.last() else return true
   later = change.top_appeal_afterward() else return false
   later.roll.size == appeal.roll.size and appeal.roll.all((voter, ballot) => {
-    is_theirs_to_cast = voter == change.actor.id and ballot is none
+    is_theirs_to_cast = voter == change.actor.id and change.actor.role is :senator and ballot is none
     later.roll.get(voter) is some(cast) and (cast == ballot or is_theirs_to_cast)
   })
 }
@@ -136,6 +182,7 @@ pub fn closes_vote_fairly(change: Change) -> Bool {
   at_most_adds(change.was.decided_appeals, change.next.decided_appeals, appeal => {
     change.was.pile.last() is some(:appeal(_))
       and change.next.pile.size < change.was.pile.size
+      and (change.actor.role is :senator or change.is_by_chair())
       and (appeal.is_certain() or change.is_after_deadline())
   })
 }
@@ -153,6 +200,8 @@ pub fn adjourns_cleanly(change: Change) -> Bool {
 }
 
 // ## Helpers
+
+fn Change.new_matter(self) -> read Matter? { @next.pile.get(@was.pile.size) }
 
 // What has become of the appeal that was on top, whether it's still there or has been decided.
 fn Change.top_appeal_afterward(self) -> Appeal? {

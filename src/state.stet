@@ -169,6 +169,30 @@ pub State is saved_state.Stored {
       all_edits(before, after, tx, safeguards.keeps_clock_honest),
     )
     proved require kept_clock
+
+    kept_speakers = tx.keeps_rule(
+      "a senator who has spoken is off the list for good",
+      all_edits(before, after, tx, safeguards.keeps_speakers_off_list),
+    )
+    proved require kept_speakers
+
+    kept_points = tx.keeps_rule(
+      "a senator raises a point in their own name, and it gets the next number",
+      all_edits(before, after, tx, safeguards.is_raised_by_senator),
+    )
+    proved require kept_points
+
+    kept_targets = tx.keeps_rule(
+      "a point is about a speech that's open to challenge",
+      all_edits(before, after, tx, safeguards.challenges_standing_speech),
+    )
+    proved require kept_targets
+
+    kept_appellants = tx.keeps_rule(
+      "a senator appeals in their own name, and in time",
+      all_edits(before, after, tx, safeguards.is_appealed_in_time),
+    )
+    proved require kept_appellants
   }
 }
 

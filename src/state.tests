@@ -1,9 +1,9 @@
 // These tests break each rule in `State.rules` on purpose. The mutations never do, so nothing else
 // would notice if a rule were weakened or removed.
-import ../share/terms { Ballot }
+import ../share/terms { Ballot, Verdict }
 import ./acts { Act }
 import ./debate { Speech }
-import ./matters { Ruling }
+import ./matters { Appeal, Complaint, Point, Ruling }
 import ./procedure { actor_named, Sitting, two_points, under_appeal }
 
 test "only an admin can set someone else's name" {
@@ -64,6 +64,10 @@ test "a senator speaks once, in their turn" {
   expect broken_after(sitting, "bo", :speak, _ => {}) is none
   expect broken_by(sitting, "cy", debate => add_speech(edit debate, each("bo", "cy"))) == rule
   expect broken_by(sitting, "ann", debate => debate.speeches.clear()) == rule
+  expect broken_after(sitting, "bo", :speak, debate => debate.speeches[1].at += 1s) == rule
+  expect broken_after(sitting, "bo", :speak, debate => debate.speeches[0].at += 1s) == rule
+  sitting.debate.speaking_list = ["observer"]
+  expect broken_by(sitting, "observer", debate => add_speech(edit debate, "observer")) == rule
   sitting.debate.speaking_list = ["ann"]
   expect broken_by(sitting, "ann", debate => add_speech(edit debate, "ann")) == rule
 }
@@ -74,6 +78,19 @@ test "the speaking list is fair" {
   expect broken_by(Sitting(), "ed", debate => debate.speaking_list.insert(1, "ed")) == rule
   expect broken_by(Sitting(), "cy", debate => debate.speaking_list.push("cy")) == rule
   expect broken_by(Sitting(), each("cy", "chair"), debate => debate.speaking_list = ["cy", "di"])
+    == rule
+  outsider = each("observer", "chair")
+  expect broken_by(Sitting(), outsider, debate => debate.speaking_list.push(outsider)) == rule
+  expect broken_by(Sitting(), "cy", debate => debate.speaking_list.push("ed")) == rule
+}
+
+test "only the chair passes over a speaker, and only the one whose time is up" {
+  rule = "the speaking list is fair"
+  var sitting = Sitting()
+  sitting.now += 3m
+  expect broken_after(sitting, "chair", :pass_over("bo"), _ => {}) is none
+  expect broken_by(sitting, "chair", debate => debate.speaking_list = ["bo", "di"]) == rule
+  expect broken_by(sitting, each("cy", "deputy"), debate => debate.speaking_list = ["cy", "di"])
     == rule
 }
 
@@ -91,8 +108,35 @@ test "only the top of the pile changes" {
 }
 
 test "only the chair rules, and only on the top point" {
-  expect broken_by(two_points(), "chair", debate => rule_on(edit debate, 1)) is none
-  expect broken_by(two_points(), each("ed", "deputy"), debate => rule_on(edit debate, 1))
+  rule = "only the chair rules, and only on the top point"
+  var sitting = two_points()
+  expect broken_by(sitting, "chair", debate => rule_on(edit debate, 1)) is none
+  expect broken_by(sitting, each("ed", "deputy"), debate => rule_on(edit debate, 1)) == rule
+
+  ruling = Act.rule(2, :sustained, "Yes.")
+  expect broken_after(sitting, "chair", ruling, debate => debate.rulings[0].chair = "deputy")
+    == rule
+  expect broken_after(sitting, "chair", ruling, debate => debate.rulings[0].at -= 3m) == rule
+  expect broken_after(sitting, "chair", ruling, debate => debate.rulings[0].point.number = 1)
+    == rule
+
+  // The point can't stay on the pile, or have another matter slipped into its place.
+  stand_in = each(sitting.debate.pile[1], under_appeal().debate.pile[0])
+  expect broken_after(sitting, "chair", ruling, debate => debate.pile.push(stand_in)) == rule
+
+  sitting.rule(2, :sustained)
+  expect broken_by(sitting, "chair", debate => debate.rulings[0].verdict = :overruled) == rule
+}
+
+test "the chair doesn't rule on their own speech or point" {
+  var sitting = Sitting()
+  sitting.challenge("cy", "ann")
+  is_their_speech = each(true, false)
+  edit_point(edit sitting.debate, point => {
+    if is_their_speech { point.complaint.speaker = "chair" } else { point.raiser = "chair" }
+  })
+
+  expect broken_by(sitting, "chair", debate => rule_on(edit debate, 0))
     == "only the chair rules, and only on the top point"
 }
 
@@ -100,11 +144,23 @@ test "no matter is dropped" {
   rule = "no matter is dropped"
   expect broken_by(two_points(), "chair", debate => debate.pile.truncate(1)) == rule
   expect broken_by(under_appeal(), "chair", debate => debate.pile.clear()) == rule
+  expect broken_by(two_points(), "di", debate => edit_point(edit debate, it => it.raiser = "ed"))
+    == rule
+  expect broken_by_appeal_edit(appeal => appeal.ruling.verdict = :overruled) == rule
+  expect broken_by_appeal_edit(appeal => appeal.appellant = "bo") == rule
+  expect broken_by_appeal_edit(appeal => appeal.reason = "No reason.") == rule
+  expect broken_by_appeal_edit(appeal => appeal.at += 1s) == rule
 }
 
 test "a ruling is appealed once" {
-  expect broken_by(under_appeal(), "bo", debate => debate.pile.push(copy debate.pile[0]))
-    == "a ruling is appealed once"
+  rule = "a ruling is appealed once"
+  (appeal, sitting) = (under_appeal().debate.pile[0], each(under_appeal(), after_appeal()))
+  expect broken_by(sitting, "ann", debate => debate.pile.push(appeal)) == rule
+
+  // An appeal is against a ruling that was made, and starts with no votes.
+  expect broken_by_new_appeal(_ => {}) is none
+  expect broken_by_new_appeal(it => it.ruling.verdict = :overruled) == rule
+  expect broken_by_new_appeal(it => it.roll["ann"] = :overturn) == rule
 }
 
 test "a senator casts only their own vote, once" {
@@ -117,14 +173,26 @@ test "a senator casts only their own vote, once" {
     "ann",
     debate => set_ballot(edit debate, each("ann", "bo", "ed"), :uphold),
   ) == rule
+
+  // Being on the roll isn't enough for someone who has since lost their seat.
+  edit_appeal(edit sitting.debate, appeal => appeal.roll["observer"] = none)
+  expect broken_by(sitting, "observer", debate => set_ballot(edit debate, "observer", :uphold))
+    == rule
 }
 
 test "a vote in doubt stays open" {
-  closed_early = broken_by(under_appeal(), "chair", debate => {
-    if debate.pile.pop() is some(:appeal(appeal)) { debate.decided_appeals.push(appeal) }
-  })
+  rule = "a vote in doubt stays open"
+  var sitting = under_appeal()
+  sitting.now += 179s
+  expect broken_by(sitting, "chair", debate => close_vote(edit debate)) == rule
+  sitting.now += 1s
+  expect broken_after(sitting, each("chair", "bo"), :close_vote(1), _ => {}) is none
+  expect broken_by(sitting, each("observer", "deputy"), debate => close_vote(edit debate)) == rule
 
-  expect closed_early == "a vote in doubt stays open"
+  // A result isn't recorded while its appeal is still pending, or taken back afterward.
+  expect broken_after(sitting, "chair", :close_vote(1), debate => debate.pile = sitting.debate.pile)
+    == rule
+  expect broken_by(after_appeal(), "chair", debate => debate.decided_appeals.clear()) == rule
 }
 
 test "adjourning cuts off no challenge, and is final" {
@@ -169,7 +237,54 @@ test "the clock restarts just when the chamber waits for something new" {
   expect broken_after(point, "chair", ruling, debate => debate.waiting_since = earlier) == rule
 }
 
+test "a senator who has spoken is off the list for good" {
+  rule = "a senator who has spoken is off the list for good"
+  expect broken_by(Sitting(), "bo", debate => add_speech(edit debate, "bo")) == rule
+  expect broken_by(Sitting(), "ann", debate => debate.speaking_list.push("ann")) == rule
+}
+
+test "a senator raises a point in their own name, and it gets the next number" {
+  rule = "a senator raises a point in their own name, and it gets the next number"
+  expect broken_by_new_point(Sitting(), "cy", _ => {}) is none
+  expect broken_by_new_point(Sitting(), each("observer", "chair"), _ => {}) == rule
+  expect broken_by_new_point(Sitting(), "cy", point => point.raiser = "di") == rule
+  expect broken_by_new_point(Sitting(), "cy", point => point.at += 1s) == rule
+  expect broken_by_new_point(Sitting(), "cy", point => point.number = each(0, 2)) == rule
+  expect broken_by(two_points(), "cy", debate => debate.points_raised = 1) == rule
+
+  raising = Act.raise_point(Complaint { speaker: "ann", ground: :decorum, reason: "Rude." })
+  expect broken_after(ruled(:overruled), "di", raising, debate => {
+    debate.points_raised = 1
+    edit_point(edit debate, point => point.number = 1)
+  }) == rule
+}
+
+test "a point is about a speech that's open to challenge" {
+  rule = "a point is about a speech that's open to challenge"
+  expect broken_by_new_point(ruled(:overruled), "di", _ => {}) is none
+  expect broken_by_new_point(ruled(:overruled), "cy", _ => {}) == rule
+  expect broken_by_new_point(each(ruled(:sustained), two_points()), "ed", _ => {}) == rule
+  expect broken_by_new_point(Sitting(), "cy", point => point.complaint.speaker = "bo") == rule
+}
+
+test "a senator appeals in their own name, and in time" {
+  rule = "a senator appeals in their own name, and in time"
+  expect broken_by_new_appeal(_ => {}, delay: 179s) is none
+  expect broken_by_new_appeal(_ => {}, delay: 3m) == rule
+  expect broken_by_new_appeal(_ => {}, user_id: each("observer", "chair")) == rule
+  expect broken_by_new_appeal(appeal => appeal.appellant = "bo") == rule
+  expect broken_by_new_appeal(appeal => appeal.at += 1s) == rule
+}
+
 // ## Helpers
+
+// The chair has just ruled on Cy's point about Ann's speech.
+fn ruled(verdict: Verdict) -> Sitting {
+  var sitting = Sitting()
+  sitting.challenge("cy", "ann")
+  sitting.rule(1, verdict)
+  sitting
+}
 
 // The chamber has upheld the ruling that struck Ann's speech.
 fn after_appeal() -> Sitting {
@@ -178,8 +293,20 @@ fn after_appeal() -> Sitting {
   sitting
 }
 
+fn edit_point(edit debate: Debate, make_edit: fn(edit Point)) {
+  if edit debate.pile[debate.pile.size - 1] is :point(point) { make_edit(edit point) }
+}
+
+fn edit_appeal(edit debate: Debate, make_edit: fn(edit Appeal)) {
+  if edit debate.pile[debate.pile.size - 1] is :appeal(appeal) { make_edit(edit appeal) }
+}
+
 fn set_ballot(edit debate: Debate, voter: Str, ballot: Ballot) {
-  if edit debate.pile[0] is :appeal(appeal) { appeal.roll[voter] = ballot }
+  edit_appeal(edit debate, appeal => appeal.roll[voter] = ballot)
+}
+
+fn close_vote(edit debate: Debate) {
+  if debate.pile.pop() is some(:appeal(appeal)) { debate.decided_appeals.push(appeal) }
 }
 
 fn rule_on(edit debate: Debate, position: Int) {
@@ -218,6 +345,38 @@ fn broken_after(sitting: Sitting, user_id: Str, act: Act, tamper: fn(edit Debate
     debate = copy acted.debate
     tamper(edit debate)
   })
+}
+
+// This person raises a point about Ann's speech, whether or not that's in order.
+fn broken_by_new_point(sitting: Sitting, user_id: Str, tamper: fn(edit Point)) -> Text? {
+  broken_by(sitting, user_id, debate => {
+    debate.points_raised += 1
+    complaint = Complaint { speaker: "ann", ground: :decorum, reason: "Rude." }
+    var point = Point { number: debate.points_raised, complaint, raiser: user_id, at: sitting.now }
+    tamper(edit point)
+    debate.pile.push(:point(point))
+  })
+}
+
+// The same for an appeal, `delay` after its ruling.
+fn broken_by_new_appeal(
+  tamper: fn(edit Appeal),
+  user_id: Str = "ann",
+  delay: Duration = 0s,
+) -> Text? {
+  var sitting = ruled(:sustained)
+  sitting.now += delay
+  broken_by(sitting, user_id, debate => {
+    (ruling, at) = (debate.rulings[0], sitting.now)
+    var appeal = Appeal { ruling, appellant: user_id, reason: "Unfair.", at, roll: Map() }
+    tamper(edit appeal)
+    debate.pile.push(:appeal(appeal))
+    debate.waiting_since = at
+  })
+}
+
+fn broken_by_appeal_edit(tamper: fn(edit Appeal)) -> Text? {
+  broken_by(under_appeal(), "ann", debate => edit_appeal(edit debate, tamper))
 }
 
 // The change also writes the first line of debate 1's minutes.
