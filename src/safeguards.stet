@@ -1,8 +1,10 @@
 // What must be true of every change to a debate. `State.rules` holds each mutation to these. They
 // don't use procedure.stet or in_order.stet, so that a mistake there isn't repeated here.
+import server/members { Member }
 import ./acts { Actor }
 import ./debate { Debate }
 import ./matters { Appeal, Matter }
+import ./roles { Role }
 
 pub data Change { was: Debate, next: Debate, actor: Actor, now: Moment }
 
@@ -11,8 +13,19 @@ pub data Change { was: Debate, next: Debate, actor: Actor, now: Moment }
 // Every field is named, so a new one won't compile until it's been thought about here.
 pub fn is_blank_slate(debate: Debate, opener: Actor, now: Moment) -> Bool {
   Debate {
-    motion: _, background: _, pace: _, chair, opened_at, waiting_since, speaking_list, speeches,
-    pile, points_raised, rulings, decided_appeals, is_adjourned,
+    motion: _,
+    background: _,
+    pace: _,
+    chair,
+    opened_at,
+    waiting_since,
+    speaking_list,
+    speeches,
+    pile,
+    points_raised,
+    rulings,
+    decided_appeals,
+    is_adjourned,
   } = debate
 
   chair == opener.id
@@ -169,11 +182,24 @@ pub fn is_appealed_once(change: Change) -> Bool {
     and not was.pile.any(matter => matter is :appeal(other) and other.ruling.point.number == number)
 }
 
+// The chamber is neither packed nor purged. `members` lists every account, which only an appeal
+// needs.
+pub fn has_full_roll(change: Change, members: fn() -> List<Member>) -> Bool {
+  some(:appeal(appeal)) = change.new_matter() else return true
+  sitting = members().filter(member => {
+    member.role == Role.senator.rank() and not member.disabled and not member.invited
+  })
+
+  sitting.all(senator => appeal.roll.has(senator.id))
+    and appeal.roll.all((voter, _) => sitting.any(senator => senator.id == voter))
+}
+
 pub fn casts_only_own_vote(change: Change) -> Bool {
   some(:appeal(appeal)) = change.was.pile.last() else return true
   later = change.top_appeal_afterward() else return false
   later.roll.size == appeal.roll.size and appeal.roll.all((voter, ballot) => {
-    is_theirs_to_cast = voter == change.actor.id and change.actor.role is :senator and ballot is none
+    is_theirs_to_cast =
+      voter == change.actor.id and change.actor.role is :senator and ballot is none
     later.roll.get(voter) is some(cast) and (cast == ballot or is_theirs_to_cast)
   })
 }

@@ -193,6 +193,41 @@ pub State is saved_state.Stored {
       all_edits(before, after, tx, safeguards.is_appealed_in_time),
     )
     proved require kept_appellants
+
+    words_have_speech = words.all_changes(before.words, ((id, speaker), _, saved) => {
+      speaker == actor.id and saved?.owner == speaker and adds_speech(before, after, id)
+    })
+
+    speech_has_words = debates.all_changes(before.debates, (id, _, _) => {
+      not adds_speech(before, after, id) or words.has((id, actor.id))
+    })
+
+    kept_speeches = tx.keeps_rule(
+      "a speech is saved with its speaker's own words",
+      words_have_speech and speech_has_words,
+    )
+    proved require kept_speeches
+
+    only_adds_at_end = minutes.all_changes(before.minutes, ((id, line), _, minute) => {
+      line >= before.minutes.count_under(id)
+        and minute?.at == tx.now
+        and debates.has(id)
+        and before.debates.get(id)?.is_adjourned != true
+    })
+
+    kept_order = tx.keeps_rule("minutes are added at the end, until adjournment", only_adds_at_end)
+    proved require kept_order
+
+    kept_roll = tx.keeps_rule(
+      "an appeal's voters are the sitting senators",
+      all_edits(
+        before,
+        after,
+        tx,
+        change => safeguards.has_full_roll(change, () => tx.members.list().items),
+      ),
+    )
+    proved require kept_roll
   }
 }
 
@@ -203,4 +238,9 @@ fn all_edits(before: State, after: State, tx: saved_state.Tx, rule: fn(Change) -
     next = new_row else return true
     rule(Change { was, next, actor: Actor(tx.user_id, tx.role), now: tx.now })
   })
+}
+
+fn adds_speech(before: State, after: State, id: Str) -> Bool {
+  was = before.debates.get(id) else return false
+  after.debates.get(id) is some(next) and next.speeches.size > was.speeches.size
 }

@@ -51,11 +51,15 @@ test "a speech's words never change" {
 
 test "every act goes in the minutes, and stays there" {
   rule = "every act goes in the minutes, and stays there"
-  var unminuted = State {}, overwritten = State {}
+  var unminuted = State {}
   unminuted.debates.put("2", Debate("Tea", "", :meeting, "chair", Moment.epoch()))
   expect broken_rule(State {}, unminuted, "chair") == rule
+
+  before = state_with(Sitting().debate)
+  var overwritten = copy before, erased = copy before
   overwritten.minutes.put(("1", 0), Minute { at: Moment.epoch(), depth: 0, text: "Ann spoke." })
-  expect broken_rule(overwritten, overwritten, "chair") == rule
+  erased.minutes.remove(("1", 0))
+  expect broken_rule(before, each(overwritten, erased), "chair") == rule
 }
 
 test "a senator speaks once, in their turn" {
@@ -276,6 +280,52 @@ test "a senator appeals in their own name, and in time" {
   expect broken_by_new_appeal(appeal => appeal.at += 1s) == rule
 }
 
+test "a speech is saved with its speaker's own words" {
+  rule = "a speech is saved with its speaker's own words"
+  var sitting = Sitting()
+  before = state_with(sitting.debate)
+  sitting.act("bo", :speak)
+  spoken = saved(before, sitting.debate, sitting.now)
+  expect broken_rule(before, spoken, "bo") is none
+
+  var wordless = copy spoken, misowned = copy spoken, ghostwritten = copy spoken
+  wordless.words.remove(("1", "bo"))
+  misowned.words.put(("1", "bo"), Private("cy", "I agree."))
+  ghostwritten.words.put(("1", "cy"), Private("cy", "I resign."))
+  var unspoken = copy before
+  unspoken.words.put(("1", "bo"), Private("bo", "I agree."))
+  expect broken_rule(before, each(wordless, misowned, ghostwritten, unspoken), "bo") == rule
+}
+
+test "minutes are added at the end, until adjournment" {
+  rule = "minutes are added at the end, until adjournment"
+  (sitting, now) = (Sitting(), Moment.epoch())
+  expect broken_by_minute(sitting.debate, ("1", 1), now) is none
+  expect broken_by_minute(sitting.debate, each(("1", -1), ("2", 0)), now) == rule
+  expect broken_by_minute(sitting.debate, ("1", 1), now + 1s) == rule
+  expect broken_by_minute(Debate { ..sitting.debate, is_adjourned: true }, ("1", 1), now) == rule
+}
+
+test "an appeal's voters are the sitting senators" {
+  expect broken_by_new_appeal(appeal => appeal.roll["stranger"] = none)
+    == "an appeal's voters are the sitting senators"
+
+  [ann, bo, cy, di, ed] = ["ann", "bo", "cy", "di", "ed"].map(id => {
+    members.Member { id, name: id, role: Role.senator.rank() }
+  }) else never
+
+  expect is_roll_of([ann, bo, cy, di])
+  expect not is_roll_of([ann, bo, cy]) and not is_roll_of([ann, bo, cy, di, ed])
+
+  unseated = each(
+    members.Member { ..ed, disabled: true },
+    members.Member { ..ed, invited: true },
+    members.Member { ..ed, role: Role.observer.rank() },
+    members.Member { ..ed, role: Role.chair.rank() },
+  )
+  expect is_roll_of([ann, bo, cy, di, unseated])
+}
+
 // ## Helpers
 
 // The chair has just ruled on Cy's point about Ann's speech.
@@ -324,17 +374,30 @@ fn add_speech(edit debate: Debate, speaker: Str) {
   debate.speeches.push(Speech { speaker, at: Moment.epoch() })
 }
 
-fn state_with(debate: Debate) -> State {
-  var state = State {}
+// A state whose only debate has the id "1".
+fn state_with(debate: Debate) -> State { saved(State {}, debate, Moment.epoch()) }
+
+// Saves debate 1 as a mutation would, with the words of any new speech and a line of minutes.
+fn saved(before: State, debate: Debate, now: Moment) -> State {
+  var state = copy before
   state.debates.put("1", debate)
+  for speech in debate.speeches {
+    key = ("1", speech.speaker)
+    if not state.words.has(key) { state.words.put(key, Private(speech.speaker, "I agree.")) }
+  }
+
+  state.minutes.put(("1", state.minutes.count_under("1")), minute_at(now))
   state
 }
+
+fn minute_at(at: Moment) -> Minute { Minute { at, depth: 0, text: "Something happened." } }
 
 // Returns the rule that stops this person from making the edit, if any does.
 fn broken_by(sitting: Sitting, user_id: Str, make_edit: fn(edit Debate)) -> Text? {
   var next = copy sitting.debate
   make_edit(edit next)
-  broken_rule(state_with(sitting.debate), state_with(next), user_id, now: sitting.now)
+  before = state_with(sitting.debate)
+  broken_rule(before, saved(before, next, sitting.now), user_id, now: sitting.now)
 }
 
 // The same for an act that's in order, with `tamper` slipped into the same change.
@@ -379,11 +442,23 @@ fn broken_by_appeal_edit(tamper: fn(edit Appeal)) -> Text? {
   broken_by(under_appeal(), "ann", debate => edit_appeal(edit debate, tamper))
 }
 
-// The change also writes the first line of debate 1's minutes.
+fn broken_by_minute(debate: Debate, key: (Str, Int), at: Moment) -> Text? {
+  before = state_with(debate)
+  var after = copy before
+  after.minutes.put((key.0, key.1), minute_at(at))
+  broken_rule(before, after, "chair")
+}
+
+// Whether a roll of Ann, Bo, Cy and Di is right for a server with these accounts.
+fn is_roll_of(accounts: [members.Member]) -> Bool {
+  (was, next) = (ruled(:sustained).debate, under_appeal().debate)
+  change = Change { was, next, actor: actor_named("ann"), now: Moment.epoch() }
+  safeguards.has_full_roll(change, () => accounts)
+}
+
+// The server has no accounts here, so the only roll that it accepts is an empty one.
 fn broken_rule(before: State, after: State, user_id: Str, now: Moment = Moment.epoch()) -> Text? {
   var tx = saved_state.fake_tx(user_id, now, actor_named(user_id).role.rank())
-  var minuted = copy after
-  minuted.minutes.put(("1", 0), Minute { at: now, depth: 0, text: "Something happened." })
-  saved_state.run_rules(before, minuted, edit tx)
+  saved_state.run_rules(before, after, edit tx)
   tx.broken_rule.map(rule => "{rule.text()}")
 }
