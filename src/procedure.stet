@@ -1,6 +1,7 @@
 // What each act does to a debate.
 import ../share/terms { Ballot }
 import ./acts { Act, Actor }
+import ./consistency { is_consistent }
 import ./debate { Debate, Speech }
 import ./in_order
 import ./matters { Appeal, Complaint, Point, Ruling }
@@ -15,6 +16,8 @@ pub fn apply(debate: Debate, actor: Actor, act: Act, now: Moment) -> Debate {
   }
 
   claim if succeeds and now >= debate.waiting_since { result.deadline() >= debate.deadline() }
+
+  claim if succeeds and is_consistent(debate) { is_consistent(result) }
 
   if in_order.refusal(debate, actor, act, now) is some(refusal) { fail refusal }
 

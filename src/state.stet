@@ -6,6 +6,7 @@ import server/saved_state
 import server/store
 import ../share/terms { SpeechText }
 import ./acts { Actor }
+import ./consistency { is_consistent }
 import ./debate { Debate }
 import ./roles { Role }
 import ./safeguards { Change }
@@ -229,7 +230,26 @@ pub State is saved_state.Stored {
     )
     proved require kept_roll
   }
+
+  // Walking a debate takes quadratic time, so that's only done for a new one. At a start, every
+  // saved debate counts as new. It's proved that an edit keeps a debate consistent.
+  fn invariants(before: State, after: State, edit checks: saved_state.Checks) {
+    starts_consistent = after.debates.all_changes(before.debates, (_, was, next) => {
+      was is not none or (next is some(debate) and is_consistent(debate))
+    })
+
+    checks.guard_rule("each senator, point and appeal is in a debate once", starts_consistent)
+    proved require if before.is_valid() and checks.have_passed() { after.is_valid() }
+  }
 }
+
+spec fn State.is_valid(self) -> Bool {
+  every id: Text {
+    if @debates.row(id) is some(debate) { is_consistent(debate) }
+  }
+}
+
+pub proof fn new_state_is_valid() { claim State {}.is_valid() }
 
 // Whether `rule` accepts each debate that the change has edited.
 fn all_edits(before: State, after: State, tx: saved_state.Tx, rule: fn(Change) -> Bool) -> Bool {
