@@ -4,9 +4,11 @@ import server/backend { Now, Tx, User }
 import ../share/terms { Background, Motion, Pace }
 import ./access
 import ./account { name_of }
+import ./consistency { is_consistent }
 import ./debate { Debate }
 import ./minutes
 import ./state { State }
+import ./striking { should_be_struck }
 import ./turn { Turn }
 
 pub data Summary {
@@ -21,6 +23,10 @@ pub data Summary {
 pub Summary is fields.Fields
 
 fn Summary.new(db: State, id: Str, debate: Debate) -> Summary {
+  claim if is_consistent(debate) {
+    result.struck == debate.speeches.count(speech => should_be_struck(debate, speech.speaker))
+  }
+
   Summary {
     id,
     motion: debate.motion,

@@ -1,6 +1,8 @@
 // A debate as it's saved, and what can be read from one. People appear in it by their account ids.
 import ../share/terms { Background, Motion, Pace }
+import ./consistency { is_consistent }
 import ./matters { Appeal, Matter, Point, Ruling }
+import ./striking { should_be_struck }
 
 // A senator speaks only once, so a speech is known by its speaker. Its words are saved apart.
 pub data Speech { speaker: Text, at: Moment }
@@ -91,6 +93,8 @@ pub fn Debate.rulings_on(self, speaker: Str) -> List<Ruling> {
 
 // Overturning a ruling reverses it, whichever way it went. Until then it's in force.
 pub fn Debate.is_struck(self, speaker: Str) -> Bool {
+  claim if is_consistent(self) { result == should_be_struck(self, speaker) }
+
   // Nobody is silenced unless the chair or the chamber has found against their own speech.
   claim if result {
     any ruling in @rulings {

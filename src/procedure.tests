@@ -98,6 +98,19 @@ test "a majority overturns a ruling, whichever way it went" {
   expect sitting.act("di", :vote(1, :uphold)) fails Refusal.not_on_top
 }
 
+test "a speech stays struck until no point against it stands" {
+  var sitting = Sitting()
+  sitting.challenge("cy", "ann")
+  sitting.rule(1, :overruled)
+  sitting.challenge("di", "ann")
+  sitting.rule(2, :sustained)
+  for point in [1, 2] {
+    sitting.appeal("bo", point)
+    for senator in ["bo", "cy", "di"] { sitting.act(senator, :vote(point, :overturn)) }
+    expect sitting.debate.is_struck("ann")  // In the end that's by point 1 alone.
+  }
+}
+
 test "half of the chamber is enough to uphold a ruling, which is then final" {
   var sitting = under_appeal()
   expect sitting.appeal("bo", 1) fails Refusal.already_appealed

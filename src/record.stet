@@ -2,8 +2,10 @@
 import server/backend { User }
 import ./access
 import ./account { name_of }
+import ./consistency { is_consistent }
 import ./shown { ShownAppeal, ShownRuling }
 import ./state { State }
+import ./striking { should_be_struck }
 
 // A ruling, with its appeal once that has been decided.
 pub data Decision { ruling: ShownRuling, appeal: ShownAppeal? }
@@ -19,6 +21,14 @@ pub data ShownSpeech {
 }
 
 export query speeches(user: User, db: State, id: Text) -> List<ShownSpeech> {
+  // Each speech is listed in order, and marked as struck just when it should be.
+  claim if db.debates.row(id) is some(saved) and is_consistent(saved) {
+    succeeds and result.size == saved.speeches.size and every i, speech in saved.speeches {
+      result[i].speaker_id == speech.speaker
+        and result[i].is_struck == should_be_struck(saved, speech.speaker)
+    }
+  }
+
   debate = access.debate(db, id)
   debate.speeches.map(speech => ShownSpeech {
     speaker_id: speech.speaker,
