@@ -6,11 +6,12 @@ import server/private_rows { Private }
 import ../share/terms { Ballot, Ground, Reason, SpeechText, Verdict }
 import ./access
 import ./acts { Act, Actor }
+import ./in_order
 import ./matters { Complaint }
 import ./minutes
 import ./procedure
 import ./roles
-import ./safeguards { Change }
+import ./safeguards { Change, is_sitting }
 import ./state { State }
 
 export mutation join_list(edit db: State, edit tx: Tx, id: Text) {
@@ -75,6 +76,15 @@ export mutation adjourn(edit db: State, edit tx: Tx, id: Text, unheard: List<Tex
 
 // Someone who can't sign in isn't counted, or every vote would wait for them.
 fn sitting_senators(tx: Tx) -> List<Text> {
+  spec accounts = tx.members.list().items
+  claim every account in accounts {
+    if is_sitting(account) { result.has(account.id) }
+  }
+
+  claim every voter in result {
+    any account in accounts { account.id == voter and is_sitting(account) }
+  }
+
   tx.members.list().items
     .filter(
       member => roles.with_rank(member.role) is :senator
@@ -85,6 +95,17 @@ fn sitting_senators(tx: Tx) -> List<Text> {
 }
 
 fn perform(edit db: State, tx: Tx, id: Str, act: Act) {
+  // The server accepts just what's in order for the real caller, and saves what comes of it.
+  spec caller = Actor(tx.user_id, tx.role)
+  claim succeeds
+    == ((old db).debates.row(id) is some(was)
+      and in_order.refusal(was, caller, act, tx.now) is none)
+  claim if succeeds and (old db).debates.row(id) is some(was) {
+    db.debates.row(id) is some(next) and identical(next, procedure.apply(was, caller, act, tx.now))
+  }
+
+  claim db.debates.differs_only_at((old db).debates, id)
+
   actor = Actor(tx.user_id, tx.role)
   debate = access.debate(db, id)
   next = procedure.apply(debate, actor, act, tx.now) catch refusal {

@@ -1,11 +1,29 @@
 // What senators can count on, in their own terms. safeguards.stet says what may never happen, and
 // would be satisfied by a chamber that refused everything, so most of these say what's accepted.
 // `stet prove` shows each for every debate, and none of them runs.
-import ../share/terms { Reason, Verdict }
-import ./acts { Actor }
+import ../share/terms { Ballot, Reason, Verdict }
+import ./acts { Act, Actor }
+import ./consistency { is_consistent }
 import ./debate { Debate }
 import ./in_order { refusal }
-import ./matters { Complaint }
+import ./matters { Appeal, Complaint, Ruling }
+import ./procedure { apply }
+import ./striking { should_be_struck }
+
+// ## The floor
+
+pub proof fn a_senator_can_join_the_list_once(debate: Debate, senator: Actor, now: Moment) {
+  claim (refusal(debate, senator, :join_list, now) is none)
+    == (is_seated(debate, senator)
+      and debate.pile.is_empty()
+      and not debate.speaking_list.has(senator.id)
+      and every speech in debate.speeches { speech.speaker != senator.id })
+}
+
+pub proof fn anyone_on_the_list_can_leave_it(debate: Debate, listed: Actor, now: Moment) {
+  claim (refusal(debate, listed, :leave_list, now) is none)
+    == (not debate.is_adjourned and debate.pile.is_empty() and debate.speaking_list.has(listed.id))
+}
 
 pub proof fn a_speech_is_accepted_just_in_its_turn(debate: Debate, senator: Actor, now: Moment) {
   claim (refusal(debate, senator, :speak, now) is none)
@@ -14,6 +32,22 @@ pub proof fn a_speech_is_accepted_just_in_its_turn(debate: Debate, senator: Acto
       and debate.speaking_list.first() == senator.id
       and every speech in debate.speeches { speech.speaker != senator.id })
 }
+
+// An absent speaker can't hold up the list for ever.
+pub proof fn the_chair_can_pass_over_a_late_speaker(
+  debate: Debate,
+  chair: Actor,
+  speaker: Text,
+  now: Moment,
+) {
+  claim (refusal(debate, chair, :pass_over(speaker), now) is none)
+    == (is_presiding(debate, chair)
+      and debate.pile.is_empty()
+      and debate.speaking_list.first() == speaker
+      and is_time_up(debate, now))
+}
+
+// ## Interruptions
 
 pub proof fn any_senator_can_challenge_a_speech(
   debate: Debate,
@@ -26,6 +60,66 @@ pub proof fn any_senator_can_challenge_a_speech(
   require every matter in debate.pile { matter.origin().complaint.speaker != complaint.speaker }
   require every ruling in debate.rulings { ruling.point.complaint.speaker != complaint.speaker }
   claim refusal(debate, senator, :raise_point(complaint), now) is none
+}
+
+// One senator's failed point doesn't shield a speech from the others.
+pub proof fn each_senator_gets_a_point_against_a_standing_speech(
+  debate: Debate,
+  senator: Actor,
+  complaint: Complaint,
+  now: Moment,
+) {
+  require is_consistent(debate)
+
+  spec speaker = complaint.speaker
+  claim (refusal(debate, senator, :raise_point(complaint), now) is none)
+    == (is_seated(debate, senator)
+      and (any speech in debate.speeches { speech.speaker == speaker })
+      and not should_be_struck(debate, speaker)
+      and (every matter in debate.pile { matter.origin().complaint.speaker != speaker })
+      and every ruling in debate.rulings {
+        ruling.point.complaint.speaker != speaker or ruling.point.raiser != senator.id
+      })
+}
+
+// That holds whatever else is pending.
+pub proof fn a_timely_appeal_is_accepted(
+  debate: Debate,
+  senator: Actor,
+  reason: Reason,
+  voters: List<Text>,
+  now: Moment,
+) {
+  require is_consistent(debate)
+  claim every ruling in debate.rulings {
+    (refusal(debate, senator, :appeal(ruling.point.number, reason, voters), now) is none)
+      == (is_seated(debate, senator)
+        and now < ruling.at + debate.pace.limit
+        and not has_been_appealed(debate, ruling))
+  }
+}
+
+// The time doesn't come into it, so a late vote counts.
+pub proof fn each_senator_on_the_roll_can_vote(
+  debate: Debate,
+  senator: Actor,
+  point: Int,
+  ballot: Ballot,
+  now: Moment,
+) {
+  claim (refusal(debate, senator, :vote(point, ballot), now) is none)
+    == (is_seated(debate, senator)
+      and debate.pile.last() is some(:appeal(appeal))
+      and appeal.ruling.point.number == point
+      and appeal.roll.get(senator.id) is some(none))
+}
+
+// The chair can't sit on a vote that they're losing.
+pub proof fn a_senator_can_close_a_late_vote(debate: Debate, senator: Actor, now: Moment) {
+  require is_seated(debate, senator) and is_time_up(debate, now)
+  claim if debate.pile.last() is some(:appeal(appeal)) {
+    refusal(debate, senator, :close_vote(appeal.ruling.point.number), now) is none
+  }
 }
 
 // Absent senators can't leave a debate suspended for ever.
@@ -48,6 +142,87 @@ pub proof fn the_chair_can_settle_the_top_matter(
       and now >= debate.waiting_since + debate.pace.limit {
     refusal(debate, chair, :close_vote(appeal.ruling.point.number), now) is none
   }
+}
+
+// ## The chair
+
+// An absent chair, or one who is a party to the top point, can't leave a debate stuck.
+pub proof fn another_chair_can_take_over(debate: Debate, deputy: Actor, now: Moment) {
+  claim (refusal(debate, deputy, :take_chair, now) is none)
+    == (not debate.is_adjourned and deputy.role is :chair | :admin and deputy.id != debate.chair)
+}
+
+pub proof fn the_chair_can_adjourn_once_all_is_final(debate: Debate, chair: Actor, now: Moment) {
+  require is_consistent(debate)
+  claim (refusal(debate, chair, :adjourn(debate.speaking_list), now) is none)
+    == (is_presiding(debate, chair) and debate.pile.is_empty() and every ruling in debate.rulings {
+      now >= ruling.at + debate.pace.limit or has_been_appealed(debate, ruling)
+    })
+}
+
+// ## What an accepted act does
+
+// Other claims say nothing about a call that panics.
+pub fn no_act_crashes(debate: Debate, actor: Actor, act: Act, now: Moment) -> Debate {
+  require is_consistent(debate)
+  claim never panics
+
+  apply(debate, actor, act, now)
+}
+
+// What's recorded is what its sender chose. safeguards.stet can't see that, only the change.
+pub proof fn an_act_is_recorded_as_it_was_made(
+  debate: Debate,
+  actor: Actor,
+  act: Act,
+  now: Moment,
+) {
+  claim if apply(debate, actor, act, now) returns next {
+    match act {
+      :join_list => next.speaking_list == debate.speaking_list + [actor.id]
+      :leave_list => not next.speaking_list.has(actor.id)
+      :speak => next.speeches.size > debate.speeches.size
+      :pass_over(speaker) => not next.speaking_list.has(speaker)
+      :raise_point(complaint) => next.pile.size > debate.pile.size
+        and next.pile.last() is some(:point(point))
+        and point.complaint == complaint
+      :rule(number, verdict, reason) => next.rulings.get(debate.rulings.size) is some(ruling)
+        and ruling.point.number == number
+        and ruling.verdict == verdict
+        and ruling.reason == reason
+      :appeal(number, reason, _) => next.pile.get(debate.pile.size) is some(:appeal(appeal))
+        and appeal.ruling.point.number == number
+        and appeal.reason == reason
+      :vote(number, ballot) => latest_appeal(debate, next) is some(appeal)
+        and appeal.ruling.point.number == number
+        and appeal.roll.get(actor.id) == some(some(ballot))
+      :close_vote(number) =>
+        next.decided_appeals.get(debate.decided_appeals.size)?.ruling.point.number == number
+      :take_chair => next.chair == actor.id
+      :adjourn(_) => next.is_adjourned
+    }
+  }
+}
+
+// ## Helpers
+
+// The appeal that has just been decided, or else the one that's on top.
+spec fn latest_appeal(was: Debate, next: Debate) -> Appeal? {
+  if next.decided_appeals.get(was.decided_appeals.size) is some(appeal) { return appeal }
+  if next.pile.last() is some(:appeal(appeal)) { appeal } else { none }
+}
+
+spec fn has_been_appealed(debate: Debate, ruling: Ruling) -> Bool {
+  (any appeal in debate.decided_appeals { appeal.ruling == ruling })
+    or any matter in debate.pile { matter is :appeal(appeal) and appeal.ruling == ruling }
+}
+
+spec fn is_time_up(debate: Debate, now: Moment) -> Bool {
+  now >= debate.waiting_since + debate.pace.limit
+}
+
+spec fn is_presiding(debate: Debate, actor: Actor) -> Bool {
+  actor.role is :chair | :admin and actor.id == debate.chair and not debate.is_adjourned
 }
 
 spec fn is_seated(debate: Debate, actor: Actor) -> Bool {

@@ -8,6 +8,8 @@ import ./matters { Appeal, Complaint, Point, Ruling }
 
 // Returns the debate as it is after the act, or fails with the reason that it's out of order.
 pub fn apply(debate: Debate, actor: Actor, act: Act, now: Moment) -> Debate {
+  claim succeeds == (in_order.refusal(debate, actor, act, now) is none)
+
   // Neither an interruption nor the previous speaker eats into anyone's time.
   claim if succeeds
       and (result.pile.size != debate.pile.size
@@ -18,6 +20,11 @@ pub fn apply(debate: Debate, actor: Actor, act: Act, now: Moment) -> Debate {
   claim if succeeds and now >= debate.waiting_since { result.deadline() >= debate.deadline() }
 
   claim if succeeds and is_consistent(debate) { is_consistent(result) }
+  claim if succeeds and act is :appeal(_, _, voters) {
+    result.pile.get(debate.pile.size) is some(:appeal(appeal))
+      and (every voter in voters { appeal.roll.has(voter) })
+      and every voter, _ in appeal.roll { voters.has(voter) }
+  }
 
   if in_order.refusal(debate, actor, act, now) is some(refusal) { fail refusal }
 

@@ -186,12 +186,11 @@ pub fn is_appealed_once(change: Change) -> Bool {
 // needs.
 pub fn has_full_roll(change: Change, members: fn() -> List<Member>) -> Bool {
   some(:appeal(appeal)) = change.new_matter() else return true
-  sitting = members().filter(member => {
-    member.role == Role.senator.rank() and not member.disabled and not member.invited
-  })
-
-  sitting.all(senator => appeal.roll.has(senator.id))
-    and appeal.roll.all((voter, _) => sitting.any(senator => senator.id == voter))
+  accounts = members()
+  accounts.all(account => not is_sitting(account) or appeal.roll.has(account.id))
+    and appeal.roll.all((voter, _) => {
+      accounts.any(account => account.id == voter and is_sitting(account))
+    })
 }
 
 pub fn casts_only_own_vote(change: Change) -> Bool {
@@ -238,6 +237,10 @@ fn Change.top_appeal_afterward(self) -> Appeal? {
 fn Change.is_by_chair(self) -> Bool { @actor.id == @was.chair and @actor.role is :chair | :admin }
 
 fn Change.is_after_deadline(self) -> Bool { @now >= @was.waiting_since + @was.pace.limit }
+
+pub fn is_sitting(account: Member) -> Bool {
+  account.role == Role.senator.rank() and not account.disabled and not account.invited
+}
 
 // Whether the list is as it was, or has just gained an item at its end that `is_allowed` accepts.
 fn at_most_adds<T: Equal>(was: [T], next: [T], is_allowed: fn(T) -> Bool) -> Bool {
