@@ -9,6 +9,7 @@ import ./in_order { refusal }
 import ./matters { Appeal, Complaint, Ruling }
 import ./procedure { apply }
 import ./striking { should_be_struck }
+import ./turn { awaited }
 
 // ## The floor
 
@@ -158,6 +159,37 @@ pub proof fn the_chair_can_adjourn_once_all_is_final(debate: Debate, chair: Acto
     == (is_presiding(debate, chair) and debate.pile.is_empty() and every ruling in debate.rulings {
       now >= ruling.at + debate.pace.limit or has_been_appealed(debate, ruling)
     })
+}
+
+// ## Who must act now
+
+// Nobody is told to speak or vote who would be refused, and nobody who could is left out.
+pub proof fn senators_are_called_on_just_when_they_can_act(
+  debate: Debate,
+  senator: Actor,
+  ballot: Ballot,
+  now: Moment,
+) {
+  require is_consistent(debate) and senator.role is :senator
+
+  spec awaiting = awaited(debate).0
+  spec is_called_on = awaited(debate).1.has(senator.id)
+  claim (awaiting is :speech and is_called_on) == (refusal(debate, senator, :speak, now) is none)
+  claim (awaiting is :votes and is_called_on)
+    == (debate.pile.last() is some(top)
+      and refusal(debate, senator, :vote(top.origin().number, ballot), now) is none)
+}
+
+pub proof fn the_top_of_the_pile_is_awaited(debate: Debate) {
+  spec ids = awaited(debate).1
+  claim (awaited(debate).0 is :nobody) == debate.is_adjourned
+  claim match awaited(debate).0 {
+    :nobody => ids.is_empty()
+    :speakers => debate.pile.is_empty() and debate.speaking_list.is_empty() and ids.is_empty()
+    :speech => debate.pile.is_empty() and ids.size == 1 and debate.speaking_list.first() == ids[0]
+    :ruling => debate.pile.last() is some(:point(_)) and ids == [debate.chair]
+    :votes => debate.pile.last() is some(:appeal(_))
+  }
 }
 
 // ## What an accepted act does

@@ -31,6 +31,16 @@ pub data Overview {
 }
 
 export query of_debate(user: User, db: State, now: Now, id: Text) -> Overview {
+  // The screen gets the whole pile from the top down, the list in its order, and who must act.
+  claim if db.debates.row(id) is some(saved) {
+    succeeds
+      and result.pile.map(matter => matter.number)
+        == saved.pile.reversed().map(matter => matter.origin().number)
+      and result.speaking_list.map(listed => listed.id) == saved.speaking_list
+      and result.turn.awaiting == turn.awaited(saved).0
+      and result.turn.is_yours == turn.awaited(saved).1.has(user.id)
+  }
+
   debate = access.debate(db, id)
   Overview {
     id,
