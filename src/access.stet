@@ -31,6 +31,15 @@ pub fn words(db: State, user: User, id: Str, speaker: Str) -> Text? {
     result is none
   }
 
+  // Everyone else gets the words that were saved, so nothing is hidden that shouldn't be.
+  claim if db.debates.row(id) is some(saved)
+      and (roles.with_rank(user.role) is not :observer or not saved.is_struck(speaker))
+      and db.words.row((id, speaker)) is some(said) {
+    result is some(text)
+      and said.read(private_rows.read_as(said.owner)) is some(original)
+      and text == original
+  }
+
   if roles.with_rank(user.role) is :observer and (try db.debates.get(id)).is_struck(speaker) {
     return none
   }

@@ -15,6 +15,7 @@ import server/saved_state
 import ./access
 import ./guarantees  // so that a release proves them
 import ./people
+import ./privacy  // so that a release proves it
 import ./routes
 import ./state { database }
 

@@ -1,0 +1,63 @@
+// Proves that an observer learns nothing of what a struck speech said. Nothing calls this code.
+import server/backend { Now, User }
+import server/private_rows { Private }
+import ../share/terms { SpeechText }
+import ./agenda { Agenda, Summary }
+import ./minutes { MinutesPage }
+import ./overview { Overview }
+import ./record { ShownSpeech }
+import ./roles { Role }
+import ./state { State }
+
+// Every query about debates, with its arguments. Add a case for each new one.
+pub type Query =
+  | open_debates
+  | adjourned_debates
+  | overview(id: Text)
+  | speeches(id: Text)
+  | minutes(id: Text, after: Text?)
+
+// Changing a struck speech's words makes no difference to any reply that an observer gets, or to
+// any refusal.
+pub fn struck_words_change_no_reply(
+  edit db: State,
+  user: User,
+  now: Now,
+  query: Query,
+  id: Text,
+  speaker: Text,
+  other_words: SpeechText,
+) -> ProofOnly<Bool> fails nothing {
+  claim result
+
+  debate = db.debates.get(id) else return proof_only(true)
+  if user.role != Role.observer.rank() or not debate.is_struck(speaker) { return proof_only(true) }
+
+  before = outcome(() => reply_to(db, user, now, query))
+  db.words.put((id, speaker), Private(speaker, other_words))
+  after = outcome(() => reply_to(db, user, now, query))
+  proof_only(identical(before, after))
+}
+
+type Reply =
+  | open_debates(Agenda)
+  | adjourned_debates(List<Summary>)
+  | overview(Overview)
+  | speeches(List<ShownSpeech>)
+  | minutes(MinutesPage)
+
+fn reply_to(db: State, user: User, now: Now, query: Query) -> Reply {
+  match query {
+    :open_debates => :open_debates(agenda.current(user, db, now))
+    :adjourned_debates => :adjourned_debates(agenda.adjourned(user, db))
+    :overview(id) => :overview(overview.of_debate(user, db, now, id))
+    :speeches(id) => :speeches(record.speeches(user, db, id))
+    :minutes(id, after) => :minutes(minutes.of_debate(user, db, id, after))
+  }
+}
+
+type Outcome<T, E> = replied(T) | refused(E)
+
+fn outcome<T, E>(reply: fn() -> T fails E) -> Outcome<T, E> {
+  :replied(reply() catch refusal { return :refused(refusal) })
+}
