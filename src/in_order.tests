@@ -4,57 +4,132 @@
 import random
 import ../share/terms { Ballot, Verdict }
 import ./matters { Complaint }
-import ./procedure { Sitting }
+import ./procedure { actor_named, apply, Sitting }
+import ./roles { Role }
+import ./turn { Awaiting }
 
-test "the procedure agrees with a plain model" (seed: u32) {
-  var sitting = Sitting(), model = Model {}, dice = random.new(seed)
-  for _ in 0..300 {
-    seconds = [0, 0, 0, 0, 1, 20, 60][dice.below(7)]
-    sitting.now += 1s * seconds
-    model.clock += seconds
+test "the procedure agrees with a plain model" (seed: u32) { _ = compare_sitting(seed) }
 
-    who = ["ann", "bo", "cy", "di", "chair"][dice.below(5)]
-    act = some_act(model, dice.below(11), dice.below(12), dice.below(3))
-    expect model.accepts(who, act) != (sitting.act(who, act) fails _)
-
-    debate = sitting.debate
-    expect debate.speaking_list == model.list
-    expect debate.pile.map(matter => matter.origin().number) == model.pending()
-    for senator in senators { expect debate.is_struck(senator) == model.is_struck(senator) }
+// Otherwise the comparison could pass on refusals alone.
+test "the random sittings get every kind of act accepted" {
+  var kinds = Set<Int>()
+  for seed in 0..10 {
+    for act in compare_sitting(u32(seed)) { kinds.add(kind_of(act)) }
   }
+
+  expect kinds.size == 11
 }
 
-const senators: List<Text> = ["ann", "bo", "cy", "di"]
+// Returns the acts that were accepted.
+fn compare_sitting(seed: u32) -> List<Act> {
+  var (debate, now) = (Sitting().debate, Moment.epoch())
+  var model = Model {}, dice = random.new(seed), accepted = List<Act>()
+  for steps_left in reverse 0..300 {
+    seconds = [0, 0, 0, 0, 1, 20, 60][dice.below(7)]
+    now += 1s * seconds
+    model.clock += seconds
+    _ = model.maybe_change_role(edit dice)
 
-fn some_act(model: Model, kind: Int, choice: Int, points_back: Int) -> Act {
-  (senator, point) = (senators[choice % 4], model.cases.size - points_back)
-  match kind {
+    (who, act) = some_move(model, edit dice, may_adjourn: steps_left < 30)
+    actor = Actor { id: who, role: model.roles[who] }
+    if model.accepts(who, act) {
+      debate = apply(debate, actor, act, now)
+      accepted.push(act)
+    } else {
+      expect apply(debate, actor, act, now) fails _
+    }
+
+    expect debate.speaking_list == model.list and debate.chair == model.chair
+    expect debate.pile.map(matter => matter.origin().number) == model.pending()
+    expect turn.awaited(debate) == model.awaited()
+    expect debate.deadline() == Moment.epoch() + 1s * model.time_up
+    for person in people { expect debate.is_struck(person) == model.is_struck(person) }
+
+    // Adjourning ends a sitting, so until near its end this only asks whether the chair could.
+    (chair, adjourning) = (model.chair, Act.adjourn(model.list))
+    expect model.would_accept(chair, adjourning)
+      == (refusal(debate, Actor { id: chair, role: model.roles[chair] }, adjourning, now) is none)
+  }
+
+  accepted
+}
+
+// ## Drawing what happens next
+
+pub const people: List<Text> = ["ann", "bo", "cy", "di", "chair", "deputy", "observer"]
+
+// Now and then an admin gives someone another role, or their first one back. Returns who that was.
+pub fn Model.maybe_change_role(edit self, edit dice: random.Rng) -> Text? {
+  if dice.below(15) != 0 { return none }
+  who = one_of(people, edit dice)
+  is_restored = @roles[who] != Model {}.roles[who]
+  @roles[who] = if is_restored { Model {}.roles[who] } else { one_of(Role.all, edit dice) }
+  who
+}
+
+// Half of the moves are tried by someone who could make them, if there is anyone.
+pub fn some_move(model: Model, edit dice: random.Rng, may_adjourn: Bool) -> (Text, Act) {
+  act = some_act(model, edit dice, may_adjourn)
+  entitled = people.filter(who => model.would_accept(who, act))
+  is_anyone = entitled.is_empty() or dice.below(2) == 0
+  (one_of(if is_anyone { people } else { entitled }, edit dice), act)
+}
+
+fn some_act(model: Model, edit dice: random.Rng, may_adjourn: Bool) -> Act {
+  speaker = one_of(people + model.spoken + model.list, edit dice)
+  top = model.pending().last() else model.cases.size
+  point = if dice.below(2) == 0 { top } else { model.cases.size + 1 - dice.below(4) }
+  match dice.below(if may_adjourn { 15 } else { 13 }) {
     0 => :join_list
     1 => :leave_list
     2 => :speak
-    3 => :pass_over(senator)
-    4 => :raise_point(Complaint { speaker: senator, ground: :decorum, reason: "Rude." })
-    5 | 6 => :rule(point, Verdict.all[choice % 2], "So ruled.")
-    7 => :appeal(point, "Unfair.", senators)
-    8 | 9 => :vote(point, Ballot.all[choice % 3])
-    else => :close_vote(point)
+    3 => :pass_over(speaker)
+    4 => :raise_point(Complaint { speaker, ground: :decorum, reason: "Rude." })
+    5 | 6 => :rule(point, one_of(Verdict.all, edit dice), "So ruled.")
+    7 => :appeal(point, "Unfair.", model.senators())
+    8..=10 => :vote(point, one_of(Ballot.all, edit dice))
+    11 => :close_vote(point)
+    12 => :take_chair
+    13 => :adjourn(model.list)
+    else => :adjourn([speaker])
   }
 }
 
-type Stage = raised | ruled | appealed | final
+fn one_of<T: Copy>(choices: [T], edit dice: random.Rng) -> T { choices[dice.below(choices.size)] }
 
-data Case {
+table kind_of(act: Act) -> Int {
+  :join_list       => 0
+  :leave_list      => 1
+  :speak           => 2
+  :pass_over(_)    => 3
+  :raise_point(_)  => 4
+  :rule(_, _, _)   => 5
+  :appeal(_, _, _) => 6
+  :vote(_, _)      => 7
+  :close_vote(_)   => 8
+  :take_chair      => 9
+  :adjourn(_)      => 10
+}
+
+// ## The model
+
+pub type Stage = raised | ruled | appealed | final
+
+pub data Case {
   raiser: Text,
   speaker: Text,
   order: Int,
   stage: Stage = :raised,
   strikes: Bool = false,
   ruled_at: Int = 0,
-  voted: List<Text> = [],
+  yet_to_vote: List<Text> = [],
   margin: Int = 0,  // Votes to overturn, less votes to uphold.
 }
 
-data Model {
+pub data Model {
+  roles: Map<Text, Role> = Map.of(people, who => (who, actor_named(who).role)),
+  chair: Text = "chair",
+  is_adjourned: Bool = false,
   list: List<Text> = ["bo", "cy", "di"],
   spoken: List<Text> = ["ann"],
   cases: List<Case> = [],
@@ -63,23 +138,54 @@ data Model {
   time_up: Int = 180,
 }
 
-fn Model.pending(self) -> List<Int> {
+pub fn Model.pending(self) -> List<Int> {
   numbers = List.filled_by(@cases.size, i => i + 1)
   numbers
     .filter(n => @cases[n - 1].stage is :raised | :appealed)
     .sorted_by(n => @cases[n - 1].order)
 }
 
-fn Model.is_struck(self, speaker: Str) -> Bool {
+pub fn Model.is_struck(self, speaker: Str) -> Bool {
   @cases.any(it => it.speaker == speaker and it.strikes)
 }
 
-fn Model.accepts(edit self, who: Str, act: Act) -> Bool {
-  is_for_chair = act is :pass_over(_) | :rule(_, _, _)
-  if act is not :close_vote(_) and is_for_chair != (who == "chair") { return false }
+fn Model.senators(self) -> List<Text> { people.filter(who => @roles[who] is :senator) }
+
+pub fn Model.awaited(self) -> (Awaiting, List<Text>) {
+  if @is_adjourned { return (:nobody, []) }
+  if @pending().last() is some(number) {
+    case = @cases[number - 1]
+    return if case.stage is :raised { (:ruling, [@chair]) } else { (:votes, case.yet_to_vote) }
+  }
+
+  if @list.is_empty() { (:speakers, []) } else { (:speech, [@list[0]]) }
+}
+
+pub fn Model.would_accept(self, who: Str, act: Act) -> Bool {
+  var trial = copy self
+  trial.accepts(who, act)
+}
+
+fn Model.has_standing(self, who: Str, act: Act) -> Bool {
+  (is_senator, is_a_chair) = (@roles[who] is :senator, @roles[who] is :chair | :admin)
+  match act {
+    :leave_list => true
+    :take_chair => is_a_chair and who != @chair
+    :pass_over(_) | :rule(_, _, _) | :adjourn(_) => is_a_chair and who == @chair
+    :close_vote(_) => is_senator or (is_a_chair and who == @chair)
+    else => is_senator
+  }
+}
+
+pub fn Model.accepts(edit self, who: Str, act: Act) -> Bool {
+  if @is_adjourned or not @has_standing(who, act) { return false }
 
   before = copy self
   is_accepted = match act {
+    :take_chair => {
+      @chair = who
+      true
+    }
     :raise_point(complaint) => @accepts_point(who, complaint.speaker)
     :rule(n, _, _) | :appeal(n, _, _) | :vote(n, _) | :close_vote(n) =>
       1 <= n <= @cases.size and @accepts_on_case(who, act, n)
@@ -100,6 +206,8 @@ fn Model.accepts_on_floor(edit self, who: Str, act: Act) -> Bool {
     :leave_list if @list.has(who) => @list.retain(it => it != who)
     :speak if @list.first() == who => @spoken.push(@list.remove(0))
     :pass_over(speaker) if @list.first() == speaker and @clock >= @time_up => _ = @list.remove(0)
+    :adjourn(unheard) if unheard == @list and not @cases.any(it => it.is_appealable(@clock)) =>
+      @is_adjourned = true
     else => return false
   }
 
@@ -119,15 +227,16 @@ fn Model.accepts_point(edit self, raiser: Str, speaker: Str) -> Bool {
 fn Model.accepts_on_case(edit self, who: Str, act: Act, number: Int) -> Bool {
   is_top = @pending().last() == number
   var case = copy @cases[number - 1]
+  is_party = who == case.raiser or who == case.speaker
   is_voting = is_top and case.stage is :appealed
   match act {
-    :rule(_, verdict, _) if is_top and case.stage is :raised => {
+    :rule(_, verdict, _) if is_top and case.stage is :raised and not is_party => {
       case = Case { ..case, stage: :ruled, strikes: verdict is :sustained, ruled_at: @clock }
     }
-    :appeal(_, _, _) if case.stage is :ruled and @clock < case.ruled_at + 180 => {
-      case = Case { ..case, stage: :appealed, order: @accepted }
+    :appeal(_, _, _) if case.is_appealable(@clock) => {
+      case = Case { ..case, stage: :appealed, order: @accepted, yet_to_vote: @senators() }
     }
-    :vote(_, ballot) if is_voting and not case.voted.has(who) => case.vote(who, ballot)
+    :vote(_, ballot) if is_voting and case.yet_to_vote.has(who) => case.vote(who, ballot)
     :close_vote(_) if is_voting and @clock >= @time_up => case.decide()
     else => return false
   }
@@ -136,11 +245,13 @@ fn Model.accepts_on_case(edit self, who: Str, act: Act, number: Int) -> Bool {
   true
 }
 
+fn Case.is_appealable(self, clock: Int) -> Bool { @stage is :ruled and clock < @ruled_at + 180 }
+
 fn Case.vote(edit self, who: Str, ballot: Ballot) {
-  @voted.push(who)
+  @yet_to_vote.retain(it => it != who)
   if ballot is :overturn { @margin += 1 }
   if ballot is :uphold { @margin -= 1 }
-  left = senators.size - @voted.size
+  left = @yet_to_vote.size
   if (@margin - left > 0) == (@margin + left > 0) { @decide() }
 }
 
