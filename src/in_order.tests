@@ -43,7 +43,7 @@ fn compare_sitting(seed: u32) -> List<Act> {
     expect debate.pile.map(matter => matter.origin().number) == model.pending()
     expect turn.awaited(debate) == model.awaited()
     expect debate.deadline() == Moment.epoch() + 1s * model.time_up
-    for person in people { expect debate.is_struck(person) == model.is_struck(person) }
+    for person in everyone { expect debate.is_struck(person) == model.is_struck(person) }
 
     // Adjourning ends a sitting, so until near its end this only asks whether the chair could.
     (chair, adjourning) = (model.chair, Act.adjourn(model.list))
@@ -56,12 +56,12 @@ fn compare_sitting(seed: u32) -> List<Act> {
 
 // ## Drawing what happens next
 
-pub const people: List<Text> = ["ann", "bo", "cy", "di", "chair", "deputy", "observer"]
+pub const everyone: List<Text> = ["ann", "bo", "cy", "di", "chair", "deputy", "observer"]
 
 // Now and then an admin gives someone another role, or their first one back. Returns who that was.
 pub fn Model.maybe_change_role(edit self, edit dice: random.Rng) -> Text? {
   if dice.below(15) != 0 { return none }
-  who = one_of(people, edit dice)
+  who = one_of(everyone, edit dice)
   is_restored = @roles[who] != Model {}.roles[who]
   @roles[who] = if is_restored { Model {}.roles[who] } else { one_of(Role.all, edit dice) }
   who
@@ -70,13 +70,13 @@ pub fn Model.maybe_change_role(edit self, edit dice: random.Rng) -> Text? {
 // Half of the moves are tried by someone who could make them, if there is anyone.
 pub fn some_move(model: Model, edit dice: random.Rng, may_adjourn: Bool) -> (Text, Act) {
   act = some_act(model, edit dice, may_adjourn)
-  entitled = people.filter(who => model.would_accept(who, act))
+  entitled = everyone.filter(who => model.would_accept(who, act))
   is_anyone = entitled.is_empty() or dice.below(2) == 0
-  (one_of(if is_anyone { people } else { entitled }, edit dice), act)
+  (one_of(if is_anyone { everyone } else { entitled }, edit dice), act)
 }
 
 fn some_act(model: Model, edit dice: random.Rng, may_adjourn: Bool) -> Act {
-  speaker = one_of(people + model.spoken + model.list, edit dice)
+  speaker = one_of(everyone + model.spoken + model.list, edit dice)
   top = model.pending().last() else model.cases.size
   point = if dice.below(2) == 0 { top } else { model.cases.size + 1 - dice.below(4) }
   match dice.below(if may_adjourn { 15 } else { 13 }) {
@@ -127,7 +127,7 @@ pub data Case {
 }
 
 pub data Model {
-  roles: Map<Text, Role> = Map.of(people, who => (who, actor_named(who).role)),
+  roles: Map<Text, Role> = Map.of(everyone, who => (who, actor_named(who).role)),
   chair: Text = "chair",
   is_adjourned: Bool = false,
   list: List<Text> = ["bo", "cy", "di"],
@@ -149,7 +149,7 @@ pub fn Model.is_struck(self, speaker: Str) -> Bool {
   @cases.any(it => it.speaker == speaker and it.strikes)
 }
 
-fn Model.senators(self) -> List<Text> { people.filter(who => @roles[who] is :senator) }
+fn Model.senators(self) -> List<Text> { everyone.filter(who => @roles[who] is :senator) }
 
 pub fn Model.awaited(self) -> (Awaiting, List<Text>) {
   if @is_adjourned { return (:nobody, []) }

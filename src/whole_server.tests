@@ -1,0 +1,115 @@
+// Plays random sittings through the real server, beside the model in in_order.tests. That covers
+// what lies around the procedure: the mutations, the accounts, the store and the queries.
+import calls { ExportCall }
+import random
+import server/scenarios { kill, start, wait }
+import ./account { signed_in }
+import ./acts { Act }
+import ./agenda
+import ./floor
+import ./in_order { everyone, Model, some_move }
+import ./main { play }
+import ./overview
+import ./people
+import ./record
+import ./senate { Seat, seat }
+
+test "the server agrees with a plain model" (seed: u32) with scenarios {
+  set_time_limit(5m)
+  play(() => {
+    var model = Model {}, dice = random.new(seed)
+    (chamber, admin) = (Chamber.like(model), signed_in("admin"))
+    for steps_left in reverse 0..100 {
+      // Requests take a little time too, so no wait ends near a deadline.
+      if dice.below(8) == 0 {
+        wait(120s)
+        model.clock += 120
+      }
+
+      if model.maybe_change_role(edit dice) is some(who) {
+        admin.send(Server.people.set_role(chamber.id_of(who), model.roles[who]))
+      }
+
+      if dice.below(50) == 0 {
+        kill()
+        start([])
+      }
+
+      (who, act) = some_move(model, edit dice, may_adjourn: steps_left < 15)
+      reply = chamber.seats[who].client.post_call(chamber.call_for(who, act))
+      expect reply.status() == if model.accepts(who, act) { 200 } else { 403 }
+
+      viewer = everyone[dice.below(everyone.size)]
+      check_overview(chamber, model, viewer)
+      check_speeches(chamber, model, viewer)
+    }
+  })
+}
+
+fn check_overview(chamber: Chamber, model: Model, viewer: Str) {
+  shown = chamber.seats[viewer].send(Server.overview.of_debate(chamber.debate))
+  (awaiting, names) = model.awaited()
+  expect shown.chair == model.chair and shown.speaking_list.map(it => it.name) == model.list
+  expect shown.pile.map(it => it.number) == model.pending().reversed()
+  expect shown.turn.awaiting == awaiting and shown.turn.names.sorted() == names.sorted()
+  expect shown.turn.is_yours == names.has(viewer)
+  expect shown.turn.is_time_up == (model.clock >= model.time_up)
+
+  // The screen offers just what the server would accept.
+  offers: List<(Bool, Act)> = [
+    (shown.may_join, :join_list),
+    (shown.may_leave, :leave_list),
+    (shown.may_speak, :speak),
+    (shown.may_take_chair, :take_chair),
+    (shown.may_adjourn, :adjourn(model.list)),
+  ]
+    + shown.speaking_list.map(it => (it.may_pass_over, Act.pass_over(it.name)))
+    + shown.pile.map(it => (it.may_rule, Act.rule(it.number, :overruled, "No.")))
+    + shown.pile.map(it => (it.may_vote, Act.vote(it.number, :uphold)))
+    + shown.pile.map(it => (it.may_close, Act.close_vote(it.number)))
+
+  for (is_offered, act) in offers { expect is_offered == model.would_accept(viewer, act) }
+}
+
+fn check_speeches(chamber: Chamber, model: Model, viewer: Str) {
+  speeches = chamber.seats[viewer].send(Server.record.speeches(chamber.debate))
+  expect speeches.map(speech => speech.speaker) == model.spoken
+  for speech in speeches {
+    is_struck = model.is_struck(speech.speaker)
+    is_hidden = is_struck and model.roles[viewer] is :observer
+    expect speech.is_struck == is_struck
+    expect speech.words == if is_hidden { none } else { some(words_of(speech.speaker)) }
+  }
+}
+
+fn words_of(speaker: Str) -> Text { "This is {speaker} speaking." }
+
+// The model knows people by their names, and the server by their ids.
+data Chamber { debate: Text, seats: Map<Text, Seat> }
+
+// Seats a new model's people, and brings a debate to the same point.
+fn Chamber.like(model: Model) -> Chamber {
+  seats = Map.of(everyone, who => (who, seat(who, model.roles[who])))
+  debate = seats[model.chair].send(Server.agenda.open("Fund the night bus", "", :meeting))
+  for who in model.spoken + model.list { seats[who].send(Server.floor.join_list(debate)) }
+  for who in model.spoken { seats[who].send(Server.floor.speak(debate, words_of(who))) }
+  Chamber { debate, seats }
+}
+
+fn Chamber.id_of(self, who: Str) -> Text { @seats[who].id }
+
+fn Chamber.call_for(self, who: Str, act: Act) -> ExportCall<()> {
+  match act {
+    :join_list => Server.floor.join_list(@debate)
+    :leave_list => Server.floor.leave_list(@debate)
+    :speak => Server.floor.speak(@debate, words_of(who))
+    :pass_over(speaker) => Server.floor.pass_over(@debate, @id_of(speaker))
+    :raise_point(it) => Server.floor.raise_point(@debate, @id_of(it.speaker), it.ground, it.reason)
+    :rule(point, verdict, reason) => Server.floor.rule(@debate, point, verdict, reason)
+    :appeal(point, reason, _) => Server.floor.appeal(@debate, point, reason)
+    :vote(point, ballot) => Server.floor.vote(@debate, point, ballot)
+    :close_vote(point) => Server.floor.close_vote(@debate, point)
+    :take_chair => Server.floor.take_chair(@debate)
+    :adjourn(unheard) => Server.floor.adjourn(@debate, unheard.map(listed => @id_of(listed)))
+  }
+}
