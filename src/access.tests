@@ -1,12 +1,16 @@
+import test_tabs
 import server/access_test { Customer }
 import server/scenarios { TestClient, anonymous, wait }
 import server/two_worlds
 import ./account { joined, signed_in }
 import ./main { play }
 import ./people { invited }
-import ./senate { in_session, Seat, seat, Senate }
+import ./senate { catch_up, in_session, Seat, seat, Senate }
 import ./agenda
 import ./floor
+import ./record
+import ./overview
+import ./minutes
 
 // This fails if a user can see or change what's another's, or use what's only for admins. It finds
 // each export by itself. What the app is meant to share is listed here.
@@ -54,6 +58,31 @@ test "an observer can't tell what a struck speech said" with scenarios {
   })
 }
 
+test "a senator who is disabled loses the debate at once, even with its id and an open tab"
+    with scenarios, test_tabs {
+  play(() => {
+    Senate { debate, ann, bo, di, .. } = in_session()
+    (tab, admin) = (di.watch(debate), signed_in("admin"))
+    expect tab.is_visible("Only a fool would walk.")
+    admin.send(Server.people.set_disabled(di.id, true))
+    bo.send(Server.floor.speak(debate, "I walk."))
+    catch_up()
+    expect not tab.screen().contains("I walk.")
+
+    // Di now has the floor, so these would otherwise be in order.
+    expect di.send(Server.record.speeches(debate)) fails e and e.kind is :signed_out
+    expect di.send(Server.overview.of_debate(debate)) fails e and e.kind is :signed_out
+    expect di.send(Server.minutes.of_debate(debate, none)) fails e and e.kind is :signed_out
+    speech = Server.floor.speak(debate, "I'm still here.")
+    for call in [speech, Server.floor.raise_point(debate, ann.id, :decorum, "Rude.")] {
+      expect di.send(call) fails e and e.kind is :signed_out
+    }
+
+    admin.send(Server.people.set_disabled(di.id, false))
+    signed_in("di").send(speech)
+  })
+}
+
 // This is called for each of two users, on one server. If the test can't make an export work, it
 // prints a line to add here, and a release waits for that.
 fn set_up_users(name: Str) -> Customer {
@@ -61,15 +90,26 @@ fn set_up_users(name: Str) -> Customer {
   expect signed_out.post("/_calls/sign_out", "").status() == 204
   ((chair, _), (leaver, leaver_id)) = (invited(name, :chair), invited("left-{name}", :admin))
   senator = seat("senator-{name}", :senator)
+  (observer, disabled) = (seat("observer-{name}", :observer), seat("disabled-{name}", :admin))
+  admin.send(Server.people.set_disabled(disabled.id, true))
   hold_debate(chair, leaver, senator, ["a", "b"].map(it => seat("{it}-{name}", :senator)))
   Customer {
     people: [chair, senator.client],
     staff: [copy admin],  // They may see every user's data.
     staff_only: ["/_calls/people/*"],
-    refused: [(signed_out, "/_calls/account/me")],
+    refused: [
+      (signed_out, all_but_the_way_in),
+      (anonymous(), all_but_the_way_in),
+      (disabled.client, all_but_the_way_in),
+      (observer.client, "/_calls/floor/* /_calls/agenda/open"),
+    ],
+    // A leaver isn't tried on what's shared, so the test notes that it had no id to try them with.
+    // `disabled`, above, is tried on every route, with the debate's id.
     leavers: [(leaver, admin.new_call(Server.people.set_disabled(leaver_id, true)))],
   }
 }
+
+const all_but_the_way_in = "/_calls/* except /_calls/account/join /_calls/account/sign_in /_calls/reset/* /_calls/session /_calls/sign_out"
 
 // Most acts work only at the right moment, which the access test can't find by itself.
 fn hold_debate(chair: TestClient, deputy: TestClient, senator: Seat, unheard: [Seat]) {
