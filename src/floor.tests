@@ -9,6 +9,7 @@ import ./overview
 import ./people
 import ./record
 import ./senate { after_ruling, in_session, pile_shown, Seat, seat, Senate }
+import ./agenda
 
 with scenarios
 
@@ -94,6 +95,24 @@ test "when four senators appeal and vote at once, there's one appeal, and it end
     })
 
     expect not ann.send(Server.record.speeches(debate))[0].is_struck
+  })
+}
+
+test "of an adjournment and a point of order that race, just one is accepted" {
+  play(() => {
+    (chair, ann) = (signed_in("admin"), seat("Ann", :senator))
+    debate = chair.send(Server.agenda.open("Tea", "", :meeting))
+    ann.send(Server.floor.join_list(debate))
+    ann.send(Server.floor.speak(debate, "Tea is for fools."))
+    statuses = simulate(only: [], () => tasks.map_index(2, i => match i {
+      0 => chair.post_call(Server.floor.adjourn(debate, [])).status()
+      else =>
+        ann.client.post_call(Server.floor.raise_point(debate, ann.id, :decorum, "Sorry.")).status()
+    }))
+
+    expect statuses.sorted() == [200, 403]
+    awaiting = ann.send(Server.overview.of_debate(debate)).turn.awaiting
+    expect awaiting == if statuses[0] == 200 { :nobody } else { :ruling }
   })
 }
 

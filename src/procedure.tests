@@ -1,4 +1,4 @@
-import ../share/terms { Verdict }
+import ../share/terms { Pace, Verdict }
 import ./in_order { Refusal }
 import ./matters { Complaint }
 
@@ -38,6 +38,12 @@ test "the chair can pass over a speaker only once their own time is up" {
   expect sitting.act("chair", :pass_over("bo")) fails Refusal.floor_has_moved
   expect sitting.act("chair", :pass_over("cy")) fails Refusal.time_is_not_up
   expect sitting.debate.speaking_list == ["cy", "di", "ed"]
+}
+
+// The other tests use the shortest limit, and the proofs hold whatever the limits are.
+test "each time limit is as long as its label says" {
+  expect Pace.all.map(pace => (pace.label, pace.limit))
+    == [("3 minutes", 3m), ("30 minutes", 30m), ("24 hours", 24h)]
 }
 
 // ## Points of order
