@@ -67,6 +67,7 @@ test "a senator speaks once, in their turn" {
   var sitting = Sitting()
   expect broken_after(sitting, "bo", :speak, _ => {}) is none
   expect broken_by(sitting, "cy", debate => add_speech(edit debate, each("bo", "cy"))) == rule
+  expect broken_by(sitting, "bo", debate => add_speech(edit debate, "cy")) == rule
   expect broken_by(sitting, "ann", debate => debate.speeches.clear()) == rule
   expect broken_after(sitting, "bo", :speak, debate => debate.speeches[1].at += 1s) == rule
   expect broken_after(sitting, "bo", :speak, debate => debate.speeches[0].at += 1s) == rule
@@ -130,6 +131,16 @@ test "only the chair rules, and only on the top point" {
 
   sitting.rule(2, :sustained)
   expect broken_by(sitting, "chair", debate => debate.rulings[0].verdict = :overruled) == rule
+}
+
+test "neither another chair nor a demoted one rules, even in their own name" {
+  var sitting = two_points()
+  (presiding, ruler) = each(("chair", "deputy"), ("ed", "ed"))
+  sitting.debate.chair = presiding
+  expect broken_by(sitting, ruler, debate => {
+    rule_on(edit debate, 1)
+    debate.rulings[0].chair = ruler
+  }) == "only the chair rules, and only on the top point"
 }
 
 test "the chair doesn't rule on their own speech or point" {
