@@ -50,6 +50,8 @@ pub fn Appeal.is_certain(self) -> Bool {
 }
 
 pub fn Appeal.cast(edit self, voter: Str, ballot: Ballot) {
+  claim @roll.get(voter) == some(some(ballot))
+
   // Ending a vote early robs nobody. One more ballot would leave the result the same, and still
   // certain, so any number of them would too.
   claim if old @is_certain() and (old @roll).get(voter) is some(none) {
