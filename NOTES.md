@@ -38,6 +38,8 @@ The brief is silent on these. Each has the answer that the app gives today.
 ### The record
 13. No speech, ruling, result or line of the minutes is ever edited or removed.
 14. A debate isn't adjourned while anything is pending or a ruling can still be appealed. Once adjourned, it never changes.
+15. A debate opens empty. Its motion, background and time limit never change.
+16. A speech, point, ruling or appeal bears the name of whoever made it, and the time that they did. No two points in a debate share a number.
 
 ## Other rules that a user would notice
 - A senator who leaves the speaking list, or is passed over, may join it again at its end.

@@ -12,24 +12,39 @@ That needs Node 22.15 or later. Sign in at http://127.0.0.1:8081, invite some se
 
 `stet prove --thorough` checks the proofs, which trust Stet's store. `stet test --thorough --scripts` runs the tests, one of which needs Python 3.
 
-**Proved of every mutation,** and checked again at each save (src/state.stet, src/safeguards.stet):
-- Only the top of the pile changes, and nothing leaves it without a ruling or a result.
+**Proved of every mutation,** and checked again at each save (src/state.stet, src/safeguards.stet). These are about changes, so they say nothing of what another release saved. They take the caller, their role and the time from Stet.
+- Only a chair opens a debate. It opens empty, with them presiding, and its motion and time limit never change. Only a chair takes it over, and only for themselves.
+- Only the senator at the head of the list speaks, and only once. They then leave the list for good. Nobody jumps the queue, or is taken off it by someone else before their time is up.
+- The clock restarts just when the pile grows or shrinks, or the floor passes to someone else.
+- Only the top of the pile changes. A point leaves it just when it's ruled on, and an appeal just when it's decided.
 - From the first interruption until the last is settled, no speech is added and the speaking list stays as it was.
-- Only the senator at the head of the list speaks, and only once. Nobody jumps the queue, or is taken off it by someone else before their time is up.
-- Only a chair opens a debate. Only the one who is presiding rules, and never on their own speech or point.
-- A ruling is appealed at most once. Each voter casts only their own vote, once. A vote ends early only if its result is certain.
-- No speech, ruling, result or line of the minutes is edited or removed.
-- A debate isn't adjourned while anything is pending or open to appeal, and never changes afterward.
+- Only senators raise points, appeal and vote. A point is about a speech that's neither struck nor under challenge, and that its raiser hasn't challenged before.
+- Only the chair who is presiding rules, and never on their own speech or point.
+- A ruling is appealed at most once, and only in time. The roll is just the senators who are neither disabled nor still invited. Each casts only their own vote, once. A vote ends early only if its result is certain.
+- A speech, point, ruling or appeal bears its maker's name and the time that it was made, and a speech is saved together with its words.
+- No speech, ruling, result or line of the minutes is edited or removed, and every change to a debate adds to its minutes.
+- A debate isn't adjourned while anything is pending or open to appeal. Neither it nor its minutes change afterward.
 
-**Proved of the functions that decide** (src/guarantees.stet, and the claims beside the code). That the mutations and screens pass on their answers is only tested.
-- A speech is accepted in its turn, and so is any senator's point about a speech that hasn't been challenged before.
-- The chair is allowed to rule on the top point, unless it's their own case, and to close the top vote once its time is up.
+**Proved of every saved debate** (src/consistency.stet). A start also checks this of what another release saved, and the server won't start if it's false. Several proofs below rest on it.
+- No senator is on the list twice, has two speeches, or is on the list after speaking.
+- Each point that was raised is pending or has one ruling, under a number of its own. Each ruling has at most one appeal.
+
+**Proved of the procedure** (src/guarantees.stet, src/striking.stet, and the claims beside the code).
+- A speech is struck just when a point against it was sustained and not overturned, or overruled and then overturned. Nothing but a ruling or a result on that speech strikes or restores it.
+- Joining or leaving the list, a speech, a point, an appeal, a vote, passing over a speaker, taking the chair and adjourning are each accepted when NOTES.md allows them. The chair can rule on the top point unless it's their own case, and they or a senator can close the top vote once its time is up.
+- The procedure doesn't crash, and records the complaint, verdict, reason or ballot that it was given.
 - A new speaker, and a speaker or a vote that was interrupted, gets the whole time limit.
 - A tie upholds a ruling, and the missing votes couldn't change a result that's called certain.
-- A speech isn't struck unless the chair or the chamber has found against it.
-- The one function that can read a speech's words never gives a struck one to an observer.
+- A senator is called on to speak or vote just when that would be accepted, and the chair is called on while a point is on top.
+- The function that the floor's mutations share, `perform`, accepts just what the procedure does, and saves its result. That each mutation passes it the right act, and that writing the minutes doesn't crash, is only tested.
 
-**Only tested:** just when a speech is struck or restored, who is on an appeal's roll, that only senators raise points, appeal and vote, the deadline for an appeal, the wording of the minutes, accounts, and everything on the page. The tests compare the procedure with a plain model, and play out old screens, races, lost replies, crashes and a chamber of 62 senators.
+**Proved of the queries.** What the page draws from their replies is only tested.
+- The list of speeches marks just the struck ones, and a debate's summary counts them. The overview has the whole pile and the speaking list in their order, and says whether it's the reader's turn.
+- No reply to an observer, and no refusal, depends on a struck speech's words (src/privacy.stet). That covers the five queries about debates, but not timing, or a reason that quotes the speech. Only one function can read a speech's words, and it gives them to everyone else as they were saved.
+
+**Only checked at each save,** and tested: that only an admin sets someone else's name.
+
+**Only tested:** that a vote ends as soon as its result is certain, which buttons a screen offers, the wording of the minutes, accounts and who may see an email address, that a visitor or a disabled user gets nothing, and everything on the page. The tests compare both the procedure and the whole server with a plain model, as roles and chairs change. They break each safeguard on purpose, and play out old screens, races, lost replies, crashes and a chamber of 62 senators.
 
 ## The code
 

@@ -1,6 +1,7 @@
 // What senators can count on, in their own terms. safeguards.stet says what may never happen, and
 // would be satisfied by a chamber that refused everything, so most of these say what's accepted.
-// `stet prove` shows each for every debate, and none of them runs.
+// `stet prove` shows each for every debate, and none of them runs. striking.stet has those about
+// struck speeches.
 import ../share/terms { Ballot, Reason, Verdict }
 import ./acts { Act, Actor }
 import ./consistency { is_consistent }
