@@ -127,13 +127,12 @@ pub proof fn a_senator_can_close_a_late_vote(debate: Debate, senator: Actor, now
 // Absent senators can't leave a debate suspended for ever.
 pub proof fn the_chair_can_settle_the_top_matter(
   debate: Debate,
+  chair: Actor,
   verdict: Verdict,
   reason: Reason,
   now: Moment,
 ) {
-  require not debate.is_adjourned
-
-  spec chair = Actor { id: debate.chair, role: :chair }
+  require is_presiding(debate, chair)
   claim if debate.pile.last() is some(:point(point))
       and chair.id != point.raiser
       and chair.id != point.complaint.speaker {
