@@ -6,7 +6,8 @@ import ./debate { Debate }
 import ./matters { Appeal, Matter }
 import ./roles { Role }
 
-pub data Change { was: Debate, next: Debate, actor: Actor, now: Moment }
+// It borrows both debates, since one is made for each safeguard at each save.
+pub data Change { was: read Debate, next: read Debate, actor: Actor, now: Moment }
 
 // ## The debate's terms
 

@@ -213,7 +213,7 @@ pub State is saved_state.Stored {
       line >= before.minutes.count_under(id)
         and minute?.at == tx.now
         and debates.has(id)
-        and before.debates.get(id)?.is_adjourned != true
+        and before.debates.read(id, debate => debate.is_adjourned) != true
     })
 
     kept_order = tx.keeps_rule("minutes are added at the end, until adjournment", only_adds_at_end)
@@ -261,6 +261,6 @@ fn all_edits(before: State, after: State, tx: saved_state.Tx, rule: fn(Change) -
 }
 
 fn adds_speech(before: State, after: State, id: Str) -> Bool {
-  was = before.debates.get(id) else return false
-  after.debates.get(id) is some(next) and next.speeches.size > was.speeches.size
+  earlier = before.debates.read(id, debate => debate.speeches.size) else return false
+  after.debates.read(id, debate => debate.speeches.size > earlier) == true
 }
