@@ -163,21 +163,26 @@ pub proof fn the_chair_can_adjourn_once_all_is_final(debate: Debate, chair: Acto
 
 // ## Who must act now
 
-// Nobody is told to speak or vote who would be refused, and nobody who could is left out.
-pub proof fn senators_are_called_on_just_when_they_can_act(
+// Nobody is told to speak, rule or vote who would be refused, and nobody who could is left out.
+pub proof fn people_are_called_on_just_when_they_can_act(
   debate: Debate,
-  senator: Actor,
+  person: Actor,
+  verdict: Verdict,
+  reason: Reason,
   ballot: Ballot,
   now: Moment,
 ) {
-  require is_consistent(debate) and senator.role is :senator
+  require is_consistent(debate)
 
   spec awaiting = awaited(debate).0
-  spec is_called_on = awaited(debate).1.has(senator.id)
-  claim (awaiting is :speech and is_called_on) == (refusal(debate, senator, :speak, now) is none)
+  spec is_called_on = awaited(debate).1.has(person.id)
+  claim (awaiting is :speech and is_called_on) == (refusal(debate, person, :speak, now) is none)
+  claim (awaiting is :ruling and is_called_on)
+    == (debate.pile.last() is some(top)
+      and refusal(debate, person, :rule(top.origin().number, verdict, reason), now) is none)
   claim (awaiting is :votes and is_called_on)
     == (debate.pile.last() is some(top)
-      and refusal(debate, senator, :vote(top.origin().number, ballot), now) is none)
+      and refusal(debate, person, :vote(top.origin().number, ballot), now) is none)
 }
 
 pub proof fn the_top_of_the_pile_is_awaited(debate: Debate) {

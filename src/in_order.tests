@@ -70,7 +70,7 @@ pub fn Model.maybe_change_role(edit self, edit dice: random.Rng) -> Text? {
 // Half of the moves are tried by someone who could make them, if there is anyone.
 pub fn some_move(model: Model, edit dice: random.Rng, may_adjourn: Bool) -> (Text, Act) {
   act = some_act(model, edit dice, may_adjourn)
-  entitled = everyone.filter(who => model.would_accept(who, act))
+  entitled = model.able_to(act)
   is_anyone = entitled.is_empty() or dice.below(2) == 0
   (one_of(if is_anyone { everyone } else { entitled }, edit dice), act)
 }
@@ -151,15 +151,18 @@ pub fn Model.is_struck(self, speaker: Str) -> Bool {
 
 fn Model.senators(self) -> List<Text> { everyone.filter(who => @roles[who] is :senator) }
 
+// Those who are awaited are those whose act would be accepted.
 pub fn Model.awaited(self) -> (Awaiting, List<Text>) {
   if @is_adjourned { return (:nobody, []) }
   if @pending().last() is some(number) {
-    case = @cases[number - 1]
-    return if case.stage is :raised { (:ruling, [@chair]) } else { (:votes, case.yet_to_vote) }
+    if @cases[number - 1].stage is :appealed { return (:votes, @able_to(:vote(number, :uphold))) }
+    return (:ruling, @able_to(:rule(number, :overruled, "No.")))
   }
 
-  if @list.is_empty() { (:speakers, []) } else { (:speech, [@list[0]]) }
+  if @list.is_empty() { (:speakers, []) } else { (:speech, @able_to(:speak)) }
 }
+
+fn Model.able_to(self, act: Act) -> List<Text> { everyone.filter(who => @would_accept(who, act)) }
 
 pub fn Model.would_accept(self, who: Str, act: Act) -> Bool {
   var trial = copy self
