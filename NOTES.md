@@ -51,5 +51,7 @@ The brief is silent on these. Each has the answer that the app gives today.
 - A time limit is the least that people get. A late speech or vote counts until the chair passes over the speaker, or the chair or a senator closes the vote.
 - A speaker or a vote that was interrupted gets the whole time limit again.
 - Any chair may take over a debate, so that an absent one can't hold it up. The minutes record that.
+- Nobody is named as having to act who can't. If the chair is a party to the top point, or has been demoted or disabled, the other chairs are called on to take over.
+- A senator who is disabled or given another role keeps their place on the speaking list and on an appeal's roll, in case they return. So the chamber may have to wait out their time.
 - A speech has up to 4,000 characters. A point, a ruling and an appeal each need a reason, of up to 600.
 - The chair may adjourn with senators still on the speaking list, and is warned first.

@@ -35,7 +35,7 @@ That needs Node 22.15 or later. Sign in at http://127.0.0.1:8081, invite some se
 - The procedure doesn't crash, and records the complaint, verdict, reason or ballot that it was given.
 - A new speaker, and a speaker or a vote that was interrupted, gets the whole time limit.
 - A tie upholds a ruling, and the missing votes couldn't change a result that's called certain.
-- A senator is called on to speak or vote just when that would be accepted, and the chair is called on while a point is on top.
+- Someone is called on to speak, rule or vote just when that would be accepted. If the chair can't rule on the top point, those who could take over and rule are called on instead. Looking up each person's present role, and whether they're disabled, is only tested.
 - The function that the floor's mutations share, `perform`, accepts just what the procedure does, and saves its result. That each mutation passes it the right act, and that writing the minutes doesn't crash, is only tested.
 
 **Proved of the queries.** What the page draws from their replies is only tested.

@@ -36,9 +36,9 @@ textarea.words { min-height: 8rem }
 .choices > * { flex: 1 1 auto }
 
 /* Each kind of business has one color, wherever it's shown. */
-.awaiting-speakers, .awaiting-speech { --ink: var(--primary-text); --tint: var(--selected) }
+.awaiting-speakers, .awaiting-speech, .awaiting-next_speaker { --ink: var(--primary-text); --tint: var(--selected) }
 .awaiting-nobody { --ink: var(--muted-foreground); --tint: var(--secondary) }
-.awaiting-ruling { --ink: var(--warning); --tint: var(--warning-soft) }
+.awaiting-ruling, .awaiting-new_chair { --ink: var(--warning); --tint: var(--warning-soft) }
 .awaiting-votes { --ink: var(--appeal); --tint: color-mix(in srgb, var(--appeal) 12%, var(--card)) }
 
 .sign-in { width: 100%; max-width: 24rem; margin-inline: auto }

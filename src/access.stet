@@ -1,12 +1,20 @@
 // Who may see what, and who may open a debate. Queries and mutations get their rows from here.
 import calls
 import server/backend { User }
+import server/members { Members }
 import server/private_rows
 import ./acts { Act, Actor }
 import ./debate { Debate }
 import ./in_order
 import ./roles { Role }
 import ./state { State }
+
+// The role that someone can act in now. If they can't sign in, they can do no more than an
+// observer.
+pub fn role_of(accounts: Members, id: Str) -> Role {
+  account = accounts.get(id) else return :observer
+  if account.disabled { :observer } else { roles.with_rank(account.role) }
+}
 
 pub fn may_open_debates(user: User) -> Bool { roles.with_rank(user.role).may_preside() }
 

@@ -1,13 +1,14 @@
 // The senate's debates: opening one, and listing them.
 import fields
-import server/backend { Now, Tx, User }
+import server/backend { Now, Request, Tx, User }
+import server/members { Members }
 import ../share/terms { Background, Motion, Pace }
 import ./access
 import ./account { name_of }
 import ./consistency { is_consistent }
 import ./debate { Debate }
 import ./minutes
-import ./state { State }
+import ./state { database, State }
 import ./striking { should_be_struck }
 import ./turn { Turn }
 
@@ -40,10 +41,18 @@ fn Summary.new(db: State, id: Str, debate: Debate) -> Summary {
 pub data OpenDebate { summary: Summary, turn: Turn, waiting: Int }
 pub data Agenda { debates: List<OpenDebate>, may_open: Bool }
 
-export query current(user: User, db: State, now: Now) -> Agenda {
+// A query that takes `db` can't read the accounts, so this one fetches both.
+export query current(request: Request, user: User, now: Now) -> Agenda {
+  claim never uses access.words  // privacy.stet's proof only covers `build`.
+
+  accounts = database.members()
+  database.read(request, db => build(user, db, accounts, now))
+}
+
+pub fn build(user: User, db: State, accounts: Members, now: Moment) -> Agenda {
   debates = access.debates(db, user, is_open: true).map(((id, debate)) => OpenDebate {
     summary: Summary(db, id, debate),
-    turn: turn.current(db, user, debate, now),
+    turn: turn.current(db, accounts, user, debate, now),
     waiting: debate.speaking_list.size,
   })
 

@@ -9,8 +9,9 @@ import ./debate { Debate }
 import ./in_order { refusal }
 import ./matters { Appeal, Complaint, Ruling }
 import ./procedure { apply }
+import ./roles { Role }
 import ./striking { should_be_struck }
-import ./turn { awaited }
+import ./turn { awaited, calls_on }
 
 // ## The floor
 
@@ -166,16 +167,20 @@ pub proof fn the_chair_can_adjourn_once_all_is_final(debate: Debate, chair: Acto
 // Nobody is told to speak, rule or vote who would be refused, and nobody who could is left out.
 pub proof fn people_are_called_on_just_when_they_can_act(
   debate: Debate,
+  roles: Map<Text, Role>,
   person: Actor,
   verdict: Verdict,
   reason: Reason,
   ballot: Ballot,
   now: Moment,
 ) {
-  require is_consistent(debate)
+  require is_consistent(debate) and role_in(roles, person.id) == person.role
 
-  spec awaiting = awaited(debate).0
-  spec is_called_on = awaited(debate).1.has(person.id)
+  spec awaiting = awaited(debate, id => role_in(roles, id)).0
+  spec is_called_on = calls_on(debate, id => role_in(roles, id), person.id)
+  claim is_called_on == awaited(debate, id => role_in(roles, id)).1.has(person.id)
+    or awaiting is :new_chair
+  claim if is_called_on { awaiting is :speech | :ruling | :new_chair | :votes }
   claim (awaiting is :speech and is_called_on) == (refusal(debate, person, :speak, now) is none)
   claim (awaiting is :ruling and is_called_on)
     == (debate.pile.last() is some(top)
@@ -185,13 +190,41 @@ pub proof fn people_are_called_on_just_when_they_can_act(
       and refusal(debate, person, :vote(top.origin().number, ballot), now) is none)
 }
 
-pub proof fn the_top_of_the_pile_is_awaited(debate: Debate) {
-  spec ids = awaited(debate).1
-  claim (awaited(debate).0 is :nobody) == debate.is_adjourned
-  claim match awaited(debate).0 {
+// A point never waits on a chair who can't rule. Just those who could take over and rule are told.
+pub proof fn a_stuck_point_calls_for_a_new_chair(
+  debate: Debate,
+  roles: Map<Text, Role>,
+  deputy: Actor,
+  verdict: Verdict,
+  reason: Reason,
+  now: Moment,
+) {
+  require role_in(roles, deputy.id) == deputy.role and not debate.is_adjourned
+
+  spec is_stuck = awaited(debate, id => role_in(roles, id)).0 is :new_chair
+  claim if debate.pile.last() is some(:point(point)) {
+    ruling = Act.rule(point.number, verdict, reason)
+    chair = Actor { id: debate.chair, role: role_in(roles, debate.chair) }
+    is_stuck == (refusal(debate, chair, ruling, now) is not none)
+      and if is_stuck {
+        calls_on(debate, id => role_in(roles, id), deputy.id)
+          == (apply(debate, deputy, :take_chair, now) returns next
+            and refusal(next, deputy, ruling, now) is none)
+      }
+  }
+}
+
+pub proof fn the_top_of_the_pile_is_awaited(debate: Debate, roles: Map<Text, Role>) {
+  spec awaiting = awaited(debate, id => role_in(roles, id)).0
+  spec ids = awaited(debate, id => role_in(roles, id)).1
+  claim (awaiting is :nobody) == debate.is_adjourned
+  claim match awaiting {
     :nobody => ids.is_empty()
     :speakers => debate.pile.is_empty() and debate.speaking_list.is_empty() and ids.is_empty()
     :speech => debate.pile.is_empty() and ids.size == 1 and debate.speaking_list.first() == ids[0]
+    :next_speaker =>
+      debate.pile.is_empty() and not debate.speaking_list.is_empty() and ids.is_empty()
+    :new_chair => debate.pile.last() is some(:point(_)) and ids.is_empty()
     :ruling => debate.pile.last() is some(:point(_)) and ids == [debate.chair]
     :votes => debate.pile.last() is some(:appeal(_))
   }
@@ -253,6 +286,8 @@ spec fn has_been_appealed(debate: Debate, ruling: Ruling) -> Bool {
   (any appeal in debate.decided_appeals { appeal.ruling == ruling })
     or any matter in debate.pile { matter is :appeal(appeal) and appeal.ruling == ruling }
 }
+
+fn role_in(roles: Map<Text, Role>, id: Str) -> Role { roles.get(id) else :observer }
 
 spec fn is_time_up(debate: Debate, now: Moment) -> Bool {
   now >= debate.waiting_since + debate.pace.limit

@@ -95,7 +95,7 @@ fn ruling_refusal(debate: Debate, chair: Str, number: Int) -> Refusal? {
   point = debate.top_point(number) else return :not_on_top
 
   // A senator can be made a chair partway through a debate.
-  unless(chair != point.raiser and chair != point.complaint.speaker, :own_case)
+  unless(not point.has_party(chair), :own_case)
 }
 
 fn appeal_refusal(debate: Debate, number: Int, now: Moment) -> Refusal? {

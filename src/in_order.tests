@@ -41,7 +41,7 @@ fn compare_sitting(seed: u32) -> List<Act> {
 
     expect debate.speaking_list == model.list and debate.chair == model.chair
     expect debate.pile.map(matter => matter.origin().number) == model.pending()
-    expect turn.awaited(debate) == model.awaited()
+    expect turn.awaited(debate, id => model.roles[id]) == model.awaited()
     expect debate.deadline() == Moment.epoch() + 1s * model.time_up
     for person in everyone { expect debate.is_struck(person) == model.is_struck(person) }
 
@@ -156,10 +156,20 @@ pub fn Model.awaited(self) -> (Awaiting, List<Text>) {
   if @is_adjourned { return (:nobody, []) }
   if @pending().last() is some(number) {
     if @cases[number - 1].stage is :appealed { return (:votes, @able_to(:vote(number, :uphold))) }
-    return (:ruling, @able_to(:rule(number, :overruled, "No.")))
+    rulers = @able_to(:rule(number, :overruled, "No."))
+    return (if rulers.is_empty() { :new_chair } else { :ruling }, rulers)
   }
 
-  if @list.is_empty() { (:speakers, []) } else { (:speech, @able_to(:speak)) }
+  if @list.is_empty() { return (:speakers, []) }
+  speakers = @able_to(:speak)
+  (if speakers.is_empty() { :next_speaker } else { :speech }, speakers)
+}
+
+pub fn Model.calls_on(self, who: Str) -> Bool {
+  (awaiting, names) = @awaited()
+  if awaiting is not :new_chair { return names.has(who) }
+  var trial = copy self
+  trial.accepts(who, :take_chair) and trial.awaited().0 is :ruling
 }
 
 fn Model.able_to(self, act: Act) -> List<Text> { everyone.filter(who => @would_accept(who, act)) }

@@ -7,6 +7,10 @@ pub data Complaint { speaker: Text, ground: Ground, reason: Reason }
 // A debate's points of order are numbered from 1.
 pub data Point { number: Int, complaint: Complaint, raiser: Text, at: Moment }
 
+pub fn Point.has_party(self, person: Str) -> Bool {
+  person == @raiser or person == @complaint.speaker
+}
+
 pub data Ruling { point: Point, verdict: Verdict, reason: Reason, chair: Text, at: Moment }
 
 pub data Appeal {

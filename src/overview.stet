@@ -1,10 +1,11 @@
 // Where a debate stands now, and what the user can do about it.
-import server/backend { Now, User }
+import server/backend { Now, Request, User }
+import server/members { Members }
 import ../share/terms { Pace }
 import ./access
 import ./account { name_of }
 import ./pending { Appealable, Pending }
-import ./state { State }
+import ./state { database, State }
 import ./turn { Turn }
 
 pub data Listed { key id: Text, name: Text, is_you: Bool, may_pass_over: Bool }
@@ -30,15 +31,23 @@ pub data Overview {
   may_adjourn: Bool,
 }
 
-export query of_debate(user: User, db: State, now: Now, id: Text) -> Overview {
+// A query that takes `db` can't read the accounts, so this one fetches both.
+export query of_debate(request: Request, user: User, now: Now, id: Text) -> Overview {
+  claim never uses access.words  // privacy.stet's proof only covers `build`.
+
+  accounts = database.members()
+  database.read(request, db => build(user, db, accounts, now, id))
+}
+
+pub fn build(user: User, db: State, accounts: Members, now: Moment, id: Str) -> Overview {
   // The screen gets the whole pile from the top down, the list in its order, and who must act.
   claim if db.debates.row(id) is some(saved) {
     succeeds
       and result.pile.map(matter => matter.number)
         == saved.pile.reversed().map(matter => matter.origin().number)
       and result.speaking_list.map(listed => listed.id) == saved.speaking_list
-      and result.turn.awaiting == turn.awaited(saved).0
-      and result.turn.is_yours == turn.awaited(saved).1.has(user.id)
+      and result.turn.awaiting == turn.awaited(saved, it => access.role_of(accounts, it)).0
+      and result.turn.is_yours == turn.calls_on(saved, it => access.role_of(accounts, it), user.id)
   }
 
   debate = access.debate(db, id)
@@ -50,7 +59,7 @@ export query of_debate(user: User, db: State, now: Now, id: Text) -> Overview {
     chair: name_of(db, debate.chair),
     is_presiding: access.is_presiding(user, debate),
     opened_at: debate.opened_at,
-    turn: turn.current(db, user, debate, now),
+    turn: turn.current(db, accounts, user, debate, now),
     pile: pending.pile(db, user, debate, now),
     open_to_challenge: pending.open_to_challenge(user, debate, now),
     open_to_appeal: pending.open_to_appeal(db, user, debate, now),

@@ -1,5 +1,6 @@
 // Proves that an observer learns nothing of what a struck speech said. Nothing calls this code.
 import server/backend { Now, User }
+import server/members { Members }
 import server/private_rows { Private }
 import ../share/terms { SpeechText }
 import ./agenda { Agenda, Summary }
@@ -21,6 +22,7 @@ pub type Query =
 // any refusal.
 pub fn struck_words_change_no_reply(
   edit db: State,
+  accounts: Members,
   user: User,
   now: Now,
   query: Query,
@@ -33,9 +35,9 @@ pub fn struck_words_change_no_reply(
   debate = db.debates.get(id) else return proof_only(true)
   if user.role != Role.observer.rank() or not debate.is_struck(speaker) { return proof_only(true) }
 
-  before = outcome(() => reply_to(db, user, now, query))
+  before = outcome(() => reply_to(db, accounts, user, now, query))
   db.words.put((id, speaker), Private(speaker, other_words))
-  after = outcome(() => reply_to(db, user, now, query))
+  after = outcome(() => reply_to(db, accounts, user, now, query))
   proof_only(identical(before, after))
 }
 
@@ -46,11 +48,11 @@ type Reply =
   | speeches(List<ShownSpeech>)
   | minutes(MinutesPage)
 
-fn reply_to(db: State, user: User, now: Now, query: Query) -> Reply {
+fn reply_to(db: State, accounts: Members, user: User, now: Now, query: Query) -> Reply {
   match query {
-    :open_debates => :open_debates(agenda.current(user, db, now))
+    :open_debates => :open_debates(agenda.build(user, db, accounts, now))
     :adjourned_debates => :adjourned_debates(agenda.adjourned(user, db))
-    :overview(id) => :overview(overview.of_debate(user, db, now, id))
+    :overview(id) => :overview(overview.build(user, db, accounts, now, id))
     :speeches(id) => :speeches(record.speeches(user, db, id))
     :minutes(id, after) => :minutes(minutes.of_debate(user, db, id, after))
   }

@@ -1,10 +1,22 @@
-// Who must act now in a debate, as it's shown to one user.
+// Who must act now in a debate, as it's shown to one user. A debate remembers people who have since
+// changed roles or been disabled, so `role_of` says what each can do today.
 import server/backend { User }
+import server/members { Members }
+import ./access
 import ./account { name_of }
 import ./debate { Debate }
+import ./matters { Point }
+import ./roles { Role }
 import ./state { State }
 
-pub type Awaiting = speakers | speech | ruling | votes | nobody
+pub type Awaiting =
+  | speakers
+  | speech
+  | next_speaker  // The head of the list can't speak, and has to leave it or be passed over.
+  | ruling
+  | new_chair  // The chair can't rule on the top point, and another has to take over.
+  | votes
+  | nobody
 
 pub data Turn {
   awaiting: Awaiting,
@@ -14,27 +26,45 @@ pub data Turn {
   is_time_up: Bool,
 }
 
-pub fn current(db: State, user: User, debate: Debate, now: Moment) -> Turn {
-  (awaiting, ids) = awaited(debate)
+pub fn current(db: State, accounts: Members, user: User, debate: Debate, now: Moment) -> Turn {
+  (awaiting, ids) = awaited(debate, id => access.role_of(accounts, id))
   Turn {
     awaiting,
     names: ids.map(id => name_of(db, id)),
-    is_yours: ids.has(user.id),
+    is_yours: calls_on(debate, id => access.role_of(accounts, id), user.id),
     deadline: debate.deadline(),
     is_time_up: now >= debate.deadline(),
   }
 }
 
-// What the chamber is waiting for, and the ids of those who owe it.
-pub fn awaited(debate: Debate) -> (Awaiting, List<Text>) {
+// What the chamber is waiting for, and the ids of those who owe it. No one chair owes a takeover.
+pub fn awaited(debate: Debate, role_of: fn(Str) -> Role) -> (Awaiting, List<Text>) {
   if debate.is_adjourned { return (:nobody, []) }
   match debate.pile.last() {
-    some(:point(_)) => (:ruling, [debate.chair])
-    some(:appeal(appeal)) => (:votes, appeal.roll.filter((_, ballot) => ballot is none).keys())
-    none => if debate.speaking_list.first() is some(speaker) {
-      (:speech, [speaker])
-    } else {
-      (:speakers, [])
+    some(:point(point)) if could_rule(debate.chair, role_of(debate.chair), point) =>
+      (:ruling, [debate.chair])
+    some(:point(_)) => (:new_chair, [])
+    some(:appeal(appeal)) => {
+      yet_to_vote = appeal.roll.filter((_, ballot) => ballot is none).keys()
+      (:votes, yet_to_vote.filter(voter => role_of(voter) is :senator))
+    }
+    none => {
+      speaker = debate.speaking_list.first() else return (:speakers, [])
+      if role_of(speaker) is :senator { (:speech, [speaker]) } else { (:next_speaker, []) }
     }
   }
+}
+
+// Whether it's this person's turn.
+pub fn calls_on(debate: Debate, role_of: fn(Str) -> Role, person: Str) -> Bool {
+  (awaiting, ids) = awaited(debate, role_of)
+  if awaiting is :new_chair and debate.pile.last() is some(top) {
+    return could_rule(person, role_of(person), top.origin())
+  }
+
+  ids.has(person)
+}
+
+fn could_rule(person: Str, role: Role, point: Point) -> Bool {
+  role.may_preside() and not point.has_party(person)
 }

@@ -52,7 +52,7 @@ fn check_overview(chamber: Chamber, model: Model, viewer: Str) {
   expect shown.chair == model.chair and shown.speaking_list.map(it => it.name) == model.list
   expect shown.pile.map(it => it.number) == model.pending().reversed()
   expect shown.turn.awaiting == awaiting and shown.turn.names.sorted() == names.sorted()
-  expect shown.turn.is_yours == names.has(viewer)
+  expect shown.turn.is_yours == model.calls_on(viewer)
   expect shown.turn.is_time_up == (model.clock >= model.time_up)
 
   // The screen offers just what the server would accept.

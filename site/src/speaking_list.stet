@@ -23,7 +23,7 @@ pub view SpeakingList(debate: Overview) {
               <b>
                 {senator.name} if senator.is_you { " (you)" }
               </b>
-              <small>{place(position, @is_frozen)}</small>
+              <small>{place(position, debate)}</small>
             </div>
             if senator.may_pass_over { <PassOverButton id={debate.id} senator={senator}/> }
           </li>
@@ -49,9 +49,10 @@ pub view Unheard(debate: Overview) {
   }
 }
 
-fn place(position: Int, is_frozen: Bool) -> Text {
+fn place(position: Int, debate: Overview) -> Text {
   match position {
-    0 if is_frozen => "Gets the floor back"
+    0 if not debate.pile.is_empty() => "Gets the floor back"
+    0 if debate.turn.awaiting is :next_speaker => "No longer a senator"
     0 => "Has the floor"
     1 => "Next"
     else => "{position} ahead"

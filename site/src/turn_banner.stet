@@ -13,7 +13,7 @@ pub view TurnBanner(turn: Turn) {
     </div>
     if turn.is_yours and turn.awaiting is :speech {
       <a class="button" href="#your-speech">"Write your speech"</a>
-    } else if turn.is_yours {
+    } else if turn.is_yours and turn.awaiting is :ruling | :votes {
       <a class="button wide-only" href="#pending">"Go to the pile"</a>
     }
   </div>
@@ -23,6 +23,8 @@ pub view TurnIcon(turn: Turn) {
   match turn.awaiting {
     :speakers => <Icon name={icons.list_plus}/>
     :speech => <Icon name={icons.mic}/>
+    :next_speaker => <Icon name={icons.mic_off}/>
+    :new_chair => <Icon name={icons.armchair}/>
     :ruling => <Icon name={icons.gavel}/>
     :votes => <Icon name={icons.vote}/>
     :nobody => <Icon name={icons.archive}/>
@@ -35,9 +37,13 @@ pub fn headline(turn: Turn) -> Text {
     :speakers => "The floor is open"
     :speech if turn.is_yours => "You have the floor"
     :speech => "{names} has the floor"
+    :next_speaker => "The next speaker is no longer a senator"
+    :new_chair if turn.is_yours => "Take the chair to rule on a point of order"
+    :new_chair => "Another chair must take over to rule on a point of order"
     :ruling if turn.is_yours => "You must rule on a point of order"
     :ruling => "{names} must rule on a point of order"
     :votes if turn.is_yours => "You must vote on an appeal"
+    :votes if turn.names.is_empty() => "Nobody else can vote on the appeal"
     :votes if turn.names.size > 3 => "{turn.names.size} senators must vote on an appeal"
     :votes => "{names} must vote on an appeal"
     :nobody => "This debate is adjourned"
@@ -49,8 +55,13 @@ view Detail(turn: Turn) {
     :speakers => "The first senator to join the speaking list speaks next."
     :nobody => "Its record is final."
     :ruling => "The debate is suspended until the chair rules."
+    :new_chair => "The present chair can't rule on it, so the debate is suspended until another does."
     :votes if turn.is_time_up => "Time is up, so the chair or any senator may close the vote."
-    :speech if turn.is_time_up => "Time is up, so the chair may move on to the next speaker."
+    :speech | :next_speaker
+      if turn.is_time_up => "Time is up, so the chair may move on to the next speaker."
+    :next_speaker => {
+      "The chair may move on " <RelativeTime at={turn.deadline}/> "."
+    }
     :speech | :votes => { "Time is up " <RelativeTime at={turn.deadline}/> "." }
   }
 }
