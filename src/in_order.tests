@@ -20,6 +20,27 @@ test "the random sittings get every kind of act accepted" {
   expect kinds.size == 11
 }
 
+// pacing.tests shows that those two are limited. Any other act that could be repeated for ever,
+// alone or in turn with others, would let someone flood the minutes.
+test "a sitting runs out of acts, unless people join the list or take the chair" (seed: u32) {
+  var (debate, now) = (Sitting().debate, Moment.epoch())
+  var model = Model {}, dice = random.new(seed), refused_in_a_row = 0
+  while refused_in_a_row < 200 {
+    now += 2s
+    model.clock += 2
+    (who, act) = some_move(model, edit dice, may_adjourn: false)
+    if act is :join_list | :take_chair { continue }
+    refused_in_a_row += 1
+    debate = apply(debate, actor_named(who), act, now) catch _ { continue }
+    refused_in_a_row = 0
+    expect model.accepts(who, act)
+
+    // Three leave the list. Each of four senators challenges each of four speeches, and each point
+    // can lead to a ruling, an appeal and four votes or closings.
+    expect model.accepted <= 3 + 4 * 4 * (1 + 1 + 1 + 4)
+  }
+}
+
 // Returns the acts that were accepted.
 fn compare_sitting(seed: u32) -> List<Act> {
   var (debate, now) = (Sitting().debate, Moment.epoch())

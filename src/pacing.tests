@@ -1,8 +1,10 @@
 // The minutes and the debates are kept for good, so nobody may add to them without end.
 import server/scenarios
+import server/scenarios { wait }
+import ./agenda
 import ./floor
 import ./main { play }
-import ./senate { in_session, Senate }
+import ./senate { in_session, seat, Senate }
 
 with scenarios
 
@@ -23,3 +25,36 @@ test "a senator who keeps leaving and joining the list is stopped, but can still
     cy.send(Server.floor.raise_point(debate, ann.id, :decorum, "Rude."))
   })
 }
+
+// in_order.tests shows that every other act runs out. Sixty is enough to open a term's motions at
+// one sitting, or to join the list in each of them.
+test "whatever can be repeated for ever can be done sixty times in an hour, and no more" {
+  set_time_limit(2m)
+  play(() => {
+    (cleo, dev, ann) = (seat("Cleo", :chair), seat("Dev", :chair), seat("Ann", :senator))
+    opening = Server.agenda.open("Tea", "", :meeting)
+    debate = dev.send(opening)
+    wait(1h + 1m)
+
+    repeated = each(Repeatable.opening, Repeatable.joining, Repeatable.taking_the_chair)
+    for round in 1..=62 {
+      if round == 62 { wait(1h + 1m) }
+      reply = match repeated {
+        :opening => cleo.client.post_call(opening)
+        :joining => ann.client.post_call(Server.floor.join_list(debate))
+        :taking_the_chair => cleo.client.post_call(Server.floor.take_chair(debate))
+      }
+
+      if round == 61 {
+        expect reply.status() == 403 and reply.contains(too_often)
+        continue
+      }
+
+      expect reply.status() == 200
+      if repeated is :joining { ann.send(Server.floor.leave_list(debate)) }
+      if repeated is :taking_the_chair { dev.send(Server.floor.take_chair(debate)) }
+    }
+  })
+}
+
+type Repeatable = opening | joining | taking_the_chair
