@@ -43,6 +43,7 @@ The brief is silent on these. Each has the answer that the app gives today.
 
 ## Other rules that a user would notice
 - A senator who leaves the speaking list, or is passed over, may join it again at its end.
+- In any hour, one person may try to join a list, take a chair or open a debate 60 times in all. Nothing else is rationed, so that never stops a speech, point, ruling, appeal or vote. A restart clears the counts.
 - A speech can't be challenged while it's struck, or while a point or an appeal about it is pending. Each senator may challenge it once.
 - A speech may be challenged at any time until the debate is adjourned. Striking it doesn't give its speaker another turn.
 - Votes are public, by name, as they're cast. So are the reasons for points, rulings and appeals, even if they quote a struck speech.

@@ -31,7 +31,7 @@ That needs Node 22.15 or later. Sign in at http://127.0.0.1:8081, invite some se
 
 **Proved of the procedure** (src/guarantees.stet, src/striking.stet, and the claims beside the code).
 - A speech is struck just when a point against it was sustained and not overturned, or overruled and then overturned. Nothing but a ruling or a result on that speech strikes or restores it.
-- Joining or leaving the list, a speech, a point, an appeal, a vote, passing over a speaker, taking the chair and adjourning are each accepted when NOTES.md allows them. The chair can rule on the top point unless it's their own case, and they or a senator can close the top vote once its time is up.
+- Joining or leaving the list, a speech, a point, an appeal, a vote, passing over a speaker, taking the chair and adjourning are each accepted when NOTES.md allows them. The hourly limit on joining, taking the chair and opening debates comes before the procedure, and is only tested. The chair can rule on the top point unless it's their own case, and they or a senator can close the top vote once its time is up.
 - The procedure doesn't crash, and records the complaint, verdict, reason or ballot that it was given.
 - A new speaker, and a speaker or a vote that was interrupted, gets the whole time limit.
 - A tie upholds a ruling, and the missing votes couldn't change a result that's called certain.

@@ -1,6 +1,6 @@
 // The senate's debates: opening one, and listing them.
 import fields
-import server/backend { Now, Request, Tx, User }
+import server/backend { After, Now, Request, Tx, User }
 import server/members { Members }
 import ../share/terms { Background, Motion, Pace }
 import ./access
@@ -8,6 +8,7 @@ import ./account { name_of }
 import ./consistency { is_consistent }
 import ./debate { Debate }
 import ./minutes
+import ./pacing
 import ./state { database, State }
 import ./striking { should_be_struck }
 import ./turn { Turn }
@@ -66,16 +67,23 @@ export query adjourned(user: User, db: State) -> List<Summary> {
 // Returns the new debate's id.
 export mutation open(
   user: User,
-  edit db: State,
-  edit tx: Tx,
   motion: Motion,
   background: Background,
   pace: Pace,
-) -> Text {
-  access.check_may_open_debates(user)
-  id = tx.new_id()
-  debate = Debate(motion, background, pace, tx.user_id, tx.now)
-  db.debates.insert(id, debate)
-  minutes.note_opening(edit db, id, debate)
-  id
+) -> After<Opening, Text> {
+  pacing.spend_allowance(user)
+  After(Opening { motion, background, pace })
+}
+
+data Opening { motion: Motion, background: Background, pace: Pace }
+
+Opening is backend.Change {
+  fn save(self, user: User, edit db: State, edit tx: Tx) -> Text {
+    access.check_may_open_debates(user)
+    id = tx.new_id()
+    debate = Debate(@motion, @background, @pace, tx.user_id, tx.now)
+    db.debates.insert(id, debate)
+    minutes.note_opening(edit db, id, debate)
+    id
+  }
 }

@@ -1,7 +1,7 @@
 // What people do in a debate. Each mutation is one act, and procedure.stet decides what comes of
 // it.
 import calls
-import server/backend { Tx }
+import server/backend { After, Tx, User }
 import server/private_rows { Private }
 import ../share/terms { Ballot, Ground, Reason, SpeechText, Verdict }
 import ./access
@@ -9,13 +9,14 @@ import ./acts { Act, Actor }
 import ./in_order
 import ./matters { Complaint }
 import ./minutes
+import ./pacing
 import ./procedure
 import ./roles
 import ./safeguards { Change, is_sitting }
 import ./state { State }
 
-export mutation join_list(edit db: State, edit tx: Tx, id: Text) {
-  perform(edit db, tx, id, :join_list)
+export mutation join_list(user: User, id: Text) -> After<PacedAct, ()> {
+  paced(user, id, :join_list)
 }
 
 export mutation leave_list(edit db: State, edit tx: Tx, id: Text) {
@@ -65,13 +66,26 @@ export mutation close_vote(edit db: State, edit tx: Tx, id: Text, point: Int) {
   perform(edit db, tx, id, :close_vote(point))
 }
 
-export mutation take_chair(edit db: State, edit tx: Tx, id: Text) {
-  perform(edit db, tx, id, :take_chair)
+export mutation take_chair(user: User, id: Text) -> After<PacedAct, ()> {
+  paced(user, id, :take_chair)
 }
 
 // `unheard` is the speaking list as the chair saw it.
 export mutation adjourn(edit db: State, edit tx: Tx, id: Text, unheard: List<Text>) {
   perform(edit db, tx, id, :adjourn(unheard))
+}
+
+fn paced(user: User, id: Str, act: Repeatable) -> After<PacedAct, ()> {
+  pacing.spend_allowance(user)
+  After(PacedAct { id, act })
+}
+
+type Repeatable = Act where it is :join_list | :take_chair
+
+data PacedAct { id: Text, act: Repeatable }
+
+PacedAct is backend.Change {
+  fn save(self, _: User, edit db: State, edit tx: Tx) { perform(edit db, tx, @id, @act) }
 }
 
 // Someone who can't sign in isn't counted, or every vote would wait for them.

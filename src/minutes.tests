@@ -84,6 +84,7 @@ test "long minutes go on to a second page" {
   play(() => {
     Senate { debate, bo, cy, .. } = in_session()  // That makes six lines.
     for _ in 0..247 {
+      wait(2m)  // Nobody may join more than sixty times in an hour.
       cy.send(Server.floor.leave_list(debate))
       cy.send(Server.floor.join_list(debate))
     }

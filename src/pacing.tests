@@ -1,4 +1,5 @@
 // The minutes and the debates are kept for good, so nobody may add to them without end.
+import test_tabs
 import server/scenarios
 import server/scenarios { wait }
 import ./agenda
@@ -58,3 +59,17 @@ test "whatever can be repeated for ever can be done sixty times in an hour, and 
 }
 
 type Repeatable = opening | joining | taking_the_chair
+
+test "a debate whose opening loses its reply is opened once" with test_tabs {
+  play(() => {
+    chair = seat("Cleo", :chair)
+    tab = chair.client.open_tab("/")
+    tab.click("Open a debate")
+    tab.type("Motion", "Tea")
+    tab.set_network(each(:lost_request(1), :lost_reply(1), :repeat(5s)))
+    tab.click("Open the floor")
+    wait(45s)
+    expect tab.is_visible("The floor is open")
+    expect chair.send(Server.agenda.current()).debates.size == 1
+  })
+}
