@@ -134,3 +134,13 @@ test "a tab in the background says when it's their turn" {
     expect tab.title() == "Your turn · Fund the night bus"
   })
 }
+
+test "the chair can read why they can't adjourn, with no mouse" {
+  play(() => {
+    Senate { debate, chair, .. } = after_ruling(:sustained)
+    (tab, why) = (chair.watch(debate), "You can adjourn once nothing is pending or open to appeal.")
+    expect tab.is_disabled("Adjourn") and tab.is_visible(why)
+    wait(3m + 5s)
+    expect tab.is_enabled("Adjourn") and not tab.is_visible(why)
+  })
+}
