@@ -144,3 +144,27 @@ test "the chair can read why they can't adjourn, with no mouse" {
     expect tab.is_enabled("Adjourn") and not tab.is_visible(why)
   })
 }
+
+// A keyboard can't reach a tooltip, so each has to repeat what's written elsewhere. The roll call
+// names each seat, and the Rules screen has each rule's wording. A time is shown in round figures.
+test "nothing in a debate is explained only by a tooltip" {
+  set_time_limit(2m)
+  play(() => {
+    Senate { debate, chair, ann, bo, cy, .. } = in_session()
+    tabs = [chair, seat("Dev", :chair), bo, seat("Olga", :observer)].map(it => it.watch(debate))
+    for (person, call) in [
+      (cy, Server.floor.leave_list(debate)),
+      (cy, Server.floor.raise_point(debate, ann.id, :decorum, "Rude.")),
+      (chair, Server.floor.rule(debate, 1, :sustained, "It was.")),
+      (ann, Server.floor.appeal(debate, 1, "It wasn't.")),
+      (ann, Server.floor.vote(debate, 1, :uphold)),
+      (cy, Server.floor.vote(debate, 1, :uphold)),
+    ] {
+      person.send(call)
+      catch_up()
+      for tab in tabs {
+        expect tab.texts(css("[title]:not(.seat, .statement b, time)")).is_empty()
+      }
+    }
+  })
+}
