@@ -30,11 +30,13 @@ pub view ChairButtons(debate: Overview) {
   if debate.is_presiding {
     <button
       disabled={not debate.may_adjourn}
-      title={if not debate.may_adjourn { "Wait until nothing is pending or open to appeal." }}
       on.click={await adjourn()}
     >
       <Icon name={icons.gavel}/>"Adjourn"
     </button>
+    if not debate.may_adjourn {
+      <small class="muted wait">"You can adjourn once nothing is pending or open to appeal."</small>
+    }
   }
 }
 

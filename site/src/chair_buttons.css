@@ -1,0 +1,1 @@
+.wait { max-width: 13rem; line-height: 1.25 }
