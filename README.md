@@ -22,7 +22,7 @@ That needs Node 22.15 or later. Sign in at http://127.0.0.1:8081, invite some se
 - Only the chair who is presiding rules, and never on their own speech or point.
 - A ruling is appealed at most once, and only in time. The roll is just the senators who are neither disabled nor still invited. Each casts only their own vote, once. A vote ends early only if its result is certain.
 - A speech, point, ruling or appeal bears its maker's name and the time that it was made, and a speech is saved together with its words.
-- No speech, ruling, result or line of the minutes is edited or removed, and every change to a debate adds to its minutes.
+- No speech, ruling, result or line of the minutes is edited or removed, and a debate's minutes grow, at their end, just when it changes.
 - A debate isn't adjourned while anything is pending or open to appeal. Neither it nor its minutes change afterward.
 
 **Proved of every saved debate** (src/consistency.stet). A start also checks this of what another release saved, and the server won't start if it's false. Several proofs below rest on it.

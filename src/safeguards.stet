@@ -225,6 +225,17 @@ pub fn adjourns_cleanly(change: Change) -> Bool {
   })
 }
 
+// ## The minutes
+
+// The top matters come last, since comparing their rolls is slow, and stalls the proof.
+pub fn shows_an_act(was: Debate, next: Debate) -> Bool {
+  next.speaking_list != was.speaking_list
+    or next.pile.size != was.pile.size
+    or next.chair != was.chair
+    or next.is_adjourned != was.is_adjourned
+    or next.pile.last() != was.pile.last()
+}
+
 // ## Helpers
 
 fn Change.new_matter(self) -> read Matter? { @next.pile.get(@was.pile.size) }

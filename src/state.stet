@@ -210,7 +210,7 @@ pub State is saved_state.Stored {
     proved require kept_speeches
 
     only_adds_at_end = minutes.all_changes(before.minutes, ((id, line), _, minute) => {
-      line >= before.minutes.count_under(id)
+      before.minutes.count_under(id) <= line < minutes.count_under(id)
         and minute?.at == tx.now
         and debates.has(id)
         and before.debates.read(id, debate => debate.is_adjourned) != true
@@ -218,6 +218,12 @@ pub State is saved_state.Stored {
 
     kept_order = tx.keeps_rule("minutes are added at the end, until adjournment", only_adds_at_end)
     proved require kept_order
+
+    only_records_acts =
+      minutes.all_changes(before.minutes, ((id, _), _, _) => acts_in(before, after, id))
+
+    kept_record = tx.keeps_rule("nothing is minuted unless the debate changed", only_records_acts)
+    proved require kept_record
 
     kept_roll = tx.keeps_rule(
       "an appeal's voters are the sitting senators",
@@ -258,6 +264,13 @@ fn all_edits(before: State, after: State, tx: saved_state.Tx, rule: fn(Change) -
     next = new_row else return true
     rule(Change { was, next, actor: Actor(tx.user_id, tx.role), now: tx.now })
   })
+}
+
+// Whether the change opened this debate, or did something in it.
+fn acts_in(before: State, after: State, id: Str) -> Bool {
+  before.debates.read(id, was => {
+    after.debates.read(id, next => safeguards.shows_an_act(was, next)) == true
+  }) != false
 }
 
 fn adds_speech(before: State, after: State, id: Str) -> Bool {

@@ -311,10 +311,15 @@ test "a speech is saved with its speaker's own words" {
 test "minutes are added at the end, until adjournment" {
   rule = "minutes are added at the end, until adjournment"
   (sitting, now) = (Sitting(), Moment.epoch())
-  expect broken_by_minute(sitting.debate, ("1", 1), now) is none
-  expect broken_by_minute(sitting.debate, each(("1", -1), ("2", 0)), now) == rule
+  expect broken_after(sitting, "ed", :join_list, _ => {}) is none
+  expect broken_by_minute(sitting.debate, each(("1", -1), ("1", 2), ("2", 0)), now) == rule
   expect broken_by_minute(sitting.debate, ("1", 1), now + 1s) == rule
   expect broken_by_minute(Debate { ..sitting.debate, is_adjourned: true }, ("1", 1), now) == rule
+}
+
+test "nothing is minuted unless the debate changed" {
+  expect broken_by_minute(Sitting().debate, ("1", 1), Moment.epoch())
+    == "nothing is minuted unless the debate changed"
 }
 
 test "an appeal's voters are the sitting senators" {
