@@ -170,6 +170,21 @@ test "a chair who is a party to the point is told why they can't rule" {
   })
 }
 
+test "whoever writes a reason is told that observers can read it" {
+  play(() => {
+    Senate { debate, chair, ann, bo, cy, .. } = in_session()
+    (senator, note) = (cy.watch(debate), "Observers can read this, even if the speech is struck.")
+    senator.click("Point of order on Ann's speech")
+    expect senator.is_visible(note)
+    bo.send(Server.floor.raise_point(debate, ann.id, :confidence, "That's private."))
+    expect chair.watch(debate).is_visible(note)
+    chair.send(Server.floor.rule(debate, 1, :sustained, "It is."))
+    appellant = ann.watch(debate)
+    appellant.click("Appeal the ruling on point 1")
+    expect appellant.is_visible(note)
+  })
+}
+
 fn roll_call(tab: BrowserTab) -> List<Text> { tab.texts(css(".roll-call > *")) }
 
 fn raise_point(tab: BrowserTab, speaker: Str) {

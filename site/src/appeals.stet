@@ -6,7 +6,7 @@ import ../../src/floor
 import ../../src/overview { Overview }
 import ../../src/shown { ShownRuling }
 import ./layout { LongField }
-import ./points { PointText, RulingText }
+import ./points { PointText, PublicReasonNote, RulingText }
 
 pub view OpenToAppeal(debate: Overview) {
   // The dialog outlasts its row, so that someone who is too late is told why.
@@ -58,6 +58,7 @@ view AppealDialog(id: Text, ruling: ShownRuling, on.close) {
       <PointText point={ruling.point}/>
       <RulingText ruling={ruling}/>
       <LongField label="Why is the ruling wrong?" name="reason" required autofocus/>
+      <PublicReasonNote/>
       <footer>
         <button type="button" on.click={on.close()}>"Cancel"</button>
         <button class="primary">"Put it to a vote"</button>

@@ -35,7 +35,7 @@ pub view PointDialog(id: Text, speech: ShownSpeech, on.close) {
         }
       </fieldset>
       <LongField label="How did it break that rule?" name="reason" required/>
-      <small class="muted">"Observers can read this, even if the speech is struck."</small>
+      <PublicReasonNote/>
       <footer>
         <button type="button" on.click={on.close()}>"Cancel"</button>
         <button class="primary">"Raise the point"</button>
@@ -57,12 +57,18 @@ pub view PendingPoint(debate: Overview, point: ShownPoint, may_rule: Bool) {
   if debate.is_presiding {
     <form hidden={not may_rule} on.submit={await Server.floor.rule(debate.id, point.number, form)}>
       <LongField label="Reason for your ruling" name="reason" required/>
+      <PublicReasonNote/>
       <div class="choices">
         <button class="danger" name="verdict" value="sustained">"Sustain and strike"</button>
         <button name="verdict" value="overruled">"Overrule"</button>
       </div>
     </form>
   }
+}
+
+// A reason that quotes a speech would give away what striking it hides.
+pub view PublicReasonNote() {
+  <small class="muted">"Observers can read this, even if the speech is struck."</small>
 }
 
 pub view PointText(point: ShownPoint) {
