@@ -10,6 +10,16 @@ The brief is silent on these. Each has the answer that the app gives today.
 - **Which rules can a speech break?** Six fixed ones, which the Rules screen lists. The last covers the senate's own bylaws.
 - **Is there a vote on the motion itself?** No. A debate ends when its chair adjourns it.
 
+Each of these answers permits a harm, so settle them before a real senate relies on the app.
+
+- **May an admin preside?** Yes, so they can make a ruling, demote whoever would overturn it, and close the vote. The minutes don't record changes of role. The alternative is to bar admins from the chair, or to let everyone on a roll vote whatever becomes of their role.
+- **May observers read the reasons given about a struck speech?** Yes, so a point about confidentiality that quotes the secret publishes it for good. Each form warns of that. The alternative is to hide the reasons along with the speech.
+- **Does overturning a ruling protect the speech?** No. Another senator can make the same complaint, and the chair can strike it again, subject to a new appeal. The alternative is to bar that ground once the chamber has rejected it.
+- **May the chair adjourn straight after a speech?** Yes, and then nobody can ever challenge it. The alternative is to wait one time limit after the last speech.
+- **Can the chair stop points that are only meant to delay?** No. One senator can challenge each speech and appeal each ruling, which holds off adjournment for up to two time limits a speech. Each new point also restarts an overdue vote or speech. The alternative is a limit on each senator's points.
+- **May a chair take over from one who is present?** Yes, at any moment, and rule at once. The alternative is to allow it only once the chair is overdue or can't rule.
+- **May two people have the same name?** Yes, and then the roll calls and minutes can't tell them apart. No name can be changed, and the first admin's is "Admin". The alternative is unique names that an admin can correct.
+
 ## Rules that must always hold
 
 ### Who may see and do what
@@ -36,7 +46,7 @@ The brief is silent on these. Each has the answer that the app gives today.
 12. A speech is struck just when a point against it was sustained and not overturned, or was overruled and then overturned.
 
 ### The record
-13. No speech, ruling, result or line of the minutes is ever edited or removed.
+13. No speech, ruling, result or line of the minutes is ever edited or removed. The minutes have every act, in order, and get no line without one.
 14. A debate isn't adjourned while anything is pending or a ruling can still be appealed. Once adjourned, it never changes.
 15. A debate opens empty. Its motion, background and time limit never change.
 16. A speech, point, ruling or appeal bears the name of whoever made it, and the time that they did. No two points in a debate share a number.

@@ -1,5 +1,6 @@
 // Each account has one role, which is saved as its rank (`user.role`). An export that takes `Staff`
-// in place of `User` is only for admins, so a chair can't choose who votes on their rulings.
+// in place of `User` is only for admins, so a chair who isn't one can't choose who votes on their
+// rulings.
 
 import fields
 

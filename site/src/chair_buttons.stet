@@ -28,10 +28,7 @@ pub view ChairButtons(debate: Overview) {
     <button on.click={await take_chair()}><Icon name={icons.armchair}/>"Take the chair"</button>
   }
   if debate.is_presiding {
-    <button
-      disabled={not debate.may_adjourn}
-      on.click={await adjourn()}
-    >
+    <button disabled={not debate.may_adjourn} on.click={await adjourn()}>
       <Icon name={icons.gavel}/>"Adjourn"
     </button>
     if not debate.may_adjourn {
