@@ -1,24 +1,7 @@
 # Notes
 
 ## Open questions
-The brief is silent on these. Each has the answer that the app gives today.
-
-- **May a point of order interrupt another point, or a vote?** Yes. It goes on top of the pile, and is settled first.
-- **How long may a ruling be appealed?** For the debate's time limit, which its chair chooses when opening it. Business resumes as soon as the chair rules, and an appeal suspends it again.
-- **Does an appeal need a quorum?** No. Once its time is up, the votes that were cast decide it, even if there's just one.
-- **Who may read a debate?** Anyone who makes an account, as at an open meeting.
-- **Which rules can a speech break?** Six fixed ones, which the Rules screen lists. The last covers the senate's own bylaws.
-- **Is there a vote on the motion itself?** No. A debate ends when its chair adjourns it.
-
-Each of these answers permits a harm, so settle them before a real senate relies on the app.
-
-- **May an admin preside?** Yes, so they can make a ruling, demote whoever would overturn it, and close the vote. The minutes don't record changes of role. The alternative is to bar admins from the chair, or to let everyone on a roll vote whatever becomes of their role.
-- **May observers read the reasons given about a struck speech?** Yes, so a point about confidentiality that quotes the secret publishes it for good. Each form warns of that. The alternative is to hide the reasons along with the speech.
-- **Does overturning a ruling protect the speech?** No. Another senator can make the same complaint, and the chair can strike it again, subject to a new appeal. The alternative is to bar that ground once the chamber has rejected it.
-- **May the chair adjourn straight after a speech?** Yes, and then nobody can ever challenge it. The alternative is to wait one time limit after the last speech.
-- **Can the chair stop points that are only meant to delay?** No. One senator can challenge each speech and appeal each ruling, which holds off adjournment for up to two time limits a speech. Each new point also restarts an overdue vote or speech. The alternative is a limit on each senator's points.
-- **May a chair take over from one who is present?** Yes, at any moment, and rule at once. The alternative is to allow it only once the chair is overdue or can't rule.
-- **May two people have the same name?** Yes, and then the roll calls and minutes can't tell them apart. No name can be changed, and the first admin's is "Admin". The alternative is unique names that an admin can correct.
+None.
 
 ## Rules that must always hold
 
@@ -52,6 +35,13 @@ Each of these answers permits a harm, so settle them before a real senate relies
 16. A speech, point, ruling or appeal bears the name of whoever made it, and the time that they did. No two points in a debate share a number.
 
 ## Other rules that a user would notice
+- Anyone who makes an account may read the debates, as at an open meeting.
+- There's no vote on the motion itself. A debate ends when its chair adjourns it.
+- A speech can break six fixed rules, its grounds for a point of order, which the Rules screen lists. The last covers all of the senate's own bylaws.
+- A point of order may interrupt another point, or a vote. It goes on top of the pile, and is settled first.
+- A ruling may be appealed for the debate's time limit, which its chair chooses when opening it. Business resumes as soon as the chair rules, and an appeal suspends it again.
+- An appeal needs no quorum. Once its time is up, the votes that were cast decide it, even if there's just one.
+- The chair can't stop points that are only meant to delay. One senator may challenge each speech and appeal each ruling, and each new point restarts an overdue vote or speech.
 - A senator who leaves the speaking list, or is passed over, may join it again at its end.
 - In any hour, one person may try to join a list, take a chair or open a debate 60 times in all. Nothing else is rationed, so that never stops a speech, point, ruling, appeal or vote. A restart clears the counts.
 - A speech can't be challenged while it's struck, or while a point or an appeal about it is pending. Each senator may challenge it once.
@@ -61,7 +51,9 @@ Each of these answers permits a harm, so settle them before a real senate relies
 - The voters on an appeal are those who were senators when it was made, apart from any who were disabled or hadn't accepted their invitation. They have to be senators still when they vote, and may abstain.
 - A time limit is the least that people get. A late speech or vote counts until the chair passes over the speaker, or the chair or a senator closes the vote.
 - A speaker or a vote that was interrupted gets the whole time limit again.
-- Any chair may take over a debate, so that an absent one can't hold it up. The minutes record that.
+- Any chair may take over a debate at any moment, even from one who is present, and rule at once. The minutes record that.
+- An admin may preside, and may change anyone's role even then. The minutes don't record changes of role.
+- Two people may have the same name. No name can be changed, and the first admin's is "Admin".
 - Nobody is named as having to act who can't. If the chair is a party to the top point, or has been demoted or disabled, the other chairs are called on to take over.
 - A senator who is disabled or given another role keeps their place on the speaking list and on an appeal's roll, in case they return. So the chamber may have to wait out their time.
 - A speech has up to 4,000 characters. A point, a ruling and an appeal each need a reason, of up to 600.

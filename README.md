@@ -6,7 +6,9 @@ A written debate floor for a student senate. Senators join a speaking list and s
 
     ADMIN_EMAIL=you@example.com ADMIN_PASSWORD=a-long-password stet run --watch
 
-That needs Node 22.15 or later. Sign in at http://127.0.0.1:8081, invite some senators under People, and open a debate. `stet run` prints the mail, with each invitation's link. Anyone else can join as an observer. Admins give out the roles, and can demote or disable each other. An admin can preside too, but a senate that doesn't want its chair to choose the voters should keep the two apart.
+That needs Node 22.15 or later. Sign in at http://127.0.0.1:8081, invite some senators under People, and open a debate. `stet run` prints the mail, with each invitation's link. Anyone else can join as an observer. Admins give out the roles, and can demote or disable each other.
+
+**An admin is trusted.** They can change who may vote, even during a vote, and the minutes don't show it. An admin can preside too, so a senate that doesn't want its chair to choose the voters should keep the two apart.
 
 ## What's proved and what's tested
 
