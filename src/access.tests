@@ -1,7 +1,9 @@
+import calls { ExportCall }
 import test_tabs
 import server/access_test { Customer }
 import server/scenarios { TestClient, anonymous, wait }
 import server/two_worlds
+import ../share/terms { Reason }
 import ./account { joined, signed_in }
 import ./main { play }
 import ./people { invited }
@@ -56,6 +58,38 @@ test "an observer can't tell what a struck speech said" with scenarios {
     ann.send(Server.floor.raise_point(debate, bo.id, :confidence, "That's private."))
     chair.send(Server.floor.rule(debate, 1, :sustained, "It is."))
   })
+}
+
+// This tries every route, so it would also notice a reason that was copied into the minutes.
+test "an observer can't tell what reason was given about a struck speech" with scenarios {
+  set_time_limit(5m)
+  secret_step = each(0, 1, 2)
+  two_worlds.run(play, worlds => {
+    Senate { debate, chair, ann, cy, .. } = in_session()
+    olga = seat("Olga", :observer)
+    for step in 0..3 {
+      author = [cy, chair, ann][step].client
+      if step != secret_step {
+        author.send(challenge_step(step, debate, ann.id, "It's plain."))
+        continue
+      }
+
+      _ = worlds.secretly_either(
+        owner: author,
+        outsiders: [olga.client, anonymous()],
+        () => author.post_call(challenge_step(step, debate, ann.id, "The bid was 4,200.")),
+        () => author.post_call(challenge_step(step, debate, ann.id, "She named the bidder.")),
+      )
+    }
+  })
+}
+
+fn challenge_step(step: Int, debate: Str, speaker: Str, reason: Reason) -> ExportCall<()> {
+  match step {
+    0 => Server.floor.raise_point(debate, speaker, :confidence, reason)
+    1 => Server.floor.rule(debate, 1, :sustained, reason)
+    else => Server.floor.appeal(debate, 1, reason)
+  }
 }
 
 test "a senator who is disabled loses the debate at once, even with its id and an open tab"

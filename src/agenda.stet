@@ -40,6 +40,22 @@ fn Summary.new(db: State, id: Str, debate: Debate) -> Summary {
 }
 
 pub data OpenDebate { summary: Summary, turn: Turn, waiting: Int }
+
+pub fn OpenDebate.new(
+  db: State,
+  accounts: Members,
+  user: User,
+  id: Str,
+  debate: Debate,
+  now: Moment,
+) -> OpenDebate {
+  OpenDebate {
+    summary: Summary(db, id, debate),
+    turn: turn.current(db, accounts, user, debate, now),
+    waiting: debate.speaking_list.size,
+  }
+}
+
 pub data Agenda { debates: List<OpenDebate>, may_open: Bool }
 
 // A query that takes `db` can't read the accounts, so this one fetches both.
@@ -51,11 +67,8 @@ export query current(request: Request, user: User, now: Now) -> Agenda {
 }
 
 pub fn build(user: User, db: State, accounts: Members, now: Moment) -> Agenda {
-  debates = access.debates(db, user, is_open: true).map(((id, debate)) => OpenDebate {
-    summary: Summary(db, id, debate),
-    turn: turn.current(db, accounts, user, debate, now),
-    waiting: debate.speaking_list.size,
-  })
+  debates = access.debates(db, user, is_open: true)
+    .map(((id, debate)) => OpenDebate(db, accounts, user, id, debate, now))
 
   Agenda { debates, may_open: access.may_open_debates(user) }
 }

@@ -2,7 +2,7 @@
 // things at random. The model has no pile. It keeps every point in one list, and the one that was
 // raised or appealed most recently is on top.
 import random
-import ../share/terms { Ballot, Verdict }
+import ../share/terms { Ballot, Reason, Verdict }
 import ./matters { Complaint }
 import ./procedure { actor_named, apply, Sitting }
 import ./roles { Role }
@@ -98,16 +98,18 @@ pub fn some_move(model: Model, edit dice: random.Rng, may_adjourn: Bool) -> (Tex
 
 fn some_act(model: Model, edit dice: random.Rng, may_adjourn: Bool) -> Act {
   speaker = one_of(everyone + model.spoken + model.list, edit dice)
+  challenged = if dice.below(4) == 0 { speaker } else { one_of(model.spoken, edit dice) }
   top = model.pending().last() else model.cases.size
   point = if dice.below(2) == 0 { top } else { model.cases.size + 1 - dice.below(4) }
+  reason: Reason = "Reason {model.accepted}."  // No two accepted acts have the same one.
   match dice.below(if may_adjourn { 15 } else { 13 }) {
     0 => :join_list
     1 => :leave_list
     2 => :speak
     3 => :pass_over(speaker)
-    4 => :raise_point(Complaint { speaker, ground: :decorum, reason: "Rude." })
-    5 | 6 => :rule(point, one_of(Verdict.all, edit dice), "So ruled.")
-    7 => :appeal(point, "Unfair.", model.senators())
+    4 => :raise_point(Complaint { speaker: challenged, ground: :decorum, reason })
+    5 | 6 => :rule(point, one_of(Verdict.all, edit dice), reason)
+    7 => :appeal(point, reason, model.senators())
     8..=10 => :vote(point, one_of(Ballot.all, edit dice))
     11 => :close_vote(point)
     12 => :take_chair
@@ -140,6 +142,7 @@ pub data Case {
   raiser: Text,
   speaker: Text,
   order: Int,
+  reasons: List<Text>,
   stage: Stage = :raised,
   strikes: Bool = false,
   ruled_at: Int = 0,
@@ -168,6 +171,10 @@ pub fn Model.pending(self) -> List<Int> {
 
 pub fn Model.is_struck(self, speaker: Str) -> Bool {
   @cases.any(it => it.speaker == speaker and it.strikes)
+}
+
+pub fn Model.hides(self, speaker: Str, viewer: Str) -> Bool {
+  @roles[viewer] is :observer and @is_struck(speaker)
 }
 
 fn Model.senators(self) -> List<Text> { everyone.filter(who => @roles[who] is :senator) }
@@ -220,7 +227,7 @@ pub fn Model.accepts(edit self, who: Str, act: Act) -> Bool {
       @chair = who
       true
     }
-    :raise_point(complaint) => @accepts_point(who, complaint.speaker)
+    :raise_point(complaint) => @accepts_point(who, complaint)
     :rule(n, _, _) | :appeal(n, _, _) | :vote(n, _) | :close_vote(n) =>
       1 <= n <= @cases.size and @accepts_on_case(who, act, n)
     else => @pending().is_empty() and @accepts_on_floor(who, act)
@@ -248,13 +255,14 @@ fn Model.accepts_on_floor(edit self, who: Str, act: Act) -> Bool {
   true
 }
 
-fn Model.accepts_point(edit self, raiser: Str, speaker: Str) -> Bool {
+fn Model.accepts_point(edit self, raiser: Str, complaint: Complaint) -> Bool {
+  Complaint { speaker, reason, .. } = complaint
   is_barred = @cases.any(
     it => it.speaker == speaker
       and (it.strikes or it.raiser == raiser or it.stage is :raised | :appealed)
   )
   if is_barred or not @spoken.has(speaker) { return false }
-  @cases.push(Case { raiser, speaker, order: @accepted })
+  @cases.push(Case { raiser, speaker, order: @accepted, reasons: [reason] })
   true
 }
 
@@ -275,6 +283,7 @@ fn Model.accepts_on_case(edit self, who: Str, act: Act, number: Int) -> Bool {
     else => return false
   }
 
+  if act is :rule(_, _, reason) | :appeal(_, reason, _) { case.reasons.push(reason) }
   @cases[number - 1] = case
   true
 }

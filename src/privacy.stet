@@ -1,12 +1,18 @@
-// Proves that an observer learns nothing of what a struck speech said. Nothing calls this code.
+// Proves that an observer learns nothing of what a struck speech said, or of the reasons that were
+// given about it. Nothing calls this code.
 import server/backend { Now, User }
 import server/members { Members }
 import server/private_rows { Private }
 import ../share/terms { SpeechText }
-import ./agenda { Agenda, Summary }
+import ./acts { Act, Actor }
+import ./agenda { Agenda, OpenDebate, Summary }
+import ./consistency { is_consistent }
+import ./debate { Debate }
+import ./in_order { refusal }
 import ./minutes { MinutesPage }
 import ./overview { Overview }
 import ./record { ShownSpeech }
+import ./rewording { Rewording }
 import ./roles { Role }
 import ./state { State }
 
@@ -39,6 +45,64 @@ pub fn struck_words_change_no_reply(
   db.words.put((id, speaker), Private(speaker, other_words))
   after = outcome(() => reply_to(db, accounts, user, now, query))
   proof_only(identical(before, after))
+}
+
+// Nor does changing the reasons that were given about it. A proof can't follow the agenda's walk
+// over a table that has changed, so the next one covers what the agenda says of each debate.
+pub fn struck_reasons_change_no_reply(
+  edit db: State,
+  accounts: Members,
+  user: User,
+  now: Now,
+  query: Query,
+  id: Text,
+  rewording: Rewording,
+) -> ProofOnly<Bool> fails nothing {
+  claim result
+
+  debate = db.debates.get(id) else return proof_only(true)
+  if not is_secret(user, debate, rewording) or query is :open_debates | :adjourned_debates {
+    return proof_only(true)
+  }
+
+  before = outcome(() => reply_to(db, accounts, user, now, query))
+  db.debates.put(id, rewording.debate(debate))
+  after = outcome(() => reply_to(db, accounts, user, now, query))
+  proof_only(identical(before, after))
+}
+
+// An adjourned debate's entry is just the summary in this one.
+pub proof fn reasons_change_no_entry_on_the_agenda(
+  db: State,
+  accounts: Members,
+  user: User,
+  now: Moment,
+  id: Text,
+  debate: Debate,
+  rewording: Rewording,
+) {
+  claim identical(
+    OpenDebate(db, accounts, user, id, rewording.debate(debate), now),
+    OpenDebate(db, accounts, user, id, debate, now),
+  )
+}
+
+// An observer can call the mutations too, and reads why they're refused.
+pub proof fn reasons_change_no_refusal(
+  debate: Debate,
+  rewording: Rewording,
+  id: Text,
+  act: Act,
+  now: Moment,
+) {
+  spec observer = Actor { id, role: :observer }
+  claim refusal(rewording.debate(debate), observer, act, now) == refusal(debate, observer, act, now)
+}
+
+fn is_secret(user: User, debate: Debate, rewording: Rewording) -> Bool {
+  user.role == Role.observer.rank()
+    and is_consistent(debate)
+    and debate.is_struck(rewording.speaker)
 }
 
 type Reply =

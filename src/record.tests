@@ -1,11 +1,8 @@
 // What an observer can read of the challenges to a speech.
 import test_tabs { BrowserTab, css }
 import server/scenarios { wait }
-import ./agenda
 import ./floor
 import ./main { play }
-import ./minutes
-import ./overview
 import ./senate { catch_up, in_session, Seat, seat, Senate }
 
 with scenarios, test_tabs
@@ -75,16 +72,6 @@ const withheld = "The reason is withheld while the speech is struck."
 
 fn reasons(tab: BrowserTab) -> List<Text> { tab.texts(css("q")) }
 
-// Whether the text is anywhere in what the queries about debates send this person.
 fn is_sent(reader: Seat, debate: Str, text: Str) -> Bool {
-  replies = [
-    reader.client.post_call(Server.agenda.current()),
-    reader.client.post_call(Server.agenda.adjourned()),
-    reader.client.post_call(Server.overview.of_debate(debate)),
-    reader.client.post_call(Server.record.speeches(debate)),
-    reader.client.post_call(Server.minutes.of_debate(debate, none)),
-  ]
-
-  expect replies.all(reply => reply.status() == 200)
-  replies.any(reply => reply.contains(text))
+  reader.read_everything(debate).any(reply => reply.contains(text))
 }

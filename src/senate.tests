@@ -1,11 +1,14 @@
 // The senate that the scenes share.
 import calls { ExportCall }
 import test_tabs { BrowserTab, css }
-import server/scenarios { TestClient, wait }
+import server/scenarios { Reply, TestClient, wait }
 import ../share/terms { Verdict }
 import ./agenda
 import ./floor
+import ./minutes
+import ./overview
 import ./people { invited }
+import ./record
 import ./roles
 
 pub data Seat { client: TestClient, id: Text }
@@ -41,6 +44,20 @@ pub fn Seat.send<T: Owned>(self, call: ExportCall<T>) -> T { @client.send(call) 
 pub fn Seat.refusal(self, call: ExportCall<()>) -> Text {
   @send(call) catch error { return error.message }
   "It wasn't refused."
+}
+
+// What each of the queries about debates sends this person.
+pub fn Seat.read_everything(self, debate: Str) -> List<Reply> {
+  replies: List<Reply> = [
+    @client.post_call(Server.agenda.current()),
+    @client.post_call(Server.agenda.adjourned()),
+    @client.post_call(Server.overview.of_debate(debate)),
+    @client.post_call(Server.record.speeches(debate)),
+    @client.post_call(Server.minutes.of_debate(debate, none)),
+  ]
+
+  expect replies.all(reply => reply.status() == 200)
+  replies
 }
 
 // ## Reading the debate's screen

@@ -42,6 +42,9 @@ test "the server agrees with a plain model" (seed: u32) with scenarios {
       viewer = everyone[dice.below(everyone.size)]
       check_overview(chamber, model, viewer)
       check_speeches(chamber, model, viewer)
+      if reply.status() == 200 {
+        for reader in [viewer, "observer"] { check_reasons(chamber, model, reader) }
+      }
     }
   })
 }
@@ -75,10 +78,19 @@ fn check_speeches(chamber: Chamber, model: Model, viewer: Str) {
   speeches = chamber.seats[viewer].send(Server.record.speeches(chamber.debate))
   expect speeches.map(speech => speech.speaker) == model.spoken
   for speech in speeches {
-    is_struck = model.is_struck(speech.speaker)
-    is_hidden = is_struck and model.roles[viewer] is :observer
-    expect speech.is_struck == is_struck
+    is_hidden = model.hides(speech.speaker, viewer)
+    expect speech.is_struck == model.is_struck(speech.speaker)
     expect speech.words == if is_hidden { none } else { some(words_of(speech.speaker)) }
+  }
+}
+
+// Every reason reaches everyone, except that none about a struck speech reaches an observer.
+fn check_reasons(chamber: Chamber, model: Model, viewer: Str) {
+  replies = chamber.seats[viewer].read_everything(chamber.debate)
+  for case in model.cases {
+    for reason in case.reasons {
+      expect replies.any(reply => reply.contains(reason)) == not model.hides(case.speaker, viewer)
+    }
   }
 }
 
