@@ -7,8 +7,8 @@ None.
 
 ### Who may see and do what
 - **A visitor** who hasn't signed in sees no debate.
-- **An observer** reads the debates and their minutes, and takes no part. Everyone who joins starts as one. An observer sees that a speech was struck, and why, but not its words.
-- **A senator** also joins speaking lists, speaks, raises points of order, appeals and votes, and can still read a struck speech.
+- **An observer** reads the debates and their minutes, and takes no part. Everyone who joins starts as one. While a speech is struck, nothing that an observer is sent depends on its words, or on the reason given for any point, ruling or appeal on it. They still see each ground, who acted, the verdicts and the votes.
+- **A senator** also joins speaking lists, speaks, raises points of order, appeals and votes, and can still read a struck speech and its reasons.
 - **A chair** opens debates. In one that they preside over, they rule, pass over a speaker and adjourn. A chair doesn't speak or vote.
 - **An admin** can do what a chair can. Only an admin gives out roles, invites or disables people, and sees email addresses.
 
@@ -46,7 +46,7 @@ None.
 - In any hour, one person may try to join a list, take a chair or open a debate 60 times in all. Nothing else is rationed, so that never stops a speech, point, ruling, appeal or vote. A restart clears the counts.
 - A speech can't be challenged while it's struck, or while a point or an appeal about it is pending. Each senator may challenge it once.
 - A speech may be challenged at any time until the debate is adjourned. Striking it doesn't give its speaker another turn.
-- Votes are public, by name, as they're cast. So are the reasons for points, rulings and appeals, even if they quote a struck speech.
+- Votes are public, by name, as they're cast. So are the reasons for points, rulings and appeals, except while their speech is struck. An observer's screen then says that they're withheld.
 - A ruling stays in force while it's under appeal.
 - The voters on an appeal are those who were senators when it was made, apart from any who were disabled or hadn't accepted their invitation. They have to be senators still when they vote, and may abstain.
 - A time limit is the least that people get. A late speech or vote counts until the chair passes over the speaker, or the chair or a senator closes the vote.

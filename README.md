@@ -10,6 +10,8 @@ That needs Node 22.15 or later. Sign in at http://127.0.0.1:8081, invite some se
 
 **An admin is trusted.** They can change who may vote, even during a vote, and the minutes don't show it. An admin can preside too, so a senate that doesn't want its chair to choose the voters should keep the two apart.
 
+**A strike hides only so much.** While a speech is struck, observers get neither its words nor the reasons for the points, rulings and appeals on it. Words that are repeated elsewhere, as in another speech or a reason about one, aren't hidden, and an observer may have read them before the strike.
+
 ## What's proved and what's tested
 
 `stet prove --thorough` checks the proofs, which trust Stet's store. `stet test --thorough --scripts` runs the tests, one of which needs Python 3.

@@ -31,7 +31,12 @@ pub fn debate(db: State, id: Str) -> Debate {
   db.debates.get(id) else fail calls.not_found("There's no such debate.")
 }
 
-// A struck speech is kept from observers. Senators can still read it, so as to judge an appeal.
+// A struck speech is kept from observers, and so are the reasons given about it, which may quote
+// it. Senators can still read both, so as to judge an appeal.
+pub fn may_read(user: User, debate: Debate, speaker: Str) -> Bool {
+  roles.with_rank(user.role) is not :observer or not debate.is_struck(speaker)
+}
+
 pub fn words(db: State, user: User, id: Str, speaker: Str) -> Text? {
   claim if user.role == Role.observer.rank()
       and db.debates.row(id) is some(saved)
@@ -48,10 +53,7 @@ pub fn words(db: State, user: User, id: Str, speaker: Str) -> Text? {
       and text == original
   }
 
-  if roles.with_rank(user.role) is :observer and (try db.debates.get(id)).is_struck(speaker) {
-    return none
-  }
-
+  if db.debates.read(id, debate => may_read(user, debate, speaker)) != true { return none }
   stored = try db.words.get((id, speaker))
   try stored.read(private_rows.read_as(stored.owner))
 }

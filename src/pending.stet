@@ -21,11 +21,12 @@ pub data Pending {
 pub fn pile(db: State, user: User, debate: Debate, now: Moment) -> List<Pending> {
   debate.pile.reversed().map(matter => {
     number = matter.origin().number
+    may_read = access.may_read(user, debate, matter.origin().complaint.speaker)
     Pending {
       number,
       matter: match matter {
-        :point(point) => :point(ShownPoint(db, point))
-        :appeal(appeal) => :appeal(ShownAppeal(db, appeal))
+        :point(point) => :point(ShownPoint(db, point, may_read))
+        :appeal(appeal) => :appeal(ShownAppeal(db, appeal, may_read))
       },
       may_rule: access.may(user, debate, :rule(number, :sustained, any_reason), now),
       may_vote: access.may(user, debate, :vote(number, :abstain), now),
@@ -46,7 +47,7 @@ pub data Appealable { ruling: ShownRuling, deadline: Moment, may_appeal: Bool }
 
 pub fn open_to_appeal(db: State, user: User, debate: Debate, now: Moment) -> List<Appealable> {
   debate.rulings.filter(ruling => debate.is_open_to_appeal(ruling, now)).map(ruling => Appealable {
-    ruling: ShownRuling(db, ruling),
+    ruling: ShownRuling(db, ruling, access.may_read(user, debate, ruling.point.complaint.speaker)),
     deadline: debate.appeal_deadline(ruling),
     may_appeal: access.may(user, debate, :appeal(ruling.point.number, any_reason, []), now),
   })

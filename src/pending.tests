@@ -170,10 +170,11 @@ test "a chair who is a party to the point is told why they can't rule" {
   })
 }
 
-test "whoever writes a reason is told that observers can read it" {
+test "whoever writes a reason is told when observers can read it" {
   play(() => {
     Senate { debate, chair, ann, bo, cy, .. } = in_session()
-    (senator, note) = (cy.watch(debate), "Observers can read this, even if the speech is struck.")
+    (senator, note) =
+      (cy.watch(debate), "Observers can read this, except while the speech is struck.")
     senator.click("Point of order on Ann's speech")
     expect senator.is_visible(note)
     bo.send(Server.floor.raise_point(debate, ann.id, :confidence, "That's private."))

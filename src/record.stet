@@ -3,6 +3,7 @@ import server/backend { User }
 import ./access
 import ./account { name_of }
 import ./consistency { is_consistent }
+import ./debate { Debate }
 import ./shown { ShownAppeal, ShownRuling }
 import ./state { State }
 import ./striking { should_be_struck }
@@ -37,9 +38,14 @@ export query speeches(user: User, db: State, id: Text) -> List<ShownSpeech> {
     words: access.words(db, user, id, speech.speaker),
     is_struck: debate.is_struck(speech.speaker),
     is_challenged: debate.is_challenged(speech.speaker),
-    decisions: debate.rulings_on(speech.speaker).map(ruling => Decision {
-      ruling: ShownRuling(db, ruling),
-      appeal: debate.decided_appeal(ruling.point.number).map(appeal => ShownAppeal(db, appeal)),
-    }),
+    decisions: decisions(db, user, debate, speech.speaker),
+  })
+}
+
+pub fn decisions(db: State, user: User, debate: Debate, speaker: Str) -> List<Decision> {
+  may_read = access.may_read(user, debate, speaker)
+  debate.rulings_on(speaker).map(ruling => Decision {
+    ruling: ShownRuling(db, ruling, may_read),
+    appeal: debate.decided_appeal(ruling.point.number).map(it => ShownAppeal(db, it, may_read)),
   })
 }

@@ -1,4 +1,6 @@
-// The matters in matters.stet as the page gets them, with people's names filled in.
+// The matters in matters.stet as the page gets them, with people's names filled in. A reason is
+// none if it's withheld, so pass what `access.may_read` says of the speech that the matter is
+// about.
 import ../share/terms { Ballot, Ground, Verdict }
 import ./account { name_of }
 import ./matters { Appeal, Point, Ruling }
@@ -10,27 +12,27 @@ pub data ShownPoint {
   speaker: Text,
   raiser: Text,
   ground: Ground,
-  reason: Text,
+  reason: Text?,
 }
 
-pub fn ShownPoint.new(db: State, point: Point) -> ShownPoint {
+pub fn ShownPoint.new(db: State, point: Point, may_read: Bool) -> ShownPoint {
   ShownPoint {
     number: point.number,
     speaker_id: point.complaint.speaker,
     speaker: name_of(db, point.complaint.speaker),
     raiser: name_of(db, point.raiser),
     ground: point.complaint.ground,
-    reason: point.complaint.reason,
+    reason: if may_read { point.complaint.reason } else { none },
   }
 }
 
-pub data ShownRuling { point: ShownPoint, verdict: Verdict, reason: Text, chair: Text }
+pub data ShownRuling { point: ShownPoint, verdict: Verdict, reason: Text?, chair: Text }
 
-pub fn ShownRuling.new(db: State, ruling: Ruling) -> ShownRuling {
+pub fn ShownRuling.new(db: State, ruling: Ruling, may_read: Bool) -> ShownRuling {
   ShownRuling {
-    point: ShownPoint(db, ruling.point),
+    point: ShownPoint(db, ruling.point, may_read),
     verdict: ruling.verdict,
-    reason: ruling.reason,
+    reason: if may_read { ruling.reason } else { none },
     chair: name_of(db, ruling.chair),
   }
 }
@@ -40,16 +42,16 @@ pub data Voter { name: Text, ballot: Ballot? }
 pub data ShownAppeal {
   ruling: ShownRuling,
   appellant: Text,
-  reason: Text,
+  reason: Text?,
   roll: List<Voter>,
   overturns: Bool,
 }
 
-pub fn ShownAppeal.new(db: State, appeal: Appeal) -> ShownAppeal {
+pub fn ShownAppeal.new(db: State, appeal: Appeal, may_read: Bool) -> ShownAppeal {
   ShownAppeal {
-    ruling: ShownRuling(db, appeal.ruling),
+    ruling: ShownRuling(db, appeal.ruling, may_read),
     appellant: name_of(db, appeal.appellant),
-    reason: appeal.reason,
+    reason: if may_read { appeal.reason } else { none },
     roll: appeal.roll.map((senator, ballot) => Voter { name: name_of(db, senator), ballot }),
     overturns: appeal.overturns(),
   }

@@ -66,9 +66,9 @@ pub view PendingPoint(debate: Overview, point: ShownPoint, may_rule: Bool) {
   }
 }
 
-// A reason that quotes a speech would give away what striking it hides.
+// A point is public while it waits for a ruling, and stays so if the speech stands.
 pub view PublicReasonNote() {
-  <small class="muted">"Observers can read this, even if the speech is struck."</small>
+  <small class="muted">"Observers can read this, except while the speech is struck."</small>
 }
 
 pub view PointText(point: ShownPoint) {
@@ -78,13 +78,20 @@ pub view PointText(point: ShownPoint) {
       <a href="#speech-{point.speaker_id}">"{point.speaker}'s speech"</a>
       " broke a rule: " <b title={point.ground.wording}>{point.ground.title}</b>
     </p>
-    <q>{point.reason}</q>
+    <ReasonText reason={point.reason}/>
   </div>
 }
 
 pub view RulingText(ruling: ShownRuling) {
   <div class="statement">
     <p>"{ruling.chair} " <b>{ruling.verdict.name}</b> " the point"</p>
-    <q>{ruling.reason}</q>
+    <ReasonText reason={ruling.reason}/>
   </div>
+}
+
+pub view ReasonText(reason: Text?) {
+  match reason {
+    some(text) => <q>{text}</q>
+    none => <p class="muted">"The reason is withheld while the speech is struck."</p>
+  }
 }

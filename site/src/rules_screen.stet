@@ -23,7 +23,9 @@ view RulesScreen() at "/rules" in Shell {
       <p>
         "Each debate has a time limit. A ruling can be appealed for that long. A speaker or a vote gets at least that long, and gets it afresh after an interruption."
       </p>
-      <p>"A struck speech is hidden from observers. Senators can still read it, crossed out."</p>
+      <p>
+        "A struck speech is hidden from observers, and so are the reasons given about it. Senators can still read it, crossed out."
+      </p>
     </section>
   </div>
 }

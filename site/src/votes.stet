@@ -3,6 +3,7 @@ import ../../share/terms { Ballot, Verdict }
 import ../../src/floor
 import ../../src/pending { Pending }
 import ../../src/shown { ShownAppeal }
+import ./points { ReasonText }
 
 pub view PendingAppeal(id: Text, appeal: ShownAppeal, offers: Pending) {
   <AppealText appeal={appeal}/>
@@ -54,7 +55,9 @@ pub view DecidedAppeal(appeal: ShownAppeal) {
 }
 
 view AppealText(appeal: ShownAppeal) {
-  <div class="statement"><p>"{appeal.appellant} appealed"</p><q>{appeal.reason}</q></div>
+  <div class="statement">
+    <p>"{appeal.appellant} appealed"</p><ReasonText reason={appeal.reason}/>
+  </div>
 }
 
 view RollCall(appeal: ShownAppeal, missing: Str) {
