@@ -10,7 +10,7 @@ import ./in_order { refusal }
 import ./matters { Appeal, Complaint, Ruling }
 import ./procedure { apply }
 import ./roles { Role }
-import ./striking { should_be_struck }
+import ./striking { should_be_struck, was_rejected }
 import ./turn { awaited, calls_on }
 
 // ## The floor
@@ -65,7 +65,8 @@ pub proof fn any_senator_can_challenge_a_speech(
   claim refusal(debate, senator, :raise_point(complaint), now) is none
 }
 
-// One senator's failed point doesn't shield a speech from the others.
+// One senator's failed point doesn't shield a speech from the others, unless the chamber has
+// rejected it, and then only on that ground.
 pub proof fn each_senator_gets_a_point_against_a_standing_speech(
   debate: Debate,
   senator: Actor,
@@ -79,6 +80,7 @@ pub proof fn each_senator_gets_a_point_against_a_standing_speech(
     == (is_seated(debate, senator)
       and (any speech in debate.speeches { speech.speaker == speaker })
       and not should_be_struck(debate, speaker)
+      and not was_rejected(debate, speaker, complaint.ground)
       and (every matter in debate.pile { matter.origin().complaint.speaker != speaker })
       and every ruling in debate.rulings {
         ruling.point.complaint.speaker != speaker or ruling.point.raiser != senator.id

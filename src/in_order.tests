@@ -2,7 +2,7 @@
 // things at random. The model has no pile. It keeps every point in one list, and the one that was
 // raised or appealed most recently is on top.
 import random
-import ../share/terms { Ballot, Reason, Verdict }
+import ../share/terms { Ballot, Ground, Reason, Verdict }
 import ./matters { Complaint }
 import ./procedure { actor_named, apply, Sitting }
 import ./roles { Role }
@@ -99,6 +99,7 @@ pub fn some_move(model: Model, edit dice: random.Rng, may_adjourn: Bool) -> (Tex
 fn some_act(model: Model, edit dice: random.Rng, may_adjourn: Bool) -> Act {
   speaker = one_of(everyone + model.spoken + model.list, edit dice)
   challenged = if dice.below(4) == 0 { speaker } else { one_of(model.spoken, edit dice) }
+  ground = if dice.below(2) == 0 { Ground.decorum } else { one_of(Ground.all, edit dice) }
   top = model.pending().last() else model.cases.size
   point = if dice.below(2) == 0 { top } else { model.cases.size + 1 - dice.below(4) }
   reason: Reason = "Reason {model.accepted}."  // No two accepted acts have the same one.
@@ -107,7 +108,7 @@ fn some_act(model: Model, edit dice: random.Rng, may_adjourn: Bool) -> Act {
     1 => :leave_list
     2 => :speak
     3 => :pass_over(speaker)
-    4 => :raise_point(Complaint { speaker: challenged, ground: :decorum, reason })
+    4 => :raise_point(Complaint { speaker: challenged, ground, reason })
     5 | 6 => :rule(point, one_of(Verdict.all, edit dice), reason)
     7 => :appeal(point, reason, model.senators())
     8..=10 => :vote(point, one_of(Ballot.all, edit dice))
@@ -141,6 +142,7 @@ pub type Stage = raised | ruled | appealed | final
 pub data Case {
   raiser: Text,
   speaker: Text,
+  ground: Ground,
   order: Int,
   reasons: List<Text>,
   stage: Stage = :raised,
@@ -171,6 +173,12 @@ pub fn Model.pending(self) -> List<Int> {
 
 pub fn Model.is_struck(self, speaker: Str) -> Bool {
   @cases.any(it => it.speaker == speaker and it.strikes)
+}
+
+pub fn Model.has_rejected(self, speaker: Str, ground: Ground) -> Bool {
+  @cases.any(
+    it => it.speaker == speaker and it.ground == ground and it.stage is :final and not it.strikes
+  )
 }
 
 pub fn Model.hides(self, speaker: Str, viewer: Str) -> Bool {
@@ -256,13 +264,13 @@ fn Model.accepts_on_floor(edit self, who: Str, act: Act) -> Bool {
 }
 
 fn Model.accepts_point(edit self, raiser: Str, complaint: Complaint) -> Bool {
-  Complaint { speaker, reason, .. } = complaint
+  Complaint { speaker, ground, reason } = complaint
   is_barred = @cases.any(
     it => it.speaker == speaker
       and (it.strikes or it.raiser == raiser or it.stage is :raised | :appealed)
   )
-  if is_barred or not @spoken.has(speaker) { return false }
-  @cases.push(Case { raiser, speaker, order: @accepted, reasons: [reason] })
+  if is_barred or @has_rejected(speaker, ground) or not @spoken.has(speaker) { return false }
+  @cases.push(Case { raiser, speaker, ground, order: @accepted, reasons: [reason] })
   true
 }
 

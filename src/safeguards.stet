@@ -135,6 +135,22 @@ pub fn challenges_standing_speech(change: Change) -> Bool {
     })
 }
 
+// The same complaint comes back after a vote only if that vote found against the speech.
+pub fn reopens_no_vote(change: Change) -> Bool {
+  some(:point(point)) = change.new_matter() else return true
+  change.was.decided_appeals.all(appeal => {
+    earlier = appeal.ruling.point.complaint
+    found_against_speech = match appeal.ruling.verdict {
+      :sustained => not appeal.overturns()
+      :overruled => appeal.overturns()
+    }
+
+    earlier.speaker != point.complaint.speaker
+      or earlier.ground != point.complaint.ground
+      or found_against_speech
+  })
+}
+
 pub fn is_ruled_by_chair(change: Change) -> Bool {
   at_most_adds(change.was.rulings, change.next.rulings, ruling => {
     change.is_by_chair()

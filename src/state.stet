@@ -189,6 +189,12 @@ pub State is saved_state.Stored {
     )
     proved require kept_targets
 
+    kept_rejections = tx.keeps_rule(
+      "a point that the chamber has rejected isn't raised again",
+      all_edits(before, after, tx, safeguards.reopens_no_vote),
+    )
+    proved require kept_rejections
+
     kept_appellants = tx.keeps_rule(
       "a senator appeals in their own name, and in time",
       all_edits(before, after, tx, safeguards.is_appealed_in_time),

@@ -282,6 +282,20 @@ test "a point is about a speech that's open to challenge" {
   expect broken_by_new_point(Sitting(), "cy", point => point.complaint.speaker = "bo") == rule
 }
 
+test "a point that the chamber has rejected isn't raised again" {
+  rule = "a point that the chamber has rejected isn't raised again"
+  (verdict, ballot) =
+    each((Verdict.sustained, Ballot.overturn), (Verdict.overruled, Ballot.abstain))
+  var sitting = under_appeal(verdict)
+  sitting.act("ann", :vote(1, ballot))
+  sitting.now += 3m
+  sitting.act("chair", :close_vote(1))
+  sitting.act("bo", :speak)
+  expect broken_by_new_point(sitting, "di", _ => {}) == rule
+  expect broken_by_new_point(sitting, "di", point => point.complaint.ground = :bylaws) is none
+  expect broken_by_new_point(sitting, "di", point => point.complaint.speaker = "bo") is none
+}
+
 test "a senator appeals in their own name, and in time" {
   rule = "a senator appeals in their own name, and in time"
   expect broken_by_new_appeal(_ => {}, delay: 179s) is none

@@ -1,9 +1,11 @@
-// Just when a speech is struck, which is rule 12 in NOTES.md. `stet prove` shows each of these for
-// every debate, and none of them runs.
+// Just when a speech is struck, and when the chamber has rejected a point, which are rules 12 and
+// 13 in NOTES.md. `stet prove` shows each of these for every debate, and none of them runs.
+import ../share/terms { Ground, Reason }
 import ./acts { Act, Actor }
 import ./consistency { is_consistent }
 import ./debate { Debate }
-import ./matters { Appeal, Ruling }
+import ./in_order { refusal }
+import ./matters { Appeal, Complaint, Ruling }
 import ./procedure { apply }
 
 // ## The rule
@@ -29,6 +31,14 @@ pub spec fn was_overturned(debate: Debate, ruling: Ruling) -> Bool {
 pub spec fn has_majority(appeal: Appeal) -> Bool {
   ballots = appeal.roll.values()
   ballots.count(cast => cast is some(:overturn)) > ballots.count(cast => cast is some(:uphold))
+}
+
+pub spec fn was_rejected(debate: Debate, speaker: Str, ground: Ground) -> Bool {
+  any appeal in debate.decided_appeals {
+    appeal.ruling.point.complaint.speaker == speaker
+      and appeal.ruling.point.complaint.ground == ground
+      and (appeal.ruling.verdict, has_majority(appeal)) is (:sustained, true) | (:overruled, false)
+  }
 }
 
 // ## What it means for a speaker
@@ -88,5 +98,20 @@ pub proof fn the_chamber_has_the_last_word(debate: Debate, actor: Actor, act: Ac
       and every other in debate.rulings {
         other == appeal.ruling or was_overturned(next, other) == was_overturned(debate, other)
       }
+  }
+}
+
+// A speaker who comes through a vote with their speech standing never has to win it again.
+pub proof fn a_vote_that_clears_a_speech_is_final(
+  debate: Debate,
+  challenger: Actor,
+  reason: Reason,
+  now: Moment,
+) {
+  require is_consistent(debate)
+  claim every appeal in debate.decided_appeals {
+    complaint = Complaint { ..appeal.ruling.point.complaint, reason }
+    debate.is_struck(complaint.speaker)
+      or refusal(debate, challenger, :raise_point(complaint), now) is not none
   }
 }
