@@ -47,6 +47,7 @@ view AppealDialog(id: Text, ruling: ShownRuling, on.close) {
   <Dialog aria-label="Appeal the ruling" on.close={on.close()}>
     <form
       on.submit={
+        // allow(unchecked-edit): the field starts blank, and the saved reasons are only shown.
         await Server.floor.appeal(id, ruling.point.number, form)
         on.close()
       }
