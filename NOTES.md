@@ -27,12 +27,13 @@ None.
 10. A vote ends before its time is up only if the missing votes couldn't change the result.
 11. A ruling is overturned only if more vote to overturn it than to uphold it. A tie upholds it.
 12. A speech is struck just when a point against it was sustained and not overturned, or was overruled and then overturned.
+13. Once the chamber has rejected a point, no new point is accepted against that speech on that ground. It rejects one when an appeal ends with a sustained point overturned, or an overruled point upheld, even by a tie of 0 to 0.
 
 ### The record
-13. No speech, ruling, result or line of the minutes is ever edited or removed. The minutes have every act, in order, and get no line without one.
-14. A debate isn't adjourned while anything is pending or a ruling can still be appealed. Once adjourned, it never changes.
-15. A debate opens empty. Its motion, background and time limit never change.
-16. A speech, point, ruling or appeal bears the name of whoever made it, and the time that they did. No two points in a debate share a number.
+14. No speech, ruling, result or line of the minutes is ever edited or removed. The minutes have every act, in order, and get no line without one.
+15. A debate isn't adjourned while anything is pending or a ruling can still be appealed. Once adjourned, it never changes.
+16. A debate opens empty. Its motion, background and time limit never change.
+17. A speech, point, ruling or appeal bears the name of whoever made it, and the time that they did. No two points in a debate share a number.
 
 ## Other rules that a user would notice
 - Anyone who makes an account may read the debates, as at an open meeting.
@@ -45,6 +46,8 @@ None.
 - A senator who leaves the speaking list, or is passed over, may join it again at its end.
 - In any hour, one person may try to join a list, take a chair or open a debate 60 times in all. Nothing else is rationed, so that never stops a speech, point, ruling, appeal or vote. A restart clears the counts.
 - A speech can't be challenged while it's struck, or while a point or an appeal about it is pending. Each senator may challenge it once.
+- A ruling with no appeal closes no ground, and the bylaws count as one. A point that was raised before its ground was rejected is still ruled on, and may be appealed.
+- The form for a point doesn't let a senator choose a rejected ground, and says why. With all six rejected, no point is offered.
 - A speech may be challenged at any time until the debate is adjourned. Striking it doesn't give its speaker another turn.
 - Votes are public, by name, as they're cast. So are the reasons for points, rulings and appeals, except while their speech is struck. An observer's screen then says that they're withheld.
 - A ruling stays in force while it's under appeal.

@@ -36,7 +36,7 @@ fn is_consistent_after(make_edit: fn(edit Debate)) -> Bool {
   for point in [2, 1] { sitting.rule(point, :overruled) }
   sitting.appeal("cy", 1)
   for senator in ["ann", "bo"] { sitting.act(senator, :vote(1, :uphold)) }
-  sitting.challenge("di", "ann")
+  sitting.challenge("di", "ann", ground: :relevance)
   sitting.rule(3, :overruled)
   sitting.appeal("di", 3)
   sitting.challenge("cy", "bo")

@@ -1,8 +1,8 @@
 // A debate as it's saved, and what can be read from one. People appear in it by their account ids.
-import ../share/terms { Background, Motion, Pace }
+import ../share/terms { Background, Ground, Motion, Pace }
 import ./consistency { is_consistent }
 import ./matters { Appeal, Matter, Point, Ruling }
-import ./striking { should_be_struck }
+import ./striking { should_be_struck, was_rejected }
 
 // A senator speaks only once, so a speech is known by its speaker. Its words are saved apart.
 pub data Speech { speaker: Text, at: Moment }
@@ -113,4 +113,14 @@ pub fn Debate.is_struck(self, speaker: Str) -> Bool {
 
 fn Debate.is_overturned(self, ruling: Ruling) -> Bool {
   @decided_appeal(ruling.point.number) is some(appeal) and appeal.overturns()
+}
+
+// Whether the chamber has rejected a point against this speech on this ground.
+pub fn Debate.has_rejected(self, speaker: Str, ground: Ground) -> Bool {
+  claim result == was_rejected(self, speaker, ground)
+
+  @decided_appeals.any(appeal => {
+    complaint = appeal.ruling.point.complaint
+    complaint.speaker == speaker and complaint.ground == ground and appeal.rejects_point()
+  })
 }

@@ -2,6 +2,7 @@
 // both go by this.
 import ./acts { Act, Actor }
 import ./debate { Debate }
+import ./matters { Complaint }
 
 pub table Refusal    | message: Str {
   not_a_senator      | "Only a senator can do that."
@@ -14,6 +15,7 @@ pub table Refusal    | message: Str {
   time_is_not_up     | "The time isn't up yet."
   suspended          | "The debate is suspended. Try again once the pending business is settled."
   no_such_speech     | "There's no such speech in this debate."
+  already_decided    | "The chamber has already decided that ground for this speech."
   already_struck     | "That speech has already been struck."
   under_challenge    | "A challenge to that speech is already pending."
   already_challenged | "You've already raised a point of order about that speech."
@@ -42,7 +44,7 @@ pub fn refusal(debate: Debate, actor: Actor, act: Act, now: Moment) -> Refusal? 
     :leave_list => unless(debate.speaking_list.has(actor.id), :not_listed)
     :speak => speaking_refusal(debate, actor.id)
     :pass_over(speaker) => passing_refusal(debate, speaker, now)
-    :raise_point(complaint) => challenge_refusal(debate, actor.id, complaint.speaker)
+    :raise_point(complaint) => challenge_refusal(debate, actor.id, complaint)
     :rule(number, _, _) => ruling_refusal(debate, actor.id, number)
     :appeal(number, _, _) => appeal_refusal(debate, number, now)
     :vote(number, _) => voting_refusal(debate, actor.id, number)
@@ -81,8 +83,10 @@ fn passing_refusal(debate: Debate, speaker: Str, now: Moment) -> Refusal? {
   unless(now >= debate.deadline(), :time_is_not_up)
 }
 
-fn challenge_refusal(debate: Debate, senator: Str, speaker: Str) -> Refusal? {
+fn challenge_refusal(debate: Debate, senator: Str, complaint: Complaint) -> Refusal? {
+  Complaint { speaker, ground, .. } = complaint
   if not debate.has_spoken(speaker) { return :no_such_speech }
+  if debate.has_rejected(speaker, ground) { return :already_decided }
   if debate.is_challenged(speaker) { return :under_challenge }
   if debate.is_struck(speaker) { return :already_struck }
   unless(

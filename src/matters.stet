@@ -47,6 +47,9 @@ pub fn Appeal.overturns(self) -> Bool {
   @votes(:overturn) > @votes(:uphold)
 }
 
+// Whether the result goes against whoever raised the point, whichever way the chair had ruled.
+pub fn Appeal.rejects_point(self) -> Bool { (@ruling.verdict is :sustained) == @overturns() }
+
 // Whether the result would be the same however the missing votes were cast.
 pub fn Appeal.is_certain(self) -> Bool {
   lead = @votes(:overturn) - @votes(:uphold)

@@ -1,5 +1,6 @@
 // The pile of pending business, with what one user can do about each matter in it.
 import server/backend { User }
+import ../share/terms { Ground }
 import ./access
 import ./debate { Debate }
 import ./matters { Complaint }
@@ -38,7 +39,9 @@ pub fn pile(db: State, user: User, debate: Debate, now: Moment) -> List<Pending>
 // The ids of the speakers whose speeches the user may raise a point of order about.
 pub fn open_to_challenge(user: User, debate: Debate, now: Moment) -> List<Text> {
   debate.speeches.map(speech => speech.speaker).filter(speaker => {
-    complaint = Complaint { speaker, ground: :relevance, reason: any_reason }
+    // The grounds that are still open are all treated alike, so any one of them will do.
+    ground = Ground.all.first_where(it => not debate.has_rejected(speaker, it)) else return false
+    complaint = Complaint { speaker, ground, reason: any_reason }
     access.may(user, debate, :raise_point(complaint), now)
   })
 }

@@ -1,4 +1,4 @@
-import ../share/terms { Pace, Verdict }
+import ../share/terms { Ground, Pace, Verdict }
 import ./in_order { Refusal }
 import ./matters { Complaint }
 
@@ -218,8 +218,8 @@ pub fn Sitting.act(edit self, id: Str, act: Act) {
   @debate = apply(@debate, actor_named(id), act, @now)
 }
 
-pub fn Sitting.challenge(edit self, raiser: Str, speaker: Str) {
-  @act(raiser, :raise_point(Complaint { speaker, ground: :decorum, reason: "That was rude." }))
+pub fn Sitting.challenge(edit self, raiser: Str, speaker: Str, ground: Ground = :decorum) {
+  @act(raiser, :raise_point(Complaint { speaker, ground, reason: "That was rude." }))
 }
 
 pub fn Sitting.rule(edit self, point: Int, verdict: Verdict) {

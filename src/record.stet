@@ -1,5 +1,6 @@
 // The speeches that have been made in a debate, and what has been decided about each.
 import server/backend { User }
+import ../share/terms { Ground }
 import ./access
 import ./account { name_of }
 import ./consistency { is_consistent }
@@ -18,6 +19,7 @@ pub data ShownSpeech {
   words: Text?,  // This is none if the user may not read them.
   is_struck: Bool,
   is_challenged: Bool,
+  rejected_grounds: List<Ground>,
   decisions: List<Decision>,
 }
 
@@ -38,6 +40,7 @@ export query speeches(user: User, db: State, id: Text) -> List<ShownSpeech> {
     words: access.words(db, user, id, speech.speaker),
     is_struck: debate.is_struck(speech.speaker),
     is_challenged: debate.is_challenged(speech.speaker),
+    rejected_grounds: Ground.all.filter(ground => debate.has_rejected(speech.speaker, ground)),
     decisions: decisions(db, user, debate, speech.speaker),
   })
 }

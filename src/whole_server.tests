@@ -3,12 +3,14 @@
 import calls { ExportCall }
 import random
 import server/scenarios { kill, start, wait }
+import ../share/terms { Ground }
 import ./account { signed_in }
 import ./acts { Act }
 import ./agenda
 import ./floor
 import ./in_order { everyone, Model, some_move }
 import ./main { play }
+import ./matters { Complaint }
 import ./overview
 import ./people
 import ./record
@@ -72,6 +74,11 @@ fn check_overview(chamber: Chamber, model: Model, viewer: Str) {
     + shown.pile.map(it => (it.may_close, Act.close_vote(it.number)))
 
   for (is_offered, act) in offers { expect is_offered == model.would_accept(viewer, act) }
+  for speaker in model.spoken {
+    expect shown.open_to_challenge.has(chamber.id_of(speaker)) == Ground.all.any(ground => {
+      model.would_accept(viewer, :raise_point(Complaint { speaker, ground, reason: "No." }))
+    })
+  }
 }
 
 fn check_speeches(chamber: Chamber, model: Model, viewer: Str) {
@@ -80,6 +87,8 @@ fn check_speeches(chamber: Chamber, model: Model, viewer: Str) {
   for speech in speeches {
     is_hidden = model.hides(speech.speaker, viewer)
     expect speech.is_struck == model.is_struck(speech.speaker)
+    expect speech.rejected_grounds
+      == Ground.all.filter(it => model.has_rejected(speech.speaker, it))
     expect speech.words == if is_hidden { none } else { some(words_of(speech.speaker)) }
   }
 }

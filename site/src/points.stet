@@ -22,15 +22,24 @@ pub view PointDialog(id: Text, speech: ShownSpeech, on.close) {
       <fieldset name="ground">
         <legend>"Which rule did {speech.speaker}'s speech break?"</legend>
         for ground in Ground.all {
+          is_closed = speech.rejected_grounds.has(ground)
           <label>
             <input
               type="radio"
               name="ground"
               value={ground.name}
               aria-label={ground.title}
+              disabled={is_closed}
               required
             />
-            <span><b>"{ground.title}. "</b>{ground.wording}</span>
+            <span class.muted={is_closed}>
+              <b>"{ground.title}. "</b>
+              if is_closed {
+                "The chamber has already decided this ground."
+              } else {
+                {ground.wording}
+              }
+            </span>
           </label>
         }
       </fieldset>

@@ -24,6 +24,9 @@ view RulesScreen() at "/rules" in Shell {
         "Each debate has a time limit. A ruling can be appealed for that long. A speaker or a vote gets at least that long, and gets it afresh after an interruption."
       </p>
       <p>
+        "If a vote goes against a point, nobody may raise that ground against that speech again."
+      </p>
+      <p>
         "A struck speech is hidden from observers, and so are the reasons given about it. Senators can still read it, crossed out."
       </p>
     </section>
