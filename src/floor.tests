@@ -41,6 +41,16 @@ test "a late speech counts until the chair passes over its speaker" {
   })
 }
 
+test "a speech can still be challenged if the chair tries to adjourn a second later" {
+  play(() => {
+    Senate { debate, chair, ann, bo, cy, di } = in_session()
+    wait(1s)
+    expect chair.refusal(Server.floor.adjourn(debate, [bo.id, di.id, cy.id]))
+      == "The debate can't be adjourned until one time limit after its latest speech."
+    bo.send(Server.floor.raise_point(debate, ann.id, :decorum, "Rude."))
+  })
+}
+
 test "an observer can't take part, and a visitor can't even read" {
   play(() => {
     (debate, observer) = (in_session().debate, seat("Olga", :observer))

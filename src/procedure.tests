@@ -186,6 +186,46 @@ test "the chair can't escape a challenge by adjourning" {
   expect sitting.act("cy", :speak) fails Refusal.adjourned
 }
 
+test "the chair can adjourn from exactly one time limit after the latest speech" {
+  var sitting = Sitting()
+  if each(false, true) {
+    sitting.now += 2m
+    sitting.act("bo", :speak)
+  }
+
+  sitting.now += 179s
+  sitting.act("ed", :join_list)
+  sitting.act("cy", :leave_list)
+  adjourn = Act.adjourn(copy sitting.debate.speaking_list)
+  expect sitting.act("chair", adjourn) fails _
+  sitting.now += 1s
+  sitting.act("chair", adjourn)
+}
+
+test "a debate in which nobody has spoken can be adjourned at once" {
+  now = Moment.epoch()
+  var sitting = Sitting { debate: Debate("Tea", "", :meeting, "chair", now), now }
+  sitting.act("chair", :adjourn([]))
+}
+
+test "the wait after a speech is the same if it has been struck for good" {
+  var sitting = Sitting()
+  sitting.now += 10s
+  sitting.challenge("bo", "ann")
+  sitting.now += 10s
+  sitting.rule(1, :sustained)
+  sitting.appeal("ann", 1)
+  sitting.now += 40s
+  for senator in ["bo", "di"] { sitting.act(senator, :vote(1, :uphold)) }
+  expect sitting.debate.is_struck("ann") and not sitting.debate.is_suspended()
+
+  adjourn = Act.adjourn(["bo", "cy", "di"])
+  sitting.now = Moment.epoch() + 179s
+  expect sitting.act("chair", adjourn) fails _
+  sitting.now += 1s
+  sitting.act("chair", adjourn)
+}
+
 test "another chair can take over, even during an interruption" {
   var sitting = two_points()
   expect sitting.act(each("ann", "observer"), :take_chair) fails Refusal.not_a_chair
