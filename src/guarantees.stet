@@ -159,9 +159,20 @@ pub proof fn another_chair_can_take_over(debate: Debate, deputy: Actor, now: Mom
 pub proof fn the_chair_can_adjourn_once_all_is_final(debate: Debate, chair: Actor, now: Moment) {
   require is_consistent(debate)
   claim (refusal(debate, chair, :adjourn(debate.speaking_list), now) is none)
-    == (is_presiding(debate, chair) and debate.pile.is_empty() and every ruling in debate.rulings {
-      now >= ruling.at + debate.pace.limit or has_been_appealed(debate, ruling)
-    })
+    == (is_presiding(debate, chair)
+      and debate.pile.is_empty()
+      and (every speech in debate.speeches { now >= speech.at + debate.pace.limit })
+      and every ruling in debate.rulings {
+        now >= ruling.at + debate.pace.limit or has_been_appealed(debate, ruling)
+      })
+}
+
+// Whatever anyone does, a senator who objects to a speech in time isn't told that it's too late.
+pub proof fn no_act_cuts_off_a_timely_point(debate: Debate, actor: Actor, act: Act, now: Moment, senator: Actor, complaint: Complaint) {
+  require any speech in debate.speeches { speech.speaker == complaint.speaker and now < speech.at + debate.pace.limit }
+  claim if apply(debate, actor, act, now) returns next {
+    refusal(next, senator, :raise_point(complaint), now) is not some(:adjourned)
+  }
 }
 
 // ## Who must act now

@@ -162,6 +162,7 @@ pub data Model {
   accepted: Int = 0,
   clock: Int = 0,
   time_up: Int = 180,
+  last_spoken_at: Int = 0,
 }
 
 pub fn Model.pending(self) -> List<Int> {
@@ -253,14 +254,20 @@ fn Model.accepts_on_floor(edit self, who: Str, act: Act) -> Bool {
   match act {
     :join_list if not @list.has(who) and not @spoken.has(who) => @list.push(who)
     :leave_list if @list.has(who) => @list.retain(it => it != who)
-    :speak if @list.first() == who => @spoken.push(@list.remove(0))
+    :speak if @list.first() == who => {
+      @spoken.push(@list.remove(0))
+      @last_spoken_at = @clock
+    }
     :pass_over(speaker) if @list.first() == speaker and @clock >= @time_up => _ = @list.remove(0)
-    :adjourn(unheard) if unheard == @list and not @cases.any(it => it.is_appealable(@clock)) =>
-      @is_adjourned = true
+    :adjourn(unheard) if unheard == @list and @has_waited_to_adjourn() => @is_adjourned = true
     else => return false
   }
 
   true
+}
+
+fn Model.has_waited_to_adjourn(self) -> Bool {
+  @clock - @last_spoken_at >= 180 and not @cases.any(it => it.is_appealable(@clock))
 }
 
 fn Model.accepts_point(edit self, raiser: Str, complaint: Complaint) -> Bool {

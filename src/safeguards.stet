@@ -241,6 +241,12 @@ pub fn adjourns_cleanly(change: Change) -> Bool {
   })
 }
 
+pub fn leaves_time_to_challenge(change: Change) -> Bool {
+  Change { was, next, now, .. } = change
+  if was.is_adjourned or not next.is_adjourned { return true }
+  next.speeches.all(speech => now >= speech.at + was.pace.limit)
+}
+
 // ## The minutes
 
 // The top matters come last, since comparing their rolls is slow, and stalls the proof.

@@ -153,6 +153,12 @@ pub State is saved_state.Stored {
     )
     proved require kept_ending
 
+    kept_last_word = tx.keeps_rule(
+      "a debate stays open for a time limit after each speech",
+      all_edits(before, after, tx, safeguards.leaves_time_to_challenge),
+    )
+    proved require kept_last_word
+
     kept_terms = tx.keeps_rule(
       "the motion and the time limit never change",
       all_edits(before, after, tx, safeguards.keeps_terms),

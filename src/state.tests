@@ -223,6 +223,17 @@ test "adjourning cuts off no challenge, and is final" {
   expect broken_by(sitting, "chair", debate => debate.is_adjourned = false) == rule
 }
 
+test "a debate stays open for a time limit after each speech" {
+  rule = "a debate stays open for a time limit after each speech"
+  var sitting = Sitting()
+  sitting.now += 2m
+  sitting.act("bo", :speak)
+  sitting.now += 179s
+  expect broken_by(sitting, "chair", debate => debate.is_adjourned = true) == rule
+  sitting.now += 1s
+  expect broken_by(sitting, "chair", debate => debate.is_adjourned = true) is none
+}
+
 test "the motion and the time limit never change" {
   rule = "the motion and the time limit never change"
   expect broken_by(Sitting(), "chair", debate => debate.motion = "Scrap the night bus") == rule
