@@ -31,7 +31,7 @@ None.
 
 ### The record
 14. No speech, ruling, result or line of the minutes is ever edited or removed. The minutes have every act, in order, and get no line without one.
-15. A debate isn't adjourned while anything is pending or a ruling can still be appealed. Once adjourned, it never changes.
+15. A debate isn't adjourned while anything is pending or a ruling can still be appealed, or less than one time limit after its latest speech, whatever has become of that speech. Once adjourned, it never changes.
 16. A debate opens empty. Its motion, background and time limit never change.
 17. A speech, point, ruling or appeal bears the name of whoever made it, and the time that they did. No two points in a debate share a number.
 
@@ -60,4 +60,5 @@ None.
 - Nobody is named as having to act who can't. If the chair is a party to the top point, or has been demoted or disabled, the other chairs are called on to take over.
 - A senator who is disabled or given another role keeps their place on the speaking list and on an appeal's roll, in case they return. So the chamber may have to wait out their time.
 - A speech has up to 4,000 characters. A point, a ruling and an appeal each need a reason, of up to 600.
+- The chair may adjourn from exactly one time limit after the latest speech, or at once if there's none. Senators may go on speaking meanwhile, and only a new speech restarts that wait. The chair reads when it ends beside the Adjourn button.
 - The chair may adjourn with senators still on the speaking list, and is warned first.

@@ -45,6 +45,12 @@ pub fn Debate.has_spoken(self, senator: Str) -> Bool {
 // When the time is up for whoever has to act now.
 pub fn Debate.deadline(self) -> Moment { @waiting_since + @pace.limit }
 
+// When the wait to adjourn after the latest speech will be over, or none if there's no such wait.
+pub fn Debate.speech_wait_end(self, now: Moment) -> Moment? {
+  end = (try @speeches.map(speech => speech.at).max()) + @pace.limit
+  if now < end { end } else { none }
+}
+
 pub fn Debate.is_suspended(self) -> Bool { not @pile.is_empty() }
 
 // How many levels down the debate is. An appeal is one level above the point that it arose from.

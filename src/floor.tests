@@ -114,6 +114,7 @@ test "of an adjournment and a point of order that race, just one is accepted" {
     debate = chair.send(Server.agenda.open("Tea", "", :meeting))
     ann.send(Server.floor.join_list(debate))
     ann.send(Server.floor.speak(debate, "Tea is for fools."))
+    wait(3m)
     statuses = simulate(only: [], () => tasks.map_index(2, i => match i {
       0 => chair.post_call(Server.floor.adjourn(debate, [])).status()
       else =>

@@ -168,8 +168,18 @@ pub proof fn the_chair_can_adjourn_once_all_is_final(debate: Debate, chair: Acto
 }
 
 // Whatever anyone does, a senator who objects to a speech in time isn't told that it's too late.
-pub proof fn no_act_cuts_off_a_timely_point(debate: Debate, actor: Actor, act: Act, now: Moment, senator: Actor, complaint: Complaint) {
-  require any speech in debate.speeches { speech.speaker == complaint.speaker and now < speech.at + debate.pace.limit }
+pub proof fn no_act_cuts_off_a_timely_point(
+  debate: Debate,
+  actor: Actor,
+  act: Act,
+  now: Moment,
+  senator: Actor,
+  complaint: Complaint,
+) {
+  require any speech in debate.speeches {
+    speech.speaker == complaint.speaker and now < speech.at + debate.pace.limit
+  }
+
   claim if apply(debate, actor, act, now) returns next {
     refusal(next, senator, :raise_point(complaint), now) is not some(:adjourned)
   }

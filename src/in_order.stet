@@ -30,6 +30,7 @@ pub table Refusal    | message: Str {
   already_presiding  | "You're already in the chair."
   open_to_appeal     | "The debate can't be adjourned while a ruling may still be appealed."
   list_has_changed   | "The speaking list has just changed. Look at it before you adjourn."
+  recent_speech      | "The debate can't be adjourned until one time limit after its latest speech."
   adjourned          | "This debate has been adjourned."
 }
 
@@ -121,7 +122,8 @@ fn closing_refusal(debate: Debate, number: Int, now: Moment) -> Refusal? {
 
 fn adjournment_refusal(debate: Debate, unheard: [Text], now: Moment) -> Refusal? {
   if debate.rulings.any(ruling => debate.is_open_to_appeal(ruling, now)) { return :open_to_appeal }
-  unless(unheard == debate.speaking_list, :list_has_changed)
+  if unheard != debate.speaking_list { return :list_has_changed }
+  unless(debate.speech_wait_end(now) is none, :recent_speech)
 }
 
 fn unless(is_allowed: Bool, reason: Refusal) -> Refusal? {

@@ -29,6 +29,7 @@ pub data Overview {
   may_speak: Bool,
   may_take_chair: Bool,
   may_adjourn: Bool,
+  speech_wait_end: Moment?,
 }
 
 // A query that takes `db` can't read the accounts, so this one fetches both.
@@ -75,5 +76,6 @@ pub fn build(user: User, db: State, accounts: Members, now: Moment, id: Str) -> 
     may_speak: access.may(user, debate, :speak, now),
     may_take_chair: access.may(user, debate, :take_chair, now),
     may_adjourn: access.may(user, debate, :adjourn(debate.speaking_list), now),
+    speech_wait_end: debate.speech_wait_end(now),
   }
 }

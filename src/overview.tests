@@ -91,6 +91,7 @@ test "an observer reads the debate, and is offered nothing to do" {
 test "the chair is warned of who won't be heard, and stopped if that has just changed" {
   play(() => {
     Senate { debate, chair, bo, cy, .. } = in_session()
+    wait(3m)
     bench = chair.watch(debate)
     bench.click("Adjourn")
     expect bench.is_visible("3 senators on the list won't be heard, and it can't be reopened.")
@@ -99,6 +100,7 @@ test "the chair is warned of who won't be heard, and stopped if that has just ch
     bench.click("End the debate")
     expect bench.is_visible("The speaking list has just changed. Look at it before you adjourn.")
 
+    wait(3m)
     bench.click("Adjourn")
     bench.click("End the debate")
     for tab in [bench, cy.watch(debate)] {
@@ -143,6 +145,25 @@ test "the chair can read why they can't adjourn, with no mouse" {
     wait(3m + 5s)
     expect tab.is_enabled("Adjourn") and not tab.is_visible(why)
   })
+}
+
+test "the chair reads how long the latest speech holds off adjourning, and needn't reload" {
+  set_time_limit(2m)
+  play(() => {
+    Senate { debate, chair, bo, .. } = in_session()  // Ann spoke at 9:00:00.
+    tab = chair.watch(debate)
+    expect tab.is_disabled("Adjourn") and tab.texts(css(".wait")) == [waiting_until("9:03:00")]
+    wait(2m)
+    bo.send(Server.floor.speak(debate, "I walk."))
+    wait(179s)
+    expect tab.is_disabled("Adjourn") and tab.texts(css(".wait")) == [waiting_until("9:05:00")]
+    catch_up()
+    expect tab.is_enabled("Adjourn") and tab.count(css(".wait")) == 0
+  })
+}
+
+fn waiting_until(time: Str) -> Text {
+  "You can't adjourn until Mar 1, 2027, {time} AM, one time limit after the latest speech."
 }
 
 // A keyboard can't reach a tooltip, so each has to repeat what's written elsewhere. The roll call

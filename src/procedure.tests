@@ -197,7 +197,7 @@ test "the chair can adjourn from exactly one time limit after the latest speech"
   sitting.act("ed", :join_list)
   sitting.act("cy", :leave_list)
   adjourn = Act.adjourn(copy sitting.debate.speaking_list)
-  expect sitting.act("chair", adjourn) fails _
+  expect sitting.act("chair", adjourn) fails Refusal.recent_speech
   sitting.now += 1s
   sitting.act("chair", adjourn)
 }
@@ -221,7 +221,7 @@ test "the wait after a speech is the same if it has been struck for good" {
 
   adjourn = Act.adjourn(["bo", "cy", "di"])
   sitting.now = Moment.epoch() + 179s
-  expect sitting.act("chair", adjourn) fails _
+  expect sitting.act("chair", adjourn) fails Refusal.recent_speech
   sitting.now += 1s
   sitting.act("chair", adjourn)
 }

@@ -1,5 +1,6 @@
 // What a chair can do to a debate as a whole.
 import icons { Icon }
+import locale
 import widgets/dialog
 import ../../src/floor
 import ../../src/overview { Overview }
@@ -31,8 +32,13 @@ pub view ChairButtons(debate: Overview) {
     <button disabled={not debate.may_adjourn} on.click={await adjourn()}>
       <Icon name={icons.gavel}/>"Adjourn"
     </button>
-    if not debate.may_adjourn {
+    if not debate.pile.is_empty() or not debate.open_to_appeal.is_empty() {
       <small class="muted wait">"You can adjourn once nothing is pending or open to appeal."</small>
+    }
+    if debate.speech_wait_end is some(end) {
+      <small class="muted wait">
+        "You can't adjourn until {locale.date_time(end, :medium, :medium)}, one time limit after the latest speech."
+      </small>
     }
   }
 }

@@ -21,7 +21,7 @@ view RulesScreen() at "/rules" in Shell {
         "Only the topmost matter can be acted on, and a new point or appeal always goes on top. When the last one is settled, the floor returns to the same speaker, with the list in the same order."
       </p>
       <p>
-        "Each debate has a time limit. A ruling can be appealed for that long. A speaker or a vote gets at least that long, and gets it afresh after an interruption."
+        "Each debate has a time limit. A ruling can be appealed for that long. A speaker or a vote gets at least that long, and gets it afresh after an interruption. The chair can't adjourn for that long after a speech."
       </p>
       <p>
         "If a vote goes against a point, nobody may raise that ground against that speech again."
