@@ -130,3 +130,7 @@ pub fn Debate.has_rejected(self, speaker: Str, ground: Ground) -> Bool {
     complaint.speaker == speaker and complaint.ground == ground and appeal.rejects_point()
   })
 }
+
+pub fn Debate.rejected_grounds(self, speaker: Str) -> List<Ground> {
+  Ground.all.filter(ground => @has_rejected(speaker, ground))
+}

@@ -58,7 +58,7 @@ pub proof fn any_senator_can_challenge_a_speech(
   complaint: Complaint,
   now: Moment,
 ) {
-  require is_seated(debate, senator)
+  require is_consistent(debate) and is_seated(debate, senator)
   require any speech in debate.speeches { speech.speaker == complaint.speaker }
   require every matter in debate.pile { matter.origin().complaint.speaker != complaint.speaker }
   require every ruling in debate.rulings { ruling.point.complaint.speaker != complaint.speaker }

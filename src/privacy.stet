@@ -6,13 +6,14 @@ import server/private_rows { Private }
 import ../share/terms { SpeechText }
 import ./acts { Act, Actor }
 import ./agenda { Agenda, OpenDebate, Summary }
-import ./consistency { is_consistent }
 import ./debate { Debate }
 import ./in_order { refusal }
 import ./minutes { MinutesPage }
 import ./overview { Overview }
 import ./record { ShownSpeech }
-import ./rewording { Rewording }
+import ./rewording {
+  is_secret, keeps_standings, Rewording, same_overview, same_speeches, same_turn,
+}
 import ./roles { Role }
 import ./state { State }
 
@@ -66,8 +67,16 @@ pub fn struck_reasons_change_no_reply(
   }
 
   before = outcome(() => reply_to(db, accounts, user, now, query))
+  spec earlier = db
   db.debates.put(id, rewording.debate(debate))
+  proof same_overview(earlier, db, accounts, user, now, id, debate, rewording)
+  proof same_speeches(earlier, db, user, id, debate, rewording)
   after = outcome(() => reply_to(db, accounts, user, now, query))
+  prove if query is :minutes(_, _) { identical(before, after) }
+  prove if query == :overview(id) { identical(before, after) }
+  prove if query == :speeches(id) { identical(before, after) }
+  prove if query is :overview(asked) and asked != id { identical(before, after) }
+  prove if query is :speeches(asked) and asked != id { identical(before, after) }
   proof_only(identical(before, after))
 }
 
@@ -85,6 +94,9 @@ pub proof fn reasons_change_no_entry_on_the_agenda(
     OpenDebate(db, accounts, user, id, rewording.debate(debate), now),
     OpenDebate(db, accounts, user, id, debate, now),
   )
+
+  keeps_standings(debate, rewording)
+  same_turn(db, accounts, user, now, debate, rewording)
 }
 
 // An observer can call the mutations too, and reads why they're refused.
@@ -97,12 +109,6 @@ pub proof fn reasons_change_no_refusal(
 ) {
   spec observer = Actor { id, role: :observer }
   claim refusal(rewording.debate(debate), observer, act, now) == refusal(debate, observer, act, now)
-}
-
-fn is_secret(user: User, debate: Debate, rewording: Rewording) -> Bool {
-  user.role == Role.observer.rank()
-    and is_consistent(debate)
-    and debate.is_struck(rewording.speaker)
 }
 
 type Reply =

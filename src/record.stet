@@ -40,7 +40,7 @@ export query speeches(user: User, db: State, id: Text) -> List<ShownSpeech> {
     words: access.words(db, user, id, speech.speaker),
     is_struck: debate.is_struck(speech.speaker),
     is_challenged: debate.is_challenged(speech.speaker),
-    rejected_grounds: Ground.all.filter(ground => debate.has_rejected(speech.speaker, ground)),
+    rejected_grounds: debate.rejected_grounds(speech.speaker),
     decisions: decisions(db, user, debate, speech.speaker),
   })
 }

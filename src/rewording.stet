@@ -1,7 +1,17 @@
-// A debate with other reasons given about one speech, for the proofs in privacy.stet.
-import ../share/terms { Reason }
+// A debate with other reasons given about one speech, and the lemmas about it that privacy.stet
+// uses. Nothing calls this code.
+import server/backend { User }
+import server/members { Members }
+import ../share/terms { Ground, Reason }
+import ./consistency { is_consistent }
 import ./debate { Debate }
 import ./matters { Appeal, Complaint, Matter, Point, Ruling }
+import ./overview
+import ./pending
+import ./record
+import ./roles { Role }
+import ./state { State }
+import ./turn
 
 // Puts `reason` in place of that of every point, ruling and appeal on this speaker's speech. Two
 // debates that differ only in those reasons are then the same.
@@ -28,12 +38,204 @@ fn Rewording.point(self, point: Point) -> Point {
   Point { ..point, complaint: Complaint { ..point.complaint, reason: @reason } }
 }
 
-pub fn Rewording.ruling(self, ruling: Ruling) -> Ruling {
+fn Rewording.ruling(self, ruling: Ruling) -> Ruling {
   if ruling.point.complaint.speaker != @speaker { return ruling }
   Ruling { ..ruling, point: @point(ruling.point), reason: @reason }
 }
 
-pub fn Rewording.appeal(self, appeal: Appeal) -> Appeal {
+fn Rewording.appeal(self, appeal: Appeal) -> Appeal {
   if appeal.ruling.point.complaint.speaker != @speaker { return appeal }
   Appeal { ..appeal, ruling: @ruling(appeal.ruling), reason: @reason }
+}
+
+// Whether the user is an observer, and the speech is struck. Every saved debate is consistent.
+pub fn is_secret(user: User, debate: Debate, rewording: Rewording) -> Bool {
+  user.role == Role.observer.rank()
+    and is_consistent(debate)
+    and debate.is_struck(rewording.speaker)
+}
+
+// ## What a rewording leaves alone
+
+pub proof fn keeps_standings(debate: Debate, rewording: Rewording) {
+  spec other = rewording.debate(debate)
+  claim every speaker: Text { other.is_struck(speaker) == debate.is_struck(speaker) }
+  claim every speaker: Text {
+    other.is_challenged(speaker) == debate.is_challenged(speaker)
+  }
+
+  claim every speaker: Text {
+    every ground: Ground {
+      other.has_rejected(speaker, ground) == debate.has_rejected(speaker, ground)
+    }
+  }
+
+  claim every speaker: Text {
+    identical(other.rejected_grounds(speaker), debate.rejected_grounds(speaker))
+  }
+}
+
+proof fn keeps_appeals(debate: Debate, rewording: Rewording) {
+  spec other = rewording.debate(debate)
+  claim every number: Int {
+    identical(
+      other.decided_appeal(number),
+      debate.decided_appeal(number).map(it => rewording.appeal(it)),
+    )
+  }
+
+  claim every number: Int { other.was_appealed(number) == debate.was_appealed(number) }
+}
+
+proof fn keeps_chosen_rulings(
+  debate: Debate,
+  rewording: Rewording,
+  chooses: fn(Ruling) -> Bool,
+  chooses_after: fn(Ruling) -> Bool,
+) {
+  require every ruling in debate.rulings {
+    chooses_after(rewording.ruling(ruling)) == chooses(ruling)
+  }
+
+  claim identical(
+    rewording.debate(debate).rulings.filter(chooses_after),
+    debate.rulings.filter(chooses).map(it => rewording.ruling(it)),
+  )
+}
+
+// ## Each part of a reply, after a rewording
+
+pub proof fn same_turn(
+  db: State,
+  accounts: Members,
+  user: User,
+  now: Moment,
+  debate: Debate,
+  rewording: Rewording,
+) {
+  claim identical(
+    turn.current(db, accounts, user, rewording.debate(debate), now),
+    turn.current(db, accounts, user, debate, now),
+  )
+}
+
+proof fn same_pile(db: State, user: User, now: Moment, debate: Debate, rewording: Rewording) {
+  require is_secret(user, debate, rewording)
+
+  spec before = pending.pile(db, user, debate, now)
+  spec after = pending.pile(db, user, rewording.debate(debate), now)
+  claim identical(before, after)
+
+  keeps_standings(debate, rewording)
+  prove every i in 0..before.size { identical(before[i], after[i]) }
+}
+
+proof fn same_open_to_appeal(
+  db: State,
+  user: User,
+  now: Moment,
+  debate: Debate,
+  rewording: Rewording,
+) {
+  require is_secret(user, debate, rewording)
+
+  spec other = rewording.debate(debate)
+  spec before = pending.open_to_appeal(db, user, debate, now)
+  spec after = pending.open_to_appeal(db, user, other, now)
+  claim identical(before, after)
+
+  keeps_standings(debate, rewording)
+  keeps_appeals(debate, rewording)
+  keeps_chosen_rulings(
+    debate,
+    rewording,
+    it => debate.is_open_to_appeal(it, now),
+    it => other.is_open_to_appeal(it, now),
+  )
+  prove every i in 0..before.size { identical(before[i], after[i]) }
+}
+
+proof fn same_decisions(db: State, user: User, speaker: Str, debate: Debate, rewording: Rewording) {
+  require is_secret(user, debate, rewording)
+
+  spec before = record.decisions(db, user, debate, speaker)
+  spec after = record.decisions(db, user, rewording.debate(debate), speaker)
+  claim identical(before, after)
+
+  keeps_standings(debate, rewording)
+  keeps_appeals(debate, rewording)
+  keeps_chosen_rulings(
+    debate,
+    rewording,
+    it => it.point.complaint.speaker == speaker,
+    it => it.point.complaint.speaker == speaker,
+  )
+  prove every i in 0..before.size { identical(before[i], after[i]) }
+}
+
+pub spec fn is_reworded(
+  db: State,
+  other: State,
+  id: Str,
+  debate: Debate,
+  rewording: Rewording,
+) -> Bool {
+  identical(db.names, other.names)
+    and identical(db.words, other.words)
+    and identical(db.debates.row(id), some(debate))
+    and identical(other.debates.row(id), some(rewording.debate(debate)))
+}
+
+pub proof fn same_overview(
+  db: State,
+  other: State,
+  accounts: Members,
+  user: User,
+  now: Moment,
+  id: Str,
+  debate: Debate,
+  rewording: Rewording,
+) {
+  require is_secret(user, debate, rewording) and is_reworded(db, other, id, debate, rewording)
+
+  spec before = overview.build(user, db, accounts, now, id)
+  spec after = overview.build(user, other, accounts, now, id)
+  claim identical(before, after)
+
+  same_turn(db, accounts, user, now, debate, rewording)
+  same_pile(db, user, now, debate, rewording)
+  same_open_to_appeal(db, user, now, debate, rewording)
+  keeps_standings(debate, rewording)
+  prove identical(before.turn, after.turn)
+  prove identical(before.pile, after.pile)
+  prove identical(before.open_to_appeal, after.open_to_appeal)
+  prove identical(before.open_to_challenge, after.open_to_challenge)
+  prove identical(before.speaking_list, after.speaking_list)
+}
+
+pub proof fn same_speeches(
+  db: State,
+  other: State,
+  user: User,
+  id: Text,
+  debate: Debate,
+  rewording: Rewording,
+) {
+  require is_secret(user, debate, rewording) and is_reworded(db, other, id, debate, rewording)
+
+  spec before = record.speeches(user, db, id)
+  spec after = record.speeches(user, other, id)
+  claim identical(before, after)
+
+  keeps_standings(debate, rewording)
+  prove every speech in debate.speeches {
+    identical(
+      record.decisions(db, user, debate, speech.speaker),
+      record.decisions(other, user, rewording.debate(debate), speech.speaker),
+    )
+  } by {
+    same_decisions(db, user, speech.speaker, debate, rewording)
+  }
+
+  prove every i in 0..before.size { identical(before[i], after[i]) }
 }
