@@ -367,6 +367,20 @@ test "an appeal's voters are the sitting senators" {
   expect is_roll_of([ann, bo, cy, di, unseated])
 }
 
+// A start checks that each saved debate is consistent, and the other rules only judge changes.
+test "a debate saved with a repeated ground or a quick adjournment opens, and can go on" {
+  var sitting = under_appeal()
+  for senator in ["ann", "bo", "di"] { sitting.act(senator, :vote(1, :overturn)) }
+  expect is_consistent(Debate { ..sitting.debate, is_adjourned: true })
+
+  sitting.challenge("di", "ann", ground: :bylaws)
+  edit_point(edit sitting.debate, point => point.complaint.ground = :decorum)
+  expect is_consistent(sitting.debate)
+  expect broken_after(sitting, "chair", :rule(2, :sustained, "Yes."), _ => {}) is none
+  sitting.rule(2, :sustained)
+  expect is_consistent(sitting.debate) and sitting.debate.is_struck("ann")
+}
+
 // ## Helpers
 
 // The chair has just ruled on Cy's point about Ann's speech.

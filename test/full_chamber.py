@@ -81,6 +81,8 @@ def hold_sitting():
     assert overview["pile"] == []
     assert [senator["name"] for senator in overview["speaking_list"]] == ["Person 61", "Person 62"]
     assert [(speech["is_struck"], speech.get("words")) for speech in speeches] == [(True, None)] * SPEAKERS
+    assert REASON not in str([overview, speeches])
+    assert str(chair.call("record/speeches", id=debate)).count(REASON) >= 3 * SPEAKERS
 
 
 settings = {"ADMIN_EMAIL": "admin@example.com", "ADMIN_PASSWORD": PASSWORD, "SMTP": "log"}
