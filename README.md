@@ -22,12 +22,12 @@ That needs Node 22.15 or later. Sign in at http://127.0.0.1:8081, invite some se
 - The clock restarts just when the pile grows or shrinks, or the floor passes to someone else.
 - Only the top of the pile changes. A point leaves it just when it's ruled on, and an appeal just when it's decided.
 - From the first interruption until the last is settled, no speech is added and the speaking list stays as it was.
-- Only senators raise points, appeal and vote. A point is about a speech that's neither struck nor under challenge, and that its raiser hasn't challenged before.
+- Only senators raise points, appeal and vote. A point is about a speech that's neither struck nor under challenge, and that its raiser hasn't challenged before. Its ground isn't one that the chamber has rejected for that speech.
 - Only the chair who is presiding rules, and never on their own speech or point.
 - A ruling is appealed at most once, and only in time. The roll is just the senators who are neither disabled nor still invited. Each casts only their own vote, once. A vote ends early only if its result is certain.
 - A speech, point, ruling or appeal bears its maker's name and the time that it was made, and a speech is saved together with its words.
 - No speech, ruling, result or line of the minutes is edited or removed, and a debate's minutes grow, at their end, just when it changes.
-- A debate isn't adjourned while anything is pending or open to appeal. Neither it nor its minutes change afterward.
+- A debate isn't adjourned while anything is pending or open to appeal, or less than one time limit after any of its speeches. Neither it nor its minutes change afterward.
 
 **Proved of every saved debate** (src/consistency.stet). A start also checks this of what another release saved, and the server won't start if it's false. Several proofs below rest on it.
 - No senator is on the list twice, has two speeches, or is on the list after speaking.
@@ -35,6 +35,7 @@ That needs Node 22.15 or later. Sign in at http://127.0.0.1:8081, invite some se
 
 **Proved of the procedure** (src/guarantees.stet, src/striking.stet, and the claims beside the code).
 - A speech is struck just when a point against it was sustained and not overturned, or overruled and then overturned. Nothing but a ruling or a result on that speech strikes or restores it.
+- A ground is closed for a speech just when an appeal on it ended with a sustained point overturned, or an overruled point upheld. While a speech stands, no complaint about it that went to a vote can be made again.
 - Joining or leaving the list, a speech, a point, an appeal, a vote, passing over a speaker, taking the chair and adjourning are each accepted when NOTES.md allows them. The hourly limit on joining, taking the chair and opening debates comes before the procedure, and is only tested. The chair can rule on the top point unless it's their own case, and they or a senator can close the top vote once its time is up.
 - The procedure doesn't crash, and records the complaint, verdict, reason or ballot that it was given.
 - A new speaker, and a speaker or a vote that was interrupted, gets the whole time limit.
@@ -44,11 +45,12 @@ That needs Node 22.15 or later. Sign in at http://127.0.0.1:8081, invite some se
 
 **Proved of the queries.** What the page draws from their replies is only tested.
 - The list of speeches marks just the struck ones, and a debate's summary counts them. The overview has the whole pile and the speaking list in their order, and says whether it's the reader's turn.
-- No reply to an observer, and no refusal, depends on a struck speech's words (src/privacy.stet). That covers the five queries about debates, but not timing, or a reason that quotes the speech. Only one function can read a speech's words, and it gives them to everyone else as they were saved.
+- No reply to an observer, and no refusal, depends on a struck speech's words (src/privacy.stet). That covers the five queries about debates, but not timing. Only one function can read a speech's words, and it gives them to everyone else as they were saved.
+- The reasons given about a struck speech make no difference to the overview, the speeches or the minutes that an observer reads, to a debate's entry on the agenda, or to why an observer's act is refused. Three things are only tested: gathering those entries into the agenda's lists, that no reason is copied into the minutes as they're written, and that every other reason reaches every reader.
 
 **Only checked at each save,** and tested: that only an admin sets someone else's name.
 
-**Only tested:** that a vote ends as soon as its result is certain, that no act can be repeated without limit, which buttons a screen offers, the wording of the minutes, accounts and who may see an email address, that a visitor or a disabled user gets nothing, and everything on the page. The tests compare both the procedure and the whole server with a plain model, as roles and chairs change. They break each safeguard on purpose, and play out old screens, races, lost replies, crashes and a chamber of 62 senators.
+**Only tested:** that a vote ends as soon as its result is certain, that no act can be repeated without limit, which buttons and grounds a screen offers, the time that the chair is told to wait until, the wording of the minutes, accounts and who may see an email address, that a visitor or a disabled user gets nothing, and everything on the page. The tests compare both the procedure and the whole server with a plain model, as roles and chairs change. They break each safeguard on purpose, and play out old screens, races, lost replies, crashes and a chamber of 62 senators.
 
 ## The code
 
