@@ -1,15 +1,15 @@
 # Notes
 
 ## Open questions
-None.
+- Should an opponent be better off staying away? With three of six For, the motion is undecided if the others don't vote, and carried if one of them votes Against, since that makes the quorum. That's what the ticket says, so it's what happens.
 
 ## Rules that must always hold
 
 ### Who may see and do what
 - **A visitor** who hasn't signed in sees no debate.
 - **An observer** reads the debates and their minutes, and takes no part. Everyone who joins starts as one. While a speech is struck, nothing that an observer is sent depends on its words, or on the reason given for any point, ruling or appeal on it. They still see each ground, who acted, the verdicts and the votes.
-- **A senator** also joins speaking lists, speaks, raises points of order, appeals and votes, and can still read a struck speech and its reasons.
-- **A chair** opens debates. In one that they preside over, they rule, pass over a speaker and adjourn. A chair doesn't speak or vote.
+- **A senator** also joins speaking lists, speaks, raises points of order, appeals, moves to close debate and votes, and can still read a struck speech and its reasons.
+- **A chair** opens debates. In one that they preside over, they rule, pass over a speaker, put the question and adjourn. A chair doesn't speak or vote.
 - **An admin** can do what a chair can. Only an admin gives out roles, invites or disables people, and sees email addresses.
 
 ### The floor
@@ -21,9 +21,9 @@ None.
 4. Only the topmost pending matter can be acted on. What's under it stays just as it was.
 5. While anything is pending, no speech is accepted and the speaking list doesn't change. So the floor returns to the same speaker, with the list in its former order.
 6. Only the debate's chair rules on a point of order, and never on their own speech or their own point.
-7. No matter is dropped. A point leaves the pile only with a ruling, and an appeal only with a result.
+7. No matter is dropped. A point leaves the pile only with a ruling, and an appeal or any other vote only with a result.
 8. A ruling is appealed at most once.
-9. Each senator has one vote on an appeal. Nobody else can cast it, and it can't be changed.
+9. Each senator on a vote's roll has one ballot in it. Nobody else can cast it, it can't be changed, and it counts only in the vote that they were looking at.
 10. A vote ends before its time is up only if the missing votes couldn't change the result.
 11. A ruling is overturned only if more vote to overturn it than to uphold it. A tie upholds it.
 12. A speech is struck just when a point against it was sustained and not overturned, or was overruled and then overturned.
@@ -35,30 +35,42 @@ None.
 16. A debate opens empty. Its motion, background and time limit never change.
 17. A speech, point, ruling or appeal bears the name of whoever made it, and the time that they did. No two points in a debate share a number.
 
+### Deciding the motion
+18. A motion is decided at most once, only with a quorum, and just as its ballots say. The decision never changes. A quorum is ballots from more than half of the roll, abstentions included. The motion is carried if more vote For than Against, and is otherwise lost.
+19. No vote on the motion opens while a senator is waiting to speak, unless the chamber has just voted to close debate. That takes a quorum, at least one For, and at least twice as many For as Against.
+20. Once the motion is decided, no speech is accepted, the speaking list doesn't change, and neither vote opens again.
+
 ## Other rules that a user would notice
 - Anyone who makes an account may read the debates, as at an open meeting.
-- There's no vote on the motion itself. A debate ends when its chair adjourns it.
+- While nothing is pending, a senator may move to close debate, once in each debate, whatever comes of it. Moving isn't a ballot. That vote ends as soon as its outcome is certain, and if it carries, the vote on the motion opens at once, with a roll and a time limit of its own.
+- The chair may put the question when nothing is pending, the speaking list is empty, the debate has been open for one time limit, and there's a senator to vote. A ruling that could still be appealed isn't pending.
+- The vote on the motion ends early only when its whole roll has voted. Without a quorum nothing is decided, debate resumes even if it had been closed, and a later vote starts afresh.
+- If no senator is left when debate is closed, the vote on the motion opens all the same, and can be closed without a quorum once its time is up.
+- A count gives For and then Against, whichever won. A move to close debate is said to fail for want of a quorum only if the missing ballots could have carried it.
+- Once the motion is decided, those on the list are shown as unheard and nobody is told to speak. Points and appeals go on until the chair adjourns.
+- A debate ends when its chair adjourns it. If the motion isn't decided, they're warned first, and the debate then reads "Not decided".
 - A speech can break six fixed rules, its grounds for a point of order, which the Rules screen lists. The last covers all of the senate's own bylaws.
-- A point of order may interrupt another point, or a vote. It goes on top of the pile, and is settled first.
+- A point of order or an appeal may interrupt a point, or any vote. It goes on top of the pile, and is settled first.
 - A ruling may be appealed for the debate's time limit, which its chair chooses when opening it. Business resumes as soon as the chair rules, and an appeal suspends it again.
 - An appeal needs no quorum. Once its time is up, the votes that were cast decide it, even if there's just one.
 - The chair can't stop points that are only meant to delay. One senator may challenge each speech and appeal each ruling, and each new point restarts an overdue vote or speech.
 - A senator who leaves the speaking list, or is passed over, may join it again at its end.
-- In any hour, one person may try to join a list, take a chair or open a debate 60 times in all. Nothing else is rationed, so that never stops a speech, point, ruling, appeal or vote. A restart clears the counts.
+- In any hour, one person may try to join a list, take a chair or open a debate 60 times in all. Nothing else is rationed, so that never stops a speech, point, ruling, appeal or vote. A restart clears the counts. The question may be put any number of times, but each vote that decides nothing lasts a whole time limit.
 - A speech can't be challenged while it's struck, or while a point or an appeal about it is pending. Each senator may challenge it once.
 - A ruling with no appeal closes no ground, and the bylaws count as one. A point that was raised before its ground was rejected is still ruled on, and may be appealed.
 - The form for a point doesn't let a senator choose a rejected ground, and says why. With all six rejected, no point is offered.
 - A speech may be challenged at any time until the debate is adjourned. Striking it doesn't give its speaker another turn.
 - Votes are public, by name, as they're cast. So are the reasons for points, rulings and appeals, except while their speech is struck. An observer's screen then says that they're withheld.
 - A ruling stays in force while it's under appeal.
-- The voters on an appeal are those who were senators when it was made, apart from any who were disabled or hadn't accepted their invitation. They have to be senators still when they vote, and may abstain.
+- A vote's roll is those who were senators when it opened, apart from any who were disabled or hadn't accepted their invitation. They have to be senators still when they vote, and may abstain.
 - A time limit is the least that people get. A late speech or vote counts until the chair passes over the speaker, or the chair or a senator closes the vote.
 - A speaker or a vote that was interrupted gets the whole time limit again.
 - Any chair may take over a debate at any moment, even from one who is present, and rule at once. The minutes record that.
 - An admin may preside, and may change anyone's role even then. The minutes don't record changes of role.
 - Two people may have the same name. No name can be changed, and the first admin's is "Admin".
 - Nobody is named as having to act who can't. If the chair is a party to the top point, or has been demoted or disabled, the other chairs are called on to take over.
-- A senator who is disabled or given another role keeps their place on the speaking list and on an appeal's roll, in case they return. So the chamber may have to wait out their time.
+- A senator who is disabled or given another role keeps their place on the speaking list and on a vote's roll, in case they return. So the chamber may have to wait out their time, and the quorum stays as it was.
 - A speech has up to 4,000 characters. A point, a ruling and an appeal each need a reason, of up to 600.
-- The chair may adjourn from exactly one time limit after the latest speech, or at once if there's none. Senators may go on speaking meanwhile, and only a new speech restarts that wait. The chair reads when it ends beside the Adjourn button.
+- The chair may adjourn from exactly one time limit after the latest speech, or at once if there's none. Senators may go on speaking meanwhile, and only a new speech restarts that wait. The chair reads when it ends beside the Adjourn button, once nothing is pending or open to appeal.
+- A disabled button gives one reason at a time, and a deadline is given by the clock as well as in round figures.
 - The chair may adjourn with senators still on the speaking list, and is warned first.
