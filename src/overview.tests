@@ -137,12 +137,17 @@ test "a tab in the background says when it's their turn" {
   })
 }
 
-test "the chair can read why they can't adjourn, with no mouse" {
+test "the chair can read why they can't adjourn, one reason at a time and with no mouse" {
   play(() => {
-    Senate { debate, chair, .. } = after_ruling(:sustained)
+    Senate { debate, chair, bo, .. } = after_ruling(:sustained)
     (tab, why) = (chair.watch(debate), "You can adjourn once nothing is pending or open to appeal.")
-    expect tab.is_disabled("Adjourn") and tab.is_visible(why)
-    wait(3m + 5s)
+    wait(1m)
+    bo.send(Server.floor.speak(debate, "I walk."))
+    catch_up()
+    expect tab.is_disabled("Adjourn") and tab.texts(css(".wait")) == [why]
+    wait(2m)
+    expect tab.is_disabled("Adjourn") and tab.texts(css(".wait")) == [waiting_until("9:04:00")]
+    wait(1m)
     expect tab.is_enabled("Adjourn") and not tab.is_visible(why)
   })
 }

@@ -34,8 +34,7 @@ pub view ChairButtons(debate: Overview) {
     </button>
     if not debate.pile.is_empty() or not debate.open_to_appeal.is_empty() {
       <small class="muted wait">"You can adjourn once nothing is pending or open to appeal."</small>
-    }
-    if debate.speech_wait_end is some(end) {
+    } else if debate.speech_wait_end is some(end) {
       <small class="muted wait">
         "You can't adjourn until {locale.date_time(end, :medium, :medium)}, one time limit after the latest speech."
       </small>
