@@ -38,6 +38,7 @@ test "a new debate's floor goes to the first senator who asks" {
     expect headline(tab) == "The floor is open"
     tab.click("Join the speaking list")
     expect headline(tab) == "You have the floor"
+    expect tab.texts(css(".turn p"))[0].ends_with(", at 9:00:00 AM on Mar 2.")
   })
 }
 
@@ -71,7 +72,7 @@ test "the chair is offered to pass over a speaker once their time is up" {
     Senate { debate, chair, cy, .. } = in_session()
     tab = chair.watch(debate)
     wait(30s)  // Two and a half minutes are left, which is shown rounded down.
-    expect tab.texts(css(".turn p")) == ["Time is up in 2 minutes."]
+    expect tab.texts(css(".turn p")) == ["Time is up in 2 minutes, at 9:03:00 AM on Mar 1."]
     expect not tab.is_visible("Pass over Bo")
     wait(3m + 5s)
     expect tab.is_visible("Time is up, so the chair may move on to the next speaker.")

@@ -96,7 +96,7 @@ test "an appeal goes on top of its point, and overturning the ruling restores th
     Senate { debate, ann, bo, cy, di, .. } = after_ruling(:sustained)
     wait(30s)
     tab = ann.watch(debate)
-    expect tab.texts(css(".appealable small")) == ["Final in 2 minutes"]
+    expect tab.texts(css(".appealable small")) == ["Final in 2 minutes, at 9:03:00 AM on Mar 1"]
     expect tab.texts(css(".appealable p")) == ["Point 1, on Ann's speech, was sustained"]
     tab.click("Appeal the ruling on point 1")
     tab.type("Why is the ruling wrong?", "I named nobody.")

@@ -46,7 +46,8 @@ test "a speaker who has lost their seat isn't told to speak, and keeps their pla
     expect tab.texts(css(".speaking-list small")) == ["No longer a senator", "Next", "2 ahead"]
 
     wait(30s)
-    expect chair.watch(debate).texts(css(".turn p")) == ["The chair may move on in 2 minutes."]
+    expect chair.watch(debate).texts(css(".turn p"))
+      == ["The chair may move on in 2 minutes, at 9:03:00 AM on Mar 1."]
     signed_in("admin").send(Server.people.set_role(bo.id, :senator))
     catch_up()
     expect headline(tab) == "You have the floor"

@@ -1,11 +1,10 @@
 // Appealing a ruling.
 import icons { Icon }
 import widgets/dialog { Dialog }
-import widgets/relative_time { RelativeTime }
 import ../../src/floor
 import ../../src/overview { Overview }
 import ../../src/shown { ShownRuling }
-import ./layout { LongField }
+import ./layout { Deadline, LongField }
 import ./points { PointText, PublicReasonNote, RulingText }
 
 pub view OpenToAppeal(debate: Overview) {
@@ -23,7 +22,7 @@ pub view OpenToAppeal(debate: Overview) {
               <p>
                 "Point {point.number}, on {point.speaker}'s speech, was {entry.ruling.verdict.name}"
               </p>
-              <small>"Final " <RelativeTime at={entry.deadline}/></small>
+              <small>"Final " <Deadline at={entry.deadline}/></small>
             </div>
             if entry.may_appeal {
               <button

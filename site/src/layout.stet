@@ -2,8 +2,10 @@
 import avatar { Avatar }
 import drafts
 import icons { Icon }
+import locale
 import router
 import widgets/dialog
+import widgets/relative_time { RelativeTime }
 import ../../src/account
 import ./sign_in { SignInAgain }
 
@@ -66,4 +68,10 @@ pub view Field(label: Str, ...input) {<div><label>{label} <input .../></label></
 
 pub view LongField(label: Str, ...textarea) {
   <div><label>{label} <textarea ...></textarea></label></div>
+}
+
+// The time that's left is rounded down, so this gives the clock's time too.
+pub view Deadline(at: Moment) {
+  <RelativeTime at={at}/>
+  ", at {locale.moment_time(at, :medium)} on {locale.moment_date(at, :month_and_day)}"
 }

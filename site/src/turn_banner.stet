@@ -1,8 +1,8 @@
 // Says who must act now.
 import icons { Icon }
 import locale
-import widgets/relative_time { RelativeTime }
 import ../../src/turn { Turn }
+import ./layout { Deadline }
 
 pub view TurnBanner(turn: Turn) {
   <div class="turn awaiting-{turn.awaiting.name}" class.yours={turn.is_yours}>
@@ -60,8 +60,8 @@ view Detail(turn: Turn) {
     :speech | :next_speaker
       if turn.is_time_up => "Time is up, so the chair may move on to the next speaker."
     :next_speaker => {
-      "The chair may move on " <RelativeTime at={turn.deadline}/> "."
+      "The chair may move on " <Deadline at={turn.deadline}/> "."
     }
-    :speech | :votes => { "Time is up " <RelativeTime at={turn.deadline}/> "." }
+    :speech | :votes => { "Time is up " <Deadline at={turn.deadline}/> "." }
   }
 }
