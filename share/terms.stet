@@ -42,3 +42,16 @@ pub table Ballot | label: Str {
   overturn       | "Overturn"
   abstain        | "Abstain"
 }
+
+// What the chamber can vote on, besides an appeal. Closure is the closing of debate.
+pub table Question | subject: Str {
+  closure          | "closing debate"
+  motion           | "the motion"
+}
+
+// A senator's vote on such a question.
+pub table Stance | label: Str {
+  in_favor       | "For"
+  against        | "Against"
+  abstain        | "Abstain"
+}
