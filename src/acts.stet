@@ -1,5 +1,5 @@
 // Everything that someone can do in a debate.
-import ../share/terms { Ballot, Reason, Verdict }
+import ../share/terms { Ballot, Reason, Stance, Verdict }
 import ./matters { Complaint }
 import ./roles { Role }
 
@@ -18,10 +18,13 @@ pub type Act =
   | appeal(point: Int, reason: Reason, voters: List<Text>)
   | vote(point: Int, ballot: Ballot)
   | close_vote(point: Int)
+  | put_question(voters: List<Text>)
+  | vote_in_division(number: Int, stance: Stance)
+  | close_division(number: Int)
   | take_chair
   | adjourn(unheard: List<Text>)
 
 // Whether the act is part of the debate itself, which lies under the whole pile.
 pub fn Act.is_on_floor(self) -> Bool {
-  self is :join_list | :leave_list | :speak | :pass_over(_) | :adjourn(_)
+  self is :join_list | :leave_list | :speak | :pass_over(_) | :put_question(_) | :adjourn(_)
 }

@@ -19,13 +19,14 @@ fn has_each_senator_once(debate: Debate) -> Bool {
 fn has_each_point_once(debate: Debate) -> Bool {
   Debate { pile, rulings, points_raised, .. } = debate
   points_raised == rulings.size + pile.count(matter => matter is :point(_))
-    and pile.all(matter => 1 <= matter.origin().number <= points_raised)
+    and pile.all(matter => matter is :division(_) or 1 <= matter.number() <= points_raised)
     and rulings.all(ruling => 1 <= ruling.point.number <= points_raised)
-    and all_pairs(pile, (a, b) => a.origin().number != b.origin().number)
+    and all_pairs(pile, (a, b) => a.origin()?.number != b.origin()?.number)
     and all_pairs(rulings, (a, b) => a.point.number != b.point.number)
     and pile.all(matter => match matter {
       :point(point) => rulings.all(ruling => ruling.point.number != point.number)
       :appeal(appeal) => rulings.has(appeal.ruling)
+      :division(_) => true
     })
 }
 
@@ -35,7 +36,7 @@ fn has_each_appeal_once(debate: Debate) -> Bool {
   all_pairs(decided_appeals, (a, b) => a.ruling.point.number != b.ruling.point.number)
     and decided_appeals.all(appeal => {
       rulings.has(appeal.ruling)
-        and pile.all(matter => matter.origin().number != appeal.ruling.point.number)
+        and pile.all(matter => matter.origin()?.number != appeal.ruling.point.number)
     })
 }
 

@@ -1,7 +1,8 @@
 // A debate as it's saved, and what can be read from one. People appear in it by their account ids.
+import ../share/tally { Tally }
 import ../share/terms { Background, Ground, Motion, Pace }
 import ./consistency { is_consistent }
-import ./matters { Appeal, Matter, Point, Ruling }
+import ./matters { Appeal, Division, Matter, Point, Ruling }
 import ./striking { should_be_struck, was_rejected }
 
 // A senator speaks only once, so a speech is known by its speaker. Its words are saved apart.
@@ -23,6 +24,7 @@ pub data Debate {
   points_raised: Int = 0,
   rulings: List<Ruling> = [],
   decided_appeals: List<Appeal> = [],
+  finished_divisions: List<Division> = [],
   is_adjourned: Bool = false,
 }
 
@@ -51,6 +53,12 @@ pub fn Debate.speech_wait_end(self, now: Moment) -> Moment? {
   if now < end { end } else { none }
 }
 
+// When the debate will have been open long enough to put the question, or none if it has been.
+pub fn Debate.opening_wait_end(self, now: Moment) -> Moment? {
+  end = @opened_at + @pace.limit
+  if now < end { end } else { none }
+}
+
 pub fn Debate.is_suspended(self) -> Bool { not @pile.is_empty() }
 
 // How many levels down the debate is. An appeal is one level above the point that it arose from.
@@ -69,6 +77,23 @@ pub fn Debate.top_appeal(self, number: Int) -> Appeal? {
     none
   }
 }
+
+// The division that's on top of the pile, if it has this number.
+pub fn Debate.top_division(self, number: Int) -> Division? {
+  if @pile.last() is some(:division(division)) and division.number == number {
+    division
+  } else {
+    none
+  }
+}
+
+// The count by which the motion was carried or lost. No division follows the one that decides it.
+pub fn Debate.decision(self) -> Tally? {
+  last = try @finished_divisions.last()
+  if last.decides_motion() { last.tally() } else { none }
+}
+
+pub fn Debate.is_decided(self) -> Bool { @decision() is not none }
 
 pub fn Debate.ruling(self, number: Int) -> Ruling? {
   @rulings.first_where(ruling => ruling.point.number == number)
@@ -90,7 +115,7 @@ pub fn Debate.is_open_to_appeal(self, ruling: Ruling, now: Moment) -> Bool {
 }
 
 pub fn Debate.is_challenged(self, speaker: Str) -> Bool {
-  @pile.any(matter => matter.origin().complaint.speaker == speaker)
+  @pile.any(matter => matter.origin()?.complaint.speaker == speaker)
 }
 
 pub fn Debate.rulings_on(self, speaker: Str) -> List<Ruling> {

@@ -3,7 +3,7 @@
 import calls
 import server/backend { After, Tx, User }
 import server/private_rows { Private }
-import ../share/terms { Ballot, Ground, Reason, SpeechText, Verdict }
+import ../share/terms { Ballot, Ground, Reason, SpeechText, Stance, Verdict }
 import ./access
 import ./acts { Act, Actor }
 import ./in_order
@@ -64,6 +64,25 @@ export mutation vote(edit db: State, edit tx: Tx, id: Text, point: Int, ballot: 
 
 export mutation close_vote(edit db: State, edit tx: Tx, id: Text, point: Int) {
   perform(edit db, tx, id, :close_vote(point))
+}
+
+// This isn't paced, since a vote that leaves the motion undecided lasts a whole time limit.
+export mutation put_question(edit db: State, edit tx: Tx, id: Text) {
+  perform(edit db, tx, id, :put_question(sitting_senators(tx)))
+}
+
+export mutation vote_in_division(
+  edit db: State,
+  edit tx: Tx,
+  id: Text,
+  number: Int,
+  stance: Stance,
+) {
+  perform(edit db, tx, id, :vote_in_division(number, stance))
+}
+
+export mutation close_division(edit db: State, edit tx: Tx, id: Text, number: Int) {
+  perform(edit db, tx, id, :close_division(number))
 }
 
 export mutation take_chair(user: User, id: Text) -> After<PacedAct, ()> {

@@ -7,7 +7,7 @@ import ./acts { Act, Actor }
 import ./consistency { is_consistent }
 import ./debate { Debate }
 import ./in_order { refusal }
-import ./matters { Appeal, Complaint, Ruling }
+import ./matters { Appeal, Complaint, Division, Ruling }
 import ./procedure { apply }
 import ./roles { Role }
 import ./striking { should_be_struck, was_rejected }
@@ -60,7 +60,7 @@ pub proof fn any_senator_can_challenge_a_speech(
 ) {
   require is_consistent(debate) and is_seated(debate, senator)
   require any speech in debate.speeches { speech.speaker == complaint.speaker }
-  require every matter in debate.pile { matter.origin().complaint.speaker != complaint.speaker }
+  require every matter in debate.pile { matter.origin()?.complaint.speaker != complaint.speaker }
   require every ruling in debate.rulings { ruling.point.complaint.speaker != complaint.speaker }
   claim refusal(debate, senator, :raise_point(complaint), now) is none
 }
@@ -81,7 +81,7 @@ pub proof fn each_senator_gets_a_point_against_a_standing_speech(
       and (any speech in debate.speeches { speech.speaker == speaker })
       and not should_be_struck(debate, speaker)
       and not was_rejected(debate, speaker, complaint.ground)
-      and (every matter in debate.pile { matter.origin().complaint.speaker != speaker })
+      and (every matter in debate.pile { matter.origin()?.complaint.speaker != speaker })
       and every ruling in debate.rulings {
         ruling.point.complaint.speaker != speaker or ruling.point.raiser != senator.id
       })
@@ -207,10 +207,10 @@ pub proof fn people_are_called_on_just_when_they_can_act(
   claim (awaiting is :speech and is_called_on) == (refusal(debate, person, :speak, now) is none)
   claim (awaiting is :ruling and is_called_on)
     == (debate.pile.last() is some(top)
-      and refusal(debate, person, :rule(top.origin().number, verdict, reason), now) is none)
+      and refusal(debate, person, :rule(top.number(), verdict, reason), now) is none)
   claim (awaiting is :votes and is_called_on)
     == (debate.pile.last() is some(top)
-      and refusal(debate, person, :vote(top.origin().number, ballot), now) is none)
+      and refusal(debate, person, :vote(top.number(), ballot), now) is none)
 }
 
 // A point never waits on a chair who can't rule. Just those who could take over and rule are told.
@@ -250,6 +250,8 @@ pub proof fn the_top_of_the_pile_is_awaited(debate: Debate, roles: Map<Text, Rol
     :new_chair => debate.pile.last() is some(:point(_)) and ids.is_empty()
     :ruling => debate.pile.last() is some(:point(_)) and ids == [debate.chair]
     :votes => debate.pile.last() is some(:appeal(_))
+    :motion_votes => debate.pile.last() is some(:division(_))
+    :adjournment => debate.pile.is_empty() and debate.is_decided() and ids.is_empty()
   }
 }
 
@@ -291,6 +293,13 @@ pub proof fn an_act_is_recorded_as_it_was_made(
         and appeal.roll.get(actor.id) == some(some(ballot))
       :close_vote(number) =>
         next.decided_appeals.get(debate.decided_appeals.size)?.ruling.point.number == number
+      :put_question(_) => next.pile.get(debate.pile.size) is some(:division(division))
+        and division.question is :motion
+      :vote_in_division(number, stance) => latest_division(debate, next) is some(division)
+        and division.number == number
+        and division.roll.get(actor.id) == some(some(stance))
+      :close_division(number) =>
+        next.finished_divisions.get(debate.finished_divisions.size)?.number == number
       :take_chair => next.chair == actor.id
       :adjourn(_) => next.is_adjourned
     }
@@ -303,6 +312,12 @@ pub proof fn an_act_is_recorded_as_it_was_made(
 spec fn latest_appeal(was: Debate, next: Debate) -> Appeal? {
   if next.decided_appeals.get(was.decided_appeals.size) is some(appeal) { return appeal }
   if next.pile.last() is some(:appeal(appeal)) { appeal } else { none }
+}
+
+// The division that has just finished, or else the one that's on top.
+spec fn latest_division(was: Debate, next: Debate) -> Division? {
+  if next.finished_divisions.get(was.finished_divisions.size) is some(division) { return division }
+  if next.pile.last() is some(:division(division)) { division } else { none }
 }
 
 spec fn has_been_appealed(debate: Debate, ruling: Ruling) -> Bool {

@@ -26,6 +26,12 @@ pub table Refusal    | message: Str {
   too_late_to_appeal | "The time to appeal that ruling has passed."
   not_on_roll        | "Only those who were senators when the appeal was made can vote on it."
   already_voted      | "You've already voted on this appeal."
+  senators_waiting   | "The question can't be put while anyone is on the speaking list."
+  just_opened        | "The question can't be put until the debate has been open for one time limit."
+  no_voters          | "The question can't be put, as there's no senator to vote."
+  not_in_division    | "Only those who were senators when this vote opened can take part in it."
+  ballot_is_cast     | "You've already cast your ballot in this vote."
+  motion_is_decided  | "The motion has been decided, so the floor is closed."
   not_a_chair        | "Only someone with the role of chair can preside."
   already_presiding  | "You're already in the chair."
   open_to_appeal     | "The debate can't be adjourned while a ruling may still be appealed."
@@ -38,6 +44,10 @@ pub table Refusal    | message: Str {
 pub fn refusal(debate: Debate, actor: Actor, act: Act, now: Moment) -> Refusal? {
   if debate.is_adjourned { return :adjourned }
   if role_refusal(debate, actor, act) is some(reason) { return reason }
+  if act.is_on_floor() and act is not :adjourn(_) and debate.is_decided() {
+    return :motion_is_decided
+  }
+
   if act.is_on_floor() and debate.is_suspended() { return :suspended }
 
   match act {
@@ -49,7 +59,10 @@ pub fn refusal(debate: Debate, actor: Actor, act: Act, now: Moment) -> Refusal? 
     :rule(number, _, _) => ruling_refusal(debate, actor.id, number)
     :appeal(number, _, _) => appeal_refusal(debate, number, now)
     :vote(number, _) => voting_refusal(debate, actor.id, number)
-    :close_vote(number) => closing_refusal(debate, number, now)
+    :close_vote(number) => closing_refusal(debate, debate.top_appeal(number) is not none, now)
+    :put_question(voters) => question_refusal(debate, voters, now)
+    :vote_in_division(number, _) => division_refusal(debate, actor.id, number)
+    :close_division(number) => closing_refusal(debate, debate.top_division(number) is not none, now)
     :take_chair => unless(actor.id != debate.chair, :already_presiding)
     :adjourn(unheard) => adjournment_refusal(debate, unheard, now)
   }
@@ -59,12 +72,17 @@ fn role_refusal(debate: Debate, actor: Actor, act: Act) -> Refusal? {
   is_senator = actor.role is :senator
   is_chair = actor.role.may_preside() and actor.id == debate.chair
   match act {
-    :join_list | :speak | :raise_point(_) | :appeal(_, _, _) | :vote(_, _) =>
-      unless(is_senator, :not_a_senator)
-    :pass_over(_) | :rule(_, _, _) | :adjourn(_) => unless(is_chair, :not_the_chair)
+    :join_list
+      | :speak
+      | :raise_point(_)
+      | :appeal(_, _, _)
+      | :vote(_, _)
+      | :vote_in_division(_, _) => unless(is_senator, :not_a_senator)
+    :pass_over(_) | :rule(_, _, _) | :put_question(_) | :adjourn(_) =>
+      unless(is_chair, :not_the_chair)
     :take_chair => unless(actor.role.may_preside(), :not_a_chair)
     // If only the chair could close a vote, they could sit on one that they were losing.
-    :close_vote(_) => unless(is_senator or is_chair, :not_a_senator)
+    :close_vote(_) | :close_division(_) => unless(is_senator or is_chair, :not_a_senator)
     :leave_list => none  // Someone who has lost their seat can still make way.
   }
 }
@@ -115,8 +133,20 @@ fn voting_refusal(debate: Debate, senator: Str, number: Int) -> Refusal? {
   unless(ballot is none, :already_voted)
 }
 
-fn closing_refusal(debate: Debate, number: Int, now: Moment) -> Refusal? {
-  if debate.top_appeal(number) is none { return :not_on_top }
+fn question_refusal(debate: Debate, voters: [Text], now: Moment) -> Refusal? {
+  if not debate.speaking_list.is_empty() { return :senators_waiting }
+  if debate.opening_wait_end(now) is not none { return :just_opened }
+  unless(not voters.is_empty(), :no_voters)
+}
+
+fn division_refusal(debate: Debate, senator: Str, number: Int) -> Refusal? {
+  division = debate.top_division(number) else return :not_on_top
+  stance = division.roll.get(senator) else return :not_in_division
+  unless(stance is none, :ballot_is_cast)
+}
+
+fn closing_refusal(debate: Debate, is_on_top: Bool, now: Moment) -> Refusal? {
+  if not is_on_top { return :not_on_top }
   unless(now >= debate.deadline(), :time_is_not_up)
 }
 

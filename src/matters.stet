@@ -1,5 +1,6 @@
 // The matters that interrupt a debate, as they're saved.
-import ../share/terms { Ballot, Ground, Reason, Verdict }
+import ../share/tally { Tally }
+import ../share/terms { Ballot, Ground, Question, Reason, Stance, Verdict }
 
 // What a senator says is wrong with a speech.
 pub data Complaint { speaker: Text, ground: Ground, reason: Reason }
@@ -22,13 +23,33 @@ pub data Appeal {
   roll: Map<Text, Ballot?>,
 }
 
-pub type Matter = point(Point) | appeal(Appeal)
+// A vote on closing debate or on the motion. A debate's divisions are numbered from 1, apart from
+// its points.
+pub data Division {
+  number: Int,
+  question: Question,
+  // Whoever moved or put the question. It's none for the vote that follows from closing debate.
+  opener: Text?,
+  roll: Map<Text, Stance?>,
+}
 
-// The point of order that the matter arose from.
-pub fn Matter.origin(self) -> read Point {
+pub type Matter = point(Point) | appeal(Appeal) | division(Division)
+
+// The point of order that the matter arose from, if it did.
+pub fn Matter.origin(self) -> read Point? {
   match self {
     :point(point) => point
     :appeal(appeal) => appeal.ruling.point
+    :division(_) => none
+  }
+}
+
+// The number by which an act names the matter.
+pub fn Matter.number(self) -> Int {
+  match self {
+    :point(point) => point.number
+    :appeal(appeal) => appeal.ruling.point.number
+    :division(division) => division.number
   }
 }
 
@@ -66,4 +87,22 @@ pub fn Appeal.cast(edit self, voter: Str, ballot: Ballot) {
   }
 
   @roll[voter] = ballot
+}
+
+// ## Counting a division
+
+pub fn Division.tally(self) -> Tally {
+  ballots = @roll.values()
+  Tally {
+    question: @question,
+    in_favor: ballots.count(cast => cast is some(:in_favor)),
+    against: ballots.count(cast => cast is some(:against)),
+    abstaining: ballots.count(cast => cast is some(:abstain)),
+    missing: ballots.count(cast => cast is none),
+  }
+}
+
+// Whether the motion is carried or lost by this division, once it has finished.
+pub fn Division.decides_motion(self) -> Bool {
+  @question is :motion and @tally().outcome() is not :no_quorum
 }

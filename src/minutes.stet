@@ -1,6 +1,7 @@
 // A debate's minutes, which are written as each act happens. They never quote a speech, since it
 // may be struck later.
 import server/backend { User }
+import ../share/terms { Stance }
 import ./access
 import ./account { name_of }
 import ./acts { Act }
@@ -18,15 +19,11 @@ pub fn note_opening(edit db: State, id: Str, debate: Debate) {
 
 pub fn note_act(edit db: State, id: Str, act: Act, change: Change) {
   (at, depth) = (change.now, max(change.was.depth(), change.next.depth()))
-  text: Text = "{name_of(db, change.actor.id)} {deed(db, act, change.next)}."
+  text: Text = "{name_of(db, change.actor.id)} {deed(db, act, change)}."
   append(edit db, id, Minute { at, depth, text })
   for outcome in outcomes(db, change) { append(edit db, id, Minute { at, depth, text: outcome }) }
-  if change.next.pile.size < change.was.pile.size {
-    append(edit db, id, Minute {
-      at,
-      depth: change.next.depth(),
-      text: resumption(db, change.next),
-    })
+  if change.next.pile.size < change.was.pile.size and resumption(db, change.next) is some(resumed) {
+    append(edit db, id, Minute { at, depth: change.next.depth(), text: resumed })
   }
 }
 
@@ -34,7 +31,7 @@ fn append(edit db: State, id: Str, minute: Minute) {
   db.minutes.insert((id, db.minutes.count_under(id)), minute)
 }
 
-fn deed(db: State, act: Act, debate: Debate) -> Text {
+fn deed(db: State, act: Act, change: Change) -> Text {
   match act {
     :join_list => "joined the speaking list"
     :leave_list => "left the speaking list"
@@ -42,24 +39,39 @@ fn deed(db: State, act: Act, debate: Debate) -> Text {
     :pass_over(speaker) => "passed over {name_of(db, speaker)}, whose time was up"
     :raise_point(complaint) => {
       speaker = name_of(db, complaint.speaker)
-      "raised point of order {debate.points_raised} on {speaker}'s speech ({complaint.ground.title})"
+      "raised point of order {change.next.points_raised} on {speaker}'s speech ({complaint.ground.title})"
     }
     :rule(point, verdict, _) => "{verdict.name} point {point}"
     :appeal(point, _, _) => "appealed the ruling on point {point}"
     :vote(_, :abstain) => "abstained"
     :vote(_, ballot) => "voted to {ballot.name}"
-    :close_vote(_) => "closed the vote, as its time was up"
+    :close_vote(_) | :close_division(_) => "closed the vote, as its time was up"
+    :put_question(_) => "put the question"
+    :vote_in_division(number, stance) => {
+      division = change.was.top_division(number) else panic("only the top division is voted in")
+      "{ballot_words(stance)} {division.question.subject}"
+    }
     :take_chair => "took the chair"
     :adjourn(_) => "adjourned the debate"
   }
 }
 
+table ballot_words(stance: Stance) -> Str {
+  :in_favor => "voted for"
+  :against  => "voted against"
+  :abstain  => "abstained on"
+}
+
 fn outcomes(db: State, change: Change) -> List<Text> {
   Change { was, next, .. } = change
-  if next.pile.size >= was.pile.size { return [] }
+  if next.finished_divisions.get(was.finished_divisions.size) is some(division) {
+    return [division.tally().announcement()]
+  }
 
+  // Unless a point or an appeal has left the pile, nothing has been settled.
+  point = was.pile.get(next.pile.size)?.origin() else return []
   var lines = next.decided_appeals[was.decided_appeals.size..].map(result_of)
-  speaker = was.pile[next.pile.size].origin().complaint.speaker
+  speaker = point.complaint.speaker
   fate: Str = match (was.is_struck(speaker), next.is_struck(speaker)) {
     (false, true) => "was struck"
     (true, false) => "was restored"
@@ -80,11 +92,14 @@ fn result_of(appeal: Appeal) -> Text {
   "The chamber upheld the ruling, {uphold} to {overturn}."
 }
 
-fn resumption(db: State, debate: Debate) -> Text {
+// Once the motion is decided, there's no floor to return to.
+fn resumption(db: State, debate: Debate) -> Text? {
   match debate.pile.last() {
     some(:point(point)) => "Business returned to point {point.number}."
     some(:appeal(appeal)) => "The vote on point {appeal.ruling.point.number} resumed."
+    some(:division(division)) => "The vote on {division.question.subject} resumed."
     none => {
+      if debate.is_decided() { return none }
       speaker = debate.speaking_list.first() else return "The debate resumed."
       "The floor returned to {name_of(db, speaker)}."
     }

@@ -45,7 +45,7 @@ pub fn build(user: User, db: State, accounts: Members, now: Moment, id: Str) -> 
   claim if db.debates.row(id) is some(saved) {
     succeeds
       and result.pile.map(matter => matter.number)
-        == saved.pile.reversed().map(matter => matter.origin().number)
+        == saved.pile.reversed().map(matter => matter.number())
       and result.speaking_list.map(listed => listed.id) == saved.speaking_list
       and result.turn.awaiting == turn.awaited(saved, it => access.role_of(accounts, it)).0
       and result.turn.is_yours == turn.calls_on(saved, it => access.role_of(accounts, it), user.id)

@@ -4,34 +4,44 @@ import ../share/terms { Ground }
 import ./access
 import ./debate { Debate }
 import ./matters { Complaint }
-import ./shown { ShownAppeal, ShownPoint, ShownRuling }
+import ./shown { ShownAppeal, ShownDivision, ShownPoint, ShownRuling }
 import ./state { State }
 
-pub type ShownMatter = point(ShownPoint) | appeal(ShownAppeal)
+pub type ShownMatter = point(ShownPoint) | appeal(ShownAppeal) | division(ShownDivision)
 
-// `number` is that of the point which the matter arose from.
+// `number` is the division's, or else that of the point which the matter arose from.
 pub data Pending {
-  key number: Int,
+  number: Int,
   matter: ShownMatter,
-  may_rule: Bool,
-  may_vote: Bool,
-  may_close: Bool,
+  may_rule: Bool = false,
+  may_vote: Bool = false,
+  may_close: Bool = false,
 }
 
 // The topmost matter is first.
 pub fn pile(db: State, user: User, debate: Debate, now: Moment) -> List<Pending> {
   debate.pile.reversed().map(matter => {
-    number = matter.origin().number
-    may_read = access.may_read(user, debate, matter.origin().complaint.speaker)
-    Pending {
-      number,
-      matter: match matter {
-        :point(point) => :point(ShownPoint(db, point, may_read))
-        :appeal(appeal) => :appeal(ShownAppeal(db, appeal, may_read))
-      },
-      may_rule: access.may(user, debate, :rule(number, :sustained, any_reason), now),
-      may_vote: access.may(user, debate, :vote(number, :abstain), now),
-      may_close: access.may(user, debate, :close_vote(number), now),
+    number = matter.number()
+    may_read =
+      matter.origin() is some(point) and access.may_read(user, debate, point.complaint.speaker)
+    match matter {
+      :point(point) => Pending {
+        number,
+        matter: :point(ShownPoint(db, point, may_read)),
+        may_rule: access.may(user, debate, :rule(number, :sustained, any_reason), now),
+      }
+      :appeal(appeal) => Pending {
+        number,
+        matter: :appeal(ShownAppeal(db, appeal, may_read)),
+        may_vote: access.may(user, debate, :vote(number, :abstain), now),
+        may_close: access.may(user, debate, :close_vote(number), now),
+      }
+      :division(division) => Pending {
+        number,
+        matter: :division(ShownDivision(db, division)),
+        may_vote: access.may(user, debate, :vote_in_division(number, :abstain), now),
+        may_close: access.may(user, debate, :close_division(number), now),
+      }
     }
   })
 }

@@ -1,10 +1,10 @@
 // What each act does to a debate.
-import ../share/terms { Ballot }
+import ../share/terms { Ballot, Question, Stance }
 import ./acts { Act, Actor }
 import ./consistency { is_consistent }
 import ./debate { Debate, Speech }
 import ./in_order
-import ./matters { Appeal, Complaint, Point, Ruling }
+import ./matters { Appeal, Complaint, Division, Point, Ruling }
 
 // Returns the debate as it is after the act, or fails with the reason that it's out of order.
 pub fn apply(debate: Debate, actor: Actor, act: Act, now: Moment) -> Debate {
@@ -58,6 +58,12 @@ fn carry_out(edit debate: Debate, actor: Str, act: Act, now: Moment) {
       appeal = lift_appeal(edit debate)
       debate.decided_appeals.push(appeal)
     }
+    :put_question(voters) => open_division(edit debate, :motion, actor, voters)
+    :vote_in_division(_, stance) => vote_in_division(edit debate, actor, stance)
+    :close_division(_) => {
+      division = lift_division(edit debate)
+      debate.finished_divisions.push(division)
+    }
     :take_chair => debate.chair = actor
     :adjourn(_) => debate.is_adjourned = true
   }
@@ -90,4 +96,25 @@ fn cast_vote(edit debate: Debate, senator: Str, ballot: Ballot) {
 fn lift_appeal(edit debate: Debate) -> Appeal {
   some(:appeal(appeal)) = debate.pile.pop() else panic("only the top appeal can be acted on")
   appeal
+}
+
+fn open_division(edit debate: Debate, question: Question, opener: Text?, voters: [Text]) {
+  number = debate.finished_divisions.size + 1
+  roll: Map<Text, Stance?> = Map.of(voters, voter => (voter, none))
+  debate.pile.push(:division(Division { number, question, opener, roll }))
+}
+
+fn vote_in_division(edit debate: Debate, senator: Str, stance: Stance) {
+  var division = lift_division(edit debate)
+  division.roll[senator] = stance
+  if division.tally().ends_early() {
+    debate.finished_divisions.push(division)
+  } else {
+    debate.pile.push(:division(division))
+  }
+}
+
+fn lift_division(edit debate: Debate) -> Division {
+  some(:division(division)) = debate.pile.pop() else panic("only the top division can be acted on")
+  division
 }

@@ -171,6 +171,27 @@ test "a vote can be interrupted, and goes on from where it was" {
   expect not sitting.debate.is_suspended()
 }
 
+// ## Deciding the motion
+
+test "the question can be put from exactly one time limit after opening, if nobody is waiting" {
+  now = Moment.epoch()
+  var sitting = Sitting { debate: Debate("Tea", "", :meeting, "chair", now), now }
+  sitting.act("ann", :join_list)
+  sitting.now += 1m
+  sitting.act("ann", :speak)
+  sitting.now += 119s
+  expect sitting.act("chair", :put_question(four)) fails Refusal.just_opened
+  sitting.now += 1s
+  expect sitting.act(each("ann", "deputy"), :put_question(four)) fails Refusal.not_the_chair
+  sitting.act("bo", :join_list)
+  expect sitting.act("chair", :put_question(four)) fails Refusal.senators_waiting
+  sitting.act("bo", :leave_list)
+  sitting.challenge("cy", "ann")
+  expect sitting.act("chair", :put_question(four)) fails Refusal.suspended
+  sitting.rule(1, :sustained)
+  sitting.act("chair", :put_question(four))
+}
+
 // ## The chair
 
 test "the chair can't escape a challenge by adjourning" {
@@ -243,6 +264,8 @@ test "a senator who is made chair can't rule on their own speech or point" {
 
 // ## Helpers
 
+pub const four: List<Text> = ["ann", "bo", "cy", "di"]
+
 pub data Sitting { debate: Debate, now: Moment }
 
 // Ann has spoken, Bo has the floor, and Cy and Di are waiting. The time limit is three minutes.
@@ -267,7 +290,7 @@ pub fn Sitting.rule(edit self, point: Int, verdict: Verdict) {
 }
 
 pub fn Sitting.appeal(edit self, appellant: Str, point: Int) {
-  @act(appellant, :appeal(point, "That's too harsh.", ["ann", "bo", "cy", "di"]))
+  @act(appellant, :appeal(point, "That's too harsh.", four))
 }
 
 // Ann has appealed the ruling on her speech, and none of the four senators has voted.

@@ -30,6 +30,7 @@ fn Rewording.matter(self, matter: Matter) -> Matter {
   match matter {
     :point(point) => :point(@point(point))
     :appeal(appeal) => :appeal(@appeal(appeal))
+    :division(_) => matter
   }
 }
 

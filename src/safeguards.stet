@@ -3,7 +3,7 @@
 import server/members { Member }
 import ./acts { Actor }
 import ./debate { Debate }
-import ./matters { Appeal, Matter }
+import ./matters { Appeal, Division, Matter }
 import ./roles { Role }
 
 // It borrows both debates, since one is made for each safeguard at each save.
@@ -26,6 +26,7 @@ pub fn is_blank_slate(debate: Debate, opener: Actor, now: Moment) -> Bool {
     points_raised,
     rulings,
     decided_appeals,
+    finished_divisions,
     is_adjourned,
   } = debate
 
@@ -38,6 +39,7 @@ pub fn is_blank_slate(debate: Debate, opener: Actor, now: Moment) -> Bool {
     and points_raised == 0
     and rulings.is_empty()
     and decided_appeals.is_empty()
+    and finished_divisions.is_empty()
     and not is_adjourned
 }
 
@@ -129,7 +131,7 @@ pub fn challenges_standing_speech(change: Change) -> Bool {
   (was, speaker) = (change.was, point.complaint.speaker)
   was.speeches.any(speech => speech.speaker == speaker)
     and not was.is_struck(speaker)
-    and was.pile.all(matter => matter.origin().complaint.speaker != speaker)
+    and was.pile.all(matter => matter.origin()?.complaint.speaker != speaker)
     and was.rulings.all(ruling => {
       ruling.point.complaint.speaker != speaker or ruling.point.raiser != point.raiser
     })
@@ -176,6 +178,10 @@ pub fn drops_no_matter(change: Change) -> Bool {
       and later.appellant == appeal.appellant
       and later.reason == appeal.reason
       and later.at == appeal.at
+    :division(division) => change.top_division_afterward() is some(later)
+      and later.number == division.number
+      and later.question == division.question
+      and later.opener == division.opener
   }
 }
 
@@ -266,6 +272,15 @@ fn Change.new_matter(self) -> read Matter? { @next.pile.get(@was.pile.size) }
 fn Change.top_appeal_afterward(self) -> Appeal? {
   if @next.pile.get(@was.pile.size - 1) is some(:appeal(appeal)) { return appeal }
   @next.decided_appeals.get(@was.decided_appeals.size)
+}
+
+// The same for a division.
+fn Change.top_division_afterward(self) -> Division? {
+  if @next.finished_divisions.get(@was.finished_divisions.size) is some(division) {
+    return division
+  }
+
+  if @next.pile.get(@was.pile.size - 1) is some(:division(division)) { division } else { none }
 }
 
 fn Change.is_by_chair(self) -> Bool { @actor.id == @was.chair and @actor.role is :chair | :admin }

@@ -2,7 +2,7 @@
 import calls { ExportCall }
 import test_tabs { BrowserTab, css }
 import server/scenarios { Reply, TestClient, wait }
-import ../share/terms { Verdict }
+import ../share/terms { Stance, Verdict }
 import ./agenda
 import ./floor
 import ./minutes
@@ -36,6 +36,46 @@ pub fn after_ruling(verdict: Verdict) -> Senate {
   senate.cy.send(Server.floor.raise_point(senate.debate, senate.ann.id, :decorum, "Rude."))
   senate.chair.send(Server.floor.rule(senate.debate, 1, verdict, "So ruled."))
   senate
+}
+
+// A senate of six, so that a quorum is four.
+pub data Six {
+  debate: Text,
+  chair: Seat,
+  ann: Seat,
+  bo: Seat,
+  cy: Seat,
+  di: Seat,
+  ed: Seat,
+  flo: Seat,
+}
+
+// As `in_session`, with Ed and Flo too.
+pub fn six_in_session() -> Six {
+  Senate { debate, chair, ann, bo, cy, di } = in_session()
+  Six { debate, chair, ann, bo, cy, di, ed: seat("Ed", :senator), flo: seat("Flo", :senator) }
+}
+
+// Cleo has just put the question, as vote 1, with nobody left on the list.
+pub fn question_put() -> Six {
+  six = six_in_session()
+  for senator in [six.bo, six.cy, six.di] { senator.send(Server.floor.leave_list(six.debate)) }
+  wait(3m)
+  six.chair.send(Server.floor.put_question(six.debate))
+  six
+}
+
+pub fn Six.vote(self, number: Int, stance: Stance, voters: [Seat]) {
+  for voter in voters {
+    voter.send(Server.floor.vote_in_division(@debate, number, stance))
+  }
+}
+
+pub fn Six.overview(self) -> overview.Overview { @chair.send(Server.overview.of_debate(@debate)) }
+
+pub fn Six.last_minutes(self, count: Int) -> List<Text> {
+  lines = @chair.send(Server.minutes.of_debate(@debate, none)).lines
+  lines[lines.size - count..].map(line => line.text)
 }
 
 pub fn Seat.send<T: Owned>(self, call: ExportCall<T>) -> T { @client.send(call) }

@@ -1,9 +1,10 @@
 // The matters in matters.stet as the page gets them, with people's names filled in. A reason is
 // none if it's withheld, so pass what `access.may_read` says of the speech that the matter is
 // about.
-import ../share/terms { Ballot, Ground, Verdict }
+import ../share/tally { Tally }
+import ../share/terms { Ballot, Ground, Stance, Verdict }
 import ./account { name_of }
-import ./matters { Appeal, Point, Ruling }
+import ./matters { Appeal, Division, Point, Ruling }
 import ./state { State }
 
 pub data ShownPoint {
@@ -54,5 +55,21 @@ pub fn ShownAppeal.new(db: State, appeal: Appeal, may_read: Bool) -> ShownAppeal
     reason: if may_read { appeal.reason } else { none },
     roll: appeal.roll.map((senator, ballot) => Voter { name: name_of(db, senator), ballot }),
     overturns: appeal.overturns(),
+  }
+}
+
+pub data DivisionVoter { name: Text, stance: Stance? }
+
+pub data ShownDivision { key number: Int, opener: Text?, tally: Tally, roll: List<DivisionVoter> }
+
+pub fn ShownDivision.new(db: State, division: Division) -> ShownDivision {
+  ShownDivision {
+    number: division.number,
+    opener: division.opener.map(opener => name_of(db, opener)),
+    tally: division.tally(),
+    roll: division.roll.map((senator, stance) => DivisionVoter {
+      name: name_of(db, senator),
+      stance,
+    }),
   }
 }

@@ -415,7 +415,7 @@ fn close_vote(edit debate: Debate) {
 }
 
 fn rule_on(edit debate: Debate, position: Int) {
-  point = copy debate.pile.remove(position).origin()
+  :point(point) = debate.pile.remove(position) else never
   debate.rulings.push(Ruling {
     point,
     verdict: :sustained,

@@ -57,7 +57,7 @@ pub proof fn only_its_own_case_touches_a_speech(
       and next.is_struck(speaker) != debate.is_struck(speaker) {
     next.pile.size < debate.pile.size
       and debate.pile.last() is some(top)
-      and top.origin().complaint.speaker == speaker
+      and top.origin()?.complaint.speaker == speaker
   }
 }
 

@@ -15,7 +15,9 @@ pub type Awaiting =
   | next_speaker  // The head of the list can't speak, and has to leave it or be passed over.
   | ruling
   | new_chair  // The chair can't rule on the top point, and another has to take over.
-  | votes
+  | votes      // on an appeal
+  | motion_votes
+  | adjournment  // The motion is decided, and nobody has to do anything.
   | nobody
 
 pub data Turn {
@@ -44,11 +46,10 @@ pub fn awaited(debate: Debate, role_of: fn(Str) -> Role) -> (Awaiting, List<Text
     some(:point(point)) if could_rule(debate.chair, role_of(debate.chair), point) =>
       (:ruling, [debate.chair])
     some(:point(_)) => (:new_chair, [])
-    some(:appeal(appeal)) => {
-      yet_to_vote = appeal.roll.filter((_, ballot) => ballot is none).keys()
-      (:votes, yet_to_vote.filter(voter => role_of(voter) is :senator))
-    }
+    some(:appeal(appeal)) => (:votes, yet_to_vote(appeal.roll, role_of))
+    some(:division(division)) => (:motion_votes, yet_to_vote(division.roll, role_of))
     none => {
+      if debate.is_decided() { return (:adjournment, []) }
       speaker = debate.speaking_list.first() else return (:speakers, [])
       if role_of(speaker) is :senator { (:speech, [speaker]) } else { (:next_speaker, []) }
     }
@@ -58,11 +59,15 @@ pub fn awaited(debate: Debate, role_of: fn(Str) -> Role) -> (Awaiting, List<Text
 // Whether it's this person's turn.
 pub fn calls_on(debate: Debate, role_of: fn(Str) -> Role, person: Str) -> Bool {
   (awaiting, ids) = awaited(debate, role_of)
-  if awaiting is :new_chair and debate.pile.last() is some(top) {
-    return could_rule(person, role_of(person), top.origin())
+  if awaiting is :new_chair and debate.pile.last() is some(:point(point)) {
+    return could_rule(person, role_of(person), point)
   }
 
   ids.has(person)
+}
+
+fn yet_to_vote<T: Copy>(roll: Map<Text, T?>, role_of: fn(Str) -> Role) -> List<Text> {
+  roll.filter((_, ballot) => ballot is none).keys().filter(voter => role_of(voter) is :senator)
 }
 
 fn could_rule(person: Str, role: Role, point: Point) -> Bool {

@@ -130,6 +130,9 @@ fn Chamber.call_for(self, who: Str, act: Act) -> ExportCall<()> {
     :appeal(point, reason, _) => Server.floor.appeal(@debate, point, reason)
     :vote(point, ballot) => Server.floor.vote(@debate, point, ballot)
     :close_vote(point) => Server.floor.close_vote(@debate, point)
+    :put_question(_) => Server.floor.put_question(@debate)
+    :vote_in_division(number, stance) => Server.floor.vote_in_division(@debate, number, stance)
+    :close_division(number) => Server.floor.close_division(@debate, number)
     :take_chair => Server.floor.take_chair(@debate)
     :adjourn(unheard) => Server.floor.adjourn(@debate, unheard.map(listed => @id_of(listed)))
   }

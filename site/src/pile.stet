@@ -9,7 +9,7 @@ pub view Pile(debate: Overview) {
   <section id="pending" class="stack">
     <h2 class="eyebrow">"Pending business"</h2>
     <ol class="pile">
-      for position, entry in debate.pile {
+      for position, entry in debate.pile key (entry.matter is :division(_), entry.number) {
         <MatterSheets debate={debate} entry={entry} is_top={position == 0}/>
       }
       <DebateSheet debate={debate}/>
@@ -32,6 +32,15 @@ view MatterSheets(debate: Overview, entry: Pending, is_top: Bool) {
       <Sheet class="awaiting-ruling" heading="Point of order {entry.number}" is_top={false}>
         <PointText point={appeal.ruling.point}/>
         <RulingText ruling={appeal.ruling}/>
+      </Sheet>
+    }
+    :division(division) => {
+      <Sheet
+        class="awaiting-motion_votes"
+        heading="Vote on {division.tally.question.subject}"
+        is_top={is_top}
+      >
+        <p>{division.tally.score()}</p>
       </Sheet>
     }
   }

@@ -13,7 +13,7 @@ pub view TurnBanner(turn: Turn) {
     </div>
     if turn.is_yours and turn.awaiting is :speech {
       <a class="button" href="#your-speech">"Write your speech"</a>
-    } else if turn.is_yours and turn.awaiting is :ruling | :votes {
+    } else if turn.is_yours and turn.awaiting is :ruling | :votes | :motion_votes {
       <a class="button wide-only" href="#pending">"Go to the pile"</a>
     }
   </div>
@@ -26,7 +26,8 @@ pub view TurnIcon(turn: Turn) {
     :next_speaker => <Icon name={icons.mic_off}/>
     :new_chair => <Icon name={icons.armchair}/>
     :ruling => <Icon name={icons.gavel}/>
-    :votes => <Icon name={icons.vote}/>
+    :votes | :motion_votes => <Icon name={icons.vote}/>
+    :adjournment => <Icon name={icons.mic_off}/>
     :nobody => <Icon name={icons.archive}/>
   }
 }
@@ -42,12 +43,19 @@ pub fn headline(turn: Turn) -> Text {
     :new_chair => "Another chair must take over to rule on a point of order"
     :ruling if turn.is_yours => "You must rule on a point of order"
     :ruling => "{names} must rule on a point of order"
-    :votes if turn.is_yours => "You must vote on an appeal"
     :votes if turn.names.is_empty() => "Nobody else can vote on the appeal"
-    :votes if turn.names.size > 3 => "{turn.names.size} senators must vote on an appeal"
-    :votes => "{names} must vote on an appeal"
+    :votes => call_to_vote(turn, "an appeal")
+    :motion_votes => call_to_vote(turn, "the motion")
+    :adjournment => "The floor is closed"
     :nobody => "This debate is adjourned"
   }
+}
+
+fn call_to_vote(turn: Turn, subject: Str) -> Text {
+  if turn.is_yours { return "You must vote on {subject}" }
+  if turn.names.is_empty() { return "Nobody else can vote on {subject}" }
+  if turn.names.size > 3 { return "{turn.names.size} senators must vote on {subject}" }
+  "{locale.list(turn.names)} must vote on {subject}"
 }
 
 view Detail(turn: Turn) {
@@ -56,12 +64,14 @@ view Detail(turn: Turn) {
     :nobody => "Its record is final."
     :ruling => "The debate is suspended until the chair rules."
     :new_chair => "The present chair can't rule on it, so the debate is suspended until another does."
-    :votes if turn.is_time_up => "Time is up, so the chair or any senator may close the vote."
+    :adjournment => "Points of order and appeals may go on until the chair adjourns."
+    :votes | :motion_votes
+      if turn.is_time_up => "Time is up, so the chair or any senator may close the vote."
     :speech | :next_speaker
       if turn.is_time_up => "Time is up, so the chair may move on to the next speaker."
     :next_speaker => {
       "The chair may move on " <Deadline at={turn.deadline}/> "."
     }
-    :speech | :votes => { "Time is up " <Deadline at={turn.deadline}/> "." }
+    :speech | :votes | :motion_votes => { "Time is up " <Deadline at={turn.deadline}/> "." }
   }
 }
