@@ -7,6 +7,7 @@
   --font-heading: "Iowan Old Style", Charter, Georgia, "Liberation Serif", serif;
   --font-size: 15px;
   --appeal: light-dark(#63409c, #c3a9f0);
+  --closure: light-dark(#8f2f5e, #f0a3c8);
   --motion: light-dark(#1d4f91, #9cc3f5);
 }
 
@@ -41,6 +42,7 @@ textarea.words { min-height: 8rem }
 .awaiting-nobody, .awaiting-adjournment { --ink: var(--muted-foreground); --tint: var(--secondary) }
 .awaiting-ruling, .awaiting-new_chair { --ink: var(--warning); --tint: var(--warning-soft) }
 .awaiting-votes { --ink: var(--appeal); --tint: color-mix(in srgb, var(--appeal) 12%, var(--card)) }
+.awaiting-closure_votes { --ink: var(--closure); --tint: color-mix(in srgb, var(--closure) 12%, var(--card)) }
 .awaiting-motion_votes { --ink: var(--motion); --tint: color-mix(in srgb, var(--motion) 12%, var(--card)) }
 
 .sign-in { width: 100%; max-width: 24rem; margin-inline: auto }

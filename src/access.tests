@@ -165,6 +165,9 @@ fn hold_debate(chair: TestClient, deputy: TestClient, senator: Seat, unheard: [S
   senator.send(Server.floor.vote_in_division(id, 1, :in_favor))
   wait(3m)
   chair.send(Server.floor.close_division(id, 1))
+  senator.send(Server.floor.move_closure(id))
+  wait(3m)
+  chair.send(Server.floor.close_division(id, 2))
   deputy.send(Server.floor.take_chair(id))
   chair.send(Server.floor.take_chair(id))
   for other in unheard { other.send(Server.floor.join_list(id)) }

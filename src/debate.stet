@@ -95,6 +95,10 @@ pub fn Debate.decision(self) -> Tally? {
 
 pub fn Debate.is_decided(self) -> Bool { @decision() is not none }
 
+pub fn Debate.has_moved_closure(self, senator: Str) -> Bool {
+  @finished_divisions.any(division => division.question is :closure and division.opener == senator)
+}
+
 pub fn Debate.ruling(self, number: Int) -> Ruling? {
   @rulings.first_where(ruling => ruling.point.number == number)
 }

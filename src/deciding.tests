@@ -10,7 +10,7 @@ import ./senate { question_put, seat, Six }
 
 with scenarios
 
-const not_on_top =
+pub const not_on_top =
   "That matter is no longer on top of the pile. It has been settled or interrupted."
 
 const is_decided = "The motion has been decided, so the floor is closed."
@@ -37,6 +37,7 @@ test "the vote on the motion waits for its whole roll, and its decision closes t
       "The motion was carried, 4 to 1, with 1 abstaining.",
     ]
     expect bo.refusal(Server.floor.join_list(debate)) == is_decided
+    expect bo.refusal(Server.floor.move_closure(debate)) == is_decided
     expect chair.refusal(Server.floor.put_question(debate)) == is_decided
   })
 }

@@ -66,6 +66,10 @@ export mutation close_vote(edit db: State, edit tx: Tx, id: Text, point: Int) {
   perform(edit db, tx, id, :close_vote(point))
 }
 
+export mutation move_closure(edit db: State, edit tx: Tx, id: Text) {
+  perform(edit db, tx, id, :move_closure(sitting_senators(tx)))
+}
+
 // This isn't paced, since a vote that leaves the motion undecided lasts a whole time limit.
 export mutation put_question(edit db: State, edit tx: Tx, id: Text) {
   perform(edit db, tx, id, :put_question(sitting_senators(tx)))
@@ -78,11 +82,11 @@ export mutation vote_in_division(
   number: Int,
   stance: Stance,
 ) {
-  perform(edit db, tx, id, :vote_in_division(number, stance))
+  perform(edit db, tx, id, :vote_in_division(number, stance, sitting_senators(tx)))
 }
 
 export mutation close_division(edit db: State, edit tx: Tx, id: Text, number: Int) {
-  perform(edit db, tx, id, :close_division(number))
+  perform(edit db, tx, id, :close_division(number, sitting_senators(tx)))
 }
 
 export mutation take_chair(user: User, id: Text) -> After<PacedAct, ()> {

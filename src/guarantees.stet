@@ -250,7 +250,8 @@ pub proof fn the_top_of_the_pile_is_awaited(debate: Debate, roles: Map<Text, Rol
     :new_chair => debate.pile.last() is some(:point(_)) and ids.is_empty()
     :ruling => debate.pile.last() is some(:point(_)) and ids == [debate.chair]
     :votes => debate.pile.last() is some(:appeal(_))
-    :motion_votes => debate.pile.last() is some(:division(_))
+    :closure_votes => debate.pile.last() is some(:division(it)) and it.question is :closure
+    :motion_votes => debate.pile.last() is some(:division(it)) and it.question is :motion
     :adjournment => debate.pile.is_empty() and debate.is_decided() and ids.is_empty()
   }
 }
@@ -293,12 +294,14 @@ pub proof fn an_act_is_recorded_as_it_was_made(
         and appeal.roll.get(actor.id) == some(some(ballot))
       :close_vote(number) =>
         next.decided_appeals.get(debate.decided_appeals.size)?.ruling.point.number == number
+      :move_closure(_) => next.pile.get(debate.pile.size) is some(:division(division))
+        and division.question is :closure
       :put_question(_) => next.pile.get(debate.pile.size) is some(:division(division))
         and division.question is :motion
-      :vote_in_division(number, stance) => latest_division(debate, next) is some(division)
+      :vote_in_division(number, stance, _) => latest_division(debate, next) is some(division)
         and division.number == number
         and division.roll.get(actor.id) == some(some(stance))
-      :close_division(number) =>
+      :close_division(number, _) =>
         next.finished_divisions.get(debate.finished_divisions.size)?.number == number
       :take_chair => next.chair == actor.id
       :adjourn(_) => next.is_adjourned

@@ -26,6 +26,7 @@ pub table Refusal    | message: Str {
   too_late_to_appeal | "The time to appeal that ruling has passed."
   not_on_roll        | "Only those who were senators when the appeal was made can vote on it."
   already_voted      | "You've already voted on this appeal."
+  already_moved      | "You've already moved to close this debate."
   senators_waiting   | "The question can't be put while anyone is on the speaking list."
   just_opened        | "The question can't be put until the debate has been open for one time limit."
   no_voters          | "The question can't be put, as there's no senator to vote."
@@ -60,9 +61,11 @@ pub fn refusal(debate: Debate, actor: Actor, act: Act, now: Moment) -> Refusal? 
     :appeal(number, _, _) => appeal_refusal(debate, number, now)
     :vote(number, _) => voting_refusal(debate, actor.id, number)
     :close_vote(number) => closing_refusal(debate, debate.top_appeal(number) is not none, now)
+    :move_closure(_) => unless(not debate.has_moved_closure(actor.id), :already_moved)
     :put_question(voters) => question_refusal(debate, voters, now)
-    :vote_in_division(number, _) => division_refusal(debate, actor.id, number)
-    :close_division(number) => closing_refusal(debate, debate.top_division(number) is not none, now)
+    :vote_in_division(number, _, _) => division_refusal(debate, actor.id, number)
+    :close_division(number, _) =>
+      closing_refusal(debate, debate.top_division(number) is not none, now)
     :take_chair => unless(actor.id != debate.chair, :already_presiding)
     :adjourn(unheard) => adjournment_refusal(debate, unheard, now)
   }
@@ -77,12 +80,13 @@ fn role_refusal(debate: Debate, actor: Actor, act: Act) -> Refusal? {
       | :raise_point(_)
       | :appeal(_, _, _)
       | :vote(_, _)
-      | :vote_in_division(_, _) => unless(is_senator, :not_a_senator)
+      | :move_closure(_)
+      | :vote_in_division(_, _, _) => unless(is_senator, :not_a_senator)
     :pass_over(_) | :rule(_, _, _) | :put_question(_) | :adjourn(_) =>
       unless(is_chair, :not_the_chair)
     :take_chair => unless(actor.role.may_preside(), :not_a_chair)
     // If only the chair could close a vote, they could sit on one that they were losing.
-    :close_vote(_) | :close_division(_) => unless(is_senator or is_chair, :not_a_senator)
+    :close_vote(_) | :close_division(_, _) => unless(is_senator or is_chair, :not_a_senator)
     :leave_list => none  // Someone who has lost their seat can still make way.
   }
 }

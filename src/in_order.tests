@@ -122,20 +122,21 @@ fn some_act(model: Model, edit dice: random.Rng, may_adjourn: Bool) -> Act {
 fn one_of<T: Copy>(choices: [T], edit dice: random.Rng) -> T { choices[dice.below(choices.size)] }
 
 table kind_of(act: Act) -> Int {
-  :join_list              => 0
-  :leave_list             => 1
-  :speak                  => 2
-  :pass_over(_)           => 3
-  :raise_point(_)         => 4
-  :rule(_, _, _)          => 5
-  :appeal(_, _, _)        => 6
-  :vote(_, _)             => 7
-  :close_vote(_)          => 8
-  :take_chair             => 9
-  :adjourn(_)             => 10
-  :put_question(_)        => 11
-  :vote_in_division(_, _) => 12
-  :close_division(_)      => 13
+  :join_list                 => 0
+  :leave_list                => 1
+  :speak                     => 2
+  :pass_over(_)              => 3
+  :raise_point(_)            => 4
+  :rule(_, _, _)             => 5
+  :appeal(_, _, _)           => 6
+  :vote(_, _)                => 7
+  :close_vote(_)             => 8
+  :take_chair                => 9
+  :adjourn(_)                => 10
+  :put_question(_)           => 11
+  :vote_in_division(_, _, _) => 12
+  :close_division(_, _)      => 13
+  :move_closure(_)           => 14
 }
 
 // ## The model

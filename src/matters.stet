@@ -106,3 +106,7 @@ pub fn Division.tally(self) -> Tally {
 pub fn Division.decides_motion(self) -> Bool {
   @question is :motion and @tally().outcome() is not :no_quorum
 }
+
+pub fn Division.closes_debate(self) -> Bool {
+  @question is :closure and @tally().outcome() is :carried
+}

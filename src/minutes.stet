@@ -45,9 +45,10 @@ fn deed(db: State, act: Act, change: Change) -> Text {
     :appeal(point, _, _) => "appealed the ruling on point {point}"
     :vote(_, :abstain) => "abstained"
     :vote(_, ballot) => "voted to {ballot.name}"
-    :close_vote(_) | :close_division(_) => "closed the vote, as its time was up"
+    :close_vote(_) | :close_division(_, _) => "closed the vote, as its time was up"
+    :move_closure(_) => "moved to close debate"
     :put_question(_) => "put the question"
-    :vote_in_division(number, stance) => {
+    :vote_in_division(number, stance, _) => {
       division = change.was.top_division(number) else panic("only the top division is voted in")
       "{ballot_words(stance)} {division.question.subject}"
     }
@@ -65,7 +66,12 @@ table ballot_words(stance: Stance) -> Str {
 fn outcomes(db: State, change: Change) -> List<Text> {
   Change { was, next, .. } = change
   if next.finished_divisions.get(was.finished_divisions.size) is some(division) {
-    return [division.tally().announcement()]
+    result = division.tally().announcement()
+    return if division.closes_debate() {
+      [result, "The vote on the motion opened."]
+    } else {
+      [result]
+    }
   }
 
   // Unless a point or an appeal has left the pile, nothing has been settled.

@@ -39,8 +39,8 @@ pub fn pile(db: State, user: User, debate: Debate, now: Moment) -> List<Pending>
       :division(division) => Pending {
         number,
         matter: :division(ShownDivision(db, division)),
-        may_vote: access.may(user, debate, :vote_in_division(number, :abstain), now),
-        may_close: access.may(user, debate, :close_division(number), now),
+        may_vote: access.may(user, debate, :vote_in_division(number, :abstain, []), now),
+        may_close: access.may(user, debate, :close_division(number, []), now),
       }
     }
   })

@@ -13,6 +13,7 @@ pub fn apply(debate: Debate, actor: Actor, act: Act, now: Moment) -> Debate {
   // Neither an interruption nor the previous speaker eats into anyone's time.
   claim if succeeds
       and (result.pile.size != debate.pile.size
+        or result.finished_divisions.size != debate.finished_divisions.size
         or result.speaking_list.first() != debate.speaking_list.first()) {
     result.deadline() == now + debate.pace.limit
   }
@@ -58,11 +59,12 @@ fn carry_out(edit debate: Debate, actor: Str, act: Act, now: Moment) {
       appeal = lift_appeal(edit debate)
       debate.decided_appeals.push(appeal)
     }
+    :move_closure(voters) => open_division(edit debate, :closure, actor, voters)
     :put_question(voters) => open_division(edit debate, :motion, actor, voters)
-    :vote_in_division(_, stance) => vote_in_division(edit debate, actor, stance)
-    :close_division(_) => {
+    :vote_in_division(_, stance, voters) => vote_in_division(edit debate, actor, stance, voters)
+    :close_division(_, voters) => {
       division = lift_division(edit debate)
-      debate.finished_divisions.push(division)
+      finish_division(edit debate, division, voters)
     }
     :take_chair => debate.chair = actor
     :adjourn(_) => debate.is_adjourned = true
@@ -71,7 +73,9 @@ fn carry_out(edit debate: Debate, actor: Str, act: Act, now: Moment) {
 
 // Whether the chamber is now waiting for something else, which gets the whole time limit.
 fn has_moved_on(was: Debate, next: Debate) -> Bool {
-  was.pile.size != next.pile.size or was.speaking_list.first() != next.speaking_list.first()
+  was.pile.size != next.pile.size
+    or was.finished_divisions.size != next.finished_divisions.size
+    or was.speaking_list.first() != next.speaking_list.first()
 }
 
 fn take_off_list(edit debate: Debate, senator: Str) {
@@ -104,14 +108,19 @@ fn open_division(edit debate: Debate, question: Question, opener: Text?, voters:
   debate.pile.push(:division(Division { number, question, opener, roll }))
 }
 
-fn vote_in_division(edit debate: Debate, senator: Str, stance: Stance) {
+fn vote_in_division(edit debate: Debate, senator: Str, stance: Stance, voters: [Text]) {
   var division = lift_division(edit debate)
   division.roll[senator] = stance
   if division.tally().ends_early() {
-    debate.finished_divisions.push(division)
+    finish_division(edit debate, division, voters)
   } else {
     debate.pile.push(:division(division))
   }
+}
+
+fn finish_division(edit debate: Debate, division: Division, voters: [Text]) {
+  debate.finished_divisions.push(division)
+  if division.closes_debate() { open_division(edit debate, :motion, none, voters) }
 }
 
 fn lift_division(edit debate: Debate) -> Division {

@@ -59,8 +59,9 @@ pub fn passes_chair_fairly(change: Change) -> Bool {
 // Nobody can cut a wait short by backdating it, or drag one out by starting it again.
 pub fn keeps_clock_honest(change: Change) -> Bool {
   Change { was, next, now, .. } = change
-  is_same_wait =
-    next.pile.size == was.pile.size and next.speaking_list.first() == was.speaking_list.first()
+  is_same_wait = next.pile.size == was.pile.size
+    and next.finished_divisions.size == was.finished_divisions.size
+    and next.speaking_list.first() == was.speaking_list.first()
   next.waiting_since == if is_same_wait { was.waiting_since } else { now }
 }
 
@@ -259,6 +260,7 @@ pub fn leaves_time_to_challenge(change: Change) -> Bool {
 pub fn shows_an_act(was: Debate, next: Debate) -> Bool {
   next.speaking_list != was.speaking_list
     or next.pile.size != was.pile.size
+    or next.finished_divisions.size != was.finished_divisions.size
     or next.chair != was.chair
     or next.is_adjourned != was.is_adjourned
     or next.pile.last() != was.pile.last()

@@ -65,6 +65,22 @@ pub fn question_put() -> Six {
   six
 }
 
+// Ed has moved to close debate, as vote 1. Three are for it and two against, and Di hasn't voted.
+pub fn closure_in_doubt() -> Six {
+  six = six_in_session()
+  six.ed.send(Server.floor.move_closure(six.debate))
+  six.vote(1, :in_favor, [six.ann, six.ed, six.flo])
+  six.vote(1, :against, [six.bo, six.cy])
+  six
+}
+
+// Di has then voted for it, which opened vote 2, on the motion.
+pub fn debate_closed() -> Six {
+  six = closure_in_doubt()
+  six.vote(1, :in_favor, [six.di])
+  six
+}
+
 pub fn Six.vote(self, number: Int, stance: Stance, voters: [Seat]) {
   for voter in voters {
     voter.send(Server.floor.vote_in_division(@debate, number, stance))

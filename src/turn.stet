@@ -2,6 +2,7 @@
 // changed roles or been disabled, so `role_of` says what each can do today.
 import server/backend { User }
 import server/members { Members }
+import ../share/terms { Question }
 import ./access
 import ./account { name_of }
 import ./debate { Debate }
@@ -16,6 +17,7 @@ pub type Awaiting =
   | ruling
   | new_chair  // The chair can't rule on the top point, and another has to take over.
   | votes      // on an appeal
+  | closure_votes
   | motion_votes
   | adjournment  // The motion is decided, and nobody has to do anything.
   | nobody
@@ -47,7 +49,7 @@ pub fn awaited(debate: Debate, role_of: fn(Str) -> Role) -> (Awaiting, List<Text
       (:ruling, [debate.chair])
     some(:point(_)) => (:new_chair, [])
     some(:appeal(appeal)) => (:votes, yet_to_vote(appeal.roll, role_of))
-    some(:division(division)) => (:motion_votes, yet_to_vote(division.roll, role_of))
+    some(:division(division)) => (votes_on(division.question), yet_to_vote(division.roll, role_of))
     none => {
       if debate.is_decided() { return (:adjournment, []) }
       speaker = debate.speaking_list.first() else return (:speakers, [])
@@ -64,6 +66,11 @@ pub fn calls_on(debate: Debate, role_of: fn(Str) -> Role, person: Str) -> Bool {
   }
 
   ids.has(person)
+}
+
+table votes_on(question: Question) -> Awaiting {
+  :closure => :closure_votes
+  :motion  => :motion_votes
 }
 
 fn yet_to_vote<T: Copy>(roll: Map<Text, T?>, role_of: fn(Str) -> Role) -> List<Text> {

@@ -130,9 +130,10 @@ fn Chamber.call_for(self, who: Str, act: Act) -> ExportCall<()> {
     :appeal(point, reason, _) => Server.floor.appeal(@debate, point, reason)
     :vote(point, ballot) => Server.floor.vote(@debate, point, ballot)
     :close_vote(point) => Server.floor.close_vote(@debate, point)
+    :move_closure(_) => Server.floor.move_closure(@debate)
     :put_question(_) => Server.floor.put_question(@debate)
-    :vote_in_division(number, stance) => Server.floor.vote_in_division(@debate, number, stance)
-    :close_division(number) => Server.floor.close_division(@debate, number)
+    :vote_in_division(number, stance, _) => Server.floor.vote_in_division(@debate, number, stance)
+    :close_division(number, _) => Server.floor.close_division(@debate, number)
     :take_chair => Server.floor.take_chair(@debate)
     :adjourn(unheard) => Server.floor.adjourn(@debate, unheard.map(listed => @id_of(listed)))
   }

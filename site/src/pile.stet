@@ -36,7 +36,7 @@ view MatterSheets(debate: Overview, entry: Pending, is_top: Bool) {
     }
     :division(division) => {
       <Sheet
-        class="awaiting-motion_votes"
+        class="awaiting-{division.tally.question.name}_votes"
         heading="Vote on {division.tally.question.subject}"
         is_top={is_top}
       >

@@ -13,7 +13,7 @@ pub view TurnBanner(turn: Turn) {
     </div>
     if turn.is_yours and turn.awaiting is :speech {
       <a class="button" href="#your-speech">"Write your speech"</a>
-    } else if turn.is_yours and turn.awaiting is :ruling | :votes | :motion_votes {
+    } else if turn.is_yours and turn.awaiting is :ruling | :votes | :closure_votes | :motion_votes {
       <a class="button wide-only" href="#pending">"Go to the pile"</a>
     }
   </div>
@@ -26,7 +26,7 @@ pub view TurnIcon(turn: Turn) {
     :next_speaker => <Icon name={icons.mic_off}/>
     :new_chair => <Icon name={icons.armchair}/>
     :ruling => <Icon name={icons.gavel}/>
-    :votes | :motion_votes => <Icon name={icons.vote}/>
+    :votes | :closure_votes | :motion_votes => <Icon name={icons.vote}/>
     :adjournment => <Icon name={icons.mic_off}/>
     :nobody => <Icon name={icons.archive}/>
   }
@@ -45,6 +45,7 @@ pub fn headline(turn: Turn) -> Text {
     :ruling => "{names} must rule on a point of order"
     :votes if turn.names.is_empty() => "Nobody else can vote on the appeal"
     :votes => call_to_vote(turn, "an appeal")
+    :closure_votes => call_to_vote(turn, "closing debate")
     :motion_votes => call_to_vote(turn, "the motion")
     :adjournment => "The floor is closed"
     :nobody => "This debate is adjourned"
@@ -65,13 +66,15 @@ view Detail(turn: Turn) {
     :ruling => "The debate is suspended until the chair rules."
     :new_chair => "The present chair can't rule on it, so the debate is suspended until another does."
     :adjournment => "Points of order and appeals may go on until the chair adjourns."
-    :votes | :motion_votes
+    :votes | :closure_votes | :motion_votes
       if turn.is_time_up => "Time is up, so the chair or any senator may close the vote."
     :speech | :next_speaker
       if turn.is_time_up => "Time is up, so the chair may move on to the next speaker."
     :next_speaker => {
       "The chair may move on " <Deadline at={turn.deadline}/> "."
     }
-    :speech | :votes | :motion_votes => { "Time is up " <Deadline at={turn.deadline}/> "." }
+    :speech | :votes | :closure_votes | :motion_votes => {
+      "Time is up " <Deadline at={turn.deadline}/> "."
+    }
   }
 }
