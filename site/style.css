@@ -36,6 +36,8 @@ textarea.words { min-height: 8rem }
 .statement q { display: block; color: var(--muted-foreground); font: italic 1.05rem/1.4 var(--font-heading); white-space: pre-line }
 .choices { display: flex; flex-wrap: wrap; gap: .5rem }
 .choices > * { flex: 1 1 auto }
+.ballots button { flex-direction: column; gap: 0; height: auto; padding: .4rem }
+.ballots small { color: var(--muted-foreground); font-size: .75rem; font-weight: 400 }
 
 /* Each kind of business has one color, wherever it's shown. */
 .awaiting-speakers, .awaiting-speech, .awaiting-next_speaker { --ink: var(--primary-text); --tint: var(--selected) }

@@ -7,6 +7,7 @@ import ./acts { Act, Actor }
 import ./debate { Debate }
 import ./in_order
 import ./roles { Role }
+import ./safeguards { is_sitting }
 import ./state { State }
 
 // The role that someone can act in now. If they can't sign in, they can do no more than an
@@ -14,6 +15,26 @@ import ./state { State }
 pub fn role_of(accounts: Members, id: Str) -> Role {
   account = accounts.get(id) else return :observer
   if account.disabled { :observer } else { roles.with_rank(account.role) }
+}
+
+// Someone who can't sign in isn't counted, or every vote would wait for them.
+pub fn sitting_senators(accounts: Members) -> List<Text> {
+  spec listed = accounts.list().items
+  claim every account in listed {
+    if is_sitting(account) { result.has(account.id) }
+  }
+
+  claim every voter in result {
+    any account in listed { account.id == voter and is_sitting(account) }
+  }
+
+  accounts.list().items
+    .filter(
+      member => roles.with_rank(member.role) is :senator
+        and not member.disabled
+        and not member.invited
+    )
+    .map(member => member.id)
 }
 
 pub fn may_open_debates(user: User) -> Bool { roles.with_rank(user.role).may_preside() }

@@ -4,15 +4,14 @@ import calls
 import server/backend { After, Tx, User }
 import server/private_rows { Private }
 import ../share/terms { Ballot, Ground, Reason, SpeechText, Stance, Verdict }
-import ./access
+import ./access { sitting_senators }
 import ./acts { Act, Actor }
 import ./in_order
 import ./matters { Complaint }
 import ./minutes
 import ./pacing
 import ./procedure
-import ./roles
-import ./safeguards { Change, is_sitting }
+import ./safeguards { Change }
 import ./state { State }
 
 export mutation join_list(user: User, id: Text) -> After<PacedAct, ()> {
@@ -55,7 +54,7 @@ export mutation rule(
 }
 
 export mutation appeal(edit db: State, edit tx: Tx, id: Text, point: Int, reason: Reason) {
-  perform(edit db, tx, id, :appeal(point, reason, sitting_senators(tx)))
+  perform(edit db, tx, id, :appeal(point, reason, sitting_senators(tx.members)))
 }
 
 export mutation vote(edit db: State, edit tx: Tx, id: Text, point: Int, ballot: Ballot) {
@@ -67,12 +66,12 @@ export mutation close_vote(edit db: State, edit tx: Tx, id: Text, point: Int) {
 }
 
 export mutation move_closure(edit db: State, edit tx: Tx, id: Text) {
-  perform(edit db, tx, id, :move_closure(sitting_senators(tx)))
+  perform(edit db, tx, id, :move_closure(sitting_senators(tx.members)))
 }
 
 // This isn't paced, since a vote that leaves the motion undecided lasts a whole time limit.
 export mutation put_question(edit db: State, edit tx: Tx, id: Text) {
-  perform(edit db, tx, id, :put_question(sitting_senators(tx)))
+  perform(edit db, tx, id, :put_question(sitting_senators(tx.members)))
 }
 
 export mutation vote_in_division(
@@ -82,11 +81,11 @@ export mutation vote_in_division(
   number: Int,
   stance: Stance,
 ) {
-  perform(edit db, tx, id, :vote_in_division(number, stance, sitting_senators(tx)))
+  perform(edit db, tx, id, :vote_in_division(number, stance, sitting_senators(tx.members)))
 }
 
 export mutation close_division(edit db: State, edit tx: Tx, id: Text, number: Int) {
-  perform(edit db, tx, id, :close_division(number, sitting_senators(tx)))
+  perform(edit db, tx, id, :close_division(number, sitting_senators(tx.members)))
 }
 
 export mutation take_chair(user: User, id: Text) -> After<PacedAct, ()> {
@@ -109,26 +108,6 @@ data PacedAct { id: Text, act: Repeatable }
 
 PacedAct is backend.Change {
   fn save(self, _: User, edit db: State, edit tx: Tx) { perform(edit db, tx, @id, @act) }
-}
-
-// Someone who can't sign in isn't counted, or every vote would wait for them.
-fn sitting_senators(tx: Tx) -> List<Text> {
-  spec accounts = tx.members.list().items
-  claim every account in accounts {
-    if is_sitting(account) { result.has(account.id) }
-  }
-
-  claim every voter in result {
-    any account in accounts { account.id == voter and is_sitting(account) }
-  }
-
-  tx.members.list().items
-    .filter(
-      member => roles.with_rank(member.role) is :senator
-        and not member.disabled
-        and not member.invited
-    )
-    .map(member => member.id)
 }
 
 fn perform(edit db: State, tx: Tx, id: Str, act: Act) {

@@ -5,6 +5,7 @@ import ../share/terms { Pace }
 import ./access
 import ./account { name_of }
 import ./pending { Appealable, Pending }
+import ./shown { ShownDivision }
 import ./state { database, State }
 import ./turn { Turn }
 
@@ -23,11 +24,15 @@ pub data Overview {
   open_to_challenge: List<Text>,
   open_to_appeal: List<Appealable>,
   speaking_list: List<Listed>,
+  finished_divisions: List<ShownDivision>,
   may_join: Bool,
   may_leave: Bool,
   may_draft: Bool,
   may_speak: Bool,
   may_take_chair: Bool,
+  may_move_closure: Bool,
+  may_put_question: Bool,
+  opening_wait_end: Moment?,
   may_adjourn: Bool,
   speech_wait_end: Moment?,
 }
@@ -70,11 +75,17 @@ pub fn build(user: User, db: State, accounts: Members, now: Moment, id: Str) -> 
       is_you: senator == user.id,
       may_pass_over: access.may(user, debate, :pass_over(senator), now),
     }),
+    finished_divisions: debate.finished_divisions.map(division => ShownDivision(db, division)),
     may_join: access.may(user, debate, :join_list, now),
     may_leave: access.may(user, debate, :leave_list, now),
     may_draft: access.may_draft(user, debate),
     may_speak: access.may(user, debate, :speak, now),
     may_take_chair: access.may(user, debate, :take_chair, now),
+    may_move_closure: access.may(user, debate, :move_closure([]), now),
+    // Nobody but the chair has to wait for a walk over the accounts.
+    may_put_question: access.is_presiding(user, debate)
+      and access.may(user, debate, :put_question(access.sitting_senators(accounts)), now),
+    opening_wait_end: debate.opening_wait_end(now),
     may_adjourn: access.may(user, debate, :adjourn(debate.speaking_list), now),
     speech_wait_end: debate.speech_wait_end(now),
   }

@@ -5,7 +5,7 @@ import ./account { signed_in }
 import ./floor
 import ./main { play }
 import ./senate {
-  after_ruling, catch_up, headline, in_session, pile_shown, seat, Senate, speaking_list,
+  after_ruling, catch_up, headline, in_session, pile_shown, roll_call, seat, Senate, speaking_list,
 }
 import ./people
 
@@ -185,8 +185,6 @@ test "whoever writes a reason is told when observers can read it" {
     expect appellant.is_visible(note)
   })
 }
-
-fn roll_call(tab: BrowserTab) -> List<Text> { tab.texts(css(".roll-call > *")) }
 
 fn raise_point(tab: BrowserTab, speaker: Str) {
   tab.click("Point of order on {speaker}'s speech")

@@ -6,12 +6,14 @@ import ../../src/overview { Overview }
 import ../../src/record
 import ./appeals { OpenToAppeal }
 import ./chair_buttons { ChairButtons }
+import ./divisions { FinishedDivisions }
 import ./layout { Shell }
 import ./pile { Pile }
 import ./speaking_list { SpeakingList, Unheard }
 import ./speech_form { SpeechForm }
 import ./speeches { Speeches }
 import ./turn_banner { TurnBanner }
+import ./vote_buttons { VoteButtons }
 
 view DebateScreen(id: Text) at "/debates/{id}" in Shell {
   live debate = await Server.overview.of_debate(id)
@@ -38,11 +40,13 @@ view DebateScreen(id: Text) at "/debates/{id}" in Shell {
         <Pile debate={@debate}/>
         <OpenToAppeal debate={@debate}/>
         <SpeakingList debate={@debate}/>
+        <VoteButtons debate={@debate}/>
       }
     </aside>
     <div class="record">
       <Speeches debate={@debate} speeches={@delivered}/>
       if @debate.may_draft { <SpeechForm debate={@debate}/> }
+      <FinishedDivisions divisions={@debate.finished_divisions}/>
     </div>
   </div>
 }

@@ -2,6 +2,7 @@
 // suspended.
 import ../../src/overview { Overview }
 import ../../src/pending { Pending }
+import ./divisions { PendingDivision }
 import ./points { PendingPoint, PointText, RulingText }
 import ./votes { PendingAppeal }
 
@@ -40,7 +41,7 @@ view MatterSheets(debate: Overview, entry: Pending, is_top: Bool) {
         heading="Vote on {division.tally.question.subject}"
         is_top={is_top}
       >
-        <p>{division.tally.score()}</p>
+        <PendingDivision id={debate.id} division={division} offers={entry}/>
       </Sheet>
     }
   }
@@ -53,6 +54,8 @@ view DebateSheet(debate: Overview) {
     <p>
       if @is_top {
         "Nothing is interrupting it."
+      } else if is_voting(debate) {
+        "It will resume unless the motion is decided."
       } else if debate.speaking_list.first() is some(speaker) {
         "The floor will return to {speaker.name}."
       } else {
@@ -60,6 +63,11 @@ view DebateSheet(debate: Overview) {
       }
     </p>
   </Sheet>
+}
+
+// Whether a vote on closing debate or on the motion is pending, so that the floor may not return.
+pub fn is_voting(debate: Overview) -> Bool {
+  debate.pile.any(entry => entry.matter is :division(_))
 }
 
 view Sheet(heading: Str, is_top: Bool, children: view(), ...li) {

@@ -4,6 +4,7 @@ import icons { Icon }
 import widgets/dialog
 import ../../src/floor
 import ../../src/overview { Listed, Overview }
+import ./pile { is_voting }
 
 pub view SpeakingList(debate: Overview) {
   live is_frozen = not debate.pile.is_empty()
@@ -51,6 +52,7 @@ pub view Unheard(debate: Overview) {
 
 fn place(position: Int, debate: Overview) -> Text {
   match position {
+    0 if is_voting(debate) => "Speaks if debate resumes"
     0 if not debate.pile.is_empty() => "Gets the floor back"
     0 if debate.turn.awaiting is :next_speaker => "No longer a senator"
     0 => "Has the floor"

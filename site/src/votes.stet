@@ -4,19 +4,16 @@ import ../../src/floor
 import ../../src/pending { Pending }
 import ../../src/shown { ShownAppeal }
 import ./points { ReasonText }
+import ./roll_call { Bench, RollCall, Seats }
 
 pub view PendingAppeal(id: Text, appeal: ShownAppeal, offers: Pending) {
+  live open = benches(appeal, missing: "Yet to vote")
+
   <AppealText appeal={appeal}/>
-  <div class="benches" aria-hidden="true">
-    for side, ballot in sides key side {
-      for i, name in voters(appeal, ballot) key i {
-        <span class="seat side-{ballot?.name else "missing"}" title={name}></span>
-      }
-    }
-  </div>
-  <RollCall appeal={appeal} missing="Yet to vote"/>
+  <Seats benches={@open}/>
+  <RollCall benches={@open}/>
   if offers.may_vote {
-    <div class="choices">
+    <div class="choices ballots">
       for ballot in Ballot.all {
         <button
           aria-label="Vote to {ballot.name}"
@@ -51,7 +48,7 @@ pub view DecidedAppeal(appeal: ShownAppeal) {
     </b>
     " the ruling"
   </p>
-  <RollCall appeal={appeal} missing="Didn't vote"/>
+  <RollCall benches={benches(appeal, missing: "Didn't vote")}/>
 }
 
 view AppealText(appeal: ShownAppeal) {
@@ -60,21 +57,15 @@ view AppealText(appeal: ShownAppeal) {
   </div>
 }
 
-view RollCall(appeal: ShownAppeal, missing: Str) {
-  <dl class="roll-call">
-    for side, ballot in sides key side {
-      names = voters(appeal, ballot)
-      if names.is_empty() and ballot is none | some(:abstain) { continue }
-      <dt class="side-{ballot?.name else "missing"}">
-        "{ballot?.label else missing} " <b>{names.size}</b>
-      </dt>
-      <dd>{names.join(", ")}</dd>
-    }
-  </dl>
-}
+const sides: List<(Literal, Ballot?)> = [
+  ("uphold", some(:uphold)), ("overturn", some(:overturn)), ("abstain", some(:abstain)),
+  ("missing", none),
+]
 
-const sides: List<Ballot?> = [some(:uphold), some(:overturn), some(:abstain), none]
-
-fn voters(appeal: ShownAppeal, ballot: Ballot?) -> List<Text> {
-  appeal.roll.filter(voter => voter.ballot == ballot).map(voter => voter.name)
+fn benches(appeal: ShownAppeal, missing: Str) -> List<Bench> {
+  sides.map(((side, ballot)) => Bench {
+    side,
+    label: ballot?.label else missing,
+    names: appeal.roll.filter(voter => voter.ballot == ballot).map(voter => voter.name),
+  })
 }

@@ -1,5 +1,6 @@
-.side-uphold { --side: var(--success-mark) }
+.side-uphold, .side-for { --side: var(--success-mark) }
 .side-overturn { --side: var(--appeal) }
+.side-against { --side: var(--destructive) }
 .side-abstain { --side: var(--input) }
 .side-missing { --side: color-mix(in srgb, var(--foreground) 14%, transparent) }
 
@@ -11,6 +12,3 @@
 .roll-call dt::before { content: ""; width: .65rem; height: .65rem; border-radius: 50%; background: var(--side) }
 .roll-call b { margin-inline-start: auto }
 .roll-call dd { margin: 0; color: var(--muted-foreground) }
-
-.choices button { flex-direction: column; gap: 0; height: auto; padding: .4rem }
-.choices small { color: var(--muted-foreground); font-size: .75rem; font-weight: 400 }
