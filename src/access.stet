@@ -88,6 +88,7 @@ pub fn may(user: User, debate: Debate, act: Act, now: Moment) -> Bool {
 pub fn may_draft(user: User, debate: Debate) -> Bool {
   roles.with_rank(user.role) is :senator
     and not debate.has_spoken(user.id)
+    and not debate.is_decided()
     and not debate.is_adjourned
 }
 

@@ -1,7 +1,7 @@
 // The senate's debates: opening one, and listing them.
-import fields
 import server/backend { After, Now, Request, Tx, User }
 import server/members { Members }
+import ../share/tally { Tally }
 import ../share/terms { Background, Motion, Pace }
 import ./access
 import ./account { name_of }
@@ -20,9 +20,8 @@ pub data Summary {
   opened_at: Moment,
   speeches: Int,
   struck: Int,
+  decision: Tally?,
 }
-
-pub Summary is fields.Fields
 
 fn Summary.new(db: State, id: Str, debate: Debate) -> Summary {
   claim if is_consistent(debate) {
@@ -36,6 +35,7 @@ fn Summary.new(db: State, id: Str, debate: Debate) -> Summary {
     opened_at: debate.opened_at,
     speeches: debate.speeches.size,
     struck: debate.speeches.count(speech => debate.is_struck(speech.speaker)),
+    decision: debate.decision(),
   }
 }
 

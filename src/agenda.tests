@@ -66,6 +66,7 @@ test "the agenda says who must act, and keeps adjourned debates apart" with scen
     chair.send(Server.floor.adjourn(debate, [cy.id]))
     tab.reload()
     expect tab.texts(css(".debate-card h2")) == ["Tea"]
-    expect tab.texts(css("tbody tr > *")) == ["Fund the night bus", "Mar 1, 2027", "Cleo", "3", "1"]
+    expect tab.texts(css("tbody tr > *"))
+      == ["Fund the night bus", "Not decided", "Mar 1, 2027", "Cleo", "3", "1"]
   })
 }

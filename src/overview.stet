@@ -1,6 +1,7 @@
 // Where a debate stands now, and what the user can do about it.
 import server/backend { Now, Request, User }
 import server/members { Members }
+import ../share/tally { Tally }
 import ../share/terms { Pace }
 import ./access
 import ./account { name_of }
@@ -19,6 +20,7 @@ pub data Overview {
   chair: Text,
   is_presiding: Bool,
   opened_at: Moment,
+  decision: Tally?,
   turn: Turn,
   pile: List<Pending>,
   open_to_challenge: List<Text>,
@@ -65,6 +67,7 @@ pub fn build(user: User, db: State, accounts: Members, now: Moment, id: Str) -> 
     chair: name_of(db, debate.chair),
     is_presiding: access.is_presiding(user, debate),
     opened_at: debate.opened_at,
+    decision: debate.decision(),
     turn: turn.current(db, accounts, user, debate, now),
     pile: pending.pile(db, user, debate, now),
     open_to_challenge: pending.open_to_challenge(user, debate, now),

@@ -95,7 +95,9 @@ test "the chair is warned of who won't be heard, and stopped if that has just ch
     wait(3m)
     bench = chair.watch(debate)
     bench.click("Adjourn")
-    expect bench.is_visible("3 senators on the list won't be heard, and it can't be reopened.")
+    expect bench.is_visible(
+      "The motion hasn't been decided. 3 senators on the list won't be heard, and the debate can't be reopened."
+    )
     bo.send(Server.floor.speak(debate, "I walk."))
     catch_up()
     bench.click("End the debate")
@@ -106,6 +108,7 @@ test "the chair is warned of who won't be heard, and stopped if that has just ch
     bench.click("End the debate")
     for tab in [bench, cy.watch(debate)] {
       expect headline(tab) == "This debate is adjourned" and tab.is_visible("Di, Cy")
+      expect tab.texts(css(".decision")) == ["Not decided"]
       expect tab.count(css("main button")) == 0
     }
   })

@@ -17,7 +17,7 @@ pub view ChairButtons(debate: Overview) {
     unheard = debate.speaking_list.map(senator => senator.id)
     if await dialog.confirm(
       "Adjourn this debate?",
-      detail: warning(unheard.size),
+      detail: warning(unheard.size, is_decided: debate.decision is not none),
       accept: "End the debate",
       is_destructive: true,
     ) {
@@ -42,7 +42,8 @@ pub view ChairButtons(debate: Overview) {
   }
 }
 
-fn warning(unheard: Int) -> Text {
-  if unheard == 0 { return "It can't be reopened." }
-  "{unheard.with_noun("senator", "senators")} on the list won't be heard, and it can't be reopened."
+fn warning(unheard: Int, is_decided: Bool) -> Text {
+  lead: Str = if is_decided { "" } else { "The motion hasn't been decided. " }
+  if unheard == 0 { return "{lead}The debate can't be reopened." }
+  "{lead}{unheard.with_noun("senator", "senators")} on the list won't be heard, and the debate can't be reopened."
 }

@@ -6,6 +6,7 @@ import ../../src/overview { Overview }
 import ../../src/record
 import ./appeals { OpenToAppeal }
 import ./chair_buttons { ChairButtons }
+import ./decision { DecisionBanner }
 import ./divisions { FinishedDivisions }
 import ./layout { Shell }
 import ./pile { Pile }
@@ -31,16 +32,23 @@ view DebateScreen(id: Text) at "/debates/{id}" in Shell {
 
   <title>"{if @debate.turn.is_yours { "Your turn · " } else { "" }}{@debate.motion}"</title>
   <Heading debate={@debate}/>
+  if @debate.decision is not none or @debate.turn.awaiting is :nobody {
+    <DecisionBanner decision={@debate.decision}/>
+  }
   <TurnBanner turn={@debate.turn}/>
   <div class="chamber">
     <aside aria-label="Order of business">
       if @debate.turn.awaiting is :nobody {
         <Unheard debate={@debate}/>
       } else {
-        <Pile debate={@debate}/>
+        if @debate.decision is none or not @debate.pile.is_empty() { <Pile debate={@debate}/> }
         <OpenToAppeal debate={@debate}/>
-        <SpeakingList debate={@debate}/>
-        <VoteButtons debate={@debate}/>
+        if @debate.decision is none {
+          <SpeakingList debate={@debate}/>
+          <VoteButtons debate={@debate}/>
+        } else {
+          <Unheard debate={@debate}/>
+        }
       }
     </aside>
     <div class="record">

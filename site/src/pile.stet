@@ -1,5 +1,5 @@
-// The pile of pending business. The debate is at the bottom, and each interruption lies on what it
-// suspended.
+// The pile of pending business. The debate is at the bottom until its motion is decided, and each
+// interruption lies on what it suspended.
 import ../../src/overview { Overview }
 import ../../src/pending { Pending }
 import ./divisions { PendingDivision }
@@ -13,7 +13,7 @@ pub view Pile(debate: Overview) {
       for position, entry in debate.pile key (entry.matter is :division(_), entry.number) {
         <MatterSheets debate={debate} entry={entry} is_top={position == 0}/>
       }
-      <DebateSheet debate={debate}/>
+      if debate.decision is none { <DebateSheet debate={debate}/> }
     </ol>
   </section>
 }

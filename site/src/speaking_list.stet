@@ -40,7 +40,7 @@ pub view SpeakingList(debate: Overview) {
   </section>
 }
 
-// Those who were still on the list when the debate was adjourned.
+// Those who were still on the list when the motion was decided or the debate adjourned.
 pub view Unheard(debate: Overview) {
   if not debate.speaking_list.is_empty() {
     <section class="stack">
