@@ -37,6 +37,8 @@ test "a newcomer sees the agenda and the rules until they sign out" with scenari
     expect tab.is_visible("No debate is open") and not tab.is_visible("Open a debate")
     tab.click("Rules")
     expect tab.is_visible("Keep to the motion.")
+    expect tab.texts(css("main h2"))[2..]
+      == ["Closing debate", "The vote on the motion", "In both votes"]
     tab.click("Debates")
     open_tab("/").click("Sign out")
     expect tab.is_visible("Sign in") and not tab.is_visible("No debate is open")
