@@ -8,7 +8,10 @@ import ./main { play }
 import ./overview
 import ./people
 import ./record
-import ./senate { after_ruling, in_session, pile_shown, Seat, seat, Senate }
+import ./senate {
+  after_ruling, closure_in_doubt, in_session, pile_shown, question_put, Seat, seat, Senate, Six,
+  six_in_session,
+}
 import ./agenda
 
 with scenarios
@@ -127,6 +130,54 @@ test "of an adjournment and a point of order that race, just one is accepted" {
   })
 }
 
+test "when six senators move and vote at once, there's one closure, and no ballot spills over" {
+  play(() => {
+    six = six_in_session()
+    Six { debate, ann, bo, cy, di, ed, flo, .. } = six
+    senators = [ann, bo, cy, di, ed, flo]
+    simulate(only: [], () => {
+      expect accepted_at_once(senators, Server.floor.move_closure(debate)) == 1
+      expect accepted_at_once(senators, Server.floor.vote_in_division(debate, 1, :in_favor)) == 4
+      expect accepted_at_once(senators, Server.floor.vote_in_division(debate, 2, :against)) == 6
+    })
+
+    expect six.overview().finished_divisions.map(it => it.tally.score()) == ["4 to 0", "0 to 6"]
+  })
+}
+
+test "of putting the question and joining the list, just one is accepted" {
+  play(() => {
+    (chair, ann) = (signed_in("admin"), seat("Ann", :senator))
+    debate = chair.send(Server.agenda.open("Tea", "", :meeting))
+    wait(3m)
+    statuses = simulate(only: [], () => tasks.map_index(2, i => match i {
+      0 => chair.post_call(Server.floor.put_question(debate)).status()
+      else => ann.client.post_call(Server.floor.join_list(debate)).status()
+    }))
+
+    expect statuses.sorted() == [200, 403]
+    awaiting = ann.send(Server.overview.of_debate(debate)).turn.awaiting
+    expect awaiting == if statuses[0] == 200 { :motion_votes } else { :speech }
+  })
+}
+
+test "a ballot that races the closing of its vote is either counted or refused" {
+  play(() => {
+    six = question_put()
+    Six { debate, chair, ann, bo, cy, di, .. } = six
+    six.vote(1, :in_favor, [ann, bo, cy])
+    wait(3m)
+    statuses = simulate(only: [], () => tasks.map_index(2, i => match i {
+      0 => di.client.post_call(Server.floor.vote_in_division(debate, 1, :against)).status()
+      else => chair.client.post_call(Server.floor.close_division(debate, 1)).status()
+    }))
+
+    expect statuses[0] is 200 | 403 and statuses[1] == 200
+    expect six.overview().decision?.score()
+      == if statuses[0] == 200 { some("3 to 1") } else { none }
+  })
+}
+
 fn accepted_at_once(senators: [Seat], call: ExportCall<()>) -> Int {
   replies = tasks.map_index(senators.size, i => senators[i].client.post_call(call))
   expect replies.all(reply => reply.status() is 200 | 403)
@@ -158,6 +209,19 @@ test "a speech is saved whole and once, even if the server crashes or its disk f
     retrying.send(speech)
     expect bo.send(Server.record.speeches(debate))[1..].map(it => it.words) == [some("I walk.")]
     expect bo.send(Server.overview.of_debate(debate)).turn.names == ["Di"]
+  })
+}
+
+test "closing debate opens one vote on the motion, even if the server crashes or its disk fails" {
+  play(() => {
+    six = closure_in_doubt()
+    retrying = six.di.client.with_header("idempotency-key", "ballot")
+    ballot = Server.floor.vote_in_division(six.debate, 1, :in_favor)
+    _ = simulate(() => retrying.post_call(ballot))
+    retrying.send(ballot)
+    shown = six.overview()
+    expect shown.finished_divisions.size == 1 and shown.pile.map(it => it.number) == [2]
+    expect shown.turn.names.size == 6
   })
 }
 

@@ -12,6 +12,7 @@ import ./in_order { everyone, Model, some_move }
 import ./main { play }
 import ./matters { Complaint }
 import ./overview
+import ./pending { Pending }
 import ./people
 import ./record
 import ./senate { Seat, seat }
@@ -21,6 +22,7 @@ test "the server agrees with a plain model" (seed: u32) with scenarios {
   play(() => {
     var model = Model {}, dice = random.new(seed)
     (chamber, admin) = (Chamber.like(model), signed_in("admin"))
+    voting_steps = dice.below(150)
     for steps_left in reverse 0..100 {
       // Requests take a little time too, so no wait ends near a deadline.
       if dice.below(8) == 0 {
@@ -37,7 +39,12 @@ test "the server agrees with a plain model" (seed: u32) with scenarios {
         start([])
       }
 
-      (who, act) = some_move(model, edit dice, may_adjourn: steps_left < 15)
+      (who, act) = some_move(
+        model,
+        edit dice,
+        may_divide: steps_left < voting_steps,
+        may_adjourn: steps_left < 15,
+      )
       reply = chamber.seats[who].client.post_call(chamber.call_for(who, act))
       expect reply.status() == if model.accepts(who, act) { 200 } else { 403 }
 
@@ -55,7 +62,9 @@ fn check_overview(chamber: Chamber, model: Model, viewer: Str) {
   shown = chamber.seats[viewer].send(Server.overview.of_debate(chamber.debate))
   (awaiting, names) = model.awaited()
   expect shown.chair == model.chair and shown.speaking_list.map(it => it.name) == model.list
-  expect shown.pile.map(it => it.number) == model.pending().reversed()
+  expect shown.pile.map(it => it.number) == model.pile().reversed()
+  expect shown.finished_divisions.map(it => it.tally) == model.finished_counts()
+  expect shown.decision.map(it => it.outcome() is :carried) == model.is_carried()
   expect shown.turn.awaiting == awaiting and shown.turn.names.sorted() == names.sorted()
   expect shown.turn.is_yours == model.calls_on(viewer)
   expect shown.turn.is_time_up == (model.clock >= model.time_up)
@@ -66,12 +75,12 @@ fn check_overview(chamber: Chamber, model: Model, viewer: Str) {
     (shown.may_leave, :leave_list),
     (shown.may_speak, :speak),
     (shown.may_take_chair, :take_chair),
+    (shown.may_move_closure, :move_closure(model.senators())),
+    (shown.may_put_question, :put_question(model.senators())),
     (shown.may_adjourn, :adjourn(model.list)),
   ]
     + shown.speaking_list.map(it => (it.may_pass_over, Act.pass_over(it.name)))
-    + shown.pile.map(it => (it.may_rule, Act.rule(it.number, :overruled, "No.")))
-    + shown.pile.map(it => (it.may_vote, Act.vote(it.number, :uphold)))
-    + shown.pile.map(it => (it.may_close, Act.close_vote(it.number)))
+    + shown.pile.flat_map(offers_on)
 
   for (is_offered, act) in offers { expect is_offered == model.would_accept(viewer, act) }
   for speaker in model.spoken {
@@ -79,6 +88,22 @@ fn check_overview(chamber: Chamber, model: Model, viewer: Str) {
       model.would_accept(viewer, :raise_point(Complaint { speaker, ground, reason: "No." }))
     })
   }
+}
+
+fn offers_on(entry: Pending) -> List<(Bool, Act)> {
+  Pending { number, matter, may_rule, may_vote, may_close } = entry
+  if matter is :division(_) {
+    return [
+      (may_vote, :vote_in_division(number, :against, [])),
+      (may_close, :close_division(number, [])),
+    ]
+  }
+
+  [
+    (may_rule, :rule(number, :overruled, "No.")),
+    (may_vote, :vote(number, :uphold)),
+    (may_close, :close_vote(number)),
+  ]
 }
 
 fn check_speeches(chamber: Chamber, model: Model, viewer: Str) {
