@@ -4,7 +4,10 @@
 import ./debate { Debate }
 
 pub fn is_consistent(debate: Debate) -> Bool {
-  has_each_senator_once(debate) and has_each_point_once(debate) and has_each_appeal_once(debate)
+  has_each_senator_once(debate)
+    and has_each_point_once(debate)
+    and has_each_appeal_once(debate)
+    and has_divisions_in_order(debate)
 }
 
 // A senator has at most one speech or one place on the list, and never both.
@@ -38,6 +41,19 @@ fn has_each_appeal_once(debate: Debate) -> Bool {
       rulings.has(appeal.ruling)
         and pile.all(matter => matter.origin()?.number != appeal.ruling.point.number)
     })
+}
+
+// Divisions are held one at a time under all other business, and none follows a decision.
+fn has_divisions_in_order(debate: Debate) -> Bool {
+  Debate { pile, finished_divisions: finished, .. } = debate
+  are_finished_in_order = every i, division in finished {
+    division.number == i + 1 and (i == finished.size - 1 or not division.decides_motion())
+  }
+
+  are_finished_in_order and every i, matter in pile {
+    matter is not :division(_)
+      or (i == 0 and matter.number() == finished.size + 1 and not debate.is_decided())
+  }
 }
 
 fn all_pairs<T>(items: [T], are_apart: fn(T, T) -> Bool) -> Bool {

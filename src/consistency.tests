@@ -1,5 +1,6 @@
 // The proof that every debate is consistent would still pass if `is_consistent` asked for less.
-import ./procedure { Sitting, two_points }
+import ./matters { Division }
+import ./procedure { closure_moved, motion_carried, motion_open, Sitting, two_points }
 
 test "a senator is in a debate once" {
   expect not is_consistent_after(debate => debate.speaking_list.push(each("di", "ann")))
@@ -27,6 +28,19 @@ test "an appeal is against a ruling that was made, and is its only one" {
       debate.pile.push(:appeal(appeal))
     }
   })
+}
+
+test "divisions are numbered in order, lie under all else, and never follow a decision" {
+  (open, decided) = (motion_open().debate, motion_carried().debate)
+  expect is_consistent(open) and is_consistent(decided)
+  expect not is_consistent(Debate { ..open, pile: closure_moved().debate.pile })
+  expect not is_consistent_after(debate => debate.pile.push(closure_moved().debate.pile[0]))
+
+  (closure, motion) = (decided.finished_divisions[0], decided.finished_divisions[1])
+  third = Division { ..motion, number: 3 }
+  expect not is_consistent(Debate { ..decided, finished_divisions: [closure, third] })
+  expect not is_consistent(Debate { ..decided, finished_divisions: [closure, motion, third] })
+  expect not is_consistent(Debate { ..decided, pile: [:division(third)] })
 }
 
 // The chair has overruled points 2, 1 and 3. The ruling on point 1 was upheld, and that on point 3

@@ -1,4 +1,4 @@
-import ../share/terms { Ground, Pace, Verdict }
+import ../share/terms { Ground, Pace, Stance, Verdict }
 import ./in_order { Refusal }
 import ./matters { Complaint }
 
@@ -308,6 +308,32 @@ pub fn two_points() -> Sitting {
   sitting.act("bo", :speak)
   sitting.challenge("cy", "ann")
   sitting.challenge("di", "bo")
+  sitting
+}
+
+pub fn Sitting.vote(edit self, stance: Stance, voters: [Str]) {
+  number = @debate.finished_divisions.size + 1
+  for voter in voters { @act(voter, :vote_in_division(number, stance, four)) }
+}
+
+// Ann has moved to close debate, and none of the four senators has voted.
+pub fn closure_moved() -> Sitting {
+  var sitting = Sitting()
+  sitting.act("ann", :move_closure(four))
+  sitting
+}
+
+// Debate has been closed, 3 to 0, and nobody has voted on the motion.
+pub fn motion_open() -> Sitting {
+  var sitting = closure_moved()
+  sitting.vote(:in_favor, ["ann", "bo", "cy"])
+  sitting
+}
+
+// The motion has then been carried, 4 to 0.
+pub fn motion_carried() -> Sitting {
+  var sitting = motion_open()
+  sitting.vote(:in_favor, ["ann", "bo", "cy", "di"])
   sitting
 }
 

@@ -1,6 +1,7 @@
 // What must be true of every change to a debate. `State.rules` holds each mutation to these. They
 // don't use procedure.stet or in_order.stet, so that a mistake there isn't repeated here.
 import server/members { Member }
+import ../share/terms { Stance }
 import ./acts { Actor }
 import ./debate { Debate }
 import ./matters { Appeal, Division, Matter }
@@ -206,27 +207,6 @@ pub fn is_appealed_once(change: Change) -> Bool {
     and not was.pile.any(matter => matter is :appeal(other) and other.ruling.point.number == number)
 }
 
-// The chamber is neither packed nor purged. `members` lists every account, which only an appeal
-// needs.
-pub fn has_full_roll(change: Change, members: fn() -> List<Member>) -> Bool {
-  some(:appeal(appeal)) = change.new_matter() else return true
-  accounts = members()
-  accounts.all(account => not is_sitting(account) or appeal.roll.has(account.id))
-    and appeal.roll.all((voter, _) => {
-      accounts.any(account => account.id == voter and is_sitting(account))
-    })
-}
-
-pub fn casts_only_own_vote(change: Change) -> Bool {
-  some(:appeal(appeal)) = change.was.pile.last() else return true
-  later = change.top_appeal_afterward() else return false
-  later.roll.size == appeal.roll.size and appeal.roll.all((voter, ballot) => {
-    is_theirs_to_cast =
-      voter == change.actor.id and change.actor.role is :senator and ballot is none
-    later.roll.get(voter) is some(cast) and (cast == ballot or is_theirs_to_cast)
-  })
-}
-
 pub fn closes_vote_fairly(change: Change) -> Bool {
   at_most_adds(change.was.decided_appeals, change.next.decided_appeals, appeal => {
     change.was.pile.last() is some(:appeal(_))
@@ -234,6 +214,118 @@ pub fn closes_vote_fairly(change: Change) -> Bool {
       and (change.actor.role is :senator or change.is_by_chair())
       and (appeal.is_certain() or change.is_after_deadline())
   })
+}
+
+// ## Every vote's roll
+
+// The chamber is neither packed nor purged. `members` lists every account, which only a new vote
+// needs.
+pub fn has_full_roll(change: Change, members: fn() -> List<Member>) -> Bool {
+  if change.new_matter() is some(:appeal(appeal)) { return seats_just(appeal.roll, members()) }
+  division = change.new_division() else return true
+  seats_just(division.roll, members())
+}
+
+fn seats_just<T>(roll: Map<Text, T>, accounts: [Member]) -> Bool {
+  accounts.all(account => not is_sitting(account) or roll.has(account.id))
+    and roll.all((voter, _) => accounts.any(account => account.id == voter and is_sitting(account)))
+}
+
+pub fn casts_only_own_vote(change: Change) -> Bool {
+  match change.was.pile.last() {
+    some(:appeal(appeal)) => change.top_appeal_afterward() is some(later)
+      and adds_only_own_ballot(appeal.roll, later.roll, change.actor)
+    some(:division(division)) => change.top_division_afterward() is some(later)
+      and adds_only_own_ballot(division.roll, later.roll, change.actor)
+    else => true
+  }
+}
+
+fn adds_only_own_ballot<T: Equal + Copy>(
+  roll: Map<Text, T?>,
+  later: Map<Text, T?>,
+  actor: Actor,
+) -> Bool {
+  later.size == roll.size and roll.all((voter, ballot) => {
+    is_theirs_to_cast = voter == actor.id and actor.role is :senator and ballot is none
+    later.get(voter) is some(cast) and (cast == ballot or is_theirs_to_cast)
+  })
+}
+
+// ## Closing debate, and deciding the motion
+
+pub fn silences_no_speaker(change: Change) -> Bool {
+  division = change.new_division() else return true
+  division.question is :closure or change.was.speaking_list.is_empty() or change.closes_debate()
+}
+
+pub fn opens_division_fairly(change: Change) -> Bool {
+  Change { was, next, actor, now } = change
+  division = change.new_division() else return true
+  is_theirs = division.opener == actor.id and was.pile.is_empty()
+  is_in_order = match division.question {
+    :closure => is_theirs
+      and actor.role is :senator
+      and was.finished_divisions.all(it => it.question is :motion or it.opener != actor.id)
+    :motion if change.closes_debate() => division.opener is none
+    :motion => is_theirs
+      and change.is_by_chair()
+      and now >= was.opened_at + was.pace.limit
+      and division.roll.size > 0
+  }
+
+  is_in_order
+    and division.number == next.finished_divisions.size + 1
+    and division.roll.all((_, stance) => stance is none)
+}
+
+// A finished division leaves the pile, and only the vote on the motion can take its place.
+pub fn ends_division_fairly(change: Change) -> Bool {
+  Change { was, next, actor, .. } = change
+  at_most_adds(was.finished_divisions, next.finished_divisions, division => {
+    has_made_way = if change.closes_debate() {
+      next.pile.size == was.pile.size and change.new_division()?.question == some(:motion)
+    } else {
+      next.pile.size < was.pile.size
+    }
+
+    was.pile.last() is some(:division(_))
+      and has_made_way
+      and (actor.role is :senator or change.is_by_chair())
+      and (is_settled(division) or change.is_after_deadline())
+  })
+}
+
+pub fn keeps_decision(change: Change) -> Bool {
+  Change { was, next, .. } = change
+  if not was.finished_divisions.any(is_decision) { return true }
+  next.finished_divisions == was.finished_divisions
+    and next.pile.all(matter => matter is not :division(_))
+    and next.speeches == was.speeches
+    and next.speaking_list == was.speaking_list
+}
+
+fn is_decision(division: Division) -> Bool { division.question is :motion and has_quorum(division) }
+
+fn has_quorum(division: Division) -> Bool { 2 * ballots(division, none) < division.roll.size }
+
+// Whether the vote has no reason to wait for those who are missing.
+fn is_settled(division: Division) -> Bool {
+  (ayes, noes) = (ballots(division, :in_favor), ballots(division, :against))
+  missing = ballots(division, none)
+  if missing == 0 { return true }
+  division.question is :closure and (ayes >= 2 * (noes + missing) or ayes + missing < 2 * noes)
+}
+
+// Whether the chamber has just voted to close debate.
+fn Change.closes_debate(self) -> Bool {
+  division = @next.finished_divisions.get(@was.finished_divisions.size) else return false
+  (ayes, noes) = (ballots(division, :in_favor), ballots(division, :against))
+  division.question is :closure and has_quorum(division) and ayes > 0 and ayes >= 2 * noes
+}
+
+fn ballots(division: Division, stance: Stance?) -> Int {
+  division.roll.values().count(cast => cast == stance)
 }
 
 // ## Adjourning
@@ -269,6 +361,16 @@ pub fn shows_an_act(was: Debate, next: Debate) -> Bool {
 // ## Helpers
 
 fn Change.new_matter(self) -> read Matter? { @next.pile.get(@was.pile.size) }
+
+// A division is new if it's on top of a taller pile, or in the place of one that has just finished.
+fn Change.new_division(self) -> Division? {
+  if @next.pile.size <= @was.pile.size
+      and @next.finished_divisions.size == @was.finished_divisions.size {
+    return none
+  }
+
+  if @next.pile.last() is some(:division(division)) { division } else { none }
+}
 
 // What has become of the appeal that was on top, whether it's still there or has been decided.
 fn Change.top_appeal_afterward(self) -> Appeal? {

@@ -147,6 +147,30 @@ pub State is saved_state.Stored {
     )
     proved require kept_results
 
+    kept_decision = tx.keeps_rule(
+      "a decision is final, and closes the floor",
+      all_edits(before, after, tx, safeguards.keeps_decision),
+    )
+    proved require kept_decision
+
+    kept_hearing = tx.keeps_rule(
+      "the motion isn't put over a waiting senator, unless debate was just closed",
+      all_edits(before, after, tx, safeguards.silences_no_speaker),
+    )
+    proved require kept_hearing
+
+    kept_questions = tx.keeps_rule(
+      "closure is moved and the question is put only in order",
+      all_edits(before, after, tx, safeguards.opens_division_fairly),
+    )
+    proved require kept_questions
+
+    kept_divisions = tx.keeps_rule(
+      "a vote on a question runs its course, and stays on the record",
+      all_edits(before, after, tx, safeguards.ends_division_fairly),
+    )
+    proved require kept_divisions
+
     kept_ending = tx.keeps_rule(
       "adjourning cuts off no challenge, and is final",
       all_edits(before, after, tx, safeguards.adjourns_cleanly),
@@ -238,7 +262,7 @@ pub State is saved_state.Stored {
     proved require kept_record
 
     kept_roll = tx.keeps_rule(
-      "an appeal's voters are the sitting senators",
+      "a vote's roll is the sitting senators",
       all_edits(
         before,
         after,
@@ -256,7 +280,10 @@ pub State is saved_state.Stored {
       was is not none or (next is some(debate) and is_consistent(debate))
     })
 
-    checks.guard_rule("each senator, point and appeal is in a debate once", starts_consistent)
+    checks.guard_rule(
+      "each senator, point, appeal and decision is in a debate once",
+      starts_consistent,
+    )
     proved require if before.is_valid() and checks.have_passed() { after.is_valid() }
   }
 }

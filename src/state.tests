@@ -1,10 +1,12 @@
 // These tests break each rule in `State.rules` on purpose. The mutations never do, so nothing else
 // would notice if a rule were weakened or removed.
-import ../share/terms { Ballot, Verdict }
+import ../share/terms { Ballot, Question, Stance, Verdict }
 import ./acts { Act }
 import ./debate { Speech }
-import ./matters { Appeal, Complaint, Point, Ruling }
-import ./procedure { actor_named, Sitting, two_points, under_appeal }
+import ./matters { Appeal, Complaint, Division, Point, Ruling }
+import ./procedure {
+  actor_named, closure_moved, four, motion_carried, motion_open, Sitting, two_points, under_appeal,
+}
 
 test "only an admin can set someone else's name" {
   var after = State {}
@@ -35,6 +37,7 @@ test "a debate opens empty, with its opener presiding" {
     Debate { ..blank, points_raised: 1 },
     Debate { ..blank, rulings: used.rulings },
     Debate { ..blank, decided_appeals: used.decided_appeals },
+    Debate { ..blank, finished_divisions: motion_carried().debate.finished_divisions },
     Debate { ..blank, is_adjourned: true },
   )
 
@@ -210,6 +213,99 @@ test "a vote in doubt stays open" {
   expect broken_by(after_appeal(), "chair", debate => debate.decided_appeals.clear()) == rule
 }
 
+test "a vote on a question isn't dropped or changed, and has only each senator's own ballot" {
+  var sitting = motion_open()
+  sitting.vote(:in_favor, ["ann"])
+  dropped = "no matter is dropped"
+  expect broken_by(sitting, "chair", debate => debate.pile.clear()) == dropped
+  expect broken_by_division_edit(sitting, "ann", it => it.number = 3) == dropped
+  expect broken_by_division_edit(sitting, "ann", it => it.question = :closure) == dropped
+  expect broken_by_division_edit(sitting, "ann", it => it.opener = "ann") == dropped
+
+  forged = "a senator casts only their own vote, once"
+  expect broken_by_division_edit(sitting, "bo", it => it.roll["bo"] = :against) is none
+  expect broken_by_division_edit(sitting, "ann", it => it.roll[each("ann", "bo", "ed")] = :against)
+    == forged
+  expect broken_by_division_edit(sitting, "bo", it => { _ = it.roll.swap_remove("di") }) == forged
+}
+
+test "a decision is final, and closes the floor" {
+  (rule, sitting) = ("a decision is final, and closes the floor", motion_carried())
+  expect broken_by_new_point(sitting, "cy", _ => {}) is none
+  expect broken_by(sitting, "bo", debate => add_speech(edit debate, "bo")) == rule
+  expect broken_by(sitting, "ed", debate => debate.speaking_list.push("ed")) == rule
+  expect broken_by(sitting, "chair", debate => debate.finished_divisions.truncate(1)) == rule
+  expect broken_by(sitting, "bo", debate => debate.finished_divisions[1].roll["bo"] = :against)
+    == rule
+  expect broken_by_new_division(sitting, "bo", each(:closure, :motion), _ => {}) == rule
+}
+
+test "the motion isn't put over a waiting senator, unless debate was just closed" {
+  rule = "the motion isn't put over a waiting senator, unless debate was just closed"
+  expect broken_by_closure(_ => {}) is none
+
+  // An earlier closure doesn't count, if the vote that it led to had no quorum.
+  var (resumed, failing) = (motion_open(), closure_moved())
+  resumed.now += 3m
+  resumed.act("chair", :close_division(2, four))
+  expect broken_by_new_division(resumed, "chair", :motion, _ => {}) == rule
+
+  stances: List<Stance> =
+    each([:in_favor, :in_favor], [:in_favor, :against, :abstain], [:abstain, :abstain, :abstain])
+  for i, stance in stances { failing.vote(stance, [four[i]]) }
+  failing.now += 3m
+  expect broken_after(failing, "chair", :close_division(1, four), debate => {
+    debate.pile = motion_open().debate.pile
+  }) == rule
+}
+
+test "closure is moved and the question is put only in order" {
+  rule = "closure is moved and the question is put only in order"
+  expect broken_by_new_division(Sitting(), "ann", :closure, _ => {}) is none
+  expect broken_by_new_division(Sitting(), each("chair", "observer"), :closure, _ => {}) == rule
+  expect broken_by_new_division(two_points(), "ann", :closure, _ => {}) == rule
+  expect broken_by_new_division(Sitting(), "ann", :closure, it => it.opener = "bo") == rule
+  expect broken_by_new_division(Sitting(), "ann", :closure, it => it.number = 2) == rule
+  expect broken_by_new_division(Sitting(), "ann", :closure, it => it.roll["ann"] = :in_favor)
+    == rule
+  expect broken_by_closure(debate => edit_division(edit debate, it => it.opener = "cy")) == rule
+
+  var sitting = closure_moved()
+  sitting.vote(:against, ["bo", "cy"])
+  expect broken_by_new_division(sitting, "ann", :closure, _ => {}) == rule
+  expect broken_by_new_division(sitting, "bo", :closure, _ => {}) is none
+
+  sitting.debate.speaking_list.clear()
+  sitting.now += 179s
+  expect broken_by_new_division(sitting, "chair", :motion, it => it.roll["ann"] = none) == rule
+  sitting.now += 1s
+  expect broken_by_new_division(sitting, each("bo", "deputy"), :motion, it => it.roll["ann"] = none)
+    == rule
+  expect broken_by_new_division(sitting, "chair", :motion, _ => {}) == rule
+
+  // This gets as far as the last rule, since the server has no accounts here.
+  expect broken_by_new_division(sitting, "chair", :motion, it => it.roll["ann"] = none)
+    == "a vote's roll is the sitting senators"
+}
+
+test "a vote on a question runs its course, and stays on the record" {
+  rule = "a vote on a question runs its course, and stays on the record"
+  var (closure, motion) = (closure_moved(), motion_open())
+  closure.vote(each(:in_favor, :against), ["ann"])
+  motion.vote(:in_favor, ["ann", "bo", "cy"])
+  motion.now += 179s
+  expect broken_by(each(closure, motion), "chair", debate => finish_division(edit debate)) == rule
+  motion.now += 1s
+  expect broken_after(motion, each("chair", "di"), :close_division(2, []), _ => {}) is none
+  expect broken_by(motion, each("observer", "deputy"), debate => finish_division(edit debate))
+    == rule
+
+  // Closing debate has to open the vote on the motion, and its record isn't edited afterward.
+  expect broken_by_closure(debate => debate.pile.clear()) == rule
+  expect broken_by(motion, "di", debate => debate.finished_divisions[0].roll["di"] = :against)
+    == rule
+}
+
 test "adjourning cuts off no challenge, and is final" {
   rule = "adjourning cuts off no challenge, and is final"
   var sitting = two_points()
@@ -259,6 +355,7 @@ test "the clock restarts just when the chamber waits for something new" {
   point.now += 1m
   expect broken_by(floor, "chair", debate => debate.waiting_since += each(-1s, 1m)) == rule
   expect broken_after(floor, "bo", :speak, debate => debate.waiting_since = earlier) == rule
+  expect broken_by_closure(debate => debate.waiting_since = earlier) == rule
   expect broken_after(point, "chair", ruling, _ => {}) is none
   expect broken_after(point, "chair", ruling, debate => debate.waiting_since = earlier) == rule
 }
@@ -347,9 +444,13 @@ test "nothing is minuted unless the debate changed" {
     == "nothing is minuted unless the debate changed"
 }
 
-test "an appeal's voters are the sitting senators" {
+test "a vote's roll is the sitting senators" {
   expect broken_by_new_appeal(appeal => appeal.roll["stranger"] = none)
-    == "an appeal's voters are the sitting senators"
+    == "a vote's roll is the sitting senators"
+  expect broken_by_new_division(Sitting(), "ann", :closure, it => it.roll["stranger"] = none)
+    == "a vote's roll is the sitting senators"
+  expect broken_by_closure(debate => edit_division(edit debate, it => it.roll["stranger"] = none))
+    == "a vote's roll is the sitting senators"
 
   [ann, bo, cy, di, ed] = ["ann", "bo", "cy", "di", "ed"].map(id => {
     members.Member { id, name: id, role: Role.senator.rank() }
@@ -404,6 +505,14 @@ fn edit_point(edit debate: Debate, make_edit: fn(edit Point)) {
 
 fn edit_appeal(edit debate: Debate, make_edit: fn(edit Appeal)) {
   if edit debate.pile[debate.pile.size - 1] is :appeal(appeal) { make_edit(edit appeal) }
+}
+
+fn edit_division(edit debate: Debate, make_edit: fn(edit Division)) {
+  if edit debate.pile[debate.pile.size - 1] is :division(division) { make_edit(edit division) }
+}
+
+fn finish_division(edit debate: Debate) {
+  if debate.pile.pop() is some(:division(division)) { debate.finished_divisions.push(division) }
 }
 
 fn set_ballot(edit debate: Debate, voter: Str, ballot: Ballot) {
@@ -495,6 +604,34 @@ fn broken_by_new_appeal(
 
 fn broken_by_appeal_edit(tamper: fn(edit Appeal)) -> Text? {
   broken_by(under_appeal(), "ann", debate => edit_appeal(edit debate, tamper))
+}
+
+// This person opens a vote with nobody on its roll, whether or not that's in order.
+fn broken_by_new_division(
+  sitting: Sitting,
+  user_id: Str,
+  question: Question,
+  tamper: fn(edit Division),
+) -> Text? {
+  broken_by(sitting, user_id, debate => {
+    number = debate.finished_divisions.size + 1
+    var division = Division { number, question, opener: user_id, roll: Map() }
+    tamper(edit division)
+    debate.pile.push(:division(division))
+    debate.waiting_since = sitting.now
+  })
+}
+
+fn broken_by_division_edit(sitting: Sitting, user_id: Str, tamper: fn(edit Division)) -> Text? {
+  broken_by(sitting, user_id, debate => edit_division(edit debate, tamper))
+}
+
+// A minute into the vote, Cy casts the ballot that closes debate.
+fn broken_by_closure(tamper: fn(edit Debate)) -> Text? {
+  var sitting = closure_moved()
+  sitting.vote(:in_favor, ["ann", "bo"])
+  sitting.now += 1m
+  broken_after(sitting, "cy", :vote_in_division(1, :in_favor, []), tamper)
 }
 
 fn broken_by_minute(debate: Debate, key: (Str, Int), at: Moment) -> Text? {
