@@ -1,6 +1,7 @@
 #!/usr/bin/env python3
 """Runs a large sitting on the built server. Sixty senators make the longest speech that's allowed,
-every speech is challenged at once, and every ruling is appealed to a vote."""
+every speech is challenged at once, and every ruling is appealed to a vote. Then every senator moves
+to close debate, the last of them succeeds, and the motion is decided."""
 import http.client
 import json
 import os
@@ -74,11 +75,26 @@ def hold_sitting():
             senators[1].call("floor/appeal", id=debate, point=point, reason=REASON)
             list(pool.map(lambda voter: voter.call("floor/vote", id=debate, point=point, ballot="uphold"), half))
 
+        def divide(number, stance, voters):
+            list(pool.map(lambda voter: voter.call("floor/vote_in_division", id=debate, number=number, stance=stance), voters))
+
+        # Of 62 senators, 21 are just enough to defeat a closure, and 42 to carry it.
+        for number, mover in enumerate(senators[:-1], 1):
+            mover.call("floor/move_closure", id=debate)
+            divide(number, "against", senators[:21])
+        senators[-1].call("floor/move_closure", id=debate)
+        divide(62, "in_favor", senators[:42])
+        divide(63, "in_favor", senators[:31])
+        divide(63, "against", senators[31:61])
+        divide(63, "abstain", senators[61:])
+
     started = time.monotonic()
     overview = observer.call("overview/of_debate", id=debate)
     speeches = observer.call("record/speeches", id=debate)
     print(f"Reading the whole debate took {time.monotonic() - started:.3f} s.")
     assert overview["pile"] == []
+    assert [len(division["roll"]) for division in overview["finished_divisions"]] == [62] * 63
+    assert overview["decision"] == {"question": "motion", "in_favor": 31, "against": 30, "abstaining": 1, "missing": 0}
     assert [senator["name"] for senator in overview["speaking_list"]] == ["Person 61", "Person 62"]
     assert [(speech["is_struck"], speech.get("words")) for speech in speeches] == [(True, None)] * SPEAKERS
     assert REASON not in str([overview, speeches])
