@@ -1,8 +1,8 @@
 // What senators can count on, in their own terms. safeguards.stet says what may never happen, and
 // would be satisfied by a chamber that refused everything, so most of these say what's accepted.
 // `stet prove` shows each for every debate, and none of them runs. striking.stet has those about
-// struck speeches.
-import ../share/terms { Ballot, Reason, Verdict }
+// struck speeches, and deciding.stet those about the decision.
+import ../share/terms { Ballot, Reason, Stance, Verdict }
 import ./acts { Act, Actor }
 import ./consistency { is_consistent }
 import ./debate { Debate }
@@ -18,20 +18,20 @@ import ./turn { awaited, calls_on }
 pub proof fn a_senator_can_join_the_list_once(debate: Debate, senator: Actor, now: Moment) {
   claim (refusal(debate, senator, :join_list, now) is none)
     == (is_seated(debate, senator)
-      and debate.pile.is_empty()
+      and is_floor_open(debate)
       and not debate.speaking_list.has(senator.id)
       and every speech in debate.speeches { speech.speaker != senator.id })
 }
 
 pub proof fn anyone_on_the_list_can_leave_it(debate: Debate, listed: Actor, now: Moment) {
   claim (refusal(debate, listed, :leave_list, now) is none)
-    == (not debate.is_adjourned and debate.pile.is_empty() and debate.speaking_list.has(listed.id))
+    == (not debate.is_adjourned and is_floor_open(debate) and debate.speaking_list.has(listed.id))
 }
 
 pub proof fn a_speech_is_accepted_just_in_its_turn(debate: Debate, senator: Actor, now: Moment) {
   claim (refusal(debate, senator, :speak, now) is none)
     == (is_seated(debate, senator)
-      and debate.pile.is_empty()
+      and is_floor_open(debate)
       and debate.speaking_list.first() == senator.id
       and every speech in debate.speeches { speech.speaker != senator.id })
 }
@@ -45,7 +45,7 @@ pub proof fn the_chair_can_pass_over_a_late_speaker(
 ) {
   claim (refusal(debate, chair, :pass_over(speaker), now) is none)
     == (is_presiding(debate, chair)
-      and debate.pile.is_empty()
+      and is_floor_open(debate)
       and debate.speaking_list.first() == speaker
       and is_time_up(debate, now))
 }
@@ -148,6 +148,66 @@ pub proof fn the_chair_can_settle_the_top_matter(
   }
 }
 
+// ## Closing debate, and the vote on the motion
+
+pub proof fn each_senator_can_move_closure_once(
+  debate: Debate,
+  senator: Actor,
+  voters: List<Text>,
+  now: Moment,
+) {
+  claim (refusal(debate, senator, :move_closure(voters), now) is none)
+    == (is_seated(debate, senator)
+      and is_floor_open(debate)
+      and every division in debate.finished_divisions {
+        division.question is :motion or division.opener != senator.id
+      })
+}
+
+pub proof fn the_chair_can_put_the_question_once_all_are_heard(
+  debate: Debate,
+  chair: Actor,
+  voters: List<Text>,
+  now: Moment,
+) {
+  claim (refusal(debate, chair, :put_question(voters), now) is none)
+    == (is_presiding(debate, chair)
+      and is_floor_open(debate)
+      and debate.speaking_list.is_empty()
+      and now >= debate.opened_at + debate.pace.limit
+      and voters.size > 0)
+}
+
+// The time doesn't come into it, so a late ballot counts.
+pub proof fn each_senator_on_a_divisions_roll_can_vote(
+  debate: Debate,
+  senator: Actor,
+  number: Int,
+  stance: Stance,
+  voters: List<Text>,
+  now: Moment,
+) {
+  claim (refusal(debate, senator, :vote_in_division(number, stance, voters), now) is none)
+    == (is_seated(debate, senator)
+      and debate.pile.last() is some(:division(division))
+      and division.number == number
+      and division.roll.get(senator.id) is some(none))
+}
+
+pub proof fn a_late_division_can_be_closed(
+  debate: Debate,
+  closer: Actor,
+  number: Int,
+  voters: List<Text>,
+  now: Moment,
+) {
+  claim (refusal(debate, closer, :close_division(number, voters), now) is none)
+    == ((is_seated(debate, closer) or is_presiding(debate, closer))
+      and debate.pile.last() is some(:division(division))
+      and division.number == number
+      and is_time_up(debate, now))
+}
+
 // ## The chair
 
 // An absent chair, or one who is a party to the top point, can't leave a debate stuck.
@@ -195,6 +255,7 @@ pub proof fn people_are_called_on_just_when_they_can_act(
   verdict: Verdict,
   reason: Reason,
   ballot: Ballot,
+  stance: Stance,
   now: Moment,
 ) {
   require is_consistent(debate) and role_in(roles, person.id) == person.role
@@ -203,7 +264,10 @@ pub proof fn people_are_called_on_just_when_they_can_act(
   spec is_called_on = calls_on(debate, id => role_in(roles, id), person.id)
   claim is_called_on == awaited(debate, id => role_in(roles, id)).1.has(person.id)
     or awaiting is :new_chair
-  claim if is_called_on { awaiting is :speech | :ruling | :new_chair | :votes }
+  claim if is_called_on {
+    awaiting is :speech | :ruling | :new_chair | :votes | :closure_votes | :motion_votes
+  }
+
   claim (awaiting is :speech and is_called_on) == (refusal(debate, person, :speak, now) is none)
   claim (awaiting is :ruling and is_called_on)
     == (debate.pile.last() is some(top)
@@ -211,6 +275,9 @@ pub proof fn people_are_called_on_just_when_they_can_act(
   claim (awaiting is :votes and is_called_on)
     == (debate.pile.last() is some(top)
       and refusal(debate, person, :vote(top.number(), ballot), now) is none)
+  claim (awaiting is :closure_votes | :motion_votes and is_called_on)
+    == (debate.pile.last() is some(top)
+      and refusal(debate, person, :vote_in_division(top.number(), stance, []), now) is none)
 }
 
 // A point never waits on a chair who can't rule. Just those who could take over and rule are told.
@@ -329,6 +396,8 @@ spec fn has_been_appealed(debate: Debate, ruling: Ruling) -> Bool {
 }
 
 fn role_in(roles: Map<Text, Role>, id: Str) -> Role { roles.get(id) else :observer }
+
+spec fn is_floor_open(debate: Debate) -> Bool { debate.pile.is_empty() and not debate.is_decided() }
 
 spec fn is_time_up(debate: Debate, now: Moment) -> Bool {
   now >= debate.waiting_since + debate.pace.limit

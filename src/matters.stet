@@ -92,6 +92,8 @@ pub fn Appeal.cast(edit self, voter: Str, ballot: Ballot) {
 // ## Counting a division
 
 pub fn Division.tally(self) -> Tally {
+  claim result.roll_size() == @roll.size
+
   ballots = @roll.values()
   Tally {
     question: @question,

@@ -18,6 +18,18 @@ pub fn note_opening(edit db: State, id: Str, debate: Debate) {
 }
 
 pub fn note_act(edit db: State, id: Str, act: Act, change: Change) {
+  // The rules about the minutes are proved from these, whatever the lines say.
+  spec first = (old db).minutes.count_in(:under(id))
+  claim identical(db, State { ..old db, minutes: db.minutes })
+    and db.minutes.count_in(:under(id)) > first
+  claim every key: (Text, Int) {
+    identical(db.minutes.row(key), (old db).minutes.row(key))
+      or (key.0 == id
+        and first <= key.1 < db.minutes.count_in(:under(id))
+        and (old db).minutes.row(key) is none
+        and db.minutes.row(key)?.at == change.now)
+  }
+
   (at, depth) = (change.now, max(change.was.depth(), change.next.depth()))
   text: Text = "{name_of(db, change.actor.id)} {deed(db, act, change)}."
   append(edit db, id, Minute { at, depth, text })

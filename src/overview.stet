@@ -48,12 +48,16 @@ export query of_debate(request: Request, user: User, now: Now, id: Text) -> Over
 }
 
 pub fn build(user: User, db: State, accounts: Members, now: Moment, id: Str) -> Overview {
-  // The screen gets the whole pile from the top down, the list in its order, and who must act.
+  // The screen gets the whole pile from the top down, the list in its order, who must act, and
+  // what has been voted on.
   claim if db.debates.row(id) is some(saved) {
     succeeds
       and result.pile.map(matter => matter.number)
         == saved.pile.reversed().map(matter => matter.number())
       and result.speaking_list.map(listed => listed.id) == saved.speaking_list
+      and result.decision == saved.decision()
+      and result.finished_divisions.map(it => it.tally)
+        == saved.finished_divisions.map(it => it.tally())
       and result.turn.awaiting == turn.awaited(saved, it => access.role_of(accounts, it)).0
       and result.turn.is_yours == turn.calls_on(saved, it => access.role_of(accounts, it), user.id)
   }

@@ -5,6 +5,7 @@ import ./consistency { is_consistent }
 import ./debate { Debate, Speech }
 import ./in_order
 import ./matters { Appeal, Complaint, Division, Point, Ruling }
+import ./safeguards { Change }
 
 // Returns the debate as it is after the act, or fails with the reason that it's out of order.
 pub fn apply(debate: Debate, actor: Actor, act: Act, now: Moment) -> Debate {
@@ -21,6 +22,18 @@ pub fn apply(debate: Debate, actor: Actor, act: Act, now: Moment) -> Debate {
   claim if succeeds and now >= debate.waiting_since { result.deadline() >= debate.deadline() }
 
   claim if succeeds and is_consistent(debate) { is_consistent(result) }
+
+  // These safeguards are too much to prove afresh for each mutation.
+  claim if succeeds {
+    change = Change { was: debate, next: result, actor, now }
+    safeguards.shows_an_act(debate, result)
+      and safeguards.drops_no_matter(change)
+      and safeguards.silences_no_speaker(change)
+      and safeguards.opens_division_fairly(change)
+      and safeguards.ends_division_fairly(change)
+      and if is_consistent(debate) { safeguards.keeps_decision(change) }
+  }
+
   claim if succeeds and act is :appeal(_, _, voters) {
     result.pile.get(debate.pile.size) is some(:appeal(appeal))
       and (every voter in voters { appeal.roll.has(voter) })
@@ -32,6 +45,16 @@ pub fn apply(debate: Debate, actor: Actor, act: Act, now: Moment) -> Debate {
   var next = copy debate
   carry_out(edit next, actor.id, act, now)
   if has_moved_on(debate, next) { next.waiting_since = now }
+  proof {
+    if next.finished_divisions.last() is some(division) { safeguards.counts_agree(division) }
+  }
+
+  prove every division in debate.finished_divisions {
+    safeguards.is_decision(division) == division.decides_motion()
+  } by {
+    safeguards.counts_agree(division)
+  }
+
   next
 }
 

@@ -305,7 +305,9 @@ pub fn keeps_decision(change: Change) -> Bool {
     and next.speaking_list == was.speaking_list
 }
 
-fn is_decision(division: Division) -> Bool { division.question is :motion and has_quorum(division) }
+pub fn is_decision(division: Division) -> Bool {
+  division.question is :motion and has_quorum(division)
+}
 
 fn has_quorum(division: Division) -> Bool { 2 * ballots(division, none) < division.roll.size }
 
@@ -364,12 +366,9 @@ fn Change.new_matter(self) -> read Matter? { @next.pile.get(@was.pile.size) }
 
 // A division is new if it's on top of a taller pile, or in the place of one that has just finished.
 fn Change.new_division(self) -> Division? {
-  if @next.pile.size <= @was.pile.size
-      and @next.finished_divisions.size == @was.finished_divisions.size {
-    return none
-  }
-
-  if @next.pile.last() is some(:division(division)) { division } else { none }
+  has_finished_one = @next.finished_divisions.size > @was.finished_divisions.size
+  place = if has_finished_one { @was.pile.size - 1 } else { @was.pile.size }
+  if @next.pile.get(place) is some(:division(division)) { division } else { none }
 }
 
 // What has become of the appeal that was on top, whether it's still there or has been decided.
@@ -399,4 +398,14 @@ pub fn is_sitting(account: Member) -> Bool {
 fn at_most_adds<T: Equal>(was: [T], next: [T], is_allowed: fn(T) -> Bool) -> Bool {
   next == was
     or (next.size == was.size + 1 and next[..was.size] == was and is_allowed(next[was.size]))
+}
+
+// The safeguards count a roll for themselves, and come to what the procedure does.
+pub proof fn counts_agree(division: Division) {
+  spec tally = division.tally()
+  claim ballots(division, :in_favor) == tally.in_favor
+    and ballots(division, :against) == tally.against
+    and ballots(division, none) == tally.missing
+  claim is_decision(division) == division.decides_motion()
+  claim if tally.ends_early() { is_settled(division) }
 }

@@ -147,11 +147,11 @@ pub State is saved_state.Stored {
     )
     proved require kept_results
 
-    kept_decision = tx.keeps_rule(
-      "a decision is final, and closes the floor",
-      all_edits(before, after, tx, safeguards.keeps_decision),
-    )
-    proved require kept_decision
+    is_decision_kept = all_edits(before, after, tx, safeguards.keeps_decision)
+    tx.guard_rule("a decision is final, and closes the floor", is_decision_kept)
+    if not tx.skips_proof {
+      proved require if before.is_valid() { is_decision_kept }
+    }
 
     kept_hearing = tx.keeps_rule(
       "the motion isn't put over a waiting senator, unless debate was just closed",
