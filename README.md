@@ -1,6 +1,6 @@
 # Point of Order
 
-A written debate floor for a student senate. Senators join a speaking list and speak once each. A point of order suspends the debate until the chair rules, and an appeal suspends it until the chamber votes. Only the top of that pile can be acted on, and when it's empty the floor returns to the same speaker. Every act goes in the minutes. NOTES.md has the rules.
+A written debate floor for a student senate. Senators join a speaking list and speak once each. A point of order suspends the debate until the chair rules, and an appeal suspends it until the chamber votes. Only the top of that pile can be acted on, and when it's empty the floor returns to the same speaker. The senate decides the motion by a vote, which opens when the chair puts the question or the chamber votes to close debate. Every act goes in the minutes. NOTES.md has the rules.
 
 ## Starting it
 
@@ -8,7 +8,7 @@ A written debate floor for a student senate. Senators join a speaking list and s
 
 That needs Node 22.15 or later. Sign in at http://127.0.0.1:8081, invite some senators under People, and open a debate. `stet run` prints the mail, with each invitation's link. Anyone else can join as an observer. Admins give out the roles, and can demote or disable each other.
 
-**An admin is trusted.** They can change who may vote, even during a vote, and the minutes don't show it. An admin can preside too, so a senate that doesn't want its chair to choose the voters should keep the two apart.
+**An admin is trusted.** They can change who may vote, even during a vote, and so the quorum of the next one, and the minutes don't show it. An admin can preside too, so a senate that doesn't want its chair to choose the voters should keep the two apart.
 
 **A strike hides only so much.** While a speech is struck, observers get neither its words nor the reasons for the points, rulings and appeals on it. Words that are repeated elsewhere, as in another speech or a reason about one, aren't hidden, and an observer may have read them before the strike.
 
@@ -19,12 +19,16 @@ That needs Node 22.15 or later. Sign in at http://127.0.0.1:8081, invite some se
 **Proved of every mutation,** and checked again at each save (src/state.stet, src/safeguards.stet). These are about changes, so they say nothing of what another release saved. They take the caller, their role and the time from Stet.
 - Only a chair opens a debate. It opens empty, with them presiding, and its motion and time limit never change. Only a chair takes it over, and only for themselves.
 - Only the senator at the head of the list speaks, and only once. They then leave the list for good. Nobody jumps the queue, or is taken off it by someone else before their time is up.
-- The clock restarts just when the pile grows or shrinks, or the floor passes to someone else.
-- Only the top of the pile changes. A point leaves it just when it's ruled on, and an appeal just when it's decided.
+- The clock restarts just when the pile grows or shrinks, one vote takes another's place, or the floor passes to someone else.
+- Only the top of the pile changes. A point leaves it just when it's ruled on, and an appeal or any other vote just when its result is recorded.
 - From the first interruption until the last is settled, no speech is added and the speaking list stays as it was.
-- Only senators raise points, appeal and vote. A point is about a speech that's neither struck nor under challenge, and that its raiser hasn't challenged before. Its ground isn't one that the chamber has rejected for that speech.
+- Only senators raise points, appeal, move to close debate and vote. A point is about a speech that's neither struck nor under challenge, and that its raiser hasn't challenged before. Its ground isn't one that the chamber has rejected for that speech.
 - Only the chair who is presiding rules, and never on their own speech or point.
-- A ruling is appealed at most once, and only in time. The roll is just the senators who are neither disabled nor still invited. Each casts only their own vote, once. A vote ends early only if its result is certain.
+- A ruling is appealed at most once, and only in time. An appeal ends early only if its result is certain.
+- Every vote opens with no ballots, and its roll is just the senators who are neither disabled nor still invited. Each casts only their own ballot, once.
+- Each senator moves to close debate at most once, and only while nothing is pending. That vote ends early only if its outcome is certain, and the vote on the motion follows just when it carries.
+- Otherwise only the presiding chair opens the vote on the motion, with nothing pending, nobody waiting to speak, a senator to vote and the debate open for one time limit. It ends early only when its whole roll has voted.
+- Once a vote on the motion has finished with a quorum, no such vote or closure opens or finishes again, no speech is added and the list stays as it was.
 - A speech, point, ruling or appeal bears its maker's name and the time that it was made, and a speech is saved together with its words.
 - No speech, ruling, result or line of the minutes is edited or removed, and a debate's minutes grow, at their end, just when it changes.
 - A debate isn't adjourned while anything is pending or open to appeal, or less than one time limit after any of its speeches. Neither it nor its minutes change afterward.
@@ -32,11 +36,14 @@ That needs Node 22.15 or later. Sign in at http://127.0.0.1:8081, invite some se
 **Proved of every saved debate** (src/consistency.stet). A start also checks this of what another release saved, and the server won't start if it's false. Several proofs below rest on it.
 - No senator is on the list twice, has two speeches, or is on the list after speaking.
 - Each point that was raised is pending or has one ruling, under a number of its own. Each ruling has at most one appeal.
+- Votes on closing debate and on the motion are held one at a time, each under a number of its own, and none follows a decision.
 
-**Proved of the procedure** (src/guarantees.stet, src/striking.stet, and the claims beside the code).
+**Proved of the procedure** (src/guarantees.stet, src/striking.stet, src/deciding.stet, and the claims beside the code).
 - A speech is struck just when a point against it was sustained and not overturned, or overruled and then overturned. Nothing but a ruling or a result on that speech strikes or restores it.
 - A ground is closed for a speech just when an appeal on it ended with a sustained point overturned, or an overruled point upheld. While a speech stands, no complaint about it that went to a vote can be made again.
-- Joining or leaving the list, a speech, a point, an appeal, a vote, passing over a speaker, taking the chair and adjourning are each accepted when NOTES.md allows them. The hourly limit on joining, taking the chair and opening debates comes before the procedure, and is only tested. The chair can rule on the top point unless it's their own case, and they or a senator can close the top vote once its time is up.
+- The motion is decided just when a vote on it has finished with ballots from more than half of its roll. It's carried just when more of those are For than Against, and no act alters that. Debate is closed just when such a quorum has at least one For, and at least twice as many For as Against.
+- A closure ends at the first ballot that makes its outcome certain, and the vote on the motion at the ballot that completes its roll. A ballot for a vote that has finished is refused. After a vote with no quorum, the senator who had the floor can speak.
+- Joining or leaving the list, a speech, a point, an appeal, moving to close debate, putting the question, a ballot, passing over a speaker, taking the chair and adjourning are each accepted when NOTES.md allows them. The hourly limit on joining, taking the chair and opening debates comes before the procedure, and is only tested. The chair can rule on the top point unless it's their own case, and they or a senator can close the top vote once its time is up.
 - The procedure doesn't crash, and records the complaint, verdict, reason or ballot that it was given.
 - A new speaker, and a speaker or a vote that was interrupted, gets the whole time limit.
 - A tie upholds a ruling, and the missing votes couldn't change a result that's called certain.
@@ -44,17 +51,17 @@ That needs Node 22.15 or later. Sign in at http://127.0.0.1:8081, invite some se
 - The function that the floor's mutations share, `perform`, accepts just what the procedure does, and saves its result. That each mutation passes it the right act, and that writing the minutes doesn't crash, is only tested.
 
 **Proved of the queries.** What the page draws from their replies is only tested.
-- The list of speeches marks just the struck ones, and a debate's summary counts them. The overview has the whole pile and the speaking list in their order, and says whether it's the reader's turn.
+- The list of speeches marks just the struck ones, and a debate's summary counts them. The summary and the overview have the decision and its count. The overview has the whole pile, the speaking list and each finished vote's count in their order, and says whether it's the reader's turn.
 - No reply to an observer, and no refusal, depends on a struck speech's words (src/privacy.stet). That covers the five queries about debates, but not timing. Only one function can read a speech's words, and it gives them to everyone else as they were saved.
 - The reasons given about a struck speech make no difference to the overview, the speeches or the minutes that an observer reads, to a debate's entry on the agenda, or to why an observer's act is refused. Three things are only tested: gathering those entries into the agenda's lists, that no reason is copied into the minutes as they're written, and that every other reason reaches every reader.
 
 **Only checked at each save,** and tested: that only an admin sets someone else's name.
 
-**Only tested:** that a vote ends as soon as its result is certain, that no act can be repeated without limit, which buttons and grounds a screen offers, the time that the chair is told to wait until, the wording of the minutes, accounts and who may see an email address, that a visitor or a disabled user gets nothing, and everything on the page. The tests compare both the procedure and the whole server with a plain model, as roles and chairs change. They break each safeguard on purpose, and play out old screens, races, lost replies, crashes and a chamber of 62 senators.
+**Only tested:** that an appeal ends as soon as its result is certain, that no act can be repeated without limit except putting the question, once in each time limit, which buttons and grounds a screen offers, the times that people are told to wait until, the names in a roll call, the wording of the minutes and of a vote's outcome, accounts and who may see an email address, that a visitor or a disabled user gets nothing, and everything on the page. The tests compare both the procedure and the whole server with a plain model, as roles and chairs change. They break each safeguard on purpose, and play out old screens, races, lost replies, crashes and a chamber of 62 senators.
 
 ## The code
 
-- src/debate.stet and src/matters.stet are what's saved. src/in_order.stet decides whether an act is allowed, src/procedure.stet carries it out, and src/floor.stet has the mutations.
+- src/debate.stet and src/matters.stet are what's saved. There, a vote on closing debate or on the motion is a *division*, and share/tally.stet says what its count comes to. src/in_order.stet decides whether an act is allowed, src/procedure.stet carries it out, and src/floor.stet has the mutations.
 - src/access.stet says who may see what, src/turn.stet who must act, and src/pacing.stet how often. The queries are in agenda, overview, record and minutes.stet.
 - site/ is the page, which starts in site/src/app.stet. share/terms.stet has the rules of debate and the time limits.
 
@@ -66,6 +73,6 @@ Stet's pages are experimental, and `stet doc KNOWN.pages` lists their known bugs
 For a hosting service, run `stet release --verify --target x86_64-linux-gnu` and then `stet deploy docker`, which adds a Dockerfile and out/backup. Ship everything in out/, and give it these settings. `stet doc DEPLOY BACKUPS` has the rest.
 - HOST=0.0.0.0 serves other machines, and PORT is 8080 by default. HOSTS lists the names that people call it by, separated by commas, such as notes.example.com or a router's nas.lan or nas.fritz.box. The server refuses any other, apart from an address or a local name such as localhost.
 - STET_BEHIND_PROXY=https says that a proxy in front of it handles TLS. With no proxy, as on a local network, set it to `none`. Passwords and cookies then travel unencrypted.
-- DATA is the folder that it saves in, which has to be on a disk that lasts. After the first start, set DATA_THERE=1, so that it won't start empty if that disk is missing. Back it up with `out/backup --from FOLDER --to NEW_FOLDER`, and never with cp. Each act saves its whole debate again, so leave several GB free if a debate may have hundreds of appeals.
+- DATA is the folder that it saves in, which has to be on a disk that lasts. After the first start, set DATA_THERE=1, so that it won't start empty if that disk is missing. Back it up with `out/backup --from FOLDER --to NEW_FOLDER`, and never with cp. Each act saves its whole debate again, so leave several GB free if a debate may have hundreds of appeals or other votes. A release from before the vote on the motion refuses what this one saves, so back up before you upgrade.
 - ADMIN_EMAIL and ADMIN_PASSWORD add an admin. Use an address that's yours, since its mail can reset the password. If no admin can sign in, a new address adds another.
 - SMTP is the mail relay's HOST:PORT, and SMTP_LOGIN is user:password@HOST if it needs a login. MAIL_FROM is the sender's address, and SITE_URL is where a mail's links lead.

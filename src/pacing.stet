@@ -1,5 +1,5 @@
 // Debates and their minutes are kept for good, so this limits the acts that could otherwise be
-// repeated for ever: opening a debate, joining its list and taking its chair.
+// repeated without a pause: opening a debate, joining its list and taking its chair.
 import calls
 import server/backend { User }
 import server/rate

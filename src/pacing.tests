@@ -27,8 +27,8 @@ test "a senator who keeps leaving and joining the list is stopped, but can still
   })
 }
 
-// in_order.tests shows that every other act runs out. Sixty is enough to open a term's motions at
-// one sitting, or to join the list in each of them.
+// in_order.tests shows that every other act runs out, or has to wait out a time limit. Sixty is
+// enough to open a term's motions at one sitting, or to join the list in each of them.
 test "whatever can be repeated for ever can be done sixty times in an hour, and no more" {
   set_time_limit(2m)
   play(() => {
