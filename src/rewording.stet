@@ -131,6 +131,14 @@ proof fn same_pile(db: State, user: User, now: Moment, debate: Debate, rewording
   prove every i in 0..before.size { identical(before[i], after[i]) }
 }
 
+proof fn same_open_to_challenge(user: User, now: Moment, debate: Debate, rewording: Rewording) {
+  require is_secret(user, debate, rewording)
+  claim identical(
+    pending.open_to_challenge(user, debate, now),
+    pending.open_to_challenge(user, rewording.debate(debate), now),
+  )
+}
+
 proof fn same_open_to_appeal(
   db: State,
   user: User,
@@ -206,6 +214,7 @@ pub proof fn same_overview(
   same_turn(db, accounts, user, now, debate, rewording)
   same_pile(db, user, now, debate, rewording)
   same_open_to_appeal(db, user, now, debate, rewording)
+  same_open_to_challenge(user, now, debate, rewording)
   keeps_standings(debate, rewording)
   prove identical(before.turn, after.turn)
   prove identical(before.pile, after.pile)
