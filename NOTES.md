@@ -1,7 +1,7 @@
 # Notes
 
 ## Open questions
-- Should an opponent be better off staying away? With three of six For, the motion is undecided if the others don't vote, and carried if one of them votes Against, since that makes the quorum. That's what the ticket says, so it's what happens.
+- Should a corrected name be recorded anywhere? The minutes are never edited, so they can read "Di joined the speaking list." and later "Diana spoke.", with nothing to say that those are one person. The ticket asks for no such line, so there's none.
 
 ## Rules that must always hold
 
@@ -10,7 +10,7 @@
 - **An observer** reads the debates and their minutes, and takes no part. Everyone who joins starts as one. While a speech is struck, nothing that an observer is sent depends on its words, or on the reason given for any point, ruling or appeal on it. They still see each ground, who acted, the verdicts and the votes.
 - **A senator** also joins speaking lists, speaks, raises points of order, appeals, moves to close debate and votes, and can still read a struck speech and its reasons.
 - **A chair** opens debates. In one that they preside over, they rule, pass over a speaker, put the question and adjourn. A chair doesn't speak or vote.
-- **An admin** can do what a chair can. Only an admin gives out roles, invites or disables people, and sees email addresses.
+- **An admin** can do what a chair can. Only an admin gives out roles, invites or disables people, corrects names, and sees email addresses.
 
 ### The floor
 1. Only the senator at the head of the speaking list can speak.
@@ -40,11 +40,16 @@
 19. No vote on the motion opens while a senator is waiting to speak, unless the chamber has just voted to close debate. That takes a quorum, at least one For, and at least twice as many For as Against.
 20. Once the motion is decided, no speech is accepted, the speaking list doesn't change, and neither vote opens again.
 
+### Names
+21. Only an admin can change a name. Nobody else can, not even their own.
+22. A correction gives nobody another speech, point or ballot, and alters nobody's role, place on a list or time.
+
 ## Other rules that a user would notice
 - Anyone who makes an account may read the debates, as at an open meeting.
 - While nothing is pending, a senator may move to close debate, once in each debate, whatever comes of it. Moving isn't a ballot. That vote ends as soon as its outcome is certain, and if it carries, the vote on the motion opens at once, with a roll and a time limit of its own.
 - The chair may put the question when nothing is pending, the speaking list is empty, the debate has been open for one time limit, and there's a senator to vote. A ruling that could still be appealed isn't pending.
 - The vote on the motion ends early only when its whole roll has voted. Without a quorum nothing is decided, debate resumes even if it had been closed, and a later vote starts afresh.
+- An opponent can sometimes do better by staying away, and the quorum stays as it is all the same. With three of six For, the motion is undecided if the others don't vote, and carried if one of them votes Against. The roll call shows who stayed away.
 - If no senator is left when debate is closed, the vote on the motion opens all the same, and can be closed without a quorum once its time is up.
 - A count gives For and then Against, whichever won. A move to close debate is said to fail for want of a quorum only if the missing ballots could have carried it.
 - Once the motion is decided, those on the list are shown as unheard and nobody is told to speak. Points and appeals go on until the chair adjourns.
@@ -67,7 +72,10 @@
 - A speaker or a vote that was interrupted gets the whole time limit again.
 - Any chair may take over a debate at any moment, even from one who is present, and rule at once. The minutes record that.
 - An admin may preside, and may change anyone's role even then. The minutes don't record changes of role.
-- Two people may have the same name. No name can be changed, and the first admin's is "Admin".
+- A name isn't blank, has up to 100 characters and is shown just as it was typed. Two people may have the same one. The first admin's is "Admin" until it's corrected.
+- An admin may correct anyone's name under People, at any time. That includes their own, and that of someone who is disabled or still invited, but not of someone with no account. Nobody is signed out or sent mail.
+- Every screen then uses the new name, even for an earlier speech or vote, or an adjourned debate. The minutes are the exception: each line keeps the names that it was written with, and a correction adds no line.
+- If another admin corrects a name while one is typing, the form shows that and asks which to keep.
 - Nobody is named as having to act who can't. If the chair is a party to the top point, or has been demoted or disabled, the other chairs are called on to take over.
 - A senator who is disabled or given another role keeps their place on the speaking list and on a vote's roll, in case they return. So the chamber may have to wait out their time, and the quorum stays as it was.
 - A speech has up to 4,000 characters. A point, a ruling and an appeal each need a reason, of up to 600.
