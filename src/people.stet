@@ -1,8 +1,10 @@
-// What admins do to other people's accounts, including each other's. Nobody can change their own,
-// so an admin is always left.
+// What admins do to people's accounts, including each other's. Nobody can change their own role or
+// disable themselves, so an admin is always left.
 //
 // Nothing here sets a password or an address, since whoever can do that can sign in as anyone, and
 // read what's private to them. People choose their own passwords, by a link that's mailed to them.
+import calls
+import calls { Edit }
 import fields
 import server/backend { After, Staff, Tx }
 import server/members
@@ -72,6 +74,20 @@ Invitation is backend.Change {
 export mutation withdraw(staff: Staff, edit db: State, edit tx: Tx, id: Text) {
   members.withdraw_invitation(edit tx, id, members.as_staff(staff), database)
   db.names.remove(id)
+}
+
+// A debate knows people by their ids, so each screen follows this. The minutes stay as written.
+export mutation correct_name(
+  _: Staff,
+  edit db: State,
+  id: Text,
+  change: Edit<UserName>,
+) -> UserName {
+  // A name is saved and removed together with its account.
+  saved = db.names.get(id) else fail calls.not_found("That person no longer has an account.")
+  name = change.over(saved)
+  db.names.put(id, name)
+  name
 }
 
 export mutation set_role(staff: Staff, edit _db: State, edit tx: Tx, id: Text, role: Role) {

@@ -1,8 +1,9 @@
 // The senate that the scenes share.
-import calls { ExportCall }
+import calls { Edit, ExportCall }
 import test_tabs { BrowserTab, css }
 import server/scenarios { Reply, TestClient, wait }
 import ../share/terms { Stance, Verdict }
+import ./account { UserName }
 import ./agenda
 import ./floor
 import ./minutes
@@ -92,6 +93,11 @@ pub fn Six.overview(self) -> overview.Overview { @chair.send(Server.overview.of_
 pub fn Six.last_minutes(self, count: Int) -> List<Text> {
   lines = @chair.send(Server.minutes.of_debate(@debate, none)).lines
   lines[lines.size - count..].map(line => line.text)
+}
+
+// The call with which an admin who sees the name `was` corrects it.
+pub fn correction(id: Str, was: UserName, now: UserName) -> ExportCall<UserName> {
+  Server.people.correct_name(id, Edit.of(was, now))
 }
 
 pub fn Seat.send<T: Owned>(self, call: ExportCall<T>) -> T { @client.send(call) }

@@ -16,6 +16,27 @@ test "only an admin can set someone else's name" {
     == "only an admin can set someone else's name"
 }
 
+test "only an admin can change a name, even one's own" {
+  owner = each("ann", "chair", "observer", "admin")
+  var before = State {}, corrected = State {}
+  before.names.put(owner, "Ann")
+  corrected.names.put(owner, "Anne")
+  after = each(corrected, State {})
+  expect broken_rule(before, after, "admin") is none
+  if owner != "admin" {
+    expect broken_rule(before, after, owner) == "only an admin can change a name"
+  }
+}
+
+test "correcting a name changes no debate" {
+  var before = State {}
+  var after = state_with(Debate("Tea", "", :meeting, "admin", Moment.epoch()))
+  expect broken_rule(before, after, "admin") is none
+  before.names.put("ann", "Ann")
+  after.names.put("ann", "Anne")
+  expect broken_rule(before, after, "admin") == "correcting a name changes no debate"
+}
+
 test "only a chair opens a debate, and none is removed" {
   rule = "only a chair opens a debate, and none is removed"
   opened = state_with(Debate("Tea", "", :meeting, "chair", Moment.epoch()))
