@@ -1,7 +1,8 @@
 // An admin corrects people's names.
-import test_tabs { css, open_tab }
-import server/scenarios { TestClient, anonymous, checkpoint, wait }
+import test_tabs { BrowserTab, css }
+import server/scenarios { TestClient, anonymous, checkpoint, kill, start, wait }
 import ./account { mailed_code, signed_in }
+import ./agenda
 import ./floor
 import ./main { play }
 import ./minutes
@@ -115,4 +116,120 @@ test "of two senators with one name, only the first on the list is told to speak
   })
 }
 
+// ## On the People screen
+
+test "a corrected name reaches every open screen, and the next line of the minutes" {
+  play(() => {
+    six = six_in_session()
+    Six { debate, chair, bo, di, .. } = six
+    (cleos, hers, office) = (chair.watch(debate), di.watch(debate), people_screen())
+    (deadline, written) = (six.overview().turn.deadline, six.last_minutes(6))
+    wait(1m)
+    open_form(office, "di")
+    expect office.value("Name") == "Di"
+    save(office, "Diana")
+    expect not office.is_visible("Save")
+    expect names_shown(office) == ["Admin", "Cleo", "Ann", "Bo", "Cy", "Diana", "Ed", "Flo"]
+
+    catch_up()
+    expect speaking_list(cleos) == ["Bo", "Diana", "Cy"]
+    expect six.overview().turn.deadline == deadline
+    expect header(hers) == "Diana senator"
+    bo.send(Server.floor.speak(debate, "I walk."))
+    di.send(Server.floor.speak(debate, "I cycle."))
+    expect written.has("Di joined the speaking list.")
+    expect six.last_minutes(8) == written + ["Bo spoke.", "Diana spoke."]
+  })
+}
+
+test "the first admin corrects their own name for good, and can change nothing else of theirs" {
+  play(() => {
+    (_, admin, office) = (six_in_session(), signed_in("admin"), people_screen())
+    office.click("Change admin@example.com")
+    expect office.texts(css("[role=menuitem]")) == ["Correct name"]
+    office.click("Correct name")
+    save(office, "Senate Clerk")
+    expect header(office) == "Senate Clerk admin"
+
+    debate = admin.send(Server.agenda.open("Tea", "", :meeting))
+    office.visit("/debates/{debate}")
+    expect office.texts(css(".particulars"))[0].starts_with("Senate Clerk presiding")
+    office.click("Minutes")
+    expect office.texts(css(".minutes p")) == ["Senate Clerk opened the debate."]
+
+    kill()
+    start([])
+    office.visit("/people")
+    expect names_shown(office)[0] == "Senate Clerk"
+    id = id_of(admin, "admin")
+    for call in [Server.people.set_role(id, :chair), Server.people.set_disabled(id, true)] {
+      expect admin.send(call) fails e and e.kind is :forbidden
+    }
+  })
+}
+
+test "the form refuses a name that's blank or too long" {
+  play(() => {
+    (_, office) = (seat("Bo", :senator), people_screen())
+    open_form(office, "bo")
+    save(office, each("", "   ", "B".repeat(101)))
+    expect office.is_visible("Enter a name of up to 100 characters.")
+    expect names(signed_in("admin")) == ["Admin", "Bo"]
+  })
+}
+
+test "a name of 100 characters, or one that looks like markup, is shown as it was typed" {
+  play(() => {
+    (Six { debate, chair, .. }, office) = (six_in_session(), people_screen())
+    name = each("B".repeat(100), "é".repeat(100), "<b>Bo</b>")
+    open_form(office, "bo")
+    save(office, name)
+    tab = chair.watch(debate)
+    expect names_shown(office)[3] == name and speaking_list(tab) == [name, "Di", "Cy"]
+    expect headline(tab) == "{name} has the floor"
+  })
+}
+
+test "the form says so if the invitation has been withdrawn" {
+  play(() => {
+    admin = signed_in("admin")
+    admin.send(Server.people.invite("Hla", "hal@example.com", :senator))
+    office = people_screen()
+    open_form(office, "hal")
+    admin.send(Server.people.withdraw(id_of(admin, "hal")))
+    if each(false, true) { catch_up() }
+    save(office, "Hal")
+    expect office.is_visible("That person no longer has an account.")
+    expect names(admin) == ["Admin"]
+  })
+}
+
+test "a form that was open doesn't silently undo another admin's correction" {
+  play(() => {
+    (di, dev, office) = (seat("Di", :senator), seat("Dev", :admin), people_screen())
+    open_form(office, "di")
+    office.type("Name", "Diane")
+    _ = dev.send(correction(di.id, "Di", "Diana"))
+    if each(false, true) { catch_up() }
+    office.click("Save")
+    catch_up()
+    expect names(dev.client) == ["Admin", "Diana", "Dev"]
+    expect office.value("Name") == "Diane" and office.has_text(css("dialog"), "Diana")
+  })
+}
+
+fn people_screen() -> BrowserTab { signed_in("admin").open_tab("/people") }
+
+fn open_form(office: BrowserTab, login: Str) {
+  office.click("Change {login}@example.com")
+  office.click("Correct name")
+}
+
+fn save(office: BrowserTab, name: Str) {
+  office.type("Name", name)
+  office.click("Save")
+}
+
+fn names_shown(office: BrowserTab) -> List<Text> { office.texts(css("tbody tr > :first-child")) }
+fn header(tab: BrowserTab) -> Text { tab.texts(css(".me .wide-only")).join("") }
 fn names(admin: TestClient) -> List<Text> { admin.send(Server.people.list()).map(it => it.name) }

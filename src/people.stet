@@ -35,7 +35,7 @@ pub data Person {
   role: Role,
   is_invited: Bool,
   is_disabled: Bool,
-  may_change: Bool,
+  may_change: Bool,  // whether their role can be changed, and they can be disabled
 }
 
 pub Person is fields.Fields

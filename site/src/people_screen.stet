@@ -1,8 +1,10 @@
 // The admin's list of accounts. For anyone else the query is refused, and they get the error page.
+import editing { Draft }
 import icons { Icon }
 import extra/data_table { DataTable }
 import widgets/dialog { Dialog }
 import widgets/menus { Menu, MenuItem }
+import ../../src/account { UserName }
 import ../../src/people { Person }
 import ../../src/roles { Role }
 import ./layout { Field, Shell }
@@ -18,6 +20,9 @@ view PeopleScreen() at "/people" in Shell {
   live table = data_table.table(@everyone, person => person.id, @columns)
   var is_inviting = false
 
+  // The dialog outlasts its row, so that an admin who is too late is told why.
+  var chosen: Person? = none
+
   <title>"People"</title>
   <header>
     <hgroup>
@@ -32,14 +37,18 @@ view PeopleScreen() at "/people" in Shell {
     view cell(person, field) {
       match field {
         "role" => <RoleBadges person={person}/>
-        "actions" => {
-          if person.may_change { <PersonMenu person={person}/> }
-        }
+        "actions" => <PersonMenu person={person} on.correct={@chosen = person}/>
         else => "{@table.cell_text(person, field)}"
       }
     }
   </DataTable>
   if @is_inviting { <InviteDialog on.close={@is_inviting = false}/> }
+  if @chosen is some(chosen) {
+    <NameDialog
+      person={@everyone.first_where(it => it.id == chosen.id) else chosen}
+      on.close={@chosen = none}
+    />
+  }
 }
 
 view RoleBadges(person: Person) {
@@ -56,21 +65,47 @@ view RoleBadges(person: Person) {
   </div>
 }
 
-view PersonMenu(person: Person) {
+view PersonMenu(person: Person, on.correct) {
   <Menu class="ghost icon" aria-label="Change {person.email}">
     view label() { <Icon name={icons.pencil}/> }
-    for role in Role.all.filter(it => it != person.role) key role {
-      <MenuItem on.click={await Server.people.set_role(person.id, role)}>
-        "Make {role.name}"
-      </MenuItem>
-    }
-    <MenuItem on.click={await Server.people.set_disabled(person.id, not person.is_disabled)}>
-      if person.is_disabled { "Enable" } else { "Disable" }
-    </MenuItem>
-    if person.is_invited {
-      <MenuItem on.click={await Server.people.withdraw(person.id)}>"Withdraw invitation"</MenuItem>
-    }
+    <MenuItem on.click={on.correct()}>"Correct name"</MenuItem>
+    if person.may_change { <AccountItems person={person}/> }
   </Menu>
+}
+
+view AccountItems(person: Person) {
+  for role in Role.all.filter(it => it != person.role) key role {
+    <MenuItem on.click={await Server.people.set_role(person.id, role)}>"Make {role.name}"</MenuItem>
+  }
+  <MenuItem on.click={await Server.people.set_disabled(person.id, not person.is_disabled)}>
+    if person.is_disabled { "Enable" } else { "Disable" }
+  </MenuItem>
+  if person.is_invited {
+    <MenuItem on.click={await Server.people.withdraw(person.id)}>"Withdraw invitation"</MenuItem>
+  }
+}
+
+view NameDialog(person: Person, on.close) {
+  var draft = Draft<UserName>.of(person.name)
+
+  <Dialog aria-label="Correct name" on.close={on.close()}>
+    <form
+      edits={edit @draft}
+      key={person.id}
+      on.submit={
+        await Server.people.correct_name(person.id, form)
+        on.close()
+      }
+    >
+      <hgroup><h2>"Correct name"</h2><p>{person.email}</p></hgroup>
+      <div><label>"Name" <input value={edit @draft} autocomplete="off" autofocus/></label></div>
+      <p class="muted">"Minutes that are already written keep the old name."</p>
+      <footer>
+        <button type="button" on.click={on.close()}>"Cancel"</button>
+        <button class="primary">"Save"</button>
+      </footer>
+    </form>
+  </Dialog>
 }
 
 view InviteDialog(on.close) {
