@@ -17,8 +17,12 @@ h1 { font-size: clamp(1.6rem, 4vw, 2.2rem); line-height: 1.15 }
 
 .brand { font-family: var(--font-heading); font-size: 1.25rem }
 .me { display: flex; align-items: center; gap: .5rem; color: inherit; line-height: 1.2; text-decoration: none }
+.me .wide-only { max-width: min(16rem, 15vw); overflow: hidden; text-overflow: ellipsis; white-space: nowrap }
 .me small { display: block; color: var(--muted-foreground); text-transform: capitalize }
 .short-form { max-width: 28rem }
+
+/* A long name wraps, so that it doesn't push a table's other columns out of sight. */
+.name-cell { min-width: 8rem; overflow-wrap: anywhere; white-space: normal }
 
 /* A link to part of a screen has to clear the bar and the banner. */
 main [id] { scroll-margin-top: 10rem }

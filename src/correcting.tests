@@ -190,6 +190,34 @@ test "a name of 100 characters, or one that looks like markup, is shown as it wa
   })
 }
 
+test "a name of 100 characters fits every screen, and leaves the buttons in sight" {
+  set_time_limit(2m)
+  play(() => {
+    (Six { debate, bo, ed, .. }, admin) = (six_in_session(), signed_in("admin"))
+    admin.send(Server.floor.adjourn(admin.send(Server.agenda.open("Tea", "", :meeting)), []))
+    for (id, name) in [(bo.id, "Bo"), (id_of(admin, "admin"), "Admin")] {
+      _ = admin.send(correction(id, name, "W".repeat(100)))
+    }
+
+    (his, office) = (bo.watch(debate), people_screen())
+    expect_to_fit(his)
+    expect_to_fit(office)
+    ed.send(Server.floor.move_closure(debate))
+    for address in ["/debates/{debate}", "/debates/{debate}/minutes", "/"] {
+      office.visit(address)
+      expect_to_fit(office)
+    }
+  })
+}
+
+fn expect_to_fit(tab: BrowserTab) {
+  for width in [320, 390, 844, 1280] {
+    tab.resize(width, 800)
+    expect not tab.overflows_horizontally(css("html"))
+    expect tab.bounding_boxes(css("td, button")).all(box => box.x + box.width <= F64(width))
+  }
+}
+
 test "the form says so if the invitation has been withdrawn" {
   play(() => {
     admin = signed_in("admin")

@@ -85,7 +85,7 @@ view Archive(debates: List<Summary>) {
     data_table.column("motion", "Motion"),
     data_table.column("decision", "Decision"),
     data_table.column("opened_at", "Opened"),
-    data_table.column("chair", "Chair"),
+    data_table.column("chair", "Chair", cell_class: "name-cell"),
     data_table.column("speeches", "Speeches", numeric: true),
     data_table.column("struck", "Struck", numeric: true),
   ]
