@@ -9,7 +9,8 @@ import ./minutes
 import ./people { id_of }
 import ./reset
 import ./senate {
-  catch_up, correction, headline, roll_call, seat, Six, six_in_session, speaking_list,
+  after_ruling, catch_up, correction, headline, roll_call, seat, Senate, Six, six_in_session,
+  speaking_list,
 }
 
 with scenarios, test_tabs
@@ -116,6 +117,41 @@ test "of two senators with one name, only the first on the list is told to speak
   })
 }
 
+test "no old name is left in the speeches, the pile or the form for an appeal" {
+  play(() => {
+    (Senate { debate, chair, ann, bo, cy, .. }, admin) =
+      (after_ruling(:sustained), signed_in("admin"))
+    tab = bo.watch(debate)
+    tab.click("Appeal the ruling on point 1")
+    for (person, was, now) in [(chair, "Cleo", "Pat"), (ann, "Ann", "Hanna"), (cy, "Cy", "Si")] {
+      _ = admin.send(correction(person.id, was, now))
+    }
+
+    catch_up()
+    expect tab.texts(css("dialog .statement p"))
+      == ["Si says that Hanna's speech broke a rule: Decorum", "Pat sustained the point"]
+    tab.type("Why is the ruling wrong?", "She named nobody.")
+    tab.click("Put it to a vote")
+    expect tab.texts(css(".speech h3")) == ["Hanna"] and roll_call(tab).has("Hanna, Bo, Si, Di")
+    for was in ["Cleo", "Ann", "Cy"] { expect not tab.screen().contains(was) }
+  })
+}
+
+test "both lists of debates follow a correction, and an adjourned debate's minutes don't" {
+  play(() => {
+    cleo = seat("Cleo", :chair)
+    [_, tea] = ["Cake", "Tea"].map(it => cleo.send(Server.agenda.open(it, "", :meeting))) else never
+    cleo.send(Server.floor.adjourn(tea, []))
+    tab = cleo.client.open_tab("/")
+    _ = signed_in("admin").send(correction(cleo.id, "Cleo", "Clio"))
+    catch_up()
+    expect tab.is_visible("Clio presiding · 0 speeches · 0 waiting to speak")
+    expect tab.texts(css("tbody .name-cell")) == ["Clio"]
+    expect cleo.send(Server.minutes.of_debate(tea, none)).lines.map(line => line.text)
+      == ["Cleo opened the debate.", "Cleo adjourned the debate."]
+  })
+}
+
 // ## On the People screen
 
 test "a corrected name reaches every open screen, and the next line of the minutes" {
@@ -165,6 +201,18 @@ test "the first admin corrects their own name for good, and can change nothing e
     for call in [Server.people.set_role(id, :chair), Server.people.set_disabled(id, true)] {
       expect admin.send(call) fails e and e.kind is :forbidden
     }
+  })
+}
+
+test "Cancel saves nothing, and the form opens afresh" {
+  play(() => {
+    (_, office) = (seat("Bo", :senator), people_screen())
+    open_form(office, "bo")
+    office.type("Name", "Bob")
+    office.click("Cancel")
+    (login, name) = each(("bo", "Bo"), ("admin", "Admin"))
+    open_form(office, login)
+    expect office.value("Name") == name and names(signed_in("admin")) == ["Admin", "Bo"]
   })
 }
 

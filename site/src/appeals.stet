@@ -38,7 +38,9 @@ pub view OpenToAppeal(debate: Overview) {
     </section>
   }
   if @chosen is some(ruling) {
-    <AppealDialog id={debate.id} ruling={ruling} on.close={@chosen = none}/>
+    // While the row is there, it has any name that has been corrected since.
+    row = debate.open_to_appeal.first_where(it => it.ruling.point.number == ruling.point.number)
+    <AppealDialog id={debate.id} ruling={row?.ruling else ruling} on.close={@chosen = none}/>
   }
 }
 
