@@ -9,8 +9,8 @@ import ./overview
 import ./people
 import ./record
 import ./senate {
-  after_ruling, closure_in_doubt, in_session, pile_shown, question_put, Seat, seat, Senate, Six,
-  six_in_session,
+  after_ruling, closure_in_doubt, correction, in_session, pile_shown, question_put, Seat, seat,
+  Senate, Six, six_in_session,
 }
 import ./agenda
 
@@ -178,6 +178,23 @@ test "a ballot that races the closing of its vote is either counted or refused" 
   })
 }
 
+test "when two admins correct a senator's name as she votes twice, one of each is accepted" {
+  play(() => {
+    six = question_put()
+    (ann, admins) = (six.ann, [signed_in("admin"), seat("Dev", :admin).client])
+    names = ["Anne", "Anna"]
+    statuses = simulate(only: [], () => tasks.map_index(4, i => match i {
+      0 | 1 => admins[i].post_call(correction(ann.id, "Ann", names[i])).status()
+      else => ann.client.post_call(Server.floor.vote_in_division(six.debate, 1, :against)).status()
+    }))
+
+    expect statuses[..2].sorted() == [200, 400] and statuses[2..].sorted() == [200, 403]
+    :division(vote) = six.overview().pile[0].matter else panic("no vote")
+    expect vote.roll.filter(voter => voter.stance is not none).map(voter => voter.name)
+      == [if statuses[0] == 200 { "Anne" } else { "Anna" }]
+  })
+}
+
 fn accepted_at_once(senators: [Seat], call: ExportCall<()>) -> Int {
   replies = tasks.map_index(senators.size, i => senators[i].client.post_call(call))
   expect replies.all(reply => reply.status() is 200 | 403)
@@ -222,6 +239,16 @@ test "closing debate opens one vote on the motion, even if the server crashes or
     shown = six.overview()
     expect shown.finished_divisions.size == 1 and shown.pile.map(it => it.number) == [2]
     expect shown.turn.names.size == 6
+  })
+}
+
+test "a correction is saved, even if the server crashes or its disk fails" {
+  play(() => {
+    di = seat("Di", :senator)
+    retrying = signed_in("admin").with_header("idempotency-key", "correction")
+    _ = simulate(() => retrying.post_call(correction(di.id, "Di", "Diana")))
+    expect retrying.send(correction(di.id, "Di", "Diana")) == "Diana"
+    expect di.send(Server.account.me()) == account.Me { name: "Diana", role: :senator }
   })
 }
 

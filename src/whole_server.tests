@@ -15,13 +15,14 @@ import ./overview
 import ./pending { Pending }
 import ./people
 import ./record
-import ./senate { Seat, seat }
+import ./senate { correction, Seat, seat }
 
 test "the server agrees with a plain model" (seed: u32) with scenarios {
   set_time_limit(5m)
   play(() => {
     var model = Model {}, dice = random.new(seed)
-    (chamber, admin) = (Chamber.like(model), signed_in("admin"))
+    var chamber = Chamber.like(model)
+    admin = signed_in("admin")
     voting_steps = dice.below(150)
     for steps_left in reverse 0..100 {
       // Requests take a little time too, so no wait ends near a deadline.
@@ -32,6 +33,14 @@ test "the server agrees with a plain model" (seed: u32) with scenarios {
 
       if model.maybe_change_role(edit dice) is some(who) {
         admin.send(Server.people.set_role(chamber.id_of(who), model.roles[who]))
+      }
+
+      // The model hears nothing of this, since a name makes no difference to what anyone may do.
+      // People are given each other's names, so those are often shared or swapped.
+      if dice.below(8) == 0 {
+        (who, name) = (everyone[dice.below(everyone.size)], everyone[dice.below(everyone.size)])
+        _ = admin.send(correction(chamber.id_of(who), chamber.names[who], name))
+        chamber.names[who] = name
       }
 
       if dice.below(50) == 0 {
@@ -60,12 +69,15 @@ test "the server agrees with a plain model" (seed: u32) with scenarios {
 
 fn check_overview(chamber: Chamber, model: Model, viewer: Str) {
   shown = chamber.seats[viewer].send(Server.overview.of_debate(chamber.debate))
-  (awaiting, names) = model.awaited()
-  expect shown.chair == model.chair and shown.speaking_list.map(it => it.name) == model.list
+  (awaiting, awaited) = model.awaited()
+  expect shown.chair == chamber.names[model.chair]
+  expect shown.speaking_list.map(it => chamber.who_is(it.id)) == model.list
+  expect shown.speaking_list.map(it => it.name) == chamber.names_of(model.list)
   expect shown.pile.map(it => it.number) == model.pile().reversed()
   expect shown.finished_divisions.map(it => it.tally) == model.finished_counts()
   expect shown.decision.map(it => it.outcome() is :carried) == model.is_carried()
-  expect shown.turn.awaiting == awaiting and shown.turn.names.sorted() == names.sorted()
+  expect shown.turn.awaiting == awaiting
+  expect shown.turn.names.sorted() == chamber.names_of(awaited).sorted()
   expect shown.turn.is_yours == model.calls_on(viewer)
   expect shown.turn.is_time_up == (model.clock >= model.time_up)
 
@@ -79,7 +91,7 @@ fn check_overview(chamber: Chamber, model: Model, viewer: Str) {
     (shown.may_put_question, :put_question(model.senators())),
     (shown.may_adjourn, :adjourn(model.list)),
   ]
-    + shown.speaking_list.map(it => (it.may_pass_over, Act.pass_over(it.name)))
+    + shown.speaking_list.map(it => (it.may_pass_over, Act.pass_over(chamber.who_is(it.id))))
     + shown.pile.flat_map(offers_on)
 
   for (is_offered, act) in offers { expect is_offered == model.would_accept(viewer, act) }
@@ -108,13 +120,14 @@ fn offers_on(entry: Pending) -> List<(Bool, Act)> {
 
 fn check_speeches(chamber: Chamber, model: Model, viewer: Str) {
   speeches = chamber.seats[viewer].send(Server.record.speeches(chamber.debate))
-  expect speeches.map(speech => speech.speaker) == model.spoken
+  expect speeches.map(speech => chamber.who_is(speech.speaker_id)) == model.spoken
+  expect speeches.map(speech => speech.speaker) == chamber.names_of(model.spoken)
   for speech in speeches {
-    is_hidden = model.hides(speech.speaker, viewer)
-    expect speech.is_struck == model.is_struck(speech.speaker)
-    expect speech.rejected_grounds
-      == Ground.all.filter(it => model.has_rejected(speech.speaker, it))
-    expect speech.words == if is_hidden { none } else { some(words_of(speech.speaker)) }
+    speaker = chamber.who_is(speech.speaker_id)
+    is_hidden = model.hides(speaker, viewer)
+    expect speech.is_struck == model.is_struck(speaker)
+    expect speech.rejected_grounds == Ground.all.filter(it => model.has_rejected(speaker, it))
+    expect speech.words == if is_hidden { none } else { some(words_of(speaker)) }
   }
 }
 
@@ -130,8 +143,9 @@ fn check_reasons(chamber: Chamber, model: Model, viewer: Str) {
 
 fn words_of(speaker: Str) -> Text { "This is {speaker} speaking." }
 
-// The model knows people by their names, and the server by their ids.
-data Chamber { debate: Text, seats: Map<Text, Seat> }
+// The model knows people by the names that they began with, and the server by their ids. `names`
+// has what each is called now.
+data Chamber { debate: Text, seats: Map<Text, Seat>, names: Map<Text, Text> }
 
 // Seats a new model's people, and brings a debate to the same point.
 fn Chamber.like(model: Model) -> Chamber {
@@ -139,10 +153,15 @@ fn Chamber.like(model: Model) -> Chamber {
   debate = seats[model.chair].send(Server.agenda.open("Fund the night bus", "", :meeting))
   for who in model.spoken + model.list { seats[who].send(Server.floor.join_list(debate)) }
   for who in model.spoken { seats[who].send(Server.floor.speak(debate, words_of(who))) }
-  Chamber { debate, seats }
+  Chamber { debate, seats, names: Map.of(everyone, who => (who, who)) }
 }
 
 fn Chamber.id_of(self, who: Str) -> Text { @seats[who].id }
+fn Chamber.names_of(self, people: [Text]) -> List<Text> { people.map(who => @names[who]) }
+
+fn Chamber.who_is(self, id: Str) -> Text {
+  everyone.first_where(who => @id_of(who) == id) else panic("not seated")
+}
 
 fn Chamber.call_for(self, who: Str, act: Act) -> ExportCall<()> {
   match act {
