@@ -83,6 +83,19 @@ export mutation correct_name(
   id: Text,
   change: Edit<UserName>,
 ) -> UserName {
+  // Just that person's name changes. This takes no Tx, so it can't touch a role or a session.
+  claim identical(db, State { ..old db, names: db.names })
+  claim db.names.differs_only_at((old db).names, id)
+  claim if succeeds {
+    (old db).names.row(id) is not none and db.names.row(id) == result
+  }
+
+  claim every was: UserName, now: UserName {
+    if identical(change, Edit.of(was, now)) and (old db).names.row(id) == was {
+      succeeds and result == now
+    }
+  }
+
   // A name is saved and removed together with its account.
   saved = db.names.get(id) else fail calls.not_found("That person no longer has an account.")
   name = change.over(saved)

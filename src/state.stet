@@ -68,10 +68,16 @@ pub State is saved_state.Stored {
 
     // Someone who joins chooses their name, and that's the last that they may do to it.
     changes_no_name = names.all_old_rows(before.names, _ => false)
-    tx.guard_rule("only an admin can change a name", changes_no_name or actor.role is :admin)
+    kept_names = tx.keeps_rule(
+      "only an admin can change a name",
+      changes_no_name or tx.role >= Role.admin.rank(),
+    )
+    proved require kept_names
 
     changes_no_debate = debates.all_changes(before.debates, (_, _, _) => false)
-    tx.guard_rule("correcting a name changes no debate", changes_no_name or changes_no_debate)
+    kept_debates_apart =
+      tx.keeps_rule("correcting a name changes no debate", changes_no_name or changes_no_debate)
+    proved require kept_debates_apart
 
     opened_by_chair = debates.all_changes(before.debates, (_, was, next) => {
       next is not none and (was is not none or actor.role is :chair | :admin)
