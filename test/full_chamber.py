@@ -1,7 +1,8 @@
 #!/usr/bin/env python3
 """Runs a large sitting on the built server. Sixty senators make the longest speech that's allowed,
 every speech is challenged at once, and every ruling is appealed to a vote. Then every senator moves
-to close debate, the last of them succeeds, and the motion is decided."""
+to close debate, the last of them succeeds, and the motion is decided. Last, everyone's name is
+corrected to the longest that's allowed."""
 import http.client
 import json
 import os
@@ -13,21 +14,21 @@ from pathlib import Path
 
 SPEAKERS = 60
 PASSWORD = "a-long-password"
-SPEECH, REASON = "🚌" * 4_000, "🚌" * 600
+SPEECH, REASON, NAME = "🚌" * 4_000, "🚌" * 600, "🚌" * 100
 LOG = Path("server.log")
 
 
 class Client:
     cookie = ""
 
-    def call(self, export, **arguments):
+    def call(self, export, status=200, **arguments):
         connection = http.client.HTTPConnection("127.0.0.1", int(os.environ["PORT"]), timeout=60)
         headers = {"content-type": "application/json", "origin": os.environ["URL"], "cookie": self.cookie}
         connection.request("POST", f"/_calls/{export}", json.dumps(arguments), headers)
         reply = connection.getresponse()
         body = reply.read()
         connection.close()
-        assert reply.status == 200, (export, reply.status, body)
+        assert reply.status == status, (export, reply.status, body)
         self.cookie = reply.getheader("set-cookie", self.cookie).split(";")[0]
         return json.loads(body)
 
@@ -99,6 +100,23 @@ def hold_sitting():
     assert [(speech["is_struck"], speech.get("words")) for speech in speeches] == [(True, None)] * SPEAKERS
     assert REASON not in str([overview, speeches])
     assert str(chair.call("record/speeches", id=debate)).count(REASON) >= 3 * SPEAKERS
+    correct_names(chair, debate)
+
+
+def correct_names(admin, debate):
+    minutes = admin.call("minutes/of_debate", id=debate)
+    for person in admin.call("people/list"):
+        # The server refuses these itself, whatever a form lets through.
+        for name, status in [("", 400), ("   ", 400), (NAME + "!", 400), (NAME, 200)]:
+            admin.call("people/correct_name", status, id=person["id"], change={"was": person["name"], "now": name})
+
+    started = time.monotonic()
+    overview = admin.call("overview/of_debate", id=debate)
+    speeches = admin.call("record/speeches", id=debate)
+    print(f"With the longest names, it took {time.monotonic() - started:.3f} s.")
+    assert [voter["name"] for division in overview["finished_divisions"] for voter in division["roll"]] == [NAME] * 62 * 63
+    assert "Person" not in str([overview, speeches])
+    assert admin.call("minutes/of_debate", id=debate) == minutes
 
 
 settings = {"ADMIN_EMAIL": "admin@example.com", "ADMIN_PASSWORD": PASSWORD, "SMTP": "log"}
