@@ -72,7 +72,7 @@
 - A speaker or a vote that was interrupted gets the whole time limit again.
 - Any chair may take over a debate at any moment, even from one who is present, and rule at once. The minutes record that.
 - An admin may preside, and may change anyone's role even then. The minutes don't record changes of role.
-- A name isn't blank, has up to 100 characters and is shown just as it was typed. Two people may have the same one. The first admin's is "Admin" until it's corrected.
+- A name isn't blank, has up to 100 characters and is shown just as it was typed. The header shortens a long one. Two people may have the same one. The first admin's is "Admin" until it's corrected.
 - An admin may correct anyone's name under People, at any time. That includes their own, and that of someone who is disabled or still invited, but not of someone with no account. Nobody is signed out or sent mail.
 - Every screen then uses the new name, even for an earlier speech or vote, or an adjourned debate. The minutes are the exception: each line keeps the names that it was written with, and a correction adds no line.
 - If another admin corrects a name while one is typing, the form shows that and asks which to keep.

@@ -6,15 +6,15 @@ A written debate floor for a student senate. Senators join a speaking list and s
 
     ADMIN_EMAIL=you@example.com ADMIN_PASSWORD=a-long-password stet run --watch
 
-That needs Node 22.15 or later. Sign in at http://127.0.0.1:8081, invite some senators under People, and open a debate. `stet run` prints the mail, with each invitation's link. Anyone else can join as an observer. Admins give out the roles, and can demote or disable each other.
+That needs Node 22.15 or later. Sign in at http://127.0.0.1:8081, invite some senators under People, and open a debate. `stet run` prints the mail, with each invitation's link. Anyone else can join as an observer. Admins give out the roles and correct names, and can demote or disable each other.
 
-**An admin is trusted.** They can change who may vote, even during a vote, and so the quorum of the next one, and the minutes don't show it. An admin can preside too, so a senate that doesn't want its chair to choose the voters should keep the two apart.
+**An admin is trusted.** They can change who may vote, even during a vote, and so the quorum of the next one, and the minutes don't show it. Nor do they show a corrected name, which changes how that person's earlier speeches and ballots are labeled everywhere but in the minutes. An admin can preside too, so a senate that doesn't want its chair to choose the voters should keep the two apart.
 
 **A strike hides only so much.** While a speech is struck, observers get neither its words nor the reasons for the points, rulings and appeals on it. Words that are repeated elsewhere, as in another speech or a reason about one, aren't hidden, and an observer may have read them before the strike.
 
 ## What's proved and what's tested
 
-`stet prove --thorough` checks the proofs, which trust Stet's store. `stet test --thorough --scripts` runs the tests, one of which needs Python 3.
+`stet prove --thorough` checks the proofs, which trust Stet's store. `stet test --thorough --scripts` runs the tests, one of which needs Python 3, and another Chromium.
 
 **Proved of every mutation,** and checked again at each save (src/state.stet, src/safeguards.stet). These are about changes, so they say nothing of what another release saved. They take the caller, their role and the time from Stet.
 - Only a chair opens a debate. It opens empty, with them presiding, and its motion and time limit never change. Only a chair takes it over, and only for themselves.
@@ -29,9 +29,10 @@ That needs Node 22.15 or later. Sign in at http://127.0.0.1:8081, invite some se
 - Each senator moves to close debate at most once, and only while nothing is pending. That vote ends early only if its outcome is certain, and the vote on the motion follows just when it carries.
 - Otherwise only the presiding chair opens the vote on the motion, with nothing pending, nobody waiting to speak, a senator to vote and the debate open for one time limit. It ends early only when its whole roll has voted.
 - Once a vote on the motion has finished with a quorum, no such vote or closure opens or finishes again, no speech is added and the list stays as it was.
-- A speech, point, ruling or appeal bears its maker's name and the time that it was made, and a speech is saved together with its words.
+- A speech, point, ruling or appeal is saved under its maker's account, with the time that it was made, and a speech is saved together with its words.
 - No speech, ruling, result or line of the minutes is edited or removed, and a debate's minutes grow, at their end, just when it changes.
-- A debate isn't adjourned while anything is pending or open to appeal, or less than one time limit after any of its speeches. Neither it nor its minutes change afterward.
+- A debate isn't adjourned while anything is pending or open to appeal, or less than one time limit after any of its speeches. Neither it nor its minutes change afterward, though its screen follows a corrected name.
+- Once a name is saved, only an admin changes or removes it. Doing so changes no debate, and so no speech, point, ballot, place on a list or clock.
 
 **Proved of every saved debate** (src/consistency.stet). A start also checks this of what another release saved, and the server won't start if it's false. Several proofs below rest on it.
 - No senator is on the list twice, has two speeches, or is on the list after speaking.
@@ -50,14 +51,16 @@ That needs Node 22.15 or later. Sign in at http://127.0.0.1:8081, invite some se
 - Someone is called on to speak, rule or vote just when that would be accepted. If the chair can't rule on the top point, those who could take over and rule are called on instead. Looking up each person's present role, and whether they're disabled, is only tested.
 - The function that the floor's mutations share, `perform`, accepts just what the procedure does, and saves its result. That each mutation passes it the right act, and that writing the minutes doesn't crash, is only tested.
 
+**Proved of correcting a name** (src/people.stet). If the admin was looking at the person's present name, the one that they typed is saved. No other name changes, and nor does any debate or its minutes, and someone with no name isn't given one. That roles and sessions are left alone, that no mail is sent and that someone with no account has no name are only tested.
+
 **Proved of the queries.** What the page draws from their replies is only tested.
 - The list of speeches marks just the struck ones, and a debate's summary counts them. The summary and the overview have the decision and its count. The overview has the whole pile, the speaking list and each finished vote's count in their order, and says whether it's the reader's turn.
 - No reply to an observer, and no refusal, depends on a struck speech's words (src/privacy.stet). That covers the five queries about debates, but not timing. Only one function can read a speech's words, and it gives them to everyone else as they were saved.
 - The reasons given about a struck speech make no difference to the overview, the speeches or the minutes that an observer reads, to a debate's entry on the agenda, or to why an observer's act is refused. Three things are only tested: gathering those entries into the agenda's lists, that no reason is copied into the minutes as they're written, and that every other reason reaches every reader.
 
-**Only checked at each save,** and tested: that only an admin sets someone else's name.
+**Only checked at each save,** and tested: that only an admin gives someone else a name to begin with, as by inviting them.
 
-**Only tested:** that an appeal ends as soon as its result is certain, that no act can be repeated without limit except putting the question, once in each time limit, which buttons and grounds a screen offers, the times that people are told to wait until, the names in a roll call, the wording of the minutes and of a vote's outcome, accounts and who may see an email address, that a visitor or a disabled user gets nothing, and everything on the page. The tests compare both the procedure and the whole server with a plain model, as roles and chairs change. They break each safeguard on purpose, and play out old screens, races, lost replies, crashes and a chamber of 62 senators.
+**Only tested:** that an appeal ends as soon as its result is certain, that no act can be repeated without limit except putting the question, once in each time limit, which buttons and grounds a screen offers, the times that people are told to wait until, the names in a roll call, that each screen and each new line of the minutes uses a corrected name, the wording of the minutes and of a vote's outcome, accounts and who may see an email address, that a visitor or a disabled user gets nothing, and everything on the page. The tests compare both the procedure and the whole server with a plain model, as roles, chairs and names change. They break each safeguard on purpose, and play out old screens, races, lost replies, crashes and a chamber of 62 senators.
 
 ## The code
 
