@@ -16,6 +16,8 @@ That needs Node 22.15 or later. Sign in at http://127.0.0.1:8081, invite some se
 
 `stet prove --thorough` checks the proofs, which trust Stet's store. `stet test --thorough --scripts` runs the tests, one of which needs Python 3, and another Chromium.
 
+**The proofs are all about the server.** Everything on the page is only tested, including which vote a click is sent to. A click can land in a vote that has only just appeared (bug 1 in REVIEWS.md). The proofs also take each person's role as given: the rule that only an admin gives out roles is tested, and not proved. Below, a *mutation* is a request that changes something, a *query* is one that reads, and a *chair* may be an admin.
+
 **Proved of every mutation,** and checked again at each save (src/state.stet, src/safeguards.stet). These are about changes, so they say nothing of what another release saved. They take the caller, their role and the time from Stet.
 - Only a chair opens a debate. It opens empty, with them presiding, and its motion and time limit never change. Only a chair takes it over, and only for themselves.
 - Only the senator at the head of the list speaks, and only once. They then leave the list for good. Nobody jumps the queue, or is taken off it by someone else before their time is up.
@@ -28,8 +30,8 @@ That needs Node 22.15 or later. Sign in at http://127.0.0.1:8081, invite some se
 - Every vote opens with no ballots, and its roll is just the senators who are neither disabled nor still invited. Each casts only their own ballot, once.
 - Each senator moves to close debate at most once, and only while nothing is pending. That vote ends early only if its outcome is certain, and the vote on the motion follows just when it carries.
 - Otherwise only the presiding chair opens the vote on the motion, with nothing pending, nobody waiting to speak, a senator to vote and the debate open for one time limit. It ends early only when its whole roll has voted.
-- Once a vote on the motion has finished with a quorum, no such vote or closure opens or finishes again, no speech is added and the list stays as it was.
-- A speech, point, ruling or appeal is saved under its maker's account, with the time that it was made, and a speech is saved together with its words.
+- Once a vote on the motion has finished with a quorum, no vote on it or on closing debate opens or finishes again, no speech is added and the list stays as it was.
+- A speech, point, ruling or appeal is saved under its maker's account, with the time that it was made, and a speech is never saved without words.
 - No speech, ruling, result or line of the minutes is edited or removed, and a debate's minutes grow, at their end, just when it changes.
 - A debate isn't adjourned while anything is pending or open to appeal, or less than one time limit after any of its speeches. Neither it nor its minutes change afterward, though its screen follows a corrected name.
 - Once a name is saved, only an admin changes or removes it. Doing so changes no debate, and so no speech, point, ballot, place on a list or clock.
@@ -39,28 +41,38 @@ That needs Node 22.15 or later. Sign in at http://127.0.0.1:8081, invite some se
 - Each point that was raised is pending or has one ruling, under a number of its own. Each ruling has at most one appeal.
 - Votes on closing debate and on the motion are held one at a time, each under a number of its own, and none follows a decision.
 
-**Proved of the procedure** (src/guarantees.stet, src/striking.stet, src/deciding.stet, and the claims beside the code).
+**Proved of the procedure,** which decides what comes of each act (src/guarantees.stet, src/striking.stet, src/deciding.stet, and the claims beside the code).
 - A speech is struck just when a point against it was sustained and not overturned, or overruled and then overturned. Nothing but a ruling or a result on that speech strikes or restores it.
-- A ground is closed for a speech just when an appeal on it ended with a sustained point overturned, or an overruled point upheld. While a speech stands, no complaint about it that went to a vote can be made again.
+- A ground is closed for a speech just when an appeal on it ended with a sustained point overturned, or an overruled point upheld. While a speech stands, it can't be challenged again on a ground that went to a vote.
 - The motion is decided just when a vote on it has finished with ballots from more than half of its roll. It's carried just when more of those are For than Against, and no act alters that. Debate is closed just when such a quorum has at least one For, and at least twice as many For as Against.
-- A closure ends at the first ballot that makes its outcome certain, and the vote on the motion at the ballot that completes its roll. A ballot for a vote that has finished is refused. After a vote with no quorum, the senator who had the floor can speak.
+- A vote on closing debate ends at the first ballot that makes its outcome certain, and the vote on the motion at the ballot that completes its roll. A ballot for a vote that has finished is refused. After a vote with no quorum, the senator who had the floor can speak.
 - Joining or leaving the list, a speech, a point, an appeal, moving to close debate, putting the question, a ballot, passing over a speaker, taking the chair and adjourning are each accepted when NOTES.md allows them. The hourly limit on joining, taking the chair and opening debates comes before the procedure, and is only tested. The chair can rule on the top point unless it's their own case, and they or a senator can close the top vote once its time is up.
 - The procedure doesn't crash, and records the complaint, verdict, reason or ballot that it was given.
-- A new speaker, and a speaker or a vote that was interrupted, gets the whole time limit.
+- A new speaker, and a speaker or a vote that was interrupted, gets the whole time limit. That runs on even while the server is down.
 - A tie upholds a ruling, and the missing votes couldn't change a result that's called certain.
 - Someone is called on to speak, rule or vote just when that would be accepted. If the chair can't rule on the top point, those who could take over and rule are called on instead. Looking up each person's present role, and whether they're disabled, is only tested.
-- The function that the floor's mutations share, `perform`, accepts just what the procedure does, and saves its result. That each mutation passes it the right act, and that writing the minutes doesn't crash, is only tested.
+- The server accepts just the acts that the procedure does, and saves its result (`perform` in src/floor.stet). The steps around that are only tested: that each request becomes the right act, that a speech's words and a new debate's motion and time limit are saved as they were sent, and that writing the minutes doesn't crash.
 
-**Proved of correcting a name** (src/people.stet). If the admin was looking at the person's present name, the one that they typed is saved. No other name changes, and nor does any debate or its minutes, and someone with no name isn't given one. That roles and sessions are left alone, that no mail is sent and that someone with no account has no name are only tested.
+**Proved of correcting a name** (src/people.stet). If the admin was looking at the person's present name, the one that they typed is saved. No other name changes, and nor does any debate or its minutes. It's only tested that roles and sessions are left alone, that no mail is sent, that someone with no account is refused, and that a form which was already open doesn't undo another admin's correction.
 
-**Proved of the queries.** What the page draws from their replies is only tested.
-- The list of speeches marks just the struck ones, and a debate's summary counts them. The summary and the overview have the decision and its count. The overview has the whole pile, the speaking list and each finished vote's count in their order, and says whether it's the reader's turn.
-- No reply to an observer, and no refusal, depends on a struck speech's words (src/privacy.stet). That covers the five queries about debates, but not timing. Only one function can read a speech's words, and it gives them to everyone else as they were saved.
-- The reasons given about a struck speech make no difference to the overview, the speeches or the minutes that an observer reads, to a debate's entry on the agenda, or to why an observer's act is refused. Three things are only tested: gathering those entries into the agenda's lists, that no reason is copied into the minutes as they're written, and that every other reason reaches every reader.
+**Proved of the queries.** A debate's *overview* is what its screen is sent besides the speeches, and its *summary* is what the lists of debates are sent.
+- The list of speeches marks just the struck ones, and the summary counts them. The summary and the overview have the decision and its count.
+- The overview has an entry for each pending matter, the speaking list, and the count of each finished vote on closing debate or on the motion, all in their order. It says whether it's the reader's turn.
+- The other details that a reader is sent are only tested: what each pending matter says, who voted which way, the count of an open vote or of any appeal, the rulings under a speech, and the names of those who must act.
+- No reply to an observer, and no refusal, depends on a struck speech's words (src/privacy.stet). That covers the five queries about debates, but not timing. Only one function can read a speech's words, and it withholds them only from an observer, while the speech is struck. That each speech then reaches its readers with the right words is only tested.
+- The reasons given about a struck speech make no difference to the overview, the speeches or the minutes that an observer reads, to a debate's entry in the lists of debates, or to why an observer's act is refused. Three things are only tested: gathering those entries into the lists, that no reason is copied into the minutes as they're written, and that every other reason reaches every reader.
 
 **Only checked at each save,** and tested: that only an admin gives someone else a name to begin with, as by inviting them.
 
-**Only tested:** that an appeal ends as soon as its result is certain, that no act can be repeated without limit except putting the question, once in each time limit, which buttons and grounds a screen offers, the times that people are told to wait until, the names in a roll call, that each screen and each new line of the minutes uses a corrected name, the wording of the minutes and of a vote's outcome, accounts and who may see an email address, that a visitor or a disabled user gets nothing, and everything on the page. The tests compare both the procedure and the whole server with a plain model, as roles, chairs and names change. They break each safeguard on purpose, and play out old screens, races, lost replies, crashes and a chamber of 62 senators.
+**Also only tested:**
+- An appeal ends as soon as its result is certain.
+- No act can be repeated without limit, except putting the question, once in each time limit.
+- Which buttons and grounds a screen offers, and the times that people are told to wait until.
+- What each line of the minutes says, including its names and counts, and the wording of a vote's outcome.
+- Each screen and each new line of the minutes uses a corrected name.
+- Accounts, who may see an email address, and that a visitor or a disabled user gets nothing.
+
+The tests compare both the procedure and the whole server with a plain model, as roles, chairs and names change. They break each safeguard on purpose, and play out old screens, races, lost replies, crashes and a chamber of 62 senators.
 
 ## The code
 
