@@ -1,0 +1,134 @@
+// The pile's buttons pause when what they're for has changed, and closing a vote asks first.
+import test_tabs { BrowserTab, css }
+import server/scenarios { wait }
+import ./floor
+import ./main { play }
+import ./senate { headline, pile_shown, question_put, roll_call, Six, six_in_session }
+
+with scenarios, test_tabs
+
+test "a press that was meant for closing debate casts nothing on the motion" {
+  play(() => {
+    six = six_in_session()
+    Six { debate, ann, bo, cy, di, ed, flo, .. } = six
+    ed.send(Server.floor.move_closure(debate))
+    six.vote(1, :in_favor, [ann, ed, flo])
+    tab = di.watch(debate)
+    wait(3s)
+    six.vote(1, :in_favor, [bo])
+    appeared = when(() => tab.is_visible("Against the motion"))
+    press_at(appeared + 100ms, tab, "Against the motion")
+    six.vote(2, :in_favor, [ann])
+    press_at(appeared + 1900ms, tab, "Against the motion")
+    expect roll_call(tab)[..4] == ["For 1", "Ann", "Against 0", ""]
+
+    press_at(appeared + 2100ms, tab, "For the motion")
+    six.vote(2, :in_favor, [ed, flo])
+    six.vote(2, :against, [bo, cy])
+    expect six.last_minutes(1) == ["The motion was carried, 4 to 2."]
+  })
+}
+
+test "a press casts nothing in an appeal that has just landed, or has just returned" {
+  play(() => {
+    six = two_points()
+    Six { debate, chair, ann, bo, cy, di, ed, .. } = six
+    chair.send(Server.floor.rule(debate, 2, :overruled, "It wasn't."))
+    chair.send(Server.floor.rule(debate, 1, :sustained, "It was."))
+    ann.send(Server.floor.appeal(debate, 1, "I named nobody."))
+    tab = di.watch(debate)
+    wait(3s)
+    cy.send(Server.floor.appeal(debate, 2, "Think again."))
+    landed = when(() => pile_shown(tab)[0] == "Appeal on point 2: Now")
+    press_at(landed + 100ms, tab, "Vote to overturn")
+    wait(each(0s, 3s))
+    for voter in [ann, bo, ed] { voter.send(Server.floor.vote(debate, 2, :uphold)) }
+    returned = when(() => pile_shown(tab)[0] == "Appeal on point 1: Now")
+    press_at(returned + 500ms, tab, "Vote to overturn")
+    expect not six.last_minutes(8).any(line => line.starts_with("Di "))
+
+    press_at(returned + 3s, tab, "Vote to overturn")
+    expect six.last_minutes(2) == ["The vote on point 1 resumed.", "Di voted to overturn."]
+  })
+}
+
+test "a second tap on a late ballot doesn't close the vote" {
+  play(() => {
+    six = question_put()
+    six.vote(1, :in_favor, [six.ann])
+    six.vote(1, :against, [six.bo, six.cy])
+    tab = six.di.watch(six.debate)
+    wait(3m + 5s)
+    tab.tap("For the motion")
+    wait(700ms)
+    press(tab, "Close the vote", by: :finger)
+    wait(3s)
+    expect six.last_minutes(1) == ["Di voted for the motion."] and tab.count(css("dialog")) == 0
+  })
+}
+
+test "a second press on a ruling doesn't rule on the next point" {
+  play(() => {
+    Six { debate, chair, ann, bo, cy, .. } = six_in_session()
+    bo.send(Server.floor.speak(debate, "I walk."))
+    cy.send(Server.floor.raise_point(debate, ann.id, :decorum, "Rude."))
+    bench = chair.watch(debate)
+    bench.type("Reason for your ruling", "This is not really")
+    cy.send(Server.floor.raise_point(debate, bo.id, :relevance, "So what?"))
+    _ = when(() => pile_shown(bench)[0] == "Point of order 2: Now")
+    bench.type("Reason for your ruling", "That isn't the motion.")
+    wait(3s)
+    press(bench, "Sustain and strike")
+    wait(700ms)
+    press(bench, "Sustain and strike")
+    wait(3s)
+    expect bench.texts(css(".struck h3")) == ["Bo"]
+    expect bench.texts(css(".settled q")) == ["So what?", "That isn't the motion."]
+    expect headline(bench) == "You must rule on a point of order"
+    expect bench.value("Reason for your ruling") == "This is not really"
+  })
+}
+
+// Bo has spoken too. Point 1 is on Ann's speech, and point 2 on his.
+fn two_points() -> Six {
+  six = six_in_session()
+  six.bo.send(Server.floor.speak(six.debate, "I walk."))
+  for speaker in [six.ann, six.bo] {
+    six.cy.send(Server.floor.raise_point(six.debate, speaker.id, :decorum, "Rude."))
+  }
+
+  six
+}
+
+type Means = pointer | finger
+
+// Unlike `click`, this presses a button even if it's unavailable.
+fn press(tab: BrowserTab, label: Str, by: Means = :pointer) {
+  hold(tab, label, by)
+  release(tab, by)
+}
+
+fn hold(tab: BrowserTab, label: Str, by: Means) {
+  if by is :finger { return tab.finger_down(label, 5.0, 5.0) }
+  tab.hover(label)
+  tab.pointer_down()
+}
+
+fn release(tab: BrowserTab, by: Means) {
+  if by is :finger { tab.finger_up() } else { tab.pointer_up() }
+}
+
+fn press_at(time: Moment, tab: BrowserTab, label: Str) {
+  wait(time - Clock.now())
+  press(tab, label)
+}
+
+// Waits until a screen shows something, and returns the time, to within 20 ms.
+fn when(is_shown: fn() -> Bool) -> Moment {
+  for _ in 0..150 {
+    if is_shown() { return Clock.now() }
+    wait(20ms)
+  }
+
+  panic("it never showed")
+}
