@@ -1,9 +1,12 @@
 // The pile's buttons pause when what they're for has changed, and closing a vote asks first.
+import random
 import test_tabs { BrowserTab, css }
 import server/scenarios { wait }
 import ./floor
+import ./in_order { Model, some_move }
 import ./main { play }
 import ./senate { headline, pile_shown, question_put, roll_call, Six, six_in_session }
+import ./whole_server { Chamber }
 
 with scenarios, test_tabs
 
@@ -87,6 +90,85 @@ test "a second press on a ruling doesn't rule on the next point" {
     expect headline(bench) == "You must rule on a point of order"
     expect bench.value("Reason for your ruling") == "This is not really"
   })
+}
+
+// This looks at every button in the pile, so it covers any that's added.
+test "whatever happens, the pile's buttons are unavailable just while its top is new" (seed: u32) {
+  set_time_limit(5m)
+  play(() => {
+    var model = Model {}, dice = random.new(seed)
+    chamber = Chamber.like(model)
+    viewer = ["chair", "bo", "di"][dice.below(3)]
+    tab = chamber.seats[viewer].watch(chamber.debate)
+    var changed_at = Clock.now()
+    for _ in 0..150 {
+      (who, act) = some_move(model, edit dice, may_divide: true, may_adjourn: false)
+      was_on_top = top_matter(model)
+      if not model.accepts(who, act) { continue }
+      is_own_ballot = who == viewer and act is :vote(_, _) | :vote_in_division(_, _, _)
+      if is_own_ballot or top_matter(model) != was_on_top { changed_at = Clock.now() }
+      chamber.seats[who].send(chamber.call_for(who, act))
+
+      for gap in [200ms, 700ms, 900ms, 600ms][..1 + dice.below(4)] {
+        wait(gap)
+        age = Clock.now() - changed_at
+        if age < 2s { expect tab.texts(css(".pile button:enabled")) == [] }
+        if age > 2200ms { expect tab.texts(css(".pile button:disabled")) == [] }
+      }
+
+      // The model's clock leaves out the short waits, which never add up to a time limit.
+      if dice.below(4) == 0 {
+        wait(200s)
+        model.clock += 200
+      }
+    }
+  })
+}
+
+fn top_matter(model: Model) -> Text {
+  if model.pending().last() is some(point) { return "{model.cases[point - 1].stage.name} {point}" }
+  if model.pile().is_empty() { "the debate" } else { "vote {model.polls.size}" }
+}
+
+test "a press that begins in the pause does nothing, however and whenever it ends" {
+  set_time_limit(5m)
+  play(() => {
+    (six, tab, label) = one_press_away(each(:ruling, :appeal, :question, :closing))
+    (means, written) = (each(Means.pointer, Means.finger), six.last_minutes(1))
+    wait(1700ms)
+    hold(tab, label, means)
+    wait(each(0ms, 400ms))
+    release(tab, means)
+    wait(1m)
+    expect six.last_minutes(1) == written and tab.count(css("dialog")) == 0
+
+    tab.press_in(label, "enter")
+    expect six.last_minutes(1) != written or tab.count(css("dialog")) == 1
+  })
+}
+
+type Business = ruling | appeal | question | closing
+
+// Returns a screen that has just been opened, and the button on it that would do the business.
+fn one_press_away(business: Business) -> (Six, BrowserTab, Text) {
+  six = if business is :ruling | :appeal { two_points() } else { question_put() }
+  match business {
+    :ruling => {
+      bench = six.chair.watch(six.debate)
+      bench.type("Reason for your ruling", "It was.")
+      (six, bench, "Sustain and strike")
+    }
+    :appeal => {
+      six.chair.send(Server.floor.rule(six.debate, 2, :sustained, "It was."))
+      six.bo.send(Server.floor.appeal(six.debate, 2, "It wasn't."))
+      (six, six.di.watch(six.debate), "Vote to uphold")
+    }
+    :question => (six, six.di.watch(six.debate), "For the motion")
+    :closing => {
+      wait(3m)
+      (six, six.chair.watch(six.debate), "Close the vote")
+    }
+  }
 }
 
 // Bo has spoken too. Point 1 is on Ann's speech, and point 2 on his.

@@ -145,10 +145,10 @@ fn words_of(speaker: Str) -> Text { "This is {speaker} speaking." }
 
 // The model knows people by the names that they began with, and the server by their ids. `names`
 // has what each is called now.
-data Chamber { debate: Text, seats: Map<Text, Seat>, names: Map<Text, Text> }
+pub data Chamber { debate: Text, seats: Map<Text, Seat>, names: Map<Text, Text> }
 
 // Seats a new model's people, and brings a debate to the same point.
-fn Chamber.like(model: Model) -> Chamber {
+pub fn Chamber.like(model: Model) -> Chamber {
   seats = Map.of(everyone, who => (who, seat(who, model.roles[who])))
   debate = seats[model.chair].send(Server.agenda.open("Fund the night bus", "", :meeting))
   for who in model.spoken + model.list { seats[who].send(Server.floor.join_list(debate)) }
@@ -163,7 +163,7 @@ fn Chamber.who_is(self, id: Str) -> Text {
   everyone.first_where(who => @id_of(who) == id) else panic("not seated")
 }
 
-fn Chamber.call_for(self, who: Str, act: Act) -> ExportCall<()> {
+pub fn Chamber.call_for(self, who: Str, act: Act) -> ExportCall<()> {
   match act {
     :join_list => Server.floor.join_list(@debate)
     :leave_list => Server.floor.leave_list(@debate)
