@@ -44,6 +44,9 @@
 21. Only an admin can change a name. Nobody else can, not even their own.
 22. A correction gives nobody another speech, point or ballot, and alters nobody's role, place on a list or time.
 
+### Presses
+23. For two seconds after a matter reaches the top of the pile on someone's screen, or their own ballot shows as cast, no press of theirs casts a ballot, makes a ruling or closes a vote. An ignored press is never sent later.
+
 ## Other rules that a user would notice
 - Anyone who makes an account may read the debates, as at an open meeting.
 - While nothing is pending, a senator may move to close debate, once in each debate, whatever comes of it. Moving isn't a ballot. That vote ends as soon as its outcome is certain, and if it carries, the vote on the motion opens at once, with a roll and a time limit of its own.
@@ -67,6 +70,7 @@
 - A speech may be challenged at any time until the debate is adjourned. Striking it doesn't give its speaker another turn.
 - Votes are public, by name, as they're cast. So are the reasons for points, rulings and appeals, except while their speech is struck. An observer's screen then says that they're withheld.
 - A ruling stays in force while it's under appeal.
+- During the pause of rule 23, the buttons that vote, rule or close a vote look unavailable. Opening the debate's screen starts it too, and it doesn't run while the tab is hidden. A press that begins in it is ignored even if it ends afterward. Other people's ballots don't restart it, typing goes on, and no deadline moves.
 - A vote's roll is those who were senators when it opened, apart from any who were disabled or hadn't accepted their invitation. They have to be senators still when they vote, and may abstain.
 - A time limit is the least that people get. A late speech or vote counts until the chair passes over the speaker, or the chair or a senator closes the vote.
 - A speaker or a vote that was interrupted gets the whole time limit again.

@@ -12,11 +12,13 @@ That needs Node 22.15 or later. Sign in at http://127.0.0.1:8081, invite some se
 
 **A strike hides only so much.** While a speech is struck, observers get neither its words nor the reasons for the points, rulings and appeals on it. Words that are repeated elsewhere, as in another speech or a reason about one, aren't hidden, and an observer may have read them before the strike.
 
+**The pause stops only a quick press.** For two seconds after a matter reaches the top of the pile on someone's screen, or their own ballot shows as cast, the buttons that vote, rule or close a vote take no press. A later press counts, whatever was meant.
+
 ## What's proved and what's tested
 
 `stet prove --thorough` checks the proofs, which trust Stet's store. `stet test --thorough --scripts` runs the tests, one of which needs Python 3, and another Chromium.
 
-**The proofs are all about the server.** Everything on the page is only tested, including which vote a click is sent to. A click can land in a vote that has only just appeared (bug 1 in REVIEWS.md). The proofs also take each person's role as given: the rule that only an admin gives out roles is tested, and not proved. Below, a *mutation* is a request that changes something, a *query* is one that reads, and a *chair* may be an admin.
+**The proofs are all about the server.** Everything on the page is only tested, including which vote a click is sent to. That goes for the two-second pause too, which the server knows nothing of. The proofs also take each person's role as given: the rule that only an admin gives out roles is tested, and not proved. Below, a *mutation* is a request that changes something, a *query* is one that reads, and a *chair* may be an admin.
 
 **Proved of every mutation,** and checked again at each save (src/state.stet, src/safeguards.stet). These are about changes, so they say nothing of what another release saved. They take the caller, their role and the time from Stet.
 - Only a chair opens a debate. It opens empty, with them presiding, and its motion and time limit never change. Only a chair takes it over, and only for themselves.

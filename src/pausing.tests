@@ -5,18 +5,19 @@ import server/scenarios { wait }
 import ./floor
 import ./in_order { Model, some_move }
 import ./main { play }
-import ./senate { headline, pile_shown, question_put, roll_call, Six, six_in_session }
+import ./senate { headline, pile_shown, question_put, roll_call, Seat, Six, six_in_session }
 import ./whole_server { Chamber }
 
 with scenarios, test_tabs
 
 test "a press that was meant for closing debate casts nothing on the motion" {
+  set_time_limit(5m)
   play(() => {
     six = six_in_session()
     Six { debate, ann, bo, cy, di, ed, flo, .. } = six
     ed.send(Server.floor.move_closure(debate))
     six.vote(1, :in_favor, [ann, ed, flo])
-    tab = di.watch(debate)
+    tab = watch_at_each_width(di, debate)
     wait(3s)
     six.vote(1, :in_favor, [bo])
     appeared = when(() => tab.is_visible("Against the motion"))
@@ -33,13 +34,14 @@ test "a press that was meant for closing debate casts nothing on the motion" {
 }
 
 test "a press casts nothing in an appeal that has just landed, or has just returned" {
+  set_time_limit(5m)
   play(() => {
     six = two_points()
     Six { debate, chair, ann, bo, cy, di, ed, .. } = six
     chair.send(Server.floor.rule(debate, 2, :overruled, "It wasn't."))
     chair.send(Server.floor.rule(debate, 1, :sustained, "It was."))
     ann.send(Server.floor.appeal(debate, 1, "I named nobody."))
-    tab = di.watch(debate)
+    tab = watch_at_each_width(di, debate)
     wait(3s)
     cy.send(Server.floor.appeal(debate, 2, "Think again."))
     landed = when(() => pile_shown(tab)[0] == "Appeal on point 2: Now")
@@ -56,11 +58,12 @@ test "a press casts nothing in an appeal that has just landed, or has just retur
 }
 
 test "a second tap on a late ballot doesn't close the vote" {
+  set_time_limit(5m)
   play(() => {
     six = question_put()
     six.vote(1, :in_favor, [six.ann])
     six.vote(1, :against, [six.bo, six.cy])
-    tab = six.di.watch(six.debate)
+    tab = watch_at_each_width(six.di, six.debate)
     wait(3m + 5s)
     tab.tap("For the motion")
     wait(700ms)
@@ -71,11 +74,12 @@ test "a second tap on a late ballot doesn't close the vote" {
 }
 
 test "a second press on a ruling doesn't rule on the next point" {
+  set_time_limit(5m)
   play(() => {
     Six { debate, chair, ann, bo, cy, .. } = six_in_session()
     bo.send(Server.floor.speak(debate, "I walk."))
     cy.send(Server.floor.raise_point(debate, ann.id, :decorum, "Rude."))
-    bench = chair.watch(debate)
+    bench = watch_at_each_width(chair, debate)
     bench.type("Reason for your ruling", "This is not really")
     cy.send(Server.floor.raise_point(debate, bo.id, :relevance, "So what?"))
     _ = when(() => pile_shown(bench)[0] == "Point of order 2: Now")
@@ -147,6 +151,21 @@ test "a press that begins in the pause does nothing, however and whenever it end
   })
 }
 
+test "a vote that opens while the tab is hidden gets its pause when the tab is shown" {
+  play(() => {
+    six = six_in_session()
+    tab = six.di.watch(six.debate)
+    tab.hide()
+    six.ed.send(Server.floor.move_closure(six.debate))
+    wait(1m)
+    tab.show()
+    wait(1900ms)
+    expect tab.is_disabled("For closing debate")
+    wait(200ms)
+    expect tab.is_enabled("For closing debate")
+  })
+}
+
 type Business = ruling | appeal | question | closing
 
 // Returns a screen that has just been opened, and the button on it that would do the business.
@@ -182,17 +201,25 @@ fn two_points() -> Six {
   six
 }
 
+fn watch_at_each_width(person: Seat, debate: Str) -> BrowserTab {
+  tab = person.watch(debate)
+  tab.resize(each(1280, 390), 800)
+  tab
+}
+
 type Means = pointer | finger
 
-// Unlike `click`, this presses a button even if it's unavailable.
+// A step that names a button waits until it's available, so this presses the place where it is.
 fn press(tab: BrowserTab, label: Str, by: Means = :pointer) {
   hold(tab, label, by)
   release(tab, by)
 }
 
 fn hold(tab: BrowserTab, label: Str, by: Means) {
-  if by is :finger { return tab.finger_down(label, 5.0, 5.0) }
-  tab.hover(label)
+  (pile, button) = (tab.bounding_box(css(".pile")), tab.bounding_box(label))
+  (x, y) = (button.x - pile.x + button.width / 2.0, button.y - pile.y + button.height / 2.0)
+  if by is :finger { return tab.finger_down(css(".pile"), x, y) }
+  tab.point_at(css(".pile"), x, y)
   tab.pointer_down()
 }
 

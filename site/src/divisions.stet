@@ -3,9 +3,10 @@ import ../../share/terms { Question, Stance }
 import ../../src/floor
 import ../../src/pending { Pending }
 import ../../src/shown { ShownDivision }
+import ./pause { pause_on, PausingButton }
 import ./roll_call { Bench, RollCall, Seats }
 
-pub view PendingDivision(id: Text, division: ShownDivision, offers: Pending) {
+pub view PendingDivision(id: Text, division: ShownDivision, offers: Pending, pause: pause_on) {
   live open = benches(division, missing: "Yet to vote")
   tally = division.tally
 
@@ -21,19 +22,24 @@ pub view PendingDivision(id: Text, division: ShownDivision, offers: Pending) {
   if offers.may_vote {
     <div class="choices ballots">
       for stance in Stance.all {
-        <button
+        <PausingButton
+          pause={pause}
           aria-label="{stance.label} {object(stance, tally.question)}"
-          on.click={await Server.floor.vote_in_division(id, division.number, stance)}
+          on.press={await Server.floor.vote_in_division(id, division.number, stance)}
         >
           {stance.label}<small>{object(stance, tally.question)}</small>
-        </button>
+        </PausingButton>
       }
     </div>
   }
   if offers.may_close {
-    <button class="primary" on.click={await Server.floor.close_division(id, division.number)}>
+    <PausingButton
+      pause={pause}
+      class="primary"
+      on.press={await Server.floor.close_division(id, division.number)}
+    >
       "Close the vote"
-    </button>
+    </PausingButton>
   }
   <small class="muted">"Votes are public and final."</small>
 }

@@ -3,32 +3,48 @@
 import ../../src/overview { Overview }
 import ../../src/pending { Pending }
 import ./divisions { PendingDivision }
+import ./pause { pause_on }
 import ./points { PendingPoint, PointText, RulingText }
 import ./votes { PendingAppeal }
 
 pub view Pile(debate: Overview) {
-  <section id="pending" class="stack">
+  live pause = pause_on(top_business(debate.pile))
+
+  <section id="pending" class="stack" on.pointerdown={@pause.begin_press()}>
     <h2 class="eyebrow">"Pending business"</h2>
     <ol class="pile">
       for position, entry in debate.pile key (entry.matter is :division(_), entry.number) {
-        <MatterSheets debate={debate} entry={entry} is_top={position == 0}/>
+        <MatterSheets debate={debate} entry={entry} is_top={position == 0} pause={@pause}/>
       }
       if debate.decision is none { <DebateSheet debate={debate}/> }
     </ol>
   </section>
 }
 
+// This changes when another matter reaches the top, or the reader's own ballot shows as cast.
+// Other people's ballots make no difference to it.
+fn top_business(pile: [Pending]) -> Text {
+  top = pile.first() else return "the debate"
+  kind: Str = match top.matter {
+    :point(_) => "point"
+    :appeal(_) => "appeal"
+    :division(_) => "division"
+  }
+
+  "{kind} {top.number}{if top.may_vote { ", to vote on" } else { "" }}"
+}
+
 // An appeal brings its point back into the pile, and lies on top of it.
-view MatterSheets(debate: Overview, entry: Pending, is_top: Bool) {
+view MatterSheets(debate: Overview, entry: Pending, is_top: Bool, pause: pause_on) {
   match entry.matter {
     :point(point) => {
       <Sheet class="awaiting-ruling" heading="Point of order {entry.number}" is_top={is_top}>
-        <PendingPoint debate={debate} point={point} may_rule={entry.may_rule}/>
+        <PendingPoint debate={debate} point={point} may_rule={entry.may_rule} pause={pause}/>
       </Sheet>
     }
     :appeal(appeal) => {
       <Sheet class="awaiting-votes" heading="Appeal on point {entry.number}" is_top={is_top}>
-        <PendingAppeal id={debate.id} appeal={appeal} offers={entry}/>
+        <PendingAppeal id={debate.id} appeal={appeal} offers={entry} pause={pause}/>
       </Sheet>
       <Sheet class="awaiting-ruling" heading="Point of order {entry.number}" is_top={false}>
         <PointText point={appeal.ruling.point}/>
@@ -41,7 +57,7 @@ view MatterSheets(debate: Overview, entry: Pending, is_top: Bool) {
         heading="Vote on {division.tally.question.subject}"
         is_top={is_top}
       >
-        <PendingDivision id={debate.id} division={division} offers={entry}/>
+        <PendingDivision id={debate.id} division={division} offers={entry} pause={pause}/>
       </Sheet>
     }
   }

@@ -6,6 +6,7 @@ import ../../src/overview { Overview }
 import ../../src/record { ShownSpeech }
 import ../../src/shown { ShownPoint, ShownRuling }
 import ./layout { LongField }
+import ./pause { pause_on, PausingButton }
 
 pub view PointDialog(id: Text, speech: ShownSpeech, on.close) {
   <Dialog aria-label="Raise a point of order" on.close={on.close()}>
@@ -53,7 +54,7 @@ pub view PointDialog(id: Text, speech: ShownSpeech, on.close) {
   </Dialog>
 }
 
-pub view PendingPoint(debate: Overview, point: ShownPoint, may_rule: Bool) {
+pub view PendingPoint(debate: Overview, point: ShownPoint, may_rule: Bool, pause: pause_on) {
   <PointText point={point}/>
 
   if debate.is_presiding and debate.pile.first()?.number == point.number and not may_rule {
@@ -68,8 +69,10 @@ pub view PendingPoint(debate: Overview, point: ShownPoint, may_rule: Bool) {
       <LongField label="Reason for your ruling" name="reason" required/>
       <PublicReasonNote/>
       <div class="choices">
-        <button class="danger" name="verdict" value="sustained">"Sustain and strike"</button>
-        <button name="verdict" value="overruled">"Overrule"</button>
+        <PausingButton pause={pause} class="danger" name="verdict" value="sustained">
+          "Sustain and strike"
+        </PausingButton>
+        <PausingButton pause={pause} name="verdict" value="overruled">"Overrule"</PausingButton>
       </div>
     </form>
   }

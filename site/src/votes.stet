@@ -3,10 +3,11 @@ import ../../share/terms { Ballot, Verdict }
 import ../../src/floor
 import ../../src/pending { Pending }
 import ../../src/shown { ShownAppeal }
+import ./pause { pause_on, PausingButton }
 import ./points { ReasonText }
 import ./roll_call { Bench, RollCall, Seats }
 
-pub view PendingAppeal(id: Text, appeal: ShownAppeal, offers: Pending) {
+pub view PendingAppeal(id: Text, appeal: ShownAppeal, offers: Pending, pause: pause_on) {
   live open = benches(appeal, missing: "Yet to vote")
 
   <AppealText appeal={appeal}/>
@@ -15,19 +16,24 @@ pub view PendingAppeal(id: Text, appeal: ShownAppeal, offers: Pending) {
   if offers.may_vote {
     <div class="choices ballots">
       for ballot in Ballot.all {
-        <button
+        <PausingButton
+          pause={pause}
           aria-label="Vote to {ballot.name}"
-          on.click={await Server.floor.vote(id, offers.number, ballot)}
+          on.press={await Server.floor.vote(id, offers.number, ballot)}
         >
           {ballot.label}<small>{consequence(appeal.ruling.verdict, ballot)}</small>
-        </button>
+        </PausingButton>
       }
     </div>
   }
   if offers.may_close {
-    <button class="primary" on.click={await Server.floor.close_vote(id, offers.number)}>
+    <PausingButton
+      pause={pause}
+      class="primary"
+      on.press={await Server.floor.close_vote(id, offers.number)}
+    >
       "Close the vote"
-    </button>
+    </PausingButton>
   }
   <small class="muted">"Votes are public and final. A tie upholds the ruling."</small>
 }
