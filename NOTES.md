@@ -71,6 +71,7 @@
 - Votes are public, by name, as they're cast. So are the reasons for points, rulings and appeals, except while their speech is struck. An observer's screen then says that they're withheld.
 - A ruling stays in force while it's under appeal.
 - During the pause of rule 23, the buttons that vote, rule or close a vote look unavailable. Opening the debate's screen starts it too, and it doesn't run while the tab is hidden. A press that begins in it is ignored even if it ends afterward. Other people's ballots don't restart it, typing goes on, and no deadline moves.
+- "Close the vote" asks first, naming the vote and how many on its roll haven't voted. The question follows late ballots, and goes if the vote ends or is interrupted.
 - A vote's roll is those who were senators when it opened, apart from any who were disabled or hadn't accepted their invitation. They have to be senators still when they vote, and may abstain.
 - A time limit is the least that people get. A late speech or vote counts until the chair passes over the speaker, or the chair or a senator closes the vote.
 - A speaker or a vote that was interrupted gets the whole time limit again.

@@ -104,6 +104,7 @@ test "a late vote on the motion is closed from the pile, and keeps who didn't vo
     wait(3m + 5s)
     tab.click("Abstain on the motion")
     tab.click("Close the vote")
+    tab.click("End the vote")
     expect tab.texts(css(".division p"))
       == ["Cleo put the question. The motion was carried, 2 to 1, with 1 abstaining."]
     expect roll_call(tab)

@@ -5,7 +5,10 @@ import server/scenarios { wait }
 import ./floor
 import ./in_order { Model, some_move }
 import ./main { play }
-import ./senate { headline, pile_shown, question_put, roll_call, Seat, Six, six_in_session }
+import ./senate {
+  catch_up, closure_in_doubt, headline, pile_shown, question_asked, question_put, roll_call, Seat,
+  Six, six_in_session,
+}
 import ./whole_server { Chamber }
 
 with scenarios, test_tabs
@@ -57,7 +60,7 @@ test "a press casts nothing in an appeal that has just landed, or has just retur
   })
 }
 
-test "a second tap on a late ballot doesn't close the vote" {
+test "a second tap on a late ballot doesn't close the vote, and a later one asks first" {
   set_time_limit(5m)
   play(() => {
     six = question_put()
@@ -70,6 +73,19 @@ test "a second tap on a late ballot doesn't close the vote" {
     press(tab, "Close the vote", by: :finger)
     wait(3s)
     expect six.last_minutes(1) == ["Di voted for the motion."] and tab.count(css("dialog")) == 0
+
+    tab.tap("Close the vote")
+    expect question_asked(tab) == [
+      "Close the vote on the motion?",
+      "2 senators haven't voted. No ballot is accepted once it's closed.",
+    ]
+    tab.click("Cancel")
+    six.vote(1, :in_favor, [six.ed])
+    bench = six.chair.watch(six.debate)
+    bench.click("Close the vote")
+    bench.click("End the vote")
+    expect six.last_minutes(2)
+      == ["Cleo closed the vote, as its time was up.", "The motion was carried, 3 to 2."]
   })
 }
 
@@ -163,6 +179,52 @@ test "a vote that opens while the tab is hidden gets its pause when the tab is s
     expect tab.is_disabled("For closing debate")
     wait(200ms)
     expect tab.is_enabled("For closing debate")
+  })
+}
+
+test "the question follows late ballots, and its answer keeps to the pause" {
+  play(() => {
+    six = six_in_session()
+    six.ed.send(Server.floor.move_closure(six.debate))
+    wait(3m)
+    tab = six.di.watch(six.debate)
+    tab.click("Close the vote")
+    expect tab.is_focused("Cancel")
+    six.vote(1, :in_favor, [six.ann])
+    wait(1s)
+    expect question_asked(tab) == [
+      "Close the vote on closing debate?",
+      "5 senators haven't voted. No ballot is accepted once it's closed.",
+    ]
+    expect tab.is_enabled("End the vote")
+
+    six.vote(1, :against, [six.di])
+    wait(1s)
+    expect tab.is_disabled("End the vote")
+    tab.press("escape")
+    catch_up()
+    expect question_asked(tab) == [] and six.last_minutes(1) == ["Di voted against closing debate."]
+  })
+}
+
+test "the question goes when its vote leaves the top, and doesn't come back for the next" {
+  play(() => {
+    six = closure_in_doubt()
+    wait(3m)
+    bench = six.chair.watch(six.debate)
+    bench.click("Close the vote")
+    expect question_asked(bench)[1].starts_with("1 senator hasn't voted.")
+    if each(true, false) {
+      six.vote(1, :in_favor, [six.di])
+    } else {
+      six.cy.send(Server.floor.raise_point(six.debate, six.ann.id, :decorum, "Rude."))
+      six.chair.send(Server.floor.rule(six.debate, 1, :overruled, "It wasn't."))
+    }
+
+    catch_up()
+    expect question_asked(bench) == []
+    wait(3m)
+    expect question_asked(bench) == [] and bench.is_enabled("Close the vote")
   })
 }
 

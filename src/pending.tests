@@ -5,7 +5,8 @@ import ./account { signed_in }
 import ./floor
 import ./main { play }
 import ./senate {
-  after_ruling, catch_up, headline, in_session, pile_shown, roll_call, seat, Senate, speaking_list,
+  after_ruling, catch_up, headline, in_session, pile_shown, question_asked, roll_call, seat, Senate,
+  speaking_list,
 }
 import ./people
 
@@ -139,6 +140,11 @@ test "a tied vote is closed once its time is up, and upholds the ruling" {
     ann.send(Server.floor.vote(debate, 1, :uphold))
     wait(3m + 5s)
     bench.click("Close the vote")
+    expect question_asked(bench) == [
+      "Close the vote on the appeal on point 1?",
+      "2 senators haven't voted. No ballot is accepted once it's closed.",
+    ]
+    bench.click("End the vote")
     expect bench.is_visible("The chamber upheld the ruling") and bench.count(css(".struck")) == 0
     expect roll_call(bench) == ["Uphold 1", "Ann", "Overturn 1", "Cy", "Didn't vote 2", "Bo, Di"]
   })

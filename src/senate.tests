@@ -132,6 +132,7 @@ pub fn catch_up() { wait(3s) }
 pub fn headline(tab: BrowserTab) -> Text { tab.texts(css(".turn h2")).join("") }
 pub fn speaking_list(tab: BrowserTab) -> List<Text> { tab.texts(css(".speaking-list b")) }
 pub fn roll_call(tab: BrowserTab) -> List<Text> { tab.texts(css(".roll-call > *")) }
+pub fn question_asked(tab: BrowserTab) -> List<Text> { tab.texts(css("dialog hgroup > *")) }
 
 // Each matter's heading and status, from the top down.
 pub fn pile_shown(tab: BrowserTab) -> List<Text> {

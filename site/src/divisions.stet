@@ -3,6 +3,7 @@ import ../../share/terms { Question, Stance }
 import ../../src/floor
 import ../../src/pending { Pending }
 import ../../src/shown { ShownDivision }
+import ./close_vote { CloseVoteButton }
 import ./pause { pause_on, PausingButton }
 import ./roll_call { Bench, RollCall, Seats }
 
@@ -33,13 +34,12 @@ pub view PendingDivision(id: Text, division: ShownDivision, offers: Pending, pau
     </div>
   }
   if offers.may_close {
-    <PausingButton
+    <CloseVoteButton
+      subject={tally.question.subject}
+      missing={tally.missing}
       pause={pause}
-      class="primary"
-      on.press={await Server.floor.close_division(id, division.number)}
-    >
-      "Close the vote"
-    </PausingButton>
+      on.confirm={await Server.floor.close_division(id, division.number)}
+    />
   }
   <small class="muted">"Votes are public and final."</small>
 }

@@ -3,6 +3,7 @@ import ../../share/terms { Ballot, Verdict }
 import ../../src/floor
 import ../../src/pending { Pending }
 import ../../src/shown { ShownAppeal }
+import ./close_vote { CloseVoteButton }
 import ./pause { pause_on, PausingButton }
 import ./points { ReasonText }
 import ./roll_call { Bench, RollCall, Seats }
@@ -27,13 +28,12 @@ pub view PendingAppeal(id: Text, appeal: ShownAppeal, offers: Pending, pause: pa
     </div>
   }
   if offers.may_close {
-    <PausingButton
+    <CloseVoteButton
+      subject="the appeal on point {offers.number}"
+      missing={appeal.roll.count(voter => voter.ballot is none)}
       pause={pause}
-      class="primary"
-      on.press={await Server.floor.close_vote(id, offers.number)}
-    >
-      "Close the vote"
-    </PausingButton>
+      on.confirm={await Server.floor.close_vote(id, offers.number)}
+    />
   }
   <small class="muted">"Votes are public and final. A tie upholds the ruling."</small>
 }
