@@ -137,7 +137,7 @@ test "no old name is left in the speeches, the pile or the form for an appeal" {
   })
 }
 
-test "both lists of debates follow a correction, and an adjourned debate's minutes don't" {
+test "the list of open debates follows a correction, and an adjourned debate doesn't" {
   play(() => {
     cleo = seat("Cleo", :chair)
     [_, tea] = ["Cake", "Tea"].map(it => cleo.send(Server.agenda.open(it, "", :meeting))) else never
@@ -146,9 +146,59 @@ test "both lists of debates follow a correction, and an adjourned debate's minut
     _ = signed_in("admin").send(correction(cleo.id, "Cleo", "Clio"))
     catch_up()
     expect tab.is_visible("Clio presiding · 0 speeches · 0 waiting to speak")
-    expect tab.texts(css("tbody .name-cell")) == ["Clio"]
+    expect tab.texts(css("tbody .name-cell")) == ["Cleo"]
     expect cleo.send(Server.minutes.of_debate(tea, none)).lines.map(line => line.text)
       == ["Cleo opened the debate.", "Cleo adjourned the debate."]
+  })
+}
+
+test "an adjourned debate keeps each name as it stood at adjournment" {
+  set_time_limit(2m)
+  play(() => {
+    (six, admin) = (six_in_session(), signed_in("admin"))
+    Six { debate, chair, ann, bo, cy, di, ed, flo } = six
+    cy.send(Server.floor.raise_point(debate, ann.id, :decorum, "Rude."))
+    chair.send(Server.floor.rule(debate, 1, :overruled, "It wasn't."))
+    cy.send(Server.floor.appeal(debate, 1, "It was."))
+    for voter in [ann, bo, ed] { voter.send(Server.floor.vote(debate, 1, :uphold)) }
+    ed.send(Server.floor.move_closure(debate))
+    six.vote(1, :in_favor, [ann, bo, ed, flo])
+    six.vote(2, :in_favor, [ann, di, ed, flo])
+    six.vote(2, :against, [bo, cy])
+    wait(3m)
+    chair.send(Server.floor.adjourn(debate, [bo.id, di.id, cy.id]))
+    tea = chair.send(Server.agenda.open("Tea", "", :meeting))
+    tab = ed.watch(debate)
+    (sent, shown) = (ed.read_record(debate), tab.texts(css("main")))
+    expect tab.is_visible("Bo, Di, Cy") and roll_call(tab).has("Ann, Di, Ed, Flo")
+
+    for (person, was, now) in [
+      (ann, "Ann", "Bo"),
+      (bo, "Bo", "Ann"),
+      (chair, "Cleo", "Pat"),
+      (cy, "Cy", "Cyrus"),
+      (di, "Di", "Diana"),
+    ] {
+      _ = admin.send(correction(person.id, was, now))
+    }
+
+    catch_up()
+    expect tab.texts(css("main")) == shown and ed.read_record(debate) == sent
+    kill()
+    start([])
+    tab.reload()
+    expect tab.texts(css("main")) == shown and ed.read_record(debate) == sent
+
+    tab.visit("/debates/{tea}")
+    expect tab.texts(css(".particulars"))[0].starts_with("Pat presiding")
+    expect ed.send(Server.minutes.of_debate(tea, none)).lines.map(line => line.text)
+      == ["Cleo opened the debate."]
+    chair.send(Server.floor.adjourn(tea, []))
+    _ = admin.send(correction(chair.id, "Pat", "Patricia"))
+    tab.reload()
+    expect tab.texts(css(".particulars"))[0].starts_with("Pat presiding")
+    tab.click("Debates")
+    expect tab.texts(css("tbody .name-cell")) == ["Pat", "Cleo"]
   })
 }
 

@@ -122,6 +122,22 @@ pub fn Seat.read_everything(self, debate: Str) -> List<Reply> {
   replies
 }
 
+// All that this person is sent about an adjourned debate, apart from whether its clock has run out,
+// which no screen shows.
+pub fn Seat.read_record(
+  self,
+  debate: Str,
+) -> (agenda.Summary?, overview.Overview, List<record.ShownSpeech>, minutes.MinutesPage) {
+  var shown = @send(Server.overview.of_debate(debate))
+  shown.turn.is_time_up = true
+  (
+    @send(Server.agenda.adjourned()).first_where(summary => summary.id == debate),
+    shown,
+    @send(Server.record.speeches(debate)),
+    @send(Server.minutes.of_debate(debate, none)),
+  )
+}
+
 // ## Reading the debate's screen
 
 pub fn Seat.watch(self, debate: Str) -> BrowserTab { @client.open_tab("/debates/{debate}") }

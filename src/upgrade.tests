@@ -1,0 +1,51 @@
+// Starts on what an earlier release saved. old_data/ is the data folder of a scene that was played
+// on commit 9fb55eb, when an adjourned debate had no names of its own and any name was accepted.
+//
+// - "Fund the night bus" was decided and adjourned, and "Flo" was then corrected to "Florence".
+// - In "Tea", which is open, Zed and Yan have failed to close debate. His name ends in U+202E.
+// - The observer nil@example.com is named U+200E, and two@example.com has a line break.
+import test_tabs { css }
+import server/scenarios { kill, start, wait }
+import ./account { signed_in }
+import ./agenda
+import ./main { play_on }
+import ./people { id_of }
+import ./senate { correction, roll_call, Seat }
+
+with scenarios, test_tabs
+
+const old_data = embed "old_data/"
+
+fn upgraded(scene: fn()) {
+  paths: List<Text> = old_data.map(((name, _)) => "data/{name}")
+  play_on(List.filled_by(paths.size, i => (paths[i][..], old_data[i].1[..])), () => {
+    wait(48h)  // Until the old scene's requests are forgotten, this one's would pass for repeats.
+    scene()
+  })
+}
+
+test "a debate that an earlier release adjourned keeps the names that it showed at the upgrade" {
+  upgraded(() => {
+    admin = signed_in("admin")
+    reader = Seat { client: signed_in("ed"), id: id_of(admin, "ed") }
+    debate = admin.send(Server.agenda.adjourned())[0].id
+    before = reader.read_record(debate)
+    for (login, was, now) in [
+      ("ann", "Ann", "Bo"), ("bo", "Bo", "Ann"), ("cleo", "Cleo", "Pat"), ("cy", "Cy", "Cyrus"),
+      ("di", "Di", "Diana"), ("flo", "Florence", "Flo"),
+    ] {
+      _ = admin.send(correction(id_of(admin, login), was, now))
+    }
+
+    expect reader.read_record(debate) == before
+    kill()
+    start([])
+    expect reader.read_record(debate) == before
+
+    tab = reader.watch(debate)
+    expect roll_call(tab).ends_with(["For 4", "Ann, Di, Ed, Florence", "Against 2", "Bo, Cy"])
+    tab.click("Debates")
+    expect tab.texts(css("tbody .name-cell")) == ["Cleo"]
+    expect tab.is_visible("Pat presiding · 1 speech · 0 waiting to speak")
+  })
+}
