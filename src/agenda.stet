@@ -23,7 +23,7 @@ pub data Summary {
   decision: Tally?,
 }
 
-fn Summary.new(db: State, id: Str, debate: Debate) -> Summary {
+pub fn Summary.new(db: State, id: Str, debate: Debate) -> Summary {
   claim result.decision == debate.decision()
   claim if is_consistent(debate) {
     result.struck == debate.speeches.count(speech => should_be_struck(debate, speech.speaker))

@@ -14,6 +14,7 @@ import server/private_rows
 import server/saved_state
 import ./access
 import ./deciding    // so that a release proves it
+import ./finality    // so that a release proves it
 import ./guarantees  // so that a release proves them
 import ./people
 import ./privacy  // so that a release proves it

@@ -128,8 +128,8 @@ fn reply_to(db: State, accounts: Members, user: User, now: Now, query: Query) ->
   }
 }
 
-type Outcome<T, E> = replied(T) | refused(E)
+pub type Outcome<T, E> = replied(T) | refused(E)
 
-fn outcome<T, E>(reply: fn() -> T fails E) -> Outcome<T, E> {
+pub fn outcome<T, E>(reply: fn() -> T fails E) -> Outcome<T, E> {
   :replied(reply() catch refusal { return :refused(refusal) })
 }

@@ -41,6 +41,7 @@ test "the server agrees with a plain model" (seed: u32) with scenarios {
         (who, name) = (everyone[dice.below(everyone.size)], everyone[dice.below(everyone.size)])
         _ = admin.send(correction(chamber.id_of(who), chamber.names[who], name))
         chamber.names[who] = name
+        if not model.is_adjourned { chamber.names_shown[who] = name }
       }
 
       if dice.below(50) == 0 {
@@ -70,7 +71,7 @@ test "the server agrees with a plain model" (seed: u32) with scenarios {
 fn check_overview(chamber: Chamber, model: Model, viewer: Str) {
   shown = chamber.seats[viewer].send(Server.overview.of_debate(chamber.debate))
   (awaiting, awaited) = model.awaited()
-  expect shown.chair == chamber.names[model.chair]
+  expect shown.chair == chamber.names_shown[model.chair]
   expect shown.speaking_list.map(it => chamber.who_is(it.id)) == model.list
   expect shown.speaking_list.map(it => it.name) == chamber.names_of(model.list)
   expect shown.pile.map(it => it.number) == model.pile().reversed()
@@ -144,8 +145,13 @@ fn check_reasons(chamber: Chamber, model: Model, viewer: Str) {
 fn words_of(speaker: Str) -> Text { "This is {speaker} speaking." }
 
 // The model knows people by the names that they began with, and the server by their ids. `names`
-// has what each is called now.
-pub data Chamber { debate: Text, seats: Map<Text, Seat>, names: Map<Text, Text> }
+// has what each is called now, and `names_shown` what the debate calls them.
+pub data Chamber {
+  debate: Text,
+  seats: Map<Text, Seat>,
+  names: Map<Text, Text>,
+  names_shown: Map<Text, Text>,
+}
 
 // Seats a new model's people, and brings a debate to the same point.
 pub fn Chamber.like(model: Model) -> Chamber {
@@ -153,11 +159,12 @@ pub fn Chamber.like(model: Model) -> Chamber {
   debate = seats[model.chair].send(Server.agenda.open("Fund the night bus", "", :meeting))
   for who in model.spoken + model.list { seats[who].send(Server.floor.join_list(debate)) }
   for who in model.spoken { seats[who].send(Server.floor.speak(debate, words_of(who))) }
-  Chamber { debate, seats, names: Map.of(everyone, who => (who, who)) }
+  names: Map<Text, Text> = Map.of(everyone, who => (who, who))
+  Chamber { debate, seats, names, names_shown: names }
 }
 
 fn Chamber.id_of(self, who: Str) -> Text { @seats[who].id }
-fn Chamber.names_of(self, people: [Text]) -> List<Text> { people.map(who => @names[who]) }
+fn Chamber.names_of(self, people: [Text]) -> List<Text> { people.map(who => @names_shown[who]) }
 
 fn Chamber.who_is(self, id: Str) -> Text {
   everyone.first_where(who => @id_of(who) == id) else panic("not seated")
