@@ -1,7 +1,7 @@
 # Notes
 
 ## Open questions
-- Should a corrected name be recorded anywhere? The minutes are never edited, so they can read "Di joined the speaking list." and later "Diana spoke.", with nothing to say that those are one person. The ticket asks for no such line, so there's none.
+None.
 
 ## Rules that must always hold
 
@@ -31,7 +31,7 @@
 
 ### The record
 14. No speech, ruling, result or line of the minutes is ever edited or removed. The minutes have every act, in order, and get no line without one.
-15. A debate isn't adjourned while anything is pending or a ruling can still be appealed, or less than one time limit after its latest speech, whatever has become of that speech. Once adjourned, it never changes.
+15. A debate isn't adjourned while anything is pending or a ruling can still be appealed, or less than one time limit after its latest speech, whatever has become of that speech. Once adjourned, nothing that it shows ever changes, names included.
 16. A debate opens empty. Its motion, background and time limit never change.
 17. A speech, point, ruling or appeal bears the name of whoever made it, and the time that they did. No two points in a debate share a number.
 
@@ -42,7 +42,7 @@
 
 ### Names
 21. Only an admin can change a name. Nobody else can, not even their own.
-22. A correction gives nobody another speech, point or ballot, and alters nobody's role, place on a list or time.
+22. A correction gives nobody another speech, point or ballot, and alters nobody's role, place on a list or time. It adds no line to any minutes.
 
 ### Presses
 23. For two seconds after a matter reaches the top of the pile on someone's screen, or their own ballot shows as cast, no press of theirs casts a ballot, makes a ruling or closes a vote. An ignored press is never sent later.
@@ -79,7 +79,8 @@
 - An admin may preside, and may change anyone's role even then. The minutes don't record changes of role.
 - A name isn't blank, has up to 100 characters and is shown just as it was typed. The header shortens a long one. Two people may have the same one. The first admin's is "Admin" until it's corrected.
 - An admin may correct anyone's name under People, at any time. That includes their own, and that of someone who is disabled or still invited, but not of someone with no account. Nobody is signed out or sent mail.
-- Every screen then uses the new name, even for an earlier speech or vote, or an adjourned debate. The minutes are the exception: each line keeps the names that it was written with, and a correction adds no line.
+- An open debate then uses the new name, even for an earlier speech or vote. Each line of the minutes keeps the names that it was written with, so they can read "Di joined the speaking list." and later "Diana spoke."
+- An adjourned debate keeps each name as it stood at adjournment, on its screen and in the lists. One that an earlier release adjourned keeps those that it showed at the upgrade. Its speeches keep their times, which are still worded from the present, as in "2 hours ago".
 - If another admin corrects a name while one is typing, the form shows that and asks which to keep.
 - Nobody is named as having to act who can't. If the chair is a party to the top point, or has been demoted or disabled, the other chairs are called on to take over.
 - A senator who is disabled or given another role keeps their place on the speaking list and on a vote's roll, in case they return. So the chamber may have to wait out their time, and the quorum stays as it was.

@@ -8,7 +8,7 @@ A written debate floor for a student senate. Senators join a speaking list and s
 
 That needs Node 22.15 or later. Sign in at http://127.0.0.1:8081, invite some senators under People, and open a debate. `stet run` prints the mail, with each invitation's link. Anyone else can join as an observer. Admins give out the roles and correct names, and can demote or disable each other.
 
-**An admin is trusted.** They can change who may vote, even during a vote, and so the quorum of the next one, and the minutes don't show it. Nor do they show a corrected name, which changes how that person's earlier speeches and ballots are labeled everywhere but in the minutes. An admin can preside too, so a senate that doesn't want its chair to choose the voters should keep the two apart.
+**An admin is trusted.** They can change who may vote, even during a vote, and so the quorum of the next one, and the minutes don't show it. Nor do they show a corrected name, which changes how that person's earlier speeches and ballots are labeled in each debate that's still open. An adjourned debate never changes. An admin can preside too, so a senate that doesn't want its chair to choose the voters should keep the two apart.
 
 **A strike hides only so much.** While a speech is struck, observers get neither its words nor the reasons for the points, rulings and appeals on it. Words that are repeated elsewhere, as in another speech or a reason about one, aren't hidden, and an observer may have read them before the strike.
 
@@ -35,7 +35,7 @@ That needs Node 22.15 or later. Sign in at http://127.0.0.1:8081, invite some se
 - Once a vote on the motion has finished with a quorum, no vote on it or on closing debate opens or finishes again, no speech is added and the list stays as it was.
 - A speech, point, ruling or appeal is saved under its maker's account, with the time that it was made, and a speech is never saved without words.
 - No speech, ruling, result or line of the minutes is edited or removed, and a debate's minutes grow, at their end, just when it changes.
-- A debate isn't adjourned while anything is pending or open to appeal, or less than one time limit after any of its speeches. Neither it nor its minutes change afterward, though its screen follows a corrected name.
+- A debate isn't adjourned while anything is pending or open to appeal, or less than one time limit after any of its speeches. Its names are saved then, as they stand, and neither it, those names nor its minutes change afterward.
 - Once a name is saved, only an admin changes or removes it. Doing so changes no debate, and so no speech, point, ballot, place on a list or clock.
 
 **Proved of every saved debate** (src/consistency.stet). A start also checks this of what another release saved, and the server won't start if it's false. Several proofs below rest on it.
@@ -61,6 +61,7 @@ That needs Node 22.15 or later. Sign in at http://127.0.0.1:8081, invite some se
 - The list of speeches marks just the struck ones, and the summary counts them. The summary and the overview have the decision and its count.
 - The overview has an entry for each pending matter, the speaking list, and the count of each finished vote on closing debate or on the motion, all in their order. It says whether it's the reader's turn.
 - The other details that a reader is sent are only tested: what each pending matter says, who voted which way, the count of an open vote or of any appeal, the rulings under a speech, and the names of those who must act.
+- Nothing that's sent about an adjourned debate depends on what anyone is called now (src/finality.stet). It's only tested that everyone who appears in it had their name saved, and that the first start after an upgrade saves the names of those that were already adjourned.
 - No reply to an observer, and no refusal, depends on a struck speech's words (src/privacy.stet). That covers the five queries about debates, but not timing. Only one function can read a speech's words, and it withholds them only from an observer, while the speech is struck. That each speech then reaches its readers with the right words is only tested.
 - The reasons given about a struck speech make no difference to the overview, the speeches or the minutes that an observer reads, to a debate's entry in the lists of debates, or to why an observer's act is refused. Three things are only tested: gathering those entries into the lists, that no reason is copied into the minutes as they're written, and that every other reason reaches every reader.
 
@@ -71,7 +72,7 @@ That needs Node 22.15 or later. Sign in at http://127.0.0.1:8081, invite some se
 - No act can be repeated without limit, except putting the question, once in each time limit.
 - Which buttons and grounds a screen offers, and the times that people are told to wait until.
 - What each line of the minutes says, including its names and counts, and the wording of a vote's outcome.
-- Each screen and each new line of the minutes uses a corrected name.
+- Each open debate and each new line of the minutes uses a corrected name.
 - Accounts, who may see an email address, and that a visitor or a disabled user gets nothing.
 
 The tests compare both the procedure and the whole server with a plain model, as roles, chairs and names change. They break each safeguard on purpose, and play out old screens, races, lost replies, crashes and a chamber of 62 senators.
@@ -79,7 +80,7 @@ The tests compare both the procedure and the whole server with a plain model, as
 ## The code
 
 - src/debate.stet and src/matters.stet are what's saved. There, a vote on closing debate or on the motion is a *division*, and share/tally.stet says what its count comes to. src/in_order.stet decides whether an act is allowed, src/procedure.stet carries it out, and src/floor.stet has the mutations.
-- src/access.stet says who may see what, src/turn.stet who must act, and src/pacing.stet how often. The queries are in agenda, overview, record and minutes.stet.
+- src/access.stet says who may see what, src/turn.stet who must act, src/naming.stet what people are called, and src/pacing.stet how often. The queries are in agenda, overview, record and minutes.stet.
 - site/ is the page, which starts in site/src/app.stet. share/terms.stet has the rules of debate and the time limits.
 
 The page uses Stet's look, data tables, dialogs, menus, icons, avatars, relative times and drafts. It leaves out extra/sortable, since nobody may reorder the speaking list, tabs, since the minutes have an address of their own to link to and print, and toasts, since each act's result stays on the screen.
@@ -90,6 +91,6 @@ Stet's pages are experimental, and `stet doc KNOWN.pages` lists their known bugs
 For a hosting service, run `stet release --verify --target x86_64-linux-gnu` and then `stet deploy docker`, which adds a Dockerfile and out/backup. Ship everything in out/, and give it these settings. `stet doc DEPLOY BACKUPS` has the rest.
 - HOST=0.0.0.0 serves other machines, and PORT is 8080 by default. HOSTS lists the names that people call it by, separated by commas, such as notes.example.com or a router's nas.lan or nas.fritz.box. The server refuses any other, apart from an address or a local name such as localhost.
 - STET_BEHIND_PROXY=https says that a proxy in front of it handles TLS. With no proxy, as on a local network, set it to `none`. Passwords and cookies then travel unencrypted.
-- DATA is the folder that it saves in, which has to be on a disk that lasts. After the first start, set DATA_THERE=1, so that it won't start empty if that disk is missing. Back it up with `out/backup --from FOLDER --to NEW_FOLDER`, and never with cp. Each act saves its whole debate again, so leave several GB free if a debate may have hundreds of appeals or other votes. A release from before the vote on the motion refuses what this one saves, so back up before you upgrade.
+- DATA is the folder that it saves in, which has to be on a disk that lasts. After the first start, set DATA_THERE=1, so that it won't start empty if that disk is missing. Back it up with `out/backup --from FOLDER --to NEW_FOLDER`, and never with cp. Each act saves its whole debate again, so leave several GB free if a debate may have hundreds of appeals or other votes. An earlier release refuses this one's data once it has an adjourned debate, so back up before you upgrade.
 - ADMIN_EMAIL and ADMIN_PASSWORD add an admin. Use an address that's yours, since its mail can reset the password. If no admin can sign in, a new address adds another.
 - SMTP is the mail relay's HOST:PORT, and SMTP_LOGIN is user:password@HOST if it needs a login. MAIL_FROM is the sender's address, and SITE_URL is where a mail's links lead.

@@ -4,10 +4,10 @@ import server/members { Members }
 import ../share/tally { Tally }
 import ../share/terms { Background, Motion, Pace }
 import ./access
-import ./account { name_of }
 import ./consistency { is_consistent }
 import ./debate { Debate }
 import ./minutes
+import ./naming { Names, names_in }
 import ./pacing
 import ./state { database, State }
 import ./striking { should_be_struck }
@@ -23,7 +23,7 @@ pub data Summary {
   decision: Tally?,
 }
 
-pub fn Summary.new(db: State, id: Str, debate: Debate) -> Summary {
+pub fn Summary.new(names: Names, id: Str, debate: Debate) -> Summary {
   claim result.decision == debate.decision()
   claim if is_consistent(debate) {
     result.struck == debate.speeches.count(speech => should_be_struck(debate, speech.speaker))
@@ -32,7 +32,7 @@ pub fn Summary.new(db: State, id: Str, debate: Debate) -> Summary {
   Summary {
     id,
     motion: debate.motion,
-    chair: name_of(db, debate.chair),
+    chair: names.of(debate.chair),
     opened_at: debate.opened_at,
     speeches: debate.speeches.size,
     struck: debate.speeches.count(speech => debate.is_struck(speech.speaker)),
@@ -43,7 +43,7 @@ pub fn Summary.new(db: State, id: Str, debate: Debate) -> Summary {
 pub data OpenDebate { summary: Summary, turn: Turn, waiting: Int }
 
 pub fn OpenDebate.new(
-  db: State,
+  names: Names,
   accounts: Members,
   user: User,
   id: Str,
@@ -51,8 +51,8 @@ pub fn OpenDebate.new(
   now: Moment,
 ) -> OpenDebate {
   OpenDebate {
-    summary: Summary(db, id, debate),
-    turn: turn.current(db, accounts, user, debate, now),
+    summary: Summary(names, id, debate),
+    turn: turn.current(names, accounts, user, debate, now),
     waiting: debate.speaking_list.size,
   }
 }
@@ -69,13 +69,14 @@ export query current(request: Request, user: User, now: Now) -> Agenda {
 
 pub fn build(user: User, db: State, accounts: Members, now: Moment) -> Agenda {
   debates = access.debates(db, user, is_open: true)
-    .map(((id, debate)) => OpenDebate(db, accounts, user, id, debate, now))
+    .map(((id, debate)) => OpenDebate(names_in(db, id, debate), accounts, user, id, debate, now))
 
   Agenda { debates, may_open: access.may_open_debates(user) }
 }
 
 export query adjourned(user: User, db: State) -> List<Summary> {
-  access.debates(db, user, is_open: false).map(((id, debate)) => Summary(db, id, debate))
+  access.debates(db, user, is_open: false)
+    .map(((id, debate)) => Summary(names_in(db, id, debate), id, debate))
 }
 
 // Returns the new debate's id.

@@ -38,6 +38,16 @@ pub fn Debate.new(
   Debate { motion, background, pace, chair, opened_at: now, waiting_since: now }
 }
 
+// The id of everyone who appears in the debate, once nothing is pending. Some come more than once.
+pub fn Debate.people(self) -> List<Text> {
+  [@chair]
+    + @speaking_list
+    + @speeches.map(speech => speech.speaker)
+    + @rulings.flat_map(ruling => ruling.people())
+    + @decided_appeals.flat_map(appeal => appeal.people())
+    + @finished_divisions.flat_map(division => division.people())
+}
+
 pub fn Debate.has_floor(self, senator: Str) -> Bool { @speaking_list.first() == senator }
 
 pub fn Debate.has_spoken(self, senator: Str) -> Bool {

@@ -6,6 +6,7 @@ import server/store
 import ./access
 import ./agenda { Summary }
 import ./minutes { MinutesPage }
+import ./naming { names_in }
 import ./overview { Overview }
 import ./privacy { outcome }
 import ./record { ShownSpeech }
@@ -41,8 +42,9 @@ fn readings(
   id: Text,
   page: Text?,
 ) -> (Summary, Overview, List<ShownSpeech>, MinutesPage) {
+  debate = access.debate(db, id)
   (
-    Summary(db, id, access.debate(db, id)),
+    Summary(names_in(db, id, debate), id, debate),
     overview.build(user, db, accounts, now, id),
     record.speeches(user, db, id),
     minutes.of_debate(user, db, id, page),

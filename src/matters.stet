@@ -53,6 +53,15 @@ pub fn Matter.number(self) -> Int {
   }
 }
 
+// ## Who appears in a matter
+
+pub fn Ruling.people(self) -> List<Text> { [@point.complaint.speaker, @point.raiser, @chair] }
+pub fn Appeal.people(self) -> List<Text> { @ruling.people() + [@appellant] + @roll.keys() }
+
+pub fn Division.people(self) -> List<Text> {
+  if @opener is some(opener) { @roll.keys() + [opener] } else { @roll.keys() }
+}
+
 // ## Counting an appeal
 
 pub fn Appeal.votes(self, ballot: Ballot) -> Int { @roll.values().count(cast => cast == ballot) }

@@ -4,7 +4,7 @@ import server/members { Members }
 import ../share/tally { Tally }
 import ../share/terms { Pace }
 import ./access
-import ./account { name_of }
+import ./naming { names_in }
 import ./pending { Appealable, Pending }
 import ./shown { ShownDivision }
 import ./state { database, State }
@@ -63,26 +63,27 @@ pub fn build(user: User, db: State, accounts: Members, now: Moment, id: Str) -> 
   }
 
   debate = access.debate(db, id)
+  names = names_in(db, id, debate)
   Overview {
     id,
     motion: debate.motion,
     background: debate.background,
     pace: debate.pace,
-    chair: name_of(db, debate.chair),
+    chair: names.of(debate.chair),
     is_presiding: access.is_presiding(user, debate),
     opened_at: debate.opened_at,
     decision: debate.decision(),
-    turn: turn.current(db, accounts, user, debate, now),
-    pile: pending.pile(db, user, debate, now),
+    turn: turn.current(names, accounts, user, debate, now),
+    pile: pending.pile(names, user, debate, now),
     open_to_challenge: pending.open_to_challenge(user, debate, now),
-    open_to_appeal: pending.open_to_appeal(db, user, debate, now),
+    open_to_appeal: pending.open_to_appeal(names, user, debate, now),
     speaking_list: debate.speaking_list.map(senator => Listed {
       id: senator,
-      name: name_of(db, senator),
+      name: names.of(senator),
       is_you: senator == user.id,
       may_pass_over: access.may(user, debate, :pass_over(senator), now),
     }),
-    finished_divisions: debate.finished_divisions.map(division => ShownDivision(db, division)),
+    finished_divisions: debate.finished_divisions.map(division => ShownDivision(names, division)),
     may_join: access.may(user, debate, :join_list, now),
     may_leave: access.may(user, debate, :leave_list, now),
     may_draft: access.may_draft(user, debate),

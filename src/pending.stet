@@ -4,8 +4,8 @@ import ../share/terms { Ground }
 import ./access
 import ./debate { Debate }
 import ./matters { Complaint }
+import ./naming { Names }
 import ./shown { ShownAppeal, ShownDivision, ShownPoint, ShownRuling }
-import ./state { State }
 
 pub type ShownMatter = point(ShownPoint) | appeal(ShownAppeal) | division(ShownDivision)
 
@@ -19,7 +19,7 @@ pub data Pending {
 }
 
 // The topmost matter is first.
-pub fn pile(db: State, user: User, debate: Debate, now: Moment) -> List<Pending> {
+pub fn pile(names: Names, user: User, debate: Debate, now: Moment) -> List<Pending> {
   debate.pile.reversed().map(matter => {
     number = matter.number()
     may_read =
@@ -27,18 +27,18 @@ pub fn pile(db: State, user: User, debate: Debate, now: Moment) -> List<Pending>
     match matter {
       :point(point) => Pending {
         number,
-        matter: :point(ShownPoint(db, point, may_read)),
+        matter: :point(ShownPoint(names, point, may_read)),
         may_rule: access.may(user, debate, :rule(number, :sustained, any_reason), now),
       }
       :appeal(appeal) => Pending {
         number,
-        matter: :appeal(ShownAppeal(db, appeal, may_read)),
+        matter: :appeal(ShownAppeal(names, appeal, may_read)),
         may_vote: access.may(user, debate, :vote(number, :abstain), now),
         may_close: access.may(user, debate, :close_vote(number), now),
       }
       :division(division) => Pending {
         number,
-        matter: :division(ShownDivision(db, division)),
+        matter: :division(ShownDivision(names, division)),
         may_vote: access.may(user, debate, :vote_in_division(number, :abstain, []), now),
         may_close: access.may(user, debate, :close_division(number, []), now),
       }
@@ -58,9 +58,13 @@ pub fn open_to_challenge(user: User, debate: Debate, now: Moment) -> List<Text> 
 
 pub data Appealable { ruling: ShownRuling, deadline: Moment, may_appeal: Bool }
 
-pub fn open_to_appeal(db: State, user: User, debate: Debate, now: Moment) -> List<Appealable> {
+pub fn open_to_appeal(names: Names, user: User, debate: Debate, now: Moment) -> List<Appealable> {
   debate.rulings.filter(ruling => debate.is_open_to_appeal(ruling, now)).map(ruling => Appealable {
-    ruling: ShownRuling(db, ruling, access.may_read(user, debate, ruling.point.complaint.speaker)),
+    ruling: ShownRuling(
+      names,
+      ruling,
+      access.may_read(user, debate, ruling.point.complaint.speaker),
+    ),
     deadline: debate.appeal_deadline(ruling),
     may_appeal: access.may(user, debate, :appeal(ruling.point.number, any_reason, []), now),
   })

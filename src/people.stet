@@ -76,7 +76,8 @@ export mutation withdraw(staff: Staff, edit db: State, edit tx: Tx, id: Text) {
   db.names.remove(id)
 }
 
-// A debate knows people by their ids, so each screen follows this. The minutes stay as written.
+// A debate knows people by their ids, so each open one follows this. Adjourned debates and the
+// minutes stay as they are.
 export mutation correct_name(
   _: Staff,
   edit db: State,

@@ -9,10 +9,11 @@ import ./agenda { Agenda, OpenDebate, Summary }
 import ./debate { Debate }
 import ./in_order { refusal }
 import ./minutes { MinutesPage }
+import ./naming { Names }
 import ./overview { Overview }
 import ./record { ShownSpeech }
 import ./rewording {
-  is_secret, keeps_standings, Rewording, same_overview, same_speeches, same_turn,
+  has_names, is_secret, keeps_standings, Rewording, same_overview, same_speeches, same_turn,
 }
 import ./roles { Role }
 import ./state { State }
@@ -69,8 +70,13 @@ pub fn struck_reasons_change_no_reply(
   before = outcome(() => reply_to(db, accounts, user, now, query))
   spec earlier = db
   db.debates.put(id, rewording.debate(debate))
-  proof same_overview(earlier, db, accounts, user, now, id, debate, rewording)
-  proof same_speeches(earlier, db, user, id, debate, rewording)
+  proof {
+    if has_names(earlier, id, debate) {
+      same_overview(earlier, db, accounts, user, now, id, debate, rewording)
+      same_speeches(earlier, db, user, id, debate, rewording)
+    }
+  }
+
   after = outcome(() => reply_to(db, accounts, user, now, query))
   prove if query is :minutes(_, _) { identical(before, after) }
   prove if query == :overview(id) { identical(before, after) }
@@ -82,7 +88,7 @@ pub fn struck_reasons_change_no_reply(
 
 // An adjourned debate's entry is just the summary in this one.
 pub proof fn reasons_change_no_entry_on_the_agenda(
-  db: State,
+  names: Names,
   accounts: Members,
   user: User,
   now: Moment,
@@ -91,12 +97,12 @@ pub proof fn reasons_change_no_entry_on_the_agenda(
   rewording: Rewording,
 ) {
   claim identical(
-    OpenDebate(db, accounts, user, id, rewording.debate(debate), now),
-    OpenDebate(db, accounts, user, id, debate, now),
+    OpenDebate(names, accounts, user, id, rewording.debate(debate), now),
+    OpenDebate(names, accounts, user, id, debate, now),
   )
 
   keeps_standings(debate, rewording)
-  same_turn(db, accounts, user, now, debate, rewording)
+  same_turn(names, accounts, user, now, debate, rewording)
 }
 
 // An observer can call the mutations too, and reads why they're refused.

@@ -2,9 +2,9 @@
 import server/backend { User }
 import ../share/terms { Ground }
 import ./access
-import ./account { name_of }
 import ./consistency { is_consistent }
 import ./debate { Debate }
+import ./naming { Names, names_in }
 import ./shown { ShownAppeal, ShownRuling }
 import ./state { State }
 import ./striking { should_be_struck }
@@ -33,22 +33,23 @@ export query speeches(user: User, db: State, id: Text) -> List<ShownSpeech> {
   }
 
   debate = access.debate(db, id)
+  names = names_in(db, id, debate)
   debate.speeches.map(speech => ShownSpeech {
     speaker_id: speech.speaker,
-    speaker: name_of(db, speech.speaker),
+    speaker: names.of(speech.speaker),
     at: speech.at,
     words: access.words(db, user, id, speech.speaker),
     is_struck: debate.is_struck(speech.speaker),
     is_challenged: debate.is_challenged(speech.speaker),
     rejected_grounds: debate.rejected_grounds(speech.speaker),
-    decisions: decisions(db, user, debate, speech.speaker),
+    decisions: decisions(names, user, debate, speech.speaker),
   })
 }
 
-pub fn decisions(db: State, user: User, debate: Debate, speaker: Str) -> List<Decision> {
+pub fn decisions(names: Names, user: User, debate: Debate, speaker: Str) -> List<Decision> {
   may_read = access.may_read(user, debate, speaker)
   debate.rulings_on(speaker).map(ruling => Decision {
-    ruling: ShownRuling(db, ruling, may_read),
-    appeal: debate.decided_appeal(ruling.point.number).map(it => ShownAppeal(db, it, may_read)),
+    ruling: ShownRuling(names, ruling, may_read),
+    appeal: debate.decided_appeal(ruling.point.number).map(it => ShownAppeal(names, it, may_read)),
   })
 }

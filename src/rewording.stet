@@ -6,6 +6,7 @@ import ../share/terms { Ground, Reason }
 import ./consistency { is_consistent }
 import ./debate { Debate }
 import ./matters { Appeal, Complaint, Matter, Point, Ruling }
+import ./naming { Names, names_in }
 import ./overview
 import ./pending
 import ./record
@@ -107,7 +108,7 @@ proof fn keeps_chosen_rulings(
 // ## Each part of a reply, after a rewording
 
 pub proof fn same_turn(
-  db: State,
+  names: Names,
   accounts: Members,
   user: User,
   now: Moment,
@@ -115,16 +116,16 @@ pub proof fn same_turn(
   rewording: Rewording,
 ) {
   claim identical(
-    turn.current(db, accounts, user, rewording.debate(debate), now),
-    turn.current(db, accounts, user, debate, now),
+    turn.current(names, accounts, user, rewording.debate(debate), now),
+    turn.current(names, accounts, user, debate, now),
   )
 }
 
-proof fn same_pile(db: State, user: User, now: Moment, debate: Debate, rewording: Rewording) {
+proof fn same_pile(names: Names, user: User, now: Moment, debate: Debate, rewording: Rewording) {
   require is_secret(user, debate, rewording)
 
-  spec before = pending.pile(db, user, debate, now)
-  spec after = pending.pile(db, user, rewording.debate(debate), now)
+  spec before = pending.pile(names, user, debate, now)
+  spec after = pending.pile(names, user, rewording.debate(debate), now)
   claim identical(before, after)
 
   keeps_standings(debate, rewording)
@@ -140,7 +141,7 @@ proof fn same_open_to_challenge(user: User, now: Moment, debate: Debate, rewordi
 }
 
 proof fn same_open_to_appeal(
-  db: State,
+  names: Names,
   user: User,
   now: Moment,
   debate: Debate,
@@ -149,8 +150,8 @@ proof fn same_open_to_appeal(
   require is_secret(user, debate, rewording)
 
   spec other = rewording.debate(debate)
-  spec before = pending.open_to_appeal(db, user, debate, now)
-  spec after = pending.open_to_appeal(db, user, other, now)
+  spec before = pending.open_to_appeal(names, user, debate, now)
+  spec after = pending.open_to_appeal(names, user, other, now)
   claim identical(before, after)
 
   keeps_standings(debate, rewording)
@@ -164,11 +165,17 @@ proof fn same_open_to_appeal(
   prove every i in 0..before.size { identical(before[i], after[i]) }
 }
 
-proof fn same_decisions(db: State, user: User, speaker: Str, debate: Debate, rewording: Rewording) {
+proof fn same_decisions(
+  names: Names,
+  user: User,
+  speaker: Str,
+  debate: Debate,
+  rewording: Rewording,
+) {
   require is_secret(user, debate, rewording)
 
-  spec before = record.decisions(db, user, debate, speaker)
-  spec after = record.decisions(db, user, rewording.debate(debate), speaker)
+  spec before = record.decisions(names, user, debate, speaker)
+  spec after = record.decisions(names, user, rewording.debate(debate), speaker)
   claim identical(before, after)
 
   keeps_standings(debate, rewording)
@@ -190,9 +197,15 @@ pub spec fn is_reworded(
   rewording: Rewording,
 ) -> Bool {
   identical(db.names, other.names)
+    and identical(db.final_names, other.final_names)
     and identical(db.words, other.words)
     and identical(db.debates.row(id), some(debate))
     and identical(other.debates.row(id), some(rewording.debate(debate)))
+}
+
+// Otherwise a query about the debate panics, and sends nothing.
+pub spec fn has_names(db: State, id: Str, debate: Debate) -> Bool {
+  not debate.is_adjourned or db.final_names.row(id) is not none
 }
 
 pub proof fn same_overview(
@@ -206,14 +219,16 @@ pub proof fn same_overview(
   rewording: Rewording,
 ) {
   require is_secret(user, debate, rewording) and is_reworded(db, other, id, debate, rewording)
+  require has_names(db, id, debate)
 
   spec before = overview.build(user, db, accounts, now, id)
   spec after = overview.build(user, other, accounts, now, id)
   claim identical(before, after)
 
-  same_turn(db, accounts, user, now, debate, rewording)
-  same_pile(db, user, now, debate, rewording)
-  same_open_to_appeal(db, user, now, debate, rewording)
+  spec names = names_in(db, id, debate)
+  same_turn(names, accounts, user, now, debate, rewording)
+  same_pile(names, user, now, debate, rewording)
+  same_open_to_appeal(names, user, now, debate, rewording)
   same_open_to_challenge(user, now, debate, rewording)
   keeps_standings(debate, rewording)
   prove identical(before.turn, after.turn)
@@ -232,19 +247,21 @@ pub proof fn same_speeches(
   rewording: Rewording,
 ) {
   require is_secret(user, debate, rewording) and is_reworded(db, other, id, debate, rewording)
+  require has_names(db, id, debate)
 
   spec before = record.speeches(user, db, id)
   spec after = record.speeches(user, other, id)
   claim identical(before, after)
 
+  spec names = names_in(db, id, debate)
   keeps_standings(debate, rewording)
   prove every speech in debate.speeches {
     identical(
-      record.decisions(db, user, debate, speech.speaker),
-      record.decisions(other, user, rewording.debate(debate), speech.speaker),
+      record.decisions(names, user, debate, speech.speaker),
+      record.decisions(names, user, rewording.debate(debate), speech.speaker),
     )
   } by {
-    same_decisions(db, user, speech.speaker, debate, rewording)
+    same_decisions(names, user, speech.speaker, debate, rewording)
   }
 
   prove every i in 0..before.size { identical(before[i], after[i]) }

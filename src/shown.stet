@@ -3,9 +3,8 @@
 // about.
 import ../share/tally { Tally }
 import ../share/terms { Ballot, Ground, Stance, Verdict }
-import ./account { name_of }
 import ./matters { Appeal, Division, Point, Ruling }
-import ./state { State }
+import ./naming { Names }
 
 pub data ShownPoint {
   number: Int,
@@ -16,12 +15,12 @@ pub data ShownPoint {
   reason: Text?,
 }
 
-pub fn ShownPoint.new(db: State, point: Point, may_read: Bool) -> ShownPoint {
+pub fn ShownPoint.new(names: Names, point: Point, may_read: Bool) -> ShownPoint {
   ShownPoint {
     number: point.number,
     speaker_id: point.complaint.speaker,
-    speaker: name_of(db, point.complaint.speaker),
-    raiser: name_of(db, point.raiser),
+    speaker: names.of(point.complaint.speaker),
+    raiser: names.of(point.raiser),
     ground: point.complaint.ground,
     reason: if may_read { point.complaint.reason } else { none },
   }
@@ -29,12 +28,12 @@ pub fn ShownPoint.new(db: State, point: Point, may_read: Bool) -> ShownPoint {
 
 pub data ShownRuling { point: ShownPoint, verdict: Verdict, reason: Text?, chair: Text }
 
-pub fn ShownRuling.new(db: State, ruling: Ruling, may_read: Bool) -> ShownRuling {
+pub fn ShownRuling.new(names: Names, ruling: Ruling, may_read: Bool) -> ShownRuling {
   ShownRuling {
-    point: ShownPoint(db, ruling.point, may_read),
+    point: ShownPoint(names, ruling.point, may_read),
     verdict: ruling.verdict,
     reason: if may_read { ruling.reason } else { none },
-    chair: name_of(db, ruling.chair),
+    chair: names.of(ruling.chair),
   }
 }
 
@@ -48,12 +47,12 @@ pub data ShownAppeal {
   overturns: Bool,
 }
 
-pub fn ShownAppeal.new(db: State, appeal: Appeal, may_read: Bool) -> ShownAppeal {
+pub fn ShownAppeal.new(names: Names, appeal: Appeal, may_read: Bool) -> ShownAppeal {
   ShownAppeal {
-    ruling: ShownRuling(db, appeal.ruling, may_read),
-    appellant: name_of(db, appeal.appellant),
+    ruling: ShownRuling(names, appeal.ruling, may_read),
+    appellant: names.of(appeal.appellant),
     reason: if may_read { appeal.reason } else { none },
-    roll: appeal.roll.map((senator, ballot) => Voter { name: name_of(db, senator), ballot }),
+    roll: appeal.roll.map((senator, ballot) => Voter { name: names.of(senator), ballot }),
     overturns: appeal.overturns(),
   }
 }
@@ -62,14 +61,11 @@ pub data DivisionVoter { name: Text, stance: Stance? }
 
 pub data ShownDivision { key number: Int, opener: Text?, tally: Tally, roll: List<DivisionVoter> }
 
-pub fn ShownDivision.new(db: State, division: Division) -> ShownDivision {
+pub fn ShownDivision.new(names: Names, division: Division) -> ShownDivision {
   ShownDivision {
     number: division.number,
-    opener: division.opener.map(opener => name_of(db, opener)),
+    opener: division.opener.map(opener => names.of(opener)),
     tally: division.tally(),
-    roll: division.roll.map((senator, stance) => DivisionVoter {
-      name: name_of(db, senator),
-      stance,
-    }),
+    roll: division.roll.map((senator, stance) => DivisionVoter { name: names.of(senator), stance }),
   }
 }

@@ -28,6 +28,8 @@ pub type State {
   // By user id. Show these to others, and not email addresses.
   pub names: store.Table<Text, UserName> = store.Table(),
   pub debates: store.Table<Text, Debate, store.InMemory, DebateIndexes> = store.Table(),  // by id
+  // By debate, and then by user id: what people were called when it was adjourned.
+  pub final_names: store.Table<Text, Map<Text, Text>> = store.Table(),
   // What was said, by debate and speaker. Only access.stet can look inside these.
   pub words: store.Table<(Text, Text), Private<SpeechText>> = store.Table(),
   pub minutes: store.Table<(Text, Int), Minute> = store.Table(),  // by debate and line
@@ -57,7 +59,7 @@ pub State is saved_state.Stored {
   // nothing is saved. state.tests breaks each one on purpose.
   fn rules(before: State, after: State, edit tx: saved_state.Tx) {
     // A new table won't compile until it's listed here.
-    State { names, debates, words, minutes } = after
+    State { names, debates, final_names, words, minutes } = after
     actor = Actor(tx.user_id, tx.role)
 
     only_own_name = names.all_changes(before.names, (member_id, _, _) => member_id == actor.id)
@@ -78,6 +80,23 @@ pub State is saved_state.Stored {
     kept_debates_apart =
       tx.keeps_rule("correcting a name changes no debate", changes_no_name or changes_no_debate)
     proved require kept_debates_apart
+
+    are_names_saved = debates.all_changes(before.debates, (id, _, next) => {
+      next?.is_adjourned != true or final_names.has(id)
+    })
+
+    are_names_as_they_stood = final_names.all_changes(before.final_names, (id, was, saved) => {
+      was is none
+        and debates.read(id, debate => debate.is_adjourned) == true
+        and saved is some(called)
+        and called.all((person, name) => name == (before.names.get(person) else ""))
+    })
+
+    kept_final_names = tx.keeps_rule(
+      "an adjourned debate keeps the names that it ended with",
+      are_names_saved and are_names_as_they_stood,
+    )
+    proved require kept_final_names
 
     opened_by_chair = debates.all_changes(before.debates, (_, was, next) => {
       next is not none and (was is not none or actor.role is :chair | :admin)

@@ -37,6 +37,30 @@ test "correcting a name changes no debate" {
   expect broken_rule(before, after, "admin") == "correcting a name changes no debate"
 }
 
+test "an adjourned debate keeps the names that it ended with" {
+  (rule, now) = ("an adjourned debate keeps the names that it ended with", Moment.epoch())
+  open = Debate("Tea", "", :meeting, "chair", now)
+  var before = state_with(open)
+  before.names.put("chair", "Cleo")
+  var after = saved(before, Debate { ..open, is_adjourned: true }, now)
+  after.final_names.put("1", chair_called("Cleo"))
+  expect broken_rule(before, after, "chair") is none
+
+  var nameless = copy after, misnamed = copy after, too_soon = copy before
+  nameless.final_names.remove("1")
+  misnamed.final_names.put("1", chair_called("Pat"))
+  too_soon.final_names.put("1", chair_called("Cleo"))
+  expect broken_rule(before, each(nameless, misnamed, too_soon), "chair") == rule
+
+  // Not even an admin can bring them up to date.
+  after.names.put("chair", "Pat")
+  misnamed.names.put("chair", "Pat")
+  nameless.names.put("chair", "Pat")
+  expect broken_rule(after, each(misnamed, nameless), "admin") == rule
+}
+
+fn chair_called(name: Str) -> Map<Text, Text> { Map.of([name], it => ("chair", it)) }
+
 test "only a chair opens a debate, and none is removed" {
   rule = "only a chair opens a debate, and none is removed"
   opened = state_with(Debate("Tea", "", :meeting, "chair", Moment.epoch()))
@@ -562,10 +586,12 @@ fn add_speech(edit debate: Debate, speaker: Str) {
 // A state whose only debate has the id "1".
 fn state_with(debate: Debate) -> State { saved(State {}, debate, Moment.epoch()) }
 
-// Saves debate 1 as a mutation would, with the words of any new speech and a line of minutes.
+// Saves debate 1 as a mutation would, with the words of any new speech, a line of minutes, and its
+// names if it's adjourned.
 fn saved(before: State, debate: Debate, now: Moment) -> State {
   var state = copy before
   state.debates.put("1", debate)
+  if debate.is_adjourned { state.final_names.put("1", Map()) }
   for speech in debate.speeches {
     key = ("1", speech.speaker)
     if not state.words.has(key) { state.words.put(key, Private(speech.speaker, "I agree.")) }

@@ -4,11 +4,10 @@ import server/backend { User }
 import server/members { Members }
 import ../share/terms { Question }
 import ./access
-import ./account { name_of }
 import ./debate { Debate }
 import ./matters { Point }
+import ./naming { Names }
 import ./roles { Role }
-import ./state { State }
 
 pub type Awaiting =
   | speakers
@@ -30,11 +29,11 @@ pub data Turn {
   is_time_up: Bool,
 }
 
-pub fn current(db: State, accounts: Members, user: User, debate: Debate, now: Moment) -> Turn {
+pub fn current(names: Names, accounts: Members, user: User, debate: Debate, now: Moment) -> Turn {
   (awaiting, ids) = awaited(debate, id => access.role_of(accounts, id))
   Turn {
     awaiting,
-    names: ids.map(id => name_of(db, id)),
+    names: ids.map(id => names.of(id)),
     is_yours: calls_on(debate, id => access.role_of(accounts, id), user.id),
     deadline: debate.deadline(),
     is_time_up: now >= debate.deadline(),

@@ -99,7 +99,9 @@ view NameDialog(person: Person, on.close) {
     >
       <hgroup><h2>"Correct name"</h2><p>{person.email}</p></hgroup>
       <div><label>"Name" <input value={edit @draft} autocomplete="off" autofocus/></label></div>
-      <p class="muted">"Minutes that are already written keep the old name."</p>
+      <p class="muted">
+        "Adjourned debates, and minutes that are already written, keep the old name."
+      </p>
       <footer>
         <button type="button" on.click={on.close()}>"Cancel"</button>
         <button class="primary">"Save"</button>

@@ -1,0 +1,38 @@
+// What people are called in a debate. An open one follows corrections, and an adjourned one keeps
+// the names that it ended with.
+import server/rules
+import server/store
+import ./debate { Debate }
+import ./state { database, State, UserName }
+
+pub type Names = current(read store.Table<Text, UserName>) | final(Map<Text, Text>)
+
+pub fn names_in(db: State, id: Str, debate: Debate) -> Names {
+  if not debate.is_adjourned { return :current(db.names) }
+  :final(db.final_names.get(id) else panic("an adjourned debate has its own names"))
+}
+
+pub fn Names.of(self, person: Str) -> Text {
+  match self {
+    :current(names) => names.get(person) else ""
+    :final(names) => names.get(person) else ""
+  }
+}
+
+pub fn make_final(edit db: State, id: Str, debate: Debate) {
+  names: Map<Text, Text> = Map.of(debate.people(), person => (person, db.names.get(person) else ""))
+  db.final_names.insert(id, names)
+}
+
+// Earlier releases saved no names at adjournment. This runs before any request is served, so each
+// of their debates keeps those that it was showing.
+pub fn make_old_debates_final() {
+  for id in database.state().debates.all_with_key(it => it.is_open, false).keys() {
+    if database.state().final_names.has(id) { continue }
+    database.change(rules.no_caller(), (db, _) => {
+      if db.debates.get(id) is some(debate) and debate.is_adjourned {
+        make_final(edit db, id, debate)
+      }
+    })
+  }
+}
