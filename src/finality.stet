@@ -5,11 +5,14 @@ import server/members { Members }
 import server/store
 import ./access
 import ./agenda { Summary }
+import ./debate { Debate }
+import ./matters { Appeal, Division }
 import ./minutes { MinutesPage }
-import ./naming { names_in }
+import ./naming { Names, names_in }
 import ./overview { Overview }
 import ./privacy { outcome }
 import ./record { ShownSpeech }
+import ./shown { ShownAppeal, ShownDivision, ShownRuling }
 import ./state { State, UserName }
 
 // `names` stands for any number of corrections, and of people who have come or gone.
@@ -31,6 +34,63 @@ pub fn names_change_no_adjourned_debate(
   db.names = names
   after = outcome(() => readings(db, accounts, user, now, id, page))
   proof_only(identical(before, after))
+}
+
+// `Debate.people` leaves out nobody who is named once the pile is empty, so saving their names is
+// enough.
+pub proof fn nobody_is_left_out(debate: Debate, names: Names, saved: Names) {
+  require every person in debate.people() { saved.of(person) == names.of(person) }
+
+  claim saved.of(debate.chair) == names.of(debate.chair)
+  claim every senator in debate.speaking_list { saved.of(senator) == names.of(senator) }
+  claim every speech in debate.speeches { saved.of(speech.speaker) == names.of(speech.speaker) }
+
+  claim every may_read: Bool {
+    (every ruling in debate.rulings {
+      identical(ShownRuling(saved, ruling, may_read), ShownRuling(names, ruling, may_read))
+    })
+      and every appeal in debate.decided_appeals {
+        identical(ShownAppeal(saved, appeal, may_read), ShownAppeal(names, appeal, may_read))
+      }
+  }
+
+  claim every division in debate.finished_divisions {
+    identical(ShownDivision(saved, division), ShownDivision(names, division))
+  }
+
+  prove every appeal in debate.decided_appeals {
+    every person in appeal.people() { debate.people().has(person) }
+  }
+
+  prove every division in debate.finished_divisions {
+    every person in division.people() { debate.people().has(person) }
+  }
+
+  prove every appeal in debate.decided_appeals {
+    every may_read: Bool {
+      identical(ShownAppeal(saved, appeal, may_read), ShownAppeal(names, appeal, may_read))
+    }
+  } by {
+    same_appeal(appeal, names, saved)
+  }
+
+  prove every division in debate.finished_divisions {
+    identical(ShownDivision(saved, division), ShownDivision(names, division))
+  } by {
+    same_division(division, names, saved)
+  }
+}
+
+proof fn same_appeal(appeal: Appeal, names: Names, saved: Names) {
+  require every person in appeal.people() { saved.of(person) == names.of(person) }
+  claim every may_read: Bool {
+    identical(ShownAppeal(saved, appeal, may_read), ShownAppeal(names, appeal, may_read))
+  }
+}
+
+proof fn same_division(division: Division, names: Names, saved: Names) {
+  require every person in division.people() { saved.of(person) == names.of(person) }
+  claim identical(ShownDivision(saved, division), ShownDivision(names, division))
 }
 
 // All that the queries send about one debate.

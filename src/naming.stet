@@ -20,6 +20,10 @@ pub fn Names.of(self, person: Str) -> Text {
 }
 
 pub fn make_final(edit db: State, id: Str, debate: Debate) {
+  claim db.final_names.row(id) is some(saved) and every person in debate.people() {
+    saved.get(person) == ((old db).names.row(person) else "")
+  }
+
   names: Map<Text, Text> = Map.of(debate.people(), person => (person, db.names.get(person) else ""))
   db.final_names.insert(id, names)
 }
