@@ -66,6 +66,7 @@ None.
 - In any hour, one person may try to join a list, take a chair or open a debate 60 times in all. Nothing else is rationed, so that never stops a speech, point, ruling, appeal or vote. A restart clears the counts. The question may be put any number of times, but each vote that decides nothing lasts a whole time limit.
 - A speech can't be challenged while it's struck, or while a point or an appeal about it is pending. Each senator may challenge it once.
 - A ruling with no appeal closes no ground, and the bylaws count as one. A point that was raised before its ground was rejected is still ruled on, and may be appealed.
+- Closing the form for a point, an appeal or a new debate by Escape or a click beside it keeps what was written and chosen, for that speech or ruling alone. Only Cancel, having it accepted or a reload clears it, and no other account gets it.
 - The form for a point doesn't let a senator choose a rejected ground, and says why. With all six rejected, no point is offered.
 - A speech may be challenged at any time until the debate is adjourned. Striking it doesn't give its speaker another turn.
 - Votes are public, by name, as they're cast. So are the reasons for points, rulings and appeals, except while their speech is struck. An observer's screen then says that they're withheld.

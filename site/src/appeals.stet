@@ -44,13 +44,23 @@ pub view OpenToAppeal(debate: Overview) {
   }
 }
 
+// Reasons by debate and point, kept as a point's are in points.stet.
+var unsent = Map<(Text, Int), Text>()
+
 view AppealDialog(id: Text, ruling: ShownRuling, on.close) {
+  live key = (id, ruling.point.number)
+
+  fn finish() {
+    _ = @unsent.swap_remove(@key)
+    on.close()
+  }
+
   <Dialog aria-label="Appeal the ruling" on.close={on.close()}>
     <form
       on.submit={
-        // allow(unchecked-edit): the field starts blank, and the saved reasons are only shown.
+        // allow(unchecked-edit): the field has only their own unsent words.
         await Server.floor.appeal(id, ruling.point.number, form)
-        on.close()
+        finish()
       }
     >
       <hgroup>
@@ -59,10 +69,17 @@ view AppealDialog(id: Text, ruling: ShownRuling, on.close) {
       </hgroup>
       <PointText point={ruling.point}/>
       <RulingText ruling={ruling}/>
-      <LongField label="Why is the ruling wrong?" name="reason" required autofocus/>
+      <LongField
+        label="Why is the ruling wrong?"
+        name="reason"
+        value={@unsent.get(@key) else ""}
+        on.input={@unsent[@key] = value}
+        required
+        autofocus
+      />
       <PublicReasonNote/>
       <footer>
-        <button type="button" on.click={on.close()}>"Cancel"</button>
+        <button type="button" on.click={finish()}>"Cancel"</button>
         <button class="primary">"Put it to a vote"</button>
       </footer>
     </form>

@@ -8,12 +8,27 @@ import ../../src/shown { ShownPoint, ShownRuling }
 import ./layout { LongField }
 import ./pause { pause_on, PausingButton }
 
+data UnsentPoint { ground: Ground? = none, reason: Text = "" }
+
+// By debate and speaker, so that closing the form by accident loses nothing. The page is loaded
+// afresh for another account.
+var unsent = Map<(Text, Text), UnsentPoint>()
+
 pub view PointDialog(id: Text, speech: ShownSpeech, on.close) {
+  live key = (id, speech.speaker_id)
+  live kept = @unsent.get(@key) else UnsentPoint {}
+
+  fn finish() {
+    _ = @unsent.swap_remove(@key)
+    on.close()
+  }
+
   <Dialog aria-label="Raise a point of order" on.close={on.close()}>
     <form
       on.submit={
+        // allow(unchecked-edit): the fields have only their own unsent words.
         await Server.floor.raise_point(id, speech.speaker_id, form)
-        on.close()
+        finish()
       }
     >
       <hgroup>
@@ -31,6 +46,8 @@ pub view PointDialog(id: Text, speech: ShownSpeech, on.close) {
               value={ground.name}
               aria-label={ground.title}
               disabled={is_closed}
+              checked={@kept.ground == ground}
+              on.change={@unsent[@key] = UnsentPoint { ..@kept, ground }}
               required
             />
             <span class.muted={is_closed}>
@@ -44,10 +61,16 @@ pub view PointDialog(id: Text, speech: ShownSpeech, on.close) {
           </label>
         }
       </fieldset>
-      <LongField label="How did it break that rule?" name="reason" required/>
+      <LongField
+        label="How did it break that rule?"
+        name="reason"
+        value={@kept.reason}
+        on.input={@unsent[@key] = UnsentPoint { ..@kept, reason: value }}
+        required
+      />
       <PublicReasonNote/>
       <footer>
-        <button type="button" on.click={on.close()}>"Cancel"</button>
+        <button type="button" on.click={finish()}>"Cancel"</button>
         <button class="primary">"Raise the point"</button>
       </footer>
     </form>
