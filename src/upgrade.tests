@@ -5,7 +5,7 @@
 // - In "Tea", which is open, Zed and Yan have failed to close debate. His name ends in U+202E.
 // - The observer nil@example.com is named U+200E, and two@example.com has a line break.
 import test_tabs { css }
-import server/scenarios { kill, start, wait }
+import server/scenarios { kill, start, stored_rows, wait }
 import ./account { signed_in }
 import ./agenda
 import ./main { play_on }
@@ -47,5 +47,32 @@ test "a debate that an earlier release adjourned keeps the names that it showed 
     tab.click("Debates")
     expect tab.texts(css("tbody .name-cell")) == ["Cleo"]
     expect tab.is_visible("Pat presiding · 1 speech · 0 waiting to speak")
+  })
+}
+
+test "a name that was saved with a direction control turns nothing backwards" {
+  upgraded(() => {
+    tab = signed_in("zed").open_tab("/")
+    tab.click("Tea")
+    expect roll_call(tab)[..2] == ["For 2", "Zed, Yan"]
+    expect tab.texts(css(".division p"))
+      == ["Zed moved to close debate. The move to close debate failed, 2 to 3."]
+    tab.click("Minutes")
+    expect tab.texts(css(".minutes p")).has("Zed voted for closing debate.")
+  })
+}
+
+test "a name that would now be refused can still be corrected" {
+  upgraded(() => {
+    (office, login) = (signed_in("admin").open_tab("/people"), each("zed", "nil", "two"))
+    office.click("Change {login}@example.com")
+    office.click("Correct name")
+    office.type("Name", "Zed")
+    office.click("Save")
+    expect not office.is_visible("Save")
+      and signed_in(login).send(Server.account.me()).name == "Zed"
+    if login == "zed" {
+      expect not stored_rows("names").any(row => row.value.contains("\u{202e}"))
+    }
   })
 }
