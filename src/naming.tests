@@ -1,10 +1,11 @@
 // Which names are accepted, and that none garbles what's round it.
-import test_tabs { open_tab }
+import test_tabs { BrowserTab, css, open_tab }
 import server/scenarios { anonymous, checkpoint, TestClient, wait }
 import ./account { mailed_code, signed_in }
+import ./floor
 import ./main { play }
 import ./people
-import ./senate { correction, seat }
+import ./senate { correction, headline, in_session, seat, Senate }
 
 with scenarios, test_tabs
 
@@ -76,6 +77,39 @@ test "each form says why it refuses a name" {
     tab.click("Join")
     expect tab.is_visible(refusal) and names(signed_in("admin")) == ["Admin"]
   })
+}
+
+// Side by side, two such names would trade places, and so would the halves of those that mix
+// scripts.
+test "names that are written from right to left keep their order in each list" {
+  set_time_limit(2m)
+  play(() => {
+    (Senate { debate, chair, ann, bo, cy, di }, admin) = (in_session(), signed_in("admin"))
+    listed: List<Text> = ["Bo שרה", "דוד", "علي Di"]
+    for i, (person, was) in [(bo, "Bo"), (cy, "Cy"), (di, "Di")] {
+      _ = admin.send(correction(person.id, was, listed[i]))
+    }
+
+    ann.send(Server.floor.move_closure(debate))
+    ann.send(Server.floor.vote_in_division(debate, 1, :in_favor))
+    tab = chair.watch(debate)
+    expect headline(tab) == "Bo שרה, דוד, and علي Di must vote on closing debate"
+    expect from_the_left(tab, ".turn h2") == listed
+    expect from_the_left(tab, ".roll-call dd:last-child") == listed
+    expect from_the_left(chair.client.open_tab("/"), ".now") == listed
+
+    wait(3m)
+    chair.send(Server.floor.close_division(debate, 1))
+    chair.send(Server.floor.adjourn(debate, [bo.id, di.id, cy.id]))
+    tab.reload()
+    expect from_the_left(tab, "aside p") == [listed[0], listed[2], listed[1]]
+  })
+}
+
+// The names that an element keeps apart, in the order that they're drawn.
+fn from_the_left(tab: BrowserTab, selector: Str) -> List<Text> {
+  (texts, boxes) = (tab.texts(css("{selector} bdi")), tab.bounding_boxes(css("{selector} bdi")))
+  List.filled_by(texts.size, i => i).sorted_by(i => boxes[i].x.to_int() else 0).map(i => texts[i])
 }
 
 fn names(admin: TestClient) -> List<Text> { admin.send(Server.people.list()).map(it => it.name) }

@@ -4,6 +4,7 @@ import server/members
 import server/private_rows { Private }
 import server/saved_state
 import server/store
+import ../share/names { is_readable }
 import ../share/terms { SpeechText }
 import ./acts { Actor }
 import ./consistency { is_consistent }
@@ -75,6 +76,13 @@ pub State is saved_state.Stored {
       changes_no_name or tx.role >= Role.admin.rank(),
     )
     proved require kept_names
+
+    // An earlier release may have saved a name that isn't, so this can't be part of UserName.
+    kept_names_readable = tx.keeps_rule(
+      "a new name can be read",
+      names.all_new_values(before.names, name => name, name => is_readable(name)),
+    )
+    proved require kept_names_readable
 
     changes_no_debate = debates.all_changes(before.debates, (_, _, _) => false)
     kept_debates_apart =

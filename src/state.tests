@@ -28,6 +28,15 @@ test "only an admin can change a name, even one's own" {
   }
 }
 
+test "a new name can be read, though an old one may stay" {
+  var before = State {}, after = State {}
+  after.names.put("zed", each("Zed\u{202e}", "\u{ad}"))
+  expect broken_rule(before, after, "zed") == "a new name can be read"
+  before.names.put("zed", "Zed")
+  expect broken_rule(before, after, "admin") == "a new name can be read"
+  expect broken_rule(after, before, "admin") is none and broken_rule(after, after, "zed") is none
+}
+
 test "correcting a name changes no debate" {
   var before = State {}
   var after = state_with(Debate("Tea", "", :meeting, "admin", Moment.epoch()))

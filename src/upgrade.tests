@@ -4,10 +4,12 @@
 // - "Fund the night bus" was decided and adjourned, and "Flo" was then corrected to "Florence".
 // - In "Tea", which is open, Zed and Yan have failed to close debate. His name ends in U+202E.
 // - The observer nil@example.com is named U+200E, and two@example.com has a line break.
+import calls { ExportCall }
 import test_tabs { css }
-import server/scenarios { kill, start, stored_rows, wait }
+import server/scenarios { kill, start, stored_rows, TestClient, wait }
 import ./account { signed_in }
 import ./agenda
+import ./floor
 import ./main { play_on }
 import ./people { id_of }
 import ./senate { correction, roll_call, Seat }
@@ -59,6 +61,38 @@ test "a name that was saved with a direction control turns nothing backwards" {
       == ["Zed moved to close debate. The move to close debate failed, 2 to 3."]
     tab.click("Minutes")
     expect tab.texts(css(".minutes p")).has("Zed voted for closing debate.")
+  })
+}
+
+test "no reply has a direction control, whatever someone with an old name does" {
+  upgraded(() => {
+    admin = signed_in("admin")
+    login = each("zed", "nil")
+    (person, id) = (signed_in(login), id_of(admin, login))
+    debate = admin.send(Server.agenda.current()).debates[0].summary.id
+    steps: List<(TestClient, ExportCall<()>)> = [
+      (admin, Server.people.set_role(id, :senator)),
+      (person, Server.floor.join_list(debate)),
+      (person, Server.floor.speak(debate, "I agree.")),
+      (person, Server.floor.raise_point(debate, id, :decorum, "Sorry.")),
+      (signed_in("cleo"), Server.floor.rule(debate, 1, :overruled, "No need.")),
+      (person, Server.floor.appeal(debate, 1, "I insist.")),
+      (person, Server.floor.vote(debate, 1, :uphold)),
+      (person, Server.floor.close_vote(debate, 1)),
+      (admin, Server.people.set_role(id, :chair)),
+      (person, Server.floor.take_chair(debate)),
+      (person, Server.floor.adjourn(debate, [])),
+    ]
+
+    for i, (caller, call) in steps {
+      if i == 7 { wait(3m) }
+      caller.send(call)
+      replies = Seat { client: person, id }.read_everything(debate)
+        + [person.post_call(Server.account.me()), admin.post_call(Server.people.list())]
+      for control in ["\u{202e}", "\u{200e}", `\u202e`, `\u200e`] {
+        expect not replies.any(reply => reply.contains(control))
+      }
+    }
   })
 }
 
