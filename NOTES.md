@@ -43,9 +43,10 @@ None.
 ### Names
 21. Only an admin can change a name. Nobody else can, not even their own.
 22. A correction gives nobody another speech, point or ballot, and alters nobody's role, place on a list or time. It adds no line to any minutes.
+23. No name turns other words backwards.
 
 ### Presses
-23. For two seconds after a matter reaches the top of the pile on someone's screen, or their own ballot shows as cast, no press of theirs casts a ballot, makes a ruling or closes a vote. An ignored press is never sent later.
+24. For two seconds after a matter reaches the top of the pile on someone's screen, or their own ballot shows as cast, no press of theirs casts a ballot, makes a ruling or closes a vote. An ignored press is never sent later.
 
 ## Other rules that a user would notice
 - Anyone who makes an account may read the debates, as at an open meeting.
@@ -71,7 +72,7 @@ None.
 - A speech may be challenged at any time until the debate is adjourned. Striking it doesn't give its speaker another turn.
 - Votes are public, by name, as they're cast. So are the reasons for points, rulings and appeals, except while their speech is struck. An observer's screen then says that they're withheld.
 - A ruling stays in force while it's under appeal.
-- During the pause of rule 23, the buttons that vote, rule or close a vote look unavailable. Opening the debate's screen starts it too, and it doesn't run while the tab is hidden. A press that begins in it is ignored even if it ends afterward. Other people's ballots don't restart it, typing goes on, and no deadline moves.
+- During the pause of rule 24, the buttons that vote, rule or close a vote look unavailable. Opening the debate's screen starts it too, and it doesn't run while the tab is hidden. A press that begins in it is ignored even if it ends afterward. Other people's ballots don't restart it, typing goes on, and no deadline moves.
 - "Close the vote" asks first, naming the vote and how many on its roll haven't voted. The question follows late ballots, and goes if the vote ends or is interrupted.
 - A vote's roll is those who were senators when it opened, apart from any who were disabled or hadn't accepted their invitation. They have to be senators still when they vote, and may abstain.
 - A time limit is the least that people get. A late speech or vote counts until the chair passes over the speaker, or the chair or a senator closes the vote.
@@ -79,6 +80,9 @@ None.
 - Any chair may take over a debate at any moment, even from one who is present, and rule at once. The minutes record that.
 - An admin may preside, and may change anyone's role even then. The minutes don't record changes of role.
 - A name isn't blank, has up to 100 characters and is shown just as it was typed. The header shortens a long one. Two people may have the same one. The first admin's is "Admin" until it's corrected.
+- Joining, inviting and correcting refuse a name with a control character, a line break or one of Unicode's direction controls, and one made only of spaces and default-ignorable characters. Any other is accepted, in any script.
+- A name or a line of the minutes that an earlier release saved is shown without its direction controls, so such a name may show as nothing until it's corrected. What's saved isn't rewritten.
+- A list of names runs from left to right, whichever way each is written.
 - An admin may correct anyone's name under People, at any time. That includes their own, and that of someone who is disabled or still invited, but not of someone with no account. Nobody is signed out or sent mail.
 - An open debate then uses the new name, even for an earlier speech or vote. Each line of the minutes keeps the names that it was written with, so they can read "Di joined the speaking list." and later "Diana spoke."
 - An adjourned debate keeps each name as it stood at adjournment, on its screen and in the lists. One that an earlier release adjourned keeps those that it showed at the upgrade. Its speeches keep their times, which are still worded from the present, as in "2 hours ago".

@@ -14,6 +14,8 @@ That needs Node 22.15 or later. Sign in at http://127.0.0.1:8081, invite some se
 
 **The pause stops only a quick press.** For two seconds after a matter reaches the top of the pile on someone's screen, or their own ballot shows as cast, the buttons that vote, rule or close a vote take no press. A later press counts, whatever was meant.
 
+**A name can still mislead.** One with a control character, a line break or a direction control is refused, and so is one of only spaces and default-ignorable characters. But a name can be the same as someone else's or look like it, read like part of a sentence, or use a character that a font draws as a blank.
+
 ## What's proved and what's tested
 
 `stet prove --thorough` checks the proofs, which trust Stet's store. `stet test --thorough --scripts` runs the tests, one of which needs Python 3, and another Chromium.
@@ -36,6 +38,7 @@ That needs Node 22.15 or later. Sign in at http://127.0.0.1:8081, invite some se
 - A speech, point, ruling or appeal is saved under its maker's account, with the time that it was made, and a speech is never saved without words.
 - No speech, ruling, result or line of the minutes is edited or removed, and a debate's minutes grow, at their end, just when it changes.
 - A debate isn't adjourned while anything is pending or open to appeal, or less than one time limit after any of its speeches. Its names are saved then, as they stand, and neither it, those names nor its minutes change afterward.
+- No name is saved that fails the check for control characters and invisible names (share/names.stet). That check itself is only tested, against Unicode's tables, for every character.
 - Once a name is saved, only an admin changes or removes it. Doing so changes no debate, and so no speech, point, ballot, place on a list or clock.
 
 **Proved of every saved debate** (src/consistency.stet). A start also checks this of what another release saved, and the server won't start if it's false. Several proofs below rest on it.
@@ -55,7 +58,7 @@ That needs Node 22.15 or later. Sign in at http://127.0.0.1:8081, invite some se
 - Someone is called on to speak, rule or vote just when that would be accepted. If the chair can't rule on the top point, those who could take over and rule are called on instead. Looking up each person's present role, and whether they're disabled, is only tested.
 - The server accepts just the acts that the procedure does, and saves its result (`perform` in src/floor.stet). The steps around that are only tested: that each request becomes the right act, that a speech's words and a new debate's motion and time limit are saved as they were sent, and that writing the minutes doesn't crash.
 
-**Proved of correcting a name** (src/people.stet). If the admin was looking at the person's present name, the one that they typed is saved. No other name changes, and nor does any debate or its minutes. It's only tested that roles and sessions are left alone, that no mail is sent, that someone with no account is refused, and that a form which was already open doesn't undo another admin's correction.
+**Proved of correcting a name** (src/people.stet). If the admin was looking at the person's present name, the one that they typed is saved, so long as it's a name that's allowed. No other name changes, and nor does any debate or its minutes. It's only tested that roles and sessions are left alone, that no mail is sent, that someone with no account is refused, and that a form which was already open doesn't undo another admin's correction.
 
 **Proved of the queries.** A debate's *overview* is what its screen is sent besides the speeches, and its *summary* is what the lists of debates are sent.
 - The list of speeches marks just the struck ones, and the summary counts them. The summary and the overview have the decision and its count.
@@ -73,9 +76,10 @@ That needs Node 22.15 or later. Sign in at http://127.0.0.1:8081, invite some se
 - Which buttons and grounds a screen offers, and the times that people are told to wait until.
 - What each line of the minutes says, including its names and counts, and the wording of a vote's outcome.
 - Each open debate and each new line of the minutes uses a corrected name.
+- Names and minutes are shown without direction controls, and names in a list don't trade places.
 - Accounts, who may see an email address, and that a visitor or a disabled user gets nothing.
 
-The tests compare both the procedure and the whole server with a plain model, as roles, chairs and names change. They break each safeguard on purpose, and play out old screens, races, lost replies, crashes and a chamber of 62 senators.
+The tests compare both the procedure and the whole server with a plain model, as roles, chairs and names change. They break each safeguard on purpose, and play out old screens, races, lost replies, crashes, an upgrade and a chamber of 62 senators.
 
 ## The code
 
@@ -83,7 +87,7 @@ The tests compare both the procedure and the whole server with a plain model, as
 - src/access.stet says who may see what, src/turn.stet who must act, src/naming.stet what people are called, and src/pacing.stet how often. The queries are in agenda, overview, record and minutes.stet.
 - site/ is the page, which starts in site/src/app.stet. share/terms.stet has the rules of debate and the time limits.
 
-The page uses Stet's look, data tables, dialogs, menus, icons, avatars, relative times and drafts. It leaves out extra/sortable, since nobody may reorder the speaking list, tabs, since the minutes have an address of their own to link to and print, and toasts, since each act's result stays on the screen.
+The page uses Stet's look, data tables, dialogs, menus, icons, avatars, relative times and drafts. Its drafts keep a speech, but not the reason for a point or an appeal, which shouldn't stay on the device after a sign-out. It leaves out extra/sortable, since nobody may reorder the speaking list, tabs, since the minutes have an address of their own to link to and print, and toasts, since each act's result stays on the screen.
 
 ## Putting it online
 Stet's pages are experimental, and `stet doc KNOWN.pages` lists their known bugs.

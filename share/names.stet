@@ -3,13 +3,14 @@ import unicode
 
 // Whether the name shows as something, on one line, and leaves the words round it alone.
 pub fn is_readable(name: Str) -> Bool {
-  var shows = false
-  for c in name.chars {
-    if is_control_or_break(c) or is_direction_control(c) { return false }
-    if not c.is_space() and not unicode.is_default_ignorable(c) { shows = true }
-  }
+  chars = name.char_list()
+  chars.all(c => not is_control_or_break(c) and not is_direction_control(c))
+    and chars.any(c => not c.is_space() and not unicode.is_default_ignorable(c))
+}
 
-  shows
+// A saved name, or a line of the minutes that has one, as it's shown.
+pub fn without_direction_controls(text: Str) -> Text {
+  Text.from_chars(text.char_list().filter(c => not is_direction_control(c)))
 }
 
 fn is_control_or_break(c: Char) -> Bool {

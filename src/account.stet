@@ -2,13 +2,27 @@
 import calls
 import server/backend { Password, Session, User }
 import ../share/joining { anyone_may_join }
+import ../share/names { is_readable, without_direction_controls }
 import ./account_mail
 import ./roles { Role }
 import ./state { database, State }
 
 pub type UserName = state.UserName
 
-pub fn name_of(db: State, user_id: Str) -> Text { db.names.get(user_id) else "" }
+// An earlier release may have saved a name with direction controls, which are never shown.
+pub fn name_of(db: State, user_id: Str) -> Text {
+  without_direction_controls(db.names.get(user_id) else "")
+}
+
+// A form shows the refusal at the field that's named, or else at its end.
+pub fn check_readable(name: Str, field: Str? = none) {
+  if not is_readable(name) {
+    fail calls.invalid(
+      "A name has to be visible, with no line break, control character or change of text direction.",
+      field: field,
+    )
+  }
+}
 
 pub data Me { name: Text, role: Role }
 
@@ -30,6 +44,7 @@ export mutation join(
   safe to repeat
 
   if not anyone_may_join { fail calls.forbidden("You need an invitation to join.") }
+  check_readable(name, field: "name")
   account_mail.check_can_send()
   backend.sign_up_with_code(edit session, email, password, code, database, (draft, user) => {
     draft.state.names.insert(user.id, name)

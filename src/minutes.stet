@@ -1,6 +1,7 @@
 // A debate's minutes, which are written as each act happens. They never quote a speech, since it
 // may be struck later.
 import server/backend { User }
+import ../share/names { without_direction_controls }
 import ../share/terms { Stance }
 import ./access
 import ./account { name_of }
@@ -138,7 +139,7 @@ export query of_debate(_user: User, db: State, id: Text, after: Text?) -> Minute
   page = db.minutes.all().under(id).page(after else "", page_size, (_, minute) => Line {
     at: minute.at,
     depth: minute.depth,
-    text: minute.text,
+    text: without_direction_controls(minute.text),
   })
 
   MinutesPage { motion: debate.motion, lines: page.items, next: page.next }

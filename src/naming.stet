@@ -2,10 +2,11 @@
 // the names that it ended with.
 import server/rules
 import server/store
+import ../share/names { without_direction_controls }
 import ./debate { Debate }
 import ./state { database, State, UserName }
 
-pub type Names = current(read store.Table<Text, UserName>) | final(Map<Text, Text>)
+pub type Names = current(read store.Table<Text, UserName>) | final(Map<Text, UserName>)
 
 pub fn names_in(db: State, id: Str, debate: Debate) -> Names {
   if not debate.is_adjourned { return :current(db.names) }
@@ -13,19 +14,28 @@ pub fn names_in(db: State, id: Str, debate: Debate) -> Names {
 }
 
 pub fn Names.of(self, person: Str) -> Text {
-  match self {
-    :current(names) => names.get(person) else ""
-    :final(names) => names.get(person) else ""
+  saved: UserName? = match self {
+    :current(names) => names.get(person)
+    :final(names) => names.get(person)
   }
+
+  without_direction_controls(saved else return "")
 }
 
 pub fn make_final(edit db: State, id: Str, debate: Debate) {
-  claim db.final_names.row(id) is some(saved) and every person in debate.people() {
-    saved.get(person) == ((old db).names.row(person) else "")
+  db.final_names.insert(id, present_names(db, debate.people()))
+}
+
+fn present_names(db: State, people: [Text]) -> Map<Text, UserName> {
+  claim every person in people { result.get(person) == db.names.row(person) }
+  claim every person, name in result { db.names.row(person) == name }
+
+  var names = Map<Text, UserName>()
+  for person in people {
+    if db.names.get(person) is some(name) { names[person] = name }
   }
 
-  names: Map<Text, Text> = Map.of(debate.people(), person => (person, db.names.get(person) else ""))
-  db.final_names.insert(id, names)
+  names
 }
 
 // Earlier releases saved no names at adjournment. This runs before any request is served, so each

@@ -9,6 +9,7 @@ import fields
 import server/backend { After, Staff, Tx }
 import server/members
 import server/password_reset
+import ../share/names { is_readable }
 import ./account
 import ./account { UserName }
 import ./account_mail
@@ -64,6 +65,7 @@ data Invitation { name: UserName, email: Text, role: Role }
 
 Invitation is backend.Change {
   fn save(self, staff: Staff, edit db: State, edit tx: Tx) {
+    account.check_readable(@name, field: "name")
     member = password_reset.invite(edit tx, @email, members.as_staff(staff), database)
     members.set_role(edit tx, member.id, @role.rank(), members.as_staff(staff), database)
     db.names.put(member.id, @name)
@@ -77,13 +79,8 @@ export mutation withdraw(staff: Staff, edit db: State, edit tx: Tx, id: Text) {
 }
 
 // A debate knows people by their ids, so each open one follows this. Adjourned debates and the
-// minutes stay as they are.
-export mutation correct_name(
-  _: Staff,
-  edit db: State,
-  id: Text,
-  change: Edit<UserName>,
-) -> UserName {
+// minutes stay as they are. The edit is of any text, since an old name may be shown as none.
+export mutation correct_name(_: Staff, edit db: State, id: Text, change: Edit<Text>) -> Text {
   // Just that person's name changes. This takes no Tx, so it can't touch a role or a session.
   claim identical(db, State { ..old db, names: db.names })
   claim db.names.differs_only_at((old db).names, id)
@@ -91,15 +88,21 @@ export mutation correct_name(
     (old db).names.row(id) is not none and db.names.row(id) == result
   }
 
-  claim every was: UserName, now: UserName {
-    if identical(change, Edit.of(was, now)) and (old db).names.row(id) == was {
-      succeeds and result == now
+  claim every now: UserName {
+    if (old db).names.row(id) is not none
+        and identical(change, Edit<Text>.of(account.name_of(old db, id), now)) {
+      if is_readable(now) { succeeds and result == now } else { fails }
     }
   }
 
   // A name is saved and removed together with its account.
-  saved = db.names.get(id) else fail calls.not_found("That person no longer has an account.")
-  name = change.over(saved)
+  if not db.names.has(id) {
+    fail calls.not_found("That person no longer has an account.")
+  }
+
+  name = UserName.of(change.over(account.name_of(db, id)))
+    else fail calls.invalid("Enter a name of up to 100 characters.")
+  account.check_readable(name)
   db.names.put(id, name)
   name
 }

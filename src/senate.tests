@@ -3,7 +3,6 @@ import calls { Edit, ExportCall }
 import test_tabs { BrowserTab, css }
 import server/scenarios { Reply, TestClient, wait }
 import ../share/terms { Stance, Verdict }
-import ./account { UserName }
 import ./agenda
 import ./floor
 import ./minutes
@@ -96,7 +95,7 @@ pub fn Six.last_minutes(self, count: Int) -> List<Text> {
 }
 
 // The call with which an admin who sees the name `was` corrects it.
-pub fn correction(id: Str, was: UserName, now: UserName) -> ExportCall<UserName> {
+pub fn correction(id: Str, was: Text, now: Text) -> ExportCall<Text> {
   Server.people.correct_name(id, Edit.of(was, now))
 }
 

@@ -30,7 +30,7 @@ pub type State {
   pub names: store.Table<Text, UserName> = store.Table(),
   pub debates: store.Table<Text, Debate, store.InMemory, DebateIndexes> = store.Table(),  // by id
   // By debate, and then by user id: what people were called when it was adjourned.
-  pub final_names: store.Table<Text, Map<Text, Text>> = store.Table(),
+  pub final_names: store.Table<Text, Map<Text, UserName>> = store.Table(),
   // What was said, by debate and speaker. Only access.stet can look inside these.
   pub words: store.Table<(Text, Text), Private<SpeechText>> = store.Table(),
   pub minutes: store.Table<(Text, Int), Minute> = store.Table(),  // by debate and line
@@ -97,7 +97,7 @@ pub State is saved_state.Stored {
       was is none
         and debates.read(id, debate => debate.is_adjourned) == true
         and saved is some(called)
-        and called.all((person, name) => name == (before.names.get(person) else ""))
+        and called.all((person, name) => before.names.get(person) == name)
     })
 
     kept_final_names = tx.keeps_rule(

@@ -68,7 +68,7 @@ test "an adjourned debate keeps the names that it ended with" {
   expect broken_rule(after, each(misnamed, nameless), "admin") == rule
 }
 
-fn chair_called(name: Str) -> Map<Text, Text> { Map.of([name], it => ("chair", it)) }
+fn chair_called(name: UserName) -> Map<Text, UserName> { Map.of([name], it => ("chair", it)) }
 
 test "only a chair opens a debate, and none is removed" {
   rule = "only a chair opens a debate, and none is removed"

@@ -8,7 +8,7 @@ import ../../src/agenda { OpenDebate, Summary }
 import ./decision { decision_text, DecisionBadge }
 import ./layout { Shell }
 import ./open_dialog { OpenDialog }
-import ./turn_banner { headline, TurnIcon }
+import ./turn_banner { Headline, TurnIcon }
 
 view AgendaScreen() at "/" in Shell {
   live current = await Server.agenda.current()
@@ -57,7 +57,7 @@ view DebateCard(debate: OpenDebate) {
       "{summary.chair} presiding · {summary.speeches.with_noun("speech", "speeches")} · {debate.waiting} {listed}"
     </small>
     <p class="now awaiting-{debate.turn.awaiting.name}" class.yours={debate.turn.is_yours}>
-      <TurnIcon turn={debate.turn}/>{headline(debate.turn)}
+      <TurnIcon turn={debate.turn}/><span><Headline turn={debate.turn}/></span>
     </p>
   </li>
 }

@@ -4,7 +4,6 @@ import icons { Icon }
 import extra/data_table { DataTable }
 import widgets/dialog { Dialog }
 import widgets/menus { Menu, MenuItem }
-import ../../src/account { UserName }
 import ../../src/people { Person }
 import ../../src/roles { Role }
 import ./layout { Field, Shell }
@@ -86,7 +85,7 @@ view AccountItems(person: Person) {
 }
 
 view NameDialog(person: Person, on.close) {
-  var draft = Draft<UserName>.of(person.name)
+  var draft = Draft.of(person.name)
 
   <Dialog aria-label="Correct name" on.close={on.close()}>
     <form
@@ -98,7 +97,9 @@ view NameDialog(person: Person, on.close) {
       }
     >
       <hgroup><h2>"Correct name"</h2><p>{person.email}</p></hgroup>
-      <div><label>"Name" <input value={edit @draft} autocomplete="off" autofocus/></label></div>
+      <div>
+        <label>"Name" <input value={edit @draft} autocomplete="off" autofocus/></label>
+      </div>
       <p class="muted">
         "Adjourned debates, and minutes that are already written, keep the old name."
       </p>

@@ -1,4 +1,5 @@
 // How a vote's roll has divided, on an appeal or on a question.
+import ./layout { NameList }
 
 // Those who cast one kind of ballot, or none. `side` names their color in roll_call.css.
 pub data Bench { key side: Literal, label: Text, names: List<Text> }
@@ -18,7 +19,7 @@ pub view RollCall(benches: List<Bench>) {
         continue
       }
       <dt class="side-{bench.side}">"{bench.label} " <b>{bench.names.size}</b></dt>
-      <dd>{bench.names.join(", ")}</dd>
+      <dd><NameList names={bench.names}/></dd>
     }
   </dl>
 }

@@ -4,6 +4,7 @@ import icons { Icon }
 import widgets/dialog
 import ../../src/floor
 import ../../src/overview { Listed, Overview }
+import ./layout { NameList }
 import ./pile { is_voting }
 
 pub view SpeakingList(debate: Overview) {
@@ -45,7 +46,7 @@ pub view Unheard(debate: Overview) {
   if not debate.speaking_list.is_empty() {
     <section class="stack">
       <h2 class="eyebrow">"Not heard"</h2>
-      <p>{debate.speaking_list.map(senator => senator.name).join(", ")}</p>
+      <p><NameList names={debate.speaking_list.map(senator => senator.name)}/></p>
     </section>
   }
 }

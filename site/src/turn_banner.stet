@@ -8,7 +8,7 @@ pub view TurnBanner(turn: Turn) {
   <div class="turn awaiting-{turn.awaiting.name}" class.yours={turn.is_yours}>
     <TurnIcon turn={turn}/>
     <div>
-      <h2 role="status">{headline(turn)}</h2>
+      <h2 role="status"><Headline turn={turn}/></h2>
       <p><Detail turn={turn}/></p>
     </div>
     if turn.is_yours and turn.awaiting is :speech {
@@ -32,31 +32,45 @@ pub view TurnIcon(turn: Turn) {
   }
 }
 
-pub fn headline(turn: Turn) -> Text {
-  names = locale.list(turn.names)
+pub view Headline(turn: Turn) {
   match turn.awaiting {
     :speakers => "The floor is open"
     :speech if turn.is_yours => "You have the floor"
-    :speech => "{names} has the floor"
+    :speech => { <Awaited turn={turn}/> " has the floor" }
     :next_speaker => "The next speaker is no longer a senator"
     :new_chair if turn.is_yours => "Take the chair to rule on a point of order"
     :new_chair => "Another chair must take over to rule on a point of order"
     :ruling if turn.is_yours => "You must rule on a point of order"
-    :ruling => "{names} must rule on a point of order"
+    :ruling => { <Awaited turn={turn}/> " must rule on a point of order" }
     :votes if turn.names.is_empty() => "Nobody else can vote on the appeal"
-    :votes => call_to_vote(turn, "an appeal")
-    :closure_votes => call_to_vote(turn, "closing debate")
-    :motion_votes => call_to_vote(turn, "the motion")
+    :votes => <CallToVote turn={turn} subject="an appeal"/>
+    :closure_votes => <CallToVote turn={turn} subject="closing debate"/>
+    :motion_votes => <CallToVote turn={turn} subject="the motion"/>
     :adjournment => "The floor is closed"
     :nobody => "This debate is adjourned"
   }
 }
 
-fn call_to_vote(turn: Turn, subject: Str) -> Text {
-  if turn.is_yours { return "You must vote on {subject}" }
-  if turn.names.is_empty() { return "Nobody else can vote on {subject}" }
-  if turn.names.size > 3 { return "{turn.names.size} senators must vote on {subject}" }
-  "{locale.list(turn.names)} must vote on {subject}"
+view CallToVote(turn: Turn, subject: Str) {
+  if turn.is_yours {
+    "You must vote on {subject}"
+  } else if turn.names.is_empty() {
+    "Nobody else can vote on {subject}"
+  } else if turn.names.size > 3 {
+    "{turn.names.size} senators must vote on {subject}"
+  } else {
+    <Awaited turn={turn}/> " must vote on {subject}"
+  }
+}
+
+// As in "Ann, Bo, and Cy", with each name kept apart as it is in a NameList.
+view Awaited(turn: Turn) {
+  wording = locale.list(turn.names.map(_ => "*"))
+
+  for i, joiner in wording.split('*').list() key i {
+    {joiner}
+    if turn.names.get(i) is some(name) { <bdi>{name}</bdi> }
+  }
 }
 
 view Detail(turn: Turn) {
