@@ -10,6 +10,8 @@ pub fn is_readable(name: Str) -> Bool {
 
 // A saved name, or a line of the minutes that has one, as it's shown.
 pub fn without_direction_controls(text: Str) -> Text {
+  // A debate can show thousands of names, and each control's UTF-8 begins with one of these.
+  if not text.bytes.has(0xd8) and not text.bytes.has(0xe2) { return text }
   Text.from_chars(text.char_list().filter(c => not is_direction_control(c)))
 }
 

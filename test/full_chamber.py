@@ -2,7 +2,7 @@
 """Runs a large sitting on the built server. Sixty senators make the longest speech that's allowed,
 every speech is challenged at once, and every ruling is appealed to a vote. Then every senator moves
 to close debate, the last of them succeeds, and the motion is decided. Last, everyone's name is
-corrected to the longest that's allowed."""
+corrected to the longest that's allowed, and another debate is adjourned with those names."""
 import http.client
 import json
 import os
@@ -101,13 +101,14 @@ def hold_sitting():
     assert REASON not in str([overview, speeches])
     assert str(chair.call("record/speeches", id=debate)).count(REASON) >= 3 * SPEAKERS
     correct_names(chair, debate)
+    adjourn_with_names(chair, senators)
 
 
 def correct_names(admin, debate):
     minutes = admin.call("minutes/of_debate", id=debate)
     for person in admin.call("people/list"):
         # The server refuses these itself, whatever a form lets through.
-        for name, status in [("", 400), ("   ", 400), (NAME + "!", 400), (NAME, 200)]:
+        for name, status in [("", 400), ("   ", 400), (NAME + "!", 400), (NAME[1:] + "\u202e", 400), (NAME, 200)]:
             admin.call("people/correct_name", status, id=person["id"], change={"was": person["name"], "now": name})
 
     started = time.monotonic()
@@ -117,6 +118,20 @@ def correct_names(admin, debate):
     assert [voter["name"] for division in overview["finished_divisions"] for voter in division["roll"]] == [NAME] * 62 * 63
     assert "Person" not in str([overview, speeches])
     assert admin.call("minutes/of_debate", id=debate) == minutes
+
+
+def adjourn_with_names(admin, senators):
+    debate = admin.call("agenda/open", motion="Tea", background="", pace="week")
+    for senator in senators:
+        senator.call("floor/join_list", id=debate)
+    listed = admin.call("overview/of_debate", id=debate)["speaking_list"]
+    admin.call("floor/adjourn", id=debate, unheard=[senator["id"] for senator in listed])
+    for person in admin.call("people/list"):
+        admin.call("people/correct_name", id=person["id"], change={"was": NAME, "now": "Renamed"})
+
+    assert admin.call("overview/of_debate", id=debate)["speaking_list"] == listed
+    assert [senator["name"] for senator in listed] == [NAME] * len(senators)
+    assert [summary["chair"] for summary in admin.call("agenda/adjourned")] == [NAME]
 
 
 settings = {"ADMIN_EMAIL": "admin@example.com", "ADMIN_PASSWORD": PASSWORD, "SMTP": "log"}
