@@ -64,7 +64,7 @@ That needs Node 22.15 or later. Sign in at http://127.0.0.1:8081, invite some se
 - The list of speeches marks just the struck ones, and the summary counts them. The summary and the overview have the decision and its count.
 - The overview has an entry for each pending matter, the speaking list, and the count of each finished vote on closing debate or on the motion, all in their order. It says whether it's the reader's turn.
 - The other details that a reader is sent are only tested: what each pending matter says, who voted which way, the count of an open vote or of any appeal, the rulings under a speech, and the names of those who must act.
-- Nothing that's sent about an adjourned debate depends on what anyone is called now (src/finality.stet). The names that are saved for it leave out no chair, speaker, unheard senator, party to a ruling or voter. It's only tested that the first start after an upgrade saves the names of those that were already adjourned.
+- An adjourned debate's overview, speeches, minutes and summary don't depend on what anyone is called now (src/finality.stet). The names that are gathered at adjournment leave out nobody who appears in it. Three things are only tested: that all of those are then saved, that the list of adjourned debates is made from those summaries, and that the first start after an upgrade saves the names of debates that were already adjourned.
 - No reply to an observer, and no refusal, depends on a struck speech's words (src/privacy.stet). That covers the five queries about debates, but not timing. Only one function can read a speech's words, and it withholds them only from an observer, while the speech is struck. That each speech then reaches its readers with the right words is only tested.
 - The reasons given about a struck speech make no difference to the overview, the speeches or the minutes that an observer reads, to a debate's entry in the lists of debates, or to why an observer's act is refused. Three things are only tested: gathering those entries into the lists, that no reason is copied into the minutes as they're written, and that every other reason reaches every reader.
 
@@ -87,7 +87,7 @@ The tests compare both the procedure and the whole server with a plain model, as
 - src/access.stet says who may see what, src/turn.stet who must act, src/naming.stet what people are called, and src/pacing.stet how often. The queries are in agenda, overview, record and minutes.stet.
 - site/ is the page, which starts in site/src/app.stet. share/terms.stet has the rules of debate and the time limits.
 
-The page uses Stet's look, data tables, dialogs, menus, icons, avatars, relative times and drafts. Its drafts keep a speech, but not the reason for a point or an appeal, which shouldn't stay on the device after a sign-out. It leaves out extra/sortable, since nobody may reorder the speaking list, tabs, since the minutes have an address of their own to link to and print, and toasts, since each act's result stays on the screen.
+The page uses Stet's look, data tables, dialogs, menus, icons, avatars, relative times and drafts. Its drafts keep a speech, but not the reason for a point or an appeal, which shouldn't stay on the device after a sign-out. "Close the vote" asks in a dialog of its own, since the ready-made question can't follow late ballots or the pause. It leaves out extra/sortable, since nobody may reorder the speaking list, tabs, since the minutes have an address of their own to link to and print, and toasts, since each act's result stays on the screen.
 
 ## Putting it online
 Stet's pages are experimental, and `stet doc KNOWN.pages` lists their known bugs.

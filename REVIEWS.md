@@ -1,5 +1,7 @@
 # Reviews
 
+Bugs 1 to 5 below have since been fixed, and a corrected name no longer changes an adjourned debate. Bug 6 is still open.
+
 ## 2027-01-09, of dee2647
 
 I ran the built server, and drove it over HTTP and in Chromium, at desktop and phone sizes, on the real clock. I tried:

@@ -23,15 +23,15 @@ pub fn Names.of(self, person: Str) -> Text {
 }
 
 pub fn make_final(edit db: State, id: Str, debate: Debate) {
-  db.final_names.insert(id, present_names(db, debate.people()))
+  db.final_names.insert(id, present_names(db, debate))
 }
 
-fn present_names(db: State, people: [Text]) -> Map<Text, UserName> {
-  claim every person in people { result.get(person) == db.names.row(person) }
+fn present_names(db: State, debate: Debate) -> Map<Text, UserName> {
+  claim every person in debate.people() { result.get(person) == db.names.row(person) }
   claim every person, name in result { db.names.row(person) == name }
 
   var names = Map<Text, UserName>()
-  for person in people {
+  for person in debate.people() {
     if db.names.get(person) is some(name) { names[person] = name }
   }
 
