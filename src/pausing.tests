@@ -228,6 +228,18 @@ test "the question goes when its vote leaves the top, and doesn't come back for 
   })
 }
 
+test "an ignored press doesn't spoil a later answer to the question" {
+  set_time_limit(2m)
+  play(() => {
+    (six, tab, label) = one_press_away(:closing)
+    press(tab, label)
+    wait(3s)
+    tab.press_in(label, "enter")
+    tab.click("End the vote")
+    expect six.last_minutes(3)[0] == "Cleo closed the vote, as its time was up."
+  })
+}
+
 type Business = ruling | appeal | question | closing
 
 // Returns a screen that has just been opened, and the button on it that would do the business.
