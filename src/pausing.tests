@@ -126,14 +126,17 @@ test "whatever happens, the pile's buttons are unavailable just while its top is
       was_on_top = top_matter(model)
       if not model.accepts(who, act) { continue }
       is_own_ballot = who == viewer and act is :vote(_, _) | :vote_in_division(_, _, _)
-      if is_own_ballot or top_matter(model) != was_on_top { changed_at = Clock.now() }
+      was_shown = outline(tab)
       chamber.seats[who].send(chamber.call_for(who, act))
+      if is_own_ballot or top_matter(model) != was_on_top {
+        changed_at = when(() => outline(tab) != was_shown)
+      }
 
-      for gap in [200ms, 700ms, 900ms, 600ms][..1 + dice.below(4)] {
+      for gap in [0ms, 700ms, 1250ms, 100ms][..1 + dice.below(4)] {
         wait(gap)
         age = Clock.now() - changed_at
-        if age < 2s { expect tab.texts(css(".pile button:enabled")) == [] }
-        if age > 2200ms { expect tab.texts(css(".pile button:disabled")) == [] }
+        if age < 2s - 20ms { expect tab.texts(css(".pile button:enabled")) == [] }
+        if age > 2s + 20ms { expect tab.texts(css(".pile button:disabled")) == [] }
       }
 
       // The model's clock leaves out the short waits, which never add up to a time limit.
@@ -144,6 +147,8 @@ test "whatever happens, the pile's buttons are unavailable just while its top is
     }
   })
 }
+
+fn outline(tab: BrowserTab) -> (List<Text>, Int) { (pile_shown(tab), tab.count(css(".ballots"))) }
 
 fn top_matter(model: Model) -> Text {
   if model.pending().last() is some(point) { return "{model.cases[point - 1].stage.name} {point}" }
