@@ -40,6 +40,13 @@ pub fn apply(debate: Debate, actor: Actor, act: Act, now: Moment) -> Debate {
       and every voter, _ in appeal.roll { voters.has(voter) }
   }
 
+  claim if succeeds
+      and act is :vote_in_division(_, _, voters) | :close_division(_, voters)
+      and (Change { was: debate, next: result, actor, now }).new_division() is some(division) {
+    (every voter in voters { division.roll.has(voter) })
+      and every voter, _ in division.roll { voters.has(voter) }
+  }
+
   if in_order.refusal(debate, actor, act, now) is some(refusal) { fail refusal }
 
   var next = copy debate

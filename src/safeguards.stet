@@ -365,7 +365,7 @@ pub fn shows_an_act(was: Debate, next: Debate) -> Bool {
 fn Change.new_matter(self) -> read Matter? { @next.pile.get(@was.pile.size) }
 
 // A division is new if it's on top of a taller pile, or in the place of one that has just finished.
-fn Change.new_division(self) -> Division? {
+pub fn Change.new_division(self) -> Division? {
   has_finished_one = @next.finished_divisions.size > @was.finished_divisions.size
   place = if has_finished_one { @was.pile.size - 1 } else { @was.pile.size }
   if @next.pile.get(place) is some(:division(division)) { division } else { none }
