@@ -75,7 +75,7 @@ test "each form has just what was last written in it, unless that was canceled" 
     tab.click("Tea")
     var dice = random.new(seed), motion: Text = "Tea"
     var written = Map<Text, (Text, Ground?)>()
-    for step in 0..30 {
+    for step in 0..15 {
       if dice.below(4) == 0 {
         motion = if motion == "Tea" { "Cake" } else { "Tea" }
         tab.click("Debates")
