@@ -9,19 +9,18 @@ import ./minutes
 import ./people { id_of }
 import ./reset
 import ./senate {
-  after_ruling, catch_up, correction, headline, roll_call, seat, Senate, Six, six_in_session,
-  speaking_list,
+  after_ruling, catch_up, correction, headline, in_session, roll_call, seat, Senate, speaking_list,
 }
 
 with scenarios, test_tabs
 
 test "a name is corrected during a vote, and nobody gets another ballot" {
   play(() => {
-    (six, admin) = (six_in_session(), signed_in("admin"))
-    Six { debate, chair, ann, ed, flo, .. } = six
+    (senate, admin) = (in_session(), signed_in("admin"))
+    Senate { debate, chair, ann, ed, flo, .. } = senate
     ed.send(Server.floor.move_closure(debate))
-    six.vote(1, :in_favor, [ann])
-    (tab, deadline) = (chair.watch(debate), six.overview().turn.deadline)
+    senate.vote(1, :in_favor, [ann])
+    (tab, deadline) = (chair.watch(debate), senate.overview().turn.deadline)
     wait(1m)
     _ = admin.send(correction(ann.id, "Ann", "Anne"))
     _ = admin.send(correction(flo.id, "Flo", "Florence"))
@@ -29,25 +28,25 @@ test "a name is corrected during a vote, and nobody gets another ballot" {
     expect roll_call(tab)
       == ["For 1", "Anne", "Against 0", "", "Yet to vote 5", "Bo, Cy, Di, Ed, Florence"]
     expect tab.is_visible("1 of 6 voted. The quorum is 4, abstentions included.")
-    expect six.overview().turn.deadline == deadline
+    expect senate.overview().turn.deadline == deadline
 
     ballot = Server.floor.vote_in_division(debate, 1, :in_favor)
     expect ann.refusal(ballot) == "You've already cast your ballot in this vote."
     flo.send(ballot)
-    expect six.last_minutes(2)
+    expect senate.last_minutes(2)
       == ["Ann voted for closing debate.", "Florence voted for closing debate."]
   })
 }
 
 test "a new name brings no second speech, point or move to close debate" {
   play(() => {
-    six = six_in_session()
-    Six { debate, chair, ann, bo, cy, di, .. } = six
+    senate = in_session()
+    Senate { debate, chair, ann, bo, cy, di, .. } = senate
     point = Server.floor.raise_point(debate, ann.id, :decorum, "Sorry.")
     ann.send(point)
     chair.send(Server.floor.rule(debate, 1, :overruled, "No need."))
     ann.send(Server.floor.move_closure(debate))
-    six.vote(1, :against, [bo, cy, di])
+    senate.vote(1, :against, [bo, cy, di])
 
     again = [Server.floor.join_list(debate), point, Server.floor.move_closure(debate)]
     refusals = again.map(call => ann.refusal(call))
@@ -59,7 +58,7 @@ test "a new name brings no second speech, point or move to close debate" {
 
 test "only an admin can correct a name, even one's own" {
   play(() => {
-    Six { chair, ann, bo, .. } = six_in_session()
+    Senate { chair, ann, bo, .. } = in_session()
     (olga, admin) = (seat("Olga", :observer), signed_in("admin"))
     before = admin.send(Server.people.list())
     for (person, name) in [(chair, "Cleo"), (bo, "Bo"), (olga, "Olga")] {
@@ -105,7 +104,7 @@ test "someone with no account can't be given a name" {
 
 test "of two senators with one name, only the first on the list is told to speak" {
   play(() => {
-    Six { debate, chair, bo, cy, .. } = six_in_session()
+    Senate { debate, chair, bo, cy, .. } = in_session()
     [watching, first, second] = [chair, bo, cy].map(it => it.watch(debate)) else never
     _ = signed_in("admin").send(correction(cy.id, "Cy", "Bo"))
     catch_up()
@@ -132,7 +131,8 @@ test "no old name is left in the speeches, the pile or the form for an appeal" {
       == ["Si says that Hanna's speech broke a rule: Decorum", "Pat sustained the point"]
     tab.type("Why is the ruling wrong?", "She named nobody.")
     tab.click("Put it to a vote")
-    expect tab.texts(css(".speech h3")) == ["Hanna"] and roll_call(tab).has("Hanna, Bo, Si, Di")
+    expect tab.texts(css(".speech h3")) == ["Hanna"]
+      and roll_call(tab).has("Hanna, Bo, Si, Di, Ed, Flo")
     for was in ["Cleo", "Ann", "Cy"] { expect not tab.screen().contains(was) }
   })
 }
@@ -155,16 +155,16 @@ test "the list of open debates follows a correction, and an adjourned debate doe
 test "an adjourned debate keeps each name as it stood at adjournment" {
   set_time_limit(2m)
   play(() => {
-    (six, admin) = (six_in_session(), signed_in("admin"))
-    Six { debate, chair, ann, bo, cy, di, ed, flo } = six
+    (senate, admin) = (in_session(), signed_in("admin"))
+    Senate { debate, chair, ann, bo, cy, di, ed, flo } = senate
     cy.send(Server.floor.raise_point(debate, ann.id, :decorum, "Rude."))
     chair.send(Server.floor.rule(debate, 1, :overruled, "It wasn't."))
     cy.send(Server.floor.appeal(debate, 1, "It was."))
     for voter in [ann, bo, ed] { voter.send(Server.floor.vote(debate, 1, :uphold)) }
     ed.send(Server.floor.move_closure(debate))
-    six.vote(1, :in_favor, [ann, bo, ed, flo])
-    six.vote(2, :in_favor, [ann, di, ed, flo])
-    six.vote(2, :against, [bo, cy])
+    senate.vote(1, :in_favor, [ann, bo, ed, flo])
+    senate.vote(2, :in_favor, [ann, di, ed, flo])
+    senate.vote(2, :against, [bo, cy])
     wait(3m)
     chair.send(Server.floor.adjourn(debate, [bo.id, di.id, cy.id]))
     tea = chair.send(Server.agenda.open("Tea", "", :meeting))
@@ -206,10 +206,10 @@ test "an adjourned debate keeps each name as it stood at adjournment" {
 
 test "a corrected name reaches every open screen, and the next line of the minutes" {
   play(() => {
-    six = six_in_session()
-    Six { debate, chair, bo, di, .. } = six
+    senate = in_session()
+    Senate { debate, chair, bo, di, .. } = senate
     (cleos, hers, office) = (chair.watch(debate), di.watch(debate), people_screen())
-    (deadline, written) = (six.overview().turn.deadline, six.last_minutes(6))
+    (deadline, written) = (senate.overview().turn.deadline, senate.last_minutes(6))
     wait(1m)
     open_form(office, "di")
     expect office.value("Name") == "Di"
@@ -219,18 +219,18 @@ test "a corrected name reaches every open screen, and the next line of the minut
 
     catch_up()
     expect speaking_list(cleos) == ["Bo", "Diana", "Cy"]
-    expect six.overview().turn.deadline == deadline
+    expect senate.overview().turn.deadline == deadline
     expect header(hers) == "Diana senator"
     bo.send(Server.floor.speak(debate, "I walk."))
     di.send(Server.floor.speak(debate, "I cycle."))
     expect written.has("Di joined the speaking list.")
-    expect six.last_minutes(8) == written + ["Bo spoke.", "Diana spoke."]
+    expect senate.last_minutes(8) == written + ["Bo spoke.", "Diana spoke."]
   })
 }
 
 test "the first admin corrects their own name for good, and can change nothing else of theirs" {
   play(() => {
-    (_, admin, office) = (six_in_session(), signed_in("admin"), people_screen())
+    (_, admin, office) = (in_session(), signed_in("admin"), people_screen())
     office.click("Change admin@example.com")
     expect office.texts(css("[role=menuitem]")) == ["Correct name"]
     office.click("Correct name")
@@ -278,7 +278,7 @@ test "the form refuses a name that's blank or too long" {
 
 test "a name of 100 characters, or one that looks like markup, is shown as it was typed" {
   play(() => {
-    (Six { debate, chair, .. }, office) = (six_in_session(), people_screen())
+    (Senate { debate, chair, .. }, office) = (in_session(), people_screen())
     name = each("B".repeat(100), "é".repeat(100), "<b>Bo</b>")
     open_form(office, "bo")
     save(office, name)
@@ -291,7 +291,7 @@ test "a name of 100 characters, or one that looks like markup, is shown as it wa
 test "a name of 100 characters fits every screen, and leaves the buttons in sight" {
   set_time_limit(2m)
   play(() => {
-    (Six { debate, bo, ed, .. }, admin) = (six_in_session(), signed_in("admin"))
+    (Senate { debate, bo, ed, .. }, admin) = (in_session(), signed_in("admin"))
     admin.send(Server.floor.adjourn(admin.send(Server.agenda.open("Tea", "", :meeting)), []))
     for (id, name) in [(bo.id, "Bo"), (id_of(admin, "admin"), "Admin")] {
       _ = admin.send(correction(id, name, "W".repeat(100)))

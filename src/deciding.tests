@@ -6,7 +6,7 @@ import ./agenda
 import ./floor
 import ./main { play }
 import ./people
-import ./senate { question_put, seat, Six }
+import ./senate { question_put, seat, Senate }
 
 with scenarios
 
@@ -17,16 +17,16 @@ const is_decided = "The motion has been decided, so the floor is closed."
 
 test "the vote on the motion waits for its whole roll, and its decision closes the floor" {
   play(() => {
-    six = question_put()
-    Six { debate, chair, ann, bo, cy, di, ed, flo } = six
-    six.vote(1, :in_favor, [ann, bo, cy, di])
-    expect six.overview().turn.names == ["Ed", "Flo"]
+    senate = question_put()
+    Senate { debate, chair, ann, bo, cy, di, ed, flo } = senate
+    senate.vote(1, :in_favor, [ann, bo, cy, di])
+    expect senate.overview().turn.names == ["Ed", "Flo"]
     expect ann.refusal(Server.floor.vote_in_division(debate, 1, :against))
       == "You've already cast your ballot in this vote."
 
-    six.vote(1, :against, [ed])
-    six.vote(1, :abstain, [flo])
-    expect six.last_minutes(8) == [
+    senate.vote(1, :against, [ed])
+    senate.vote(1, :abstain, [flo])
+    expect senate.last_minutes(8) == [
       "Cleo put the question.",
       "Ann voted for the motion.",
       "Bo voted for the motion.",
@@ -44,10 +44,10 @@ test "the vote on the motion waits for its whole roll, and its decision closes t
 
 test "without a quorum nothing is decided, and a later vote starts afresh" {
   play(() => {
-    six = question_put()
-    Six { debate, chair, ann, bo, cy, di, ed, .. } = six
-    six.vote(1, :in_favor, [ann, bo])
-    six.vote(1, :against, [cy])
+    senate = question_put()
+    Senate { debate, chair, ann, bo, cy, di, ed, .. } = senate
+    senate.vote(1, :in_favor, [ann, bo])
+    senate.vote(1, :against, [cy])
     wait(179s)
     expect chair.refusal(Server.floor.adjourn(debate, [])).starts_with("The debate is suspended.")
     for closer in [chair, di] {
@@ -56,7 +56,7 @@ test "without a quorum nothing is decided, and a later vote starts afresh" {
 
     wait(1s)
     di.send(Server.floor.close_division(debate, 1))
-    expect six.last_minutes(3) == [
+    expect senate.last_minutes(3) == [
       "Di closed the vote, as its time was up.",
       "The motion wasn't decided for want of a quorum: 3 voted, and 4 were needed. The count was 2 to 1.",
       "The debate resumed.",
@@ -64,7 +64,7 @@ test "without a quorum nothing is decided, and a later vote starts afresh" {
 
     chair.send(Server.floor.put_question(debate))
     expect ed.refusal(Server.floor.vote_in_division(debate, 1, :in_favor)) == not_on_top
-    expect six.overview().turn.names == ["Ann", "Bo", "Cy", "Di", "Ed", "Flo"]
+    expect senate.overview().turn.names == ["Ann", "Bo", "Cy", "Di", "Ed", "Flo"]
     wait(3m)
     expect ed.refusal(Server.floor.close_division(debate, 1)) == not_on_top
   })
@@ -72,32 +72,32 @@ test "without a quorum nothing is decided, and a later vote starts afresh" {
 
 test "a late ballot counts, an abstention makes the quorum, and a tie loses" {
   play(() => {
-    six = question_put()
+    senate = question_put()
     (stance, outcome) = each(
       (Stance.abstain, "The motion was carried, 2 to 1, with 1 abstaining."),
       (Stance.against, "The motion was lost, 2 to 2."),
     )
-    six.vote(1, :in_favor, [six.ann, six.bo])
-    six.vote(1, :against, [six.cy])
+    senate.vote(1, :in_favor, [senate.ann, senate.bo])
+    senate.vote(1, :against, [senate.cy])
     wait(4m)
-    six.vote(1, stance, [six.di])
-    six.di.send(Server.floor.close_division(six.debate, 1))
-    expect six.last_minutes(1) == [outcome]
+    senate.vote(1, stance, [senate.di])
+    senate.di.send(Server.floor.close_division(senate.debate, 1))
+    expect senate.last_minutes(1) == [outcome]
   })
 }
 
 test "if everyone abstains, the motion is lost" {
   play(() => {
-    six = question_put()
-    six.vote(1, :abstain, [six.ann, six.bo, six.cy, six.di, six.ed, six.flo])
-    expect six.last_minutes(1) == ["The motion was lost, 0 to 0, with 6 abstaining."]
+    senate = question_put()
+    senate.vote(1, :abstain, [senate.ann, senate.bo, senate.cy, senate.di, senate.ed, senate.flo])
+    expect senate.last_minutes(1) == ["The motion was lost, 0 to 0, with 6 abstaining."]
   })
 }
 
 test "the roll and the quorum are fixed when the vote opens" {
   play(() => {
-    six = question_put()
-    Six { debate, chair, ann, bo, cy, di, ed, flo } = six
+    senate = question_put()
+    Senate { debate, chair, ann, bo, cy, di, ed, flo } = senate
     (gus, admin) = (seat("Gus", :senator), signed_in("admin"))
     for senator in [ed, flo] { admin.send(Server.people.set_disabled(senator.id, true)) }
 
@@ -107,14 +107,15 @@ test "the roll and the quorum are fixed when the vote opens" {
       expect outsider.refusal(voting) == "Only a senator can do that."
     }
 
-    expect six.overview().pile[0].matter is :division(shown) and shown.tally.quorum() == 4
-    six.vote(1, :in_favor, [ann, bo])
-    six.vote(1, :against, [cy])
-    six.vote(1, :abstain, [di])
-    expect six.overview().turn.awaiting is :motion_votes and six.overview().turn.names.is_empty()
+    expect senate.overview().pile[0].matter is :division(shown) and shown.tally.quorum() == 4
+    senate.vote(1, :in_favor, [ann, bo])
+    senate.vote(1, :against, [cy])
+    senate.vote(1, :abstain, [di])
+    expect senate.overview().turn.awaiting is :motion_votes
+      and senate.overview().turn.names.is_empty()
     wait(3m)
     ann.send(Server.floor.close_division(debate, 1))
-    expect six.last_minutes(1) == ["The motion was carried, 2 to 1, with 1 abstaining."]
+    expect senate.last_minutes(1) == ["The motion was carried, 2 to 1, with 1 abstaining."]
   })
 }
 

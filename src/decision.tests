@@ -4,7 +4,7 @@ import server/scenarios { kill, start, wait }
 import ../share/terms { Stance }
 import ./floor
 import ./main { play }
-import ./senate { catch_up, debate_closed, headline, pile_shown, question_put, seat, Six }
+import ./senate { catch_up, debate_closed, headline, pile_shown, question_put, seat, Senate }
 
 with scenarios, test_tabs
 
@@ -15,21 +15,21 @@ test "the debate and both lists of debates give the decision and its count, to a
       (Stance.in_favor, "Carried, 4 to 1, with 1 abstaining"),
       (Stance.against, "Lost, 2 to 3, with 1 abstaining"),
     )
-    six = question_put()
+    senate = question_put()
     olga = seat("Olga", :observer)
-    (tab, agenda) = (olga.watch(six.debate), olga.client.open_tab("/"))
-    six.vote(1, :in_favor, [six.ann, six.bo])
-    six.vote(1, stance, [six.cy, six.di])
-    six.vote(1, :against, [six.ed])
+    (tab, agenda) = (olga.watch(senate.debate), olga.client.open_tab("/"))
+    senate.vote(1, :in_favor, [senate.ann, senate.bo])
+    senate.vote(1, stance, [senate.cy, senate.di])
+    senate.vote(1, :against, [senate.ed])
     catch_up()
     expect tab.count(css(".decision")) == 0 and agenda.count(css(".badge")) == 0
 
-    six.vote(1, :abstain, [six.flo])
+    senate.vote(1, :abstain, [senate.flo])
     catch_up()
     expect tab.texts(css(".decision")) == [decision]
     expect agenda.texts(css(".debate-card .badge")) == [decision]
 
-    bench = six.chair.watch(six.debate)
+    bench = senate.chair.watch(senate.debate)
     expect not bench.is_visible("Put the question")
     bench.click("Adjourn")
     expect bench.is_visible("The debate can't be reopened.")
@@ -43,9 +43,9 @@ test "the debate and both lists of debates give the decision and its count, to a
 test "a decision leaves the list unheard, and outlasts a strike, adjournment and a restart" {
   set_time_limit(2m)
   play(() => {
-    six = debate_closed()
-    Six { debate, chair, ann, bo, cy, di, ed, flo } = six
-    six.vote(2, :in_favor, [ann, bo, cy, di, ed, flo])
+    senate = debate_closed()
+    Senate { debate, chair, ann, bo, cy, di, ed, flo } = senate
+    senate.vote(2, :in_favor, [ann, bo, cy, di, ed, flo])
     tab = bo.watch(debate)
     expect tab.is_visible("Not heard") and tab.is_visible("Bo, Di, Cy") and pile_shown(tab) == []
     expect headline(tab) == "The floor is closed" and tab.title() == "Fund the night bus"
@@ -66,7 +66,7 @@ test "a decision leaves the list unheard, and outlasts a strike, adjournment and
     catch_up()
     expect pile_shown(tab) == ["Point of order 1: Now"]
     chair.send(Server.floor.rule(debate, 1, :sustained, "It was."))
-    expect six.last_minutes(2) == ["Cleo sustained point 1.", "Ann's speech was struck."]
+    expect senate.last_minutes(2) == ["Cleo sustained point 1.", "Ann's speech was struck."]
 
     wait(3m)
     chair.send(Server.floor.adjourn(debate, [bo.id, di.id, cy.id]))

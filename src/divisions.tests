@@ -8,8 +8,8 @@ import ./floor
 import ./main { play }
 import ./people
 import ./senate {
-  catch_up, closure_in_doubt, headline, pile_shown, question_put, roll_call, seat, Six,
-  six_in_session, speaking_list,
+  catch_up, closure_in_doubt, headline, in_session, pile_shown, question_put, roll_call, seat,
+  Senate, speaking_list,
 }
 
 with scenarios, test_tabs
@@ -55,16 +55,16 @@ test "the chair reads one reason at a time why the question can't be put, and th
 test "the pile shows a closure's count, its quorum, what it takes and who must still vote" {
   set_time_limit(2m)
   play(() => {
-    six = six_in_session()
-    Six { debate, ann, bo, cy, di, ed, flo, .. } = six
+    senate = in_session()
+    Senate { debate, ann, bo, cy, di, ed, flo, .. } = senate
     (tab, gallery) = (ed.watch(debate), seat("Olga", :observer).watch(debate))
     tab.click("Move to close debate")
     tab.click("Move it")
     expect headline(tab) == "You must vote on closing debate"
     expect tab.title() == "Your turn · Fund the night bus"
     tab.click("For closing debate")
-    six.vote(1, :in_favor, [ann, flo])
-    six.vote(1, :against, [bo, cy])
+    senate.vote(1, :in_favor, [ann, flo])
+    senate.vote(1, :against, [bo, cy])
     catch_up()
     for screen in [tab, gallery] {
       expect headline(screen) == "Di must vote on closing debate"
@@ -94,13 +94,14 @@ test "the pile shows a closure's count, its quorum, what it takes and who must s
 
 test "a late vote on the motion is closed from the pile, and keeps who didn't vote" {
   play(() => {
-    six = question_put()
-    tab = six.di.watch(six.debate)
+    senate = question_put()
+    tab = senate.di.watch(senate.debate)
     expect headline(tab) == "You must vote on the motion" and not tab.is_visible("Close the vote")
-    expect six.ed.client.open_tab("/").texts(css(".now.yours")) == ["You must vote on the motion"]
+    expect senate.ed.client.open_tab("/").texts(css(".now.yours"))
+      == ["You must vote on the motion"]
     expect tab.is_visible("To carry, it needs more For than Against. A tie loses.")
-    six.vote(1, :in_favor, [six.ann, six.bo])
-    six.cy.watch(six.debate).click("Against the motion")
+    senate.vote(1, :in_favor, [senate.ann, senate.bo])
+    senate.cy.watch(senate.debate).click("Against the motion")
     wait(3m + 5s)
     tab.click("Abstain on the motion")
     tab.click("Close the vote")
@@ -114,13 +115,13 @@ test "a late vote on the motion is closed from the pile, and keeps who didn't vo
 
 test "a ballot on closing debate that arrives late is refused, and isn't cast on the motion" {
   play(() => {
-    six = six_in_session()
-    six.ed.send(Server.floor.move_closure(six.debate))
-    six.vote(1, :in_favor, [six.ann, six.bo, six.cy])
-    tab = six.flo.watch(six.debate)
+    senate = in_session()
+    senate.ed.send(Server.floor.move_closure(senate.debate))
+    senate.vote(1, :in_favor, [senate.ann, senate.bo, senate.cy])
+    tab = senate.flo.watch(senate.debate)
     tab.set_network(:late_request(2s))
     tab.click("For closing debate")
-    six.vote(1, :in_favor, [six.di])
+    senate.vote(1, :in_favor, [senate.di])
     tab.set_network(:ok)
     catch_up()
     expect tab.screen().contains(not_on_top) and headline(tab) == "You must vote on the motion"
@@ -130,8 +131,8 @@ test "a ballot on closing debate that arrives late is refused, and isn't cast on
 
 test "the ballot that closes debate isn't cast again on the motion if its reply is lost" {
   play(() => {
-    six = closure_in_doubt()
-    tab = six.di.watch(six.debate)
+    senate = closure_in_doubt()
+    tab = senate.di.watch(senate.debate)
     tab.set_network(each(:lost_request(1), :lost_reply(1), :repeat(5s)))
     tab.click("For closing debate")
     wait(45s)
@@ -143,7 +144,7 @@ test "the ballot that closes debate isn't cast again on the motion if its reply 
 
 test "a vote lies under a point that has the same number, and offers no ballot meanwhile" {
   play(() => {
-    Six { debate, chair, ann, cy, di, .. } = closure_in_doubt()
+    Senate { debate, chair, ann, cy, di, .. } = closure_in_doubt()
     cy.send(Server.floor.raise_point(debate, ann.id, :decorum, "Rude."))
     (tab, bench) = (di.watch(debate), chair.watch(debate))
     expect pile_shown(tab) == [

@@ -10,7 +10,7 @@ import ./people
 import ./record
 import ./senate {
   after_ruling, closure_in_doubt, correction, in_session, pile_shown, question_put, Seat, seat,
-  Senate, Six, six_in_session,
+  Senate,
 }
 import ./agenda
 
@@ -46,7 +46,7 @@ test "a late speech counts until the chair passes over its speaker" {
 
 test "a speech can still be challenged if the chair tries to adjourn a second later" {
   play(() => {
-    Senate { debate, chair, ann, bo, cy, di } = in_session()
+    Senate { debate, chair, ann, bo, cy, di, .. } = in_session()
     wait(1s)
     expect chair.refusal(Server.floor.adjourn(debate, [bo.id, di.id, cy.id]))
       == "The debate can't be adjourned until one time limit after its latest speech."
@@ -67,13 +67,14 @@ test "an appeal's voters are the senators who could sign in when it was made" {
   play(() => {
     Senate { debate, ann, bo, di, .. } = after_ruling(:sustained)
     admin = signed_in("admin")
-    admin.send(Server.people.invite("Ed", "ed@example.com", :senator))
+    admin.send(Server.people.invite("Gus", "gus@example.com", :senator))
     admin.send(Server.people.set_disabled(di.id, true))
     ann.send(Server.floor.appeal(debate, 1, "I named nobody."))
-    expect ann.send(Server.overview.of_debate(debate)).turn.names == ["Ann", "Bo", "Cy"]
+    expect ann.send(Server.overview.of_debate(debate)).turn.names
+      == ["Ann", "Bo", "Cy", "Ed", "Flo"]
 
     voting = Server.floor.vote(debate, 1, :uphold)
-    expect seat("Flo", :senator).refusal(voting).starts_with("Only those who were senators")
+    expect seat("Hal", :senator).refusal(voting).starts_with("Only those who were senators")
     admin.send(Server.people.set_role(bo.id, :observer))
     expect bo.refusal(voting) == "Only a senator can do that."
   })
@@ -98,13 +99,13 @@ test "a speech that races a point of order is either before it or refused" {
   })
 }
 
-test "when four senators appeal and vote at once, there's one appeal, and it ends at three votes" {
+test "when six senators appeal and vote at once, there's one appeal, and it ends at four votes" {
   play(() => {
-    Senate { debate, ann, bo, cy, di, .. } = after_ruling(:sustained)
-    senators = [ann, bo, cy, di]
+    Senate { debate, ann, bo, cy, di, ed, flo, .. } = after_ruling(:sustained)
+    senators = [ann, bo, cy, di, ed, flo]
     simulate(only: [], () => {
       expect accepted_at_once(senators, Server.floor.appeal(debate, 1, "Unfair.")) == 1
-      expect accepted_at_once(senators, Server.floor.vote(debate, 1, :overturn)) == 3
+      expect accepted_at_once(senators, Server.floor.vote(debate, 1, :overturn)) == 4
     })
 
     expect not ann.send(Server.record.speeches(debate))[0].is_struck
@@ -132,8 +133,8 @@ test "of an adjournment and a point of order that race, just one is accepted" {
 
 test "when six senators move and vote at once, there's one closure, and no ballot spills over" {
   play(() => {
-    six = six_in_session()
-    Six { debate, ann, bo, cy, di, ed, flo, .. } = six
+    senate = in_session()
+    Senate { debate, ann, bo, cy, di, ed, flo, .. } = senate
     senators = [ann, bo, cy, di, ed, flo]
     simulate(only: [], () => {
       expect accepted_at_once(senators, Server.floor.move_closure(debate)) == 1
@@ -141,7 +142,7 @@ test "when six senators move and vote at once, there's one closure, and no ballo
       expect accepted_at_once(senators, Server.floor.vote_in_division(debate, 2, :against)) == 6
     })
 
-    expect six.overview().finished_divisions.map(it => it.tally.score()) == ["4 to 0", "0 to 6"]
+    expect senate.overview().finished_divisions.map(it => it.tally.score()) == ["4 to 0", "0 to 6"]
   })
 }
 
@@ -163,9 +164,9 @@ test "of putting the question and joining the list, just one is accepted" {
 
 test "a ballot that races the closing of its vote is either counted or refused" {
   play(() => {
-    six = question_put()
-    Six { debate, chair, ann, bo, cy, di, .. } = six
-    six.vote(1, :in_favor, [ann, bo, cy])
+    senate = question_put()
+    Senate { debate, chair, ann, bo, cy, di, .. } = senate
+    senate.vote(1, :in_favor, [ann, bo, cy])
     wait(3m)
     statuses = simulate(only: [], () => tasks.map_index(2, i => match i {
       0 => di.client.post_call(Server.floor.vote_in_division(debate, 1, :against)).status()
@@ -173,23 +174,24 @@ test "a ballot that races the closing of its vote is either counted or refused" 
     }))
 
     expect statuses[0] is 200 | 403 and statuses[1] == 200
-    expect six.overview().decision?.score()
+    expect senate.overview().decision?.score()
       == if statuses[0] == 200 { some("3 to 1") } else { none }
   })
 }
 
 test "when two admins correct a senator's name as she votes twice, one of each is accepted" {
   play(() => {
-    six = question_put()
-    (ann, admins) = (six.ann, [signed_in("admin"), seat("Dev", :admin).client])
+    senate = question_put()
+    (ann, admins) = (senate.ann, [signed_in("admin"), seat("Dev", :admin).client])
     names = ["Anne", "Anna"]
     statuses = simulate(only: [], () => tasks.map_index(4, i => match i {
       0 | 1 => admins[i].post_call(correction(ann.id, "Ann", names[i])).status()
-      else => ann.client.post_call(Server.floor.vote_in_division(six.debate, 1, :against)).status()
+      else =>
+        ann.client.post_call(Server.floor.vote_in_division(senate.debate, 1, :against)).status()
     }))
 
     expect statuses[..2].sorted() == [200, 400] and statuses[2..].sorted() == [200, 403]
-    :division(vote) = six.overview().pile[0].matter else panic("no vote")
+    :division(vote) = senate.overview().pile[0].matter else panic("no vote")
     expect vote.roll.filter(voter => voter.stance is not none).map(voter => voter.name)
       == [if statuses[0] == 200 { "Anne" } else { "Anna" }]
   })
@@ -205,9 +207,9 @@ fn accepted_at_once(senators: [Seat], call: ExportCall<()>) -> Int {
 
 test "the pile, its votes and the speaking list survive a restart" {
   play(() => {
-    Senate { debate, ann, bo, cy, .. } = after_ruling(:sustained)
+    Senate { debate, ann, bo, cy, di, .. } = after_ruling(:sustained)
     ann.send(Server.floor.appeal(debate, 1, "I named nobody."))
-    cy.send(Server.floor.vote(debate, 1, :uphold))
+    for voter in [cy, di] { voter.send(Server.floor.vote(debate, 1, :uphold)) }
     before = bo.send(Server.overview.of_debate(debate))
     kill()
     start([])
@@ -231,12 +233,12 @@ test "a speech is saved whole and once, even if the server crashes or its disk f
 
 test "closing debate opens one vote on the motion, even if the server crashes or its disk fails" {
   play(() => {
-    six = closure_in_doubt()
-    retrying = six.di.client.with_header("idempotency-key", "ballot")
-    ballot = Server.floor.vote_in_division(six.debate, 1, :in_favor)
+    senate = closure_in_doubt()
+    retrying = senate.di.client.with_header("idempotency-key", "ballot")
+    ballot = Server.floor.vote_in_division(senate.debate, 1, :in_favor)
     _ = simulate(() => retrying.post_call(ballot))
     retrying.send(ballot)
-    shown = six.overview()
+    shown = senate.overview()
     expect shown.finished_divisions.size == 1 and shown.pile.map(it => it.number) == [2]
     expect shown.turn.names.size == 6
   })

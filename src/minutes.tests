@@ -8,14 +8,14 @@ with scenarios, test_tabs
 
 test "the minutes follow the business up the pile and back down" {
   play(() => {
-    Senate { debate, chair, ann, bo, cy, di } = after_ruling(:sustained)
+    Senate { debate, chair, ann, bo, cy, di, ed, .. } = after_ruling(:sustained)
     bo.send(Server.floor.speak(debate, "I walk."))
     ann.send(Server.floor.appeal(debate, 1, "I named nobody."))
     ann.send(Server.floor.vote(debate, 1, :overturn))
     di.send(Server.floor.raise_point(debate, bo.id, :relevance, "So what?"))
     chair.send(Server.floor.rule(debate, 2, :overruled, "It's relevant."))
     cy.send(Server.floor.vote(debate, 1, :abstain))
-    bo.send(Server.floor.vote(debate, 1, :overturn))
+    for voter in [bo, ed] { voter.send(Server.floor.vote(debate, 1, :overturn)) }
     wait(24h)
     chair.send(Server.floor.pass_over(debate, di.id))
     cy.send(Server.floor.leave_list(debate))
@@ -40,7 +40,8 @@ test "the minutes follow the business up the pile and back down" {
       "The vote on point 1 resumed.",
       "Cy abstained.",
       "Bo voted to overturn.",
-      "The chamber overturned the ruling, 2 to 0.",
+      "Ed voted to overturn.",
+      "The chamber overturned the ruling, 3 to 0.",
       "Ann's speech was restored.",
       "The floor returned to Di.",
       "Cleo passed over Di, whose time was up.",
@@ -49,15 +50,15 @@ test "the minutes follow the business up the pile and back down" {
     ]
 
     // "Ann spoke" is the list's seventh row, since its first is the date.
-    depths = List.filled_by(17, i => tab.count(css(".minutes li:nth-child({i + 7}) .level")))
-    expect depths == [0, 1, 1, 1, 0, 0, 2, 2, 3, 3, 3, 2, 2, 2, 2, 2, 0]
+    depths = List.filled_by(18, i => tab.count(css(".minutes li:nth-child({i + 7}) .level")))
+    expect depths == [0, 1, 1, 1, 0, 0, 2, 2, 3, 3, 3, 2, 2, 2, 2, 2, 2, 0]
     expect tab.texts(css(".day")) == ["March 1, 2027", "March 2, 2027"]
   })
 }
 
 test "an appeal that's upheld above another point is recorded against its own speech" {
   play(() => {
-    Senate { debate, chair, ann, bo, cy, .. } = in_session()
+    Senate { debate, chair, ann, bo, cy, di, .. } = in_session()
     bo.send(Server.floor.speak(debate, "I walk."))
     for speaker in [ann.id, bo.id] {
       cy.send(Server.floor.raise_point(debate, speaker, :decorum, "Rude."))
@@ -65,14 +66,14 @@ test "an appeal that's upheld above another point is recorded against its own sp
 
     chair.send(Server.floor.rule(debate, 2, :sustained, "It was."))
     bo.send(Server.floor.appeal(debate, 2, "It wasn't."))
-    for voter in [ann, cy] { voter.send(Server.floor.vote(debate, 2, :uphold)) }
+    for voter in [ann, cy, di] { voter.send(Server.floor.vote(debate, 2, :uphold)) }
 
     tab = bo.watch(debate)
     expect tab.has_text(css(".struck"), "The chamber upheld the ruling")
     tab.click("Minutes")
     lines = tab.texts(css(".minutes p"))
     expect lines[lines.size - 3..] == [
-      "The chamber upheld the ruling, 2 to 0.",
+      "The chamber upheld the ruling, 3 to 0.",
       "Bo's speech remained struck.",
       "Business returned to point 1.",
     ]

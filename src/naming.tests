@@ -84,14 +84,17 @@ test "each form says why it refuses a name" {
 test "names that are written from right to left keep their order in each list" {
   set_time_limit(2m)
   play(() => {
-    (Senate { debate, chair, ann, bo, cy, di }, admin) = (in_session(), signed_in("admin"))
+    (Senate { debate, chair, ann, bo, cy, di, ed, flo }, admin) = (in_session(), signed_in("admin"))
     listed: List<Text> = ["Bo שרה", "דוד", "علي Di"]
     for i, (person, was) in [(bo, "Bo"), (cy, "Cy"), (di, "Di")] {
       _ = admin.send(correction(person.id, was, listed[i]))
     }
 
     ann.send(Server.floor.move_closure(debate))
-    ann.send(Server.floor.vote_in_division(debate, 1, :in_favor))
+    for voter in [ann, ed, flo] {
+      voter.send(Server.floor.vote_in_division(debate, 1, :in_favor))
+    }
+
     tab = chair.watch(debate)
     expect headline(tab) == "Bo שרה, דוד, and علي Di must vote on closing debate"
     expect from_the_left(tab, ".turn h2") == listed

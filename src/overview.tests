@@ -72,7 +72,7 @@ test "the chair is offered to pass over a speaker once their time is up" {
     Senate { debate, chair, cy, .. } = in_session()
     tab = chair.watch(debate)
     wait(30s)  // Two and a half minutes are left, which is shown rounded down.
-    expect tab.texts(css(".turn p")) == ["Time is up in 2 minutes, at 9:03:00 AM on Mar 1."]
+    expect tab.texts(css(".turn p")) == ["Time is up in 2 minutes, at 9:03:01 AM on Mar 1."]
     expect not tab.is_visible("Pass over Bo")
     wait(3m + 5s)
     expect tab.is_visible("Time is up, so the chair may move on to the next speaker.")
@@ -150,7 +150,7 @@ test "the chair can read why they can't adjourn, one reason at a time and with n
     catch_up()
     expect tab.is_disabled("Adjourn") and tab.texts(css(".wait")) == [why]
     wait(2m)
-    expect tab.is_disabled("Adjourn") and tab.texts(css(".wait")) == [waiting_until("9:04:00")]
+    expect tab.is_disabled("Adjourn") and tab.texts(css(".wait")) == [waiting_until("9:04:01")]
     wait(1m)
     expect tab.is_enabled("Adjourn") and not tab.is_visible(why)
   })
@@ -159,13 +159,13 @@ test "the chair can read why they can't adjourn, one reason at a time and with n
 test "the chair reads how long the latest speech holds off adjourning, and needn't reload" {
   set_time_limit(2m)
   play(() => {
-    Senate { debate, chair, bo, .. } = in_session()  // Ann spoke at 9:00:00.
+    Senate { debate, chair, bo, .. } = in_session()  // Ann spoke at 9:00:01.
     tab = chair.watch(debate)
-    expect tab.is_disabled("Adjourn") and tab.texts(css(".wait")) == [waiting_until("9:03:00")]
+    expect tab.is_disabled("Adjourn") and tab.texts(css(".wait")) == [waiting_until("9:03:01")]
     wait(2m)
     bo.send(Server.floor.speak(debate, "I walk."))
     wait(179s)
-    expect tab.is_disabled("Adjourn") and tab.texts(css(".wait")) == [waiting_until("9:05:00")]
+    expect tab.is_disabled("Adjourn") and tab.texts(css(".wait")) == [waiting_until("9:05:01")]
     catch_up()
     expect tab.is_enabled("Adjourn") and tab.count(css(".wait")) == 0
   })

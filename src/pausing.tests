@@ -6,8 +6,8 @@ import ./floor
 import ./in_order { Model, some_move }
 import ./main { play }
 import ./senate {
-  catch_up, closure_in_doubt, headline, pile_shown, question_asked, question_put, roll_call, Seat,
-  Six, six_in_session,
+  catch_up, closure_in_doubt, headline, in_session, pile_shown, question_asked, question_put,
+  roll_call, Seat, Senate,
 }
 import ./whole_server { Chamber }
 
@@ -16,31 +16,31 @@ with scenarios, test_tabs
 test "a press that was meant for closing debate casts nothing on the motion" {
   set_time_limit(5m)
   play(() => {
-    six = six_in_session()
-    Six { debate, ann, bo, cy, di, ed, flo, .. } = six
+    senate = in_session()
+    Senate { debate, ann, bo, cy, di, ed, flo, .. } = senate
     ed.send(Server.floor.move_closure(debate))
-    six.vote(1, :in_favor, [ann, ed, flo])
+    senate.vote(1, :in_favor, [ann, ed, flo])
     tab = watch_at_each_width(di, debate)
     wait(3s)
-    six.vote(1, :in_favor, [bo])
+    senate.vote(1, :in_favor, [bo])
     appeared = when(() => tab.is_visible("Against the motion"))
     press_at(appeared + 100ms, tab, "Against the motion")
-    six.vote(2, :in_favor, [ann])
+    senate.vote(2, :in_favor, [ann])
     press_at(appeared + 1900ms, tab, "Against the motion")
     expect roll_call(tab)[..4] == ["For 1", "Ann", "Against 0", ""]
 
     press_at(appeared + 2100ms, tab, "For the motion")
-    six.vote(2, :in_favor, [ed, flo])
-    six.vote(2, :against, [bo, cy])
-    expect six.last_minutes(1) == ["The motion was carried, 4 to 2."]
+    senate.vote(2, :in_favor, [ed, flo])
+    senate.vote(2, :against, [bo, cy])
+    expect senate.last_minutes(1) == ["The motion was carried, 4 to 2."]
   })
 }
 
 test "a press casts nothing in an appeal that has just landed, or has just returned" {
   set_time_limit(5m)
   play(() => {
-    six = two_points()
-    Six { debate, chair, ann, bo, cy, di, ed, .. } = six
+    senate = two_points()
+    Senate { debate, chair, ann, bo, cy, di, ed, .. } = senate
     chair.send(Server.floor.rule(debate, 2, :overruled, "It wasn't."))
     chair.send(Server.floor.rule(debate, 1, :sustained, "It was."))
     ann.send(Server.floor.appeal(debate, 1, "I named nobody."))
@@ -53,26 +53,26 @@ test "a press casts nothing in an appeal that has just landed, or has just retur
     for voter in [ann, bo, ed] { voter.send(Server.floor.vote(debate, 2, :uphold)) }
     returned = when(() => pile_shown(tab)[0] == "Appeal on point 1: Now")
     press_at(returned + 500ms, tab, "Vote to overturn")
-    expect not six.last_minutes(8).any(line => line.starts_with("Di "))
+    expect not senate.last_minutes(8).any(line => line.starts_with("Di "))
 
     press_at(returned + 3s, tab, "Vote to overturn")
-    expect six.last_minutes(2) == ["The vote on point 1 resumed.", "Di voted to overturn."]
+    expect senate.last_minutes(2) == ["The vote on point 1 resumed.", "Di voted to overturn."]
   })
 }
 
 test "a second tap on a late ballot doesn't close the vote, and a later one asks first" {
   set_time_limit(5m)
   play(() => {
-    six = question_put()
-    six.vote(1, :in_favor, [six.ann])
-    six.vote(1, :against, [six.bo, six.cy])
-    tab = watch_at_each_width(six.di, six.debate)
+    senate = question_put()
+    senate.vote(1, :in_favor, [senate.ann])
+    senate.vote(1, :against, [senate.bo, senate.cy])
+    tab = watch_at_each_width(senate.di, senate.debate)
     wait(3m + 5s)
     tab.tap("For the motion")
     wait(700ms)
     press(tab, "Close the vote", by: :finger)
     wait(3s)
-    expect six.last_minutes(1) == ["Di voted for the motion."] and tab.count(css("dialog")) == 0
+    expect senate.last_minutes(1) == ["Di voted for the motion."] and tab.count(css("dialog")) == 0
 
     tab.tap("Close the vote")
     expect question_asked(tab) == [
@@ -80,11 +80,11 @@ test "a second tap on a late ballot doesn't close the vote, and a later one asks
       "2 senators haven't voted. No ballot is accepted once it's closed.",
     ]
     tab.click("Cancel")
-    six.vote(1, :in_favor, [six.ed])
-    bench = six.chair.watch(six.debate)
+    senate.vote(1, :in_favor, [senate.ed])
+    bench = senate.chair.watch(senate.debate)
     bench.click("Close the vote")
     bench.click("End the vote")
-    expect six.last_minutes(2)
+    expect senate.last_minutes(2)
       == ["Cleo closed the vote, as its time was up.", "The motion was carried, 3 to 2."]
   })
 }
@@ -92,7 +92,7 @@ test "a second tap on a late ballot doesn't close the vote, and a later one asks
 test "a second press on a ruling doesn't rule on the next point" {
   set_time_limit(5m)
   play(() => {
-    Six { debate, chair, ann, bo, cy, .. } = six_in_session()
+    Senate { debate, chair, ann, bo, cy, .. } = in_session()
     bo.send(Server.floor.speak(debate, "I walk."))
     cy.send(Server.floor.raise_point(debate, ann.id, :decorum, "Rude."))
     bench = watch_at_each_width(chair, debate)
@@ -158,26 +158,26 @@ fn top_matter(model: Model) -> Text {
 test "a press that begins in the pause does nothing, however and whenever it ends" {
   set_time_limit(5m)
   play(() => {
-    (six, tab, label) = one_press_away(each(:ruling, :appeal, :question, :closing))
-    (means, written) = (each(Means.pointer, Means.finger), six.last_minutes(1))
+    (senate, tab, label) = one_press_away(each(:ruling, :appeal, :question, :closing))
+    (means, written) = (each(Means.pointer, Means.finger), senate.last_minutes(1))
     wait(1700ms)
     hold(tab, label, means)
     wait(each(0ms, 400ms))
     release(tab, means)
     wait(1m)
-    expect six.last_minutes(1) == written and tab.count(css("dialog")) == 0
+    expect senate.last_minutes(1) == written and tab.count(css("dialog")) == 0
 
     tab.press_in(label, "enter")
-    expect six.last_minutes(1) != written or tab.count(css("dialog")) == 1
+    expect senate.last_minutes(1) != written or tab.count(css("dialog")) == 1
   })
 }
 
 test "a vote that opens while the tab is hidden gets its pause when the tab is shown" {
   play(() => {
-    six = six_in_session()
-    tab = six.di.watch(six.debate)
+    senate = in_session()
+    tab = senate.di.watch(senate.debate)
     tab.hide()
-    six.ed.send(Server.floor.move_closure(six.debate))
+    senate.ed.send(Server.floor.move_closure(senate.debate))
     wait(1m)
     tab.show()
     wait(1900ms)
@@ -189,13 +189,13 @@ test "a vote that opens while the tab is hidden gets its pause when the tab is s
 
 test "the question follows late ballots, and its answer keeps to the pause" {
   play(() => {
-    six = six_in_session()
-    six.ed.send(Server.floor.move_closure(six.debate))
+    senate = in_session()
+    senate.ed.send(Server.floor.move_closure(senate.debate))
     wait(3m)
-    tab = six.di.watch(six.debate)
+    tab = senate.di.watch(senate.debate)
     tab.click("Close the vote")
     expect tab.is_focused("Cancel")
-    six.vote(1, :in_favor, [six.ann])
+    senate.vote(1, :in_favor, [senate.ann])
     wait(1s)
     expect question_asked(tab) == [
       "Close the vote on closing debate?",
@@ -203,27 +203,28 @@ test "the question follows late ballots, and its answer keeps to the pause" {
     ]
     expect tab.is_enabled("End the vote")
 
-    six.vote(1, :against, [six.di])
+    senate.vote(1, :against, [senate.di])
     wait(1s)
     expect tab.is_disabled("End the vote")
     tab.press("escape")
     catch_up()
-    expect question_asked(tab) == [] and six.last_minutes(1) == ["Di voted against closing debate."]
+    expect question_asked(tab) == []
+      and senate.last_minutes(1) == ["Di voted against closing debate."]
   })
 }
 
 test "the question goes when its vote leaves the top, and doesn't come back for the next" {
   play(() => {
-    six = closure_in_doubt()
+    senate = closure_in_doubt()
     wait(3m)
-    bench = six.chair.watch(six.debate)
+    bench = senate.chair.watch(senate.debate)
     bench.click("Close the vote")
     expect question_asked(bench)[1].starts_with("1 senator hasn't voted.")
     if each(true, false) {
-      six.vote(1, :in_favor, [six.di])
+      senate.vote(1, :in_favor, [senate.di])
     } else {
-      six.cy.send(Server.floor.raise_point(six.debate, six.ann.id, :decorum, "Rude."))
-      six.chair.send(Server.floor.rule(six.debate, 1, :overruled, "It wasn't."))
+      senate.cy.send(Server.floor.raise_point(senate.debate, senate.ann.id, :decorum, "Rude."))
+      senate.chair.send(Server.floor.rule(senate.debate, 1, :overruled, "It wasn't."))
     }
 
     catch_up()
@@ -236,48 +237,48 @@ test "the question goes when its vote leaves the top, and doesn't come back for 
 test "an ignored press doesn't spoil a later answer to the question" {
   set_time_limit(2m)
   play(() => {
-    (six, tab, label) = one_press_away(:closing)
+    (senate, tab, label) = one_press_away(:closing)
     press(tab, label)
     wait(3s)
     tab.press_in(label, "enter")
     tab.click("End the vote")
-    expect six.last_minutes(3)[0] == "Cleo closed the vote, as its time was up."
+    expect senate.last_minutes(3)[0] == "Cleo closed the vote, as its time was up."
   })
 }
 
 type Business = ruling | appeal | question | closing
 
 // Returns a screen that has just been opened, and the button on it that would do the business.
-fn one_press_away(business: Business) -> (Six, BrowserTab, Text) {
-  six = if business is :ruling | :appeal { two_points() } else { question_put() }
+fn one_press_away(business: Business) -> (Senate, BrowserTab, Text) {
+  senate = if business is :ruling | :appeal { two_points() } else { question_put() }
   match business {
     :ruling => {
-      bench = six.chair.watch(six.debate)
+      bench = senate.chair.watch(senate.debate)
       bench.type("Reason for your ruling", "It was.")
-      (six, bench, "Sustain and strike")
+      (senate, bench, "Sustain and strike")
     }
     :appeal => {
-      six.chair.send(Server.floor.rule(six.debate, 2, :sustained, "It was."))
-      six.bo.send(Server.floor.appeal(six.debate, 2, "It wasn't."))
-      (six, six.di.watch(six.debate), "Vote to uphold")
+      senate.chair.send(Server.floor.rule(senate.debate, 2, :sustained, "It was."))
+      senate.bo.send(Server.floor.appeal(senate.debate, 2, "It wasn't."))
+      (senate, senate.di.watch(senate.debate), "Vote to uphold")
     }
-    :question => (six, six.di.watch(six.debate), "For the motion")
+    :question => (senate, senate.di.watch(senate.debate), "For the motion")
     :closing => {
       wait(3m)
-      (six, six.chair.watch(six.debate), "Close the vote")
+      (senate, senate.chair.watch(senate.debate), "Close the vote")
     }
   }
 }
 
 // Bo has spoken too. Point 1 is on Ann's speech, and point 2 on his.
-fn two_points() -> Six {
-  six = six_in_session()
-  six.bo.send(Server.floor.speak(six.debate, "I walk."))
-  for speaker in [six.ann, six.bo] {
-    six.cy.send(Server.floor.raise_point(six.debate, speaker.id, :decorum, "Rude."))
+fn two_points() -> Senate {
+  senate = in_session()
+  senate.bo.send(Server.floor.speak(senate.debate, "I walk."))
+  for speaker in [senate.ann, senate.bo] {
+    senate.cy.send(Server.floor.raise_point(senate.debate, speaker.id, :decorum, "Rude."))
   }
 
-  six
+  senate
 }
 
 fn watch_at_each_width(person: Seat, debate: Str) -> BrowserTab {

@@ -94,10 +94,10 @@ test "a speech from an old screen is refused, and can be sent again once the flo
 
 test "an appeal goes on top of its point, and overturning the ruling restores the speech" {
   play(() => {
-    Senate { debate, ann, bo, cy, di, .. } = after_ruling(:sustained)
+    Senate { debate, ann, bo, cy, di, ed, flo, .. } = after_ruling(:sustained)
     wait(30s)
     tab = ann.watch(debate)
-    expect tab.texts(css(".appealable small")) == ["Final in 2 minutes, at 9:03:00 AM on Mar 1"]
+    expect tab.texts(css(".appealable small")) == ["Final in 2 minutes, at 9:03:01 AM on Mar 1"]
     expect tab.texts(css(".appealable p")) == ["Point 1, on Ann's speech, was sustained"]
     tab.click("Appeal the ruling on point 1")
     tab.type("Why is the ruling wrong?", "I named nobody.")
@@ -111,17 +111,18 @@ test "an appeal goes on top of its point, and overturning the ruling restores th
     expect tab.texts(css(".choices small")) == ["Strike speech", "Dismiss point", "Take no side"]
 
     tab.click("Vote to overturn")
-    bo.send(Server.floor.vote(debate, 1, :overturn))
-    cy.send(Server.floor.vote(debate, 1, :uphold))
+    for voter in [bo, ed] { voter.send(Server.floor.vote(debate, 1, :overturn)) }
+    for voter in [cy, flo] { voter.send(Server.floor.vote(debate, 1, :uphold)) }
     catch_up()
-    expect roll_call(tab) == ["Uphold 1", "Cy", "Overturn 2", "Ann, Bo", "Yet to vote 1", "Di"]
-    expect tab.count(css(".seat")) == 4 and tab.count(css(".seat.side-overturn")) == 2
+    expect roll_call(tab)
+      == ["Uphold 2", "Cy, Flo", "Overturn 3", "Ann, Bo, Ed", "Yet to vote 1", "Di"]
+    expect tab.count(css(".seat")) == 6 and tab.count(css(".seat.side-overturn")) == 3
     expect headline(tab) == "Di must vote on an appeal" and not tab.is_visible("Vote to uphold")
 
     di.send(Server.floor.vote(debate, 1, :abstain))
     catch_up()
     expect tab.is_visible("The chamber overturned the ruling") and tab.count(css(".struck")) == 0
-    expect roll_call(tab) == ["Uphold 1", "Cy", "Overturn 2", "Ann, Bo", "Abstain 1", "Di"]
+    expect roll_call(tab) == ["Uphold 2", "Cy, Flo", "Overturn 3", "Ann, Bo, Ed", "Abstain 1", "Di"]
     expect headline(tab) == "Bo has the floor" and speaking_list(tab) == ["Bo", "Di", "Cy"]
     expect seat("Olga", :observer).watch(debate).is_visible("Only a fool would walk.")
   })
@@ -133,20 +134,22 @@ test "a tied vote is closed once its time is up, and upholds the ruling" {
     cy.send(Server.floor.appeal(debate, 1, "It was rude."))
     (tab, bench) = (bo.watch(debate), chair.watch(debate))
     expect tab.texts(css(".choices small")) == ["Dismiss point", "Strike speech", "Take no side"]
-    expect headline(bench) == "4 senators must vote on an appeal"
     expect bench.count(css(".pile button")) == 0
 
     cy.send(Server.floor.vote(debate, 1, :overturn))
     ann.send(Server.floor.vote(debate, 1, :uphold))
+    catch_up()
+    expect headline(bench) == "4 senators must vote on an appeal"
     wait(3m + 5s)
     bench.click("Close the vote")
     expect question_asked(bench) == [
       "Close the vote on the appeal on point 1?",
-      "2 senators haven't voted. No ballot is accepted once it's closed.",
+      "4 senators haven't voted. No ballot is accepted once it's closed.",
     ]
     bench.click("End the vote")
     expect bench.is_visible("The chamber upheld the ruling") and bench.count(css(".struck")) == 0
-    expect roll_call(bench) == ["Uphold 1", "Ann", "Overturn 1", "Cy", "Didn't vote 2", "Bo, Di"]
+    expect roll_call(bench)
+      == ["Uphold 1", "Ann", "Overturn 1", "Cy", "Didn't vote 4", "Bo, Di, Ed, Flo"]
   })
 }
 

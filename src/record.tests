@@ -10,7 +10,7 @@ with scenarios, test_tabs
 test "the reasons about a struck speech are withheld from observers until it's restored" {
   set_time_limit(2m)
   play(() => {
-    Senate { debate, chair, ann, bo, cy, di } = in_session()
+    Senate { debate, chair, ann, bo, cy, di, ed, .. } = in_session()
     olga = seat("Olga", :observer)
     bo.send(Server.floor.raise_point(debate, ann.id, :confidence, "She gave the bid, 4,200"))
     chair.send(Server.floor.rule(debate, 1, :sustained, "4,200 was sealed"))
@@ -28,13 +28,13 @@ test "the reasons about a struck speech are withheld from observers until it's r
       "Cleo sustained the point",
       withheld,
     ]
-    expect gallery.texts(css(".roll-call dd")) == ["", "Ann", "Bo, Cy, Di"]
+    expect gallery.texts(css(".roll-call dd")) == ["", "Ann", "Bo, Cy, Di, Ed, Flo"]
     for insider in [di, chair] {
       expect insider.watch(debate).texts(css(".pile q"))
         == ["4,200 is public", "She gave the bid, 4,200", "4,200 was sealed"]
     }
 
-    for senator in [di, cy] { senator.send(Server.floor.vote(debate, 1, :overturn)) }
+    for senator in [di, cy, ed] { senator.send(Server.floor.vote(debate, 1, :overturn)) }
     catch_up()
     expect gallery.is_visible("Only a fool would walk.") and not gallery.is_visible(withheld)
     expect reasons(gallery) == ["She gave the bid, 4,200", "4,200 was sealed", "4,200 is public"]
@@ -44,7 +44,7 @@ test "the reasons about a struck speech are withheld from observers until it's r
 test "a strike also hides the earlier reasons about that speech, and none about another" {
   set_time_limit(2m)
   play(() => {
-    Senate { debate, chair, ann, bo, cy, di } = in_session()
+    Senate { debate, chair, ann, bo, cy, di, .. } = in_session()
     olga = seat("Olga", :observer)
     bo.send(Server.floor.raise_point(debate, ann.id, :relevance, "Fools aren't the motion."))
     chair.send(Server.floor.rule(debate, 1, :overruled, "Fools ride buses."))

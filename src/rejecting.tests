@@ -13,9 +13,9 @@ const already_decided = "The chamber has already decided that ground for this sp
 
 test "overturning a strike closes that ground, but no other ground or speech" {
   play(() => {
-    Senate { debate, chair, ann, bo, cy, di } = after_ruling(:sustained)
+    Senate { debate, chair, ann, bo, cy, di, ed, .. } = after_ruling(:sustained)
     ann.send(Server.floor.appeal(debate, 1, "I named nobody."))
-    for senator in [ann, bo, di] { senator.send(Server.floor.vote(debate, 1, :overturn)) }
+    for senator in [ann, bo, di, ed] { senator.send(Server.floor.vote(debate, 1, :overturn)) }
 
     minutes_before = di.send(Server.minutes.of_debate(debate, none))
     for senator in [di, cy] {
@@ -45,10 +45,10 @@ test "a vote of 0 to 0 closes the ground of an overruled point, and a ruling alo
 
 test "a point that was raised before the result is still ruled on, and may be appealed" {
   play(() => {
-    Senate { debate, chair, ann, bo, cy, di } = after_ruling(:overruled)
+    Senate { debate, chair, ann, bo, cy, di, ed, .. } = after_ruling(:overruled)
     di.send(Server.floor.raise_point(debate, ann.id, :decorum, "Still rude."))
     cy.send(Server.floor.appeal(debate, 1, "It was rude."))
-    for senator in [ann, bo] { senator.send(Server.floor.vote(debate, 1, :uphold)) }
+    for senator in [ann, bo, ed] { senator.send(Server.floor.vote(debate, 1, :uphold)) }
 
     chair.send(Server.floor.rule(debate, 2, each(:overruled, :sustained), "So ruled."))
     expect bo.refusal(Server.floor.raise_point(debate, ann.id, :decorum, "Very rude."))
@@ -59,13 +59,13 @@ test "a point that was raised before the result is still ruled on, and may be ap
 
 test "a ground that's rejected while the form is open can't be chosen, or sent" {
   play(() => {
-    Senate { debate, ann, bo, cy, di, .. } = after_ruling(:overruled)
+    Senate { debate, ann, bo, cy, di, ed, .. } = after_ruling(:overruled)
     tab = di.watch(debate)
     tab.click("Point of order on Ann's speech")
     tab.click("Decorum")
     tab.type("How did it break that rule?", "Still rude.")
     cy.send(Server.floor.appeal(debate, 1, "It was rude."))
-    for senator in [ann, bo] { senator.send(Server.floor.vote(debate, 1, :uphold)) }
+    for senator in [ann, bo, ed] { senator.send(Server.floor.vote(debate, 1, :uphold)) }
     catch_up()
     expect Ground.all.filter(ground => tab.is_disabled(ground.title)) == [:decorum]
     expect tab.is_visible("Decorum. The chamber has already decided this ground.")
@@ -81,8 +81,8 @@ test "a ground that's rejected while the form is open can't be chosen, or sent" 
 test "a point is offered until all six grounds have been rejected" {
   set_time_limit(2m)
   play(() => {
-    Senate { debate, chair, ann, bo, cy, di } = in_session()
-    raisers = [ann, bo, cy, di, seat("Ed", :senator), seat("Flo", :senator)]
+    Senate { debate, chair, ann, bo, cy, di, ed, flo } = in_session()
+    raisers = [ann, bo, cy, di, ed, flo]
     tab = seat("Gus", :senator).watch(debate)
     for i, ground in Ground.all {
       expect tab.is_visible("Point of order on Ann's speech")

@@ -12,34 +12,9 @@ import ./record
 import ./roles
 
 pub data Seat { client: TestClient, id: Text }
-pub data Senate { debate: Text, chair: Seat, ann: Seat, bo: Seat, cy: Seat, di: Seat }
 
-pub fn seat(name: Str, role: roles.Role) -> Seat {
-  (client, id) = invited(name, role)
-  Seat { client, id }
-}
-
-// Cleo is in the chair, and the time limit is three minutes. Ann has spoken, Bo has the floor, and
-// Di and then Cy are waiting.
-pub fn in_session() -> Senate {
-  chair = seat("Cleo", :chair)
-  [ann, bo, cy, di] = ["Ann", "Bo", "Cy", "Di"].map(name => seat(name, :senator)) else never
-  debate = chair.send(Server.agenda.open("Fund the night bus", "", :meeting))
-  for senator in [ann, bo, di, cy] { senator.send(Server.floor.join_list(debate)) }
-  ann.send(Server.floor.speak(debate, "Only a fool would walk."))
-  Senate { debate, chair, ann, bo, cy, di }
-}
-
-// Cy has raised a point of order about Ann's speech, and Cleo has just ruled on it.
-pub fn after_ruling(verdict: Verdict) -> Senate {
-  senate = in_session()
-  senate.cy.send(Server.floor.raise_point(senate.debate, senate.ann.id, :decorum, "Rude."))
-  senate.chair.send(Server.floor.rule(senate.debate, 1, verdict, "So ruled."))
-  senate
-}
-
-// A senate of six, so that a quorum is four.
-pub data Six {
+// It has six senators, so a quorum is four.
+pub data Senate {
   debate: Text,
   chair: Seat,
   ann: Seat,
@@ -50,46 +25,70 @@ pub data Six {
   flo: Seat,
 }
 
-// As `in_session`, with Ed and Flo too.
-pub fn six_in_session() -> Six {
-  Senate { debate, chair, ann, bo, cy, di } = in_session()
-  Six { debate, chair, ann, bo, cy, di, ed: seat("Ed", :senator), flo: seat("Flo", :senator) }
+pub fn seat(name: Str, role: roles.Role) -> Seat {
+  (client, id) = invited(name, role)
+  Seat { client, id }
+}
+
+// Cleo is in the chair, and the time limit is three minutes. Ann spoke at 9:00:01, Bo has the
+// floor, and Di and then Cy are waiting.
+pub fn in_session() -> Senate {
+  chair = seat("Cleo", :chair)
+  [ann, bo, cy, di, ed, flo] =
+    ["Ann", "Bo", "Cy", "Di", "Ed", "Flo"].map(name => seat(name, :senator)) else never
+  debate = chair.send(Server.agenda.open("Fund the night bus", "", :meeting))
+  for senator in [ann, bo, di, cy] { senator.send(Server.floor.join_list(debate)) }
+  ann.send(Server.floor.speak(debate, "Only a fool would walk."))
+  Senate { debate, chair, ann, bo, cy, di, ed, flo }
+}
+
+// Cy has raised a point of order about Ann's speech, and Cleo has just ruled on it.
+pub fn after_ruling(verdict: Verdict) -> Senate {
+  senate = in_session()
+  senate.cy.send(Server.floor.raise_point(senate.debate, senate.ann.id, :decorum, "Rude."))
+  senate.chair.send(Server.floor.rule(senate.debate, 1, verdict, "So ruled."))
+  senate
 }
 
 // Cleo has just put the question, as vote 1, with nobody left on the list.
-pub fn question_put() -> Six {
-  six = six_in_session()
-  for senator in [six.bo, six.cy, six.di] { senator.send(Server.floor.leave_list(six.debate)) }
+pub fn question_put() -> Senate {
+  senate = in_session()
+  for senator in [senate.bo, senate.cy, senate.di] {
+    senator.send(Server.floor.leave_list(senate.debate))
+  }
+
   wait(3m)
-  six.chair.send(Server.floor.put_question(six.debate))
-  six
+  senate.chair.send(Server.floor.put_question(senate.debate))
+  senate
 }
 
 // Ed has moved to close debate, as vote 1. Three are for it and two against, and Di hasn't voted.
-pub fn closure_in_doubt() -> Six {
-  six = six_in_session()
-  six.ed.send(Server.floor.move_closure(six.debate))
-  six.vote(1, :in_favor, [six.ann, six.ed, six.flo])
-  six.vote(1, :against, [six.bo, six.cy])
-  six
+pub fn closure_in_doubt() -> Senate {
+  senate = in_session()
+  senate.ed.send(Server.floor.move_closure(senate.debate))
+  senate.vote(1, :in_favor, [senate.ann, senate.ed, senate.flo])
+  senate.vote(1, :against, [senate.bo, senate.cy])
+  senate
 }
 
 // Di has then voted for it, which opened vote 2, on the motion.
-pub fn debate_closed() -> Six {
-  six = closure_in_doubt()
-  six.vote(1, :in_favor, [six.di])
-  six
+pub fn debate_closed() -> Senate {
+  senate = closure_in_doubt()
+  senate.vote(1, :in_favor, [senate.di])
+  senate
 }
 
-pub fn Six.vote(self, number: Int, stance: Stance, voters: [Seat]) {
+pub fn Senate.vote(self, number: Int, stance: Stance, voters: [Seat]) {
   for voter in voters {
     voter.send(Server.floor.vote_in_division(@debate, number, stance))
   }
 }
 
-pub fn Six.overview(self) -> overview.Overview { @chair.send(Server.overview.of_debate(@debate)) }
+pub fn Senate.overview(self) -> overview.Overview {
+  @chair.send(Server.overview.of_debate(@debate))
+}
 
-pub fn Six.last_minutes(self, count: Int) -> List<Text> {
+pub fn Senate.last_minutes(self, count: Int) -> List<Text> {
   lines = @chair.send(Server.minutes.of_debate(@debate, none)).lines
   lines[lines.size - count..].map(line => line.text)
 }

@@ -47,7 +47,7 @@ test "a speaker who has lost their seat isn't told to speak, and keeps their pla
 
     wait(30s)
     expect chair.watch(debate).texts(css(".turn p"))
-      == ["The chair may move on in 2 minutes, at 9:03:00 AM on Mar 1."]
+      == ["The chair may move on in 2 minutes, at 9:03:01 AM on Mar 1."]
     signed_in("admin").send(Server.people.set_role(bo.id, :senator))
     catch_up()
     expect headline(tab) == "You have the floor"
@@ -56,10 +56,10 @@ test "a speaker who has lost their seat isn't told to speak, and keeps their pla
 
 test "nobody who has lost their seat is asked to vote" {
   play(() => {
-    Senate { debate, ann, bo, cy, di, .. } = after_ruling(:sustained)
+    Senate { debate, ann, bo, cy, di, ed, flo, .. } = after_ruling(:sustained)
     ann.send(Server.floor.appeal(debate, 1, "I named nobody."))
-    demote(bo)
-    disable(di)
+    for senator in [bo, ed] { demote(senator) }
+    for senator in [di, flo] { disable(senator) }
     tab = bo.watch(debate)
     expect headline(tab) == "Ann and Cy must vote on an appeal"
 
