@@ -1,11 +1,10 @@
 // Closing debate, and the vote on the motion that follows. These scenes call the server directly.
 import server/scenarios { kill, start, wait }
 import ./account { signed_in }
-import ./deciding { not_on_top }
 import ./floor
 import ./main { play }
 import ./people
-import ./senate { closure_in_doubt, debate_closed, in_session, seat, Senate }
+import ./senate { closure_in_doubt, closure_moved, debate_closed, not_on_top, seat, Senate }
 
 with scenarios
 
@@ -63,7 +62,7 @@ test "a closure that fails returns the floor, and only its mover can't move it a
 
 test "a closure fails at the third ballot against it" {
   play(() => {
-    senate = moved()
+    senate = closure_moved()
     senate.vote(1, :against, [senate.ann, senate.bo, senate.cy])
     expect senate.last_minutes(2)
       == ["The move to close debate failed, 0 to 3.", "The floor returned to Bo."]
@@ -72,7 +71,7 @@ test "a closure fails at the third ballot against it" {
 
 test "a closure carries at the fourth ballot for it, and a fifth isn't counted on the motion" {
   play(() => {
-    senate = moved()
+    senate = closure_moved()
     senate.vote(1, :in_favor, [senate.ann, senate.bo, senate.cy, senate.di])
     expect senate.flo.refusal(Server.floor.vote_in_division(senate.debate, 1, :in_favor))
       == not_on_top
@@ -84,7 +83,7 @@ test "a closure carries at the fourth ballot for it, and a fifth isn't counted o
 
 test "a closure that's closed with three ballots fails for want of a quorum" {
   play(() => {
-    senate = moved()
+    senate = closure_moved()
     senate.vote(1, :in_favor, [senate.ann, senate.bo, senate.cy])
     wait(3m)
     senate.chair.send(Server.floor.close_division(senate.debate, 1))
@@ -97,7 +96,7 @@ test "a closure that's closed with three ballots fails for want of a quorum" {
 
 test "a closure can carry when it's closed, and the motion then gets a roll of its own" {
   play(() => {
-    senate = moved()
+    senate = closure_moved()
     senate.vote(1, :in_favor, [senate.ann, senate.bo, senate.cy])
     senate.vote(1, :against, [senate.di])
     _ = seat("Gus", :senator)
@@ -111,7 +110,7 @@ test "a closure can carry when it's closed, and the motion then gets a roll of i
 
 test "if no senator is left when debate is closed, the vote on the motion decides nothing" {
   play(() => {
-    senate = moved()
+    senate = closure_moved()
     Senate { debate, chair, ann, bo, cy, di, ed, flo } = senate
     senate.vote(1, :in_favor, [ann, bo, cy])
     senate.vote(1, :abstain, [di])
@@ -172,13 +171,6 @@ test "an appeal interrupts a closure with the same number, and neither gets the 
     senate.vote(1, :in_favor, [di])
     expect senate.last_minutes(2)[0] == "The move to close debate carried, 4 to 2."
   })
-}
-
-// Ed has moved to close debate, and nobody has voted.
-fn moved() -> Senate {
-  senate = in_session()
-  senate.ed.send(Server.floor.move_closure(senate.debate))
-  senate
 }
 
 fn waiting(senate: Senate) -> List<Text> {

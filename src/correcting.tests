@@ -1,24 +1,24 @@
 // An admin corrects people's names.
 import test_tabs { BrowserTab, css }
-import server/scenarios { TestClient, anonymous, checkpoint, kill, start, wait }
+import server/scenarios { anonymous, checkpoint, kill, start, wait }
 import ./account { mailed_code, signed_in }
 import ./agenda
 import ./floor
 import ./main { play }
 import ./minutes
-import ./people { id_of }
+import ./people { everyones_names, id_of }
 import ./reset
 import ./senate {
-  after_ruling, catch_up, correction, headline, in_session, roll_call, seat, Senate, speaking_list,
+  after_ruling, catch_up, closure_moved, correction, headline, in_session, roll_call, seat, Senate,
+  speaking_list,
 }
 
 with scenarios, test_tabs
 
 test "a name is corrected during a vote, and nobody gets another ballot" {
   play(() => {
-    (senate, admin) = (in_session(), signed_in("admin"))
-    Senate { debate, chair, ann, ed, flo, .. } = senate
-    ed.send(Server.floor.move_closure(debate))
+    (senate, admin) = (closure_moved(), signed_in("admin"))
+    Senate { debate, chair, ann, flo, .. } = senate
     senate.vote(1, :in_favor, [ann])
     (tab, deadline) = (chair.watch(debate), senate.overview().turn.deadline)
     wait(1m)
@@ -81,7 +81,7 @@ test "someone who is invited keeps their link, and someone who is disabled stays
     _ = admin.send(correction(flo.id, "Flo", "Florence"))
     wait(1m)
     expect since.outgoing_calls("MAIL").size == 1  // That's the invitation.
-    expect names(admin) == ["Admin", "Florence", "Gus"]
+    expect everyones_names(admin) == ["Admin", "Florence", "Gus"]
 
     anonymous().send(Server.reset.set_password(code, "a-password"))
     expect signed_in("gus").send(Server.account.me()) == account.Me { name: "Gus", role: :senator }
@@ -262,7 +262,7 @@ test "Cancel saves nothing, and the form opens afresh" {
     office.click("Cancel")
     (login, name) = each(("bo", "Bo"), ("admin", "Admin"))
     open_form(office, login)
-    expect office.value("Name") == name and names(signed_in("admin")) == ["Admin", "Bo"]
+    expect office.value("Name") == name and everyones_names(signed_in("admin")) == ["Admin", "Bo"]
   })
 }
 
@@ -272,7 +272,7 @@ test "the form refuses a name that's blank or too long" {
     open_form(office, "bo")
     save(office, each("", "   ", "B".repeat(101)))
     expect office.is_visible("Enter a name of up to 100 characters.")
-    expect names(signed_in("admin")) == ["Admin", "Bo"]
+    expect everyones_names(signed_in("admin")) == ["Admin", "Bo"]
   })
 }
 
@@ -326,7 +326,7 @@ test "the form says so if the invitation has been withdrawn" {
     if each(false, true) { catch_up() }
     save(office, "Hal")
     expect office.is_visible("That person no longer has an account.")
-    expect names(admin) == ["Admin"]
+    expect everyones_names(admin) == ["Admin"]
   })
 }
 
@@ -339,7 +339,7 @@ test "a form that was open doesn't silently undo another admin's correction" {
     if each(false, true) { catch_up() }
     office.click("Save")
     catch_up()
-    expect names(dev.client) == ["Admin", "Diana", "Dev"]
+    expect everyones_names(dev.client) == ["Admin", "Diana", "Dev"]
     expect office.value("Name") == "Diane" and office.has_text(css("dialog"), "Diana")
   })
 }
@@ -358,4 +358,3 @@ fn save(office: BrowserTab, name: Str) {
 
 fn names_shown(office: BrowserTab) -> List<Text> { office.texts(css("tbody tr > :first-child")) }
 fn header(tab: BrowserTab) -> Text { tab.texts(css(".me .wide-only")).join("") }
-fn names(admin: TestClient) -> List<Text> { admin.send(Server.people.list()).map(it => it.name) }

@@ -6,12 +6,9 @@ import ./agenda
 import ./floor
 import ./main { play }
 import ./people
-import ./senate { question_put, seat, Senate }
+import ./senate { not_on_top, question_put, seat, Senate }
 
 with scenarios
-
-pub const not_on_top =
-  "That matter is no longer on top of the pile. It has been settled or interrupted."
 
 const is_decided = "The motion has been decided, so the floor is closed."
 

@@ -3,13 +3,12 @@ import test_tabs { css }
 import server/scenarios { wait }
 import ./account { signed_in }
 import ./agenda
-import ./deciding { not_on_top }
 import ./floor
 import ./main { play }
 import ./people
 import ./senate {
-  catch_up, closure_in_doubt, headline, in_session, pile_shown, question_put, roll_call, seat,
-  Senate, speaking_list,
+  catch_up, closure_in_doubt, closure_moved, headline, in_session, not_on_top, pile_shown,
+  question_put, roll_call, seat, Senate, speaking_list,
 }
 
 with scenarios, test_tabs
@@ -115,8 +114,7 @@ test "a late vote on the motion is closed from the pile, and keeps who didn't vo
 
 test "a ballot on closing debate that arrives late is refused, and isn't cast on the motion" {
   play(() => {
-    senate = in_session()
-    senate.ed.send(Server.floor.move_closure(senate.debate))
+    senate = closure_moved()
     senate.vote(1, :in_favor, [senate.ann, senate.bo, senate.cy])
     tab = senate.flo.watch(senate.debate)
     tab.set_network(:late_request(2s))

@@ -10,7 +10,7 @@ import ./people
 import ./record
 import ./senate {
   after_ruling, closure_in_doubt, correction, in_session, pile_shown, question_put, Seat, seat,
-  Senate,
+  Senate, two_points,
 }
 import ./agenda
 
@@ -256,12 +256,7 @@ test "a correction is saved, even if the server crashes or its disk fails" {
 
 test "a ruling whose reply is lost doesn't also settle the point under it" with test_tabs {
   play(() => {
-    Senate { debate, chair, ann, bo, cy, .. } = in_session()
-    bo.send(Server.floor.speak(debate, "I walk."))
-    for speaker in [ann.id, bo.id] {
-      cy.send(Server.floor.raise_point(debate, speaker, :decorum, "Rude."))
-    }
-
+    Senate { debate, chair, .. } = two_points()
     tab = chair.watch(debate)
     tab.type("Reason for your ruling", "It wasn't.")
     tab.set_network(each(:lost_request(1), :lost_reply(1), :repeat(5s)))

@@ -2,7 +2,7 @@ import test_tabs { css }
 import server/scenarios { wait }
 import ./floor
 import ./main { play }
-import ./senate { after_ruling, in_session, Senate }
+import ./senate { after_ruling, in_session, Senate, two_points }
 
 with scenarios, test_tabs
 
@@ -58,12 +58,7 @@ test "the minutes follow the business up the pile and back down" {
 
 test "an appeal that's upheld above another point is recorded against its own speech" {
   play(() => {
-    Senate { debate, chair, ann, bo, cy, di, .. } = in_session()
-    bo.send(Server.floor.speak(debate, "I walk."))
-    for speaker in [ann.id, bo.id] {
-      cy.send(Server.floor.raise_point(debate, speaker, :decorum, "Rude."))
-    }
-
+    Senate { debate, chair, ann, bo, cy, di, .. } = two_points()
     chair.send(Server.floor.rule(debate, 2, :sustained, "It was."))
     bo.send(Server.floor.appeal(debate, 2, "It wasn't."))
     for voter in [ann, cy, di] { voter.send(Server.floor.vote(debate, 2, :uphold)) }

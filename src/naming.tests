@@ -1,10 +1,10 @@
 // Which names are accepted, and that none garbles what's round it.
 import test_tabs { BrowserTab, css, open_tab }
-import server/scenarios { anonymous, checkpoint, TestClient, wait }
+import server/scenarios { anonymous, checkpoint, wait }
 import ./account { mailed_code, signed_in }
 import ./floor
 import ./main { play }
-import ./people
+import ./people { everyones_names }
 import ./senate { correction, headline, in_session, seat, Senate }
 
 with scenarios, test_tabs
@@ -36,7 +36,7 @@ test "joining, inviting and correcting all refuse a name that can't be read" {
     }
 
     wait(1m)
-    expect names(admin) == ["Admin", "Bo"] and since.outgoing_calls("MAIL").is_empty()
+    expect everyones_names(admin) == ["Admin", "Bo"] and since.outgoing_calls("MAIL").is_empty()
   })
 }
 
@@ -49,7 +49,7 @@ test "a name in any script is accepted, and saved as it was typed" {
     anonymous().send(Server.account.join(name, "cy@example.com", "a-password", code))
     admin.send(Server.people.invite(name, "di@example.com", :senator))
     _ = admin.send(correction(bo.id, "Bo", name))
-    expect names(admin) == ["Admin", name, name, name]
+    expect everyones_names(admin) == ["Admin", name, name, name]
   })
 }
 
@@ -75,7 +75,7 @@ test "each form says why it refuses a name" {
     tab.type("Name", name)
     tab.type("Password", "a-password")
     tab.click("Join")
-    expect tab.is_visible(refusal) and names(signed_in("admin")) == ["Admin"]
+    expect tab.is_visible(refusal) and everyones_names(signed_in("admin")) == ["Admin"]
   })
 }
 
@@ -114,5 +114,3 @@ fn from_the_left(tab: BrowserTab, selector: Str) -> List<Text> {
   (texts, boxes) = (tab.texts(css("{selector} bdi")), tab.bounding_boxes(css("{selector} bdi")))
   List.filled_by(texts.size, i => i).sorted_by(i => boxes[i].x.to_int() else 0).map(i => texts[i])
 }
-
-fn names(admin: TestClient) -> List<Text> { admin.send(Server.people.list()).map(it => it.name) }

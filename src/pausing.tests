@@ -6,8 +6,8 @@ import ./floor
 import ./in_order { Model, some_move }
 import ./main { play }
 import ./senate {
-  catch_up, closure_in_doubt, headline, in_session, pile_shown, question_asked, question_put,
-  roll_call, Seat, Senate,
+  catch_up, closure_in_doubt, closure_moved, headline, in_session, pile_shown, question_asked,
+  question_put, roll_call, Seat, Senate, two_points,
 }
 import ./whole_server { Chamber }
 
@@ -16,9 +16,8 @@ with scenarios, test_tabs
 test "a press that was meant for closing debate casts nothing on the motion" {
   set_time_limit(5m)
   play(() => {
-    senate = in_session()
+    senate = closure_moved()
     Senate { debate, ann, bo, cy, di, ed, flo, .. } = senate
-    ed.send(Server.floor.move_closure(debate))
     senate.vote(1, :in_favor, [ann, ed, flo])
     tab = watch_at_each_width(di, debate)
     wait(3s)
@@ -189,8 +188,7 @@ test "a vote that opens while the tab is hidden gets its pause when the tab is s
 
 test "the question follows late ballots, and its answer keeps to the pause" {
   play(() => {
-    senate = in_session()
-    senate.ed.send(Server.floor.move_closure(senate.debate))
+    senate = closure_moved()
     wait(3m)
     tab = senate.di.watch(senate.debate)
     tab.click("Close the vote")
@@ -268,17 +266,6 @@ fn one_press_away(business: Business) -> (Senate, BrowserTab, Text) {
       (senate, senate.chair.watch(senate.debate), "Close the vote")
     }
   }
-}
-
-// Bo has spoken too. Point 1 is on Ann's speech, and point 2 on his.
-fn two_points() -> Senate {
-  senate = in_session()
-  senate.bo.send(Server.floor.speak(senate.debate, "I walk."))
-  for speaker in [senate.ann, senate.bo] {
-    senate.cy.send(Server.floor.raise_point(senate.debate, speaker.id, :decorum, "Rude."))
-  }
-
-  senate
 }
 
 fn watch_at_each_width(person: Seat, debate: Str) -> BrowserTab {

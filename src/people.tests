@@ -20,6 +20,10 @@ pub fn id_of(staff: TestClient, name: Str) -> Text {
     else panic("not listed")).id
 }
 
+pub fn everyones_names(staff: TestClient) -> List<Text> {
+  staff.send(Server.people.list()).map(person => person.name)
+}
+
 test "an admin invites someone as an admin, demotes them, and disables them"
     with scenarios, test_tabs {
   play(() => {

@@ -30,6 +30,8 @@ pub fn seat(name: Str, role: roles.Role) -> Seat {
   Seat { client, id }
 }
 
+// ## Where a scene can start
+
 // Cleo is in the chair, and the time limit is three minutes. Ann spoke at 9:00:01, Bo has the
 // floor, and Di and then Cy are waiting.
 pub fn in_session() -> Senate {
@@ -50,6 +52,17 @@ pub fn after_ruling(verdict: Verdict) -> Senate {
   senate
 }
 
+// Bo has spoken too. Cy has raised point 1 on Ann's speech, and point 2 on his.
+pub fn two_points() -> Senate {
+  senate = in_session()
+  senate.bo.send(Server.floor.speak(senate.debate, "I walk."))
+  for speaker in [senate.ann, senate.bo] {
+    senate.cy.send(Server.floor.raise_point(senate.debate, speaker.id, :decorum, "Rude."))
+  }
+
+  senate
+}
+
 // Cleo has just put the question, as vote 1, with nobody left on the list.
 pub fn question_put() -> Senate {
   senate = in_session()
@@ -62,10 +75,16 @@ pub fn question_put() -> Senate {
   senate
 }
 
-// Ed has moved to close debate, as vote 1. Three are for it and two against, and Di hasn't voted.
-pub fn closure_in_doubt() -> Senate {
+// Ed has moved to close debate, as vote 1, and nobody has voted.
+pub fn closure_moved() -> Senate {
   senate = in_session()
   senate.ed.send(Server.floor.move_closure(senate.debate))
+  senate
+}
+
+// Three are then for it and two against, and Di hasn't voted.
+pub fn closure_in_doubt() -> Senate {
+  senate = closure_moved()
   senate.vote(1, :in_favor, [senate.ann, senate.ed, senate.flo])
   senate.vote(1, :against, [senate.bo, senate.cy])
   senate
@@ -78,6 +97,9 @@ pub fn debate_closed() -> Senate {
   senate
 }
 
+// ## Calling the server
+
+// Casts ballots on closing debate or on the motion.
 pub fn Senate.vote(self, number: Int, stance: Stance, voters: [Seat]) {
   for voter in voters {
     voter.send(Server.floor.vote_in_division(@debate, number, stance))
@@ -105,6 +127,9 @@ pub fn Seat.refusal(self, call: ExportCall<()>) -> Text {
   @send(call) catch error { return error.message }
   "It wasn't refused."
 }
+
+pub const not_on_top =
+  "That matter is no longer on top of the pile. It has been settled or interrupted."
 
 // What each of the queries about debates sends this person.
 pub fn Seat.read_everything(self, debate: Str) -> List<Reply> {
