@@ -110,6 +110,8 @@ pub fn Senate.overview(self) -> overview.Overview {
   @chair.send(Server.overview.of_debate(@debate))
 }
 
+pub fn Senate.waiting(self) -> List<Text> { @overview().speaking_list.map(listed => listed.name) }
+
 pub fn Senate.last_minutes(self, count: Int) -> List<Text> {
   lines = @chair.send(Server.minutes.of_debate(@debate, none)).lines
   lines[lines.size - count..].map(line => line.text)

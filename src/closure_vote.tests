@@ -1,12 +1,19 @@
-// Closing debate, and the vote on the motion that follows. These scenes call the server directly.
+// The vote on closing debate, up to the opening of the vote on the motion. motion_vote.tests goes
+// on from there.
+import test_tabs { css }
 import server/scenarios { kill, start, wait }
 import ./account { signed_in }
 import ./floor
 import ./main { play }
 import ./people
-import ./senate { closure_in_doubt, closure_moved, debate_closed, not_on_top, seat, Senate }
+import ./senate {
+  catch_up, closure_in_doubt, closure_moved, headline, in_session, not_on_top, pile_shown,
+  roll_call, seat, Senate, speaking_list,
+}
 
-with scenarios
+with scenarios, test_tabs
+
+// ## Calling the server directly, as anyone could
 
 test "two to one closes debate, and the vote on the motion opens with no ballots and its whole time" {
   play(() => {
@@ -48,7 +55,7 @@ test "a closure that fails returns the floor, and only its mover can't move it a
       "The move to close debate failed, 3 to 2, with 1 abstaining.",
       "The floor returned to Bo.",
     ]
-    expect waiting(senate) == ["Bo", "Di", "Cy"]
+    expect senate.waiting() == ["Bo", "Di", "Cy"]
 
     wait(179s)
     expect chair.refusal(Server.floor.pass_over(debate, bo.id)) == "The time isn't up yet."
@@ -128,32 +135,6 @@ test "if no senator is left when debate is closed, the vote on the motion decide
   })
 }
 
-test "a point interrupts the vote on the motion, and debate resumes if that has no quorum" {
-  play(() => {
-    senate = debate_closed()
-    Senate { debate, chair, ann, bo, cy, di, .. } = senate
-    senate.vote(2, :in_favor, [ann, bo])
-    cy.send(Server.floor.raise_point(debate, ann.id, :decorum, "Rude."))
-    wait(1h)
-    expect di.refusal(Server.floor.vote_in_division(debate, 2, :in_favor)) == not_on_top
-    expect chair.refusal(Server.floor.close_division(debate, 2)) == not_on_top
-
-    chair.send(Server.floor.rule(debate, 1, :sustained, "It was."))
-    expect senate.last_minutes(2) == ["Ann's speech was struck.", "The vote on the motion resumed."]
-    expect senate.overview().turn.names == ["Cy", "Di", "Ed", "Flo"]
-    wait(179s)
-    expect chair.refusal(Server.floor.close_division(debate, 2)) == "The time isn't up yet."
-    wait(1s)
-    chair.send(Server.floor.close_division(debate, 2))
-    expect senate.last_minutes(2) == [
-      "The motion wasn't decided for want of a quorum: 2 voted, and 4 were needed. The count was 2 to 0.",
-      "The floor returned to Bo.",
-    ]
-    expect waiting(senate) == ["Bo", "Di", "Cy"]
-    bo.send(Server.floor.speak(debate, "I walk."))
-  })
-}
-
 test "an appeal interrupts a closure with the same number, and neither gets the other's ballots" {
   play(() => {
     senate = closure_in_doubt()
@@ -173,6 +154,92 @@ test "an appeal interrupts a closure with the same number, and neither gets the 
   })
 }
 
-fn waiting(senate: Senate) -> List<Text> {
-  senate.overview().speaking_list.map(listed => listed.name)
+// ## Through the page
+
+test "the pile shows a closure's count, its quorum, what it takes and who must still vote" {
+  set_time_limit(2m)
+  play(() => {
+    senate = in_session()
+    Senate { debate, ann, bo, cy, di, ed, flo, .. } = senate
+    (tab, gallery) = (ed.watch(debate), seat("Olga", :observer).watch(debate))
+    tab.click("Move to close debate")
+    tab.click("Move it")
+    expect headline(tab) == "You must vote on closing debate"
+    expect tab.title() == "Your turn · Fund the night bus"
+    tab.click("For closing debate")
+    senate.vote(1, :in_favor, [ann, flo])
+    senate.vote(1, :against, [bo, cy])
+    catch_up()
+    for screen in [tab, gallery] {
+      expect headline(screen) == "Di must vote on closing debate"
+      expect pile_shown(screen)
+        == ["Vote on closing debate: Now", "Debate on the motion: Suspended"]
+      expect roll_call(screen)
+        == ["For 3", "Ann, Ed, Flo", "Against 2", "Bo, Cy", "Yet to vote 1", "Di"]
+      expect screen.texts(css(".pile p")) == [
+        "Ed moved to close debate.",
+        "5 of 6 voted. The quorum is 4, abstentions included.",
+        "To carry, it needs at least one For, and at least twice as many For as Against.",
+        "It will resume unless the motion is decided.",
+      ]
+      expect screen.count(css(".pile button")) == 0
+    }
+
+    di.watch(debate).click("Abstain on closing debate")
+    catch_up()
+    expect headline(tab) == "Bo has the floor" and speaking_list(tab) == ["Bo", "Di", "Cy"]
+    expect gallery.texts(css(".division p"))
+      == ["Ed moved to close debate. The move to close debate failed, 3 to 2, with 1 abstaining."]
+    expect roll_call(gallery) == ["For 3", "Ann, Ed, Flo", "Against 2", "Bo, Cy", "Abstain 1", "Di"]
+    expect not tab.is_visible("Move to close debate")
+    expect flo.watch(debate).is_visible("Move to close debate")
+  })
+}
+
+test "a ballot on closing debate that arrives late is refused, and isn't cast on the motion" {
+  play(() => {
+    senate = closure_moved()
+    senate.vote(1, :in_favor, [senate.ann, senate.bo, senate.cy])
+    tab = senate.flo.watch(senate.debate)
+    tab.set_network(:late_request(2s))
+    tab.click("For closing debate")
+    senate.vote(1, :in_favor, [senate.di])
+    tab.set_network(:ok)
+    catch_up()
+    expect tab.screen().contains(not_on_top) and headline(tab) == "You must vote on the motion"
+    expect tab.is_visible("0 of 6 voted. The quorum is 4, abstentions included.")
+  })
+}
+
+test "the ballot that closes debate isn't cast again on the motion if its reply is lost" {
+  play(() => {
+    senate = closure_in_doubt()
+    tab = senate.di.watch(senate.debate)
+    tab.set_network(each(:lost_request(1), :lost_reply(1), :repeat(5s)))
+    tab.click("For closing debate")
+    wait(45s)
+    expect tab.texts(css(".pile p"))[..2]
+      == ["The chamber closed debate.", "0 of 6 voted. The quorum is 4, abstentions included."]
+    expect not tab.screen().contains(not_on_top)
+  })
+}
+
+test "a vote lies under a point that has the same number, and offers no ballot meanwhile" {
+  play(() => {
+    Senate { debate, chair, ann, cy, di, .. } = closure_in_doubt()
+    cy.send(Server.floor.raise_point(debate, ann.id, :decorum, "Rude."))
+    (tab, bench) = (di.watch(debate), chair.watch(debate))
+    expect pile_shown(tab) == [
+      "Point of order 1: Now",
+      "Vote on closing debate: Suspended",
+      "Debate on the motion: Suspended",
+    ]
+    expect tab.count(css(".pile button")) == 0 and tab.is_visible("Speaks if debate resumes")
+
+    bench.type("Reason for your ruling", "It wasn't.")
+    bench.click("Overrule")
+    catch_up()
+    expect headline(tab) == "You must vote on closing debate"
+      and tab.is_visible("For closing debate")
+  })
 }
