@@ -88,6 +88,19 @@ test "a closure carries at the fourth ballot for it, and a fifth isn't counted o
   })
 }
 
+test "a closure stays open through five abstentions, and one ballot for it then carries it" {
+  play(() => {
+    senate = closure_moved()
+    senate.vote(1, :abstain, [senate.ann, senate.bo, senate.cy, senate.di, senate.ed])
+    expect senate.overview().turn.awaiting is :closure_votes
+    senate.vote(1, :in_favor, [senate.flo])
+    expect senate.last_minutes(2) == [
+      "The move to close debate carried, 1 to 0, with 5 abstaining.",
+      "The vote on the motion opened.",
+    ]
+  })
+}
+
 test "a closure that's closed with three ballots fails for want of a quorum" {
   play(() => {
     senate = closure_moved()

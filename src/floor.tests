@@ -80,6 +80,30 @@ test "an appeal's voters are the senators who could sign in when it was made" {
   })
 }
 
+test "a second ballot and a new senator's are refused, in words that suit the kind of vote" {
+  play(() => {
+    senate = question_put()
+    Senate { debate, chair, ann, cy, .. } = senate
+    senate.vote(1, :in_favor, [ann])
+    cy.send(Server.floor.raise_point(debate, ann.id, :decorum, "Rude."))
+    chair.send(Server.floor.rule(debate, 1, :sustained, "It was."))
+    ann.send(Server.floor.appeal(debate, 1, "It wasn't."))
+    on_appeal = Server.floor.vote(debate, 1, :overturn)
+    ann.send(on_appeal)
+    gus = seat("Gus", :senator)
+    expect ann.refusal(on_appeal) == "You've already voted on this appeal."
+    expect gus.refusal(on_appeal)
+      == "Only those who were senators when the appeal was made can vote on it."
+
+    wait(3m)
+    chair.send(Server.floor.close_vote(debate, 1))
+    on_motion = Server.floor.vote_in_division(debate, 1, :in_favor)
+    expect ann.refusal(on_motion) == "You've already cast your ballot in this vote."
+    expect gus.refusal(on_motion)
+      == "Only those who were senators when this vote opened can take part in it."
+  })
+}
+
 // ## At the same moment
 
 test "a speech that races a point of order is either before it or refused" {

@@ -153,6 +153,33 @@ test "a tied vote is closed once its time is up, and upholds the ruling" {
   })
 }
 
+test "an appeal needs no quorum, so one ballot overturns a ruling once time is up" {
+  play(() => {
+    senate = after_ruling(:sustained)
+    Senate { debate, ann, bo, di, .. } = senate
+    ann.send(Server.floor.appeal(debate, 1, "I named nobody."))
+    ann.send(Server.floor.vote(debate, 1, :overturn))
+    bo.send(Server.floor.vote(debate, 1, :abstain))
+    tab = di.watch(debate)
+    expect tab.texts(css(".roll-call dt"))
+      == ["Uphold 0", "Overturn 1", "Abstain 1", "Yet to vote 4"]
+    expect tab.texts(css(".ballots + small"))
+      == ["Votes are public and final. A tie upholds the ruling."]
+    expect not tab.screen().lower_ascii().contains("quorum")
+
+    wait(3m + 5s)
+    tab.click("Close the vote")
+    expect question_asked(tab)[1].starts_with("4 senators haven't voted.")
+    tab.click("End the vote")
+    expect tab.texts(css(".roll-call dt")).last() == "Didn't vote 4"
+    expect senate.last_minutes(3) == [
+      "The chamber overturned the ruling, 1 to 0.",
+      "Ann's speech was restored.",
+      "The floor returned to Bo.",
+    ]
+  })
+}
+
 test "a senator who takes too long over an appeal is told so" {
   play(() => {
     Senate { debate, chair, ann, .. } = after_ruling(:sustained)

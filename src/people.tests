@@ -67,3 +67,21 @@ test "an admin can disable another, even the first, but not themselves" with sce
     expect ann.send(Server.people.set_disabled(ann_id, true)) fails e and e.kind is :forbidden
   })
 }
+
+test "a disabled or demoted admin's invitations work until they're withdrawn" with scenarios {
+  play(() => {
+    ((max, max_id), admin, since) = (invited("Max", :admin), signed_in("admin"), checkpoint())
+    max.send(Server.people.invite("Gus", "gus@example.com", :senator))
+    max.send(Server.people.invite("Hal", "hal@example.com", :senator))
+    (for_gus, for_hal) = (mailed_code("gus", since), mailed_code("hal", since))
+    admin.send(
+      each(Server.people.set_disabled(max_id, true), Server.people.set_role(max_id, :observer))
+    )
+    admin.send(Server.people.withdraw(id_of(admin, "hal")))
+
+    anonymous().send(Server.reset.set_password(for_gus, "a-password"))
+    expect signed_in("gus").send(Server.account.me()).role is :senator
+    expect anonymous().send(Server.reset.set_password(for_hal, "a-password")) fails e
+      and e.message == "This link has been used or has expired."
+  })
+}

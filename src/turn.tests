@@ -36,6 +36,20 @@ test "a point that its chair can't rule on calls for another chair" {
 
 type Obstacle = demoted | disabled | own_speech
 
+test "another chair is called on only once a point is on top" {
+  play(() => {
+    Senate { debate, chair, ann, cy, .. } = in_session()
+    deputy = seat("Dev", :chair).watch(debate)
+    disable(chair)
+    wait(3m + 5s)
+    expect headline(deputy) == "Bo has the floor" and deputy.title() == "Fund the night bus"
+    cy.send(Server.floor.raise_point(debate, ann.id, :decorum, "Rude."))
+    catch_up()
+    expect headline(deputy) == "Take the chair to rule on a point of order"
+    expect deputy.title() == "Your turn · Fund the night bus"
+  })
+}
+
 test "a speaker who has lost their seat isn't told to speak, and keeps their place" {
   play(() => {
     Senate { debate, chair, bo, .. } = in_session()

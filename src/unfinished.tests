@@ -55,6 +55,47 @@ test "a point's ground and reason are kept for that speech alone, and can then b
   })
 }
 
+test "a point's ground and reason outlast a visit to the minutes, but stay off the device" {
+  play(() => {
+    Senate { debate, di, .. } = in_session()
+    tab = di.watch(debate)
+    begin_point(tab)
+    tab.press("escape")
+    tab.click("Minutes")
+    tab.click("Back to the debate")
+    tab.click("Point of order on Ann's speech")
+    expect tab.value(how) == "Rude." and tab.is_checked("Decorum")
+    expect tab.stored_keys(:local) == [] and tab.stored_keys(:session) == []
+
+    tab.press("escape")
+    tab.reload()
+    tab.click("Point of order on Ann's speech")
+    expect tab.value(how) == "" and tab.count(css("dialog :checked")) == 0
+  })
+}
+
+test "a point that's refused keeps its ground and reason" {
+  play(() => {
+    Senate { debate, chair, ann, cy, di, .. } = in_session()
+    tab = di.watch(debate)
+    begin_point(tab)
+    cy.send(Server.floor.raise_point(debate, ann.id, :relevance, "So what?"))
+    tab.click("Raise the point")
+    expect tab.is_visible("A challenge to that speech is already pending.")
+    tab.press("escape")
+    chair.send(Server.floor.rule(debate, 1, :overruled, "It's relevant."))
+    catch_up()
+    tab.click("Point of order on Ann's speech")
+    expect tab.value(how) == "Rude." and tab.is_checked("Decorum")
+  })
+}
+
+fn begin_point(tab: BrowserTab) {
+  tab.click("Point of order on Ann's speech")
+  tab.click("Decorum")
+  tab.type(how, "Rude.")
+}
+
 // Two debates have the same speakers and the same numbers for their points, so a form that was
 // known by less than its debate and its subject would get another's text.
 test "each form has just what was last written in it, unless that was canceled" (seed: u32) {
@@ -162,6 +203,26 @@ test "the form for a new debate keeps what was written too, until it's canceled 
 
     tab.click("Open a debate")
     expect fields.map(it => tab.value(it)) == ["", "", "evening"]
+  })
+}
+
+test "the short forms for inviting someone and correcting a name keep nothing" {
+  play(() => {
+    (_, office) = (seat("Bo", :senator), signed_in("admin").open_tab("/people"))
+    office.click("Invite someone")
+    office.type("Their name", "Gus")
+    office.press("escape")
+    office.click("Invite someone")
+    expect office.value("Their name") == ""
+    office.press("escape")
+
+    office.click("Change bo@example.com")
+    office.click("Correct name")
+    office.type("Name", "Bob")
+    office.press("escape")
+    office.click("Change bo@example.com")
+    office.click("Correct name")
+    expect office.value("Name") == "Bo"
   })
 }
 
