@@ -38,7 +38,7 @@ That needs Node 22.15 or later. Sign in at http://127.0.0.1:8081, invite some se
 - A speech, point, ruling or appeal is saved under its maker's account, with the time that it was made, and a speech is never saved without words.
 - No speech, ruling, result or line of the minutes is edited or removed, and a debate's minutes grow, at their end, just when it changes.
 - A debate isn't adjourned while anything is pending or open to appeal, or less than one time limit after any of its speeches. Its names are saved then, as they stand, and neither it, those names nor its minutes change afterward.
-- No name is saved that fails the check for control characters and invisible names (share/names.stet). That check itself is only tested, against Unicode's tables, for every character.
+- No name is saved that fails the check for control characters and invisible names (src/names.stet). That check itself is only tested, against Unicode's tables, for every character.
 - Once a name is saved, only an admin changes or removes it. Doing so changes no debate, and so no speech, point, ballot, place on a list or clock.
 
 **Proved of every saved debate** (src/consistency.stet). A start also checks this of what another release saved, and the server won't start if it's false. Several proofs below rest on it.
@@ -84,7 +84,7 @@ The tests compare both the procedure and the whole server with a plain model, as
 ## The code
 
 - src/debate.stet and src/matters.stet are what's saved. There, a vote on closing debate or on the motion is a *division*, and share/tally.stet says what its count comes to. src/in_order.stet decides whether an act is allowed, src/procedure.stet carries it out, and src/floor.stet has the mutations.
-- src/access.stet says who may see what, src/turn.stet who must act, src/naming.stet what people are called, and src/pacing.stet how often. The queries are in agenda, overview, record and minutes.stet.
+- src/access.stet says who may see what, src/turn.stet who must act, src/names.stet what people are called, and src/pacing.stet how often. The queries are in agenda, overview, record and minutes.stet.
 - site/ is the page, which starts in site/src/app.stet. share/terms.stet has the rules of debate and the time limits.
 
 The page uses Stet's look, data tables, dialogs, menus, icons, avatars, relative times and drafts. Its drafts keep a speech, but not the reason for a point or an appeal, which shouldn't stay on the device after a sign-out. "Close the vote" asks in a dialog of its own, since the ready-made question can't follow late ballots or the pause. It leaves out extra/sortable, since nobody may reorder the speaking list, tabs, since the minutes have an address of their own to link to and print, and toasts, since each act's result stays on the screen.

@@ -2,27 +2,10 @@
 import calls
 import server/backend { Password, Session, User }
 import ../share/joining { anyone_may_join }
-import ../share/names { is_readable, without_direction_controls }
 import ./account_mail
+import ./names { check_readable, name_of, UserName }
 import ./roles { Role }
 import ./state { database, State }
-
-pub type UserName = state.UserName
-
-// An earlier release may have saved a name with direction controls, which are never shown.
-pub fn name_of(db: State, user_id: Str) -> Text {
-  without_direction_controls(db.names.get(user_id) else "")
-}
-
-// A form shows the refusal at the field that's named, or else at its end.
-pub fn check_readable(name: Str, field: Str? = none) {
-  if not is_readable(name) {
-    fail calls.invalid(
-      "A name has to be visible, with no line break, control character or change of text direction.",
-      field: field,
-    )
-  }
-}
 
 pub data Me { name: Text, role: Role }
 

@@ -7,7 +7,7 @@ import ./access
 import ./consistency { is_consistent }
 import ./debate { Debate }
 import ./minutes
-import ./naming { Names, names_in }
+import ./names { Names, names_in }
 import ./pacing
 import ./state { database, State }
 import ./striking { should_be_struck }

@@ -8,12 +8,12 @@ import ./agenda { Summary }
 import ./debate { Debate }
 import ./matters { Appeal, Division }
 import ./minutes { MinutesPage }
-import ./naming { Names, names_in }
+import ./names { Names, names_in, UserName }
 import ./overview { Overview }
 import ./privacy { outcome }
 import ./record { ShownSpeech }
 import ./shown { ShownAppeal, ShownDivision, ShownRuling }
-import ./state { State, UserName }
+import ./state { State }
 
 // `names` stands for any number of corrections, and of people who have come or gone.
 pub fn names_change_no_adjourned_debate(

@@ -9,7 +9,7 @@ import ./acts { Act, Actor }
 import ./in_order
 import ./matters { Complaint }
 import ./minutes
-import ./naming
+import ./names
 import ./pacing
 import ./procedure
 import ./safeguards { Change }
@@ -130,6 +130,6 @@ fn perform(edit db: State, tx: Tx, id: Str, act: Act) {
   }
 
   db.debates.put(id, next)
-  if next.is_adjourned { naming.make_final(edit db, id, next) }
+  if next.is_adjourned { names.make_final(edit db, id, next) }
   minutes.note_act(edit db, id, act, Change { was: debate, next, actor, now: tx.now })
 }

@@ -16,7 +16,7 @@ import ./access
 import ./deciding    // so that a release proves it
 import ./finality    // so that a release proves it
 import ./guarantees  // so that a release proves them
-import ./naming
+import ./names
 import ./people
 import ./privacy  // so that a release proves it
 import ./routes
@@ -34,7 +34,7 @@ fn main() {
   with saved_state.Store = database.open(state.store_options) {
     // After a deploy, a returning visitor then downloads only what has changed in the scripts.
     earlier_pages.remember(edit page, database.upload_folder().path)
-    naming.make_old_debates_final()
+    names.make_old_debates_final()
     people.add_first_admin()
 
     // Up to four cores serve requests. They share what's provided above, and each has its own

@@ -1,13 +1,12 @@
 // A debate's minutes, which are written as each act happens. They never quote a speech, since it
 // may be struck later.
 import server/backend { User }
-import ../share/names { without_direction_controls }
 import ../share/terms { Stance }
 import ./access
-import ./account { name_of }
 import ./acts { Act }
 import ./debate { Debate }
 import ./matters { Appeal }
+import ./names { name_of, without_direction_controls }
 import ./safeguards { Change }
 import ./state { Minute, State }
 

@@ -4,7 +4,7 @@ import server/members { Members }
 import ../share/tally { Tally }
 import ../share/terms { Pace }
 import ./access
-import ./naming { names_in }
+import ./names { names_in }
 import ./pending { Appealable, Pending }
 import ./shown { ShownDivision }
 import ./state { database, State }

@@ -4,7 +4,7 @@ import ../share/terms { Ground }
 import ./access
 import ./debate { Debate }
 import ./matters { Complaint }
-import ./naming { Names }
+import ./names { Names }
 import ./shown { ShownAppeal, ShownDivision, ShownPoint, ShownRuling }
 
 pub type ShownMatter = point(ShownPoint) | appeal(ShownAppeal) | division(ShownDivision)

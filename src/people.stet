@@ -9,10 +9,8 @@ import fields
 import server/backend { After, Staff, Tx }
 import server/members
 import server/password_reset
-import ../share/names { is_readable }
-import ./account
-import ./account { UserName }
 import ./account_mail
+import ./names { check_readable, is_readable, name_of, new_name, UserName }
 import ./roles
 import ./roles { Role }
 import ./state { database, State }
@@ -44,7 +42,7 @@ pub Person is fields.Fields
 export query list(staff: Staff) -> List<Person> {
   database.members().list().items.map(member => Person {
     id: member.id,
-    name: account.name_of(database.state(), member.id),
+    name: name_of(database.state(), member.id),
     email: member.name,
     role: roles.with_rank(member.role),
     is_invited: member.invited,
@@ -65,7 +63,7 @@ data Invitation { name: UserName, email: Text, role: Role }
 
 Invitation is backend.Change {
   fn save(self, staff: Staff, edit db: State, edit tx: Tx) {
-    account.check_readable(@name, field: "name")
+    check_readable(@name, field: "name")
     member = password_reset.invite(edit tx, @email, members.as_staff(staff), database)
     members.set_role(edit tx, member.id, @role.rank(), members.as_staff(staff), database)
     db.names.put(member.id, @name)
@@ -90,7 +88,7 @@ export mutation correct_name(_: Staff, edit db: State, id: Text, change: Edit<Te
 
   claim every now: UserName {
     if (old db).names.row(id) is not none
-        and identical(change, Edit<Text>.of(account.name_of(old db, id), now)) {
+        and identical(change, Edit<Text>.of(name_of(old db, id), now)) {
       if is_readable(now) { succeeds and result == now } else { fails }
     }
   }
@@ -100,9 +98,7 @@ export mutation correct_name(_: Staff, edit db: State, id: Text, change: Edit<Te
     fail calls.not_found("That person no longer has an account.")
   }
 
-  name = UserName.of(change.over(account.name_of(db, id)))
-    else fail calls.invalid("Enter a name of up to 100 characters.")
-  account.check_readable(name)
+  name = new_name(change.over(name_of(db, id)))
   db.names.put(id, name)
   name
 }

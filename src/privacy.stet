@@ -9,7 +9,7 @@ import ./agenda { Agenda, OpenDebate, Summary }
 import ./debate { Debate }
 import ./in_order { refusal }
 import ./minutes { MinutesPage }
-import ./naming { Names }
+import ./names { Names }
 import ./overview { Overview }
 import ./record { ShownSpeech }
 import ./rewording {

@@ -4,7 +4,7 @@ import ../share/terms { Ground }
 import ./access
 import ./consistency { is_consistent }
 import ./debate { Debate }
-import ./naming { Names, names_in }
+import ./names { Names, names_in }
 import ./shown { ShownAppeal, ShownRuling }
 import ./state { State }
 import ./striking { should_be_struck }

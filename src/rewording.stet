@@ -6,7 +6,7 @@ import ../share/terms { Ground, Reason }
 import ./consistency { is_consistent }
 import ./debate { Debate }
 import ./matters { Appeal, Complaint, Matter, Point, Ruling }
-import ./naming { Names, names_in }
+import ./names { Names, names_in }
 import ./overview
 import ./pending
 import ./record

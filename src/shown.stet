@@ -4,7 +4,7 @@
 import ../share/tally { Tally }
 import ../share/terms { Ballot, Ground, Stance, Verdict }
 import ./matters { Appeal, Division, Point, Ruling }
-import ./naming { Names }
+import ./names { Names }
 
 pub data ShownPoint {
   number: Int,

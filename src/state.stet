@@ -4,17 +4,13 @@ import server/members
 import server/private_rows { Private }
 import server/saved_state
 import server/store
-import ../share/names { is_readable }
 import ../share/terms { SpeechText }
 import ./acts { Actor }
 import ./consistency { is_consistent }
 import ./debate { Debate }
+import ./names { is_readable, UserName }
 import ./roles { Role }
 import ./safeguards { Change }
-
-// A form shows the message that follows each `where`.
-pub type UserName = Text
-  where not it.is_blank() and it.char_count() <= 100, "Enter a name of up to 100 characters."
 
 pub data DebateIndexes { is_open: store.Index<Bool> }
 
@@ -77,7 +73,6 @@ pub State is saved_state.Stored {
     )
     proved require kept_names
 
-    // An earlier release may have saved a name that isn't, so this can't be part of UserName.
     kept_names_readable = tx.keeps_rule(
       "a new name can be read",
       names.all_new_values(before.names, name => name, name => is_readable(name)),

@@ -6,7 +6,7 @@ import ../share/terms { Question }
 import ./access
 import ./debate { Debate }
 import ./matters { Point }
-import ./naming { Names }
+import ./names { Names }
 import ./roles { Role }
 
 pub type Awaiting =

@@ -9,6 +9,40 @@ import ./senate { correction, headline, in_session, seat, Senate }
 
 with scenarios, test_tabs
 
+// ## Each character
+
+test "each character is refused in a name, or left out of an old one, just as Unicode's tables say" {
+  set_time_limit(2m)
+  refused = having(["Control", "Line_Separator", "Paragraph_Separator", "Bidi_Control"])
+  directional = having(["Bidi_Control"])
+  invisible = having(["White_Space", "Default_Ignorable_Code_Point"])
+  for code in 0..=0x10ffff {
+    c = Char.of(u32(code)) else continue
+    expect is_readable("A{c}b") == not refused.has(code)
+    expect is_readable("{c}") == (not refused.has(code) and not invisible.has(code))
+    kept: Text = if directional.has(code) { "" } else { "{c}" }
+    expect without_direction_controls("A{c}b{c}") == "A{kept}b{kept}"
+  }
+}
+
+expect not is_readable("") and not is_readable(" \u{ad}\u{3000}\u{3164} ")
+expect is_readable(" \u{ad}a\u{3164} ")
+
+// The code points that have any of these properties.
+fn having(properties: [Str]) -> Set<Int> {
+  var codes = Set<Int>()
+  for property in properties {
+    ranges = unicode.property_ranges(property) else panic("no property {property}")
+    for range in ranges.chunks(2) {
+      for code in range[0]..=range[1] { codes.add(code) }
+    }
+  }
+
+  codes
+}
+
+// ## On the server and the page
+
 const unreadable: List<Text> = [
   "Zed\u{202e}",
   "Zed\u{2067}",
@@ -55,19 +89,24 @@ test "a name in any script is accepted, and saved as it was typed" {
 
 test "each form says why it refuses a name" {
   play(() => {
-    (name, office) = (each("Zed\u{202e}", "\u{3164}"), signed_in("admin").open_tab("/people"))
+    (name, why): (Text, Text) = each(
+      ("Zed\u{202e}", refusal),
+      ("\u{3164}", refusal),
+      ("B".repeat(101), "Enter a name of up to 100 characters."),
+    )
+    office = signed_in("admin").open_tab("/people")
     office.click("Change admin@example.com")
     office.click("Correct name")
     office.type("Name", name)
     office.click("Save")
-    expect office.is_visible(refusal)
+    expect office.is_visible(why)
     office.click("Cancel")
 
     office.click("Invite someone")
     office.type("Their name", name)
     office.type("Their email", "zed@example.com")
     office.click("Invite")
-    expect office.is_visible(refusal)
+    expect office.is_visible(why)
 
     tab = open_tab("/")
     tab.click("Create an account")
@@ -75,7 +114,7 @@ test "each form says why it refuses a name" {
     tab.type("Name", name)
     tab.type("Password", "a-password")
     tab.click("Join")
-    expect tab.is_visible(refusal) and everyones_names(signed_in("admin")) == ["Admin"]
+    expect tab.is_visible(why) and everyones_names(signed_in("admin")) == ["Admin"]
   })
 }
 
