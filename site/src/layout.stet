@@ -70,14 +70,6 @@ pub view LongField(label: Str, ...textarea) {
   <div><label>{label} <textarea ...></textarea></label></div>
 }
 
-// Each name is kept apart, or those that are written from right to left would trade places.
-pub view NameList(names: List<Text>) {
-  for i, name in names key i {
-    if i > 0 { ", " }
-    <bdi>{name}</bdi>
-  }
-}
-
 // The time that's left is rounded down, so this gives the clock's time too.
 pub view Deadline(at: Moment) {
   <RelativeTime at={at}/>

@@ -1,5 +1,5 @@
 // How a vote's roll has divided, on an appeal or on a question.
-import ./layout { NameList }
+import ./name_list { NameList }
 
 // Those who cast one kind of ballot, or none. `side` names their color in roll_call.css.
 pub data Bench { key side: Literal, label: Text, names: List<Text> }

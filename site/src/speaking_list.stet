@@ -4,7 +4,7 @@ import icons { Icon }
 import widgets/dialog
 import ../../src/floor
 import ../../src/overview { Listed, Overview }
-import ./layout { NameList }
+import ./name_list { NameList }
 import ./pile { is_voting }
 
 pub view SpeakingList(debate: Overview) {

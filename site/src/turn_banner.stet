@@ -1,8 +1,8 @@
 // Says who must act now.
 import icons { Icon }
-import locale
 import ../../src/turn { Turn }
 import ./layout { Deadline }
+import ./name_list { NameList }
 
 pub view TurnBanner(turn: Turn) {
   <div class="turn awaiting-{turn.awaiting.name}" class.yours={turn.is_yours}>
@@ -36,12 +36,12 @@ pub view Headline(turn: Turn) {
   match turn.awaiting {
     :speakers => "The floor is open"
     :speech if turn.is_yours => "You have the floor"
-    :speech => { <Awaited turn={turn}/> " has the floor" }
+    :speech => { <NameList names={turn.names}/> " has the floor" }
     :next_speaker => "The next speaker is no longer a senator"
     :new_chair if turn.is_yours => "Take the chair to rule on a point of order"
     :new_chair => "Another chair must take over to rule on a point of order"
     :ruling if turn.is_yours => "You must rule on a point of order"
-    :ruling => { <Awaited turn={turn}/> " must rule on a point of order" }
+    :ruling => { <NameList names={turn.names}/> " must rule on a point of order" }
     :votes if turn.names.is_empty() => "Nobody else can vote on the appeal"
     :votes => <CallToVote turn={turn} subject="an appeal"/>
     :closure_votes => <CallToVote turn={turn} subject="closing debate"/>
@@ -59,17 +59,7 @@ view CallToVote(turn: Turn, subject: Str) {
   } else if turn.names.size > 3 {
     "{turn.names.size} senators must vote on {subject}"
   } else {
-    <Awaited turn={turn}/> " must vote on {subject}"
-  }
-}
-
-// As in "Ann, Bo, and Cy", with each name kept apart as it is in a NameList.
-view Awaited(turn: Turn) {
-  wording = locale.list(turn.names.map(_ => "*"))
-
-  for i, joiner in wording.split('*').list() key i {
-    {joiner}
-    if turn.names.get(i) is some(name) { <bdi>{name}</bdi> }
+    <NameList names={turn.names} is_in_sentence={true}/> " must vote on {subject}"
   }
 }
 
