@@ -58,6 +58,8 @@ export mutation appeal(edit db: State, edit tx: Tx, id: Text, point: Int, reason
   perform(edit db, tx, id, :appeal(point, reason, sitting_senators(tx.members)))
 }
 
+// This and `close_vote` are for appeals only, and their twins are `vote_in_division` and
+// `close_division`. A mutation's name is its address, so they keep theirs.
 export mutation vote(edit db: State, edit tx: Tx, id: Text, point: Int, ballot: Ballot) {
   perform(edit db, tx, id, :vote(point, ballot))
 }

@@ -4,41 +4,42 @@ import ./acts { Act, Actor }
 import ./debate { Debate }
 import ./matters { Complaint }
 
-pub table Refusal    | message: Str {
-  not_a_senator      | "Only a senator can do that."
-  not_the_chair      | "Only this debate's chair can do that."
-  already_listed     | "You're already on the speaking list."
-  already_spoke      | "You've already made your speech in this debate."
-  not_listed         | "You aren't on the speaking list."
-  not_your_turn      | "You don't have the floor, so your speech wasn't delivered."
-  floor_has_moved    | "That senator no longer has the floor."
-  time_is_not_up     | "The time isn't up yet."
-  suspended          | "The debate is suspended. Try again once the pending business is settled."
-  no_such_speech     | "There's no such speech in this debate."
-  already_decided    | "The chamber has already decided that ground for this speech."
-  already_struck     | "That speech has already been struck."
-  under_challenge    | "A challenge to that speech is already pending."
-  already_challenged | "You've already raised a point of order about that speech."
-  not_on_top         | "That matter is no longer on top of the pile. It has been settled or interrupted."
-  own_case           | "You can't rule on your own speech or point. Another chair has to take over."
-  no_such_ruling     | "The chair hasn't ruled on that point."
-  already_appealed   | "That ruling has already been appealed."
-  too_late_to_appeal | "The time to appeal that ruling has passed."
-  not_on_roll        | "Only those who were senators when the appeal was made can vote on it."
-  already_voted      | "You've already voted on this appeal."
-  already_moved      | "You've already moved to close this debate."
-  senators_waiting   | "The question can't be put while anyone is on the speaking list."
-  just_opened        | "The question can't be put until the debate has been open for one time limit."
-  no_voters          | "The question can't be put, as there's no senator to vote."
-  not_in_division    | "Only those who were senators when this vote opened can take part in it."
-  ballot_is_cast     | "You've already cast your ballot in this vote."
-  motion_is_decided  | "The motion has been decided, so the floor is closed."
-  not_a_chair        | "Only someone with the role of chair can preside."
-  already_presiding  | "You're already in the chair."
-  open_to_appeal     | "The debate can't be adjourned while a ruling may still be appealed."
-  list_has_changed   | "The speaking list has just changed. Look at it before you adjourn."
-  recent_speech      | "The debate can't be adjourned until one time limit after its latest speech."
-  adjourned          | "This debate has been adjourned."
+pub table Refusal      | message: Str {
+  not_a_senator        | "Only a senator can do that."
+  not_the_chair        | "Only this debate's chair can do that."
+  already_listed       | "You're already on the speaking list."
+  already_spoke        | "You've already made your speech in this debate."
+  not_listed           | "You aren't on the speaking list."
+  not_your_turn        | "You don't have the floor, so your speech wasn't delivered."
+  floor_has_moved      | "That senator no longer has the floor."
+  time_is_not_up       | "The time isn't up yet."
+  suspended            | "The debate is suspended. Try again once the pending business is settled."
+  no_such_speech       | "There's no such speech in this debate."
+  already_decided      | "The chamber has already decided that ground for this speech."
+  already_struck       | "That speech has already been struck."
+  under_challenge      | "A challenge to that speech is already pending."
+  already_challenged   | "You've already raised a point of order about that speech."
+  not_on_top           | "That matter is no longer on top of the pile. It has been settled or interrupted."
+  own_case             | "You can't rule on your own speech or point. Another chair has to take over."
+  no_such_ruling       | "The chair hasn't ruled on that point."
+  already_appealed     | "That ruling has already been appealed."
+  too_late_to_appeal   | "The time to appeal that ruling has passed."
+  // Two pairs of twins, since an appeal and a division each have their own wording.
+  not_on_appeal_roll   | "Only those who were senators when the appeal was made can vote on it."
+  not_on_division_roll | "Only those who were senators when this vote opened can take part in it."
+  voted_on_appeal      | "You've already voted on this appeal."
+  voted_in_division    | "You've already cast your ballot in this vote."
+  already_moved        | "You've already moved to close this debate."
+  senators_waiting     | "The question can't be put while anyone is on the speaking list."
+  just_opened          | "The question can't be put until the debate has been open for one time limit."
+  no_voters            | "The question can't be put, as there's no senator to vote."
+  motion_is_decided    | "The motion has been decided, so the floor is closed."
+  not_a_chair          | "Only someone with the role of chair can preside."
+  already_presiding    | "You're already in the chair."
+  open_to_appeal       | "The debate can't be adjourned while a ruling may still be appealed."
+  list_has_changed     | "The speaking list has just changed. Look at it before you adjourn."
+  recent_speech        | "The debate can't be adjourned until one time limit after its latest speech."
+  adjourned            | "This debate has been adjourned."
 }
 
 // Returns why the act is out of order, or none if it's in order.
@@ -59,11 +60,11 @@ pub fn refusal(debate: Debate, actor: Actor, act: Act, now: Moment) -> Refusal? 
     :raise_point(complaint) => challenge_refusal(debate, actor.id, complaint)
     :rule(number, _, _) => ruling_refusal(debate, actor.id, number)
     :appeal(number, _, _) => appeal_refusal(debate, number, now)
-    :vote(number, _) => voting_refusal(debate, actor.id, number)
+    :vote(number, _) => appeal_ballot_refusal(debate, actor.id, number)
     :close_vote(number) => closing_refusal(debate, debate.top_appeal(number) is not none, now)
     :move_closure(_) => unless(not debate.has_moved_closure(actor.id), :already_moved)
     :put_question(voters) => question_refusal(debate, voters, now)
-    :vote_in_division(number, _, _) => division_refusal(debate, actor.id, number)
+    :vote_in_division(number, _, _) => division_ballot_refusal(debate, actor.id, number)
     :close_division(number, _) =>
       closing_refusal(debate, debate.top_division(number) is not none, now)
     :take_chair => unless(actor.id != debate.chair, :already_presiding)
@@ -131,22 +132,22 @@ fn appeal_refusal(debate: Debate, number: Int, now: Moment) -> Refusal? {
   unless(now < debate.appeal_deadline(ruling), :too_late_to_appeal)
 }
 
-fn voting_refusal(debate: Debate, senator: Str, number: Int) -> Refusal? {
-  appeal = debate.top_appeal(number) else return :not_on_top
-  ballot = appeal.roll.get(senator) else return :not_on_roll
-  unless(ballot is none, :already_voted)
-}
-
 fn question_refusal(debate: Debate, voters: [Text], now: Moment) -> Refusal? {
   if not debate.speaking_list.is_empty() { return :senators_waiting }
   if debate.opening_wait_end(now) is not none { return :just_opened }
   unless(not voters.is_empty(), :no_voters)
 }
 
-fn division_refusal(debate: Debate, senator: Str, number: Int) -> Refusal? {
+fn appeal_ballot_refusal(debate: Debate, senator: Str, number: Int) -> Refusal? {
+  appeal = debate.top_appeal(number) else return :not_on_top
+  ballot = appeal.roll.get(senator) else return :not_on_appeal_roll
+  unless(ballot is none, :voted_on_appeal)
+}
+
+fn division_ballot_refusal(debate: Debate, senator: Str, number: Int) -> Refusal? {
   division = debate.top_division(number) else return :not_on_top
-  stance = division.roll.get(senator) else return :not_in_division
-  unless(stance is none, :ballot_is_cast)
+  stance = division.roll.get(senator) else return :not_on_division_roll
+  unless(stance is none, :voted_in_division)
 }
 
 fn closing_refusal(debate: Debate, is_on_top: Bool, now: Moment) -> Refusal? {

@@ -128,8 +128,8 @@ test "half of the chamber is enough to uphold a ruling, which is then final" {
 test "only senators on the roll vote, once each" {
   var sitting = under_appeal()
   sitting.act("ann", :vote(1, :abstain))
-  expect sitting.act("ann", :vote(1, :overturn)) fails Refusal.already_voted
-  expect sitting.act("ed", :vote(1, :overturn)) fails Refusal.not_on_roll
+  expect sitting.act("ann", :vote(1, :overturn)) fails Refusal.voted_on_appeal
+  expect sitting.act("ed", :vote(1, :overturn)) fails Refusal.not_on_appeal_roll
   expect sitting.act(each("chair", "observer"), :vote(1, :uphold)) fails Refusal.not_a_senator
 }
 

@@ -1,4 +1,4 @@
-// The speeches that have been made in a debate, and what has been decided about each.
+// The speeches that have been made in a debate, and the rulings on each.
 import server/backend { User }
 import ../share/terms { Ground }
 import ./access
@@ -9,8 +9,8 @@ import ./shown { ShownAppeal, ShownRuling }
 import ./state { State }
 import ./striking { should_be_struck }
 
-// A ruling, with its appeal once that has been decided.
-pub data Decision { ruling: ShownRuling, appeal: ShownAppeal? }
+// A point's ruling, with its appeal once the vote on that has ended.
+pub data RuledPoint { ruling: ShownRuling, appeal: ShownAppeal? }
 
 pub data ShownSpeech {
   key speaker_id: Text,
@@ -20,7 +20,8 @@ pub data ShownSpeech {
   is_struck: Bool,
   is_challenged: Bool,
   rejected_grounds: List<Ground>,
-  decisions: List<Decision>,
+  // The page is sent this name, so it stays. Anywhere else, a decision is the motion's result.
+  decisions: List<RuledPoint>,
 }
 
 export query speeches(user: User, db: State, id: Text) -> List<ShownSpeech> {
@@ -42,13 +43,13 @@ export query speeches(user: User, db: State, id: Text) -> List<ShownSpeech> {
     is_struck: debate.is_struck(speech.speaker),
     is_challenged: debate.is_challenged(speech.speaker),
     rejected_grounds: debate.rejected_grounds(speech.speaker),
-    decisions: decisions(names, user, debate, speech.speaker),
+    decisions: ruled_points(names, user, debate, speech.speaker),
   })
 }
 
-pub fn decisions(names: Names, user: User, debate: Debate, speaker: Str) -> List<Decision> {
+pub fn ruled_points(names: Names, user: User, debate: Debate, speaker: Str) -> List<RuledPoint> {
   may_read = access.may_read(user, debate, speaker)
-  debate.rulings_on(speaker).map(ruling => Decision {
+  debate.rulings_on(speaker).map(ruling => RuledPoint {
     ruling: ShownRuling(names, ruling, may_read),
     appeal: debate.decided_appeal(ruling.point.number).map(it => ShownAppeal(names, it, may_read)),
   })

@@ -165,7 +165,7 @@ proof fn same_open_to_appeal(
   prove every i in 0..before.size { identical(before[i], after[i]) }
 }
 
-proof fn same_decisions(
+proof fn same_ruled_points(
   names: Names,
   user: User,
   speaker: Str,
@@ -174,8 +174,8 @@ proof fn same_decisions(
 ) {
   require is_secret(user, debate, rewording)
 
-  spec before = record.decisions(names, user, debate, speaker)
-  spec after = record.decisions(names, user, rewording.debate(debate), speaker)
+  spec before = record.ruled_points(names, user, debate, speaker)
+  spec after = record.ruled_points(names, user, rewording.debate(debate), speaker)
   claim identical(before, after)
 
   keeps_standings(debate, rewording)
@@ -257,11 +257,11 @@ pub proof fn same_speeches(
   keeps_standings(debate, rewording)
   prove every speech in debate.speeches {
     identical(
-      record.decisions(names, user, debate, speech.speaker),
-      record.decisions(names, user, rewording.debate(debate), speech.speaker),
+      record.ruled_points(names, user, debate, speech.speaker),
+      record.ruled_points(names, user, rewording.debate(debate), speech.speaker),
     )
   } by {
-    same_decisions(names, user, speech.speaker, debate, rewording)
+    same_ruled_points(names, user, speech.speaker, debate, rewording)
   }
 
   prove every i in 0..before.size { identical(before[i], after[i]) }

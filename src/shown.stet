@@ -37,13 +37,13 @@ pub fn ShownRuling.new(names: Names, ruling: Ruling, may_read: Bool) -> ShownRul
   }
 }
 
-pub data Voter { name: Text, ballot: Ballot? }
+pub data AppealVoter { name: Text, ballot: Ballot? }
 
 pub data ShownAppeal {
   ruling: ShownRuling,
   appellant: Text,
   reason: Text?,
-  roll: List<Voter>,
+  roll: List<AppealVoter>,
   overturns: Bool,
 }
 
@@ -52,7 +52,7 @@ pub fn ShownAppeal.new(names: Names, appeal: Appeal, may_read: Bool) -> ShownApp
     ruling: ShownRuling(names, appeal.ruling, may_read),
     appellant: names.of(appeal.appellant),
     reason: if may_read { appeal.reason } else { none },
-    roll: appeal.roll.map((senator, ballot) => Voter { name: names.of(senator), ballot }),
+    roll: appeal.roll.map((senator, ballot) => AppealVoter { name: names.of(senator), ballot }),
     overturns: appeal.overturns(),
   }
 }

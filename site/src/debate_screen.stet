@@ -4,17 +4,17 @@ import locale
 import tab
 import ../../src/overview { Overview }
 import ../../src/record
-import ./appeals { OpenToAppeal }
+import ./appeal_form { OpenToAppeal }
 import ./chair_buttons { ChairButtons }
 import ./decision { DecisionBanner }
-import ./divisions { FinishedDivisions }
+import ./division_vote { FinishedDivisions }
 import ./layout { Shell }
 import ./pile { Pile }
 import ./speaking_list { SpeakingList, Unheard }
 import ./speech_form { SpeechForm }
 import ./speeches { Speeches }
 import ./turn_banner { TurnBanner }
-import ./vote_buttons { VoteButtons }
+import ./motion_buttons { MotionButtons }
 
 view DebateScreen(id: Text) at "/debates/{id}" in Shell {
   live debate = await Server.overview.of_debate(id)
@@ -45,7 +45,7 @@ view DebateScreen(id: Text) at "/debates/{id}" in Shell {
         <OpenToAppeal debate={@debate}/>
         if @debate.decision is none {
           <SpeakingList debate={@debate}/>
-          <VoteButtons debate={@debate}/>
+          <MotionButtons debate={@debate}/>
         } else {
           <Unheard debate={@debate}/>
         }

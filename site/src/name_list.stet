@@ -12,7 +12,9 @@ pub view NameList(names: List<Text>, is_in_sentence: Bool = false) {
 
 // What goes before each name, and after the last.
 fn joiners(count: Size, is_in_sentence: Bool) -> List<Text> {
-  if not is_in_sentence { return List.filled_by(count, i => if i == 0 { "" } else { ", " }) }
+  if not is_in_sentence {
+    return List.filled_by(count, i => if i == 0 { "" } else { ", " })
+  }
 
   // `locale.list` knows the reader's commas and "and", but returns one text, in which no name could
   // be kept apart. So it's given a "*" for each name, and the pieces between those are used.

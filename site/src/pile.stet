@@ -2,10 +2,10 @@
 // interruption lies on what it suspended.
 import ../../src/overview { Overview }
 import ../../src/pending { Pending }
-import ./divisions { PendingDivision }
+import ./division_vote { PendingDivision }
 import ./pause { pause_on }
 import ./points { PendingPoint, PointText, RulingText }
-import ./votes { PendingAppeal }
+import ./appeal_vote { PendingAppeal }
 
 pub view Pile(debate: Overview) {
   live pause = pause_on(top_business(debate.pile))

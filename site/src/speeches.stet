@@ -3,9 +3,9 @@ import avatar { Avatar }
 import icons { Icon }
 import widgets/relative_time { RelativeTime }
 import ../../src/overview { Overview }
-import ../../src/record { Decision, ShownSpeech }
+import ../../src/record { RuledPoint, ShownSpeech }
 import ./points { PointDialog, PointText, RulingText }
-import ./votes { DecidedAppeal }
+import ./appeal_vote { DecidedAppeal }
 
 pub view Speeches(debate: Overview, speeches: List<ShownSpeech>) {
   live struck = speeches.count(speech => speech.is_struck)
@@ -51,8 +51,8 @@ view SpeechCard(id: Text, speech: ShownSpeech, may_challenge: Bool) {
       }
     </div>
     <Words speech={speech}/>
-    for decision in speech.decisions key decision.ruling.point.number {
-      <Settled decision={decision}/>
+    for ruled in speech.decisions key ruled.ruling.point.number {
+      <Settled ruled={ruled}/>
     }
   </article>
   if @is_challenging {
@@ -68,11 +68,11 @@ view Words(speech: ShownSpeech) {
   }
 }
 
-view Settled(decision: Decision) {
+view Settled(ruled: RuledPoint) {
   <div class="settled">
-    <h4 class="eyebrow">"Point of order {decision.ruling.point.number}"</h4>
-    <PointText point={decision.ruling.point}/>
-    <RulingText ruling={decision.ruling}/>
-    if decision.appeal is some(appeal) { <DecidedAppeal appeal={appeal}/> }
+    <h4 class="eyebrow">"Point of order {ruled.ruling.point.number}"</h4>
+    <PointText point={ruled.ruling.point}/>
+    <RulingText ruling={ruled.ruling}/>
+    if ruled.appeal is some(appeal) { <DecidedAppeal appeal={appeal}/> }
   </div>
 }

@@ -41,7 +41,9 @@ pub view Headline(turn: Turn) {
     :new_chair if turn.is_yours => "Take the chair to rule on a point of order"
     :new_chair => "Another chair must take over to rule on a point of order"
     :ruling if turn.is_yours => "You must rule on a point of order"
-    :ruling => { <NameList names={turn.names}/> " must rule on a point of order" }
+    :ruling => {
+      <NameList names={turn.names}/> " must rule on a point of order"
+    }
     :votes if turn.names.is_empty() => "Nobody else can vote on the appeal"
     :votes => <CallToVote turn={turn} subject="an appeal"/>
     :closure_votes => <CallToVote turn={turn} subject="closing debate"/>

@@ -1,11 +1,11 @@
-// The two ways to bring a debate to a vote: a senator's, and the chair's.
+// The two ways to bring the motion to a vote: a senator's, and the chair's.
 import icons { Icon }
 import locale
 import widgets/dialog
 import ../../src/floor
 import ../../src/overview { Overview }
 
-pub view VoteButtons(debate: Overview) {
+pub view MotionButtons(debate: Overview) {
   fn move_closure() {
     detail = "This suspends the floor for a vote. You can do it only once in this debate."
     if await dialog.confirm("Move to close debate?", detail: detail, accept: "Move it") {

@@ -1,4 +1,5 @@
-// Appealing a ruling.
+// The rulings that are open to appeal, and the form for appealing one. appeal_vote.stet has the
+// vote that follows.
 import icons { Icon }
 import widgets/dialog { Dialog }
 import ../../src/floor

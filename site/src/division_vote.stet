@@ -1,4 +1,5 @@
-// The votes on closing debate and on the motion, while they're open and once they've finished.
+// A division, which is a vote on closing debate or on the motion, while it's open and once it has
+// finished.
 import ../../share/terms { Question, Stance }
 import ../../src/floor
 import ../../src/pending { Pending }
