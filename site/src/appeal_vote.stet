@@ -3,29 +3,22 @@ import ../../share/terms { Ballot, Verdict }
 import ../../src/floor
 import ../../src/pending { Pending }
 import ../../src/shown { ShownAppeal }
+import ./ballots { BallotButtons }
 import ./close_vote { CloseVoteButton }
-import ./pause { pause_on, PausingButton }
+import ./pause { pause_on }
 import ./points { ReasonText }
-import ./roll_call { Bench, RollCall, Seats }
+import ./roll_call { FinalRoll, OpenRoll }
 
 pub view PendingAppeal(id: Text, appeal: ShownAppeal, offers: Pending, pause: pause_on) {
-  live open = benches(appeal, missing: "Yet to vote")
-
   <AppealText appeal={appeal}/>
-  <Seats benches={@open}/>
-  <RollCall benches={@open}/>
+  <OpenRoll roll={roll(appeal)}/>
   if offers.may_vote {
-    <div class="choices ballots">
-      for ballot in Ballot.all {
-        <PausingButton
-          pause={pause}
-          aria-label="Vote to {ballot.name}"
-          on.press={await Server.floor.vote(id, offers.number, ballot)}
-        >
-          {ballot.label}<small>{consequence(appeal.ruling.verdict, ballot)}</small>
-        </PausingButton>
-      }
-    </div>
+    <BallotButtons
+      pause={pause}
+      spoken={(ballot: Ballot) => "Vote to {ballot.name}"}
+      hint={ballot => consequence(appeal.ruling.verdict, ballot)}
+      on.cast={await Server.floor.vote(id, offers.number, value)}
+    />
   }
   if offers.may_close {
     <CloseVoteButton
@@ -54,7 +47,7 @@ pub view DecidedAppeal(appeal: ShownAppeal) {
     </b>
     " the ruling"
   </p>
-  <RollCall benches={benches(appeal, missing: "Didn't vote")}/>
+  <FinalRoll roll={roll(appeal)}/>
 }
 
 view AppealText(appeal: ShownAppeal) {
@@ -63,15 +56,6 @@ view AppealText(appeal: ShownAppeal) {
   </div>
 }
 
-const sides: List<(Literal, Ballot?)> = [
-  ("uphold", some(:uphold)), ("overturn", some(:overturn)), ("abstain", some(:abstain)),
-  ("missing", none),
-]
-
-fn benches(appeal: ShownAppeal, missing: Str) -> List<Bench> {
-  sides.map(((side, ballot)) => Bench {
-    side,
-    label: ballot?.label else missing,
-    names: appeal.roll.filter(voter => voter.ballot == ballot).map(voter => voter.name),
-  })
+fn roll(appeal: ShownAppeal) -> List<(Text, Ballot?)> {
+  appeal.roll.map(voter => (voter.name, voter.ballot))
 }

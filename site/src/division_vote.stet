@@ -4,17 +4,16 @@ import ../../share/terms { Question, Stance }
 import ../../src/floor
 import ../../src/pending { Pending }
 import ../../src/shown { ShownDivision }
+import ./ballots { BallotButtons }
 import ./close_vote { CloseVoteButton }
-import ./pause { pause_on, PausingButton }
-import ./roll_call { Bench, RollCall, Seats }
+import ./pause { pause_on }
+import ./roll_call { FinalRoll, OpenRoll }
 
 pub view PendingDivision(id: Text, division: ShownDivision, offers: Pending, pause: pause_on) {
-  live open = benches(division, missing: "Yet to vote")
   tally = division.tally
 
   <p>{opening(division)}</p>
-  <Seats benches={@open}/>
-  <RollCall benches={@open}/>
+  <OpenRoll roll={roll(division)}/>
   <p class="quorum">
     "{tally.ballots()} of {tally.roll_size()} voted. The quorum is {tally.quorum()}, abstentions included."
   </p>
@@ -22,17 +21,12 @@ pub view PendingDivision(id: Text, division: ShownDivision, offers: Pending, pau
 
   // One vote can follow another at once, so each button says which it's for.
   if offers.may_vote {
-    <div class="choices ballots">
-      for stance in Stance.all {
-        <PausingButton
-          pause={pause}
-          aria-label="{stance.label} {object(stance, tally.question)}"
-          on.press={await Server.floor.vote_in_division(id, division.number, stance)}
-        >
-          {stance.label}<small>{object(stance, tally.question)}</small>
-        </PausingButton>
-      }
-    </div>
+    <BallotButtons
+      pause={pause}
+      spoken={(stance: Stance) => "{stance.label} {object(stance, tally.question)}"}
+      hint={stance => object(stance, tally.question)}
+      on.cast={await Server.floor.vote_in_division(id, division.number, value)}
+    />
   }
   if offers.may_close {
     <CloseVoteButton
@@ -62,7 +56,7 @@ pub view FinishedDivisions(divisions: List<ShownDivision>) {
         <article class="card stack division">
           <h3>"Vote on {division.tally.question.subject}"</h3>
           <p>"{opening(division)} " <b>{division.tally.announcement()}</b></p>
-          <RollCall benches={benches(division, missing: "Didn't vote")}/>
+          <FinalRoll roll={roll(division)}/>
         </article>
       }
     </section>
@@ -77,15 +71,6 @@ fn opening(division: ShownDivision) -> Text {
   }
 }
 
-const sides: List<(Literal, Stance?)> = [
-  ("for", some(:in_favor)), ("against", some(:against)), ("abstain", some(:abstain)),
-  ("missing", none),
-]
-
-fn benches(division: ShownDivision, missing: Str) -> List<Bench> {
-  sides.map(((side, stance)) => Bench {
-    side,
-    label: stance?.label else missing,
-    names: division.roll.filter(voter => voter.stance == stance).map(voter => voter.name),
-  })
+fn roll(division: ShownDivision) -> List<(Text, Stance?)> {
+  division.roll.map(voter => (voter.name, voter.stance))
 }
