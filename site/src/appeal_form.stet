@@ -6,7 +6,7 @@ import ../../src/floor
 import ../../src/overview { Overview }
 import ../../src/shown { ShownRuling }
 import ./layout { Deadline, LongField }
-import ./points { PointText, PublicReasonNote, RulingText }
+import ./statements { PointText, PublicReasonNote, RulingText }
 
 pub view OpenToAppeal(debate: Overview) {
   // The dialog outlasts its row, so that someone who is too late is told why.
@@ -45,7 +45,7 @@ pub view OpenToAppeal(debate: Overview) {
   }
 }
 
-// Reasons by debate and point, kept as a point's are in points.stet.
+// Reasons by debate and point, kept as a point's are in point_form.stet.
 var unsent = Map<(Text, Int), Text>()
 
 view AppealDialog(id: Text, ruling: ShownRuling, on.close) {

@@ -6,8 +6,8 @@ import ../../src/shown { ShownAppeal }
 import ./ballots { BallotButtons }
 import ./close_vote { CloseVoteButton }
 import ./pause { pause_on }
-import ./points { ReasonText }
 import ./roll_call { FinalRoll, OpenRoll }
+import ./statements { AppealText }
 
 pub view PendingAppeal(id: Text, appeal: ShownAppeal, offers: Pending, pause: pause_on) {
   <AppealText appeal={appeal}/>
@@ -48,12 +48,6 @@ pub view DecidedAppeal(appeal: ShownAppeal) {
     " the ruling"
   </p>
   <FinalRoll roll={roll(appeal)}/>
-}
-
-view AppealText(appeal: ShownAppeal) {
-  <div class="statement">
-    <p>"{appeal.appellant} appealed"</p><ReasonText reason={appeal.reason}/>
-  </div>
 }
 
 fn roll(appeal: ShownAppeal) -> List<(Text, Ballot?)> {

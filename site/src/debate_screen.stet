@@ -9,12 +9,12 @@ import ./chair_buttons { ChairButtons }
 import ./decision { DecisionBanner }
 import ./division_vote { FinishedDivisions }
 import ./layout { Shell }
+import ./motion_buttons { MotionButtons }
 import ./pile { Pile }
 import ./speaking_list { SpeakingList, Unheard }
 import ./speech_form { SpeechForm }
 import ./speeches { Speeches }
 import ./turn_banner { TurnBanner }
-import ./motion_buttons { MotionButtons }
 
 view DebateScreen(id: Text) at "/debates/{id}" in Shell {
   live debate = await Server.overview.of_debate(id)

@@ -2,10 +2,11 @@
 // interruption lies on what it suspended.
 import ../../src/overview { Overview }
 import ../../src/pending { Pending }
+import ./appeal_vote { PendingAppeal }
 import ./division_vote { PendingDivision }
 import ./pause { pause_on }
-import ./points { PendingPoint, PointText, RulingText }
-import ./appeal_vote { PendingAppeal }
+import ./ruling_form { PendingPoint }
+import ./statements { PointText, RulingText }
 
 pub view Pile(debate: Overview) {
   live pause = pause_on(top_business(debate.pile))

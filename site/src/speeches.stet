@@ -4,8 +4,9 @@ import icons { Icon }
 import widgets/relative_time { RelativeTime }
 import ../../src/overview { Overview }
 import ../../src/record { RuledPoint, ShownSpeech }
-import ./points { PointDialog, PointText, RulingText }
 import ./appeal_vote { DecidedAppeal }
+import ./point_form { PointDialog }
+import ./statements { PointText, RulingText }
 
 pub view Speeches(debate: Overview, speeches: List<ShownSpeech>) {
   live struck = speeches.count(speech => speech.is_struck)

@@ -1,12 +1,10 @@
-// Raising a point of order, and ruling on one.
+// The form for raising a point of order.
 import widgets/dialog { Dialog }
 import ../../share/terms { Ground }
 import ../../src/floor
-import ../../src/overview { Overview }
 import ../../src/record { ShownSpeech }
-import ../../src/shown { ShownPoint, ShownRuling }
 import ./layout { LongField }
-import ./pause { pause_on, PausingButton }
+import ./statements { PublicReasonNote }
 
 data UnsentPoint { ground: Ground? = none, reason: Text = "" }
 
@@ -75,58 +73,4 @@ pub view PointDialog(id: Text, speech: ShownSpeech, on.close) {
       </footer>
     </form>
   </Dialog>
-}
-
-pub view PendingPoint(debate: Overview, point: ShownPoint, may_rule: Bool, pause: pause_on) {
-  <PointText point={point}/>
-
-  if debate.is_presiding and debate.pile.first()?.number == point.number and not may_rule {
-    <p class="alert warning">
-      "This is your own speech or point, so another chair has to take over."
-    </p>
-  }
-
-  // The form is only hidden while the point is interrupted, so that it keeps what was typed.
-  if debate.is_presiding {
-    <form hidden={not may_rule} on.submit={await Server.floor.rule(debate.id, point.number, form)}>
-      <LongField label="Reason for your ruling" name="reason" required/>
-      <PublicReasonNote/>
-      <div class="choices">
-        <PausingButton pause={pause} class="danger" name="verdict" value="sustained">
-          "Sustain and strike"
-        </PausingButton>
-        <PausingButton pause={pause} name="verdict" value="overruled">"Overrule"</PausingButton>
-      </div>
-    </form>
-  }
-}
-
-// A point is public while it waits for a ruling, and stays so if the speech stands.
-pub view PublicReasonNote() {
-  <small class="muted">"Observers can read this, except while the speech is struck."</small>
-}
-
-pub view PointText(point: ShownPoint) {
-  <div class="statement">
-    <p>
-      "{point.raiser} says that "
-      <a href="#speech-{point.speaker_id}">"{point.speaker}'s speech"</a>
-      " broke a rule: " <b title={point.ground.wording}>{point.ground.title}</b>
-    </p>
-    <ReasonText reason={point.reason}/>
-  </div>
-}
-
-pub view RulingText(ruling: ShownRuling) {
-  <div class="statement">
-    <p>"{ruling.chair} " <b>{ruling.verdict.name}</b> " the point"</p>
-    <ReasonText reason={ruling.reason}/>
-  </div>
-}
-
-pub view ReasonText(reason: Text?) {
-  match reason {
-    some(text) => <q>{text}</q>
-    none => <p class="muted">"The reason is withheld while the speech is struck."</p>
-  }
 }
