@@ -1,12 +1,11 @@
 // The rulings that are open to appeal, and the form for appealing one. appeal_vote.stet has the
 // vote that follows.
 import icons { Icon }
-import widgets/dialog { Dialog }
-import ../../src/floor
 import ../../src/overview { Overview }
 import ../../src/shown { ShownRuling }
-import ./layout { Deadline, LongField }
+import ./layout { Deadline }
 import ./statements { PointText, PublicReasonNote, RulingText }
+import ./unsent { KeptForm, KeptLongField, Purpose }
 
 pub view OpenToAppeal(debate: Overview) {
   // The dialog outlasts its row, so that someone who is too late is told why.
@@ -45,44 +44,28 @@ pub view OpenToAppeal(debate: Overview) {
   }
 }
 
-// Reasons by debate and point, kept as a point's are in point_form.stet.
-var unsent = Map<(Text, Int), Text>()
-
 view AppealDialog(id: Text, ruling: ShownRuling, on.close) {
-  live key = (id, ruling.point.number)
+  purpose = Purpose.appeal(id, ruling.point.number)
 
-  fn finish() {
-    _ = @unsent.swap_remove(@key)
-    on.close()
-  }
-
-  <Dialog aria-label="Appeal the ruling" on.close={on.close()}>
-    <form
-      on.submit={
-        // allow(unchecked-edit): the field has only their own unsent words.
-        await Server.floor.appeal(id, ruling.point.number, form)
-        finish()
-      }
-    >
-      <hgroup>
-        <h2>"Appeal the ruling"</h2>
-        <p>"This suspends all other business until the chamber has voted."</p>
-      </hgroup>
-      <PointText point={ruling.point}/>
-      <RulingText ruling={ruling}/>
-      <LongField
-        label="Why is the ruling wrong?"
-        name="reason"
-        value={@unsent.get(@key) else ""}
-        on.input={@unsent[@key] = value}
-        required
-        autofocus
-      />
-      <PublicReasonNote/>
-      <footer>
-        <button type="button" on.click={finish()}>"Cancel"</button>
-        <button class="primary">"Put it to a vote"</button>
-      </footer>
-    </form>
-  </Dialog>
+  <KeptForm
+    purpose={purpose}
+    label="Appeal the ruling"
+    accept="Put it to a vote"
+    on.close={on.close()}
+  >
+    <hgroup>
+      <h2>"Appeal the ruling"</h2>
+      <p>"This suspends all other business until the chamber has voted."</p>
+    </hgroup>
+    <PointText point={ruling.point}/>
+    <RulingText ruling={ruling}/>
+    <KeptLongField
+      purpose={purpose}
+      label="Why is the ruling wrong?"
+      name="reason"
+      required
+      autofocus
+    />
+    <PublicReasonNote/>
+  </KeptForm>
 }
