@@ -2,7 +2,7 @@
 // synced to a log on disk before the reply is sent.
 import server/members
 import server/private_rows { Private }
-import server/saved_state
+import server/saved_state { Tx }
 import server/store
 import ../share/terms { SpeechText }
 import ./acts { Actor }
@@ -10,7 +10,14 @@ import ./consistency { is_consistent }
 import ./debate { Debate }
 import ./names { is_readable, UserName }
 import ./roles { Role }
-import ./safeguards { Change }
+import ./safeguards {
+  adjourns_cleanly, casts_only_own_vote, challenges_standing_speech, Change, closes_vote_fairly,
+  drops_no_matter, ends_division_fairly, freezes_floor, has_full_roll, is_appealed_in_time,
+  is_appealed_once, is_blank_slate, is_raised_by_senator, is_ruled_by_chair, is_spoken_in_turn,
+  keeps_clock_honest, keeps_decision, keeps_list_fair, keeps_speakers_off_list, keeps_terms,
+  leaves_time_to_challenge, opens_division_fairly, passes_chair_fairly, reopens_no_vote,
+  shows_an_act, silences_no_speaker, touches_only_top,
+}
 
 pub data DebateIndexes { is_open: store.Index<Bool> }
 
@@ -53,259 +60,125 @@ pub State is saved_state.Stored {
   staff_role = Role.admin.rank()  // The lowest rank for an export that takes `Staff`.
 
   // This runs after every change, whichever mutation, job or sign-up made it. If a rule is broken,
-  // nothing is saved. state.tests breaks each one on purpose.
-  fn rules(before: State, after: State, edit tx: saved_state.Tx) {
-    // A new table won't compile until it's listed here.
-    State { names, debates, final_names, words, minutes } = after
-    actor = Actor(tx.user_id, tx.role)
+  // nothing is saved, and the log names the first. state.tests breaks each one on purpose, and
+  // relies on this order where an edit breaks several.
+  fn rules(before: State, after: State, edit tx: Tx) {
+    // A new table won't compile until it's listed here, so give it rules too.
+    State { names, debates: _, final_names: _, words, minutes: _ } = after
+    save = Save { before, after }
 
-    only_own_name = names.all_changes(before.names, (member_id, _, _) => member_id == actor.id)
+    // ## Names
+    // This is the one rule that's only checked at each save, and not proved.
     tx.guard_rule(
       "only an admin can set someone else's name",
-      only_own_name or actor.role is :admin,
+      save.sets_only_own_name(tx) or roles.with_rank(tx.role) is :admin,
     )
 
     // Someone who joins chooses their name, and that's the last that they may do to it.
     changes_no_name = names.all_old_rows(before.names, _ => false)
-    kept_names = tx.keeps_rule(
+    keep(
+      edit tx,
       "only an admin can change a name",
       changes_no_name or tx.role >= Role.admin.rank(),
     )
-    proved require kept_names
-
-    kept_names_readable = tx.keeps_rule(
-      "a new name can be read",
-      names.all_new_values(before.names, name => name, name => is_readable(name)),
+    keep(edit tx, "a new name can be read", save.are_new_names_readable())
+    keep(
+      edit tx,
+      "correcting a name changes no debate",
+      changes_no_name or save.changes_no_debate(),
     )
-    proved require kept_names_readable
-
-    changes_no_debate = debates.all_changes(before.debates, (_, _, _) => false)
-    kept_debates_apart =
-      tx.keeps_rule("correcting a name changes no debate", changes_no_name or changes_no_debate)
-    proved require kept_debates_apart
-
-    are_names_saved = debates.all_changes(before.debates, (id, _, next) => {
-      next?.is_adjourned != true or final_names.has(id)
-    })
-
-    are_names_as_they_stood = final_names.all_changes(before.final_names, (id, was, saved) => {
-      was is none
-        and debates.read(id, debate => debate.is_adjourned) == true
-        and saved is some(called)
-        and called.all((person, name) => before.names.get(person) == name)
-    })
-
-    kept_final_names = tx.keeps_rule(
+    keep(
+      edit tx,
       "an adjourned debate keeps the names that it ended with",
-      are_names_saved and are_names_as_they_stood,
+      save.keeps_final_names(),
     )
-    proved require kept_final_names
 
-    opened_by_chair = debates.all_changes(before.debates, (_, was, next) => {
-      next is not none and (was is not none or actor.role is :chair | :admin)
-    })
+    // ## The debate's terms
+    keep(edit tx, "only a chair opens a debate, and none is removed", save.is_opened_by_chair(tx))
+    keep(edit tx, "a debate opens empty, with its opener presiding", save.is_opened_blank(tx))
+    save.keep(edit tx, "the motion and the time limit never change", keeps_terms)
+    save.keep(edit tx, "only a chair takes the chair, and only for themselves", passes_chair_fairly)
 
-    kept_debates =
-      tx.keeps_rule("only a chair opens a debate, and none is removed", opened_by_chair)
-    proved require kept_debates
-
-    opened_blank = debates.all_changes(before.debates, (_, was, next) => {
-      was is not none or (next is some(debate) and safeguards.is_blank_slate(debate, actor, tx.now))
-    })
-
-    kept_openings = tx.keeps_rule("a debate opens empty, with its opener presiding", opened_blank)
-    proved require kept_openings
-
-    kept_words =
-      tx.keeps_rule("a speech's words never change", words.all_old_rows(before.words, _ => false))
-    proved require kept_words
-
-    is_minuted = minutes.all_old_rows(before.minutes, _ => false)
-      and debates.all_changes(before.debates, (id, _, _) => {
-        minutes.count_under(id) > before.minutes.count_under(id)
-      })
-
-    kept_minutes = tx.keeps_rule("every act goes in the minutes, and stays there", is_minuted)
-    proved require kept_minutes
-
-    kept_turns = tx.keeps_rule(
-      "a senator speaks once, in their turn",
-      all_edits(before, after, tx, safeguards.is_spoken_in_turn),
+    // ## Interruptions
+    save.keep(edit tx, "an interruption freezes the floor", freezes_floor)
+    save.keep(edit tx, "only the top of the pile changes", touches_only_top)
+    save.keep(
+      edit tx,
+      "a senator raises a point in their own name, and it gets the next number",
+      is_raised_by_senator,
     )
-    proved require kept_turns
-
-    kept_list = tx.keeps_rule(
-      "the speaking list is fair",
-      all_edits(before, after, tx, safeguards.keeps_list_fair),
+    save.keep(
+      edit tx,
+      "a point is about a speech that's open to challenge",
+      challenges_standing_speech,
     )
-    proved require kept_list
+    save.keep(edit tx, "a point that the chamber has rejected isn't raised again", reopens_no_vote)
+    save.keep(edit tx, "only the chair rules, and only on the top point", is_ruled_by_chair)
+    save.keep(edit tx, "no matter is dropped", drops_no_matter)
 
-    kept_floor = tx.keeps_rule(
-      "an interruption freezes the floor",
-      all_edits(before, after, tx, safeguards.freezes_floor),
-    )
-    proved require kept_floor
+    // ## Appeals
+    save.keep(edit tx, "a ruling is appealed once", is_appealed_once)
+    save.keep(edit tx, "a senator appeals in their own name, and in time", is_appealed_in_time)
+    save.keep(edit tx, "a vote in doubt stays open", closes_vote_fairly)
 
-    kept_pile = tx.keeps_rule(
-      "only the top of the pile changes",
-      all_edits(before, after, tx, safeguards.touches_only_top),
-    )
-    proved require kept_pile
-
-    kept_rulings = tx.keeps_rule(
-      "only the chair rules, and only on the top point",
-      all_edits(before, after, tx, safeguards.is_ruled_by_chair),
-    )
-    proved require kept_rulings
-
-    kept_matters = tx.keeps_rule(
-      "no matter is dropped",
-      all_edits(before, after, tx, safeguards.drops_no_matter),
-    )
-    proved require kept_matters
-
-    kept_appeals = tx.keeps_rule(
-      "a ruling is appealed once",
-      all_edits(before, after, tx, safeguards.is_appealed_once),
-    )
-    proved require kept_appeals
-
-    kept_ballots = tx.keeps_rule(
-      "a senator casts only their own vote, once",
-      all_edits(before, after, tx, safeguards.casts_only_own_vote),
-    )
-    proved require kept_ballots
-
-    kept_results = tx.keeps_rule(
-      "a vote in doubt stays open",
-      all_edits(before, after, tx, safeguards.closes_vote_fairly),
-    )
-    proved require kept_results
-
-    is_decision_kept = all_edits(before, after, tx, safeguards.keeps_decision)
+    // ## Closing debate, and deciding the motion
+    // This one's proof needs the saved debates to be consistent, which `keep` can't say. The
+    // procedure looks for a decision in the last division only, and the safeguard in all of them.
+    // `skips_proof` lets off the tests that break a rule on purpose, as `keep` does.
+    is_decision_kept = save.all_edits(tx, keeps_decision)
     tx.guard_rule("a decision is final, and closes the floor", is_decision_kept)
     if not tx.skips_proof {
       proved require if before.is_valid() { is_decision_kept }
     }
 
-    kept_hearing = tx.keeps_rule(
+    save.keep(
+      edit tx,
       "the motion isn't put over a waiting senator, unless debate was just closed",
-      all_edits(before, after, tx, safeguards.silences_no_speaker),
+      silences_no_speaker,
     )
-    proved require kept_hearing
-
-    kept_questions = tx.keeps_rule(
+    save.keep(
+      edit tx,
       "closure is moved and the question is put only in order",
-      all_edits(before, after, tx, safeguards.opens_division_fairly),
+      opens_division_fairly,
     )
-    proved require kept_questions
-
-    kept_divisions = tx.keeps_rule(
+    save.keep(
+      edit tx,
       "a vote on a question runs its course, and stays on the record",
-      all_edits(before, after, tx, safeguards.ends_division_fairly),
+      ends_division_fairly,
     )
-    proved require kept_divisions
 
-    kept_ending = tx.keeps_rule(
-      "adjourning cuts off no challenge, and is final",
-      all_edits(before, after, tx, safeguards.adjourns_cleanly),
-    )
-    proved require kept_ending
+    // ## Every vote's roll
+    save.keep(edit tx, "a senator casts only their own vote, once", casts_only_own_vote)
+    keep(edit tx, "a vote's roll is the sitting senators", save.has_full_rolls(tx))
 
-    kept_last_word = tx.keeps_rule(
-      "a debate stays open for a time limit after each speech",
-      all_edits(before, after, tx, safeguards.leaves_time_to_challenge),
-    )
-    proved require kept_last_word
-
-    kept_terms = tx.keeps_rule(
-      "the motion and the time limit never change",
-      all_edits(before, after, tx, safeguards.keeps_terms),
-    )
-    proved require kept_terms
-
-    kept_chair = tx.keeps_rule(
-      "only a chair takes the chair, and only for themselves",
-      all_edits(before, after, tx, safeguards.passes_chair_fairly),
-    )
-    proved require kept_chair
-
-    kept_clock = tx.keeps_rule(
-      "the clock restarts just when the chamber waits for something new",
-      all_edits(before, after, tx, safeguards.keeps_clock_honest),
-    )
-    proved require kept_clock
-
-    kept_speakers = tx.keeps_rule(
-      "a senator who has spoken is off the list for good",
-      all_edits(before, after, tx, safeguards.keeps_speakers_off_list),
-    )
-    proved require kept_speakers
-
-    kept_points = tx.keeps_rule(
-      "a senator raises a point in their own name, and it gets the next number",
-      all_edits(before, after, tx, safeguards.is_raised_by_senator),
-    )
-    proved require kept_points
-
-    kept_targets = tx.keeps_rule(
-      "a point is about a speech that's open to challenge",
-      all_edits(before, after, tx, safeguards.challenges_standing_speech),
-    )
-    proved require kept_targets
-
-    kept_rejections = tx.keeps_rule(
-      "a point that the chamber has rejected isn't raised again",
-      all_edits(before, after, tx, safeguards.reopens_no_vote),
-    )
-    proved require kept_rejections
-
-    kept_appellants = tx.keeps_rule(
-      "a senator appeals in their own name, and in time",
-      all_edits(before, after, tx, safeguards.is_appealed_in_time),
-    )
-    proved require kept_appellants
-
-    words_have_speech = words.all_changes(before.words, ((id, speaker), _, saved) => {
-      speaker == actor.id and saved?.owner == speaker and adds_speech(before, after, id)
-    })
-
-    speech_has_words = debates.all_changes(before.debates, (id, _, _) => {
-      not adds_speech(before, after, id) or words.has((id, actor.id))
-    })
-
-    kept_speeches = tx.keeps_rule(
+    // ## The floor
+    save.keep(edit tx, "a senator speaks once, in their turn", is_spoken_in_turn)
+    save.keep(edit tx, "the speaking list is fair", keeps_list_fair)
+    save.keep(edit tx, "a senator who has spoken is off the list for good", keeps_speakers_off_list)
+    keep(edit tx, "a speech's words never change", words.all_old_rows(before.words, _ => false))
+    keep(
+      edit tx,
       "a speech is saved with its speaker's own words",
-      words_have_speech and speech_has_words,
+      save.pairs_words_with_speech(tx),
     )
-    proved require kept_speeches
 
-    only_adds_at_end = minutes.all_changes(before.minutes, ((id, line), _, minute) => {
-      before.minutes.count_under(id) <= line < minutes.count_under(id)
-        and minute?.at == tx.now
-        and debates.has(id)
-        and before.debates.read(id, debate => debate.is_adjourned) != true
-    })
-
-    kept_order = tx.keeps_rule("minutes are added at the end, until adjournment", only_adds_at_end)
-    proved require kept_order
-
-    only_records_acts =
-      minutes.all_changes(before.minutes, ((id, _), _, _) => acts_in(before, after, id))
-
-    kept_record = tx.keeps_rule("nothing is minuted unless the debate changed", only_records_acts)
-    proved require kept_record
-
-    kept_roll = tx.keeps_rule(
-      "a vote's roll is the sitting senators",
-      all_edits(
-        before,
-        after,
-        tx,
-        change => safeguards.has_full_roll(change, () => tx.members.list().items),
-      ),
+    // ## The clock, and adjourning
+    save.keep(
+      edit tx,
+      "the clock restarts just when the chamber waits for something new",
+      keeps_clock_honest,
     )
-    proved require kept_roll
+    save.keep(edit tx, "adjourning cuts off no challenge, and is final", adjourns_cleanly)
+    save.keep(
+      edit tx,
+      "a debate stays open for a time limit after each speech",
+      leaves_time_to_challenge,
+    )
+
+    // ## The minutes
+    keep(edit tx, "every act goes in the minutes, and stays there", save.minutes_every_act())
+    keep(edit tx, "minutes are added at the end, until adjournment", save.minutes_only_at_end(tx))
+    keep(edit tx, "nothing is minuted unless the debate changed", save.minutes_only_acts())
   }
 
   // Walking a debate takes quadratic time, so that's only done for a new one. At a start, every
@@ -331,23 +204,130 @@ spec fn State.is_valid(self) -> Bool {
 
 pub proof fn new_state_is_valid() { claim State {}.is_valid() }
 
-// Whether `rule` accepts each debate that the change has edited.
-fn all_edits(before: State, after: State, tx: saved_state.Tx, rule: fn(Change) -> Bool) -> Bool {
-  after.debates.all_changes(before.debates, (_, old_row, new_row) => {
+// ## Keeping a rule
+
+// The state on each side of a change.
+data Save { before: read State, after: read State }
+
+// The rule is checked at each save, and `stet prove` shows that no mutation or job can break it.
+// Call this and `Save.keep` from `rules` itself, since only a function that has a `proved require`
+// of its own hands theirs on to the mutations.
+fn keep(edit tx: Tx, name: Literal, holds: Bool) {
+  is_kept = tx.keeps_rule(name, holds)
+  proved require is_kept
+}
+
+// The same for a rule from safeguards.stet, which judges each debate that has been edited.
+fn Save.keep(self, edit tx: Tx, name: Literal, safeguard: fn(Change) -> Bool) {
+  is_kept = tx.keeps_rule(name, @all_edits(tx, safeguard))
+  proved require is_kept
+}
+
+fn Save.all_edits(self, tx: Tx, safeguard: fn(Change) -> Bool) -> Bool {
+  @after.debates.all_changes(@before.debates, (_, old_row, new_row) => {
     was = old_row else return true
     next = new_row else return true
-    rule(Change { was, next, actor: Actor(tx.user_id, tx.role), now: tx.now })
+    safeguard(Change { was, next, actor: Actor(tx.user_id, tx.role), now: tx.now })
   })
 }
 
-// Whether the change opened this debate, or did something in it.
-fn acts_in(before: State, after: State, id: Str) -> Bool {
-  before.debates.read(id, was => {
-    after.debates.read(id, next => safeguards.shows_an_act(was, next)) == true
-  }) != false
+// ## Names
+
+fn Save.sets_only_own_name(self, tx: Tx) -> Bool {
+  @after.names.all_changes(@before.names, (member_id, _, _) => member_id == tx.user_id)
 }
 
-fn adds_speech(before: State, after: State, id: Str) -> Bool {
-  earlier = before.debates.read(id, debate => debate.speeches.size) else return false
-  after.debates.read(id, debate => debate.speeches.size > earlier) == true
+fn Save.are_new_names_readable(self) -> Bool {
+  @after.names.all_new_values(@before.names, name => name, name => is_readable(name))
+}
+
+fn Save.changes_no_debate(self) -> Bool {
+  @after.debates.all_changes(@before.debates, (_, _, _) => false)
+}
+
+fn Save.keeps_final_names(self) -> Bool {
+  State { debates, final_names, .. } = @after
+  are_saved = debates.all_changes(@before.debates, (id, _, next) => {
+    next?.is_adjourned != true or final_names.has(id)
+  })
+
+  are_as_they_stood = final_names.all_changes(@before.final_names, (id, was, saved) => {
+    was is none
+      and debates.read(id, debate => debate.is_adjourned) == true
+      and saved is some(called)
+      and called.all((person, name) => @before.names.get(person) == name)
+  })
+
+  are_saved and are_as_they_stood
+}
+
+// ## The debate's terms
+
+fn Save.is_opened_by_chair(self, tx: Tx) -> Bool {
+  role = roles.with_rank(tx.role)
+  @after.debates.all_changes(@before.debates, (_, was, next) => {
+    next is not none and (was is not none or role is :chair | :admin)
+  })
+}
+
+fn Save.is_opened_blank(self, tx: Tx) -> Bool {
+  @after.debates.all_changes(@before.debates, (_, was, next) => {
+    was is not none
+      or (next is some(debate) and is_blank_slate(debate, Actor(tx.user_id, tx.role), tx.now))
+  })
+}
+
+// ## Every vote's roll
+
+fn Save.has_full_rolls(self, tx: Tx) -> Bool {
+  @all_edits(tx, change => has_full_roll(change, () => tx.members.list().items))
+}
+
+// ## The floor
+
+fn Save.pairs_words_with_speech(self, tx: Tx) -> Bool {
+  State { debates, words, .. } = @after
+  words_have_speech = words.all_changes(@before.words, ((id, speaker), _, saved) => {
+    speaker == tx.user_id and saved?.owner == speaker and @adds_speech(id)
+  })
+
+  speech_has_words = debates.all_changes(@before.debates, (id, _, _) => {
+    not @adds_speech(id) or words.has((id, tx.user_id))
+  })
+
+  words_have_speech and speech_has_words
+}
+
+fn Save.adds_speech(self, id: Str) -> Bool {
+  earlier = @before.debates.read(id, debate => debate.speeches.size) else return false
+  @after.debates.read(id, debate => debate.speeches.size > earlier) == true
+}
+
+// ## The minutes
+
+fn Save.minutes_every_act(self) -> Bool {
+  @after.minutes.all_old_rows(@before.minutes, _ => false)
+    and @after.debates.all_changes(@before.debates, (id, _, _) => {
+      @after.minutes.count_under(id) > @before.minutes.count_under(id)
+    })
+}
+
+fn Save.minutes_only_at_end(self, tx: Tx) -> Bool {
+  @after.minutes.all_changes(@before.minutes, ((id, line), _, minute) => {
+    @before.minutes.count_under(id) <= line < @after.minutes.count_under(id)
+      and minute?.at == tx.now
+      and @after.debates.has(id)
+      and @before.debates.read(id, debate => debate.is_adjourned) != true
+  })
+}
+
+fn Save.minutes_only_acts(self) -> Bool {
+  @after.minutes.all_changes(@before.minutes, ((id, _), _, _) => @acts_in(id))
+}
+
+// Whether the change opened this debate, or did something in it.
+fn Save.acts_in(self, id: Str) -> Bool {
+  @before.debates.read(id, was => {
+    @after.debates.read(id, next => shows_an_act(was, next)) == true
+  }) != false
 }

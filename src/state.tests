@@ -337,7 +337,7 @@ test "closure is moved and the question is put only in order" {
     == rule
   expect broken_by_new_division(sitting, "chair", :motion, _ => {}) == rule
 
-  // This gets as far as the last rule, since the server has no accounts here.
+  // This gets as far as the rule on rolls, since the server has no accounts here.
   expect broken_by_new_division(sitting, "chair", :motion, it => it.roll["ann"] = none)
     == "a vote's roll is the sitting senators"
 }
