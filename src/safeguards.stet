@@ -57,15 +57,6 @@ pub fn passes_chair_fairly(change: Change) -> Bool {
   next.chair == was.chair or (next.chair == actor.id and actor.role is :chair | :admin)
 }
 
-// Nobody can cut a wait short by backdating it, or drag one out by starting it again.
-pub fn keeps_clock_honest(change: Change) -> Bool {
-  Change { was, next, now, .. } = change
-  is_same_wait = next.pile.size == was.pile.size
-    and next.finished_divisions.size == was.finished_divisions.size
-    and next.speaking_list.first() == was.speaking_list.first()
-  next.waiting_since == if is_same_wait { was.waiting_since } else { now }
-}
-
 // ## The floor
 
 pub fn is_spoken_in_turn(change: Change) -> Bool {
@@ -330,7 +321,16 @@ fn ballots(division: Division, stance: Stance?) -> Int {
   division.roll.values().count(cast => cast == stance)
 }
 
-// ## Adjourning
+// ## The clock, and adjourning
+
+// Nobody can cut a wait short by backdating it, or drag one out by starting it again.
+pub fn keeps_clock_honest(change: Change) -> Bool {
+  Change { was, next, now, .. } = change
+  is_same_wait = next.pile.size == was.pile.size
+    and next.finished_divisions.size == was.finished_divisions.size
+    and next.speaking_list.first() == was.speaking_list.first()
+  next.waiting_since == if is_same_wait { was.waiting_since } else { now }
+}
 
 pub fn adjourns_cleanly(change: Change) -> Bool {
   Change { was, next, now, .. } = change

@@ -8,6 +8,8 @@ import ./procedure {
   actor_named, closure_moved, four, motion_carried, motion_open, Sitting, two_points, under_appeal,
 }
 
+// ## Names
+
 test "only an admin can set someone else's name" {
   var after = State {}
   after.names.put("ann", "Ann")
@@ -70,6 +72,8 @@ test "an adjourned debate keeps the names that it ended with" {
 
 fn chair_called(name: UserName) -> Map<Text, UserName> { Map.of([name], it => ("chair", it)) }
 
+// ## The debate's terms
+
 test "only a chair opens a debate, and none is removed" {
   rule = "only a chair opens a debate, and none is removed"
   opened = state_with(Debate("Tea", "", :meeting, "chair", Moment.epoch()))
@@ -99,62 +103,24 @@ test "a debate opens empty, with its opener presiding" {
     == "a debate opens empty, with its opener presiding"
 }
 
-test "a speech's words never change" {
-  var before = State {}, after = State {}
-  before.words.put(("1", "ann"), Private("ann", "Yes."))
-  after.words.put(("1", "ann"), Private("ann", "No."))
-  expect broken_rule(before, after, "ann") == "a speech's words never change"
+test "the motion and the time limit never change" {
+  rule = "the motion and the time limit never change"
+  expect broken_by(Sitting(), "chair", debate => debate.motion = "Scrap the night bus") == rule
+  expect broken_by(Sitting(), "chair", debate => debate.background = "It's free.") == rule
+  expect broken_by(Sitting(), "chair", debate => debate.pace = :week) == rule
+  expect broken_by(Sitting(), "chair", debate => debate.opened_at += 1s) == rule
 }
 
-test "every act goes in the minutes, and stays there" {
-  rule = "every act goes in the minutes, and stays there"
-  var unminuted = State {}
-  unminuted.debates.put("2", Debate("Tea", "", :meeting, "chair", Moment.epoch()))
-  expect broken_rule(State {}, unminuted, "chair") == rule
-
-  before = state_with(Sitting().debate)
-  var overwritten = copy before, erased = copy before
-  overwritten.minutes.put(("1", 0), Minute { at: Moment.epoch(), depth: 0, text: "Ann spoke." })
-  erased.minutes.remove(("1", 0))
-  expect broken_rule(before, each(overwritten, erased), "chair") == rule
+test "only a chair takes the chair, and only for themselves" {
+  rule = "only a chair takes the chair, and only for themselves"
+  taker = each("deputy", "admin")
+  expect broken_by(Sitting(), taker, debate => debate.chair = taker) is none
+  usurper = each("ann", "observer")
+  expect broken_by(Sitting(), usurper, debate => debate.chair = usurper) == rule
+  expect broken_by(Sitting(), "chair", debate => debate.chair = "deputy") == rule
 }
 
-test "a senator speaks once, in their turn" {
-  rule = "a senator speaks once, in their turn"
-  var sitting = Sitting()
-  expect broken_after(sitting, "bo", :speak, _ => {}) is none
-  expect broken_by(sitting, "cy", debate => add_speech(edit debate, each("bo", "cy"))) == rule
-  expect broken_by(sitting, "bo", debate => add_speech(edit debate, "cy")) == rule
-  expect broken_by(sitting, "ann", debate => debate.speeches.clear()) == rule
-  expect broken_after(sitting, "bo", :speak, debate => debate.speeches[1].at += 1s) == rule
-  expect broken_after(sitting, "bo", :speak, debate => debate.speeches[0].at += 1s) == rule
-  sitting.debate.speaking_list = ["observer"]
-  expect broken_by(sitting, "observer", debate => add_speech(edit debate, "observer")) == rule
-  sitting.debate.speaking_list = ["ann"]
-  expect broken_by(sitting, "ann", debate => add_speech(edit debate, "ann")) == rule
-}
-
-test "the speaking list is fair" {
-  rule = "the speaking list is fair"
-  expect broken_by(Sitting(), "ed", debate => debate.speaking_list.push("ed")) is none
-  expect broken_by(Sitting(), "ed", debate => debate.speaking_list.insert(1, "ed")) == rule
-  expect broken_by(Sitting(), "cy", debate => debate.speaking_list.push("cy")) == rule
-  expect broken_by(Sitting(), each("cy", "chair"), debate => debate.speaking_list = ["cy", "di"])
-    == rule
-  outsider = each("observer", "chair")
-  expect broken_by(Sitting(), outsider, debate => debate.speaking_list.push(outsider)) == rule
-  expect broken_by(Sitting(), "cy", debate => debate.speaking_list.push("ed")) == rule
-}
-
-test "only the chair passes over a speaker, and only the one whose time is up" {
-  rule = "the speaking list is fair"
-  var sitting = Sitting()
-  sitting.now += 3m
-  expect broken_after(sitting, "chair", :pass_over("bo"), _ => {}) is none
-  expect broken_by(sitting, "chair", debate => debate.speaking_list = ["bo", "di"]) == rule
-  expect broken_by(sitting, each("cy", "deputy"), debate => debate.speaking_list = ["cy", "di"])
-    == rule
-}
+// ## Interruptions
 
 test "an interruption freezes the floor" {
   rule = "an interruption freezes the floor"
@@ -167,6 +133,44 @@ test "only the top of the pile changes" {
   expect broken_by(two_points(), "chair", debate => debate.pile.reverse()) == rule
   expect broken_by(two_points(), "chair", debate => debate.pile.clear()) == rule
   expect broken_by(two_points(), "chair", debate => rule_on(edit debate, 0)) == rule
+}
+
+test "a senator raises a point in their own name, and it gets the next number" {
+  rule = "a senator raises a point in their own name, and it gets the next number"
+  expect broken_by_new_point(Sitting(), "cy", _ => {}) is none
+  expect broken_by_new_point(Sitting(), each("observer", "chair"), _ => {}) == rule
+  expect broken_by_new_point(Sitting(), "cy", point => point.raiser = "di") == rule
+  expect broken_by_new_point(Sitting(), "cy", point => point.at += 1s) == rule
+  expect broken_by_new_point(Sitting(), "cy", point => point.number = each(0, 2)) == rule
+  expect broken_by(two_points(), "cy", debate => debate.points_raised = 1) == rule
+
+  raising = Act.raise_point(Complaint { speaker: "ann", ground: :decorum, reason: "Rude." })
+  expect broken_after(ruled(:overruled), "di", raising, debate => {
+    debate.points_raised = 1
+    edit_point(edit debate, point => point.number = 1)
+  }) == rule
+}
+
+test "a point is about a speech that's open to challenge" {
+  rule = "a point is about a speech that's open to challenge"
+  expect broken_by_new_point(ruled(:overruled), "di", _ => {}) is none
+  expect broken_by_new_point(ruled(:overruled), "cy", _ => {}) == rule
+  expect broken_by_new_point(each(ruled(:sustained), two_points()), "ed", _ => {}) == rule
+  expect broken_by_new_point(Sitting(), "cy", point => point.complaint.speaker = "bo") == rule
+}
+
+test "a point that the chamber has rejected isn't raised again" {
+  rule = "a point that the chamber has rejected isn't raised again"
+  (verdict, ballot) =
+    each((Verdict.sustained, Ballot.overturn), (Verdict.overruled, Ballot.abstain))
+  var sitting = under_appeal(verdict)
+  sitting.act("ann", :vote(1, ballot))
+  sitting.now += 3m
+  sitting.act("chair", :close_vote(1))
+  sitting.act("bo", :speak)
+  expect broken_by_new_point(sitting, "di", _ => {}) == rule
+  expect broken_by_new_point(sitting, "di", point => point.complaint.ground = :bylaws) is none
+  expect broken_by_new_point(sitting, "di", point => point.complaint.speaker = "bo") is none
 }
 
 test "only the chair rules, and only on the top point" {
@@ -224,6 +228,8 @@ test "no matter is dropped" {
   expect broken_by_appeal_edit(appeal => appeal.at += 1s) == rule
 }
 
+// ## Appeals
+
 test "a ruling is appealed once" {
   rule = "a ruling is appealed once"
   (appeal, sitting) = (under_appeal().debate.pile[0], each(under_appeal(), after_appeal()))
@@ -235,21 +241,13 @@ test "a ruling is appealed once" {
   expect broken_by_new_appeal(it => it.roll["ann"] = :overturn) == rule
 }
 
-test "a senator casts only their own vote, once" {
-  rule = "a senator casts only their own vote, once"
-  var sitting = under_appeal()
-  sitting.act("ann", :vote(1, :overturn))
-  expect broken_by(sitting, "bo", debate => set_ballot(edit debate, "bo", :uphold)) is none
-  expect broken_by(
-    sitting,
-    "ann",
-    debate => set_ballot(edit debate, each("ann", "bo", "ed"), :uphold),
-  ) == rule
-
-  // Being on the roll isn't enough for someone who has since lost their seat.
-  edit_appeal(edit sitting.debate, appeal => appeal.roll["observer"] = none)
-  expect broken_by(sitting, "observer", debate => set_ballot(edit debate, "observer", :uphold))
-    == rule
+test "a senator appeals in their own name, and in time" {
+  rule = "a senator appeals in their own name, and in time"
+  expect broken_by_new_appeal(_ => {}, delay: 179s) is none
+  expect broken_by_new_appeal(_ => {}, delay: 3m) == rule
+  expect broken_by_new_appeal(_ => {}, user_id: each("observer", "chair")) == rule
+  expect broken_by_new_appeal(appeal => appeal.appellant = "bo") == rule
+  expect broken_by_new_appeal(appeal => appeal.at += 1s) == rule
 }
 
 test "a vote in doubt stays open" {
@@ -267,21 +265,7 @@ test "a vote in doubt stays open" {
   expect broken_by(after_appeal(), "chair", debate => debate.decided_appeals.clear()) == rule
 }
 
-test "a vote on a question isn't dropped or changed, and has only each senator's own ballot" {
-  var sitting = motion_open()
-  sitting.vote(:in_favor, ["ann"])
-  dropped = "no matter is dropped"
-  expect broken_by(sitting, "chair", debate => debate.pile.clear()) == dropped
-  expect broken_by_division_edit(sitting, "ann", it => it.number = 3) == dropped
-  expect broken_by_division_edit(sitting, "ann", it => it.question = :closure) == dropped
-  expect broken_by_division_edit(sitting, "ann", it => it.opener = "ann") == dropped
-
-  forged = "a senator casts only their own vote, once"
-  expect broken_by_division_edit(sitting, "bo", it => it.roll["bo"] = :against) is none
-  expect broken_by_division_edit(sitting, "ann", it => it.roll[each("ann", "bo", "ed")] = :against)
-    == forged
-  expect broken_by_division_edit(sitting, "bo", it => { _ = it.roll.swap_remove("di") }) == forged
-}
+// ## Closing debate, and deciding the motion
 
 test "a decision is final, and closes the floor" {
   (rule, sitting) = ("a decision is final, and closes the floor", motion_carried())
@@ -360,142 +344,39 @@ test "a vote on a question runs its course, and stays on the record" {
     == rule
 }
 
-test "adjourning cuts off no challenge, and is final" {
-  rule = "adjourning cuts off no challenge, and is final"
-  var sitting = two_points()
-  expect broken_by(sitting, "chair", debate => debate.is_adjourned = true) == rule
-  for point in [2, 1] { sitting.rule(point, :sustained) }
-  expect broken_by(sitting, "chair", debate => debate.is_adjourned = true) == rule
-  sitting.now += 3m
-  expect broken_by(sitting, "ann", debate => debate.is_adjourned = true) == rule
-  expect broken_by(sitting, "chair", debate => debate.is_adjourned = true) is none
-  sitting.debate.is_adjourned = true
-  expect broken_by(sitting, "chair", debate => debate.is_adjourned = false) == rule
+test "a vote on a question isn't dropped or changed, and has only each senator's own ballot" {
+  var sitting = motion_open()
+  sitting.vote(:in_favor, ["ann"])
+  dropped = "no matter is dropped"
+  expect broken_by(sitting, "chair", debate => debate.pile.clear()) == dropped
+  expect broken_by_division_edit(sitting, "ann", it => it.number = 3) == dropped
+  expect broken_by_division_edit(sitting, "ann", it => it.question = :closure) == dropped
+  expect broken_by_division_edit(sitting, "ann", it => it.opener = "ann") == dropped
+
+  forged = "a senator casts only their own vote, once"
+  expect broken_by_division_edit(sitting, "bo", it => it.roll["bo"] = :against) is none
+  expect broken_by_division_edit(sitting, "ann", it => it.roll[each("ann", "bo", "ed")] = :against)
+    == forged
+  expect broken_by_division_edit(sitting, "bo", it => { _ = it.roll.swap_remove("di") }) == forged
 }
 
-test "a debate stays open for a time limit after each speech" {
-  rule = "a debate stays open for a time limit after each speech"
-  var sitting = Sitting()
-  sitting.now += 2m
-  sitting.act("bo", :speak)
-  sitting.now += 179s
-  expect broken_by(sitting, "chair", debate => debate.is_adjourned = true) == rule
-  sitting.now += 1s
-  expect broken_by(sitting, "chair", debate => debate.is_adjourned = true) is none
-}
+// ## Every vote's roll
 
-test "the motion and the time limit never change" {
-  rule = "the motion and the time limit never change"
-  expect broken_by(Sitting(), "chair", debate => debate.motion = "Scrap the night bus") == rule
-  expect broken_by(Sitting(), "chair", debate => debate.background = "It's free.") == rule
-  expect broken_by(Sitting(), "chair", debate => debate.pace = :week) == rule
-  expect broken_by(Sitting(), "chair", debate => debate.opened_at += 1s) == rule
-}
+test "a senator casts only their own vote, once" {
+  rule = "a senator casts only their own vote, once"
+  var sitting = under_appeal()
+  sitting.act("ann", :vote(1, :overturn))
+  expect broken_by(sitting, "bo", debate => set_ballot(edit debate, "bo", :uphold)) is none
+  expect broken_by(
+    sitting,
+    "ann",
+    debate => set_ballot(edit debate, each("ann", "bo", "ed"), :uphold),
+  ) == rule
 
-test "only a chair takes the chair, and only for themselves" {
-  rule = "only a chair takes the chair, and only for themselves"
-  taker = each("deputy", "admin")
-  expect broken_by(Sitting(), taker, debate => debate.chair = taker) is none
-  usurper = each("ann", "observer")
-  expect broken_by(Sitting(), usurper, debate => debate.chair = usurper) == rule
-  expect broken_by(Sitting(), "chair", debate => debate.chair = "deputy") == rule
-}
-
-test "the clock restarts just when the chamber waits for something new" {
-  rule = "the clock restarts just when the chamber waits for something new"
-  var (floor, point) = (Sitting(), two_points())
-  (earlier, ruling) = (floor.now, Act.rule(2, :sustained, "Yes."))
-  floor.now += 1m
-  point.now += 1m
-  expect broken_by(floor, "chair", debate => debate.waiting_since += each(-1s, 1m)) == rule
-  expect broken_after(floor, "bo", :speak, debate => debate.waiting_since = earlier) == rule
-  expect broken_by_closure(debate => debate.waiting_since = earlier) == rule
-  expect broken_after(point, "chair", ruling, _ => {}) is none
-  expect broken_after(point, "chair", ruling, debate => debate.waiting_since = earlier) == rule
-}
-
-test "a senator who has spoken is off the list for good" {
-  rule = "a senator who has spoken is off the list for good"
-  expect broken_by(Sitting(), "bo", debate => add_speech(edit debate, "bo")) == rule
-  expect broken_by(Sitting(), "ann", debate => debate.speaking_list.push("ann")) == rule
-}
-
-test "a senator raises a point in their own name, and it gets the next number" {
-  rule = "a senator raises a point in their own name, and it gets the next number"
-  expect broken_by_new_point(Sitting(), "cy", _ => {}) is none
-  expect broken_by_new_point(Sitting(), each("observer", "chair"), _ => {}) == rule
-  expect broken_by_new_point(Sitting(), "cy", point => point.raiser = "di") == rule
-  expect broken_by_new_point(Sitting(), "cy", point => point.at += 1s) == rule
-  expect broken_by_new_point(Sitting(), "cy", point => point.number = each(0, 2)) == rule
-  expect broken_by(two_points(), "cy", debate => debate.points_raised = 1) == rule
-
-  raising = Act.raise_point(Complaint { speaker: "ann", ground: :decorum, reason: "Rude." })
-  expect broken_after(ruled(:overruled), "di", raising, debate => {
-    debate.points_raised = 1
-    edit_point(edit debate, point => point.number = 1)
-  }) == rule
-}
-
-test "a point is about a speech that's open to challenge" {
-  rule = "a point is about a speech that's open to challenge"
-  expect broken_by_new_point(ruled(:overruled), "di", _ => {}) is none
-  expect broken_by_new_point(ruled(:overruled), "cy", _ => {}) == rule
-  expect broken_by_new_point(each(ruled(:sustained), two_points()), "ed", _ => {}) == rule
-  expect broken_by_new_point(Sitting(), "cy", point => point.complaint.speaker = "bo") == rule
-}
-
-test "a point that the chamber has rejected isn't raised again" {
-  rule = "a point that the chamber has rejected isn't raised again"
-  (verdict, ballot) =
-    each((Verdict.sustained, Ballot.overturn), (Verdict.overruled, Ballot.abstain))
-  var sitting = under_appeal(verdict)
-  sitting.act("ann", :vote(1, ballot))
-  sitting.now += 3m
-  sitting.act("chair", :close_vote(1))
-  sitting.act("bo", :speak)
-  expect broken_by_new_point(sitting, "di", _ => {}) == rule
-  expect broken_by_new_point(sitting, "di", point => point.complaint.ground = :bylaws) is none
-  expect broken_by_new_point(sitting, "di", point => point.complaint.speaker = "bo") is none
-}
-
-test "a senator appeals in their own name, and in time" {
-  rule = "a senator appeals in their own name, and in time"
-  expect broken_by_new_appeal(_ => {}, delay: 179s) is none
-  expect broken_by_new_appeal(_ => {}, delay: 3m) == rule
-  expect broken_by_new_appeal(_ => {}, user_id: each("observer", "chair")) == rule
-  expect broken_by_new_appeal(appeal => appeal.appellant = "bo") == rule
-  expect broken_by_new_appeal(appeal => appeal.at += 1s) == rule
-}
-
-test "a speech is saved with its speaker's own words" {
-  rule = "a speech is saved with its speaker's own words"
-  var sitting = Sitting()
-  before = state_with(sitting.debate)
-  sitting.act("bo", :speak)
-  spoken = saved(before, sitting.debate, sitting.now)
-  expect broken_rule(before, spoken, "bo") is none
-
-  var wordless = copy spoken, misowned = copy spoken, ghostwritten = copy spoken
-  wordless.words.remove(("1", "bo"))
-  misowned.words.put(("1", "bo"), Private("cy", "I agree."))
-  ghostwritten.words.put(("1", "cy"), Private("cy", "I resign."))
-  var unspoken = copy before
-  unspoken.words.put(("1", "bo"), Private("bo", "I agree."))
-  expect broken_rule(before, each(wordless, misowned, ghostwritten, unspoken), "bo") == rule
-}
-
-test "minutes are added at the end, until adjournment" {
-  rule = "minutes are added at the end, until adjournment"
-  (sitting, now) = (Sitting(), Moment.epoch())
-  expect broken_after(sitting, "ed", :join_list, _ => {}) is none
-  expect broken_by_minute(sitting.debate, each(("1", -1), ("1", 2), ("2", 0)), now) == rule
-  expect broken_by_minute(sitting.debate, ("1", 1), now + 1s) == rule
-  expect broken_by_minute(Debate { ..sitting.debate, is_adjourned: true }, ("1", 1), now) == rule
-}
-
-test "nothing is minuted unless the debate changed" {
-  expect broken_by_minute(Sitting().debate, ("1", 1), Moment.epoch())
-    == "nothing is minuted unless the debate changed"
+  // Being on the roll isn't enough for someone who has since lost their seat.
+  edit_appeal(edit sitting.debate, appeal => appeal.roll["observer"] = none)
+  expect broken_by(sitting, "observer", debate => set_ballot(edit debate, "observer", :uphold))
+    == rule
 }
 
 test "a vote's roll is the sitting senators" {
@@ -521,6 +402,145 @@ test "a vote's roll is the sitting senators" {
   )
   expect is_roll_of([ann, bo, cy, di, unseated])
 }
+
+// ## The floor
+
+test "a senator speaks once, in their turn" {
+  rule = "a senator speaks once, in their turn"
+  var sitting = Sitting()
+  expect broken_after(sitting, "bo", :speak, _ => {}) is none
+  expect broken_by(sitting, "cy", debate => add_speech(edit debate, each("bo", "cy"))) == rule
+  expect broken_by(sitting, "bo", debate => add_speech(edit debate, "cy")) == rule
+  expect broken_by(sitting, "ann", debate => debate.speeches.clear()) == rule
+  expect broken_after(sitting, "bo", :speak, debate => debate.speeches[1].at += 1s) == rule
+  expect broken_after(sitting, "bo", :speak, debate => debate.speeches[0].at += 1s) == rule
+  sitting.debate.speaking_list = ["observer"]
+  expect broken_by(sitting, "observer", debate => add_speech(edit debate, "observer")) == rule
+  sitting.debate.speaking_list = ["ann"]
+  expect broken_by(sitting, "ann", debate => add_speech(edit debate, "ann")) == rule
+}
+
+test "the speaking list is fair" {
+  rule = "the speaking list is fair"
+  expect broken_by(Sitting(), "ed", debate => debate.speaking_list.push("ed")) is none
+  expect broken_by(Sitting(), "ed", debate => debate.speaking_list.insert(1, "ed")) == rule
+  expect broken_by(Sitting(), "cy", debate => debate.speaking_list.push("cy")) == rule
+  expect broken_by(Sitting(), each("cy", "chair"), debate => debate.speaking_list = ["cy", "di"])
+    == rule
+  outsider = each("observer", "chair")
+  expect broken_by(Sitting(), outsider, debate => debate.speaking_list.push(outsider)) == rule
+  expect broken_by(Sitting(), "cy", debate => debate.speaking_list.push("ed")) == rule
+}
+
+test "only the chair passes over a speaker, and only the one whose time is up" {
+  rule = "the speaking list is fair"
+  var sitting = Sitting()
+  sitting.now += 3m
+  expect broken_after(sitting, "chair", :pass_over("bo"), _ => {}) is none
+  expect broken_by(sitting, "chair", debate => debate.speaking_list = ["bo", "di"]) == rule
+  expect broken_by(sitting, each("cy", "deputy"), debate => debate.speaking_list = ["cy", "di"])
+    == rule
+}
+
+test "a senator who has spoken is off the list for good" {
+  rule = "a senator who has spoken is off the list for good"
+  expect broken_by(Sitting(), "bo", debate => add_speech(edit debate, "bo")) == rule
+  expect broken_by(Sitting(), "ann", debate => debate.speaking_list.push("ann")) == rule
+}
+
+test "a speech's words never change" {
+  var before = State {}, after = State {}
+  before.words.put(("1", "ann"), Private("ann", "Yes."))
+  after.words.put(("1", "ann"), Private("ann", "No."))
+  expect broken_rule(before, after, "ann") == "a speech's words never change"
+}
+
+test "a speech is saved with its speaker's own words" {
+  rule = "a speech is saved with its speaker's own words"
+  var sitting = Sitting()
+  before = state_with(sitting.debate)
+  sitting.act("bo", :speak)
+  spoken = saved(before, sitting.debate, sitting.now)
+  expect broken_rule(before, spoken, "bo") is none
+
+  var wordless = copy spoken, misowned = copy spoken, ghostwritten = copy spoken
+  wordless.words.remove(("1", "bo"))
+  misowned.words.put(("1", "bo"), Private("cy", "I agree."))
+  ghostwritten.words.put(("1", "cy"), Private("cy", "I resign."))
+  var unspoken = copy before
+  unspoken.words.put(("1", "bo"), Private("bo", "I agree."))
+  expect broken_rule(before, each(wordless, misowned, ghostwritten, unspoken), "bo") == rule
+}
+
+// ## The clock, and adjourning
+
+test "the clock restarts just when the chamber waits for something new" {
+  rule = "the clock restarts just when the chamber waits for something new"
+  var (floor, point) = (Sitting(), two_points())
+  (earlier, ruling) = (floor.now, Act.rule(2, :sustained, "Yes."))
+  floor.now += 1m
+  point.now += 1m
+  expect broken_by(floor, "chair", debate => debate.waiting_since += each(-1s, 1m)) == rule
+  expect broken_after(floor, "bo", :speak, debate => debate.waiting_since = earlier) == rule
+  expect broken_by_closure(debate => debate.waiting_since = earlier) == rule
+  expect broken_after(point, "chair", ruling, _ => {}) is none
+  expect broken_after(point, "chair", ruling, debate => debate.waiting_since = earlier) == rule
+}
+
+test "adjourning cuts off no challenge, and is final" {
+  rule = "adjourning cuts off no challenge, and is final"
+  var sitting = two_points()
+  expect broken_by(sitting, "chair", debate => debate.is_adjourned = true) == rule
+  for point in [2, 1] { sitting.rule(point, :sustained) }
+  expect broken_by(sitting, "chair", debate => debate.is_adjourned = true) == rule
+  sitting.now += 3m
+  expect broken_by(sitting, "ann", debate => debate.is_adjourned = true) == rule
+  expect broken_by(sitting, "chair", debate => debate.is_adjourned = true) is none
+  sitting.debate.is_adjourned = true
+  expect broken_by(sitting, "chair", debate => debate.is_adjourned = false) == rule
+}
+
+test "a debate stays open for a time limit after each speech" {
+  rule = "a debate stays open for a time limit after each speech"
+  var sitting = Sitting()
+  sitting.now += 2m
+  sitting.act("bo", :speak)
+  sitting.now += 179s
+  expect broken_by(sitting, "chair", debate => debate.is_adjourned = true) == rule
+  sitting.now += 1s
+  expect broken_by(sitting, "chair", debate => debate.is_adjourned = true) is none
+}
+
+// ## The minutes
+
+test "every act goes in the minutes, and stays there" {
+  rule = "every act goes in the minutes, and stays there"
+  var unminuted = State {}
+  unminuted.debates.put("2", Debate("Tea", "", :meeting, "chair", Moment.epoch()))
+  expect broken_rule(State {}, unminuted, "chair") == rule
+
+  before = state_with(Sitting().debate)
+  var overwritten = copy before, erased = copy before
+  overwritten.minutes.put(("1", 0), Minute { at: Moment.epoch(), depth: 0, text: "Ann spoke." })
+  erased.minutes.remove(("1", 0))
+  expect broken_rule(before, each(overwritten, erased), "chair") == rule
+}
+
+test "minutes are added at the end, until adjournment" {
+  rule = "minutes are added at the end, until adjournment"
+  (sitting, now) = (Sitting(), Moment.epoch())
+  expect broken_after(sitting, "ed", :join_list, _ => {}) is none
+  expect broken_by_minute(sitting.debate, each(("1", -1), ("1", 2), ("2", 0)), now) == rule
+  expect broken_by_minute(sitting.debate, ("1", 1), now + 1s) == rule
+  expect broken_by_minute(Debate { ..sitting.debate, is_adjourned: true }, ("1", 1), now) == rule
+}
+
+test "nothing is minuted unless the debate changed" {
+  expect broken_by_minute(Sitting().debate, ("1", 1), Moment.epoch())
+    == "nothing is minuted unless the debate changed"
+}
+
+// ## What an earlier release saved
 
 // A start checks that each saved debate is consistent, and the other rules only judge changes.
 test "a debate saved with a repeated ground or a quick adjournment opens, and can go on" {
