@@ -52,19 +52,6 @@ pub proof fn the_chair_can_pass_over_a_late_speaker(
 
 // ## Interruptions
 
-pub proof fn any_senator_can_challenge_a_speech(
-  debate: Debate,
-  senator: Actor,
-  complaint: Complaint,
-  now: Moment,
-) {
-  require is_consistent(debate) and is_seated(debate, senator)
-  require any speech in debate.speeches { speech.speaker == complaint.speaker }
-  require every matter in debate.pile { matter.origin()?.complaint.speaker != complaint.speaker }
-  require every ruling in debate.rulings { ruling.point.complaint.speaker != complaint.speaker }
-  claim refusal(debate, senator, :raise_point(complaint), now) is none
-}
-
 // One senator's failed point doesn't shield a speech from the others, unless the chamber has
 // rejected it, and then only on that ground.
 pub proof fn each_senator_gets_a_point_against_a_standing_speech(
@@ -85,6 +72,21 @@ pub proof fn each_senator_gets_a_point_against_a_standing_speech(
       and every ruling in debate.rulings {
         ruling.point.complaint.speaker != speaker or ruling.point.raiser != senator.id
       })
+}
+
+pub proof fn the_chair_can_rule_on_the_top_point(
+  debate: Debate,
+  chair: Actor,
+  verdict: Verdict,
+  reason: Reason,
+  now: Moment,
+) {
+  require is_presiding(debate, chair)
+  claim if debate.pile.last() is some(:point(point))
+      and chair.id != point.raiser
+      and chair.id != point.complaint.speaker {
+    refusal(debate, chair, :rule(point.number, verdict, reason), now) is none
+  }
 }
 
 // That holds whatever else is pending.
@@ -119,33 +121,14 @@ pub proof fn each_senator_on_the_roll_can_vote(
       and appeal.roll.get(senator.id) is some(none))
 }
 
-// The chair can't sit on a vote that they're losing.
-pub proof fn a_senator_can_close_a_late_vote(debate: Debate, senator: Actor, now: Moment) {
-  require is_seated(debate, senator) and is_time_up(debate, now)
-  claim if debate.pile.last() is some(:appeal(appeal)) {
-    refusal(debate, senator, :close_vote(appeal.ruling.point.number), now) is none
-  }
-}
-
-// Absent senators can't leave a debate suspended for ever.
-pub proof fn the_chair_can_settle_the_top_matter(
-  debate: Debate,
-  chair: Actor,
-  verdict: Verdict,
-  reason: Reason,
-  now: Moment,
-) {
-  require is_presiding(debate, chair)
-  claim if debate.pile.last() is some(:point(point))
-      and chair.id != point.raiser
-      and chair.id != point.complaint.speaker {
-    refusal(debate, chair, :rule(point.number, verdict, reason), now) is none
-  }
-
-  claim if debate.pile.last() is some(:appeal(appeal))
-      and now >= debate.waiting_since + debate.pace.limit {
-    refusal(debate, chair, :close_vote(appeal.ruling.point.number), now) is none
-  }
+// Absent senators can't leave a debate suspended for ever, and the chair can't sit on a vote that
+// they're losing.
+pub proof fn a_late_appeal_can_be_closed(debate: Debate, closer: Actor, point: Int, now: Moment) {
+  claim (refusal(debate, closer, :close_vote(point), now) is none)
+    == ((is_seated(debate, closer) or is_presiding(debate, closer))
+      and debate.pile.last() is some(:appeal(appeal))
+      and appeal.ruling.point.number == point
+      and is_time_up(debate, now))
 }
 
 // ## Closing debate, and the vote on the motion
