@@ -316,6 +316,25 @@ pub fn no_act_crashes(debate: Debate, actor: Actor, act: Act, now: Moment) -> De
   apply(debate, actor, act, now)
 }
 
+// Neither an interruption nor the previous speaker eats into anyone's time.
+pub proof fn each_new_wait_gets_the_whole_time_limit(
+  debate: Debate,
+  actor: Actor,
+  act: Act,
+  now: Moment,
+) {
+  claim if apply(debate, actor, act, now) returns next
+      and (next.pile.size != debate.pile.size
+        or next.finished_divisions.size != debate.finished_divisions.size
+        or next.speaking_list.first() != debate.speaking_list.first()) {
+    next.deadline() == now + debate.pace.limit
+  }
+
+  claim if apply(debate, actor, act, now) returns next and now >= debate.waiting_since {
+    next.deadline() >= debate.deadline()
+  }
+}
+
 // What's recorded is what its sender chose. safeguards.stet can't see that, only the change.
 pub proof fn an_act_is_recorded_as_it_was_made(
   debate: Debate,

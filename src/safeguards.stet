@@ -401,11 +401,13 @@ fn at_most_adds<T: Equal>(was: [T], next: [T], is_allowed: fn(T) -> Bool) -> Boo
 }
 
 // The safeguards count a roll for themselves, and come to what the procedure does.
-pub proof fn counts_agree(division: Division) {
-  spec tally = division.tally()
-  claim ballots(division, :in_favor) == tally.in_favor
+pub proof fn counts_agree(division: Division) { claim counts_alike(division) }
+
+pub spec fn counts_alike(division: Division) -> Bool {
+  tally = division.tally()
+  ballots(division, :in_favor) == tally.in_favor
     and ballots(division, :against) == tally.against
     and ballots(division, none) == tally.missing
-  claim is_decision(division) == division.decides_motion()
-  claim if tally.ends_early() { is_settled(division) }
+    and is_decision(division) == division.decides_motion()
+    and if tally.ends_early() { is_settled(division) }
 }
